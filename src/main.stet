@@ -1,0 +1,51 @@
+// WORKSHOPS=NAME:TOKEN,… exchange --listen HOST:PORT [--data DIR]
+//
+// A server where stone workshops swap slabs. README.md describes its protocol.
+import cli
+import net
+import system
+import tasks
+import server/config
+import server/listener
+import server/saved_state
+import ./names { Workshop }
+import ./state { database }
+import ./talk
+
+data Options is cli.Cli {
+  listen: net.Address,  // where workshops connect
+  data: cli.File?,      // the folder that holds the exchange's data (data by default)
+}
+
+fn read_tokens() -> config.Tokens {
+  tokens = config.tokens_from_env("WORKSHOPS")
+  if tokens.names().any(name => Workshop.of(name) is none) {
+    fail config.exit_error(2, "each name in WORKSHOPS has to be 1 to 32 of a-z, 0-9 and -")
+  }
+
+  tokens
+}
+
+fn serve(address: net.Address, tokens: config.Tokens) {
+  has_listened = listener.serve(
+    address.host,
+    address.port,
+    talk.options,
+    port => Console.line("listening on {address.line_with_port(port)}"),
+    connection => talk.handle_connection(edit connection, tokens),
+    talk.send_goodbye,
+  )
+  if not has_listened { tasks.quit(1) }
+}
+
+// The exit code is 2 for a bad setting, 3 if the data is in use, 4 if it's damaged, and 1 for any
+// other failure.
+fn main() {
+  system.private_file_modes()  // so that this machine's other users can't read what it saves
+  options = cli.read<Options>("exchange")
+  tokens = read_tokens()
+  data: Path = options.data?.path() else "data"
+  with saved_state.Store = database.open_in(data) {
+    database.upkeep().run(() => serve(options.listen, tokens))
+  }
+}

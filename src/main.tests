@@ -1,0 +1,80 @@
+// These tests run the real main on a simulated network, disk and clock.
+import server/scenarios { checkpoint, power_loss, send_sigterm, start, wait, write_bytes }
+
+with scenarios
+
+const workshops = "WORKSHOPS=ann:ann-0123456789abcdef,bo:bo-0123456789abcdef,cy:cy-0123456789abcdef"
+
+// Starts the server, with a connection for each workshop that has the workshop's name.
+fn with_server(scenario: fn()) {
+  scenarios.run(main, settings: [workshops, "--listen", "127.0.0.1:8090"], () => {
+    for workshop in ["ann", "bo", "cy"] { sign_in(workshop, workshop) }
+    scenario()
+  })
+}
+
+// Sends a request on the named connection, which stays open. Returns the reply, which is empty if
+// there wasn't one.
+fn send(connection: Str, request: Str) -> Text {
+  write_bytes(connection, "{request}\n", 10s).bytes().utf8_lossy().trim_end()
+}
+
+// Returns what has arrived on a connection, or arrives within a second.
+fn receive(connection: Str) -> Text {
+  write_bytes(connection, "", 1s).bytes().utf8_lossy().trim_end()
+}
+
+fn sign_in(connection: Str, workshop: Str) {
+  expect send(connection, "HELLO {workshop}-0123456789abcdef") == "OK {workshop}"
+}
+
+test "listed slabs are seen by every workshop, and survive a power failure" {
+  with_server(() => {
+    expect send("ann", "LIST onyx:1-2") == "OK"
+    expect send("bo", "LIST onyx:2-3").starts_with("ERR already_listed ")
+    expect send("bo", "LIST onyx:10") == "OK"
+
+    power_loss()
+    start([])
+    sign_in("later", "cy")
+    expect send("later", "BLOCK onyx") == "OK 3\nSLAB onyx:1 ann\nSLAB onyx:2 ann\nSLAB onyx:10 bo"
+  })
+}
+
+test "without a workshop's token, the connection closes and nothing runs" {
+  with_server(() => {
+    (first_line, refusal) = each(("HELLO ann", "bad_token"), ("LIST onyx:2", "hello_first"))
+    reply = write_bytes("stranger", "{first_line}\nLIST onyx:1\n", 1s)
+    expect reply.bytes().starts_with("ERR {refusal} ") and reply.is_closed()
+    expect send("ann", "BLOCK onyx") == "OK 0"
+  })
+}
+
+test "a line that isn't a command closes the connection, and the lines after it aren't run" {
+  with_server(() => {
+    reply = write_bytes("ann", "SELL onyx:1\nLIST onyx:1\n", 1s)
+    expect reply.bytes() == "ERR unknown_command there is no such command\n" and reply.is_closed()
+    expect send("bo", "BLOCK onyx") == "OK 0"
+  })
+}
+
+test "a client is told why the server ends its connection" {
+  with_server(() => {
+    expect send("ann", "x".repeat(9_000)) == "BYE line_too_long"
+
+    expect receive("silent") == ""
+    wait(30s)
+    expect receive("silent") == "BYE idle"
+
+    since = checkpoint()
+    send_sigterm()
+    expect since.exit_codes() == [0]
+    expect receive("bo") == "BYE shutting_down"
+  })
+}
+
+test "the server doesn't start if a workshop's name couldn't be written in a request" {
+  scenarios.run(main, autostart: false, settings: ["WORKSHOPS=Ann:0123456789abcdef"], () => {
+    expect scenarios.run_command("--listen 127.0.0.1:8090").exit_code == 2
+  })
+}

@@ -1,0 +1,43 @@
+// Parses a line into a request. README.md describes the protocol.
+import ./names { Block }
+import ./refusal { Refusal }
+import ./slabs { Number, Run }
+
+pub type Request = query(Query) | command(Command)
+
+pub type Query = block(Block)
+
+pub type Command = list(Run)
+
+// Returns the token in a connection's first line, or none if that isn't a HELLO.
+pub fn parse_hello(line: [u8]) -> Text? {
+  ["HELLO", token] = (try line.utf8()).words().list()[..] else return none
+  token
+}
+
+pub fn parse(line: [u8]) -> Request {
+  text = line.utf8() else fail Refusal.unknown_command
+  match text.words().list()[..] {
+    ["LIST", run] => :command(:list(parse_range(run)))
+    ["BLOCK", block] => :query(:block(parse_block(block)))
+    [word, ..] if is_command(word) => fail Refusal.malformed
+    else => fail Refusal.unknown_command
+  }
+}
+
+fn is_command(word: Str) -> Bool { word is "LIST" | "BLOCK" }
+
+// Reads "onyx:3" or "onyx:3-5".
+fn parse_range(word: Str) -> Run {
+  (block, some(numbers)) = word.cut(':') else fail Refusal.malformed
+  (from, to) = numbers.cut('-')
+  (first, last) = (parse_number(from), parse_number(to else from))
+  if first > last { fail Refusal.malformed }
+  Run { block: parse_block(block), first, last }
+}
+
+fn parse_block(word: Str) -> Block { Block.of(word) else fail Refusal.malformed }
+
+fn parse_number(word: Str) -> Number { Number.of(parse_digits(word)) else fail Refusal.malformed }
+
+fn parse_digits(word: Str) -> Int { word.parse_digits(10) else fail Refusal.malformed }

@@ -1,0 +1,10 @@
+// Why a request was refused. The client gets "ERR", the case's name and the explanation.
+pub table Refusal | explanation: Str {
+  hello_first     | "a connection begins with HELLO and a token"
+  bad_token       | "no workshop has that token"
+  slow_down       | "too many tries, so wait a while"
+  unknown_command | "there is no such command"
+  malformed       | "an argument is missing, misspelled or out of range"
+  already_listed  | "one of those slabs is already listed"
+  too_many_slabs  | "that is more slabs than the exchange allows"
+}

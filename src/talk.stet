@@ -1,0 +1,84 @@
+// Handles one connection. A command gets its reply only once it's on disk, and a query sees only
+// what's on disk.
+import error
+import net
+import server/auth_throttle
+import server/config
+import server/listener
+import server/rules
+import server/store
+import ./commands
+import ./names { Workshop }
+import ./protocol
+import ./queries
+import ./refusal { Refusal }
+import ./replies
+import ./state { database }
+
+const max_line_size = 8_192
+const idle_timeout_after_sign_in = 30m
+
+pub const options: listener.Options = listener.Options {
+  idle_timeout: 30s,
+  request_read_timeout: 30s,
+  shutdown_timeout: 4s,
+  files_per_connection: 0,
+  memory_per_connection: 512 << 10,
+}
+
+pub fn handle_connection(edit connection: listener.Connection, tokens: config.Tokens) {
+  caller = sign_in(edit connection, tokens) catch Refusal(reason) {
+    return connection.send("{replies.refusal(reason)}\n")
+  }
+
+  connection.send("OK {caller}\n")
+  connection.idle_timeout = idle_timeout_after_sign_in
+  loop {
+    connection.mark_idle()  // A shutdown doesn't wait for a connection that is between requests.
+    line = connection.read_line(max_line_size)
+    reply = respond(caller, line) catch e {
+      match e {
+        // The client may be speaking another protocol, so its later lines mustn't run as commands.
+        Refusal(:unknown_command) => return connection.send("{replies.refusal(:unknown_command)}\n")
+        Refusal(reason) => replies.refusal(reason)
+        error.Error(failure) => {
+          Log.line("the store failed: {failure}")
+          replies.store_failure(failure)
+        }
+      }
+    }
+
+    connection.send("{reply}\n")
+  }
+}
+
+fn sign_in(edit connection: listener.Connection, tokens: config.Tokens) -> Workshop {
+  connection.mark_idle()
+  token = protocol.parse_hello(connection.read_line(max_line_size)) else fail Refusal.hello_first
+  match auth_throttle.verify_token_text(connection.socket, token, tokens) {
+    :valid(name) => Workshop.of(name) else panic("main checks the workshops' names")
+    :invalid => fail Refusal.bad_token
+    :try_later => fail Refusal.slow_down
+  }
+}
+
+fn respond(caller: Workshop, line: [u8]) -> Text {
+  match protocol.parse(line) {
+    :query(query) => store.read_state(database.state(), state => queries.run(state, query))
+    :command(command) =>
+      database.change(rules.no_caller(), (state, _) => commands.run(edit state, caller, command))
+  }
+}
+
+// Tells a client why the server is ending its connection.
+pub fn send_goodbye(socket: net.Conn, reason: listener.EndReason) {
+  word = match reason {
+    :full => "full"
+    :idle => "idle"
+    :draining => "shutting_down"
+    :too_long => "line_too_long"
+    :stopped(_) | :closed | :aborted => return
+  }
+
+  _ = Net.write(socket, "BYE {word}\n")
+}
