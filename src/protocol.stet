@@ -18,7 +18,7 @@ pub fn parse_hello(line: [u8]) -> Text? {
 pub fn parse(line: [u8]) -> Request {
   text = line.utf8() else fail Refusal.unknown_command
   match text.words().list()[..] {
-    ["LIST", run] => :command(:list(parse_range(run)))
+    ["LIST", run] => :command(:list(parse_run(run)))
     ["BLOCK", block] => :query(:block(parse_block(block)))
     [word, ..] if is_command(word) => fail Refusal.malformed
     else => fail Refusal.unknown_command
@@ -26,6 +26,13 @@ pub fn parse(line: [u8]) -> Request {
 }
 
 fn is_command(word: Str) -> Bool { word is "LIST" | "BLOCK" }
+
+// Reads slabs that are meant as one run, such as "onyx:3-5" or "onyx:3+onyx:4-5".
+fn parse_run(word: Str) -> Run {
+  var parts = List<Run>()
+  for part in word.split('+') { parts.push(parse_range(part)) }
+  slabs.join(parts)
+}
 
 // Reads "onyx:3" or "onyx:3-5".
 fn parse_range(word: Str) -> Run {

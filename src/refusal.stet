@@ -7,4 +7,7 @@ pub table Refusal | explanation: Str {
   malformed       | "an argument is missing, misspelled or out of range"
   already_listed  | "one of those slabs is already listed"
   too_many_slabs  | "that is more slabs than the exchange allows"
+  mixed_blocks    | "the slabs of a run have to come from one block"
+  gap             | "the slabs of a run have to be consecutive"
+  repeated_slab   | "a slab is named twice"
 }

@@ -1,5 +1,6 @@
 // How slabs are identified, one at a time and in runs.
 import ./names { Block }
+import ./refusal { Refusal }
 
 // A slab's place in the order that its block was sawn.
 pub type Number = Int where 1 <= it <= 999
@@ -18,4 +19,25 @@ pub fn Run.slabs(self) -> List<SlabId> {
   claim every slab: SlabId { result.has(slab) == @has(slab) }
 
   List.filled_by(@size(), i => (@block, Number(@first + i)))
+}
+
+// Returns the run that these parts make up between them, in any order.
+pub fn join(parts: [Run]) -> Run {
+  require not parts.is_empty()
+
+  // A run has no gap and one block by its type, so the parts have neither if it has just their
+  // slabs.
+  claim if succeeds {
+    every slab: SlabId { result.has(slab) == parts.any(part => part.has(slab)) }
+  }
+
+  var whole = parts[0]
+  for part in parts {
+    if part.block != whole.block { fail Refusal.mixed_blocks }
+    whole = Run { ..whole, first: min(whole.first, part.first), last: max(whole.last, part.last) }
+  }
+
+  if not whole.slabs().all(slab => parts.any(part => part.has(slab))) { fail Refusal.gap }
+  if parts.sum(part => part.size()) > whole.size() { fail Refusal.repeated_slab }
+  whole
 }
