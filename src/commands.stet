@@ -7,6 +7,9 @@ import ./state { State }
 pub fn run(edit state: State, caller: Workshop, command: Command) -> Text {
   match command {
     :list(run) => state.stock.list(caller, run)
+    :delist(run) => state.stock.delist(caller, Set.of(run.slabs()))
+    :protect(run) => state.stock.protect(caller, run)
+    :unprotect(run) => state.stock.unprotect(caller, run)
   }
 
   "OK"

@@ -1,13 +1,13 @@
 // Parses a line into a request. README.md describes the protocol.
-import ./names { Block }
+import ./names { Block, Workshop }
 import ./refusal { Refusal }
-import ./slabs { Number, Run }
+import ./slabs { Number, Run, SlabId }
 
 pub type Request = query(Query) | command(Command)
 
-pub type Query = block(Block)
+pub type Query = workshops | stock(holder: Workshop, after: SlabId?) | block(Block)
 
-pub type Command = list(Run)
+pub type Command = list(Run) | delist(Run) | protect(Run) | unprotect(Run)
 
 // Returns the token in a connection's first line, or none if that isn't a HELLO.
 pub fn parse_hello(line: [u8]) -> Text? {
@@ -19,13 +19,21 @@ pub fn parse(line: [u8]) -> Request {
   text = line.utf8() else fail Refusal.unknown_command
   match text.words().list()[..] {
     ["LIST", run] => :command(:list(parse_run(run)))
+    ["DELIST", run] => :command(:delist(parse_run(run)))
+    ["PROTECT", run] => :command(:protect(parse_run(run)))
+    ["UNPROTECT", run] => :command(:unprotect(parse_run(run)))
+    ["WORKSHOPS"] => :query(:workshops)
+    ["STOCK", holder] => :query(:stock(parse_workshop(holder), none))
+    ["STOCK", holder, after] => :query(:stock(parse_workshop(holder), parse_slab(after)))
     ["BLOCK", block] => :query(:block(parse_block(block)))
     [word, ..] if is_command(word) => fail Refusal.malformed
     else => fail Refusal.unknown_command
   }
 }
 
-fn is_command(word: Str) -> Bool { word is "LIST" | "BLOCK" }
+fn is_command(word: Str) -> Bool {
+  word is "LIST" | "DELIST" | "PROTECT" | "UNPROTECT" | "WORKSHOPS" | "STOCK" | "BLOCK"
+}
 
 // Reads slabs that are meant as one run, such as "onyx:3-5" or "onyx:3+onyx:4-5".
 fn parse_run(word: Str) -> Run {
@@ -42,6 +50,13 @@ fn parse_range(word: Str) -> Run {
   if first > last { fail Refusal.malformed }
   Run { block: parse_block(block), first, last }
 }
+
+fn parse_slab(word: Str) -> SlabId {
+  (block, some(number)) = word.cut(':') else fail Refusal.malformed
+  (parse_block(block), parse_number(number))
+}
+
+fn parse_workshop(word: Str) -> Workshop { Workshop.of(word) else fail Refusal.malformed }
 
 fn parse_block(word: Str) -> Block { Block.of(word) else fail Refusal.malformed }
 

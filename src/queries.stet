@@ -3,9 +3,16 @@ import ./protocol { Query }
 import ./replies
 import ./state { State }
 
-// Returns the reply.
-pub fn run(state: State, query: Query) -> Text {
+const slabs_per_page = 1_000
+
+// Returns the reply. `workshops` are those that have a token.
+pub fn run(state: State, workshops: [Text], query: Query) -> Text {
   match query {
+    :workshops => replies.workshops(workshops.sorted())
+    :stock(holder, after) => {
+      held = state.stock.slabs.all_with_key(it => it.holder, holder)
+      replies.slabs(held.after(after).limit(slabs_per_page).to_list())
+    }
     :block(block) => replies.slabs(state.stock.slabs.all().under(block).to_list())
   }
 }

@@ -1,13 +1,17 @@
 // Why a request was refused. The client gets "ERR", the case's name and the explanation.
-pub table Refusal | explanation: Str {
-  hello_first     | "a connection begins with HELLO and a token"
-  bad_token       | "no workshop has that token"
-  slow_down       | "too many tries, so wait a while"
-  unknown_command | "there is no such command"
-  malformed       | "an argument is missing, misspelled or out of range"
-  already_listed  | "one of those slabs is already listed"
-  too_many_slabs  | "that is more slabs than the exchange allows"
-  mixed_blocks    | "the slabs of a run have to come from one block"
-  gap             | "the slabs of a run have to be consecutive"
-  repeated_slab   | "a slab is named twice"
+pub table Refusal   | explanation: Str {
+  hello_first       | "a connection begins with HELLO and a token"
+  bad_token         | "no workshop has that token"
+  slow_down         | "too many tries, so wait a while"
+  unknown_command   | "there is no such command"
+  malformed         | "an argument is missing, misspelled or out of range"
+  already_listed    | "one of those slabs is already listed"
+  too_many_slabs    | "that is more slabs than the exchange allows"
+  mixed_blocks      | "the slabs of a run have to come from one block"
+  gap               | "the slabs of a run have to be consecutive"
+  repeated_slab     | "a slab is named twice"
+  not_held          | "a slab isn't held by the workshop that would need to hold it"
+  already_protected | "one of those slabs is already in a protected run"
+  not_protected     | "those slabs aren't exactly one protected run"
+  breaks_run        | "that would break up a protected run"
 }

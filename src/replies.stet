@@ -1,7 +1,7 @@
 // Writes what the server sends. None of it ends with a line break, which talk.stet adds.
 import error
 import ./refusal { Refusal }
-import ./slabs { SlabId }
+import ./slabs { Run, SlabId }
 import ./stock { Slab }
 
 pub fn refusal(reason: Refusal) -> Text { "ERR {reason.name} {reason.explanation}" }
@@ -14,8 +14,19 @@ pub fn store_failure(failure: error.Error) -> Text {
   }
 }
 
+pub fn workshops(names: [Text]) -> Text { listing(names.map(name => "WORKSHOP {name}")) }
+
 pub fn slabs(rows: [(SlabId, Slab)]) -> Text {
-  listing(rows.map((((block, number), slab)) => "SLAB {block}:{number} {slab.holder}"))
+  listing(rows.map(((id, slab)) => slab_line(id, slab)))
+}
+
+fn slab_line(id: SlabId, slab: Slab) -> Text {
+  line = "SLAB {id.0}:{id.1} {slab.holder}"
+  if slab.protected_run is some(run) { "{line} protected {run_word(run)}" } else { line }
+}
+
+fn run_word(run: Run) -> Text {
+  if run.size() == 1 { "{run.block}:{run.first}" } else { "{run.block}:{run.first}-{run.last}" }
 }
 
 fn listing(lines: [Text]) -> Text {

@@ -21,6 +21,14 @@ pub fn Run.slabs(self) -> List<SlabId> {
   List.filled_by(@size(), i => (@block, Number(@first + i)))
 }
 
+pub fn Run.is_within(self, ids: Set<SlabId>) -> Bool {
+  claim result == every slab: SlabId {
+    if @has(slab) { ids.has(slab) }
+  }
+
+  @slabs().all(slab => ids.has(slab))
+}
+
 // Returns the run that these parts make up between them, in any order.
 pub fn join(parts: [Run]) -> Run {
   require not parts.is_empty()

@@ -1,4 +1,4 @@
-// Who holds each slab. Only this module can change that.
+// Who holds each slab, and which runs are protected. Only this module can change that.
 import server/store
 import ./names { Workshop }
 import ./refusal { Refusal }
@@ -6,7 +6,7 @@ import ./slabs { Run, SlabId }
 
 const max_slabs_per_workshop = 100_000
 
-pub data Slab { holder: Workshop }
+pub data Slab { holder: Workshop, protected_run: Run? = none }
 
 pub data SlabIndexes { holder: store.Index<Workshop> }
 
@@ -14,21 +14,140 @@ pub SlabIndexes is store.Indexes<SlabId, Slab> {
   fn add_keys(edit self, _id: SlabId, slab: Slab) { @holder.add(slab.holder) }
 }
 
-pub type Stock {
-  pub readonly slabs: store.Table<SlabId, Slab, store.InMemory, SlabIndexes> = store.Table(),
-}
+pub type Slabs = store.Table<SlabId, Slab, store.InMemory, SlabIndexes>
+
+pub type Stock { pub readonly slabs: Slabs = store.Table() }
 
 pub Stock is store.Tables { may edit }
 
 pub fn Stock.new() -> Stock { Stock {} }
 
+// All of a protected run's slabs are listed, and one workshop holds them.
+pub spec fn Stock.runs_are_whole(self) -> Bool {
+  every id: SlabId, other: SlabId {
+    if @slabs.row(id) is some(slab) and slab.protected_run is some(run) {
+      run.has(id) and (not run.has(other) or @slabs.row(other) == slab)
+    }
+  }
+}
+
+pub fn Stock.holder(self, id: SlabId) -> Workshop? { @slabs.get(id)?.holder }
+
+pub fn Stock.protected_run(self, id: SlabId) -> Run? { (try @slabs.get(id)).protected_run }
+
+// Fails unless the workshop holds all of these slabs, and can part with them without breaking up a
+// protected run.
+pub fn Stock.check_can_give(self, workshop: Workshop, given: Set<SlabId>) {
+  claim succeeds == @can_give(workshop, given)
+
+  if not given.all(id => @holder(id) == workshop) { fail Refusal.not_held }
+  if not @protected_runs(given).all(run => run.is_within(given)) { fail Refusal.breaks_run }
+}
+
+// Returns each protected run that has any of these slabs.
+fn Stock.protected_runs(self, ids: Set<SlabId>) -> Set<Run> {
+  claim every id in ids {
+    if @protected_run(id) is some(run) { result.has(run) }
+  }
+
+  claim every run in result {
+    any id in ids { @protected_run(id) == run }
+  }
+
+  var runs = Set<Run>()
+  for id in ids {
+    if @protected_run(id) is some(run) { runs.add(run) }
+  }
+
+  runs
+}
+
+pub spec fn Stock.can_give(self, workshop: Workshop, given: Set<SlabId>) -> Bool {
+  every id in given {
+    @slabs.row(id) is some(slab)
+      and slab.holder == workshop
+      and if slab.protected_run is some(run) {
+        every other: SlabId {
+          if run.has(other) { given.has(other) }
+        }
+      } else {
+        true
+      }
+  }
+}
+
 // Adds slabs that nobody has listed to a workshop's stock.
 pub fn Stock.list(edit self, workshop: Workshop, run: Run) {
+  claim if (old self).runs_are_whole() { @runs_are_whole() }
+
+  // Listing never takes a slab from anyone.
+  claim every id: SlabId {
+    if (old @slabs).row(id) is some(slab) { @slabs.row(id) == slab }
+  }
+
   ids = run.slabs()
   if ids.any(id => @slabs.has(id)) { fail Refusal.already_listed }
   if @slabs.count_by(it => it.holder, workshop) + ids.size > max_slabs_per_workshop {
     fail Refusal.too_many_slabs
   }
 
-  for id in ids { @slabs.put(id, Slab { holder: workshop }) }
+  fill(edit @slabs, run, Slab { holder: workshop })
+}
+
+// Takes a workshop's slabs off the exchange.
+pub fn Stock.delist(edit self, workshop: Workshop, ids: Set<SlabId>) {
+  claim if (old self).runs_are_whole() { @runs_are_whole() }
+  claim succeeds == (old self).can_give(workshop, ids)
+  claim every id: SlabId {
+    @slabs.row(id) == if succeeds and ids.has(id) { none } else { (old @slabs).row(id) }
+  }
+
+  @check_can_give(workshop, ids)
+  for id in ids { @slabs.remove(id) }
+}
+
+pub fn Stock.protect(edit self, workshop: Workshop, run: Run) {
+  claim if (old self).runs_are_whole() { @runs_are_whole() }
+  claim every id: SlabId { @holder(id) == (old self).holder(id) }
+  claim every id: SlabId {
+    @protected_run(id)
+      == if succeeds and run.has(id) { some(run) } else { (old self).protected_run(id) }
+  }
+
+  ids = run.slabs()
+  if not ids.all(id => @holder(id) == workshop) { fail Refusal.not_held }
+  if ids.any(id => @protected_run(id) is not none) { fail Refusal.already_protected }
+  fill(edit @slabs, run, Slab { holder: workshop, protected_run: run })
+}
+
+pub fn Stock.unprotect(edit self, workshop: Workshop, run: Run) {
+  claim if (old self).runs_are_whole() { @runs_are_whole() }
+  claim every id: SlabId { @holder(id) == (old self).holder(id) }
+
+  // Only a run's holder can lift its protection.
+  claim every id: SlabId {
+    @protected_run(id) == (old self).protected_run(id)
+      or ((old self).protected_run(id) == run and @holder(id) == workshop)
+  }
+
+  ids = run.slabs()
+  if not ids.all(id => @holder(id) == workshop) { fail Refusal.not_held }
+  if ids.any(id => @protected_run(id) != run) { fail Refusal.not_protected }
+  fill(edit @slabs, run, Slab { holder: workshop })
+}
+
+// Gives each of a run's slabs the same row.
+fn fill(edit table: Slabs, run: Run, slab: Slab) {
+  claim every id: SlabId {
+    table.row(id) == if run.has(id) { some(slab) } else { (old table).row(id) }
+  }
+
+  ids = run.slabs()
+  for done, next in ids {
+    invariant every id: SlabId {
+      table.row(id) == if ids[..done].has(id) { some(slab) } else { (old table).row(id) }
+    }
+
+    table.put(next, slab)
+  }
 }

@@ -33,10 +33,11 @@ pub fn handle_connection(edit connection: listener.Connection, tokens: config.To
 
   connection.send("OK {caller}\n")
   connection.idle_timeout = idle_timeout_after_sign_in
+  workshops = tokens.names()
   loop {
     connection.mark_idle()  // A shutdown doesn't wait for a connection that is between requests.
     line = connection.read_line(max_line_size)
-    reply = respond(caller, line) catch e {
+    reply = respond(workshops, caller, line) catch e {
       match e {
         // The client may be speaking another protocol, so its later lines mustn't run as commands.
         Refusal(:unknown_command) => return connection.send("{replies.refusal(:unknown_command)}\n")
@@ -62,9 +63,10 @@ fn sign_in(edit connection: listener.Connection, tokens: config.Tokens) -> Works
   }
 }
 
-fn respond(caller: Workshop, line: [u8]) -> Text {
+fn respond(workshops: [Text], caller: Workshop, line: [u8]) -> Text {
   match protocol.parse(line) {
-    :query(query) => store.read_state(database.state(), state => queries.run(state, query))
+    :query(query) =>
+      store.read_state(database.state(), state => queries.run(state, workshops, query))
     :command(command) =>
       database.change(rules.no_caller(), (state, _) => commands.run(edit state, caller, command))
   }
