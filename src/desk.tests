@@ -5,7 +5,11 @@ import ./protocol
 import ./queries
 import ./state { State }
 
-pub type Desk { pub state: State = State.new(), pub workshops: List<Text> = ["ann", "bo", "cy"] }
+pub type Desk {
+  pub state: State = State.new(),
+  pub workshops: List<Text> = ["ann", "bo", "cy"],
+  pub now: Moment = Moment.epoch(),
+}
 
 // Takes a line such as "ann LIST onyx:1". A refusal is returned without its explanation.
 pub fn Desk.send(edit self, line: Str) -> Text {
@@ -20,10 +24,10 @@ pub fn Desk.prepare(edit self, lines: [Str]) {
 
 fn Desk.respond(edit self, caller: Workshop, request: Str) -> Text {
   match protocol.parse(request) {
-    :query(query) => queries.run(@state, @workshops, query)
+    :query(query) => queries.run(@state, @workshops, caller, query)
     :command(command) => {
       var draft = copy @state
-      reply = commands.run(edit draft, caller, command)
+      reply = commands.run(edit draft, @workshops, caller, command, @now)
       @state = draft
       reply
     }

@@ -1,13 +1,27 @@
 // Parses a line into a request. README.md describes the protocol.
 import ./names { Block, Workshop }
+import ./negotiation { OfferId }
 import ./refusal { Refusal }
 import ./slabs { Number, Run, SlabId }
+import ./trading { Proposal }
+
+const max_lifetime_seconds = 365 * 24 * 60 * 60
 
 pub type Request = query(Query) | command(Command)
 
-pub type Query = workshops | stock(holder: Workshop, after: SlabId?) | block(Block)
+pub type Query =
+  | workshops
+  | stock(holder: Workshop, after: SlabId?)
+  | block(Block)
+  | offers(after: OfferId?)
+  | show(OfferId)
 
-pub type Command = list(Run) | delist(Run) | protect(Run) | unprotect(Run)
+pub type Command =
+  | list(Run)
+  | delist(Run)
+  | protect(Run)
+  | unprotect(Run)
+  | offer(to: Workshop, proposal: Proposal)
 
 // Returns the token in a connection's first line, or none if that isn't a HELLO.
 pub fn parse_hello(line: [u8]) -> Text? {
@@ -22,17 +36,44 @@ pub fn parse(line: [u8]) -> Request {
     ["DELIST", run] => :command(:delist(parse_run(run)))
     ["PROTECT", run] => :command(:protect(parse_run(run)))
     ["UNPROTECT", run] => :command(:unprotect(parse_run(run)))
+    ["OFFER", to, offered, "FOR", wanted, seconds] =>
+      :command(:offer(parse_workshop(to), parse_proposal(offered, wanted, seconds)))
     ["WORKSHOPS"] => :query(:workshops)
     ["STOCK", holder] => :query(:stock(parse_workshop(holder), none))
     ["STOCK", holder, after] => :query(:stock(parse_workshop(holder), parse_slab(after)))
     ["BLOCK", block] => :query(:block(parse_block(block)))
+    ["OFFERS"] => :query(:offers(none))
+    ["OFFERS", after] => :query(:offers(parse_offer_id(after)))
+    ["SHOW", id] => :query(:show(parse_offer_id(id)))
     [word, ..] if is_command(word) => fail Refusal.malformed
     else => fail Refusal.unknown_command
   }
 }
 
 fn is_command(word: Str) -> Bool {
-  word is "LIST" | "DELIST" | "PROTECT" | "UNPROTECT" | "WORKSHOPS" | "STOCK" | "BLOCK"
+  word is "LIST" | "DELIST" | "PROTECT" | "UNPROTECT" | "OFFER" | "WORKSHOPS" | "STOCK" | "BLOCK"
+    | "OFFERS" | "SHOW"
+}
+
+fn parse_proposal(offered: Str, wanted: Str, seconds: Str) -> Proposal {
+  Proposal {
+    offered: parse_lots(offered),
+    wanted: parse_lots(wanted),
+    lifetime: parse_lifetime(seconds),
+  }
+}
+
+fn parse_lifetime(word: Str) -> Duration {
+  seconds = parse_digits(word)
+  if not 1 <= seconds <= max_lifetime_seconds { fail Refusal.malformed }
+  Duration.from_seconds(seconds)
+}
+
+// Reads one or more lots that needn't match each other, such as "onyx:3-5,jade:1".
+fn parse_lots(word: Str) -> List<Run> {
+  var lots = List<Run>()
+  for lot in word.split(',') { lots.push(parse_run(lot)) }
+  lots
 }
 
 // Reads slabs that are meant as one run, such as "onyx:3-5" or "onyx:3+onyx:4-5".
@@ -61,5 +102,7 @@ fn parse_workshop(word: Str) -> Workshop { Workshop.of(word) else fail Refusal.m
 fn parse_block(word: Str) -> Block { Block.of(word) else fail Refusal.malformed }
 
 fn parse_number(word: Str) -> Number { Number.of(parse_digits(word)) else fail Refusal.malformed }
+
+fn parse_offer_id(word: Str) -> OfferId { OfferId(parse_digits(word)) }
 
 fn parse_digits(word: Str) -> Int { word.parse_digits(10) else fail Refusal.malformed }

@@ -14,4 +14,8 @@ pub table Refusal   | explanation: Str {
   already_protected | "one of those slabs is already in a protected run"
   not_protected     | "those slabs aren't exactly one protected run"
   breaks_run        | "that would break up a protected run"
+  no_such_workshop  | "no workshop has that name"
+  no_such_offer     | "you have no offer with that number"
+  own_offer         | "a workshop can't be on both ends of an offer"
+  too_many_offers   | "one of the workshops has too many open offers"
 }

@@ -1,8 +1,11 @@
 // Writes what the server sends. None of it ends with a line break, which talk.stet adds.
 import error
+import time
+import ./negotiation { Negotiation, OfferId }
 import ./refusal { Refusal }
 import ./slabs { Run, SlabId }
 import ./stock { Slab }
+import ./terms { Side }
 
 pub fn refusal(reason: Refusal) -> Text { "ERR {reason.name} {reason.explanation}" }
 
@@ -19,6 +22,17 @@ pub fn workshops(names: [Text]) -> Text { listing(names.map(name => "WORKSHOP {n
 pub fn slabs(rows: [(SlabId, Slab)]) -> Text {
   listing(rows.map(((id, slab)) => slab_line(id, slab)))
 }
+
+pub fn offers(rows: [(OfferId, Negotiation)]) -> Text {
+  listing(rows.map(((id, negotiation)) => offer_line(id, negotiation)))
+}
+
+fn offer_line(id: OfferId, negotiation: Negotiation) -> Text {
+  swap = "{side_words(negotiation.terms.offered)} FOR {side_words(negotiation.terms.wanted)}"
+  "OFFER {id} {negotiation.revision} {swap} UNTIL {time.format_ms(negotiation.expires)}"
+}
+
+fn side_words(side: Side) -> Text { "{side.workshop} {side.lots.map(run_word).join(",")}" }
 
 fn slab_line(id: SlabId, slab: Slab) -> Text {
   line = "SLAB {id.0}:{id.1} {slab.holder}"

@@ -2,9 +2,10 @@
 // refused.
 import server/saved_state
 import server/store
+import ./book { Book }
 import ./stock { Stock }
 
-pub type State { pub stock: Stock = Stock.new() }
+pub type State { pub stock: Stock = Stock.new(), pub book: Book = Book.new() }
 
 pub State is store.Tables
 

@@ -66,9 +66,11 @@ fn sign_in(edit connection: listener.Connection, tokens: config.Tokens) -> Works
 fn respond(workshops: [Text], caller: Workshop, line: [u8]) -> Text {
   match protocol.parse(line) {
     :query(query) =>
-      store.read_state(database.state(), state => queries.run(state, workshops, query))
-    :command(command) =>
-      database.change(rules.no_caller(), (state, _) => commands.run(edit state, caller, command))
+      store.read_state(database.state(), state => queries.run(state, workshops, caller, query))
+    :command(command) => database.change(
+      rules.no_caller(),
+      (state, tx) => commands.run(edit state, workshops, caller, command, tx.now),
+    )
   }
 }
 

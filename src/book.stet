@@ -1,0 +1,63 @@
+// All of the negotiations. Only this module can open, change or end one.
+import server/store
+import ./names { Workshop }
+import ./negotiation { Negotiation, OfferId }
+import ./refusal { Refusal }
+
+// This limits the work of one settlement, which may withdraw all of both parties' offers.
+const max_open_per_workshop = 1_000
+
+// This keeps one workshop from using up another's room.
+const max_opened_with_one_workshop = 50
+
+pub data OpenIndexes {
+  party: store.Index<Workshop>,
+  opener_and_other: store.Index<(Workshop, Workshop)>,
+}
+
+pub OpenIndexes is store.Indexes<OfferId, Negotiation> {
+  fn add_keys(edit self, _id: OfferId, negotiation: Negotiation) {
+    @party.add(negotiation.terms.offered.workshop)
+    @party.add(negotiation.terms.wanted.workshop)
+    @opener_and_other.add(opener_and_other(negotiation))
+  }
+}
+
+fn opener_and_other(negotiation: Negotiation) -> (Workshop, Workshop) {
+  (negotiation.opener, negotiation.terms.other_party(negotiation.opener))
+}
+
+pub type Book {
+  pub readonly open: store.Table<OfferId, Negotiation, store.InMemory, OpenIndexes> = store.Table(),
+}
+
+pub Book is store.Tables { may edit }
+
+pub fn Book.new() -> Book { Book {} }
+
+// Someone else's negotiation is refused just as a missing one is, so that it stays private.
+pub fn Book.find_open(self, caller: Workshop, id: OfferId) -> Negotiation {
+  claim succeeds == (@open.row(id) is some(found) and found.terms.has_party(caller))
+  claim if succeeds { @open.row(id) == result }
+
+  if @open.get(id) is some(found) and found.terms.has_party(caller) { return found }
+  fail Refusal.no_such_offer
+}
+
+pub fn Book.add(edit self, negotiation: Negotiation) -> OfferId {
+  claim if succeeds { (old @open).row(result) is none }
+  claim every id: OfferId {
+    @open.row(id) == if succeeds and id == result { some(negotiation) } else { (old @open).row(id) }
+  }
+
+  (opener, other) = opener_and_other(negotiation)
+  if @open.count_by(it => it.opener_and_other, (opener, other)) >= max_opened_with_one_workshop
+      or @open.count_by(it => it.party, opener) >= max_open_per_workshop
+      or @open.count_by(it => it.party, other) >= max_open_per_workshop {
+    fail Refusal.too_many_offers
+  }
+
+  id = OfferId(@open.size() + 1)
+  @open.insert(id, negotiation)
+  id
+}

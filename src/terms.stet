@@ -1,0 +1,50 @@
+// The terms of a swap: which slabs each of two workshops gives.
+import ./names { Workshop }
+import ./refusal { Refusal }
+import ./slabs { Run, SlabId }
+
+const max_lots = 50
+
+// This is more than a block has, so that any protected run can be swapped.
+const max_slabs = 1_000
+
+// What one workshop gives. Each lot is a run, or a single slab.
+pub data Side { workshop: Workshop, lots: List<Run> }
+
+// `offered` comes from the workshop that wrote the terms, and `wanted` from the one that they're
+// put to.
+pub data Terms { offered: Side, wanted: Side } where offered.workshop != wanted.workshop
+
+// Fails if the lots are too large, or if two of them overlap.
+pub fn Side.new(workshop: Workshop, lots: [Run]) -> Side {
+  claim if succeeds { result.workshop == workshop and result.lots == lots }
+
+  size = lots.sum(lot => lot.size())
+  if lots.size > max_lots or size > max_slabs { fail Refusal.too_many_slabs }
+  side = Side { workshop, lots }
+  if side.slabs().size < size { fail Refusal.repeated_slab }
+  side
+}
+
+pub spec fn Side.has(self, slab: SlabId) -> Bool {
+  any lot in @lots { lot.has(slab) }
+}
+
+pub fn Side.slabs(self) -> Set<SlabId> {
+  claim every slab: SlabId { result.has(slab) == @has(slab) }
+
+  Set.of(@lots.flat_map(lot => lot.slabs()))
+}
+
+pub fn Terms.new(offered: Side, wanted: Side) -> Terms {
+  if offered.workshop == wanted.workshop { fail Refusal.own_offer }
+  Terms { offered, wanted }
+}
+
+pub fn Terms.has_party(self, workshop: Workshop) -> Bool {
+  workshop == @offered.workshop or workshop == @wanted.workshop
+}
+
+pub fn Terms.other_party(self, party: Workshop) -> Workshop {
+  if party == @offered.workshop { @wanted.workshop } else { @offered.workshop }
+}
