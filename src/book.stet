@@ -1,7 +1,7 @@
 // All of the negotiations. Only this module can open, change or end one.
 import server/store
 import ./names { Workshop }
-import ./negotiation { Negotiation, OfferId }
+import ./negotiation { Ending, Negotiation, OfferId }
 import ./refusal { Refusal }
 
 // This limits the work of one settlement, which may withdraw all of both parties' offers.
@@ -27,8 +27,12 @@ fn opener_and_other(negotiation: Negotiation) -> (Workshop, Workshop) {
   (negotiation.opener, negotiation.terms.other_party(negotiation.opener))
 }
 
+pub data Ended { negotiation: Negotiation, ending: Ending }
+
+// A negotiation is in one table or the other, and is never forgotten.
 pub type Book {
   pub readonly open: store.Table<OfferId, Negotiation, store.InMemory, OpenIndexes> = store.Table(),
+  ended: store.Table<OfferId, Ended, store.OnDisk> = store.Table(),
 }
 
 pub Book is store.Tables { may edit }
@@ -41,7 +45,17 @@ pub fn Book.find_open(self, caller: Workshop, id: OfferId) -> Negotiation {
   claim if succeeds { @open.row(id) == result }
 
   if @open.get(id) is some(found) and found.terms.has_party(caller) { return found }
-  fail Refusal.no_such_offer
+  fail match @find_ended(caller, id)?.ending {
+    some(:withdrawn(_)) => Refusal.withdrawn
+    none => Refusal.no_such_offer
+  }
+}
+
+pub fn Book.find_ended(self, caller: Workshop, id: OfferId) -> Ended? {
+  claim if result is some(found) { found.negotiation.terms.has_party(caller) }
+
+  found = try @ended.get(id)
+  if found.negotiation.terms.has_party(caller) { found } else { none }
 }
 
 pub fn Book.add(edit self, negotiation: Negotiation) -> OfferId {
@@ -57,7 +71,23 @@ pub fn Book.add(edit self, negotiation: Negotiation) -> OfferId {
     fail Refusal.too_many_offers
   }
 
-  id = OfferId(@open.size() + 1)
+  id = OfferId(@open.size() + @ended.size() + 1)
   @open.insert(id, negotiation)
   id
+}
+
+pub fn Book.revise(edit self, id: OfferId, negotiation: Negotiation) {
+  require @open.has(id)
+
+  @open.put(id, negotiation)
+}
+
+pub fn Book.end(edit self, id: OfferId, ending: Ending) {
+  claim every other: OfferId {
+    @open.row(other) == if other == id { none } else { (old @open).row(other) }
+  }
+
+  negotiation = @open.get(id) else panic("only an open negotiation is ended")
+  @open.remove(id)
+  @ended.insert(id, Ended { negotiation, ending })
 }

@@ -23,6 +23,9 @@ pub fn run(
       if not workshops.has(to) { fail Refusal.no_such_workshop }
       return "OK {trading.offer(edit state, caller, to, proposal, now)} 1"
     }
+    :counter(id, seen, proposal) =>
+      return "OK {id} {trading.counter(edit state, caller, id, seen, proposal, now)}"
+    :withdraw(id) => trading.withdraw(edit state, caller, id, now)
   }
 
   "OK"

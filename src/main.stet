@@ -8,6 +8,7 @@ import tasks
 import server/config
 import server/listener
 import server/saved_state
+import server/saved_state_disk
 import ./names { Workshop }
 import ./state { database }
 import ./talk
@@ -45,7 +46,7 @@ fn main() {
   options = cli.read<Options>("exchange")
   tokens = read_tokens()
   data: Path = options.data?.path() else "data"
-  with saved_state.Store = database.open_in(data) {
+  with saved_state.Store = saved_state_disk.open_in(database, data) {
     database.upkeep().run(() => serve(options.listen, tokens))
   }
 }

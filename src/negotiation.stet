@@ -1,11 +1,14 @@
 // One negotiation between two workshops: an offer, and the counteroffers that replace it.
 import server/store
 import ./names { Workshop }
+import ./refusal { Refusal }
 import ./terms { Terms }
 
 // Both count from 1. The first offer is revision 1, and each counteroffer is the next.
 pub type OfferId = distinct Int
 pub type Revision = distinct Int
+
+pub type Ending = withdrawn(by: Workshop)
 
 // Only the latest terms are kept, so no earlier ones can be settled.
 pub type Negotiation {
@@ -19,4 +22,27 @@ pub Negotiation is store.Row
 
 pub fn Negotiation.new(terms: Terms, expires: Moment) -> Negotiation {
   Negotiation { opener: terms.offered.workshop, revision: Revision(1), terms, expires }
+}
+
+pub fn Negotiation.has_expired(self, now: Moment) -> Bool { now >= @expires }
+
+// Fails unless `seen` is the latest revision, and its time hasn't run out.
+fn Negotiation.check_is_current(self, seen: Revision, now: Moment) {
+  if @has_expired(now) { fail Refusal.expired }
+  if seen != @revision { fail Refusal.stale_terms }
+}
+
+// Replaces the terms. Either party may, but only if it has seen the latest ones.
+pub fn Negotiation.counter(edit self, seen: Revision, terms: Terms, expires: Moment, now: Moment) {
+  claim succeeds == (seen == old @revision and now < old @expires)
+
+  // New terms get a new number, so an acceptance of the old ones can't be taken for them.
+  claim if succeeds {
+    Int(@revision) == Int(seen) + 1 and @terms == terms and @expires == expires
+  }
+
+  @check_is_current(seen, now)
+  @revision = Revision(Int(@revision) + 1)
+  @terms = terms
+  @expires = expires
 }

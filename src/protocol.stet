@@ -1,6 +1,6 @@
 // Parses a line into a request. README.md describes the protocol.
 import ./names { Block, Workshop }
-import ./negotiation { OfferId }
+import ./negotiation { OfferId, Revision }
 import ./refusal { Refusal }
 import ./slabs { Number, Run, SlabId }
 import ./trading { Proposal }
@@ -22,6 +22,8 @@ pub type Command =
   | protect(Run)
   | unprotect(Run)
   | offer(to: Workshop, proposal: Proposal)
+  | counter(id: OfferId, seen: Revision, proposal: Proposal)
+  | withdraw(OfferId)
 
 // Returns the token in a connection's first line, or none if that isn't a HELLO.
 pub fn parse_hello(line: [u8]) -> Text? {
@@ -38,6 +40,10 @@ pub fn parse(line: [u8]) -> Request {
     ["UNPROTECT", run] => :command(:unprotect(parse_run(run)))
     ["OFFER", to, offered, "FOR", wanted, seconds] =>
       :command(:offer(parse_workshop(to), parse_proposal(offered, wanted, seconds)))
+    ["COUNTER", id, seen, offered, "FOR", wanted, seconds] => :command(
+      :counter(parse_offer_id(id), parse_revision(seen), parse_proposal(offered, wanted, seconds))
+    )
+    ["WITHDRAW", id] => :command(:withdraw(parse_offer_id(id)))
     ["WORKSHOPS"] => :query(:workshops)
     ["STOCK", holder] => :query(:stock(parse_workshop(holder), none))
     ["STOCK", holder, after] => :query(:stock(parse_workshop(holder), parse_slab(after)))
@@ -51,8 +57,8 @@ pub fn parse(line: [u8]) -> Request {
 }
 
 fn is_command(word: Str) -> Bool {
-  word is "LIST" | "DELIST" | "PROTECT" | "UNPROTECT" | "OFFER" | "WORKSHOPS" | "STOCK" | "BLOCK"
-    | "OFFERS" | "SHOW"
+  word is "LIST" | "DELIST" | "PROTECT" | "UNPROTECT" | "OFFER" | "COUNTER" | "WITHDRAW"
+    | "WORKSHOPS" | "STOCK" | "BLOCK" | "OFFERS" | "SHOW"
 }
 
 fn parse_proposal(offered: Str, wanted: Str, seconds: Str) -> Proposal {
@@ -104,5 +110,7 @@ fn parse_block(word: Str) -> Block { Block.of(word) else fail Refusal.malformed 
 fn parse_number(word: Str) -> Number { Number.of(parse_digits(word)) else fail Refusal.malformed }
 
 fn parse_offer_id(word: Str) -> OfferId { OfferId(parse_digits(word)) }
+
+fn parse_revision(word: Str) -> Revision { Revision(parse_digits(word)) }
 
 fn parse_digits(word: Str) -> Int { word.parse_digits(10) else fail Refusal.malformed }

@@ -20,6 +20,9 @@ pub fn run(state: State, workshops: [Text], caller: Workshop, query: Query) -> T
       open = state.book.open.all_with_key(it => it.party, caller)
       replies.offers(open.after(after).limit(offers_per_page).to_list())
     }
-    :show(id) => replies.offers([(id, state.book.find_open(caller, id))])
+    :show(id) => {
+      if state.book.find_ended(caller, id) is some(ended) { return replies.ended_offer(id, ended) }
+      replies.offers([(id, state.book.find_open(caller, id))])
+    }
   }
 }

@@ -18,4 +18,7 @@ pub table Refusal   | explanation: Str {
   no_such_offer     | "you have no offer with that number"
   own_offer         | "a workshop can't be on both ends of an offer"
   too_many_offers   | "one of the workshops has too many open offers"
+  stale_terms       | "those aren't the latest terms"
+  expired           | "that offer has expired"
+  withdrawn         | "that offer was withdrawn"
 }

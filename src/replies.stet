@@ -1,7 +1,8 @@
 // Writes what the server sends. None of it ends with a line break, which talk.stet adds.
 import error
 import time
-import ./negotiation { Negotiation, OfferId }
+import ./book { Ended }
+import ./negotiation { Ending, Negotiation, OfferId }
 import ./refusal { Refusal }
 import ./slabs { Run, SlabId }
 import ./stock { Slab }
@@ -25,6 +26,16 @@ pub fn slabs(rows: [(SlabId, Slab)]) -> Text {
 
 pub fn offers(rows: [(OfferId, Negotiation)]) -> Text {
   listing(rows.map(((id, negotiation)) => offer_line(id, negotiation)))
+}
+
+pub fn ended_offer(id: OfferId, ended: Ended) -> Text {
+  listing([offer_line(id, ended.negotiation), ending_line(id, ended.ending)])
+}
+
+fn ending_line(id: OfferId, ending: Ending) -> Text {
+  match ending {
+    :withdrawn(by) => "ENDED {id} withdrawn {by}"
+  }
 }
 
 fn offer_line(id: OfferId, negotiation: Negotiation) -> Text {

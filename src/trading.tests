@@ -73,3 +73,29 @@ test "a workshop has at most 1,000 open offers, which are listed 100 at a time" 
   expect desk.send("bo OFFERS").starts_with("OK 100\nOFFER 1 ")
   expect desk.send("bo OFFERS 950").starts_with("OK 50\nOFFER 951 ")
 }
+
+test "either party counters the latest terms, and nobody else does" {
+  var desk = stocked()
+  desk.prepare(["ann OFFER bo onyx:1 FOR jade:1-2 60"])
+  expect desk.send("cy COUNTER 1 1 tufa:1 FOR onyx:1 60") == "ERR no_such_offer"
+  expect desk.send("bo COUNTER 1 1 jade:1 FOR tufa:1 60") == "ERR not_held"
+  expect desk.send("bo COUNTER 1 1 jade:1 FOR onyx:1-2 60") == "OK 1 2"
+  expect desk.send("ann COUNTER 1 {each(1, 3)} onyx:1 FOR jade:1 60") == "ERR stale_terms"
+  expect desk.send("bo COUNTER 1 2 jade:1 FOR onyx:1 120") == "OK 1 3"
+  expect desk.send("ann OFFERS")
+    == "OK 1\nOFFER 1 3 bo jade:1 FOR ann onyx:1 UNTIL 1970-01-01T00:02:00.000Z"
+}
+
+test "either party withdraws, and the negotiation is then over" {
+  var desk = stocked()
+  desk.prepare(["ann OFFER bo onyx:1 FOR jade:1 60"])
+  party = each("ann", "bo")
+  expect desk.send("cy WITHDRAW 1") == "ERR no_such_offer"
+  expect desk.send("{party} WITHDRAW 1") == "OK"
+  expect desk.send("bo OFFERS") == "OK 0"
+  expect desk.send("bo SHOW 1").ends_with("\nENDED 1 withdrawn {party}")
+  expect desk.send("bo WITHDRAW 1") == "ERR withdrawn"
+  expect desk.send("bo COUNTER 1 1 jade:1 FOR onyx:1 60") == "ERR withdrawn"
+  expect desk.send("cy {each("SHOW", "WITHDRAW")} 1") == "ERR no_such_offer"
+  expect desk.send("ann OFFER bo onyx:1 FOR jade:1 60") == "OK 2 1"
+}
