@@ -3,6 +3,7 @@ import server/store
 import ./names { Workshop }
 import ./negotiation { Ending, Negotiation, OfferId }
 import ./refusal { Refusal }
+import ./slabs { SlabId }
 
 // This limits the work of one settlement, which may withdraw all of both parties' offers.
 const max_open_per_workshop = 1_000
@@ -46,7 +47,8 @@ pub fn Book.find_open(self, caller: Workshop, id: OfferId) -> Negotiation {
 
   if @open.get(id) is some(found) and found.terms.has_party(caller) { return found }
   fail match @find_ended(caller, id)?.ending {
-    some(:withdrawn(_)) => Refusal.withdrawn
+    some(:settled) => Refusal.settled
+    some(:withdrawn(_) | :slab_traded | :slab_delisted) => Refusal.withdrawn
     none => Refusal.no_such_offer
   }
 }
@@ -78,6 +80,9 @@ pub fn Book.add(edit self, negotiation: Negotiation) -> OfferId {
 
 pub fn Book.revise(edit self, id: OfferId, negotiation: Negotiation) {
   require @open.has(id)
+  claim every other: OfferId {
+    @open.row(other) == if other == id { some(negotiation) } else { (old @open).row(other) }
+  }
 
   @open.put(id, negotiation)
 }
@@ -90,4 +95,33 @@ pub fn Book.end(edit self, id: OfferId, ending: Ending) {
   negotiation = @open.get(id) else panic("only an open negotiation is ended")
   @open.remove(id)
   @ended.insert(id, Ended { negotiation, ending })
+}
+
+// Ends each of a workshop's negotiations that names any of these slabs.
+pub fn Book.end_naming(edit self, party: Workshop, slabs: Set<SlabId>, ending: Ending) {
+  claim every id: OfferId {
+    @open.row(id) == if (old self).names(id, party, slabs) { none } else { (old @open).row(id) }
+  }
+
+  ids = @find_naming(party, slabs)
+  for done, next in ids {
+    invariant every id: OfferId {
+      @open.row(id) == if ids[..done].has(id) { none } else { (old @open).row(id) }
+    }
+
+    @end(next, ending)
+  }
+}
+
+fn Book.find_naming(self, party: Workshop, slabs: Set<SlabId>) -> List<OfferId> {
+  claim every id: OfferId { result.has(id) == @names(id, party, slabs) }
+
+  ids = @open.all_with_key(it => it.party, party).keys()
+  ids.filter(id => @open.get(id) is some(found) and found.terms.has_any(slabs))
+}
+
+pub spec fn Book.names(self, id: OfferId, party: Workshop, slabs: Set<SlabId>) -> Bool {
+  @open.row(id) is some(found)
+    and found.terms.has_party(party)
+    and any slab in slabs { found.terms.has(slab) }
 }

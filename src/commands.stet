@@ -16,7 +16,7 @@ pub fn run(
 ) -> Text {
   match command {
     :list(run) => state.stock.list(caller, run)
-    :delist(run) => state.stock.delist(caller, Set.of(run.slabs()))
+    :delist(run) => trading.delist(edit state, caller, run)
     :protect(run) => state.stock.protect(caller, run)
     :unprotect(run) => state.stock.unprotect(caller, run)
     :offer(to, proposal) => {
@@ -25,6 +25,7 @@ pub fn run(
     }
     :counter(id, seen, proposal) =>
       return "OK {id} {trading.counter(edit state, caller, id, seen, proposal, now)}"
+    :accept(id, seen) => trading.accept(edit state, caller, id, seen, now)
     :withdraw(id) => trading.withdraw(edit state, caller, id, now)
   }
 

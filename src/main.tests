@@ -1,4 +1,5 @@
 // These tests run the real main on a simulated network, disk and clock.
+import tasks
 import server/scenarios { checkpoint, power_loss, send_sigterm, start, wait, write_bytes }
 
 with scenarios
@@ -76,5 +77,46 @@ test "a client is told why the server ends its connection" {
 test "the server doesn't start if a workshop's name couldn't be written in a request" {
   scenarios.run(main, autostart: false, settings: ["WORKSHOPS=Ann:0123456789abcdef"], () => {
     expect scenarios.run_command("--listen 127.0.0.1:8090").exit_code == 2
+  })
+}
+
+// Ann offers the same slab to Bo, as offer 1, and to Cy, as offer 2.
+fn offer_one_slab_twice() {
+  expect send("ann", "LIST onyx:1") == "OK"
+  expect send("bo", "LIST onyx:2") == "OK"
+  expect send("cy", "LIST onyx:3") == "OK"
+  expect send("ann", "OFFER bo onyx:1 FOR onyx:2 86400") == "OK 1 1"
+  expect send("ann", "OFFER cy onyx:1 FOR onyx:3 86400") == "OK 2 1"
+}
+
+const nothing_swapped = "OK 3\nSLAB onyx:1 ann\nSLAB onyx:2 bo\nSLAB onyx:3 cy"
+const swapped_with_bo = "OK 3\nSLAB onyx:1 bo\nSLAB onyx:2 ann\nSLAB onyx:3 cy"
+const swapped_with_cy = "OK 3\nSLAB onyx:1 cy\nSLAB onyx:2 bo\nSLAB onyx:3 ann"
+
+// Sends each request on its connection at the same time, in every order that the server might
+// take them. Returns whether each one succeeded.
+fn race(requests: [(Str, Str)]) -> List<Bool> {
+  replies = simulate(only: [], () => tasks.map(requests, ((name, request)) => send(name, request)))
+  expect replies.all(reply => reply.starts_with("OK") or reply.starts_with("ERR"))
+  replies.map(reply => reply.starts_with("OK"))
+}
+
+test "when two workshops accept the same slab at once, exactly one gets it" {
+  with_server(() => {
+    offer_one_slab_twice()
+    won = race([("bo", "ACCEPT 1 1"), ("cy", "ACCEPT 2 1")])
+    expect won[0] != won[1]
+    expect send("ann", "BLOCK onyx") == if won[0] { swapped_with_bo } else { swapped_with_cy }
+    expect send("ann", "OFFERS") == "OK 0"
+  })
+}
+
+test "an acceptance and a change of mind at once don't both succeed" {
+  with_server(() => {
+    offer_one_slab_twice()
+    change = each("WITHDRAW 1", "COUNTER 1 1 onyx:1 FOR onyx:2 60")
+    won = race([("bo", "ACCEPT 1 1"), ("ann", change)])
+    expect won[0] != won[1]
+    expect send("ann", "BLOCK onyx") == if won[0] { swapped_with_bo } else { nothing_swapped }
   })
 }

@@ -8,7 +8,11 @@ import ./terms { Terms }
 pub type OfferId = distinct Int
 pub type Revision = distinct Int
 
-pub type Ending = withdrawn(by: Workshop)
+pub type Ending =
+  | settled
+  | withdrawn(by: Workshop)
+  | slab_traded    // Another swap took one of its slabs.
+  | slab_delisted  // One of its slabs was taken off the exchange.
 
 // Only the latest terms are kept, so no earlier ones can be settled.
 pub type Negotiation {
@@ -45,4 +49,10 @@ pub fn Negotiation.counter(edit self, seen: Revision, terms: Terms, expires: Mom
   @revision = Revision(Int(@revision) + 1)
   @terms = terms
   @expires = expires
+}
+
+// Fails unless the caller can settle these terms now.
+pub fn Negotiation.check_can_accept(self, caller: Workshop, seen: Revision, now: Moment) {
+  @check_is_current(seen, now)
+  if caller != @terms.wanted.workshop { fail Refusal.own_offer }
 }

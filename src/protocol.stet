@@ -23,6 +23,7 @@ pub type Command =
   | unprotect(Run)
   | offer(to: Workshop, proposal: Proposal)
   | counter(id: OfferId, seen: Revision, proposal: Proposal)
+  | accept(id: OfferId, seen: Revision)
   | withdraw(OfferId)
 
 // Returns the token in a connection's first line, or none if that isn't a HELLO.
@@ -43,6 +44,7 @@ pub fn parse(line: [u8]) -> Request {
     ["COUNTER", id, seen, offered, "FOR", wanted, seconds] => :command(
       :counter(parse_offer_id(id), parse_revision(seen), parse_proposal(offered, wanted, seconds))
     )
+    ["ACCEPT", id, seen] => :command(:accept(parse_offer_id(id), parse_revision(seen)))
     ["WITHDRAW", id] => :command(:withdraw(parse_offer_id(id)))
     ["WORKSHOPS"] => :query(:workshops)
     ["STOCK", holder] => :query(:stock(parse_workshop(holder), none))
@@ -57,7 +59,7 @@ pub fn parse(line: [u8]) -> Request {
 }
 
 fn is_command(word: Str) -> Bool {
-  word is "LIST" | "DELIST" | "PROTECT" | "UNPROTECT" | "OFFER" | "COUNTER" | "WITHDRAW"
+  word is "LIST" | "DELIST" | "PROTECT" | "UNPROTECT" | "OFFER" | "COUNTER" | "ACCEPT" | "WITHDRAW"
     | "WORKSHOPS" | "STOCK" | "BLOCK" | "OFFERS" | "SHOW"
 }
 

@@ -21,4 +21,5 @@ pub table Refusal   | explanation: Str {
   stale_terms       | "those aren't the latest terms"
   expired           | "that offer has expired"
   withdrawn         | "that offer was withdrawn"
+  settled           | "that offer has already been settled"
 }

@@ -3,7 +3,10 @@
 import server/saved_state
 import server/store
 import ./book { Book }
+import ./negotiation { OfferId }
+import ./slabs { SlabId }
 import ./stock { Stock }
+import ./terms { Terms }
 
 pub type State { pub stock: Stock = Stock.new(), pub book: Book = Book.new() }
 
@@ -20,6 +23,20 @@ pub State is saved_state.Stored {
 }
 
 // What's true of a new exchange, and is kept true by every change that's saved.
-pub spec fn State.is_valid(self) -> Bool { @stock.runs_are_whole() }
+pub spec fn State.is_valid(self) -> Bool { @stock.runs_are_whole() and @offers_are_backed() }
+
+// No open offer names a slab that has been traded away or delisted.
+pub spec fn State.offers_are_backed(self) -> Bool {
+  every id: OfferId {
+    if @book.open.row(id) is some(open) { is_backed(open.terms, @stock) }
+  }
+}
+
+pub spec fn is_backed(terms: Terms, stock: Stock) -> Bool {
+  every slab: SlabId {
+    (not terms.offered.has(slab) or stock.holder(slab) == terms.offered.workshop)
+      and (not terms.wanted.has(slab) or stock.holder(slab) == terms.wanted.workshop)
+  }
+}
 
 pub proof fn new_state_is_valid() { claim State.new().is_valid() }

@@ -136,6 +136,25 @@ pub fn Stock.unprotect(edit self, workshop: Workshop, run: Run) {
   fill(edit @slabs, run, Slab { holder: workshop })
 }
 
+// Moves slabs from one workshop to another. A protected run stays protected.
+pub fn Stock.hand_over(edit self, from: Workshop, to: Workshop, ids: Set<SlabId>) {
+  claim if (old self).runs_are_whole() { @runs_are_whole() }
+  claim succeeds == (old self).can_give(from, ids)
+  claim every id: SlabId {
+    @slabs.row(id)
+      == if succeeds and ids.has(id) {
+        some(Slab { holder: to, protected_run: (old self).protected_run(id) })
+      } else {
+        (old @slabs).row(id)
+      }
+  }
+
+  @check_can_give(from, ids)
+  for id in ids {
+    @slabs.put(id, Slab { holder: to, protected_run: @protected_run(id) })
+  }
+}
+
 // Gives each of a run's slabs the same row.
 fn fill(edit table: Slabs, run: Run, slab: Slab) {
   claim every id: SlabId {

@@ -48,3 +48,11 @@ pub fn Terms.has_party(self, workshop: Workshop) -> Bool {
 pub fn Terms.other_party(self, party: Workshop) -> Workshop {
   if party == @offered.workshop { @wanted.workshop } else { @offered.workshop }
 }
+
+pub spec fn Terms.has(self, slab: SlabId) -> Bool { @offered.has(slab) or @wanted.has(slab) }
+
+pub fn Terms.has_any(self, ids: Set<SlabId>) -> Bool {
+  claim result == any id in ids { @has(id) }
+
+  @offered.slabs().has_any(ids) or @wanted.slabs().has_any(ids)
+}

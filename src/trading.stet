@@ -2,8 +2,8 @@
 import ./names { Workshop }
 import ./negotiation { Negotiation, OfferId, Revision }
 import ./refusal { Refusal }
-import ./slabs { Run }
-import ./state { State }
+import ./slabs { Run, SlabId }
+import ./state { State, is_backed }
 import ./stock { Stock }
 import ./terms { Side, Terms }
 
@@ -17,6 +17,8 @@ pub fn offer(
   proposal: Proposal,
   now: Moment,
 ) -> OfferId {
+  claim if succeeds and (old state).is_valid() { state.is_valid() }
+
   terms = feasible_terms(state.stock, caller, to, proposal)
   state.book.add(Negotiation(terms, now + proposal.lifetime))
 }
@@ -30,6 +32,8 @@ pub fn counter(
   proposal: Proposal,
   now: Moment,
 ) -> Revision {
+  claim if succeeds and (old state).is_valid() { state.is_valid() }
+
   var negotiation = state.book.find_open(caller, id)
   terms = feasible_terms(state.stock, caller, negotiation.terms.other_party(caller), proposal)
   negotiation.counter(seen, terms, now + proposal.lifetime, now)
@@ -37,14 +41,92 @@ pub fn counter(
   negotiation.revision
 }
 
+// Settles a swap. If this fails, discard the state, since one side may have been handed over.
+pub fn accept(edit state: State, caller: Workshop, id: OfferId, seen: Revision, now: Moment) {
+  claim if succeeds and (old state).is_valid() { state.is_valid() }
+
+  // **Consent.** It settles exactly when these are the latest terms, they were put to the caller
+  // and are in time, and each side holds its slabs and can give them without breaking up a run.
+  claim succeeds
+    == ((old state).book.open.row(id) is some(agreed)
+      and seen == agreed.revision
+      and caller == agreed.terms.wanted.workshop
+      and now < agreed.expires
+      and can_give((old state).stock, agreed.terms.offered)
+      and can_give((old state).stock, agreed.terms.wanted))
+
+  // **The swap.** Each side gets all of the other's slabs, and no other slab moves.
+  claim if succeeds and (old state).book.open.row(id) is some(agreed) {
+    every slab: SlabId {
+      state.stock.holder(slab)
+        == if agreed.terms.offered.has(slab) {
+          some(agreed.terms.wanted.workshop)
+        } else if agreed.terms.wanted.has(slab) {
+          some(agreed.terms.offered.workshop)
+        } else {
+          (old state).stock.holder(slab)
+        }
+    }
+  }
+
+  claim every slab: SlabId {
+    state.stock.protected_run(slab) == (old state).stock.protected_run(slab)
+  }
+
+  // **Conflicts.** This offer ends, and so do just those that share a slab with it.
+  claim if succeeds and (old state).is_valid() and (old state).book.open.row(id) is some(agreed) {
+    every other: OfferId {
+      if (old state).book.open.row(other) is some(was) {
+        state.book.open.row(other)
+          == if other == id or any slab: SlabId { agreed.terms.has(slab) and was.terms.has(slab) } {
+            none
+          } else {
+            some(was)
+          }
+      }
+    }
+  }
+
+  negotiation = state.book.find_open(caller, id)
+  negotiation.check_can_accept(caller, seen, now)
+  Terms { offered, wanted } = negotiation.terms
+  (offered_slabs, wanted_slabs) = (offered.slabs(), wanted.slabs())
+
+  // This is checked before anything moves, so that a side can't pay with what it has just been
+  // given.
+  state.stock.check_can_give(caller, wanted_slabs)
+  state.stock.hand_over(offered.workshop, caller, offered_slabs)
+  state.stock.hand_over(caller, offered.workshop, wanted_slabs)
+
+  // Any offer that names a slab has its holder as a party (see State.is_valid).
+  state.book.end(id, :settled)
+  state.book.end_naming(offered.workshop, offered_slabs, :slab_traded)
+  state.book.end_naming(caller, wanted_slabs, :slab_traded)
+}
+
+spec fn can_give(stock: Stock, side: Side) -> Bool { stock.can_give(side.workshop, side.slabs()) }
+
+// Takes slabs off the exchange, along with the offers that name them.
+pub fn delist(edit state: State, caller: Workshop, run: Run) {
+  claim if succeeds and (old state).is_valid() { state.is_valid() }
+
+  ids = Set.of(run.slabs())
+  state.stock.delist(caller, ids)
+  state.book.end_naming(caller, ids, :slab_delisted)
+}
+
 // Either party can walk away, whoever wrote the latest terms.
 pub fn withdraw(edit state: State, caller: Workshop, id: OfferId, now: Moment) {
+  claim if succeeds and (old state).is_valid() { state.is_valid() }
+
   if state.book.find_open(caller, id).has_expired(now) { fail Refusal.expired }
   state.book.end(id, :withdrawn(caller))
 }
 
 // Fails unless the swap could be settled as the stock now stands.
 fn feasible_terms(stock: Stock, from: Workshop, to: Workshop, proposal: Proposal) -> Terms {
+  claim if succeeds { is_backed(result, stock) }
+
   terms = Terms(Side(from, proposal.offered), Side(to, proposal.wanted))
   stock.check_can_give(from, terms.offered.slabs())
   stock.check_can_give(to, terms.wanted.slabs())
