@@ -14,6 +14,7 @@ const max_opened_with_one_workshop = 50
 pub data OpenIndexes {
   party: store.Index<Workshop>,
   opener_and_other: store.Index<(Workshop, Workshop)>,
+  expires: store.Due,
 }
 
 pub OpenIndexes is store.Indexes<OfferId, Negotiation> {
@@ -21,6 +22,7 @@ pub OpenIndexes is store.Indexes<OfferId, Negotiation> {
     @party.add(negotiation.terms.offered.workshop)
     @party.add(negotiation.terms.wanted.workshop)
     @opener_and_other.add(opener_and_other(negotiation))
+    @expires.add(negotiation.expires)
   }
 }
 
@@ -48,6 +50,7 @@ pub fn Book.find_open(self, caller: Workshop, id: OfferId) -> Negotiation {
   if @open.get(id) is some(found) and found.terms.has_party(caller) { return found }
   fail match @find_ended(caller, id)?.ending {
     some(:settled) => Refusal.settled
+    some(:expired) => Refusal.expired
     some(:withdrawn(_) | :slab_traded | :slab_delisted) => Refusal.withdrawn
     none => Refusal.no_such_offer
   }

@@ -6,6 +6,7 @@ import net
 import system
 import tasks
 import server/config
+import server/jobs
 import server/listener
 import server/saved_state
 import server/saved_state_disk
@@ -27,6 +28,15 @@ fn read_tokens() -> config.Tokens {
   tokens
 }
 
+// This only records the ending. A command looks at the time itself, so it can't get in ahead.
+fn expire_offers() {
+  jobs.when_due(
+    database,
+    state => state.book.open.times(it => it.expires),
+    (state, _, id) => state.book.end(id, :expired),
+  )
+}
+
 fn serve(address: net.Address, tokens: config.Tokens) {
   has_listened = listener.serve(
     address.host,
@@ -35,6 +45,7 @@ fn serve(address: net.Address, tokens: config.Tokens) {
     port => Console.line("listening on {address.line_with_port(port)}"),
     connection => talk.handle_connection(edit connection, tokens),
     talk.send_goodbye,
+    background: expire_offers,
   )
   if not has_listened { tasks.quit(1) }
 }

@@ -1,6 +1,8 @@
 // These tests run the real main on a simulated network, disk and clock.
 import tasks
-import server/scenarios { checkpoint, power_loss, send_sigterm, start, wait, write_bytes }
+import server/scenarios {
+  checkpoint, move_clock, power_loss, send_sigterm, start, wait, write_bytes,
+}
 
 with scenarios
 
@@ -118,5 +120,32 @@ test "an acceptance and a change of mind at once don't both succeed" {
     won = race([("bo", "ACCEPT 1 1"), ("ann", change)])
     expect won[0] != won[1]
     expect send("ann", "BLOCK onyx") == if won[0] { swapped_with_bo } else { nothing_swapped }
+  })
+}
+
+test "an offer expires by the deadline of its latest terms, and stays expired" {
+  with_server(() => {
+    offer_one_slab_twice()
+    expect send("ann", "COUNTER 1 1 onyx:1 FOR onyx:2 10") == "OK 1 2"
+    expect send("ann", "COUNTER 2 1 onyx:1 FOR onyx:3 10") == "OK 2 2"
+    expect send("ann", "COUNTER 2 2 onyx:1 FOR onyx:3 100") == "OK 2 3"
+    wait(12s)
+    expect send("bo", "SHOW 1").ends_with("\nENDED 1 expired")
+
+    move_clock(-1h)
+    expect send("bo", "ACCEPT 1 2").starts_with("ERR expired ")
+    expect send("cy", "ACCEPT 2 3") == "OK"
+  })
+}
+
+test "an offer expires while the server is down" {
+  with_server(() => {
+    offer_one_slab_twice()
+    power_loss()
+    move_clock(25h)
+    start([])
+    sign_in("later", "bo")
+    expect send("later", "ACCEPT 1 1").starts_with("ERR expired ")
+    expect send("later", "OFFERS") == "OK 0"
   })
 }

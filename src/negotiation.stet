@@ -10,6 +10,7 @@ pub type Revision = distinct Int
 
 pub type Ending =
   | settled
+  | expired
   | withdrawn(by: Workshop)
   | slab_traded    // Another swap took one of its slabs.
   | slab_delisted  // One of its slabs was taken off the exchange.

@@ -35,6 +35,7 @@ pub fn ended_offer(id: OfferId, ended: Ended) -> Text {
 fn ending_line(id: OfferId, ending: Ending) -> Text {
   match ending {
     :settled => "ENDED {id} settled"
+    :expired => "ENDED {id} expired"
     :withdrawn(by) => "ENDED {id} withdrawn {by}"
     :slab_traded => "ENDED {id} slab_traded"
     :slab_delisted => "ENDED {id} slab_delisted"

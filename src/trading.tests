@@ -156,3 +156,13 @@ test "a protected run is still protected when it has changed hands" {
   expect desk.send("ann UNPROTECT onyx:1-2") == "ERR not_held"
   expect desk.send("bo UNPROTECT onyx:1-2") == "OK"
 }
+
+test "an offer is over at its deadline, even before that has been recorded" {
+  var desk = stocked()
+  desk.prepare(["ann OFFER bo onyx:1 FOR jade:1 60"])
+  request = each("bo ACCEPT 1 1", "bo COUNTER 1 1 jade:2 FOR onyx:1 60", "ann WITHDRAW 1")
+  desk.now = Moment.epoch() + 60s
+  expect desk.send(request) == "ERR expired"
+  desk.now = Moment.epoch() + 59_999ms
+  desk.prepare([request])
+}
