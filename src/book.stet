@@ -1,5 +1,7 @@
-// All of the negotiations. Only this module can open, change or end one.
+// All of the negotiations. Only this module can open, change or end one, and it tells both parties
+// each time.
 import server/store
+import ./feed { Feed }
 import ./names { Workshop }
 import ./negotiation { Ending, Negotiation, OfferId }
 import ./refusal { Refusal }
@@ -36,6 +38,7 @@ pub data Ended { negotiation: Negotiation, ending: Ending }
 pub type Book {
   pub readonly open: store.Table<OfferId, Negotiation, store.InMemory, OpenIndexes> = store.Table(),
   ended: store.Table<OfferId, Ended, store.OnDisk> = store.Table(),
+  pub readonly feed: Feed = Feed.new(),
 }
 
 pub Book is store.Tables { may edit }
@@ -78,6 +81,7 @@ pub fn Book.add(edit self, negotiation: Negotiation) -> OfferId {
 
   id = OfferId(@open.size() + @ended.size() + 1)
   @open.insert(id, negotiation)
+  @feed.tell_parties(negotiation.terms, :proposed(id, negotiation))
   id
 }
 
@@ -88,6 +92,7 @@ pub fn Book.revise(edit self, id: OfferId, negotiation: Negotiation) {
   }
 
   @open.put(id, negotiation)
+  @feed.tell_parties(negotiation.terms, :proposed(id, negotiation))
 }
 
 pub fn Book.end(edit self, id: OfferId, ending: Ending) {
@@ -98,6 +103,7 @@ pub fn Book.end(edit self, id: OfferId, ending: Ending) {
   negotiation = @open.get(id) else panic("only an open negotiation is ended")
   @open.remove(id)
   @ended.insert(id, Ended { negotiation, ending })
+  @feed.tell_parties(negotiation.terms, :ended(id, ending))
 }
 
 // Ends each of a workshop's negotiations that names any of these slabs.

@@ -25,6 +25,7 @@ pub fn Desk.prepare(edit self, lines: [Str]) {
 fn Desk.respond(edit self, caller: Workshop, request: Str) -> Text {
   match protocol.parse(request) {
     :query(query) => queries.run(@state, @workshops, caller, query)
+    :follow(_) => panic("following takes a connection")
     :command(command) => {
       var draft = copy @state
       reply = commands.run(edit draft, @workshops, caller, command, @now)

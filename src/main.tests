@@ -1,7 +1,7 @@
 // These tests run the real main on a simulated network, disk and clock.
 import tasks
 import server/scenarios {
-  checkpoint, move_clock, power_loss, send_sigterm, start, wait, write_bytes,
+  checkpoint, close, move_clock, power_loss, send_sigterm, start, wait, write_bytes,
 }
 
 with scenarios
@@ -147,5 +147,56 @@ test "an offer expires while the server is down" {
     sign_in("later", "bo")
     expect send("later", "ACCEPT 1 1").starts_with("ERR expired ")
     expect send("later", "OFFERS") == "OK 0"
+  })
+}
+
+// Returns the lines of a reply, without the deadlines of any offers.
+fn undated(reply: Str) -> List<Text> { reply.lines().map(line => Text(line.cut_text(" UNTIL ").0)) }
+
+test "a follower is told at once what happens in its own negotiations, and in no others" {
+  with_server(() => {
+    for workshop in ["bo", "cy"] {
+      sign_in("{workshop}-feed", workshop)
+      expect send("{workshop}-feed", "FOLLOW 0") == "OK 0"
+    }
+
+    offer_one_slab_twice()
+    expect undated(receive("bo-feed")) == ["EVENT 1 OFFER 1 1 ann onyx:1 FOR bo onyx:2"]
+    expect send("bo", "ACCEPT 1 1") == "OK"
+    expect receive("bo-feed") == "EVENT 2 ENDED 1 settled"
+    expect undated(receive("cy-feed"))
+      == ["EVENT 1 OFFER 2 1 ann onyx:1 FOR cy onyx:3", "EVENT 2 ENDED 2 slab_traded"]
+  })
+}
+
+test "a follower can send commands too, and isn't dropped for being silent" {
+  with_server(() => {
+    offer_one_slab_twice()
+    expect send("bo", "FOLLOW 1") == "OK 1"
+    expect undated(send("bo", "COUNTER 1 1 onyx:2 FOR onyx:1 3600"))
+      == ["OK 1 2", "EVENT 2 OFFER 1 2 bo onyx:2 FOR ann onyx:1"]
+    wait(2h)
+    expect receive("bo") == "EVENT 3 ENDED 1 expired"
+    expect receive("cy") == "BYE idle"
+
+    send_sigterm()
+    expect receive("bo") == "BYE shutting_down"
+  })
+}
+
+test "a workshop that reconnects gets just what it missed, even after a power failure" {
+  with_server(() => {
+    offer_one_slab_twice()
+    close("bo")
+    for revision in 1..=120 {
+      expect send("ann", "COUNTER 1 {revision} onyx:1 FOR onyx:2 600") == "OK 1 {revision + 1}"
+    }
+
+    power_loss()
+    start([])
+    sign_in("later", "bo")
+    expect send("later", "FOLLOW 122").starts_with("ERR no_such_event ")
+    missed = List.filled_by(120, i => "EVENT {i + 2} OFFER 1 {i + 2} ann onyx:1 FOR bo onyx:2")
+    expect undated(send("later", "FOLLOW 1")) == ["OK 121"] + missed
   })
 }

@@ -7,7 +7,7 @@ import ./trading { Proposal }
 
 const max_lifetime_seconds = 365 * 24 * 60 * 60
 
-pub type Request = query(Query) | command(Command)
+pub type Request = query(Query) | command(Command) | follow(seen: Int)
 
 pub type Query =
   | workshops
@@ -53,6 +53,7 @@ pub fn parse(line: [u8]) -> Request {
     ["OFFERS"] => :query(:offers(none))
     ["OFFERS", after] => :query(:offers(parse_offer_id(after)))
     ["SHOW", id] => :query(:show(parse_offer_id(id)))
+    ["FOLLOW", seen] => :follow(parse_digits(seen))
     [word, ..] if is_command(word) => fail Refusal.malformed
     else => fail Refusal.unknown_command
   }
@@ -60,7 +61,7 @@ pub fn parse(line: [u8]) -> Request {
 
 fn is_command(word: Str) -> Bool {
   word is "LIST" | "DELIST" | "PROTECT" | "UNPROTECT" | "OFFER" | "COUNTER" | "ACCEPT" | "WITHDRAW"
-    | "WORKSHOPS" | "STOCK" | "BLOCK" | "OFFERS" | "SHOW"
+    | "WORKSHOPS" | "STOCK" | "BLOCK" | "OFFERS" | "SHOW" | "FOLLOW"
 }
 
 fn parse_proposal(offered: Str, wanted: Str, seconds: Str) -> Proposal {

@@ -22,4 +22,5 @@ pub table Refusal   | explanation: Str {
   expired           | "that offer has expired"
   withdrawn         | "that offer was withdrawn"
   settled           | "that offer has already been settled"
+  no_such_event     | "you have had fewer events than that"
 }

@@ -2,6 +2,7 @@
 import error
 import time
 import ./book { Ended }
+import ./feed { Event }
 import ./negotiation { Ending, Negotiation, OfferId }
 import ./refusal { Refusal }
 import ./slabs { Run, SlabId }
@@ -30,6 +31,13 @@ pub fn offers(rows: [(OfferId, Negotiation)]) -> Text {
 
 pub fn ended_offer(id: OfferId, ended: Ended) -> Text {
   listing([offer_line(id, ended.negotiation), ending_line(id, ended.ending)])
+}
+
+pub fn event(number: Int, what: Event) -> Text {
+  match what {
+    :proposed(id, negotiation) => "EVENT {number} {offer_line(id, negotiation)}"
+    :ended(id, ending) => "EVENT {number} {ending_line(id, ending)}"
+  }
 }
 
 fn ending_line(id: OfferId, ending: Ending) -> Text {

@@ -17,6 +17,7 @@ import ./state { database }
 
 const max_line_size = 8_192
 const idle_timeout_after_sign_in = 30m
+const events_per_batch = 50
 
 pub const options: listener.Options = listener.Options {
   idle_timeout: 30s,
@@ -26,18 +27,26 @@ pub const options: listener.Options = listener.Options {
   memory_per_connection: 512 << 10,
 }
 
+type Session {
+  caller: Workshop,
+  workshops: List<Text>,
+  last_event_sent: Int? = none,  // This is none until the client sends FOLLOW.
+}
+
 pub fn handle_connection(edit connection: listener.Connection, tokens: config.Tokens) {
   caller = sign_in(edit connection, tokens) catch Refusal(reason) {
     return connection.send("{replies.refusal(reason)}\n")
   }
 
   connection.send("OK {caller}\n")
-  connection.idle_timeout = idle_timeout_after_sign_in
-  workshops = tokens.names()
+  var session = Session { caller, workshops: tokens.names() }
   loop {
-    connection.mark_idle()  // A shutdown doesn't wait for a connection that is between requests.
-    line = connection.read_line(max_line_size)
-    reply = respond(workshops, caller, line) catch e {
+    line = session.next_line(edit connection) catch error.Error(failure) {
+      Log.line("can't read a workshop's events: {failure}")
+      return connection.send("BYE unavailable\n")
+    }
+
+    reply = session.respond(line) catch e {
       match e {
         // The client may be speaking another protocol, so its later lines mustn't run as commands.
         Refusal(:unknown_command) => return connection.send("{replies.refusal(:unknown_command)}\n")
@@ -63,14 +72,50 @@ fn sign_in(edit connection: listener.Connection, tokens: config.Tokens) -> Works
   }
 }
 
-fn respond(workshops: [Text], caller: Workshop, line: [u8]) -> Text {
+// Waits for the next request, and meanwhile sends a follower its events. They're read from the
+// saved feed, so a slow follower holds up nobody and needs no queue of its own.
+fn Session.next_line(edit self, edit connection: listener.Connection) -> List<u8> {
+  var sent = @last_event_sent else {
+    connection.idle_timeout = idle_timeout_after_sign_in
+    connection.mark_idle()  // A shutdown doesn't wait for a connection that is between requests.
+    return connection.read_line(max_line_size)
+  }
+
+  connection.idle_timeout = forever  // A follower may only listen. TCP keepalive drops a dead one.
+  loop {
+    sent = send_events(edit connection, @caller, sent)
+    @last_event_sent = sent
+    news = database.watch(state => state.book.feed.latest(@caller) > sent)
+    connection.mark_idle()
+    return connection.read_line_or(max_line_size, news.key, () => news.is_due()) else continue
+  }
+}
+
+// Sends one batch of the events after `sent`, and returns the number of the last one.
+fn send_events(edit connection: listener.Connection, workshop: Workshop, sent: Int) -> Int {
+  events = store.read_state(
+    database.state(),
+    state => state.book.feed.after(workshop, sent, events_per_batch),
+  )
+  (last, _) = events.last() else return sent
+  connection.send(events.map(((number, event)) => "{replies.event(number, event)}\n").join(""))
+  last
+}
+
+fn Session.respond(edit self, line: [u8]) -> Text {
   match protocol.parse(line) {
     :query(query) =>
-      store.read_state(database.state(), state => queries.run(state, workshops, caller, query))
+      store.read_state(database.state(), state => queries.run(state, @workshops, @caller, query))
     :command(command) => database.change(
       rules.no_caller(),
-      (state, tx) => commands.run(edit state, workshops, caller, command, tx.now),
+      (state, tx) => commands.run(edit state, @workshops, @caller, command, tx.now),
     )
+    :follow(seen) => {
+      latest = database.state().book.feed.latest(@caller)
+      if seen > latest { fail Refusal.no_such_event }
+      @last_event_sent = seen
+      "OK {latest}"
+    }
   }
 }
 
