@@ -200,3 +200,15 @@ test "a workshop that reconnects gets just what it missed, even after a power fa
     expect undated(send("later", "FOLLOW 1")) == ["OK 121"] + missed
   })
 }
+
+test "a workshop that floods the exchange with offers is slowed, and can still settle" {
+  with_server(() => {
+    offer_one_slab_twice()
+    flood = "OFFER ann onyx:9 FOR onyx:1 60\n".repeat(1_100)
+    answers = write_bytes("bo", flood, 10s).bytes().utf8_lossy().lines().map(line => Text(line))
+    expect answers.size == 1_100 and answers[1_099].starts_with("ERR slow_down ")
+    expect answers[..1_000].all(answer => answer.starts_with("ERR not_held "))
+    expect send("cy", "COUNTER 2 1 onyx:3 FOR onyx:1 60") == "OK 2 2"
+    expect send("bo", "ACCEPT 1 1") == "OK"
+  })
+}

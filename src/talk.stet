@@ -5,6 +5,7 @@ import net
 import server/auth_throttle
 import server/config
 import server/listener
+import server/rate
 import server/rules
 import server/store
 import ./commands
@@ -18,6 +19,10 @@ import ./state { database }
 const max_line_size = 8_192
 const idle_timeout_after_sign_in = 30m
 const events_per_batch = 50
+
+// Every offer and counteroffer is kept for good, so this limits how fast one workshop uses the
+// disk.
+const proposal_rate = rate.Rate { name: "proposals", n: 3_600, per: 1h, burst: 1_000 }
 
 pub const options: listener.Options = listener.Options {
   idle_timeout: 30s,
@@ -106,10 +111,14 @@ fn Session.respond(edit self, line: [u8]) -> Text {
   match protocol.parse(line) {
     :query(query) =>
       store.read_state(database.state(), state => queries.run(state, @workshops, @caller, query))
-    :command(command) => database.change(
-      rules.no_caller(),
-      (state, tx) => commands.run(edit state, @workshops, @caller, command, tx.now),
-    )
+    :command(command) => {
+      is_proposal = command is :offer(_, _) | :counter(_, _, _)
+      if is_proposal and not rate.spend(proposal_rate, @caller, 1) { fail Refusal.slow_down }
+      database.change(
+        rules.no_caller(),
+        (state, tx) => commands.run(edit state, @workshops, @caller, command, tx.now),
+      )
+    }
     :follow(seen) => {
       latest = database.state().book.feed.latest(@caller)
       if seen > latest { fail Refusal.no_such_event }
