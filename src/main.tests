@@ -1,7 +1,7 @@
 // These tests run the real main on a simulated network, disk and clock.
 import tasks
 import server/scenarios {
-  checkpoint, close, move_clock, power_loss, send_sigterm, start, wait, write_bytes,
+  checkpoint, close, move_clock, power_loss, send_sigterm, set_disk_fault, start, wait, write_bytes,
 }
 
 with scenarios
@@ -210,5 +210,41 @@ test "a workshop that floods the exchange with offers is slowed, and can still s
     expect answers[..1_000].all(answer => answer.starts_with("ERR not_held "))
     expect send("cy", "COUNTER 2 1 onyx:3 FOR onyx:1 60") == "OK 2 2"
     expect send("bo", "ACCEPT 1 1") == "OK"
+  })
+}
+
+test "a swap that can't be saved is neither seen nor announced" {
+  with_server(() => {
+    offer_one_slab_twice()
+    expect send("cy", "FOLLOW 1") == "OK 1"
+    set_disk_fault(:full)
+    expect send("bo", "ACCEPT 1 1").starts_with("ERR unavailable ")
+    expect send("cy", "BLOCK onyx") == nothing_swapped
+
+    set_disk_fault(:ok)
+    expect send("bo", "ACCEPT 1 1") == "OK"
+    expect receive("cy") == "EVENT 2 ENDED 2 slab_traded"
+  })
+}
+
+// This runs many times, with a crash, a power loss, a full disk or a failed sync at each write.
+test "whatever fails, a swap happens whole or not at all, and a confirmed one is kept" {
+  with_server(() => {
+    offer_one_slab_twice()
+    reply = simulate(() => send("bo", "ACCEPT 1 1"))
+
+    power_loss()
+    start([])
+    sign_in("later", "ann")
+    holders = send("later", "BLOCK onyx")
+    open_count = send("later", "OFFERS").cut('\n').0
+    events = send("later", "FOLLOW 2")
+    if holders == swapped_with_bo {
+      expect open_count == "OK 0" and not reply.starts_with("ERR unavailable ")
+      expect events == "OK 4\nEVENT 3 ENDED 1 settled\nEVENT 4 ENDED 2 slab_traded"
+    } else {
+      expect holders == nothing_swapped and reply != "OK"
+      expect open_count == "OK 2" and events == "OK 2"
+    }
   })
 }
