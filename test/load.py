@@ -1,0 +1,128 @@
+#!/usr/bin/env python3
+"""Runs the built server with real sockets: racing acceptances, the largest sizes, and a kill."""
+import os
+import socket
+import subprocess
+import time
+from concurrent.futures import ThreadPoolExecutor
+
+PORT = int(os.environ["PORT"])
+TRADERS = [f"trader-{i}" for i in range(40)]
+NAMES = ["ann", "bo", "warehouse"] + TRADERS
+
+
+def token(name):
+    return f"{name}-0123456789abcdef"
+
+
+def start():
+    server = subprocess.Popen(
+        [os.environ["PROGRAM"], "--listen", f"127.0.0.1:{PORT}"],
+        env={**os.environ, "WORKSHOPS": ",".join(f"{name}:{token(name)}" for name in NAMES)},
+        stdout=subprocess.PIPE,
+    )
+    assert server.stdout.readline().startswith(b"listening on ")
+    return server
+
+
+class Client:
+    def __init__(self, name):
+        self.socket = socket.create_connection(("127.0.0.1", PORT), timeout=60)
+        self.input = self.socket.makefile()
+        assert self.ok(f"HELLO {token(name)}") == [name]
+
+    def line(self):
+        return self.input.readline().rstrip("\n")
+
+    def send(self, request):
+        self.socket.sendall(f"{request}\n".encode())
+        return self.line()
+
+    def ok(self, request):
+        reply = self.send(request)
+        assert reply.startswith("OK"), (request[:80], reply)
+        return reply.split()[1:]
+
+    def listing(self, request):
+        return [self.line() for _ in range(int(self.ok(request)[0]))]
+
+
+def race_for_one_slab(pool):
+    ann, traders = Client("ann"), [Client(name) for name in TRADERS]
+    ann.ok("LIST prize:1")
+    ids = []
+    for i, trader in enumerate(traders):
+        trader.ok(f"LIST price:{i + 1}")
+        ids.append(ann.ok(f"OFFER {TRADERS[i]} prize:1 FOR price:{i + 1} 600")[0])
+
+    replies = list(pool.map(lambda trader, id: trader.send(f"ACCEPT {id} 1"), traders, ids))
+    winner = replies.index("OK")
+    assert sum(reply.startswith("ERR withdrawn ") for reply in replies) == len(traders) - 1
+    assert ann.listing("BLOCK prize") == [f"SLAB prize:1 {TRADERS[winner]}"]
+    assert ann.listing("STOCK ann") == [f"SLAB price:{winner + 1} ann"]
+
+
+def fill_one_stock():
+    warehouse = Client("warehouse")
+    for i in range(100):
+        warehouse.ok(f"LIST bulk-{i}:1-999")
+    warehouse.ok("LIST bulk:1-100")
+    assert warehouse.send("LIST bulk:101").startswith("ERR too_many_slabs ")
+    assert len(warehouse.listing("STOCK warehouse bulk-50:500")) == 1000
+
+
+def list_largest_side(name):
+    """Lists and protects 1,000 slabs in 50 blocks with the longest names, and returns those lots."""
+    client, lots = Client(name), [f"{name}-{i}-".ljust(32, "x") + ":901-920" for i in range(50)]
+    for lot in lots:
+        client.ok(f"LIST {lot}")
+        client.ok(f"PROTECT {lot}")
+    return ",".join(lots)
+
+
+def settle_largest_swap(pool):
+    """Both parties have as many of the largest offers as they may, and the swap withdraws them all."""
+    names = ["ann", "bo"] + TRADERS
+    sides = dict(zip(names, pool.map(list_largest_side, names)))
+    swap = Client("ann").ok(f"OFFER bo {sides['ann']} FOR {sides['bo']} 600")[0]
+
+    def make_offers(i):
+        client, to = Client(TRADERS[i]), names[i % 2]
+        for _ in range(49 if i < 2 else 50):
+            client.ok(f"OFFER {to} {sides[TRADERS[i]]} FOR {sides[to]} 600")
+
+    list(pool.map(make_offers, range(len(TRADERS))))
+    bo = Client("bo")
+    assert len(bo.listing("OFFERS")) == 100
+    began = time.monotonic()
+    bo.ok(f"ACCEPT {swap} 1")
+    print(f"the largest swap took {time.monotonic() - began:.2f} s")
+    return swap
+
+
+def catch_up(swap):
+    bo = Client("bo")
+    assert bo.listing("OFFERS") == []
+    assert [line.split()[1][:4] for line in bo.listing("STOCK bo")] == ["ann-"] * 1000
+    assert bo.ok("FOLLOW 0") == ["2000"]
+    events = [bo.line().split() for _ in range(2000)]
+    assert [int(event[1]) for event in events] == list(range(1, 2001))
+    assert events[1000][2:] == ["ENDED", swap, "settled"]
+    assert all(event[4] == "slab_traded" for event in events[1001:])
+
+
+server = start()
+try:
+    with ThreadPoolExecutor(len(TRADERS)) as pool:
+        race_for_one_slab(pool)
+        fill_one_stock()
+        swap = settle_largest_swap(pool)
+
+    server.kill()
+    server.wait()
+    server = start()
+    catch_up(swap)
+    server.terminate()
+    assert server.wait(20) == 0
+finally:
+    server.kill()
