@@ -2,6 +2,7 @@
 import ./names { Workshop }
 import ./protocol { Command }
 import ./refusal { Refusal }
+import ./slabs { SlabId }
 import ./state { State }
 import ./trading
 
@@ -14,6 +15,13 @@ pub fn run(
   command: Command,
   now: Moment,
 ) -> Text {
+  // Without a swap, nobody can take another workshop's slab, delist it or change its protection.
+  claim every slab: SlabId {
+    if command is not :accept(_, _) and (old state).stock.slabs.row(slab) is some(was) {
+      was.holder == caller or state.stock.slabs.row(slab) == was
+    }
+  }
+
   match command {
     :list(run) => state.stock.list(caller, run)
     :delist(run) => trading.delist(edit state, caller, run)

@@ -18,6 +18,9 @@ pub fn offer(
   now: Moment,
 ) -> OfferId {
   claim if succeeds and (old state).is_valid() { state.is_valid() }
+  claim if succeeds {
+    state.book.open.row(result) is some(open) and is_as_proposed(open.terms, caller, proposal)
+  }
 
   terms = feasible_terms(state.stock, caller, to, proposal)
   state.book.add(Negotiation(terms, now + proposal.lifetime))
@@ -33,12 +36,23 @@ pub fn counter(
   now: Moment,
 ) -> Revision {
   claim if succeeds and (old state).is_valid() { state.is_valid() }
+  claim if succeeds and (old state).book.open.row(id) is some(was) {
+    state.book.open.row(id) is some(open)
+      and is_as_proposed(open.terms, caller, proposal)
+      and Int(open.revision) > Int(was.revision)
+  }
 
   var negotiation = state.book.find_open(caller, id)
   terms = feasible_terms(state.stock, caller, negotiation.terms.other_party(caller), proposal)
   negotiation.counter(seen, terms, now + proposal.lifetime, now)
   state.book.revise(id, negotiation)
   negotiation.revision
+}
+
+spec fn is_as_proposed(terms: Terms, writer: Workshop, proposal: Proposal) -> Bool {
+  terms.offered.workshop == writer
+    and terms.offered.lots == proposal.offered
+    and terms.wanted.lots == proposal.wanted
 }
 
 // Settles a swap. If this fails, discard the state, since one side may have been handed over.
@@ -125,7 +139,9 @@ pub fn withdraw(edit state: State, caller: Workshop, id: OfferId, now: Moment) {
 
 // Fails unless the swap could be settled as the stock now stands.
 fn feasible_terms(stock: Stock, from: Workshop, to: Workshop, proposal: Proposal) -> Terms {
-  claim if succeeds { is_backed(result, stock) }
+  claim if succeeds {
+    is_backed(result, stock) and is_as_proposed(result, from, proposal)
+  }
 
   terms = Terms(Side(from, proposal.offered), Side(to, proposal.wanted))
   stock.check_can_give(from, terms.offered.slabs())
