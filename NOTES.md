@@ -14,3 +14,20 @@
 5. **I'm only bound by terms that I agreed to.** Only the latest terms can be accepted, by the workshop that they were put to, before they expire and unless they were withdrawn.
 6. **When a swap settles, every other offer for any of its slabs is withdrawn** in the same step, and no other offer is.
 7. **I miss nothing by being offline.** I can read all that happened in my negotiations, in order, and nothing of anyone else's.
+
+## Other rules
+- Either party may counter or withdraw, whoever wrote the latest terms. A counteroffer sets a new deadline.
+- An offer lasts from 1 second to 365 days, and is over at the moment of its deadline, by the server's clock.
+- Both sides give at least one slab, and no slab may be named twice.
+- Making an offer doesn't reserve its slabs. They can be in many offers until one settles.
+- An offer that has ended stays ended, even if its slabs come back.
+- Protected runs can't overlap. One is unprotected or delisted only as a whole, and may be swapped in several lots, or along with other slabs, if all of it goes.
+- Anyone may list a slab again once it has been delisted.
+- Every workshop sees all stock. Someone else's offer is refused just as a missing one is.
+- Offers are numbered from 1 across the exchange. Restoring an older backup gives out offer and event numbers again, so clients have to start over from `FOLLOW 0`.
+- A workshop whose token is removed keeps its slabs and open offers, but no new negotiation can be opened with it.
+- A side of an offer has at most 50 lots and 1,000 slabs, and a line at most 8,192 bytes.
+- A workshop can't list slabs that would take its stock past 100,000.
+- A workshop is in at most 1,000 open negotiations, and may have opened at most 50 of them with any one other workshop.
+- A workshop may send 1,000 offers and counteroffers at once, and then one a second. Refused ones count, unless they couldn't be parsed.
+- A workshop may have several connections. One is closed after a bad `HELLO`, after a line that isn't a command, or when it's silent for 30 seconds before `HELLO` or 30 minutes after it. A follower may be silent for any time.
