@@ -3,7 +3,9 @@ import ./commands
 import ./names { Workshop }
 import ./protocol
 import ./queries
+import ./replies
 import ./state { State }
+import ./trading
 
 pub type Desk {
   pub state: State = State.new(),
@@ -22,10 +24,20 @@ pub fn Desk.prepare(edit self, lines: [Str]) {
   for line in lines { expect @send(line).starts_with("OK") }
 }
 
+// Does what main's background job does.
+pub fn Desk.record_expiries(edit self) {
+  for id in @state.book.open.all().keys() { trading.expire(edit @state, id, @now) }
+}
+
 fn Desk.respond(edit self, caller: Workshop, request: Str) -> Text {
   match protocol.parse(request) {
     :query(query) => queries.run(@state, @workshops, caller, query)
-    :follow(_) => panic("following takes a connection")
+    :follow(seen) => {
+      feed = @state.book.feed
+      events = feed.after(caller, seen, feed.latest(caller))
+      lines = events.map(((number, event)) => "\n{replies.event(number, event)}")
+      "OK {feed.latest(caller)}{lines.join("")}"
+    }
     :command(command) => {
       var draft = copy @state
       reply = commands.run(edit draft, @workshops, caller, command, @now)

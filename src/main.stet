@@ -13,6 +13,7 @@ import server/saved_state_disk
 import ./names { Workshop }
 import ./state { database }
 import ./talk
+import ./trading
 
 data Options is cli.Cli {
   listen: net.Address,  // where workshops connect
@@ -28,12 +29,11 @@ fn read_tokens() -> config.Tokens {
   tokens
 }
 
-// This only records the ending. A command looks at the time itself, so it can't get in ahead.
 fn expire_offers() {
   jobs.when_due(
     database,
     state => state.book.open.times(it => it.expires),
-    (state, _, id) => state.book.end(id, :expired),
+    (state, tx, id) => trading.expire(edit state, id, tx.now),
   )
 }
 

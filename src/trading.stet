@@ -137,6 +137,16 @@ pub fn withdraw(edit state: State, caller: Workshop, id: OfferId, now: Moment) {
   state.book.end(id, :withdrawn(caller))
 }
 
+// Records that an offer's time has run out, and does nothing if it hasn't. A command looks at the
+// time itself, so it can't get in ahead of this.
+pub fn expire(edit state: State, id: OfferId, now: Moment) {
+  claim if (old state).is_valid() { state.is_valid() }
+
+  if state.book.open.get(id) is some(open) and open.has_expired(now) {
+    state.book.end(id, :expired)
+  }
+}
+
 // Fails unless the swap could be settled as the stock now stands.
 fn feasible_terms(stock: Stock, from: Workshop, to: Workshop, proposal: Proposal) -> Terms {
   claim if succeeds {

@@ -166,3 +166,16 @@ test "an offer is over at its deadline, even before that has been recorded" {
   desk.now = Moment.epoch() + 59_999ms
   desk.prepare([request])
 }
+
+test "an expiry is recorded once, and not before the deadline" {
+  var desk = stocked()
+  desk.prepare(["ann OFFER bo onyx:1 FOR jade:1 60"])
+  desk.now += 59_999ms
+  desk.record_expiries()
+  expect desk.send("bo FOLLOW 1") == "OK 1"
+
+  desk.now += 1ms
+  desk.record_expiries()
+  desk.record_expiries()
+  expect desk.send("{each("ann", "bo")} FOLLOW 1") == "OK 2\nEVENT 2 ENDED 1 expired"
+}
