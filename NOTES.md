@@ -21,6 +21,7 @@
 - Both sides give at least one slab, and no slab may be named twice.
 - Making an offer doesn't reserve its slabs. They can be in many offers until one settles.
 - An offer that has ended stays ended, even if its slabs come back.
+- A swap's `settled` event comes first. The offers that a swap or a delisting withdraws are reported in the order of their numbers.
 - Protected runs can't overlap. One is unprotected or delisted only as a whole, and may be swapped in several lots, or along with other slabs, if all of it goes.
 - Anyone may list a slab again once it has been delisted.
 - Every workshop sees all stock. Someone else's offer is refused just as a missing one is.

@@ -106,23 +106,26 @@ pub fn Book.end(edit self, id: OfferId, ending: Ending) {
   @feed.tell_parties(negotiation.terms, :ended(id, ending))
 }
 
-// Ends each of a workshop's negotiations that names any of these slabs.
-pub fn Book.end_naming(edit self, party: Workshop, slabs: Set<SlabId>, ending: Ending) {
+// Ends each of these negotiations once, in the order of their numbers. Their parties see that
+// order, so it mustn't depend on how they were found.
+pub fn Book.end_all(edit self, ids: [OfferId], ending: Ending) {
   claim every id: OfferId {
-    @open.row(id) == if (old self).names(id, party, slabs) { none } else { (old @open).row(id) }
+    @open.row(id) == if ids.has(id) { none } else { (old @open).row(id) }
   }
 
-  ids = @find_naming(party, slabs)
-  for done, next in ids {
+  var in_order = ids.sorted()
+  in_order.dedup()
+  for done, next in in_order {
     invariant every id: OfferId {
-      @open.row(id) == if ids[..done].has(id) { none } else { (old @open).row(id) }
+      @open.row(id) == if in_order[..done].has(id) { none } else { (old @open).row(id) }
     }
 
     @end(next, ending)
   }
 }
 
-fn Book.find_naming(self, party: Workshop, slabs: Set<SlabId>) -> List<OfferId> {
+// Returns each of a workshop's open negotiations that names any of these slabs.
+pub fn Book.find_naming(self, party: Workshop, slabs: Set<SlabId>) -> List<OfferId> {
   claim every id: OfferId { result.has(id) == @names(id, party, slabs) }
 
   ids = @open.all_with_key(it => it.party, party).keys()

@@ -112,10 +112,12 @@ pub fn accept(edit state: State, caller: Workshop, id: OfferId, seen: Revision, 
   state.stock.hand_over(offered.workshop, caller, offered_slabs)
   state.stock.hand_over(caller, offered.workshop, wanted_slabs)
 
-  // Any offer that names a slab has its holder as a party (see State.is_valid).
   state.book.end(id, :settled)
-  state.book.end_naming(offered.workshop, offered_slabs, :slab_traded)
-  state.book.end_naming(caller, wanted_slabs, :slab_traded)
+
+  // Any offer that names a slab has its holder as a party (see State.is_valid).
+  conflicts = state.book.find_naming(offered.workshop, offered_slabs)
+    + state.book.find_naming(caller, wanted_slabs)
+  state.book.end_all(conflicts, :slab_traded)
 }
 
 spec fn can_give(stock: Stock, side: Side) -> Bool { stock.can_give(side.workshop, side.slabs()) }
@@ -126,7 +128,7 @@ pub fn delist(edit state: State, caller: Workshop, run: Run) {
 
   ids = Set.of(run.slabs())
   state.stock.delist(caller, ids)
-  state.book.end_naming(caller, ids, :slab_delisted)
+  state.book.end_all(state.book.find_naming(caller, ids), :slab_delisted)
 }
 
 // Either party can walk away, whoever wrote the latest terms.

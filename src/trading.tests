@@ -179,3 +179,15 @@ test "an expiry is recorded once, and not before the deadline" {
   desk.record_expiries()
   expect desk.send("{each("ann", "bo")} FOLLOW 1") == "OK 2\nEVENT 2 ENDED 1 expired"
 }
+
+test "the order in which a swap ends a third workshop's offers doesn't tell who accepted it" {
+  var desk = stocked()
+  (offer, acceptance) = each(
+    ("ann OFFER bo onyx:1 FOR jade:1 60", "bo ACCEPT 3 1"),
+    ("bo OFFER ann jade:1 FOR onyx:1 60", "ann ACCEPT 3 1"),
+  )
+  desk.prepare(["cy OFFER ann tufa:1 FOR onyx:1 60", "cy OFFER bo tufa:2 FOR jade:1 60"])
+  desk.prepare([offer, acceptance])
+  expect desk.send("cy FOLLOW 2")
+    == "OK 4\nEVENT 3 ENDED 1 slab_traded\nEVENT 4 ENDED 2 slab_traded"
+}
