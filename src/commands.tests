@@ -19,13 +19,16 @@ type Piece = (Text, Int)
 
 // A workshop gives one run, and perhaps a loose slab as well.
 data Gift { from: Text, run: List<Piece>, loose: List<Piece> }
-data Deal { first: Gift, second: Gift, revision: Int, deadline: Int, is_open: Bool = true }
+data Deal { first: Gift, second: Gift, revision: Int, deadline: Int, ending: Text? = none }
+
+// A request, and its reply. That's none if it should be refused.
+data Step { who: Text, request: Text, reply: Text? }
 
 type Model {
   holders: Map<Piece, Text> = Map(),
   protected: List<List<Piece>> = [],
   deals: List<Deal> = [],
-  event_counts: Map<Text, Int> = Map(),
+  feeds: Map<Text, List<Text>> = Map(),
   second: Int = 0,
   swap_count: Int = 0,
 }
@@ -37,6 +40,7 @@ fn is_run(pieces: [Piece]) -> Bool {
 
 fn Gift.pieces(self) -> List<Piece> { @run + @loose }
 fn Deal.pieces(self) -> List<Piece> { @first.pieces() + @second.pieces() }
+fn Deal.is_open(self) -> Bool { @ending is none }
 fn Deal.is_with(self, who: Str) -> Bool { who == @first.from or who == @second.from }
 
 fn Model.holds(self, who: Str, pieces: [Piece]) -> Bool {
@@ -56,27 +60,86 @@ fn Model.can_swap(self, deal: Deal) -> Bool {
 }
 
 fn Model.is_live(self, at: Int, who: Str) -> Bool {
-  @deals[at].is_open and @deals[at].is_with(who) and @second < @deals[at].deadline
+  @deals[at].is_open() and @deals[at].is_with(who) and @second < @deals[at].deadline
 }
 
 fn Model.record(edit self, at: Int, deal: Deal) {
   if at == @deals.size { @deals.push(deal) } else { @deals[at] = deal }
-  for party in [deal.first.from, deal.second.from] { @event_counts.increment(party) }
-}
-
-fn Model.end_deals_for(edit self, pieces: [Piece]) {
-  for at, deal in copy @deals {
-    if deal.is_open and deal.pieces().any(it => pieces.has(it)) {
-      @record(at, Deal { ..deal, is_open: false })
-    }
+  news = deal.lines(at).last() else panic("a deal has a line for its terms")
+  for party in [deal.first.from, deal.second.from] {
+    edit feed = @feeds.get_or_insert(party, [])
+    feed.push("EVENT {feed.size + 1} {news}")
   }
 }
 
-fn Model.settle(edit self, deal: Deal) {
+fn Model.end(edit self, at: Int, ending: Str) { @record(at, Deal { ..@deals[at], ending }) }
+
+fn Model.end_deals_for(edit self, pieces: [Piece], ending: Str) {
+  for at, deal in copy @deals {
+    if deal.is_open() and deal.pieces().any(it => pieces.has(it)) { @end(at, ending) }
+  }
+}
+
+fn Model.record_expiries(edit self) {
+  for at, deal in copy @deals {
+    if deal.is_open() and deal.deadline <= @second { @end(at, "expired") }
+  }
+}
+
+fn Model.settle(edit self, at: Int) {
+  deal = @deals[at]
   for piece in deal.first.pieces() { @holders[piece] = deal.second.from }
   for piece in deal.second.pieces() { @holders[piece] = deal.first.from }
-  @end_deals_for(deal.pieces())
+  @end(at, "settled")
+  @end_deals_for(deal.pieces(), "slab_traded")
   @swap_count += 1
+}
+
+// ## What a workshop should be sent, as README.md has it
+
+fn as_range(run: [Piece]) -> Text {
+  (block, first) = run[0]
+  if run.size == 1 { "{block}:{first}" } else { "{block}:{first}-{first + run.size - 1}" }
+}
+
+fn Gift.lots(self) -> List<List<Piece>> { [@run, @loose].filter(it => not it.is_empty()) }
+fn Gift.as_side(self) -> Text { "{@from} {@lots().map(as_range).join(",")}" }
+
+fn Deal.lines(self, at: Int) -> List<Text> {
+  until = "1970-01-01T00:{(@deadline / 60).zero_pad(2)}:{(@deadline % 60).zero_pad(2)}.000Z"
+  terms = "OFFER {at + 1} {@revision} {@first.as_side()} FOR {@second.as_side()} UNTIL {until}"
+  if @ending is some(ending) { [terms, "ENDED {at + 1} {ending}"] } else { [terms] }
+}
+
+fn listing(lines: [Text]) -> Text { "OK {lines.size}{lines.map(line => "\n{line}").join("")}" }
+
+fn Model.stock(self, who: Str) -> Text {
+  held = all_slabs.filter(piece => @holds(who, [piece]))
+  listing(held.map(piece => {
+    mark = @protected.first_where(run => run.has(piece)).map(run => " protected {as_range(run)}")
+    "SLAB {as_range([piece])} {who}{mark else ""}"
+  }))
+}
+
+fn Model.offers(self, who: Str) -> Text {
+  var lines = List<Text>()
+  for at, deal in @deals {
+    if deal.is_open() and deal.is_with(who) { lines.append(deal.lines(at)) }
+  }
+
+  listing(lines)
+}
+
+fn Model.show(self, who: Str, id: Int) -> Text {
+  if @deals.get(id - 1) is some(deal) and deal.is_with(who) { return listing(deal.lines(id - 1)) }
+  "ERR no_such_offer"
+}
+
+fn Model.event_count(self, who: Str) -> Int { @feeds.get(who)?.size else 0 }
+
+fn Model.follow(self, who: Str, seen: Int) -> Text {
+  feed = @feeds.get(who) else return "OK 0"
+  "OK {feed.size}{feed[seen..].map(line => "\n{line}").join("")}"
 }
 
 // ## Random requests
@@ -94,12 +157,23 @@ fn Model.draw_gift(self, edit rng: random.Rng, from: Str) -> Gift {
 
 fn spell(run: [Piece]) -> Text { run.map(((block, number)) => "{block}:{number}").join("+") }
 
-fn Gift.words(self) -> Text {
-  [@run, @loose].filter(it => not it.is_empty()).map(spell).join(",")
+fn Gift.words(self) -> Text { @lots().map(spell).join(",") }
+
+fn Step.new(who: Str, request: Str, is_allowed: Bool, reply: Str = "OK") -> Step {
+  Step { who, request, reply: if is_allowed { reply } else { none } }
 }
 
-// Each of these takes a step in the model, and returns the request and whether it should succeed.
-fn Model.change_stock(edit self, edit rng: random.Rng, who: Str) -> (Text, Bool) {
+// Draws a request, and carries it out in the model.
+fn Model.step(edit self, edit rng: random.Rng) -> Step {
+  who = pick(edit rng, parties)
+  match rng.below(10) {
+    0..=1 => @change_stock(edit rng, who)
+    7..=9 if not @deals.is_empty() => @answer(edit rng, who)
+    else => @offer(edit rng, who)
+  }
+}
+
+fn Model.change_stock(edit self, edit rng: random.Rng, who: Str) -> Step {
   verb = pick(edit rng, [Text("LIST"), "LIST", "DELIST", "PROTECT", "UNPROTECT"])
   run = @draw_gift(edit rng, if verb == "LIST" { "nobody" } else { who }).run
   is_allowed = is_run(run) and match verb {
@@ -118,11 +192,11 @@ fn Model.change_stock(edit self, edit rng: random.Rng, who: Str) -> (Text, Bool)
 
     if verb == "DELIST" {
       @holders.retain((piece, _) => not run.has(piece))
-      @end_deals_for(run)
+      @end_deals_for(run, "slab_delisted")
     }
   }
 
-  ("{verb} {spell(run)}", is_allowed)
+  Step(who, "{verb} {spell(run)}", is_allowed)
 }
 
 fn Model.draw_deal(self, edit rng: random.Rng, who: Str, to: Str, revision: Int) -> (Deal, Text) {
@@ -132,14 +206,14 @@ fn Model.draw_deal(self, edit rng: random.Rng, who: Str, to: Str, revision: Int)
   (deal, "{first.words()} FOR {second.words()} {seconds}")
 }
 
-fn Model.offer(edit self, edit rng: random.Rng, who: Str) -> (Text, Bool) {
+fn Model.offer(edit self, edit rng: random.Rng, who: Str) -> Step {
   to = pick(edit rng, parties)
   (deal, words) = @draw_deal(edit rng, who, to, 1)
   if @can_swap(deal) { @record(@deals.size, deal) }
-  ("OFFER {to} {words}", @can_swap(deal))
+  Step(who, "OFFER {to} {words}", @can_swap(deal), "OK {@deals.size} 1")
 }
 
-fn Model.answer(edit self, edit rng: random.Rng, who: Str) -> (Text, Bool) {
+fn Model.answer(edit self, edit rng: random.Rng, who: Str) -> Step {
   every_deal = List.filled_by(@deals.size, i => i)
   live = every_deal.filter(i => @is_live(i, who))
   at = pick(edit rng, if live.is_empty() or rng.below(5) == 0 { every_deal } else { live })
@@ -148,64 +222,62 @@ fn Model.answer(edit self, edit rng: random.Rng, who: Str) -> (Text, Bool) {
   is_live = @is_live(at, who)
   match rng.below(6) {
     0 => {
-      if is_live { @record(at, Deal { ..deal, is_open: false }) }
-      ("WITHDRAW {at + 1}", is_live)
+      if is_live { @end(at, "withdrawn {who}") }
+      Step(who, "WITHDRAW {at + 1}", is_live)
     }
     1 | 2 => {
       to = if who == deal.first.from { deal.second.from } else { deal.first.from }
       (next, words) = @draw_deal(edit rng, who, to, seen + 1)
       is_allowed = is_live and seen == deal.revision and @can_swap(next)
       if is_allowed { @record(at, next) }
-      ("COUNTER {at + 1} {seen} {words}", is_allowed)
+      Step(who, "COUNTER {at + 1} {seen} {words}", is_allowed, "OK {at + 1} {seen + 1}")
     }
     else => {
       is_allowed = is_live and seen == deal.revision and who == deal.second.from and @can_swap(deal)
-      if is_allowed { @settle(deal) }
-      ("ACCEPT {at + 1} {seen}", is_allowed)
+      if is_allowed { @settle(at) }
+      Step(who, "ACCEPT {at + 1} {seen}", is_allowed)
     }
   }
 }
 
 // ## Comparing
 
-// Returns one of the words from each line of a listing.
-fn column(listing: Str, at: Int) -> List<Text> {
-  listing.lines()[1..].map(line => Text(line.words().list()[at]))
+// Compares a workshop's stock, its open offers and its events after `seen`.
+fn expect_same_view(edit desk: Desk, model: Model, who: Str, seen: Int) {
+  expect desk.send("{who} STOCK {who}") == model.stock(who)
+  expect desk.send("{who} OFFERS") == model.offers(who)
+  expect desk.send("{who} FOLLOW {seen}") == model.follow(who, seen)
 }
 
-fn expect_same_view(edit desk: Desk, model: Model, who: Str) {
-  held = all_slabs.filter(piece => model.holds(who, [piece]))
-  expect column(desk.send("{who} STOCK {who}"), 1) == held.map(piece => spell([piece]))
-
-  var open = List<Text>()
-  for at, deal in model.deals {
-    if deal.is_open and deal.is_with(who) { open.push("{at + 1}") }
-  }
-
-  expect column(desk.send("{who} OFFERS"), 1) == open
-  expect desk.state.book.feed.latest(Workshop(who)) == (model.event_counts.get(who) else 0)
+fn expect_same_history(edit desk: Desk, model: Model, who: Str) {
+  expect desk.send("{who} FOLLOW 0") == model.follow(who, 0)
+  for id in 0..=model.deals.size + 1 { expect desk.send("{who} SHOW {id}") == model.show(who, id) }
 }
 
 // Returns how many swaps were settled.
 fn trade_at_random(seed: u64) -> Int {
   var rng = random.new(seed), desk = Desk {}, model = Model {}
   for _ in 0..400 {
-    who = pick(edit rng, parties)
-    (request, is_allowed) = match rng.below(10) {
-      0..=1 => model.change_stock(edit rng, who)
-      7..=9 if not model.deals.is_empty() => model.answer(edit rng, who)
-      else => model.offer(edit rng, who)
+    seen = parties.map(who => model.event_count(who))
+
+    // Expiries are recorded late, so that some requests meet an offer that's over but still open.
+    if rng.below(10) == 0 {
+      model.record_expiries()
+      desk.record_expiries()
     }
 
-    expect (request, desk.send("{who} {request}").starts_with("OK")) == (request, is_allowed)
-    if is_allowed {
-      for party in parties { expect_same_view(edit desk, model, party) }
+    step = model.step(edit rng)
+    reply = desk.send("{step.who} {step.request}")
+    expect Step(step.who, step.request, reply.starts_with("OK"), reply) == step
+    if step.reply is not none {
+      for i, who in parties { expect_same_view(edit desk, model, who, seen[i]) }
     }
 
     model.second += 1
     desk.now += 1s
   }
 
+  for who in parties { expect_same_history(edit desk, model, who) }
   model.swap_count
 }
 
@@ -215,3 +287,6 @@ test "the exchange agrees with a plain model" {
 
   expect swap_count > 500  // Fewer would mean that the requests no longer reach the hard part.
 }
+
+// `stet test --for` keeps giving this one new seeds.
+test "it agrees for any seed" (seed: u64) { _ = trade_at_random(seed) }
