@@ -67,6 +67,8 @@ pub fn Book.find_ended(self, caller: Workshop, id: OfferId) -> Ended? {
 }
 
 pub fn Book.add(edit self, negotiation: Negotiation) -> OfferId {
+  claim succeeds
+    == (old self).has_room(negotiation.opener, negotiation.terms.other_party(negotiation.opener))
   claim if succeeds { (old @open).row(result) is none }
   claim every id: OfferId {
     @open.row(id) == if succeeds and id == result { some(negotiation) } else { (old @open).row(id) }
@@ -83,6 +85,13 @@ pub fn Book.add(edit self, negotiation: Negotiation) -> OfferId {
   @open.insert(id, negotiation)
   @feed.tell_parties(negotiation.terms, :proposed(id, negotiation))
   id
+}
+
+// The quotas let `opener` open another negotiation with `other`.
+pub spec fn Book.has_room(self, opener: Workshop, other: Workshop) -> Bool {
+  @open.rows_with(it => it.opener_and_other, (opener, other)).size() < 50
+    and @open.rows_with(it => it.party, opener).size() < 1_000
+    and @open.rows_with(it => it.party, other).size() < 1_000
 }
 
 pub fn Book.revise(edit self, id: OfferId, negotiation: Negotiation) {

@@ -17,6 +17,7 @@ pub data Terms { offered: Side, wanted: Side } where offered.workshop != wanted.
 
 // Fails if the lots are too large, or if two of them overlap.
 pub fn Side.new(workshop: Workshop, lots: [Run]) -> Side {
+  claim succeeds == Side { workshop, lots }.is_well_formed()
   claim if succeeds { result.workshop == workshop and result.lots == lots }
 
   size = lots.sum(lot => lot.size())
@@ -24,6 +25,12 @@ pub fn Side.new(workshop: Workshop, lots: [Run]) -> Side {
   side = Side { workshop, lots }
   if side.slabs().size < size { fail Refusal.repeated_slab }
   side
+}
+
+// It's within the limits, and has as many different slabs as its lots name.
+pub spec fn Side.is_well_formed(self) -> Bool {
+  named = @lots.sum(lot => lot.last - lot.first + 1)
+  @lots.size <= 50 and named <= 1_000 and named <= @slabs().size
 }
 
 pub spec fn Side.has(self, slab: SlabId) -> Bool {

@@ -18,8 +18,26 @@ pub fn offer(
   now: Moment,
 ) -> OfferId {
   claim if succeeds and (old state).is_valid() { state.is_valid() }
+  claim identical(state.stock, (old state).stock)
+
+  // An offer is taken exactly when it could be settled, and the quotas allow it.
+  claim succeeds
+    == (is_feasible((old state).stock, caller, to, proposal)
+      and (old state).book.has_room(caller, to))
+
   claim if succeeds {
-    state.book.open.row(result) is some(open) and is_as_proposed(open.terms, caller, proposal)
+    (old state).book.open.row(result) is none
+      and state.book.open.row(result) is some(open)
+      and is_as_proposed(open.terms, caller, to, proposal)
+      and open.expires == now + proposal.lifetime
+      and open.revision == Revision(1)
+      and open.opener == caller
+  }
+
+  claim every other: OfferId {
+    if fails or other != result {
+      state.book.open.row(other) == (old state).book.open.row(other)
+    }
   }
 
   terms = feasible_terms(state.stock, caller, to, proposal)
@@ -36,10 +54,32 @@ pub fn counter(
   now: Moment,
 ) -> Revision {
   claim if succeeds and (old state).is_valid() { state.is_valid() }
+  claim identical(state.stock, (old state).stock)
+
+  // A counteroffer is taken exactly when a party answers the latest terms in time, with terms that
+  // could be settled.
+  claim succeeds
+    == ((old state).book.open.row(id) is some(was)
+      and partner(was.terms, caller) is some(to)
+      and seen == was.revision
+      and now < was.expires
+      and is_feasible((old state).stock, caller, to, proposal))
+
+  // It's between the same two workshops, and has its own deadline and the next revision.
   claim if succeeds and (old state).book.open.row(id) is some(was) {
     state.book.open.row(id) is some(open)
-      and is_as_proposed(open.terms, caller, proposal)
-      and Int(open.revision) > Int(was.revision)
+      and partner(was.terms, caller) is some(to)
+      and is_as_proposed(open.terms, caller, to, proposal)
+      and open.expires == now + proposal.lifetime
+      and Int(open.revision) == Int(was.revision) + 1
+      and open.revision == result
+      and open.opener == was.opener
+  }
+
+  claim every other: OfferId {
+    if other != id {
+      state.book.open.row(other) == (old state).book.open.row(other)
+    }
   }
 
   var negotiation = state.book.find_open(caller, id)
@@ -49,10 +89,27 @@ pub fn counter(
   negotiation.revision
 }
 
-spec fn is_as_proposed(terms: Terms, writer: Workshop, proposal: Proposal) -> Bool {
+// Who a workshop is dealing with, or none if it isn't a party.
+spec fn partner(terms: Terms, workshop: Workshop) -> Workshop? {
+  if workshop == terms.offered.workshop { return terms.wanted.workshop }
+  if workshop == terms.wanted.workshop { terms.offered.workshop } else { none }
+}
+
+spec fn is_as_proposed(terms: Terms, writer: Workshop, to: Workshop, proposal: Proposal) -> Bool {
   terms.offered.workshop == writer
     and terms.offered.lots == proposal.offered
+    and terms.wanted.workshop == to
     and terms.wanted.lots == proposal.wanted
+}
+
+spec fn is_feasible(stock: Stock, writer: Workshop, to: Workshop, proposal: Proposal) -> Bool {
+  offered = Side { workshop: writer, lots: proposal.offered }
+  wanted = Side { workshop: to, lots: proposal.wanted }
+  writer != to
+    and offered.is_well_formed()
+    and wanted.is_well_formed()
+    and can_give(stock, offered)
+    and can_give(stock, wanted)
 }
 
 // Settles a swap. If this fails, discard the state, since one side may have been handed over.
@@ -151,8 +208,9 @@ pub fn expire(edit state: State, id: OfferId, now: Moment) {
 
 // Fails unless the swap could be settled as the stock now stands.
 fn feasible_terms(stock: Stock, from: Workshop, to: Workshop, proposal: Proposal) -> Terms {
+  claim succeeds == is_feasible(stock, from, to, proposal)
   claim if succeeds {
-    is_backed(result, stock) and is_as_proposed(result, from, proposal)
+    is_backed(result, stock) and is_as_proposed(result, from, to, proposal)
   }
 
   terms = Terms(Side(from, proposal.offered), Side(to, proposal.wanted))
