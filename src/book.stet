@@ -45,6 +45,17 @@ pub Book is store.Tables { may edit }
 
 pub fn Book.new() -> Book { Book {} }
 
+pub spec fn Book.is_unchanged(self, before: Book, id: OfferId) -> Bool {
+  @open.row(id) == before.open.row(id) and @ended.row(id) == before.ended.row(id)
+}
+
+// It was open before, and has now ended for this reason, with the terms that it had.
+pub spec fn Book.has_ended(self, before: Book, id: OfferId, ending: Ending) -> Bool {
+  before.open.row(id) is some(negotiation)
+    and @open.row(id) is none
+    and @ended.row(id) == Ended { negotiation, ending }
+}
+
 // Someone else's negotiation is refused just as a missing one is, so that it stays private.
 pub fn Book.find_open(self, caller: Workshop, id: OfferId) -> Negotiation {
   claim succeeds == (@open.row(id) is some(found) and found.terms.has_party(caller))
@@ -105,9 +116,8 @@ pub fn Book.revise(edit self, id: OfferId, negotiation: Negotiation) {
 }
 
 pub fn Book.end(edit self, id: OfferId, ending: Ending) {
-  claim every other: OfferId {
-    @open.row(other) == if other == id { none } else { (old @open).row(other) }
-  }
+  claim @has_ended(old self, id, ending)
+  claim every other: OfferId { other == id or @is_unchanged(old self, other) }
 
   negotiation = @open.get(id) else panic("only an open negotiation is ended")
   @open.remove(id)
@@ -119,14 +129,18 @@ pub fn Book.end(edit self, id: OfferId, ending: Ending) {
 // order, so it mustn't depend on how they were found.
 pub fn Book.end_all(edit self, ids: [OfferId], ending: Ending) {
   claim every id: OfferId {
-    @open.row(id) == if ids.has(id) { none } else { (old @open).row(id) }
+    if ids.has(id) { @has_ended(old self, id, ending) } else { @is_unchanged(old self, id) }
   }
 
   var in_order = ids.sorted()
   in_order.dedup()
   for done, next in in_order {
     invariant every id: OfferId {
-      @open.row(id) == if in_order[..done].has(id) { none } else { (old @open).row(id) }
+      if in_order[..done].has(id) {
+        @has_ended(old self, id, ending)
+      } else {
+        @is_unchanged(old self, id)
+      }
     }
 
     @end(next, ending)

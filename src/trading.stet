@@ -144,16 +144,17 @@ pub fn accept(edit state: State, caller: Workshop, id: OfferId, seen: Revision, 
     state.stock.protected_run(slab) == (old state).stock.protected_run(slab)
   }
 
-  // **Conflicts.** This offer ends, and so do just those that share a slab with it.
+  // **Conflicts.** This offer ends, and so do just those that share a slab with it. No other
+  // number, whether it's open, ended or unused, is touched.
   claim if succeeds and (old state).is_valid() and (old state).book.open.row(id) is some(agreed) {
     every other: OfferId {
-      if (old state).book.open.row(other) is some(was) {
-        state.book.open.row(other)
-          == if other == id or any slab: SlabId { agreed.terms.has(slab) and was.terms.has(slab) } {
-            none
-          } else {
-            some(was)
-          }
+      if other == id {
+        state.book.has_ended((old state).book, other, :settled)
+      } else if (old state).book.open.row(other) is some(was)
+          and any slab: SlabId { agreed.terms.has(slab) and was.terms.has(slab) } {
+        state.book.has_ended((old state).book, other, :slab_traded)
+      } else {
+        state.book.is_unchanged((old state).book, other)
       }
     }
   }
@@ -182,6 +183,23 @@ spec fn can_give(stock: Stock, side: Side) -> Bool { stock.can_give(side.worksho
 // Takes slabs off the exchange, along with the offers that name them.
 pub fn delist(edit state: State, caller: Workshop, run: Run) {
   claim if succeeds and (old state).is_valid() { state.is_valid() }
+  claim succeeds == (old state).stock.can_give(caller, Set.of(run.slabs()))
+  claim every slab: SlabId {
+    state.stock.slabs.row(slab)
+      == if succeeds and run.has(slab) { none } else { (old state).stock.slabs.row(slab) }
+  }
+
+  // Just the open offers that name one of these slabs end.
+  claim if succeeds and (old state).is_valid() {
+    every id: OfferId {
+      if (old state).book.open.row(id) is some(was)
+          and any slab: SlabId { run.has(slab) and was.terms.has(slab) } {
+        state.book.has_ended((old state).book, id, :slab_delisted)
+      } else {
+        state.book.is_unchanged((old state).book, id)
+      }
+    }
+  }
 
   ids = Set.of(run.slabs())
   state.stock.delist(caller, ids)
@@ -191,6 +209,19 @@ pub fn delist(edit state: State, caller: Workshop, run: Run) {
 // Either party can walk away, whoever wrote the latest terms.
 pub fn withdraw(edit state: State, caller: Workshop, id: OfferId, now: Moment) {
   claim if succeeds and (old state).is_valid() { state.is_valid() }
+  claim identical(state.stock, (old state).stock)
+  claim succeeds
+    == ((old state).book.open.row(id) is some(was)
+      and partner(was.terms, caller) is not none
+      and now < was.expires)
+
+  claim if succeeds {
+    state.book.has_ended((old state).book, id, :withdrawn(caller))
+  }
+
+  claim every other: OfferId {
+    other == id or state.book.is_unchanged((old state).book, other)
+  }
 
   if state.book.find_open(caller, id).has_expired(now) { fail Refusal.expired }
   state.book.end(id, :withdrawn(caller))
@@ -200,6 +231,14 @@ pub fn withdraw(edit state: State, caller: Workshop, id: OfferId, now: Moment) {
 // time itself, so it can't get in ahead of this.
 pub fn expire(edit state: State, id: OfferId, now: Moment) {
   claim if (old state).is_valid() { state.is_valid() }
+  claim identical(state.stock, (old state).stock)
+  claim every other: OfferId {
+    if other == id and (old state).book.open.row(id) is some(was) and was.expires <= now {
+      state.book.has_ended((old state).book, id, :expired)
+    } else {
+      state.book.is_unchanged((old state).book, other)
+    }
+  }
 
   if state.book.open.get(id) is some(open) and open.has_expired(now) {
     state.book.end(id, :expired)
