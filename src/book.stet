@@ -45,6 +45,42 @@ pub Book is store.Tables { may edit }
 
 pub fn Book.new() -> Book { Book {} }
 
+pub spec fn Book.offer_count(self) -> Int { @open.count_in(:all) + @ended.count_in(:all) }
+
+pub spec fn Book.has_number(self, id: OfferId) -> Bool {
+  @open.row(id) is not none or @ended.row(id) is not none
+}
+
+// Offers are numbered from 1 with no gaps, so the next number is free. None is both open and ended.
+pub spec fn Book.is_valid(self) -> Bool {
+  every id: OfferId {
+    @has_number(id) == (1 <= Int(id) <= @offer_count())
+      and (@open.row(id) is none or @ended.row(id) is none)
+  }
+}
+
+// An ended negotiation stays just as it ended. An open one goes on, or ends with the terms it had.
+pub spec fn Book.follows(self, before: Book) -> Bool {
+  every id: OfferId {
+    if before.ended.row(id) is not none {
+      @is_unchanged(before, id)
+    } else if before.open.row(id) is some(was) {
+      if @open.row(id) is some(open) {
+        open.follows(was)
+      } else {
+        @ended.row(id)?.negotiation == was
+      }
+    } else {
+      true
+    }
+  }
+}
+
+// What every change to the book has to do.
+pub spec fn Book.keeps_rules(self, before: Book) -> Bool {
+  not before.is_valid() or (@is_valid() and @follows(before))
+}
+
 pub spec fn Book.is_unchanged(self, before: Book, id: OfferId) -> Bool {
   @open.row(id) == before.open.row(id) and @ended.row(id) == before.ended.row(id)
 }
@@ -80,10 +116,13 @@ pub fn Book.find_ended(self, caller: Workshop, id: OfferId) -> Ended? {
 pub fn Book.add(edit self, negotiation: Negotiation) -> OfferId {
   claim succeeds
     == (old self).has_room(negotiation.opener, negotiation.terms.other_party(negotiation.opener))
-  claim if succeeds { (old @open).row(result) is none }
-  claim every id: OfferId {
-    @open.row(id) == if succeeds and id == result { some(negotiation) } else { (old @open).row(id) }
+  claim @keeps_rules(old self)
+  claim if succeeds {
+    (old @open).row(result) is none and @open.row(result) == negotiation
   }
+
+  claim if succeeds and (old self).is_valid() { not (old self).has_number(result) }
+  claim every id: OfferId { (succeeds and id == result) or @is_unchanged(old self, id) }
 
   (opener, other) = opener_and_other(negotiation)
   if @open.count_by(it => it.opener_and_other, (opener, other)) >= max_opened_with_one_workshop
@@ -107,15 +146,17 @@ pub spec fn Book.has_room(self, opener: Workshop, other: Workshop) -> Bool {
 
 pub fn Book.revise(edit self, id: OfferId, negotiation: Negotiation) {
   require @open.has(id)
-  claim every other: OfferId {
-    @open.row(other) == if other == id { some(negotiation) } else { (old @open).row(other) }
-  }
+  proved require @open.row(id) is some(was) and negotiation.follows(was) and negotiation != was
+  claim @keeps_rules(old self)
+  claim @open.row(id) == negotiation
+  claim every other: OfferId { other == id or @is_unchanged(old self, other) }
 
   @open.put(id, negotiation)
   @feed.tell_parties(negotiation.terms, :proposed(id, negotiation))
 }
 
 pub fn Book.end(edit self, id: OfferId, ending: Ending) {
+  claim @keeps_rules(old self)
   claim @has_ended(old self, id, ending)
   claim every other: OfferId { other == id or @is_unchanged(old self, other) }
 
@@ -128,6 +169,7 @@ pub fn Book.end(edit self, id: OfferId, ending: Ending) {
 // Ends each of these negotiations once, in the order of their numbers. Their parties see that
 // order, so it mustn't depend on how they were found.
 pub fn Book.end_all(edit self, ids: [OfferId], ending: Ending) {
+  claim @keeps_rules(old self)
   claim every id: OfferId {
     if ids.has(id) { @has_ended(old self, id, ending) } else { @is_unchanged(old self, id) }
   }
@@ -135,6 +177,7 @@ pub fn Book.end_all(edit self, ids: [OfferId], ending: Ending) {
   var in_order = ids.sorted()
   in_order.dedup()
   for done, next in in_order {
+    invariant @keeps_rules(old self)
     invariant every id: OfferId {
       if in_order[..done].has(id) {
         @has_ended(old self, id, ending)

@@ -31,6 +31,13 @@ pub fn Negotiation.new(terms: Terms, expires: Moment) -> Negotiation {
 
 pub fn Negotiation.has_expired(self, now: Moment) -> Bool { now >= @expires }
 
+// It's between the same two workshops, and has a higher revision if anything has changed.
+pub spec fn Negotiation.follows(self, earlier: Negotiation) -> Bool {
+  @terms.has_party(earlier.terms.offered.workshop)
+    and @terms.has_party(earlier.terms.wanted.workshop)
+    and (self == earlier or Int(@revision) > Int(earlier.revision))
+}
+
 // Fails unless `seen` is the latest revision, and its time hasn't run out.
 fn Negotiation.check_is_current(self, seen: Revision, now: Moment) {
   if @has_expired(now) { fail Refusal.expired }

@@ -18,12 +18,18 @@ pub fn State.new() -> State { State {} }
 
 pub State is saved_state.Stored {
   fn rules(before: State, after: State, edit _tx: saved_state.Tx) {
-    proved require if before.is_valid() { after.is_valid() }
+    proved require after.keeps_rules(before)
   }
 }
 
+pub spec fn State.keeps_rules(self, before: State) -> Bool {
+  not before.is_valid() or (@is_valid() and @book.keeps_rules(before.book))
+}
+
 // What's true of a new exchange, and is kept true by every change that's saved.
-pub spec fn State.is_valid(self) -> Bool { @stock.runs_are_whole() and @offers_are_backed() }
+pub spec fn State.is_valid(self) -> Bool {
+  @stock.runs_are_whole() and @book.is_valid() and @offers_are_backed()
+}
 
 // No open offer names a slab that has been traded away or delisted.
 pub spec fn State.offers_are_backed(self) -> Bool {

@@ -17,7 +17,7 @@ pub fn offer(
   proposal: Proposal,
   now: Moment,
 ) -> OfferId {
-  claim if succeeds and (old state).is_valid() { state.is_valid() }
+  claim if succeeds { state.keeps_rules(old state) }
   claim identical(state.stock, (old state).stock)
 
   // An offer is taken exactly when it could be settled, and the quotas allow it.
@@ -34,10 +34,10 @@ pub fn offer(
       and open.opener == caller
   }
 
+  // Its number has never been given out before.
+  claim if succeeds and (old state).is_valid() { not (old state).book.has_number(result) }
   claim every other: OfferId {
-    if fails or other != result {
-      state.book.open.row(other) == (old state).book.open.row(other)
-    }
+    (succeeds and other == result) or state.book.is_unchanged((old state).book, other)
   }
 
   terms = feasible_terms(state.stock, caller, to, proposal)
@@ -53,7 +53,7 @@ pub fn counter(
   proposal: Proposal,
   now: Moment,
 ) -> Revision {
-  claim if succeeds and (old state).is_valid() { state.is_valid() }
+  claim if succeeds { state.keeps_rules(old state) }
   claim identical(state.stock, (old state).stock)
 
   // A counteroffer is taken exactly when a party answers the latest terms in time, with terms that
@@ -77,9 +77,7 @@ pub fn counter(
   }
 
   claim every other: OfferId {
-    if other != id {
-      state.book.open.row(other) == (old state).book.open.row(other)
-    }
+    other == id or state.book.is_unchanged((old state).book, other)
   }
 
   var negotiation = state.book.find_open(caller, id)
@@ -114,7 +112,7 @@ spec fn is_feasible(stock: Stock, writer: Workshop, to: Workshop, proposal: Prop
 
 // Settles a swap. If this fails, discard the state, since one side may have been handed over.
 pub fn accept(edit state: State, caller: Workshop, id: OfferId, seen: Revision, now: Moment) {
-  claim if succeeds and (old state).is_valid() { state.is_valid() }
+  claim if succeeds { state.keeps_rules(old state) }
 
   // **Consent.** It settles exactly when these are the latest terms, they were put to the caller
   // and are in time, and each side holds its slabs and can give them without breaking up a run.
@@ -182,7 +180,7 @@ spec fn can_give(stock: Stock, side: Side) -> Bool { stock.can_give(side.worksho
 
 // Takes slabs off the exchange, along with the offers that name them.
 pub fn delist(edit state: State, caller: Workshop, run: Run) {
-  claim if succeeds and (old state).is_valid() { state.is_valid() }
+  claim if succeeds { state.keeps_rules(old state) }
   claim succeeds == (old state).stock.can_give(caller, Set.of(run.slabs()))
   claim every slab: SlabId {
     state.stock.slabs.row(slab)
@@ -208,7 +206,7 @@ pub fn delist(edit state: State, caller: Workshop, run: Run) {
 
 // Either party can walk away, whoever wrote the latest terms.
 pub fn withdraw(edit state: State, caller: Workshop, id: OfferId, now: Moment) {
-  claim if succeeds and (old state).is_valid() { state.is_valid() }
+  claim if succeeds { state.keeps_rules(old state) }
   claim identical(state.stock, (old state).stock)
   claim succeeds
     == ((old state).book.open.row(id) is some(was)
@@ -230,7 +228,7 @@ pub fn withdraw(edit state: State, caller: Workshop, id: OfferId, now: Moment) {
 // Records that an offer's time has run out, and does nothing if it hasn't. A command looks at the
 // time itself, so it can't get in ahead of this.
 pub fn expire(edit state: State, id: OfferId, now: Moment) {
-  claim if (old state).is_valid() { state.is_valid() }
+  claim state.keeps_rules(old state)
   claim identical(state.stock, (old state).stock)
   claim every other: OfferId {
     if other == id and (old state).book.open.row(id) is some(was) and was.expires <= now {
