@@ -1,7 +1,9 @@
 // All of the negotiations. Only this module can open, change or end one, and it tells both parties
 // each time.
+part book_rules
+
 import server/store
-import ./feed { Feed }
+import ./feed { Event, Feed }
 import ./names { Workshop }
 import ./negotiation { Ending, Negotiation, OfferId }
 import ./refusal { Refusal }
@@ -44,53 +46,6 @@ pub type Book {
 pub Book is store.Tables { may edit }
 
 pub fn Book.new() -> Book { Book {} }
-
-pub spec fn Book.offer_count(self) -> Int { @open.count_in(:all) + @ended.count_in(:all) }
-
-pub spec fn Book.has_number(self, id: OfferId) -> Bool {
-  @open.row(id) is not none or @ended.row(id) is not none
-}
-
-// Offers are numbered from 1 with no gaps, so the next number is free. None is both open and ended.
-pub spec fn Book.is_valid(self) -> Bool {
-  every id: OfferId {
-    @has_number(id) == (1 <= Int(id) <= @offer_count())
-      and (@open.row(id) is none or @ended.row(id) is none)
-  }
-}
-
-// An ended negotiation stays just as it ended. An open one goes on, or ends with the terms it had.
-pub spec fn Book.follows(self, before: Book) -> Bool {
-  every id: OfferId {
-    if before.ended.row(id) is not none {
-      @is_unchanged(before, id)
-    } else if before.open.row(id) is some(was) {
-      if @open.row(id) is some(open) {
-        open.follows(was)
-      } else {
-        @ended.row(id)?.negotiation == was
-      }
-    } else {
-      true
-    }
-  }
-}
-
-// What every change to the book has to do.
-pub spec fn Book.keeps_rules(self, before: Book) -> Bool {
-  not before.is_valid() or (@is_valid() and @follows(before))
-}
-
-pub spec fn Book.is_unchanged(self, before: Book, id: OfferId) -> Bool {
-  @open.row(id) == before.open.row(id) and @ended.row(id) == before.ended.row(id)
-}
-
-// It was open before, and has now ended for this reason, with the terms that it had.
-pub spec fn Book.has_ended(self, before: Book, id: OfferId, ending: Ending) -> Bool {
-  before.open.row(id) is some(negotiation)
-    and @open.row(id) is none
-    and @ended.row(id) == Ended { negotiation, ending }
-}
 
 // Someone else's negotiation is refused just as a missing one is, so that it stays private.
 pub fn Book.find_open(self, caller: Workshop, id: OfferId) -> Negotiation {
@@ -186,7 +141,9 @@ pub fn Book.end_all(edit self, ids: [OfferId], ending: Ending) {
       }
     }
 
+    spec so_far = self
     @end(next, ending)
+    proof changes_combine(old self, so_far, self)
   }
 }
 

@@ -9,6 +9,12 @@ pub type Event =
   | proposed(id: OfferId, negotiation: Negotiation)
   | ended(id: OfferId, ending: Ending)
 
+pub spec fn Event.offer(self) -> OfferId {
+  match self {
+    :proposed(id, _) | :ended(id, _) => id
+  }
+}
+
 data Position { latest: Int }
 
 // Each workshop's events are numbered from 1, with no gaps.
@@ -24,7 +30,31 @@ pub fn Feed.new() -> Feed { Feed {} }
 // Returns the number of a workshop's latest event, or 0 if it has none.
 pub fn Feed.latest(self, workshop: Workshop) -> Int { @positions.get(workshop)?.latest else 0 }
 
+pub spec fn Feed.event(self, workshop: Workshop, number: Int) -> Event? {
+  @events.row((workshop, number))
+}
+
+pub spec fn Feed.has_no_gaps(self) -> Bool {
+  every workshop: Workshop, number: Int {
+    @latest(workshop) >= 0
+      and (@event(workshop, number) is not none) == (1 <= number <= @latest(workshop))
+  }
+}
+
 pub fn Feed.tell_parties(edit self, terms: Terms, event: Event) {
+  claim if (old self).has_no_gaps() { @has_no_gaps() }
+  claim every workshop: Workshop {
+    @latest(workshop) == (old self).latest(workshop) + if terms.has_party(workshop) { 1 } else { 0 }
+  }
+
+  claim every workshop: Workshop, number: Int {
+    if terms.has_party(workshop) and number == @latest(workshop) {
+      (old self).event(workshop, number) is none and @event(workshop, number) == event
+    } else {
+      @event(workshop, number) == (old self).event(workshop, number)
+    }
+  }
+
   @tell(terms.offered.workshop, event)
   @tell(terms.wanted.workshop, event)
 }

@@ -1,4 +1,5 @@
 // The steps of a trade, which tie the negotiations to the stock.
+import ./book
 import ./names { Workshop }
 import ./negotiation { Negotiation, OfferId, Revision }
 import ./refusal { Refusal }
@@ -169,11 +170,13 @@ pub fn accept(edit state: State, caller: Workshop, id: OfferId, seen: Revision, 
   state.stock.hand_over(caller, offered.workshop, wanted_slabs)
 
   state.book.end(id, :settled)
+  spec settled = state.book
 
   // Any offer that names a slab has its holder as a party (see State.is_valid).
   conflicts = state.book.find_naming(offered.workshop, offered_slabs)
     + state.book.find_naming(caller, wanted_slabs)
   state.book.end_all(conflicts, :slab_traded)
+  proof book.changes_combine((old state).book, settled, state.book)
 }
 
 spec fn can_give(stock: Stock, side: Side) -> Bool { stock.can_give(side.workshop, side.slabs()) }
