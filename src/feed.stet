@@ -67,6 +67,25 @@ fn Feed.tell(edit self, workshop: Workshop, event: Event) {
 
 // Returns a workshop's next events after the number `seen`, each with its own number.
 pub fn Feed.after(self, workshop: Workshop, seen: Int, limit: Int) -> List<(Int, Event)> {
-  rows = @events.all().under(workshop).after((workshop, seen)).limit(limit).to_list()
+  claim every (number, event) in result {
+    seen < number <= seen + limit and @event(workshop, number) == event
+  }
+
+  // None is skipped, and they're in order.
+  claim every number: Int {
+    if seen < number <= seen + limit and @event(workshop, number) is some(event) {
+      result.has((number, event))
+    }
+  }
+
+  claim every i in 1..result.size { result[i - 1].0 < result[i].0 }
+
+  rows = @events.all()
+    .under(workshop)
+    .after((workshop, seen))
+    .through((workshop, seen + limit))
+    .to_list()
+  prove every i in 0..rows.size { rows[i].0.0 == workshop }
+  prove every i in 1..rows.size { rows[i - 1].0 < rows[i].0 }
   rows.map((((_, number), event)) => (number, event))
 }
