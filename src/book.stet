@@ -51,6 +51,7 @@ pub fn Book.new() -> Book { Book {} }
 pub fn Book.find_open(self, caller: Workshop, id: OfferId) -> Negotiation {
   claim succeeds == (@open.row(id) is some(found) and found.terms.has_party(caller))
   claim if succeeds { @open.row(id) == result }
+  claim if @is_valid() and @news(caller, id) is none { fails :no_such_offer }
 
   if @open.get(id) is some(found) and found.terms.has_party(caller) { return found }
   fail match @find_ended(caller, id)?.ending {
@@ -62,10 +63,27 @@ pub fn Book.find_open(self, caller: Workshop, id: OfferId) -> Negotiation {
 }
 
 pub fn Book.find_ended(self, caller: Workshop, id: OfferId) -> Ended? {
-  claim if result is some(found) { found.negotiation.terms.has_party(caller) }
+  claim result
+    == if @ended.row(id) is some(found) and found.negotiation.terms.has_party(caller) {
+      some(found)
+    } else {
+      none
+    }
 
   found = try @ended.get(id)
   if found.negotiation.terms.has_party(caller) { found } else { none }
+}
+
+// Returns a page of the caller's open negotiations.
+pub fn Book.list_open(
+  self,
+  caller: Workshop,
+  after: OfferId?,
+  limit: Int,
+) -> List<(OfferId, Negotiation)> {
+  claim every (id, open) in result { @open.row(id) == open and open.terms.has_party(caller) }
+
+  @open.all_with_key(it => it.party, caller).after(after).limit(limit).to_list()
 }
 
 pub fn Book.add(edit self, negotiation: Negotiation) -> OfferId {

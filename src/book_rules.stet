@@ -3,6 +3,10 @@ part of book
 
 // What every change to the book has to do.
 pub spec fn Book.keeps_rules(self, before: Book) -> Bool {
+  opaque
+
+  claim if result and before.is_valid() { @is_valid() }
+
   if not before.is_valid() { return true }
   @is_valid()
     and @follows(before)
@@ -16,7 +20,7 @@ pub spec fn Book.is_valid(self) -> Bool { @is_well_numbered() and @feed.has_no_g
 
 // ## Negotiations
 
-spec fn Book.offer_count(self) -> Int { @open.count_in(:all) + @ended.count_in(:all) }
+pub spec fn Book.offer_count(self) -> Int { @open.count_in(:all) + @ended.count_in(:all) }
 
 pub spec fn Book.has_number(self, id: OfferId) -> Bool {
   @open.row(id) is not none or @ended.row(id) is not none
@@ -56,6 +60,15 @@ pub spec fn Book.has_ended(self, before: Book, id: OfferId, ending: Ending) -> B
   before.open.row(id) is some(negotiation)
     and @open.row(id) is none
     and @ended.row(id) == Ended { negotiation, ending }
+}
+
+// Any negotiation that the workshop is or was a party to, in either book, is the same in both.
+pub spec fn Book.is_same_for(self, other: Book, workshop: Workshop) -> Bool {
+  every id: OfferId {
+    if @news(workshop, id) is not none or other.news(workshop, id) is not none {
+      @is_unchanged(other, id)
+    }
+  }
 }
 
 // ## Events

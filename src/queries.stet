@@ -1,8 +1,10 @@
 // The requests that only read.
-import ./names { Workshop }
+import ./names { Block, Workshop }
 import ./protocol { Query }
 import ./replies
+import ./slabs { SlabId }
 import ./state { State }
+import ./stock { Stock }
 
 const slabs_per_page = 1_000
 const offers_per_page = 100
@@ -11,18 +13,22 @@ const offers_per_page = 100
 pub fn run(state: State, workshops: [Text], caller: Workshop, query: Query) -> Text {
   match query {
     :workshops => replies.workshops(workshops.sorted())
-    :stock(holder, after) => {
-      held = state.stock.slabs.all_with_key(it => it.holder, holder)
-      replies.slabs(held.after(after).limit(slabs_per_page).to_list())
-    }
-    :block(block) => replies.slabs(state.stock.slabs.all().under(block).to_list())
-    :offers(after) => {
-      open = state.book.open.all_with_key(it => it.party, caller)
-      replies.offers(open.after(after).limit(offers_per_page).to_list())
-    }
+    :stock(holder, after) => list_held(state.stock, holder, after)
+    :block(block) => list_block(state.stock, block)
+    :offers(after) => replies.offers(state.book.list_open(caller, after, offers_per_page))
     :show(id) => {
       if state.book.find_ended(caller, id) is some(ended) { return replies.ended_offer(id, ended) }
       replies.offers([(id, state.book.find_open(caller, id))])
     }
   }
+}
+
+// These two are given just the stock, so they can't reveal a negotiation.
+fn list_held(stock: Stock, holder: Workshop, after: SlabId?) -> Text {
+  held = stock.slabs.all_with_key(it => it.holder, holder)
+  replies.slabs(held.after(after).limit(slabs_per_page).to_list())
+}
+
+fn list_block(stock: Stock, block: Block) -> Text {
+  replies.slabs(stock.slabs.all().under(block).to_list())
 }

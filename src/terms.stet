@@ -49,6 +49,9 @@ pub fn Terms.new(offered: Side, wanted: Side) -> Terms {
 }
 
 pub fn Terms.has_party(self, workshop: Workshop) -> Bool {
+  // The claims about privacy rest on this.
+  claim result == [@offered, @wanted].any(side => side.workshop == workshop)
+
   workshop == @offered.workshop or workshop == @wanted.workshop
 }
 

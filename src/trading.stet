@@ -177,6 +177,7 @@ pub fn accept(edit state: State, caller: Workshop, id: OfferId, seen: Revision, 
     + state.book.find_naming(caller, wanted_slabs)
   state.book.end_all(conflicts, :slab_traded)
   proof book.changes_combine((old state).book, settled, state.book)
+  prove if (old state).is_valid() { state.offers_are_backed() }
 }
 
 spec fn can_give(stock: Stock, side: Side) -> Bool { stock.can_give(side.workshop, side.slabs()) }

@@ -1,0 +1,133 @@
+// Proves that a reply doesn't depend on other workshops' negotiations. Nothing calls this code.
+import ./commands
+import ./names { Workshop }
+import ./negotiation { OfferId, Revision }
+import ./protocol { Command, Query }
+import ./queries
+import ./refusal { Refusal }
+import ./slabs { Run }
+import ./state { State }
+import ./trading { Proposal }
+
+// All that a request is run with, apart from the state.
+pub data Call { workshops: List<Text>, caller: Workshop, now: Moment }
+
+type Outcome = replied(Text) | refused(Refusal)
+
+fn Call.ask(self, state: State, query: Query) -> Outcome {
+  reply = queries.run(state, @workshops, @caller, query) catch why { return :refused(why) }
+  :replied(reply)
+}
+
+fn Call.send(self, state: State, command: Command) -> Outcome {
+  var draft = copy state
+
+  // allow(lost-edit): only the reply is compared
+  reply = commands.run(edit draft, @workshops, @caller, command, @now) catch why {
+    return :refused(why)
+  }
+
+  :replied(reply)
+}
+
+// The two states may differ in any way in the negotiations that the caller isn't a party to.
+spec fn look_alike(a: State, b: State, caller: Workshop) -> Bool {
+  a.is_valid()
+    and b.is_valid()
+    and identical(a.stock, b.stock)
+    and a.book.is_same_for(b.book, caller)
+}
+
+// The exceptions: an offer's number counts everyone's offers, and an offer is refused if the other
+// workshop has no room.
+spec fn offer_can_tell(a: State, b: State, caller: Workshop, to: Workshop) -> Bool {
+  a.book.offer_count() != b.book.offer_count()
+    or a.book.has_room(caller, to) != b.book.has_room(caller, to)
+}
+
+// A proof doesn't know which rows are on a page, so OFFERS has just the claim on Book.list_open.
+pub fn query_reveals_nothing(a: State, b: State, call: Call, query: Query) -> ProofOnly<Bool>
+    fails nothing {
+  claim result
+
+  is_same = call.ask(a, query) == call.ask(b, query)
+  proof_only(is_same or not look_alike(a, b, call.caller) or query is :offers(_))
+}
+
+pub fn command_reveals_nothing(a: State, b: State, call: Call, command: Command) -> ProofOnly<Bool>
+    fails nothing {
+  claim result
+
+  // The prover follows one kind of command at a time.
+  is_same = match command {
+    :list(run) => same_list(a, b, call, run)
+    :delist(run) => same_delist(a, b, call, run)
+    :protect(run) => same_protect(a, b, call, run)
+    :unprotect(run) => same_unprotect(a, b, call, run)
+    :offer(to, proposal) => same_offer(a, b, call, to, proposal)
+    :counter(id, seen, proposal) => same_counter(a, b, call, id, seen, proposal)
+    :accept(id, seen) => same_accept(a, b, call, id, seen)
+    :withdraw(id) => same_withdraw(a, b, call, id)
+  }
+
+  proof_only(
+    is_same
+      or not look_alike(a, b, call.caller)
+      or (command is :offer(to, _) and offer_can_tell(a, b, call.caller, to))
+  )
+}
+
+fn same_list(a: State, b: State, call: Call, run: Run) -> Bool {
+  claim if look_alike(a, b, call.caller) { result }
+
+  call.send(a, :list(run)) == call.send(b, :list(run))
+}
+
+fn same_delist(a: State, b: State, call: Call, run: Run) -> Bool {
+  claim if look_alike(a, b, call.caller) { result }
+
+  call.send(a, :delist(run)) == call.send(b, :delist(run))
+}
+
+fn same_protect(a: State, b: State, call: Call, run: Run) -> Bool {
+  claim if look_alike(a, b, call.caller) { result }
+
+  call.send(a, :protect(run)) == call.send(b, :protect(run))
+}
+
+fn same_unprotect(a: State, b: State, call: Call, run: Run) -> Bool {
+  claim if look_alike(a, b, call.caller) { result }
+
+  call.send(a, :unprotect(run)) == call.send(b, :unprotect(run))
+}
+
+fn same_offer(a: State, b: State, call: Call, to: Workshop, proposal: Proposal) -> Bool {
+  claim if look_alike(a, b, call.caller) and not offer_can_tell(a, b, call.caller, to) { result }
+
+  call.send(a, :offer(to, proposal)) == call.send(b, :offer(to, proposal))
+}
+
+fn same_counter(
+  a: State,
+  b: State,
+  call: Call,
+  id: OfferId,
+  seen: Revision,
+  proposal: Proposal,
+) -> Bool {
+  claim if look_alike(a, b, call.caller) { result }
+
+  call.send(a, :counter(id, seen, proposal)) == call.send(b, :counter(id, seen, proposal))
+}
+
+fn same_accept(a: State, b: State, call: Call, id: OfferId, seen: Revision) -> Bool {
+  claim if look_alike(a, b, call.caller) { result }
+
+  call.send(a, :accept(id, seen)) == call.send(b, :accept(id, seen))
+}
+
+fn same_withdraw(a: State, b: State, call: Call, id: OfferId) -> Bool {
+  claim if look_alike(a, b, call.caller) { result }
+
+  call.send(a, :withdraw(id)) == call.send(b, :withdraw(id))
+}
