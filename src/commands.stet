@@ -5,6 +5,7 @@ import ./refusal { Refusal }
 import ./slabs { SlabId }
 import ./state { State }
 import ./trading
+import ./negotiation { OfferId }
 
 // Carries out a command for a workshop that has signed in, and returns the reply. `workshops` are
 // those that have a token.
@@ -15,10 +16,43 @@ pub fn run(
   command: Command,
   now: Moment,
 ) -> Text {
+  claim if succeeds { state.keeps_rules(old state) }
+
   // Without a swap, nobody can take another workshop's slab, delist it or change its protection.
   claim every slab: SlabId {
     if command is not :accept(_, _) and (old state).stock.slabs.row(slab) is some(was) {
       was.holder == caller or state.stock.slabs.row(slab) == was
+    }
+  }
+
+  // Even with one, a workshop only loses a slab that it's still offering to the caller.
+  claim every slab: SlabId {
+    if succeeds
+        and (old state).stock.holder(slab) is some(holder)
+        and holder != caller
+        and state.stock.holder(slab) != holder {
+      command is :accept(id, _)
+        and (old state).book.open.row(id) is some(open)
+        and open.terms.offered.workshop == holder
+        and open.terms.offered.has(slab)
+        and open.terms.wanted.workshop == caller
+        and now < open.expires
+    }
+  }
+
+  // Nobody can write terms in another workshop's name, or give its terms a new deadline.
+  claim every id: OfferId {
+    if succeeds
+        and state.book.open.row(id) is some(open)
+        and (old state).book.open.row(id) != open {
+      open.terms.offered.workshop == caller
+    }
+  }
+
+  // Without a swap, nobody can end or change a negotiation between two others.
+  claim every id: OfferId {
+    if succeeds and command is not :accept(_, _) and (old state).book.open.row(id) is some(was) {
+      was.terms.has_party(caller) or state.book.open.row(id) == was
     }
   }
 

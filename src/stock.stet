@@ -79,6 +79,18 @@ pub spec fn Stock.can_give(self, workshop: Workshop, given: Set<SlabId>) -> Bool
 // Adds slabs that nobody has listed to a workshop's stock.
 pub fn Stock.list(edit self, workshop: Workshop, run: Run) {
   claim if (old self).runs_are_whole() { @runs_are_whole() }
+  claim succeeds
+    == (run.slabs().all(id => (old self).holder(id) is none)
+      and (old @slabs).rows_with(it => it.holder, workshop).size() + run.slabs().size <= 100_000)
+
+  claim every id: SlabId {
+    @slabs.row(id)
+      == if succeeds and run.has(id) {
+        some(Slab { holder: workshop })
+      } else {
+        (old @slabs).row(id)
+      }
+  }
 
   // Listing never takes a slab from anyone.
   claim every id: SlabId {
@@ -107,6 +119,7 @@ pub fn Stock.delist(edit self, workshop: Workshop, ids: Set<SlabId>) {
 }
 
 pub fn Stock.protect(edit self, workshop: Workshop, run: Run) {
+  claim succeeds == (old self).is_filled(run, Slab { holder: workshop })
   claim if (old self).runs_are_whole() { @runs_are_whole() }
   claim every id: SlabId { @holder(id) == (old self).holder(id) }
   claim every id: SlabId {
@@ -121,6 +134,8 @@ pub fn Stock.protect(edit self, workshop: Workshop, run: Run) {
 }
 
 pub fn Stock.unprotect(edit self, workshop: Workshop, run: Run) {
+  claim succeeds == (old self).is_filled(run, Slab { holder: workshop, protected_run: run })
+  claim if succeeds { @is_filled(run, Slab { holder: workshop }) }
   claim if (old self).runs_are_whole() { @runs_are_whole() }
   claim every id: SlabId { @holder(id) == (old self).holder(id) }
 
@@ -134,6 +149,13 @@ pub fn Stock.unprotect(edit self, workshop: Workshop, run: Run) {
   if not ids.all(id => @holder(id) == workshop) { fail Refusal.not_held }
   if ids.any(id => @protected_run(id) != run) { fail Refusal.not_protected }
   fill(edit @slabs, run, Slab { holder: workshop })
+}
+
+// Each of the run's slabs has this row.
+pub spec fn Stock.is_filled(self, run: Run, slab: Slab) -> Bool {
+  every id: SlabId {
+    if run.has(id) { @slabs.row(id) == slab }
+  }
 }
 
 // Moves slabs from one workshop to another. A protected run stays protected.
