@@ -321,6 +321,30 @@ test "a workshop that floods the exchange with offers is slowed, and can still s
   })
 }
 
+test "a workshop that was slowed may then make one offer a second, on any connection" {
+  with_server(() => {
+    offer = "OFFER ann onyx:9 FOR onyx:1 60\n"
+    _ = write_bytes("bo", offer.repeat(1_000), 10s)
+    sign_in("other", "bo")
+    wait(5s)
+    answers = write_bytes("other", offer.repeat(10), 10s).bytes().utf8_lossy()
+    expect (answers.count("ERR not_held "), answers.count("ERR slow_down ")) == (5, 5)
+  })
+}
+
+test "a workshop whose token is removed keeps its slabs and offers, but gets no new ones" {
+  with_server(() => {
+    offer_one_slab_twice()
+    send_sigterm()
+    start(["WORKSHOPS=bo:bo-0123456789abcdef"])
+    expect send("removed", "HELLO ann-0123456789abcdef").starts_with("ERR bad_token ")
+    sign_in("later", "bo")
+    expect send("later", "OFFER ann onyx:2 FOR onyx:1 60").starts_with("ERR no_such_workshop ")
+    expect send("later", "ACCEPT 1 1") == "OK"
+    expect send("later", "BLOCK onyx") == swapped_with_bo
+  })
+}
+
 test "a swap that can't be saved is neither seen nor announced" {
   with_server(() => {
     offer_one_slab_twice()
