@@ -35,7 +35,8 @@ pub fn offer(
       and open.opener == caller
   }
 
-  // Its number has never been given out before.
+  // It gets the next number, which has never been given out before.
+  claim if succeeds { Int(result) == (old state).book.offer_count() + 1 }
   claim if succeeds and (old state).is_valid() { not (old state).book.has_number(result) }
   claim every other: OfferId {
     (succeeds and other == result) or state.book.is_unchanged((old state).book, other)
