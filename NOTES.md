@@ -5,6 +5,7 @@
 - **Who says that a slab is really yours?** A block's name and a slab's number identify one slab across the whole exchange, and it belongs to the first workshop that lists it. Nothing checks that against the yard, and the operator has no command to settle a dispute.
 - **Does protection follow a run to its new owner?** Here it does, and the new owner may lift it.
 - **What if a run is protected after an offer for part of it was made?** Here the offer stays open, so that it can be countered, but it can't be accepted while the run is protected.
+- **May a workshop learn how busy the others are?** Here it may: offer numbers count everyone's offers, and `too_many_offers` shows that a workshop is full. Rule 7 is taken to be about what's in a negotiation. Hiding the count would take random offer numbers.
 
 ## Rules that must always hold
 1. **No slab is traded twice.** I only give a slab that I hold at that moment, however many acceptances arrive at once.
@@ -17,7 +18,7 @@
 
 ## Other rules
 - Either party may counter or withdraw, whoever wrote the latest terms. A counteroffer sets a new deadline.
-- An offer lasts from 1 second to 365 days, and is over at the moment of its deadline, by the server's clock.
+- An offer lasts from 1 second to 365 days, and is over at the moment of its deadline, by the server's clock. That's recorded just afterward. Until then the offer is still listed, and setting the clock back could revive it.
 - Both sides give at least one slab, and no slab may be named twice.
 - Making an offer doesn't reserve its slabs. They can be in many offers until one settles.
 - An offer that has ended stays ended, even if its slabs come back.

@@ -65,16 +65,43 @@ A request is one line of words, and requests are answered in order. The reply is
 
 **Failures.** `OK` means that the change is on disk. `ERR unavailable` means that the store failed and nothing changed. After `ERR unsure` or no reply, the change may have been saved, so look at your events or stock before you repeat it. Any other `ERR` changed nothing.
 
+## What a third workshop can learn
+A negotiation's terms, deadlines and events are sent only to its two workshops. Any other can still learn this much:
+- **The outcome of a swap.** All stock is public, so it can see which slabs changed hands, and between whom. If one was in an offer of its own, it's sent `slab_traded` at once.
+- **How many offers others open.** Offers are numbered across the exchange, so the gaps between its own numbers count them. They don't say whose those are.
+- **That a workshop is full.** `too_many_offers` shows that the other workshop is in 1,000 open negotiations. By making offers until it's refused, it can count them exactly when they're within 50 of that.
+- **Whatever timing shows.** Nothing hides or checks how long a reply takes.
+
 ## What's proved
-These hold for every input, taking the store library at its word.
+These hold for every input, taking the store library at its word. They begin at a parsed request, with its caller and its time. They say nothing of a request that panics, or of data that this server didn't write.
+
+**Each command**
+- An offer is taken exactly when it's to another workshop, both sides are within the size limits and repeat no slab, each could give its slabs now, and the quotas on open offers allow it. A counteroffer needs such terms too, but no room in the quotas, and has to come in time from a party who names the latest revision.
+- Both record the lots that were proposed, the caller as their writer, and a deadline that is the lifetime from now. An offer is put to the workshop that it names. A counteroffer is put to the other party, and gets the next revision. Neither moves a slab or touches another negotiation.
 - An acceptance succeeds exactly when the offer is open and in time, the terms are the latest and were put to the caller, and each side holds its slabs and can give them without breaking up a protected run.
-- Settling gives each side all of the other's slabs and moves no other slab. It ends that offer and every open offer that shares a slab with it, and leaves the other offers as they were.
-- In every saved state, one workshop holds all of each protected run, and each side of an open offer holds the slabs that it would give. So a slab that has been traded away is in no open offer.
-- No command but `ACCEPT` takes or delists another workshop's slab, or changes its protection.
-- An offer or a counteroffer records the lots that were proposed, with the caller as their writer, and a counteroffer gets a higher revision.
+- Settling gives each side all of the other's slabs and moves no other slab. It ends that offer and every open offer that shares a slab with it.
+- Either party, and nobody else, can withdraw an open offer before its deadline. Delisting ends the open offers that name its slabs. An offer is never recorded as expired before its deadline.
+- Each of those endings is saved with the right reason, and leaves all other offers as they were.
+- `LIST`, `DELIST`, `PROTECT` and `UNPROTECT` succeed exactly when the rules in NOTES.md allow them, and change just the slabs that they name.
+- A workshop only loses a slab by its own command, or when its open offer of that slab is accepted in time by the workshop that it was put to. Nobody else can change its slabs' protection, or write terms in its name.
 - Parts that are taken as a run are together just the slabs of one unbroken range of one block. That a real run is never refused is only tested.
 
-## What's only tested
-Signing in, reading requests and writing replies, that each request calls the right function for the right workshop, working out deadlines and recording expiries, the event feed, the privacy of offers, and the quotas. So is what rests on the store: that simultaneous requests take effect one at a time, and that a swap survives a crash whole or not at all.
+**Every change that's saved** (src/state.stet and src/book_rules.stet)
+- One workshop holds all of each protected run, and each side of an open offer holds the slabs that it would give. So a slab that has been traded away is in no open offer.
+- Once an offer's ending is recorded it never changes, and no offer's number is given out again.
+- A negotiation keeps its two workshops, and its terms and deadline only change along with a higher revision.
+- When a negotiation opens, changes or ends, each of its two parties gets exactly one event that says so, in the same change. Nobody gets any other event. A workshop's events are numbered with no gaps, and are never changed or removed.
 
-The tests compare random trading with a plain model, and run the real main through races, power failures and a failing disk. test/load.py runs the built server with 40 simultaneous acceptances and the largest swap that the limits allow.
+**Reading and privacy** (src/feed.stet and src/privacy.stet)
+- A batch that's read from a workshop's feed has just its next events, in order, with none skipped. Sending those batches to a follower is only tested.
+- The reply to a command or a query, even a refusal, is the same whatever negotiations other workshops have had, given the same stock. The exceptions are a new offer's number and `too_many_offers`. `OFFERS` is only proved to list none but the caller's own.
+
+## What's only tested
+- Signing in, reading requests and writing replies, and that a request is run as the command that it names, for the right workshop at the right time.
+- That an offer to an unknown workshop is refused, and the limit on the pace of offers.
+- That an expiry does get recorded once it's due.
+- That listings are complete, and that a follower is sent each event once.
+- The order of the events within one swap or delisting, and that it reveals nothing to a third workshop.
+- What rests on the store: that simultaneous requests take effect one at a time, that a refused one changes nothing, and that a swap survives a crash whole or not at all.
+
+The tests compare random trading with a plain model, down to the words and order of each event. They also run it beside an exchange where two workshops negotiate differently, and expect that a third is sent the same in both. They run the real main through power failures and a failing disk, and race an acceptance with another, with `WITHDRAW`, `COUNTER`, `PROTECT`, `DELIST` and `FOLLOW`, and with its own expiry. test/load.py runs the built server with 40 simultaneous acceptances and the largest swap that the limits allow.
