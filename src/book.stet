@@ -112,6 +112,8 @@ pub fn Book.add(edit self, negotiation: Negotiation) -> OfferId {
 
 // The quotas let `opener` open another negotiation with `other`.
 pub spec fn Book.has_room(self, opener: Workshop, other: Workshop) -> Bool {
+  opaque
+
   @open.rows_with(it => it.opener_and_other, (opener, other)).size() < 50
     and @open.rows_with(it => it.party, opener).size() < 1_000
     and @open.rows_with(it => it.party, other).size() < 1_000

@@ -104,7 +104,14 @@ fn same_unprotect(a: State, b: State, call: Call, run: Run) -> Bool {
 fn same_offer(a: State, b: State, call: Call, to: Workshop, proposal: Proposal) -> Bool {
   claim if look_alike(a, b, call.caller) and not offer_can_tell(a, b, call.caller, to) { result }
 
-  call.send(a, :offer(to, proposal)) == call.send(b, :offer(to, proposal))
+  (in_a, in_b) = (call.send(a, :offer(to, proposal)), call.send(b, :offer(to, proposal)))
+
+  // An offer reads no negotiation, so its proof needs just the stock to be the same.
+  prove if identical(a.stock, b.stock) and not offer_can_tell(a, b, call.caller, to) {
+    in_a == in_b
+  }
+
+  in_a == in_b
 }
 
 fn same_counter(

@@ -35,6 +35,8 @@ pub fn offer(
       and open.opener == caller
   }
 
+  claim if fails and is_feasible((old state).stock, caller, to, proposal) { fails :too_many_offers }
+
   // It gets the next number, which has never been given out before.
   claim if succeeds { Int(result) == (old state).book.offer_count() + 1 }
   claim if succeeds and (old state).is_valid() { not (old state).book.has_number(result) }
