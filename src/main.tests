@@ -220,6 +220,30 @@ test "an offer expires by the deadline of its latest terms, and stays expired" {
   })
 }
 
+test "an offer that a workshop was told had expired doesn't come back with the clock" {
+  with_server(() => {
+    offer_one_slab_twice()
+    move_clock(25h)
+    expect send("ann", "WITHDRAW 1").starts_with("ERR expired ")
+    move_clock(-25h)
+    expect send("bo", "ACCEPT 1 1").starts_with("ERR expired ")
+    expect send("ann", "BLOCK onyx") == nothing_swapped
+  })
+}
+
+test "a workshop isn't told that an offer has expired while that can't be saved" {
+  with_server(() => {
+    offer_one_slab_twice()
+    expect send("ann", "COUNTER 1 1 onyx:1 FOR onyx:2 60") == "OK 1 2"
+    set_disk_fault(:full)
+    wait(2m)
+    expect send("ann", "WITHDRAW 1").starts_with("ERR unavailable ")
+
+    set_disk_fault(:ok)
+    expect send("ann", "WITHDRAW 1").starts_with("ERR expired ")
+  })
+}
+
 test "an offer expires while the server is down" {
   with_server(() => {
     offer_one_slab_twice()
