@@ -56,6 +56,12 @@ pub fn run(
     }
   }
 
+  // A workshop is only told that an offer is over if its ending is saved, and so can't be undone.
+  claim if fails :expired | :withdrawn | :settled {
+    command is :counter(id, _, _) | :accept(id, _) | :withdraw(id)
+      and (old state).book.news(caller, id) is some(:ended(_, _))
+  }
+
   match command {
     :list(run) => state.stock.list(caller, run)
     :delist(run) => trading.delist(edit state, caller, run)
