@@ -18,7 +18,7 @@
 
 ## Other rules
 - Either party may counter or withdraw, whoever wrote the latest terms. A counteroffer sets a new deadline.
-- An offer lasts from 1 second to 365 days, and is over at the moment of its deadline, by the server's clock. That's recorded just afterward. Until then the offer is still listed, and setting the clock back could revive it.
+- An offer lasts from 1 second to 365 days, and is over at the moment of its deadline, by the server's clock. That's recorded just afterward, and always before anyone is told that it has expired. Until then the offer is still listed, and goes by the clock even if that's set back.
 - Both sides give at least one slab, and no slab may be named twice.
 - Making an offer doesn't reserve its slabs. They can be in many offers until one settles.
 - An offer that has ended stays ended, even if its slabs come back.

@@ -63,7 +63,7 @@ A request is one line of words, and requests are answered in order. The reply is
 
 **Catching up.** Each workshop's events are numbered from 1 and kept for good. After a reconnect, send `FOLLOW` with the last number that you handled, or 0. Events arrive between replies, never inside one, and include your own offers and acceptances.
 
-**Failures.** `OK` means that the change is on disk. `ERR unavailable` means that the store failed and nothing changed. After `ERR unsure` or no reply, the change may have been saved, so look at your events or stock before you repeat it. Any other `ERR` changed nothing.
+**Failures.** `OK` means that the change is on disk. `ERR unavailable` means that the store failed and nothing changed. After `ERR unsure` or no reply, the change may have been saved, so look at your events or stock before you repeat it. Any other `ERR` changed nothing, except that `ERR expired` records the expiry if that was still to do.
 
 ## What a third workshop can learn
 A negotiation's terms, deadlines and events are sent only to its two workshops. Any other can still learn this much:
@@ -81,6 +81,7 @@ These hold for every input, taking the store library at its word. They begin at 
 - An acceptance succeeds exactly when the offer is open and in time, the terms are the latest and were put to the caller, and each side holds its slabs and can give them without breaking up a protected run.
 - Settling gives each side all of the other's slabs and moves no other slab. It ends that offer and every open offer that shares a slab with it.
 - Either party, and nobody else, can withdraw an open offer before its deadline. Delisting ends the open offers that name its slabs. An offer is never recorded as expired before its deadline.
+- A command is only refused as expired, withdrawn or settled if the offer's ending is saved, so setting the clock back can't undo that.
 - Each of those endings is saved with the right reason, and leaves all other offers as they were.
 - `LIST`, `DELIST`, `PROTECT` and `UNPROTECT` succeed exactly when the rules in NOTES.md allow them, and change just the slabs that they name.
 - A workshop only loses a slab by its own command, or when its open offer of that slab is accepted in time by the workshop that it was put to. Nobody else can change its slabs' protection, or write terms in its name.

@@ -74,6 +74,11 @@ pub fn Book.find_ended(self, caller: Workshop, id: OfferId) -> Ended? {
   if found.negotiation.terms.has_party(caller) { found } else { none }
 }
 
+// It's one of the caller's negotiations, and its time has run out, but that isn't recorded yet.
+pub fn Book.is_overdue(self, caller: Workshop, id: OfferId, now: Moment) -> Bool {
+  @open.get(id) is some(found) and found.terms.has_party(caller) and found.has_expired(now)
+}
+
 // Returns a page of the caller's open negotiations.
 pub fn Book.list_open(
   self,

@@ -7,15 +7,24 @@ import ./state { State }
 import ./trading
 import ./negotiation { OfferId }
 
-// Carries out a command for a workshop that has signed in, and returns the reply. `workshops` are
-// those that have a token.
+// How a command ends if it has something to save. One that's too late for its offer saves the
+// expiry, so that the offer can't come back if the clock does.
+pub type Outcome = done(reply: Text) | too_late
+
+// Call this once the change is saved, since a failure inside the change would discard it.
+pub fn Outcome.reply(self) -> Text {
+  :done(reply) = self else fail Refusal.expired
+  reply
+}
+
+// Carries out a command for a workshop that has signed in. `workshops` are those that have a token.
 pub fn run(
   edit state: State,
   workshops: [Text],
   caller: Workshop,
   command: Command,
   now: Moment,
-) -> Text {
+) -> Outcome {
   claim if succeeds { state.keeps_rules(old state) }
 
   // Without a swap, nobody can take another workshop's slab, delist it or change its protection.
@@ -57,9 +66,26 @@ pub fn run(
   }
 
   // A workshop is only told that an offer is over if its ending is saved, and so can't be undone.
-  claim if fails :expired | :withdrawn | :settled {
+  claim if (old state).is_valid() and fails :expired | :withdrawn | :settled {
     command is :counter(id, _, _) | :accept(id, _) | :withdraw(id)
       and (old state).book.news(caller, id) is some(:ended(_, _))
+  }
+
+  // A command is too late exactly when the caller's offer is open and past its deadline.
+  claim (succeeds and result is :too_late)
+    == (command is :counter(id, _, _) | :accept(id, _) | :withdraw(id)
+      and (old state).book.news(caller, id) is some(:proposed(_, was))
+      and was.expires <= now)
+
+  claim if succeeds and result is :too_late {
+    command is :counter(id, _, _) | :accept(id, _) | :withdraw(id)
+      and state.book.has_ended((old state).book, id, :expired)
+  }
+
+  if command is :counter(id, _, _) | :accept(id, _) | :withdraw(id)
+      and state.book.is_overdue(caller, id, now) {
+    trading.expire(edit state, id, now)
+    return :too_late
   }
 
   match command {
@@ -69,13 +95,13 @@ pub fn run(
     :unprotect(run) => state.stock.unprotect(caller, run)
     :offer(to, proposal) => {
       if not workshops.has(to) { fail Refusal.no_such_workshop }
-      return "OK {trading.offer(edit state, caller, to, proposal, now)} 1"
+      return :done("OK {trading.offer(edit state, caller, to, proposal, now)} 1")
     }
     :counter(id, seen, proposal) =>
-      return "OK {id} {trading.counter(edit state, caller, id, seen, proposal, now)}"
+      return :done("OK {id} {trading.counter(edit state, caller, id, seen, proposal, now)}")
     :accept(id, seen) => trading.accept(edit state, caller, id, seen, now)
     :withdraw(id) => trading.withdraw(edit state, caller, id, now)
   }
 
-  "OK"
+  :done("OK")
 }

@@ -40,9 +40,9 @@ fn Desk.respond(edit self, caller: Workshop, request: Str) -> Text {
     }
     :command(command) => {
       var draft = copy @state
-      reply = commands.run(edit draft, @workshops, caller, command, @now)
+      outcome = commands.run(edit draft, @workshops, caller, command, @now)
       @state = draft
-      reply
+      outcome.reply()
     }
   }
 }

@@ -84,10 +84,17 @@ fn Model.end_deals_for(edit self, pieces: [Piece], ending: Str) {
   }
 }
 
+fn Model.record_expiry(edit self, at: Int) {
+  if @deals[at].is_open() and @deals[at].deadline <= @second { @end(at, "expired") }
+}
+
 pub fn Model.record_expiries(edit self) {
-  for at, deal in copy @deals {
-    if deal.is_open() and deal.deadline <= @second { @end(at, "expired") }
-  }
+  for at in 0..@deals.size { @record_expiry(at) }
+}
+
+// A party that's too late with a well-formed answer has the expiry recorded there and then.
+fn Model.take_answer(edit self, at: Int, who: Str) {
+  if @deals[at].is_with(who) { @record_expiry(at) }
 }
 
 fn Model.settle(edit self, at: Int) {
@@ -226,17 +233,20 @@ fn Model.answer(edit self, edit rng: random.Rng, who: Str) -> Step {
   is_live = @is_live(at, who)
   match rng.below(6) {
     0 => {
+      @take_answer(at, who)
       if is_live { @end(at, "withdrawn {who}") }
       Step(who, "WITHDRAW {at + 1}", is_live)
     }
     1 | 2 => {
       to = if who == deal.first.from { deal.second.from } else { deal.first.from }
       (next, words) = @draw_deal(edit rng, who, to, seen + 1)
+      if is_run(next.first.run) and is_run(next.second.run) { @take_answer(at, who) }
       is_allowed = is_live and seen == deal.revision and @can_swap(next)
       if is_allowed { @record(at, next) }
       Step(who, "COUNTER {at + 1} {seen} {words}", is_allowed, "OK {at + 1} {seen + 1}")
     }
     else => {
+      @take_answer(at, who)
       is_allowed = is_live and seen == deal.revision and who == deal.second.from and @can_swap(deal)
       if is_allowed { @settle(at) }
       Step(who, "ACCEPT {at + 1} {seen}", is_allowed)

@@ -23,7 +23,7 @@ fn Call.send(self, state: State, command: Command) -> Outcome {
   var draft = copy state
 
   // allow(lost-edit): only the reply is compared
-  reply = commands.run(edit draft, @workshops, @caller, command, @now) catch why {
+  reply = commands.run(edit draft, @workshops, @caller, command, @now).reply() catch why {
     return :refused(why)
   }
 

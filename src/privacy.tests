@@ -33,8 +33,16 @@ fn Worlds.take_step(edit self, step: Step) -> Bool {
     return false
   }
 
-  if @real.send(line).starts_with("ERR") { return false }
-  match step.request.words().list()[..] {
+  reply = @real.send(line)
+  words = step.request.words().list()
+
+  // This is the one refusal that may save something.
+  if reply == "ERR expired" and hidden_terms(edit @real, words[1]) is none {
+    expect @decoy.send(line) == reply
+  }
+
+  if reply.starts_with("ERR") { return false }
+  match words[..] {
     ["OFFER", "ann" | "bo", ..] => @decoy.prepare(["ann OFFER bo spare:1 FOR spare:2 86400"])
     ["COUNTER" | "WITHDRAW", id, ..] if hidden_terms(edit @real, id) is not none => {}
     ["ACCEPT", id, _] if hidden_terms(edit @real, id) is some(terms) => {

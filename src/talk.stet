@@ -114,10 +114,11 @@ fn Session.respond(edit self, line: [u8]) -> Text {
     :command(command) => {
       is_proposal = command is :offer(_, _) | :counter(_, _, _)
       if is_proposal and not rate.spend(proposal_rate, @caller, 1) { fail Refusal.slow_down }
-      database.change(
+      outcome = database.change(
         rules.no_caller(),
         (state, tx) => commands.run(edit state, @workshops, @caller, command, tx.now),
       )
+      outcome.reply()
     }
     :follow(seen) => {
       latest = database.state().book.feed.latest(@caller)

@@ -161,10 +161,14 @@ test "an offer is over at its deadline, even before that has been recorded" {
   var desk = stocked()
   desk.prepare(["ann OFFER bo onyx:1 FOR jade:1 60"])
   request = each("bo ACCEPT 1 1", "bo COUNTER 1 1 jade:2 FOR onyx:1 60", "ann WITHDRAW 1")
-  desk.now = Moment.epoch() + 60s
+  var in_time = copy desk
+  in_time.now += 59_999ms
+  in_time.prepare([request])
+
+  desk.now += 60s
   expect desk.send(request) == "ERR expired"
-  desk.now = Moment.epoch() + 59_999ms
-  desk.prepare([request])
+  desk.now -= 1ms
+  expect desk.send(request) == "ERR expired"
 }
 
 test "an expiry is recorded once, and not before the deadline" {
