@@ -1,50 +1,9 @@
 #!/usr/bin/env python3
 """Runs the built server with real sockets: racing acceptances, the largest sizes, and a kill."""
-import os
-import socket
-import subprocess
 import time
 from concurrent.futures import ThreadPoolExecutor
 
-PORT = int(os.environ["PORT"])
-TRADERS = [f"trader-{i}" for i in range(40)]
-NAMES = ["ann", "bo", "warehouse"] + TRADERS
-
-
-def token(name):
-    return f"{name}-0123456789abcdef"
-
-
-def start():
-    server = subprocess.Popen(
-        [os.environ["PROGRAM"], "--listen", f"127.0.0.1:{PORT}"],
-        env={**os.environ, "WORKSHOPS": ",".join(f"{name}:{token(name)}" for name in NAMES)},
-        stdout=subprocess.PIPE,
-    )
-    assert server.stdout.readline().startswith(b"listening on ")
-    return server
-
-
-class Client:
-    def __init__(self, name):
-        self.socket = socket.create_connection(("127.0.0.1", PORT), timeout=60)
-        self.input = self.socket.makefile()
-        assert self.ok(f"HELLO {token(name)}") == [name]
-
-    def line(self):
-        return self.input.readline().rstrip("\n")
-
-    def send(self, request):
-        self.socket.sendall(f"{request}\n".encode())
-        return self.line()
-
-    def ok(self, request):
-        reply = self.send(request)
-        assert reply.startswith("OK"), (request[:80], reply)
-        return reply.split()[1:]
-
-    def listing(self, request):
-        return [self.line() for _ in range(int(self.ok(request)[0]))]
+from harness import TRADERS, Client, list_largest_side, running
 
 
 def race_for_one_slab(pool):
@@ -69,15 +28,6 @@ def fill_one_stock():
     warehouse.ok("LIST bulk:1-100")
     assert warehouse.send("LIST bulk:101").startswith("ERR too_many_slabs ")
     assert len(warehouse.listing("STOCK warehouse bulk-50:500")) == 1000
-
-
-def list_largest_side(name):
-    """Lists and protects 1,000 slabs in 50 blocks with the longest names, and returns those lots."""
-    client, lots = Client(name), [f"{name}-{i}-".ljust(32, "x") + ":901-920" for i in range(50)]
-    for lot in lots:
-        client.ok(f"LIST {lot}")
-        client.ok(f"PROTECT {lot}")
-    return ",".join(lots)
 
 
 def settle_largest_swap(pool):
@@ -111,18 +61,12 @@ def catch_up(swap):
     assert all(event[4] == "slab_traded" for event in events[1001:])
 
 
-server = start()
-try:
-    with ThreadPoolExecutor(len(TRADERS)) as pool:
-        race_for_one_slab(pool)
-        fill_one_stock()
-        swap = settle_largest_swap(pool)
+with running(), ThreadPoolExecutor(len(TRADERS)) as pool:
+    race_for_one_slab(pool)
+    fill_one_stock()
+    swap = settle_largest_swap(pool)
 
-    server.kill()
-    server.wait()
-    server = start()
+with running() as server:
     catch_up(swap)
     server.terminate()
     assert server.wait(20) == 0
-finally:
-    server.kill()

@@ -1,0 +1,60 @@
+"""What the scripts here share: the built server, and a client with a real socket."""
+import contextlib
+import os
+import socket
+import subprocess
+
+PORT = int(os.environ["PORT"])
+TRADERS = [f"trader-{i}" for i in range(40)]
+NAMES = ["ann", "bo", "warehouse"] + TRADERS
+
+
+def token(name):
+    return f"{name}-0123456789abcdef"
+
+
+@contextlib.contextmanager
+def running():
+    """Runs the server on the data in this folder, and kills it afterward."""
+    server = subprocess.Popen(
+        [os.environ["PROGRAM"], "--listen", f"127.0.0.1:{PORT}"],
+        env={**os.environ, "WORKSHOPS": ",".join(f"{name}:{token(name)}" for name in NAMES)},
+        stdout=subprocess.PIPE,
+    )
+    try:
+        assert server.stdout.readline().startswith(b"listening on ")
+        yield server
+    finally:
+        server.kill()
+        server.wait()
+
+
+class Client:
+    def __init__(self, name):
+        self.socket = socket.create_connection(("127.0.0.1", PORT), timeout=60)
+        self.input = self.socket.makefile()
+        assert self.ok(f"HELLO {token(name)}") == [name]
+
+    def line(self):
+        return self.input.readline().rstrip("\n")
+
+    def send(self, request):
+        self.socket.sendall(f"{request}\n".encode())
+        return self.line()
+
+    def ok(self, request):
+        reply = self.send(request)
+        assert reply.startswith("OK"), (request[:80], reply)
+        return reply.split()[1:]
+
+    def listing(self, request):
+        return [self.line() for _ in range(int(self.ok(request)[0]))]
+
+
+def list_largest_side(name):
+    """Lists and protects 1,000 slabs in 50 blocks with the longest names, and returns those lots."""
+    client, lots = Client(name), [f"{name}-{i}-".ljust(32, "x") + ":901-920" for i in range(50)]
+    for lot in lots:
+        client.ok(f"LIST {lot}")
+        client.ok(f"PROTECT {lot}")
+    return ",".join(lots)
