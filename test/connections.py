@@ -1,5 +1,6 @@
 #!/usr/bin/env python3
 """Tests what only real sockets show about a connection."""
+import itertools
 import socket
 
 from harness import Client, running
@@ -20,5 +21,29 @@ def catch_up_after_closing_the_sending_side():
     assert (reply, len(events)) == ("OK 500", 500), (reply, len(events))
 
 
+def get_every_reply_and_event():
+    """However far behind it is and whatever it sends last, a follower is sent all that it's owed."""
+    revision = 500  # Each revision of offer 1 is one of Bo's events.
+    for behind, queries, counters, unfinished in itertools.product(
+        [0, 1, 49, 50, 51, 100, 101, 500], [0, 3], [0, 2], ["", "WITHDRAW 1"]
+    ):
+        seen, latest = revision - behind, revision + counters
+        exchange = [(f"FOLLOW {seen}", f"OK {revision}")] + [("BLOCK jade", "OK 0")] * queries
+        for old in range(revision, latest):
+            exchange.append((f"COUNTER 1 {old} onyx:2 FOR onyx:1 600", f"OK 1 {old + 1}"))
+
+        bo = Client("bo")
+        bo.socket.sendall("\n".join([request for request, _ in exchange] + [unfinished]).encode())
+        bo.socket.shutdown(socket.SHUT_WR)
+        lines = bo.input.read().splitlines()
+        replies = [line for line in lines if not line.startswith("EVENT ")]
+        numbers = [int(line.split()[1]) for line in lines if line.startswith("EVENT ")]
+        case = (behind, queries, counters, unfinished)
+        assert replies == [reply for _, reply in exchange], (case, replies)
+        assert numbers == list(range(seen + 1, latest + 1)), (case, f"{len(numbers)} events")
+        revision = latest
+
+
 with running():
     catch_up_after_closing_the_sending_side()
+    get_every_reply_and_event()
