@@ -61,7 +61,7 @@ A request is one line of words, and requests are answered in order. The reply is
     EVENT number OFFER … | ENDED …
     BYE idle | full | line_too_long | shutting_down | unavailable
 
-**Catching up.** Each workshop's events are numbered from 1 and kept for good. After a reconnect, send `FOLLOW` with the last number that you handled, or 0. Events arrive between replies, never inside one, and include your own offers and acceptances.
+**Catching up.** Each workshop's events are numbered from 1 and kept for good. After a reconnect, send `FOLLOW` with the last number that you handled, or 0. Events arrive between replies, never inside one, and include your own offers and acceptances. If you close your sending side, the connection ends once you've caught up.
 
 **Failures.** `OK` means that the change is on disk. `ERR unavailable` means that the store failed and nothing changed. After `ERR unsure` or no reply, the change may have been saved, so look at your events or stock before you repeat it. Any other `ERR` changed nothing, except that `ERR expired` records the expiry if that was still to do.
 

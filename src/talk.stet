@@ -92,7 +92,13 @@ fn Session.next_line(edit self, edit connection: listener.Connection) -> List<u8
     @last_event_sent = sent
     news = database.watch(state => state.book.feed.latest(@caller) > sent)
     connection.mark_idle()
-    return connection.read_line_or(max_line_size, news.key, () => news.is_due()) else continue
+    line = connection.read_line_or(max_line_size, news.key, () => news.is_due()) catch :closed {
+      // A client that has finished sending may still be reading, so let it catch up first.
+      if news.is_due() { continue }
+      fail listener.EndReason.closed
+    }
+
+    return line else continue
   }
 }
 
