@@ -333,6 +333,16 @@ test "a workshop that reconnects gets just what it missed, even after a power fa
   })
 }
 
+test "a reply or an event isn't held back until the requests behind it are saved" {
+  with_server(() => {
+    offer_one_slab_twice()
+    expect send("bo", "FOLLOW 1") == "OK 1"
+    set_disk_fault(:slow(2s))
+    requests = "ACCEPT 1 1\n" + List.filled_by(20, i => "LIST jade:{i + 1}\n").join("")
+    expect write_bytes("bo", requests, 10s).bytes() == "OK\nEVENT 2 ENDED 1 settled\n"
+  })
+}
+
 test "a workshop that floods the exchange with offers is slowed, and can still settle" {
   with_server(() => {
     offer_one_slab_twice()
