@@ -51,6 +51,7 @@ pub fn handle_connection(edit connection: listener.Connection, tokens: config.To
       return connection.send("BYE unavailable\n")
     }
 
+    connection.flush()  // What's ready to go mustn't wait while this request does.
     reply = session.respond(line) catch e {
       match e {
         // The client may be speaking another protocol, so its later lines mustn't run as commands.
