@@ -3,7 +3,9 @@
 import itertools
 import socket
 
-from harness import Client, running
+from harness import PORT, Client, running, token
+
+MAX_FILES = 256  # The server can't have more connections than this.
 
 
 def catch_up_after_closing_the_sending_side():
@@ -43,6 +45,21 @@ def get_every_reply_and_event():
         assert numbers == list(range(seen + 1, latest + 1)), (case, f"{len(numbers)} events")
         revision = latest
 
+
+def sign_in_despite_a_crowd(opening):
+    """Ann opens more connections than the server has room for, and Bo still gets in."""
+    with running(MAX_FILES):
+        crowd = []
+        for _ in range(MAX_FILES):
+            crowd.append(socket.create_connection(("127.0.0.1", PORT), timeout=60))
+            crowd[-1].sendall(opening.encode())
+            if "\n" in opening:
+                crowd[-1].recv(1)  # The server has dealt with this one.
+
+        assert Client("bo").listing("OFFERS") == []
+
+
+sign_in_despite_a_crowd(f"HELLO {token('ann')}\nFOLLOW 0\n")
 
 with running():
     catch_up_after_closing_the_sending_side()

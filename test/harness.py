@@ -1,6 +1,7 @@
 """What the scripts here share: the built server, and a client with a real socket."""
 import contextlib
 import os
+import resource
 import socket
 import subprocess
 
@@ -14,12 +15,13 @@ def token(name):
 
 
 @contextlib.contextmanager
-def running():
+def running(max_files=1024):
     """Runs the server on the data in this folder, and kills it afterward."""
     server = subprocess.Popen(
         [os.environ["PROGRAM"], "--listen", f"127.0.0.1:{PORT}"],
         env={**os.environ, "WORKSHOPS": ",".join(f"{name}:{token(name)}" for name in NAMES)},
         stdout=subprocess.PIPE,
+        preexec_fn=lambda: resource.setrlimit(resource.RLIMIT_NOFILE, (max_files, max_files)),
     )
     try:
         assert server.stdout.readline().startswith(b"listening on ")
