@@ -47,7 +47,7 @@ def get_every_reply_and_event():
 
 
 def sign_in_despite_a_crowd(opening):
-    """Ann opens more connections than the server has room for, and Bo still gets in."""
+    """Someone opens more connections than the server has room for, and Bo still gets in."""
     with running(MAX_FILES):
         crowd = []
         for _ in range(MAX_FILES):
@@ -59,7 +59,12 @@ def sign_in_despite_a_crowd(opening):
         assert Client("bo").listing("OFFERS") == []
 
 
-sign_in_despite_a_crowd(f"HELLO {token('ann')}\nFOLLOW 0\n")
+# These leave a connection in each state that it can be in, with or without a token.
+hello = f"HELLO {token('ann')}\n"
+for opening in ["", "HEL", "HELLO wrong\n", "OFFERS\n"] + [
+    hello + rest for rest in ["", "LIST on", "FOLLOW 0\n", "FOLLOW 0\nLIST on", "SELL\n", "x" * 9000]
+]:
+    sign_in_despite_a_crowd(opening)
 
 with running():
     catch_up_after_closing_the_sending_side()
