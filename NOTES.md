@@ -32,4 +32,4 @@
 - A workshop can't list slabs that would take its stock past 100,000.
 - A workshop is in at most 1,000 open negotiations, and may have opened at most 50 of them with any one other workshop.
 - A workshop may send 1,000 offers and counteroffers at once, and then one a second. Refused ones count, unless they couldn't be parsed.
-- A workshop may have several connections. One is closed after a bad `HELLO`, after a line that isn't a command, or when it's silent for 30 seconds before `HELLO` or 30 minutes after it. A follower may be silent for any time.
+- A workshop may have 32 connections, and a further `HELLO` is refused with `too_many_sessions`. One is closed after a refused `HELLO`, after a line that isn't a command, or when it's silent for 30 seconds before `HELLO` or 30 minutes after it. A follower may be silent for any time.

@@ -78,6 +78,21 @@ test "a client is told why the server ends its connection" {
   })
 }
 
+test "a workshop has up to 32 connections, and one that ends makes room for another" {
+  with_server(() => {
+    for i in 2..=32 { sign_in("ann-{i}", "ann") }
+    reply = write_bytes("extra", "HELLO ann-0123456789abcdef\nLIST onyx:1\n", 1s)
+    expect reply.bytes().starts_with("ERR too_many_sessions ") and reply.is_closed()
+    for i in 2..=32 { expect send("ann-{i}", "BLOCK onyx") == "OK 0" }
+    sign_in("other", "bo")
+
+    _ = send("ann", each("FOLLOW 0", "OFFERS", "SELL onyx:1", "x".repeat(9_000)))
+    close("ann")
+    wait(1s)
+    sign_in("later", "ann")
+  })
+}
+
 test "the server doesn't start if a workshop's name couldn't be written in a request" {
   scenarios.run(main, autostart: false, settings: ["WORKSHOPS=Ann:0123456789abcdef"], () => {
     expect scenarios.run_command("--listen 127.0.0.1:8090").exit_code == 2

@@ -3,6 +3,7 @@ pub table Refusal   | explanation: Str {
   hello_first       | "a connection begins with HELLO and a token"
   bad_token         | "no workshop has that token"
   slow_down         | "too many tries, so wait a while"
+  too_many_sessions | "this workshop has too many connections open, so close one"
   unknown_command   | "there is no such command"
   malformed         | "an argument is missing, misspelled or out of range"
   already_listed    | "one of those slabs is already listed"

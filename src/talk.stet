@@ -7,6 +7,7 @@ import server/config
 import server/listener
 import server/rate
 import server/rules
+import server/slots
 import server/store
 import ./commands
 import ./names { Workshop }
@@ -23,6 +24,9 @@ const events_per_batch = 50
 // Every offer and counteroffer is kept for good, so this limits how fast one workshop uses the
 // disk.
 const proposal_rate = rate.Rate { name: "proposals", n: 3_600, per: 1h, burst: 1_000 }
+
+// A follower may stay for good, so this keeps one workshop from taking all of the listener's room.
+const connection_limit = slots.Limit { name: "connections", max_per_key: 32 }
 
 pub const options: listener.Options = listener.Options {
   idle_timeout: 30s,
@@ -43,16 +47,23 @@ pub fn handle_connection(edit connection: listener.Connection, tokens: config.To
     return connection.send("{replies.refusal(reason)}\n")
   }
 
-  connection.send("OK {caller}\n")
   var session = Session { caller, workshops: tokens.names() }
+  if slots.try_run(connection_limit, caller, () => session.serve(edit connection)) is none {
+    connection.send("{replies.refusal(:too_many_sessions)}\n")
+  }
+}
+
+// Confirms the sign-in, and answers requests until the connection ends.
+fn Session.serve(edit self, edit connection: listener.Connection) {
+  connection.send("OK {@caller}\n")
   loop {
-    line = session.next_line(edit connection) catch error.Error(failure) {
+    line = @next_line(edit connection) catch error.Error(failure) {
       Log.line("can't read a workshop's events: {failure}")
       return connection.send("BYE unavailable\n")
     }
 
     connection.flush()  // What's ready to go mustn't wait while this request does.
-    reply = session.respond(line) catch e {
+    reply = @respond(line) catch e {
       match e {
         // The client may be speaking another protocol, so its later lines mustn't run as commands.
         Refusal(:unknown_command) => return connection.send("{replies.refusal(:unknown_command)}\n")
