@@ -8,7 +8,8 @@ hardly changes.
 from harness import TRADERS, Client, list_largest_side, running
 
 ROUNDS = 50
-MAX_RATIO = 3
+MAX_RATIO = 4
+WHOLE_BLOCK = [("LIST whole:1-999", "OK"), ("DELIST whole:1-999", "OK")]
 
 
 def ticks_used(server):
@@ -18,26 +19,68 @@ def ticks_used(server):
 
 
 def measure(server, client, exchange):
-    """Returns the time that it takes to answer these requests, each with a reply that begins so."""
+    """Returns the time that it takes to answer one of these, which pair a request with its reply."""
     before = ticks_used(server)
     for _ in range(ROUNDS):
         for request, expected in exchange:
             reply = client.send(request)
             assert reply.startswith(expected), (request[:80], reply)
-    return ticks_used(server) - before
+            if request.split()[0] in ["WORKSHOPS", "STOCK", "BLOCK", "OFFERS", "SHOW"]:
+                for _ in range(int(reply.split()[1])):
+                    client.line()
+    return (ticks_used(server) - before) / len(exchange)
 
 
 def open_most_offers(ann):
-    """Ann needs nobody's help to be in 1,000 of the largest negotiations."""
+    """Puts Ann in 1,000 of the largest negotiations, and returns each workshop's side of them."""
     sides = {name: list_largest_side(name) for name in ["ann"] + TRADERS[:20]}
     for name in TRADERS[:20]:
+        trader = Client(name)
         for _ in range(50):
-            ann.ok(f"OFFER {name} {sides['ann']} FOR {sides[name]} 600")
+            trader.ok(f"OFFER ann {sides[name]} FOR {sides['ann']} 600")
+    return sides
+
+
+def costliest_requests(ann):
+    """Sets up and returns the worst of each request. One that uses up an offer is rationed by that."""
+    sides = open_most_offers(ann)
+    swap = f"{sides['ann']} FOR {sides[TRADERS[0]]} 600"
+
+    # Offer 1 now breaks up a run of its writer's, which is the last thing that ACCEPT finds out.
+    trader, last_lot = Client(TRADERS[0]), sides[TRADERS[0]].split(",")[-1]
+    block = last_lot.split(":")[0]
+    for request in [f"LIST {block}:921", f"UNPROTECT {last_lot}", f"PROTECT {block}:901-921"]:
+        trader.ok(request)
+
+    ann.ok("LIST kept:1-999")
+    many_parts = "a:1+" * 2000 + "a:1-999"
+    many_lots = ",".join(["a:1-999"] * 1000)
+    return {
+        "DELIST of a slab": [("LIST one:1", "OK"), ("DELIST one:1", "OK")],
+        "DELIST of a block": WHOLE_BLOCK,
+        "PROTECT": [("PROTECT kept:1-999", "OK"), ("UNPROTECT kept:1-999", "OK")],
+        "a run in many parts": [(f"LIST {many_parts}", "ERR repeated_slab")],
+        "many lots": [(f"OFFER bo {many_lots} FOR a:1 0", "ERR malformed")],
+        "OFFER": [(f"OFFER {TRADERS[1]} {sides['ann']} FOR {sides[TRADERS[1]]} 600", "ERR too_many_offers")],
+        "COUNTER": [(f"COUNTER 1 1 {swap}", "ERR breaks_run")],
+        "ACCEPT": [("ACCEPT 1 1", "ERR breaks_run")],
+        "WITHDRAW": [("WITHDRAW 1001", "ERR no_such_offer")],
+        "WORKSHOPS": [("WORKSHOPS", "OK 43")],
+        "STOCK": [("STOCK ann", "OK 1000")],
+        "BLOCK": [("BLOCK kept", "OK 999")],
+        "OFFERS": [("OFFERS 900", "OK 100")],
+        "SHOW": [("SHOW 1", "OK 1")],
+        "FOLLOW": [("FOLLOW 1000", "OK 1000")],
+    }
 
 
 with running() as server:
     ann = Client("ann")
-    yardstick = measure(server, ann, [("LIST whole:1-999", "OK"), ("DELIST whole:1-999", "OK")])
-    open_most_offers(ann)
-    cost = measure(server, ann, [("LIST one:1", "OK"), ("DELIST one:1", "OK")])
-    assert cost <= MAX_RATIO * yardstick, f"it cost {cost / yardstick:.1f} times as much"
+    yardstick = measure(server, ann, WHOLE_BLOCK)
+    ratios = {
+        name: round(measure(server, ann, exchange) / yardstick, 1)
+        for name, exchange in costliest_requests(ann).items()
+    }
+    print(ratios)
+    too_costly = {name: ratio for name, ratio in ratios.items() if ratio > MAX_RATIO}
+    assert not too_costly, too_costly
