@@ -8,6 +8,7 @@ import ./names { Workshop }
 import ./negotiation { Ending, Negotiation, OfferId }
 import ./refusal { Refusal }
 import ./slabs { SlabId }
+import ./terms { Side }
 
 // This limits the work of one settlement, which may withdraw all of both parties' offers.
 const max_open_per_workshop = 1_000
@@ -172,16 +173,16 @@ pub fn Book.end_all(edit self, ids: [OfferId], ending: Ending) {
   }
 }
 
-// Returns each of a workshop's open negotiations that names any of these slabs.
-pub fn Book.find_naming(self, party: Workshop, slabs: Set<SlabId>) -> List<OfferId> {
-  claim every id: OfferId { result.has(id) == @names(id, party, slabs) }
+// Returns each of a workshop's open negotiations that names any of the slabs that it's giving up.
+pub fn Book.find_naming(self, given: Side) -> List<OfferId> {
+  claim every id: OfferId { result.has(id) == @names(id, given) }
 
-  ids = @open.all_with_key(it => it.party, party).keys()
-  ids.filter(id => @open.get(id) is some(found) and found.terms.has_any(slabs))
+  ids = @open.all_with_key(it => it.party, given.workshop).keys()
+  ids.filter(id => @open.get(id) is some(found) and found.terms.overlaps(given))
 }
 
-pub spec fn Book.names(self, id: OfferId, party: Workshop, slabs: Set<SlabId>) -> Bool {
+pub spec fn Book.names(self, id: OfferId, given: Side) -> Bool {
   @open.row(id) is some(found)
-    and found.terms.has_party(party)
-    and any slab in slabs { found.terms.has(slab) }
+    and found.terms.has_party(given.workshop)
+    and any slab: SlabId { given.has(slab) and found.terms.has(slab) }
 }

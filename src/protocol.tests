@@ -38,6 +38,24 @@ test "three slabs are a run exactly when they count up by one in the same block"
   }
 }
 
+test "three ranges are a run exactly when they have no gap and no slab twice" {
+  ranges = List.filled_by(3, _ => {
+    first = each(1..=4)
+    (first, each(first..=4))
+  })
+
+  word = ranges.map(((first, last)) => "onyx:{first}-{last}").join("+")
+  named = ranges.flat_map(((first, last)) => List.filled_by(last - first + 1, i => first + i))
+  numbers = Set.of(named).keys().sorted()
+  if numbers != List.filled_by(numbers.size, i => numbers[0] + i) {
+    expect listed(word) fails :gap
+  } else if numbers.size < named.size {
+    expect listed(word) fails :repeated_slab
+  } else {
+    expect listed(word).slabs().map(slab => Int(slab.1)) == numbers
+  }
+}
+
 test "no line makes the parser panic" (line: List<u8>, words: List<Text>) {
   _ = parse(line) catch _ {}
   _ = parse(words.join(" ")) catch _ {}

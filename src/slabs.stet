@@ -29,6 +29,17 @@ pub fn Run.is_within(self, ids: Set<SlabId>) -> Bool {
   @slabs().all(slab => ids.has(slab))
 }
 
+pub fn Run.overlaps(self, other: Run) -> Bool {
+  claim result == any slab: SlabId { @has(slab) and other.has(slab) }
+
+  // If they share any slab, they share the later of their first ones.
+  spec later = if @first < other.first { other } else { self }
+  spec start: SlabId = (later.block, later.first)
+  is_shared = @first <= other.last and other.first <= @last and @block == other.block
+  prove is_shared == (@has(start) and other.has(start))
+  is_shared
+}
+
 // Returns the run that these parts make up between them, in any order.
 pub fn join(parts: [Run]) -> Run {
   require not parts.is_empty()
@@ -39,13 +50,20 @@ pub fn join(parts: [Run]) -> Run {
     every slab: SlabId { result.has(slab) == parts.any(part => part.has(slab)) }
   }
 
-  var whole = parts[0]
-  for part in parts {
-    if part.block != whole.block { fail Refusal.mixed_blocks }
-    whole = Run { ..whole, first: min(whole.first, part.first), last: max(whole.last, part.last) }
+  // Parts come unchecked from a client, so this goes by their ends and doesn't list their slabs.
+  if parts.any(part => part.block != parts[0].block) { fail Refusal.mixed_blocks }
+  in_order = parts.sorted_by(part => part.first)
+  var whole = in_order[0]
+  for done, part in in_order {
+    invariant whole.block == parts[0].block and whole.first == in_order[0].first
+    invariant every slab: SlabId {
+      whole.has(slab) == (in_order[0].has(slab) or in_order[..done].any(it => it.has(slab)))
+    }
+
+    if part.first > whole.last + 1 { fail Refusal.gap }
+    whole = Run { ..whole, last: max(whole.last, part.last) }
   }
 
-  if not whole.slabs().all(slab => parts.any(part => part.has(slab))) { fail Refusal.gap }
   if parts.sum(part => part.size()) > whole.size() { fail Refusal.repeated_slab }
   whole
 }

@@ -43,6 +43,12 @@ pub fn Side.slabs(self) -> Set<SlabId> {
   Set.of(@lots.flat_map(lot => lot.slabs()))
 }
 
+fn Side.overlaps(self, other: Side) -> Bool {
+  claim result == any slab: SlabId { @has(slab) and other.has(slab) }
+
+  @lots.any(lot => other.lots.any(it => it.overlaps(lot)))
+}
+
 pub fn Terms.new(offered: Side, wanted: Side) -> Terms {
   if offered.workshop == wanted.workshop { fail Refusal.own_offer }
   Terms { offered, wanted }
@@ -61,8 +67,10 @@ pub fn Terms.other_party(self, party: Workshop) -> Workshop {
 
 pub spec fn Terms.has(self, slab: SlabId) -> Bool { @offered.has(slab) or @wanted.has(slab) }
 
-pub fn Terms.has_any(self, ids: Set<SlabId>) -> Bool {
-  claim result == any id in ids { @has(id) }
+// This is asked of each of a workshop's offers while all other changes wait, so it compares whole
+// lots and doesn't list their slabs.
+pub fn Terms.overlaps(self, side: Side) -> Bool {
+  claim result == any slab: SlabId { side.has(slab) and @has(slab) }
 
-  @offered.slabs().has_any(ids) or @wanted.slabs().has_any(ids)
+  @offered.overlaps(side) or @wanted.overlaps(side)
 }

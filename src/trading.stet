@@ -176,8 +176,7 @@ pub fn accept(edit state: State, caller: Workshop, id: OfferId, seen: Revision, 
   spec settled = state.book
 
   // Any offer that names a slab has its holder as a party (see State.is_valid).
-  conflicts = state.book.find_naming(offered.workshop, offered_slabs)
-    + state.book.find_naming(caller, wanted_slabs)
+  conflicts = state.book.find_naming(offered) + state.book.find_naming(wanted)
   state.book.end_all(conflicts, :slab_traded)
   proof book.changes_combine((old state).book, settled, state.book)
   prove if (old state).is_valid() { state.offers_are_backed() }
@@ -206,9 +205,9 @@ pub fn delist(edit state: State, caller: Workshop, run: Run) {
     }
   }
 
-  ids = Set.of(run.slabs())
-  state.stock.delist(caller, ids)
-  state.book.end_all(state.book.find_naming(caller, ids), :slab_delisted)
+  state.stock.delist(caller, Set.of(run.slabs()))
+  conflicts = state.book.find_naming(Side { workshop: caller, lots: [run] })
+  state.book.end_all(conflicts, :slab_delisted)
 }
 
 // Either party can walk away, whoever wrote the latest terms.
