@@ -60,6 +60,17 @@ test "one workshop can't use up another's room for offers" {
   desk.prepare(["bo OFFER ann jade:1 FOR onyx:1 60", "cy OFFER bo tufa:1 FOR jade:1 60"])
 }
 
+test "a negotiation counts against the workshop that opened it, whoever has countered" {
+  var desk = stocked()
+  for id in 1..=50 {
+    desk.prepare(["ann OFFER bo onyx:1 FOR jade:1 60", "bo COUNTER {id} 1 jade:2 FOR onyx:1 60"])
+  }
+
+  expect desk.send("ann OFFER bo onyx:1 FOR jade:1 60") == "ERR too_many_offers"
+  desk.prepare(["bo OFFER ann jade:1 FOR onyx:1 60", "bo WITHDRAW 1"])
+  desk.prepare(["ann OFFER bo onyx:1 FOR jade:1 60"])
+}
+
 test "a workshop has at most 1,000 open offers, which are listed 100 at a time" {
   var desk = stocked()
   for i in 0..20 {
