@@ -49,6 +49,14 @@ pub fn run(
     }
   }
 
+  // A run stays protected, even through a swap, until its holder lifts that or delists it.
+  claim every slab: SlabId {
+    if succeeds and (old state).stock.protected_run(slab) is some(protected) {
+      state.stock.protected_run(slab) == protected
+        or (command is :unprotect(_) | :delist(_) and (old state).stock.holder(slab) == caller)
+    }
+  }
+
   // Nobody can write terms in another workshop's name, or give its terms a new deadline.
   claim every id: OfferId {
     if succeeds
