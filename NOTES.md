@@ -5,7 +5,11 @@
 - **Who says that a slab is really yours?** A block's name and a slab's number identify one slab across the whole exchange, and it belongs to the first workshop that lists it. Nothing checks that against the yard, and the operator has no command to settle a dispute.
 - **Does protection follow a run to its new owner?** Here it does, and the new owner may lift it.
 - **What if a run is protected after an offer for part of it was made?** Here the offer stays open, so that it can be countered, but it can't be accepted while the run is protected.
-- **May a workshop learn how busy the others are?** Here it may: offer numbers count everyone's offers, and `too_many_offers` shows that a workshop is full. Rule 7 is taken to be about what's in a negotiation. Hiding the count would take random offer numbers.
+- **May a workshop learn how busy the others are?** Here it may: offer numbers count everyone's offers, and `too_many_offers` shows that a workshop is full. Rule 7 is taken to be about what's in a negotiation. Hiding the count would take random offer numbers. Careful timing can also show whether someone else's offer has ended, though not whose it is.
+- **May a swap take a workshop past 100,000 slabs?** Here it may, since the spec gives no such reason to refuse one. So two workshops that work together can add 999 slabs a second until memory is full, and then nobody can list any. The alternative is to refuse that swap.
+- **How long is history kept?** Here it's for good, so one workshop's largest offers can add about 0.8 GB a day. Once the disk is full, nobody can withdraw or accept. The alternative is to drop old events, which would limit rule 7.
+- **Should a removed workshop's offers stand?** Here they can still be accepted and countered, even if the token was removed because it was stolen. The alternative is to withdraw them at startup.
+- **What should a client see after an older backup is restored?** Here nothing tells it, and numbers are given out again. So an `ACCEPT` that it repeats can settle different terms, against rule 5, and `FOLLOW` can skip events. The operator has to tell every workshop to start over from `FOLLOW 0`. The alternative is numbers that are never reused.
 
 ## Rules that must always hold
 1. **No slab is traded twice.** I only give a slab that I hold at that moment, however many acceptances arrive at once.
@@ -26,8 +30,8 @@
 - Protected runs can't overlap. One is unprotected or delisted only as a whole, and may be swapped in several lots, or along with other slabs, if all of it goes.
 - Anyone may list a slab again once it has been delisted.
 - Every workshop sees all stock. Someone else's offer is refused just as a missing one is.
-- Offers are numbered from 1 across the exchange. Restoring an older backup gives out offer and event numbers again, so clients have to start over from `FOLLOW 0`.
-- A workshop whose token is removed keeps its slabs and open offers, but no new negotiation can be opened with it.
+- Offers are numbered from 1 across the exchange.
+- A workshop whose token is removed keeps its slabs, but no new negotiation can be opened with it.
 - A side of an offer has at most 50 lots and 1,000 slabs, and a line at most 8,192 bytes.
 - A workshop can't list slabs that would take its stock past 100,000.
 - A workshop is in at most 1,000 open negotiations, and may have opened at most 50 of them with any one other workshop.

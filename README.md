@@ -63,14 +63,14 @@ A request is one line of words, and requests are answered in order. The reply is
 
 **Catching up.** Each workshop's events are numbered from 1 and kept for good. After a reconnect, send `FOLLOW` with the last number that you handled, or 0. Events arrive between replies, never inside one, and include your own offers and acceptances. If you close your sending side, the connection ends once you've caught up.
 
-**Failures.** `OK` means that the change is on disk. `ERR unavailable` means that the store failed and nothing changed. After `ERR unsure` or no reply, the change may have been saved, so look at your events or stock before you repeat it. Any other `ERR` changed nothing, except that `ERR expired` records the expiry if that was still to do.
+**Failures.** `OK` means that the change is on disk. `ERR unavailable` means that the store failed and nothing changed. After `ERR unsure` or no reply, as when a command can't read the disk and its connection is reset, the change may have been saved, so look at your events or stock before you repeat it. Any other `ERR` changed nothing, except that `ERR expired` records the expiry if that was still to do.
 
 ## What a third workshop can learn
 A negotiation's terms, deadlines and events are sent only to its two workshops. Any other can still learn this much:
 - **The outcome of a swap.** All stock is public, so it can see which slabs changed hands, and between whom. If one was in an offer of its own, it's sent `slab_traded` at once.
 - **How many offers others open.** Offers are numbered across the exchange, so the gaps between its own numbers count them. They don't say whose those are.
 - **That a workshop is full.** `too_many_offers` shows that the other workshop is in 1,000 open negotiations. By making offers until it's refused, it can count them exactly when they're within 50 of that.
-- **Whatever timing shows.** Nothing hides or checks how long a reply takes.
+- **Whatever timing shows.** Nothing hides how long a reply takes. `SHOW` takes some microseconds longer to refuse someone else's offer if it has ended and was large.
 
 ## What's proved
 These hold for every input, taking the store library at its word. They begin at a parsed request, with its caller and its time. They say nothing of a request that panics, or of data that this server didn't write.
@@ -81,8 +81,8 @@ These hold for every input, taking the store library at its word. They begin at 
 - An acceptance succeeds exactly when the offer is open and in time, the terms are the latest and were put to the caller, and each side holds its slabs and can give them without breaking up a protected run.
 - Settling gives each side all of the other's slabs and moves no other slab. It ends that offer and every open offer that shares a slab with it.
 - Either party, and nobody else, can withdraw an open offer before its deadline. Delisting ends the open offers that name its slabs. An offer is never recorded as expired before its deadline.
-- A command is only refused as expired, withdrawn or settled if the offer's ending is saved, so setting the clock back can't undo that.
 - Each of those endings is saved with the right reason, and leaves all other offers as they were.
+- A command is only refused as expired, withdrawn or settled if the offer's ending was saved before, or is recorded in that command's own change. So setting the clock back can't undo it.
 - `LIST`, `DELIST`, `PROTECT` and `UNPROTECT` succeed exactly when the rules in NOTES.md allow them, and change just the slabs that they name.
 - A workshop only loses a slab by its own command, or when its open offer of that slab is accepted in time by the workshop that it was put to. Nobody else can change its slabs' protection, or write terms in its name.
 - Parts that are taken as a run are together just the slabs of one unbroken range of one block. That a real run is never refused is only tested.
@@ -95,14 +95,15 @@ These hold for every input, taking the store library at its word. They begin at 
 
 **Reading and privacy** (src/feed.stet and src/privacy.stet)
 - A batch that's read from a workshop's feed has just its next events, in order, with none skipped. Sending those batches to a follower is only tested.
-- The reply to a command or a query, even a refusal, is the same whatever negotiations other workshops have had, given the same stock. The exceptions are a new offer's number and `too_many_offers`. `OFFERS` is only proved to list none but the caller's own.
+- The reply to a command or a query, even a refusal, is the same whatever negotiations other workshops have had, given the same stock. The exceptions are a new offer's number and `too_many_offers`. `OFFERS` is only proved to list none but the caller's own, and the reply to `FOLLOW` is only tested.
 
 ## What's only tested
 - Signing in, reading requests and writing replies, and that a request is run as the command that it names, for the right workshop at the right time.
-- That an offer to an unknown workshop is refused, and the limit on the pace of offers.
-- That an expiry does get recorded once it's due.
+- That an offer to an unknown workshop, or with an empty side, is refused.
+- Which negotiations count toward a quota, and the limits on the pace of offers and on connections.
+- That an expiry does get recorded once it's due, and that `ERR expired` is only sent once that's on disk.
 - That listings are complete, and that a follower is sent each event once.
 - The order of the events within one swap or delisting, and that it reveals nothing to a third workshop.
-- What rests on the store: that simultaneous requests take effect one at a time, that a refused one changes nothing, and that a swap survives a crash whole or not at all.
+- What rests on the store: that simultaneous requests take effect one at a time, that a refused one's edits are discarded, and that a swap survives a crash whole or not at all.
 
-The tests compare random trading with a plain model, down to the words and order of each event. They also run it beside an exchange where two workshops negotiate differently, and expect that a third is sent the same in both. They run the real main through power failures and a failing disk, and race an acceptance with another, with `WITHDRAW`, `COUNTER`, `PROTECT`, `DELIST` and `FOLLOW`, and with its own expiry. test/load.py runs the built server with 40 simultaneous acceptances and the largest swap that the limits allow.
+The tests compare random trading with a plain model, down to the words and order of each event. They also run it beside an exchange where two workshops negotiate differently, and expect that a third is sent the same in both. They run the real main through power failures and a failing disk, and race an acceptance with another, with `WITHDRAW`, `COUNTER`, `PROTECT`, `DELIST` and `FOLLOW`, and with its own expiry. test/load.py runs the built server with 40 simultaneous acceptances and the largest swap that the limits allow. test/connections.py tries it with half-closed connections and with more than it has room for, and test/cost.py checks that no request, short of a swap or one that ends many offers, costs much more than listing a whole block.
