@@ -381,16 +381,26 @@ test "a workshop that was slowed may then make one offer a second, on any connec
   })
 }
 
-test "a workshop whose token is removed keeps its slabs and offers, but gets no new ones" {
+// The setting that gives just these workshops their usual tokens.
+fn only(members: [Text]) -> Text {
+  "WORKSHOPS={members.map(name => "{name}:{name}-0123456789abcdef").join(",")}"
+}
+
+// Each of these workshops then has a new connection with its name.
+fn restart_with(members: [Text]) {
+  for workshop in ["ann", "bo", "cy"] { close(workshop) }
+  start([only(members)])
+  for workshop in members { sign_in(workshop, workshop) }
+}
+
+test "a workshop that's removed keeps its slabs, but nobody can trade with it" {
   with_server(() => {
     offer_one_slab_twice()
-    send_sigterm()
-    start(["WORKSHOPS=bo:bo-0123456789abcdef"])
+    restart_with(["bo"])
     expect send("removed", "HELLO ann-0123456789abcdef").starts_with("ERR bad_token ")
-    sign_in("later", "bo")
-    expect send("later", "OFFER ann onyx:2 FOR onyx:1 60").starts_with("ERR no_such_workshop ")
-    expect send("later", "ACCEPT 1 1") == "OK"
-    expect send("later", "BLOCK onyx") == swapped_with_bo
+    expect send("bo", "OFFER ann onyx:2 FOR onyx:1 60").starts_with("ERR no_such_workshop ")
+    expect send("bo", "ACCEPT 1 1").starts_with("ERR withdrawn ")
+    expect send("bo", "BLOCK onyx") == nothing_swapped
   })
 }
 
