@@ -383,6 +383,7 @@ test "a workshop that was slowed may then make one offer a second, on any connec
 
 // The setting that gives just these workshops their usual tokens.
 fn only(members: [Text]) -> Text {
+  if members.is_empty() { return `WORKSHOPS={}` }
   "WORKSHOPS={members.map(name => "{name}:{name}-0123456789abcdef").join(",")}"
 }
 
@@ -402,6 +403,80 @@ test "a workshop that's removed keeps its slabs, but nobody can trade with it" {
     expect send("bo", "ACCEPT 1 1").starts_with("ERR withdrawn ")
     expect send("bo", "BLOCK onyx") == nothing_swapped
   })
+}
+
+// A negotiation, and how the coming restart should end it.
+data Deal { id: Int, writer: Text, reader: Text, revision: Int, ending: Text? }
+
+// Opens one with slabs of its own. `lifetime` is for one that the restart should end.
+fn open_deal(id: Int, opener: Str, other: Str, revision: Int, lifetime: Int, kept: [Text]) -> Deal {
+  is_kept = kept.has(opener) and kept.has(other)
+  seconds = if is_kept { 86_400 } else { lifetime }
+  expect send(opener, "LIST {opener}:{id}") == "OK" and send(other, "LIST {other}:{id}") == "OK"
+  expect send(opener, "OFFER {other} {opener}:{id} FOR {other}:{id} {seconds}") == "OK {id} 1"
+  if revision == 2 {
+    expect send(other, "COUNTER {id} 1 {other}:{id} FOR {opener}:{id} {seconds}") == "OK {id} 2"
+  }
+
+  (writer, reader) = if revision == 1 { (opener, other) } else { (other, opener) }
+  ending: Text = if seconds < 3_600 { "expired" } else { "workshop_removed" }
+  Deal { id, writer, reader, revision, ending: if is_kept { none } else { ending } }
+}
+
+// Expects that the restart gave a workshop just the endings that it should have, in order.
+fn expect_endings(workshop: Str, deals: [Deal]) {
+  own = deals.filter(deal => workshop == deal.writer or workshop == deal.reader)
+  seen = own.sum(deal => deal.revision)
+  endings = own.filter_map(deal => deal.ending.map(ending => "ENDED {deal.id} {ending}"))
+  events = List.filled_by(endings.size, i => "\nEVENT {seen + i + 1} {endings[i]}")
+  sign_in("feed", workshop)
+  expect send("feed", "FOLLOW {seen}") == "OK {seen + endings.size}{events.join("")}"
+  close("feed")
+}
+
+test "whoever is removed, just their negotiations end, and only the others can be settled" {
+  with_server(() => {
+    everyone: List<Text> = ["ann", "bo", "cy"]
+    kept = everyone.filter(_ => each(true, false))
+    var deals = List<Deal>()
+    for (revision, lifetime) in [(1, 86_400), (2, 600), (2, 86_400), (1, 600)] {
+      for opener in everyone {
+        for other in everyone.filter(it => it != opener) {
+          deals.push(open_deal(deals.size + 1, opener, other, revision, lifetime, kept))
+        }
+      }
+    }
+
+    power_loss()
+    move_clock(1h)
+    restart_with(kept)
+    for workshop in kept { expect_endings(workshop, deals) }
+
+    // Those that are put back find the same, and nothing has reopened.
+    if each(false, true) {
+      restart_with(everyone)
+      for workshop in everyone { expect_endings(workshop, deals) }
+      try_to_settle(deals, everyone)
+    } else {
+      try_to_settle(deals, kept)
+    }
+  })
+}
+
+fn try_to_settle(deals: [Deal], members: [Text]) {
+  for deal in deals.filter(it => members.has(it.reader)) {
+    reply = match deal.ending {
+      none => "OK"
+      some("expired") => "ERR expired "
+      some(_) => "ERR withdrawn "
+    }
+
+    expect send(deal.reader, "ACCEPT {deal.id} {deal.revision}").starts_with(reply)
+    holder = if deal.ending is none { deal.writer } else { deal.reader }
+    expect send(deal.reader, "BLOCK {deal.reader}")
+      .lines()
+      .has("SLAB {deal.reader}:{deal.id} {holder}")
+  }
 }
 
 test "a swap that can't be saved is neither seen nor announced" {
