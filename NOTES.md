@@ -8,7 +8,6 @@
 - **May a workshop learn how busy the others are?** Here it may: offer numbers count everyone's offers, and `too_many_offers` shows that a workshop is full. Rule 7 is taken to be about what's in a negotiation. Hiding the count would take random offer numbers. Careful timing can also show whether someone else's offer has ended, though not whose it is.
 - **May a swap take a workshop past 100,000 slabs?** Here it may, since the spec gives no such reason to refuse one. So two workshops that work together can add 999 slabs a second until memory is full, and then nobody can list any. The alternative is to refuse that swap.
 - **How long is history kept?** Here it's for good, so one workshop's largest offers can add about 0.8 GB a day. Once the disk is full, nobody can withdraw or accept. The alternative is to drop old events, which would limit rule 7.
-- **Should a removed workshop's offers stand?** Here they can still be accepted and countered, even if the token was removed because it was stolen. The alternative is to withdraw them at startup.
 - **What should a client see after an older backup is restored?** Here nothing tells it, and numbers are given out again. So an `ACCEPT` that it repeats can settle different terms, against rule 5, and `FOLLOW` can skip events. The operator has to tell every workshop to start over from `FOLLOW 0`. The alternative is numbers that are never reused.
 
 ## Rules that must always hold
@@ -19,6 +18,7 @@
 5. **I'm only bound by terms that I agreed to.** Only the latest terms can be accepted, by the workshop that they were put to, before they expire and unless they were withdrawn.
 6. **When a swap settles, every other offer for any of its slabs is withdrawn** in the same step, and no other offer is.
 7. **I miss nothing by being offline.** I can read all that happened in my negotiations, in order, and nothing of anyone else's.
+8. **No swap settles with a workshop that has been removed,** and removing one ends nobody else's negotiations.
 
 ## Other rules
 - Either party may counter or withdraw, whoever wrote the latest terms. A counteroffer sets a new deadline.
@@ -31,7 +31,9 @@
 - Anyone may list a slab again once it has been delisted.
 - Every workshop sees all stock. Someone else's offer is refused just as a missing one is.
 - Offers are numbered from 1 across the exchange.
-- A workshop whose token is removed keeps its slabs, but no new negotiation can be opened with it.
+- At startup, before any request is answered, every open negotiation with a party that isn't in `WORKSHOPS` ends as `workshop_removed`, or as `expired` if its deadline has passed. They're reported in the order of their numbers. `ACCEPT`, `COUNTER` and `WITHDRAW` of one that ended as `workshop_removed` get `ERR withdrawn`.
+- If those endings can't be saved, the server exits with 1 and serves nobody. They're saved 1,000 at a time, so a start that fails may have ended the first of them.
+- A removed workshop keeps its slabs, protection and events, and finds them if it's put back. No negotiation can be opened with it meanwhile. Changing a workshop's token ends nothing.
 - A side of an offer has at most 50 lots and 1,000 slabs, and a line at most 8,192 bytes.
 - A workshop can't list slabs that would take its stock past 100,000.
 - A workshop is in at most 1,000 open negotiations, and may have opened at most 50 of them with any one other workshop.

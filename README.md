@@ -57,7 +57,7 @@ A request is one line of words, and requests are answered in order. The reply is
     WORKSHOP name
     SLAB slab holder [protected run]
     OFFER offer revision writer lots FOR workshop lots UNTIL 2027-01-06T12:00:00.000Z
-    ENDED offer settled | expired | withdrawn workshop | slab_traded | slab_delisted
+    ENDED offer settled | expired | withdrawn workshop | slab_traded | slab_delisted | workshop_removed
     EVENT number OFFER … | ENDED …
     BYE idle | full | line_too_long | shutting_down | unavailable
 

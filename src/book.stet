@@ -58,7 +58,7 @@ pub fn Book.find_open(self, caller: Workshop, id: OfferId) -> Negotiation {
   fail match @find_ended(caller, id)?.ending {
     some(:settled) => Refusal.settled
     some(:expired) => Refusal.expired
-    some(:withdrawn(_) | :slab_traded | :slab_delisted) => Refusal.withdrawn
+    some(:withdrawn(_) | :slab_traded | :slab_delisted | :workshop_removed) => Refusal.withdrawn
     none => Refusal.no_such_offer
   }
 }
@@ -185,4 +185,18 @@ pub spec fn Book.names(self, id: OfferId, given: Side) -> Bool {
   @open.row(id) is some(found)
     and found.terms.has_party(given.workshop)
     and any slab: SlabId { given.has(slab) and found.terms.has(slab) }
+}
+
+// Returns each open negotiation with a party that isn't in `workshops`, in the order of their
+// numbers.
+pub fn Book.find_stranded(self, workshops: [Text]) -> List<OfferId> {
+  claim every id: OfferId { result.has(id) == @is_stranded(id, workshops) }
+
+  ids = @open.all().keys()
+  ids.filter(id => @open.get(id) is some(found) and not found.terms.is_among(workshops))
+}
+
+pub spec fn Book.is_stranded(self, id: OfferId, workshops: [Text]) -> Bool {
+  @open.row(id) is some(found)
+    and any party: Workshop { found.terms.has_party(party) and not workshops.has(party) }
 }

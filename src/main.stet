@@ -8,6 +8,7 @@ import tasks
 import server/config
 import server/jobs
 import server/listener
+import server/rules
 import server/saved_state
 import server/saved_state_disk
 import ./names { Workshop }
@@ -15,6 +16,9 @@ import ./privacy
 import ./state { database }
 import ./talk
 import ./trading
+
+// All that one workshop can have open. Those of many workshops may be too much for one change.
+const endings_per_change = 1_000
 
 data Options is cli.Cli {
   listen: net.Address,  // where workshops connect
@@ -30,6 +34,19 @@ fn read_tokens() -> config.Tokens {
   tokens
 }
 
+// Ends the negotiations of every workshop that has been removed. No command can open another, so
+// this is only needed at startup.
+fn end_stranded_offers(workshops: [Text]) {
+  while not database.state().book.find_stranded(workshops).is_empty() {
+    database.change(
+      rules.no_caller(),
+      (state, tx) => trading.end_stranded(edit state, workshops, endings_per_change, tx.now),
+    ) catch failure {
+      fail config.exit_error(1, "can't end the offers of removed workshops: {failure}")
+    }
+  }
+}
+
 fn expire_offers() {
   jobs.when_due(
     database,
@@ -39,6 +56,7 @@ fn expire_offers() {
 }
 
 fn serve(address: net.Address, tokens: config.Tokens) {
+  end_stranded_offers(tokens.names())
   has_listened = listener.serve(
     address.host,
     address.port,

@@ -389,9 +389,11 @@ fn only(members: [Text]) -> Text {
 
 // Each of these workshops then has a new connection with its name.
 fn restart_with(members: [Text]) {
-  for workshop in ["ann", "bo", "cy"] { close(workshop) }
   start([only(members)])
-  for workshop in members { sign_in(workshop, workshop) }
+  for workshop in members {
+    _ = receive(workshop)  // This finds that its old connection has ended.
+    sign_in(workshop, workshop)
+  }
 }
 
 test "a workshop that's removed keeps its slabs, but nobody can trade with it" {
@@ -402,6 +404,92 @@ test "a workshop that's removed keeps its slabs, but nobody can trade with it" {
     expect send("bo", "OFFER ann onyx:2 FOR onyx:1 60").starts_with("ERR no_such_workshop ")
     expect send("bo", "ACCEPT 1 1").starts_with("ERR withdrawn ")
     expect send("bo", "BLOCK onyx") == nothing_swapped
+  })
+}
+
+test "a new token ends nothing, and a removal ends a workshop's negotiations once and for good" {
+  with_server(() => {
+    for (workshop, request, reply) in [
+      ("ann", "LIST onyx:1-4", "OK"),
+      ("ann", "PROTECT onyx:3-4", "OK"),
+      ("bo", "LIST jade:1-4", "OK"),
+      ("cy", "LIST ruby:1-2", "OK"),
+      ("ann", "OFFER bo onyx:1 FOR jade:1 3600", "OK 1 1"),
+      ("bo", "OFFER cy jade:1 FOR ruby:1 3600", "OK 2 1"),
+      ("bo", "OFFER ann jade:2 FOR onyx:2 3600", "OK 3 1"),
+    ] {
+      expect send(workshop, request) == reply
+    }
+
+    start([workshops.replace("ann-0123456789abcdef", "ann-fedcba9876543210")])
+    sign_in("later", "bo")
+    expect send("later", "OFFERS").starts_with("OK 3\n")
+    expect send("later", "FOLLOW 3") == "OK 3"
+
+    restart_with(["bo", "cy"])
+    expect send("bo", "FOLLOW 3")
+      == "OK 5\nEVENT 4 ENDED 1 workshop_removed\nEVENT 5 ENDED 3 workshop_removed"
+    for request in ["ACCEPT 1 1", "COUNTER 3 1 jade:2 FOR onyx:1 60", "WITHDRAW 3"] {
+      expect send("bo", request).starts_with("ERR withdrawn ")
+    }
+
+    expect send("bo", "SHOW 3").ends_with("\nENDED 3 workshop_removed")
+    expect undated(send("bo", "OFFERS")) == ["OK 1", "OFFER 2 1 bo jade:1 FOR cy ruby:1"]
+    expect send("cy", "FOLLOW 1") == "OK 1"
+    expect send("cy", "ACCEPT 2 1") == "OK\nEVENT 2 ENDED 2 settled"
+
+    restart_with(["bo", "cy"])
+    restart_with(["ann", "bo", "cy"])
+    expect send("ann", "FOLLOW 2")
+      == "OK 4\nEVENT 3 ENDED 1 workshop_removed\nEVENT 4 ENDED 3 workshop_removed"
+    expect send("ann", "OFFERS") == "OK 0"
+    expect send("ann", "STOCK ann") == """
+      OK 4
+      SLAB onyx:1 ann
+      SLAB onyx:2 ann
+      SLAB onyx:3 ann protected onyx:3-4
+      SLAB onyx:4 ann protected onyx:3-4
+      """
+
+    expect send("ann", "OFFER bo onyx:1 FOR jade:2 2").starts_with("OK 4 1\n")
+    power_loss()
+    wait(3s)
+    restart_with(["bo", "cy"])
+    expect send("bo", "SHOW 4").ends_with("\nENDED 4 expired")
+  })
+}
+
+test "the server serves nobody if it can't save that a removed workshop's offers have ended" {
+  with_server(() => {
+    offer_one_slab_twice()
+    send_sigterm()
+    is_full = each(true, false)  // With failing syncs, the store doesn't even open.
+    set_disk_fault(if is_full { :full } else { :error })
+    ran = scenarios.run_command("{only(["bo", "cy"])} --listen 127.0.0.1:8090")
+    expect (ran.exit_code, ran.stdout) == (1, "")
+    if is_full {
+      expect ran.stderr.contains("can't end the offers of removed workshops")
+    }
+
+    set_disk_fault(:ok)
+    restart_with(["bo", "cy"])
+    expect send("bo", "FOLLOW 1") == "OK 2\nEVENT 2 ENDED 1 workshop_removed"
+  })
+}
+
+// This runs many times, with a crash, a power loss, a full disk or a failed sync at each write.
+test "whatever fails at startup, each of a removed workshop's offers ends once" {
+  with_server(() => {
+    offer_one_slab_twice()
+    send_sigterm()
+    simulate(() => start([only(["bo", "cy"])]))
+    sign_in("later", "bo")
+    expect send("later", "ACCEPT 1 1").starts_with("ERR withdrawn ")
+
+    power_loss()
+    restart_with(["ann", "bo", "cy"])
+    expect send("ann", "FOLLOW 2")
+      == "OK 4\nEVENT 3 ENDED 1 workshop_removed\nEVENT 4 ENDED 2 workshop_removed"
   })
 }
 

@@ -12,8 +12,9 @@ pub type Ending =
   | settled
   | expired
   | withdrawn(by: Workshop)
-  | slab_traded    // Another swap took one of its slabs.
-  | slab_delisted  // One of its slabs was taken off the exchange.
+  | slab_traded       // Another swap took one of its slabs.
+  | slab_delisted     // One of its slabs was taken off the exchange.
+  | workshop_removed  // The server started without one of its two workshops.
 
 // Only the latest terms are kept, so no earlier ones can be settled.
 pub type Negotiation {

@@ -47,6 +47,7 @@ fn ending_line(id: OfferId, ending: Ending) -> Text {
     :withdrawn(by) => "ENDED {id} withdrawn {by}"
     :slab_traded => "ENDED {id} slab_traded"
     :slab_delisted => "ENDED {id} slab_delisted"
+    :workshop_removed => "ENDED {id} workshop_removed"
   }
 }
 

@@ -61,6 +61,10 @@ pub fn Terms.has_party(self, workshop: Workshop) -> Bool {
   workshop == @offered.workshop or workshop == @wanted.workshop
 }
 
+pub fn Terms.is_among(self, workshops: [Text]) -> Bool {
+  workshops.has(@offered.workshop) and workshops.has(@wanted.workshop)
+}
+
 pub fn Terms.other_party(self, party: Workshop) -> Workshop {
   if party == @offered.workshop { @wanted.workshop } else { @offered.workshop }
 }
