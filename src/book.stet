@@ -200,3 +200,7 @@ pub spec fn Book.is_stranded(self, id: OfferId, workshops: [Text]) -> Bool {
   @open.row(id) is some(found)
     and any party: Workshop { found.terms.has_party(party) and not workshops.has(party) }
 }
+
+pub spec fn Book.has_none_stranded(self, workshops: [Text]) -> Bool {
+  every id: OfferId { not @is_stranded(id, workshops) }
+}

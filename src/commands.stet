@@ -49,6 +49,16 @@ pub fn run(
     }
   }
 
+  // The server starts with no negotiation of a removed workshop's, and no command opens one. So
+  // such a workshop neither gains nor loses a slab.
+  spec is_among_members = workshops.has(caller) and (old state).book.has_none_stranded(workshops)
+  claim if succeeds and is_among_members { state.book.has_none_stranded(workshops) }
+  claim every slab: SlabId, removed: Workshop {
+    if succeeds and is_among_members and not workshops.has(removed) {
+      (state.stock.holder(slab) == removed) == ((old state).stock.holder(slab) == removed)
+    }
+  }
+
   // A run stays protected, even through a swap, until its holder lifts that or delists it.
   claim every slab: SlabId {
     if succeeds and (old state).stock.protected_run(slab) is some(protected) {

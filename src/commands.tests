@@ -29,6 +29,13 @@ fn trade_at_random(seed: u64) -> Int {
       desk.record_expiries()
     }
 
+    // A workshop is removed, and put back before the next request.
+    if rng.below(50) == 0 {
+      removed = parties[rng.below(parties.size)]
+      model.start_without(removed)
+      desk.start_without(removed)
+    }
+
     step = model.step(edit rng)
     reply = desk.send("{step.who} {step.request}")
     expect Step(step.who, step.request, reply.starts_with("OK"), reply) == step

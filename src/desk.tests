@@ -29,6 +29,12 @@ pub fn Desk.record_expiries(edit self) {
   for id in @state.book.open.all().keys() { trading.expire(edit @state, id, @now) }
 }
 
+// Does what main does when it's started without this workshop.
+pub fn Desk.start_without(edit self, removed: Str) {
+  kept = @workshops.filter(name => name != removed)
+  trading.end_stranded(edit @state, kept, @state.book.open.size(), @now)
+}
+
 fn Desk.respond(edit self, caller: Workshop, request: Str) -> Text {
   match protocol.parse(request) {
     :query(query) => queries.run(@state, @workshops, caller, query)

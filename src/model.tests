@@ -92,6 +92,14 @@ pub fn Model.record_expiries(edit self) {
   for at in 0..@deals.size { @record_expiry(at) }
 }
 
+pub fn Model.start_without(edit self, removed: Str) {
+  for at, deal in copy @deals {
+    if deal.is_open() and deal.is_with(removed) {
+      @end(at, if deal.deadline <= @second { "expired" } else { "workshop_removed" })
+    }
+  }
+}
+
 // A party that's too late with a well-formed answer has the expiry recorded there and then.
 fn Model.take_answer(edit self, at: Int, who: Str) {
   if @deals[at].is_with(who) { @record_expiry(at) }
