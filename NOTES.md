@@ -32,7 +32,7 @@
 - Every workshop sees all stock. Someone else's offer is refused just as a missing one is.
 - Offers are numbered from 1 across the exchange.
 - At startup, before any request is answered, every open negotiation with a party that isn't in `WORKSHOPS` ends as `workshop_removed`, or as `expired` if its deadline has passed. They're reported in the order of their numbers. `ACCEPT`, `COUNTER` and `WITHDRAW` of one that ended as `workshop_removed` get `ERR withdrawn`.
-- If those endings can't be saved, the server exits with 1 and serves nobody. They're saved 1,000 at a time, so a start that fails may have ended the first of them.
+- If those endings can't be saved, the server exits with 1 and serves nobody. They're saved 100 at a time, so a start that fails may have ended the first of them.
 - A removed workshop keeps its slabs, protection and events, and finds them if it's put back. No negotiation can be opened with it meanwhile. Changing a workshop's token ends nothing.
 - A side of an offer has at most 50 lots and 1,000 slabs, and a line at most 8,192 bytes.
 - A workshop can't list slabs that would take its stock past 100,000.

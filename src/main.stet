@@ -17,8 +17,8 @@ import ./state { database }
 import ./talk
 import ./trading
 
-// All that one workshop can have open. Those of many workshops may be too much for one change.
-const endings_per_change = 1_000
+// The store limits the size of a change, and only takes a small one while memory is short.
+const endings_per_change = 100
 
 data Options is cli.Cli {
   listen: net.Address,  // where workshops connect
@@ -37,11 +37,12 @@ fn read_tokens() -> config.Tokens {
 // Ends the negotiations of every workshop that has been removed. No command can open another, so
 // this is only needed at startup.
 fn end_stranded_offers(workshops: [Text]) {
-  while not database.state().book.find_stranded(workshops).is_empty() {
-    database.change(
-      rules.no_caller(),
-      (state, tx) => trading.end_stranded(edit state, workshops, endings_per_change, tx.now),
-    ) catch failure {
+  stranded = database.state().book.find_stranded(workshops)
+  for batch in stranded.chunks(endings_per_change) {
+    database.change(rules.no_caller(), (state, tx) => {
+      tx.allow_when_full()  // The workshop may have been removed for filling the server.
+      trading.end_stranded(edit state, batch, tx.now)
+    }) catch failure {
       fail config.exit_error(1, "can't end the offers of removed workshops: {failure}")
     }
   }

@@ -249,35 +249,29 @@ pub fn expire(edit state: State, id: OfferId, now: Moment) {
   }
 }
 
-// Ends the first `limit` negotiations with a party that isn't in `workshops`.
-pub fn end_stranded(edit state: State, workshops: [Text], limit: Size, now: Moment) {
+// Ends these negotiations in turn, each of which has a party that has been removed.
+pub fn end_stranded(edit state: State, ids: [OfferId], now: Moment) {
   claim state.keeps_rules(old state)
   claim identical(state.stock, (old state).stock)
-  claim ends_only_stranded((old state).book, state.book, workshops, now)
-  claim every id in (old state).book.find_stranded(workshops).first_items(limit) {
-    state.book.open.row(id) is none
-  }
+  claim ends_for_removal((old state).book, state.book, ids, now)
 
-  stranded = state.book.find_stranded(workshops)
-  batch = stranded.first_items(limit)
-  for done, id in batch {
-    invariant every earlier in batch[..done] { state.book.open.row(earlier) is none }
+  for done, id in ids {
     invariant state.book.keeps_rules((old state).book)
-    invariant ends_only_stranded((old state).book, state.book, workshops, now)
+    invariant ends_for_removal((old state).book, state.book, ids[..done], now)
 
     spec so_far = state.book
-    open = state.book.open.get(id) else panic("each is found once")
+    open = state.book.open.get(id) else panic("only an open negotiation is ended")
     state.book.end(id, if open.has_expired(now) { :expired } else { :workshop_removed })
     proof book.changes_combine((old state).book, so_far, state.book)
   }
 }
 
-// Removing a workshop ends nobody else's negotiations. One of its own that's overdue has expired.
-spec fn ends_only_stranded(before: Book, after: Book, workshops: [Text], now: Moment) -> Bool {
+// Just these negotiations have ended, and any that was overdue as expired.
+spec fn ends_for_removal(before: Book, after: Book, ids: [OfferId], now: Moment) -> Bool {
   every id: OfferId {
-    if before.is_stranded(id, workshops) and before.open.row(id) is some(was) {
-      after.is_unchanged(before, id)
-        or after.has_ended(
+    if ids.has(id) {
+      before.open.row(id) is some(was)
+        and after.has_ended(
           before,
           id,
           if was.expires <= now { :expired } else { :workshop_removed },

@@ -15,11 +15,11 @@ def token(name):
 
 
 @contextlib.contextmanager
-def running(max_files=1024, names=NAMES):
+def running(max_files=1024, names=NAMES, **settings):
     """Runs the server on the data in this folder, and kills it afterward."""
     server = subprocess.Popen(
         [os.environ["PROGRAM"], "--listen", f"127.0.0.1:{PORT}"],
-        env={**os.environ, "WORKSHOPS": ",".join(f"{name}:{token(name)}" for name in names)},
+        env={**os.environ, **settings, "WORKSHOPS": ",".join(f"{name}:{token(name)}" for name in names)},
         stdout=subprocess.PIPE,
         preexec_fn=lambda: resource.setrlimit(resource.RLIMIT_NOFILE, (max_files, max_files)),
     )
