@@ -24,6 +24,13 @@ pub fn Desk.prepare(edit self, lines: [Str]) {
   for line in lines { expect @send(line).starts_with("OK") }
 }
 
+// Lists this many slabs for a workshop, in blocks whose names sort before "b".
+pub fn Desk.fill(edit self, workshop: Str, count: Int) {
+  for listed in 0..count by 999 {
+    @prepare(["{workshop} LIST a-{workshop}-{listed}:1-{min(999, count - listed)}"])
+  }
+}
+
 // Does what main's background job does.
 pub fn Desk.record_expiries(edit self) {
   for id in @state.book.open.all().keys() { trading.expire(edit @state, id, @now) }

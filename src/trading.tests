@@ -206,3 +206,24 @@ test "the order in which a swap ends a third workshop's offers doesn't tell who 
   expect desk.send("cy FOLLOW 2")
     == "OK 4\nEVENT 3 ENDED 1 slab_traded\nEVENT 4 ENDED 2 slab_traded"
 }
+
+test "a swap can fill a workshop's stock, but can't take it past 100,000 slabs" {
+  var desk = Desk {}
+  desk.fill("ann", 99_996)
+  desk.prepare(["ann LIST z:1-3", "bo LIST jade:1-9"])
+  for (line, reply) in [
+    ("bo OFFER ann jade:1-3 FOR z:1 3600", "OK 1 1"),
+    ("ann ACCEPT 1 1", "ERR too_many_slabs"),
+    ("ann FOLLOW 1", "OK 1"),
+    ("ann COUNTER 1 1 z:1 FOR jade:1-3 3600", "OK 1 2"),
+    ("bo ACCEPT 1 1", "ERR stale_terms"),
+    ("bo ACCEPT 1 2", "ERR too_many_slabs"),
+    ("ann DELIST z:3", "OK"),
+    ("bo ACCEPT 1 2", "OK"),
+    ("ann LIST z:3", "ERR too_many_slabs"),
+    ("ann DELIST z:2", "OK"),
+    ("ann LIST z:3", "OK"),
+  ] {
+    expect (line, desk.send(line)) == (line, reply)
+  }
+}
