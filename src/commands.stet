@@ -27,6 +27,9 @@ pub fn run(
 ) -> Outcome {
   claim if succeeds { state.keeps_rules(old state) }
 
+  // No request raises a workshop's stock past the limit.
+  claim if succeeds { state.stock.keeps_limit((old state).stock) }
+
   // Without a swap, nobody can take another workshop's slab, delist it or change its protection.
   claim every slab: SlabId {
     if command is not :accept(_, _) and (old state).stock.slabs.row(slab) is some(was) {

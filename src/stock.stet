@@ -31,6 +31,17 @@ pub spec fn Stock.runs_are_whole(self) -> Bool {
   }
 }
 
+pub spec fn Stock.count(self, workshop: Workshop) -> Int { count_held(@slabs, workshop) }
+
+spec fn count_held(table: Slabs, workshop: Workshop) -> Int {
+  table.rows_with(it => it.holder, workshop).size()
+}
+
+// No workshop's stock has risen past the limit. Older data may have one that's already over it.
+pub spec fn Stock.keeps_limit(self, before: Stock) -> Bool {
+  every workshop: Workshop { @count(workshop) <= max(before.count(workshop), 100_000) }
+}
+
 pub fn Stock.holder(self, id: SlabId) -> Workshop? { @slabs.get(id)?.holder }
 
 pub fn Stock.protected_run(self, id: SlabId) -> Run? { (try @slabs.get(id)).protected_run }
@@ -79,9 +90,10 @@ pub spec fn Stock.can_give(self, workshop: Workshop, given: Set<SlabId>) -> Bool
 // Adds slabs that nobody has listed to a workshop's stock.
 pub fn Stock.list(edit self, workshop: Workshop, run: Run) {
   claim if (old self).runs_are_whole() { @runs_are_whole() }
+  claim @keeps_limit(old self)
   claim succeeds
     == (run.slabs().all(id => (old self).holder(id) is none)
-      and (old @slabs).rows_with(it => it.holder, workshop).size() + run.slabs().size <= 100_000)
+      and (old self).count(workshop) + run.slabs().size <= 100_000)
 
   claim every id: SlabId {
     @slabs.row(id)
@@ -109,6 +121,7 @@ pub fn Stock.list(edit self, workshop: Workshop, run: Run) {
 // Takes a workshop's slabs off the exchange.
 pub fn Stock.delist(edit self, workshop: Workshop, ids: Set<SlabId>) {
   claim if (old self).runs_are_whole() { @runs_are_whole() }
+  claim @keeps_limit(old self)
   claim succeeds == (old self).can_give(workshop, ids)
   claim every id: SlabId {
     @slabs.row(id) == if succeeds and ids.has(id) { none } else { (old @slabs).row(id) }
@@ -121,6 +134,7 @@ pub fn Stock.delist(edit self, workshop: Workshop, ids: Set<SlabId>) {
 pub fn Stock.protect(edit self, workshop: Workshop, run: Run) {
   claim succeeds == (old self).is_filled(run, Slab { holder: workshop })
   claim if (old self).runs_are_whole() { @runs_are_whole() }
+  claim @keeps_limit(old self)
   claim every id: SlabId { @holder(id) == (old self).holder(id) }
   claim every id: SlabId {
     @protected_run(id)
@@ -137,6 +151,7 @@ pub fn Stock.unprotect(edit self, workshop: Workshop, run: Run) {
   claim succeeds == (old self).is_filled(run, Slab { holder: workshop, protected_run: run })
   claim if succeeds { @is_filled(run, Slab { holder: workshop }) }
   claim if (old self).runs_are_whole() { @runs_are_whole() }
+  claim @keeps_limit(old self)
   claim every id: SlabId { @holder(id) == (old self).holder(id) }
 
   // Only a run's holder can lift its protection.
@@ -183,8 +198,25 @@ fn fill(edit table: Slabs, run: Run, slab: Slab) {
     table.row(id) == if run.has(id) { some(slab) } else { (old table).row(id) }
   }
 
+  // Only the row's holder gains slabs, and none if it already held them.
+  spec was_held = every id: SlabId {
+    not run.has(id) or (old table).row(id)?.holder == slab.holder
+  }
+
+  claim every workshop: Workshop {
+    count_held(table, workshop)
+      <= count_held(old table, workshop)
+        + if workshop == slab.holder and not was_held { run.size() } else { 0 }
+  }
+
   ids = run.slabs()
   for done, next in ids {
+    invariant every workshop: Workshop {
+      count_held(table, workshop)
+        <= count_held(old table, workshop)
+          + if workshop == slab.holder and not was_held { done } else { 0 }
+    }
+
     invariant every id: SlabId {
       table.row(id) == if ids[..done].has(id) { some(slab) } else { (old table).row(id) }
     }

@@ -117,6 +117,7 @@ spec fn is_feasible(stock: Stock, writer: Workshop, to: Workshop, proposal: Prop
 // Settles a swap. If this fails, discard the state, since one side may have been handed over.
 pub fn accept(edit state: State, caller: Workshop, id: OfferId, seen: Revision, now: Moment) {
   claim if succeeds { state.keeps_rules(old state) }
+  claim if succeeds { state.stock.keeps_limit((old state).stock) }
 
   // **Consent.** It settles exactly when these are the latest terms, they were put to the caller
   // and are in time, and each side holds its slabs and can give them without breaking up a run.
@@ -187,6 +188,7 @@ spec fn can_give(stock: Stock, side: Side) -> Bool { stock.can_give(side.worksho
 // Takes slabs off the exchange, along with the offers that name them.
 pub fn delist(edit state: State, caller: Workshop, run: Run) {
   claim if succeeds { state.keeps_rules(old state) }
+  claim if succeeds { state.stock.keeps_limit((old state).stock) }
   claim succeeds == (old state).stock.can_give(caller, Set.of(run.slabs()))
   claim every slab: SlabId {
     state.stock.slabs.row(slab)
