@@ -6,7 +6,6 @@
 - **Does protection follow a run to its new owner?** Here it does, and the new owner may lift it.
 - **What if a run is protected after an offer for part of it was made?** Here the offer stays open, so that it can be countered, but it can't be accepted while the run is protected.
 - **May a workshop learn how busy the others are?** Here it may: offer numbers count everyone's offers, and `too_many_offers` shows that a workshop is full. Rule 7 is taken to be about what's in a negotiation. Hiding the count would take random offer numbers. Careful timing can also show whether someone else's offer has ended, though not whose it is.
-- **May a swap take a workshop past 100,000 slabs?** Here it may, since the spec gives no such reason to refuse one. So two workshops that work together can add 999 slabs a second until memory is full, and then nobody can list any. The alternative is to refuse that swap.
 - **How long is history kept?** Here it's for good, so one workshop's largest offers can add about 0.8 GB a day. Once the disk is full, nobody can withdraw or accept. The alternative is to drop old events, which would limit rule 7.
 - **What should a client see after an older backup is restored?** Here nothing tells it, and numbers are given out again. So an `ACCEPT` that it repeats can settle different terms, against rule 5, and `FOLLOW` can skip events. The operator has to tell every workshop to start over from `FOLLOW 0`. The alternative is numbers that are never reused.
 
@@ -19,6 +18,7 @@
 6. **When a swap settles, every other offer for any of its slabs is withdrawn** in the same step, and no other offer is.
 7. **I miss nothing by being offline.** I can read all that happened in my negotiations, in order, and nothing of anyone else's.
 8. **No swap settles with a workshop that has been removed,** and removing one ends nobody else's negotiations.
+9. **No request raises a workshop's stock past 100,000 slabs.**
 
 ## Other rules
 - Either party may counter or withdraw, whoever wrote the latest terms. A counteroffer sets a new deadline.
@@ -35,7 +35,7 @@
 - If those endings can't be saved, the server exits with 1 and serves nobody. They're saved 100 at a time, so a start that fails may have ended the first of them.
 - A removed workshop keeps its slabs, protection and events, and finds them if it's put back. No negotiation can be opened with it meanwhile. Changing a workshop's token ends nothing.
 - A side of an offer has at most 50 lots and 1,000 slabs, and a line at most 8,192 bytes.
-- A workshop can't list slabs that would take its stock past 100,000.
+- `LIST` and `ACCEPT` get `ERR too_many_slabs` if they would raise a workshop's stock and leave it above 100,000. Any other refusal comes first, and the offer stays open. `OFFER` and `COUNTER` don't check this. A workshop that's over the limit in older data may still make a swap that doesn't raise its stock.
 - A workshop is in at most 1,000 open negotiations, and may have opened at most 50 of them with any one other workshop.
 - A workshop may send 1,000 offers and counteroffers at once, and then one a second. Refused ones count, unless they couldn't be parsed.
 - A workshop may have 32 connections, and a further `HELLO` is refused with `too_many_sessions`. One is closed after a refused `HELLO`, after a line that isn't a command, or when it's silent for 30 seconds before `HELLO` or 30 minutes after it. A follower may be silent for any time.

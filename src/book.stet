@@ -52,6 +52,7 @@ pub fn Book.new() -> Book { Book {} }
 pub fn Book.find_open(self, caller: Workshop, id: OfferId) -> Negotiation {
   claim succeeds == (@open.row(id) is some(found) and found.terms.has_party(caller))
   claim if succeeds { @open.row(id) == result }
+  claim if fails { fails :settled | :expired | :withdrawn | :no_such_offer }
   claim if @is_valid() and @news(caller, id) is none { fails :no_such_offer }
 
   if @open.get(id) is some(found) and found.terms.has_party(caller) { return found }

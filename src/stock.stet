@@ -37,6 +37,11 @@ spec fn count_held(table: Slabs, workshop: Workshop) -> Int {
   table.rows_with(it => it.holder, workshop).size()
 }
 
+// This is true of each slab and its holder, but the store only tells a proof so when code counts.
+pub spec fn Stock.is_counted(self, workshop: Workshop, id: SlabId) -> Bool {
+  @slabs.rows_with(it => it.holder, workshop).has(id)
+}
+
 // No workshop's stock has risen past the limit. Older data may have one that's already over it.
 pub spec fn Stock.keeps_limit(self, before: Stock) -> Bool {
   every workshop: Workshop { @count(workshop) <= max(before.count(workshop), 100_000) }
@@ -87,6 +92,21 @@ pub spec fn Stock.can_give(self, workshop: Workshop, given: Set<SlabId>) -> Bool
   }
 }
 
+// Fails if gaining this many slabs would raise the workshop's stock, and leave it over the limit.
+pub fn Stock.check_has_room(self, workshop: Workshop, gain: Int) {
+  claim succeeds == @has_room(workshop, gain)
+  claim every id: SlabId {
+    if @slabs.row(id) is some(slab) { @is_counted(slab.holder, id) }
+  }
+
+  held = @slabs.count_by(it => it.holder, workshop)
+  if gain > 0 and held + gain > max_slabs_per_workshop { fail Refusal.too_many_slabs }
+}
+
+pub spec fn Stock.has_room(self, workshop: Workshop, gain: Int) -> Bool {
+  gain <= 0 or @count(workshop) + gain <= 100_000
+}
+
 // Adds slabs that nobody has listed to a workshop's stock.
 pub fn Stock.list(edit self, workshop: Workshop, run: Run) {
   claim if (old self).runs_are_whole() { @runs_are_whole() }
@@ -111,10 +131,7 @@ pub fn Stock.list(edit self, workshop: Workshop, run: Run) {
 
   ids = run.slabs()
   if ids.any(id => @slabs.has(id)) { fail Refusal.already_listed }
-  if @slabs.count_by(it => it.holder, workshop) + ids.size > max_slabs_per_workshop {
-    fail Refusal.too_many_slabs
-  }
-
+  @check_has_room(workshop, ids.size)
   fill(edit @slabs, run, Slab { holder: workshop })
 }
 
@@ -175,20 +192,46 @@ pub spec fn Stock.is_filled(self, run: Run, slab: Slab) -> Bool {
 
 // Moves slabs from one workshop to another. A protected run stays protected.
 pub fn Stock.hand_over(edit self, from: Workshop, to: Workshop, ids: Set<SlabId>) {
+  proved require @can_give(from, ids)
   claim if (old self).runs_are_whole() { @runs_are_whole() }
-  claim succeeds == (old self).can_give(from, ids)
   claim every id: SlabId {
     @slabs.row(id)
-      == if succeeds and ids.has(id) {
+      == if ids.has(id) {
         some(Slab { holder: to, protected_run: (old self).protected_run(id) })
       } else {
         (old @slabs).row(id)
       }
   }
 
-  @check_can_give(from, ids)
-  for id in ids {
-    @slabs.put(id, Slab { holder: to, protected_run: @protected_run(id) })
+  spec were_counted = every id in ids { (old self).is_counted(from, id) }
+  claim if were_counted { @has_moved(old self, from, to, ids.size) }
+
+  in_order = ids.keys()
+  for done, next in in_order {
+    invariant if were_counted { @has_moved(old self, from, to, done) }
+    invariant every id: SlabId {
+      @slabs.row(id)
+        == if in_order[..done].has(id) {
+          some(Slab { holder: to, protected_run: (old self).protected_run(id) })
+        } else {
+          (old @slabs).row(id)
+        }
+    }
+
+    prove not in_order[..done].has(next)
+    prove identical(@slabs.row(next), (old @slabs).row(next))
+    prove if were_counted { @is_counted(from, next) }
+    @slabs.put(next, Slab { holder: to, protected_run: @protected_run(next) })
+  }
+}
+
+// One workshop has lost that many slabs, and only the other may have gained them.
+pub spec fn Stock.has_moved(self, before: Stock, from: Workshop, to: Workshop, moved: Int) -> Bool {
+  every workshop: Workshop {
+    @count(workshop)
+      <= before.count(workshop)
+        + (if workshop == to { moved } else { 0 })
+        - (if workshop == from { moved } else { 0 })
   }
 }
 

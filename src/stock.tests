@@ -51,3 +51,31 @@ test "stock is listed 1,000 slabs at a time" {
   expect desk.send("bo STOCK ann").ends_with("\nSLAB jade:999 ann\nSLAB onyx:1 ann")
   expect desk.send("bo STOCK ann onyx:1") == "OK 1\nSLAB onyx:2 ann"
 }
+
+// An older server let a swap take a workshop over the limit, and its data still opens.
+fn with_100_998_slabs() -> Desk {
+  var desk = Desk {}
+  desk.fill("ann", 99_999)
+  run = Run { block: "z", first: 1, last: 999 }
+  fill(edit desk.state.stock.slabs, run, Slab { holder: "ann" })
+  desk
+}
+
+test "a workshop that's over the limit can make just the swaps that don't raise its stock" {
+  var desk = with_100_998_slabs()
+  desk.prepare(["bo LIST jade:1-20"])
+  for (offer, acceptance, reply) in [
+    ("ann OFFER bo z:1 FOR jade:1 60", "bo ACCEPT 1 1", "OK"),
+    ("ann OFFER bo z:2-3 FOR jade:2 60", "bo ACCEPT 2 1", "OK"),
+    ("ann OFFER bo z:4 FOR jade:3-4 60", "bo ACCEPT 3 1", "ERR too_many_slabs"),
+    ("bo OFFER ann jade:11 FOR z:11 60", "ann ACCEPT 4 1", "OK"),
+    ("bo OFFER ann jade:12 FOR z:12-13 60", "ann ACCEPT 5 1", "OK"),
+    ("bo OFFER ann jade:13,jade:15 FOR z:14 60", "ann ACCEPT 6 1", "ERR too_many_slabs"),
+  ] {
+    desk.prepare([offer])
+    expect (offer, desk.send(acceptance)) == (offer, reply)
+  }
+
+  desk.prepare(["ann PROTECT z:20-21", "ann UNPROTECT z:20-21", "ann DELIST z:20"])
+  expect desk.send("ann LIST z:20") == "ERR too_many_slabs"
+}

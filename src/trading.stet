@@ -114,20 +114,27 @@ spec fn is_feasible(stock: Stock, writer: Workshop, to: Workshop, proposal: Prop
     and can_give(stock, wanted)
 }
 
-// Settles a swap. If this fails, discard the state, since one side may have been handed over.
+// Settles a swap.
 pub fn accept(edit state: State, caller: Workshop, id: OfferId, seen: Revision, now: Moment) {
   claim if succeeds { state.keeps_rules(old state) }
   claim if succeeds { state.stock.keeps_limit((old state).stock) }
 
-  // **Consent.** It settles exactly when these are the latest terms, they were put to the caller
-  // and are in time, and each side holds its slabs and can give them without breaking up a run.
-  claim succeeds
-    == ((old state).book.open.row(id) is some(agreed)
-      and seen == agreed.revision
-      and caller == agreed.terms.wanted.workshop
-      and now < agreed.expires
-      and can_give((old state).stock, agreed.terms.offered)
-      and can_give((old state).stock, agreed.terms.wanted))
+  // **Consent.** It only settles if these are the latest terms, they were put to the caller and are
+  // in time, and each side holds its slabs and can give them without breaking up a run.
+  spec is_agreed = (old state).book.open.row(id) is some(agreed)
+    and seen == agreed.revision
+    and caller == agreed.terms.wanted.workshop
+    and now < agreed.expires
+    and can_give((old state).stock, agreed.terms.offered)
+    and can_give((old state).stock, agreed.terms.wanted)
+
+  // **Room.** Only the stock limit can then refuse it, and any other refusal comes first.
+  spec fits = (old state).book.open.row(id) is some(agreed)
+    and both_have_room((old state).stock, agreed.terms)
+
+  claim succeeds == (is_agreed and fits)
+  claim (fails :too_many_slabs) == (is_agreed and not fits)
+  claim if fails { identical(state, old state) }
 
   // **The swap.** Each side gets all of the other's slabs, and no other slab moves.
   claim if succeeds and (old state).book.open.row(id) is some(agreed) {
@@ -167,9 +174,11 @@ pub fn accept(edit state: State, caller: Workshop, id: OfferId, seen: Revision, 
   Terms { offered, wanted } = negotiation.terms
   (offered_slabs, wanted_slabs) = (offered.slabs(), wanted.slabs())
 
-  // This is checked before anything moves, so that a side can't pay with what it has just been
-  // given.
   state.stock.check_can_give(caller, wanted_slabs)
+  state.stock.check_can_give(offered.workshop, offered_slabs)
+  state.stock.check_has_room(caller, offered_slabs.size - wanted_slabs.size)
+  state.stock.check_has_room(offered.workshop, wanted_slabs.size - offered_slabs.size)
+
   state.stock.hand_over(offered.workshop, caller, offered_slabs)
   state.stock.hand_over(caller, offered.workshop, wanted_slabs)
 
@@ -184,6 +193,12 @@ pub fn accept(edit state: State, caller: Workshop, id: OfferId, seen: Revision, 
 }
 
 spec fn can_give(stock: Stock, side: Side) -> Bool { stock.can_give(side.workshop, side.slabs()) }
+
+spec fn both_have_room(stock: Stock, terms: Terms) -> Bool {
+  surplus = terms.offered.slabs().size - terms.wanted.slabs().size
+  stock.has_room(terms.wanted.workshop, surplus)
+    and stock.has_room(terms.offered.workshop, -surplus)
+}
 
 // Takes slabs off the exchange, along with the offers that name them.
 pub fn delist(edit state: State, caller: Workshop, run: Run) {

@@ -227,3 +227,20 @@ test "a swap can fill a workshop's stock, but can't take it past 100,000 slabs" 
     expect (line, desk.send(line)) == (line, reply)
   }
 }
+
+test "any other refusal of a swap comes before the stock limit" {
+  var desk = stocked()
+  desk.fill("ann", 99_991)
+  desk.prepare(["bo OFFER ann jade:1-2 FOR onyx:1 60"])
+  expect desk.send("cy ACCEPT 1 1") == "ERR no_such_offer"
+  expect desk.send("bo ACCEPT 1 1") == "ERR own_offer"
+  for (holder, run) in [("ann", "onyx:1-2"), ("bo", "jade:2-3")] {
+    desk.prepare(["{holder} PROTECT {run}"])
+    expect desk.send("ann ACCEPT 1 1") == "ERR breaks_run"
+    desk.prepare(["{holder} UNPROTECT {run}"])
+    expect desk.send("ann ACCEPT 1 1") == "ERR too_many_slabs"
+  }
+
+  desk.now += 60s
+  expect desk.send("ann ACCEPT 1 1") == "ERR expired"
+}

@@ -30,6 +30,31 @@ def fill_one_stock():
     assert len(warehouse.listing("STOCK warehouse bulk-50:500")) == 1000
 
 
+def race_for_the_last_room(pool):
+    """The warehouse has room for 5 slabs, and 20 swaps and 10 listings would each add one."""
+    warehouse, racers = Client("warehouse"), []
+    warehouse.ok("DELIST bulk:96-100")
+    for i, name in enumerate(TRADERS[:20]):
+        trader = Client(name)
+        trader.ok(f"LIST pair-{i}:1-2")
+        id = warehouse.ok(f"OFFER {name} bulk:{i + 1} FOR pair-{i}:1-2 600")[0]
+        racers.append((trader, f"ACCEPT {id} 1"))
+        if i % 2:
+            racers.append((Client("warehouse"), f"LIST extra:{i}"))
+
+    replies = list(pool.map(lambda racer: racer[0].send(racer[1]), racers))
+    assert replies.count("OK") == 5, replies
+    assert sum(reply.startswith("ERR too_many_slabs ") for reply in replies) == 25, replies
+    assert count_stock(warehouse, "warehouse") == 100_000
+
+
+def count_stock(client, name):
+    count, after = 0, ""
+    while page := client.listing(f"STOCK {name} {after}"):
+        count, after = count + len(page), page[-1].split()[1]
+    return count
+
+
 def settle_largest_swap(pool):
     """Both parties have as many of the largest offers as they may, and the swap withdraws them all."""
     names = ["ann", "bo"] + TRADERS
@@ -64,6 +89,7 @@ def catch_up(swap):
 with running(), ThreadPoolExecutor(len(TRADERS)) as pool:
     race_for_one_slab(pool)
     fill_one_stock()
+    race_for_the_last_room(pool)
     swap = settle_largest_swap(pool)
 
 with running() as server:
