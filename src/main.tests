@@ -99,6 +99,18 @@ test "the server doesn't start if a workshop's name couldn't be written in a req
   })
 }
 
+test "the server doesn't start with a token that has a space, or is too long for a line" {
+  scenarios.run(main, autostart: false, settings: ["--listen", "127.0.0.1:8090"], () => {
+    token = each("correct horse battery staple", "x".repeat(9_000))
+    ran = scenarios.run_command("WORKSHOPS='ann:{token}' --listen 127.0.0.1:8090")
+    expect (ran.exit_code, ran.stdout) == (2, "")
+    expect ran.stderr.contains("ann") and not ran.stderr.contains(token)
+
+    start(["WORKSHOPS=ann:{"x".repeat(300)}"])
+    expect send("ann", "HELLO {"x".repeat(300)}") == "OK ann"
+  })
+}
+
 // Ann offers the same slab to Bo, as offer 1, and to Cy, as offer 2.
 fn offer_one_slab_twice() {
   expect send("ann", "LIST onyx:1") == "OK"
