@@ -19,6 +19,7 @@
 7. **I miss nothing by being offline.** I can read all that happened in my negotiations, in order, and nothing of anyone else's.
 8. **No swap settles with a workshop that has been removed,** and removing one ends nobody else's negotiations.
 9. **No request raises a workshop's stock past 100,000 slabs.**
+10. **If the server starts, each workshop can sign in with its token.**
 
 ## Other rules
 - Either party may counter or withdraw, whoever wrote the latest terms. A counteroffer sets a new deadline.
@@ -34,6 +35,7 @@
 - At startup, before any request is answered, every open negotiation with a party that isn't in `WORKSHOPS` ends as `workshop_removed`, or as `expired` if its deadline has passed. They're reported in the order of their numbers. `ACCEPT`, `COUNTER` and `WITHDRAW` of one that ended as `workshop_removed` get `ERR withdrawn`.
 - If those endings can't be saved, the server exits with 1 and serves nobody. They're saved 100 at a time, so a start that fails may have ended the first of them.
 - A removed workshop keeps its slabs, protection and events, and finds them if it's put back. No negotiation can be opened with it meanwhile. Changing a workshop's token ends nothing.
+- The server exits with 2, before it opens its data, if a token is empty, has a space or other ASCII whitespace, or is over 8,186 bytes. The message names the workshop, and never shows the token. Any other ASCII control character is refused too, without the name.
 - A side of an offer has at most 50 lots and 1,000 slabs, and a line at most 8,192 bytes.
 - `LIST` and `ACCEPT` get `ERR too_many_slabs` if they would raise a workshop's stock and leave it above 100,000. Any other refusal comes first, and the offer stays open. `OFFER` and `COUNTER` don't check this. A workshop that's over the limit in older data may still make a swap that doesn't raise its stock.
 - A workshop is in at most 1,000 open negotiations, and may have opened at most 50 of them with any one other workshop.

@@ -89,6 +89,12 @@ fn sign_in(edit connection: listener.Connection, tokens: config.Tokens) -> Works
   }
 }
 
+// Whether sign_in would read this token back from a HELLO line.
+pub fn fits_hello(token: Str) -> Bool {
+  line = "HELLO {token}"
+  line.size <= max_line_size and protocol.parse_hello(line) == token
+}
+
 // Waits for the next request, and meanwhile sends a follower its events. They're read from the
 // saved feed, so a slow follower holds up nobody and needs no queue of its own.
 fn Session.next_line(edit self, edit connection: listener.Connection) -> List<u8> {
