@@ -22,12 +22,13 @@ def odd_tokens():
     yield from ["", f"{HEAD}:x {TAIL}", f"{HEAD} x:{TAIL}", f"{HEAD}, {TAIL}", "HTTP/1.1", "HELLO"]
 
 
-def spellings(odd):
-    """Yields each way to give Ann this token, as the value of WORKSHOPS and who should sign in."""
-    ann, bo = ("ann", odd), ("bo", token("bo"))
-    if "," not in odd and '"' not in odd:
-        yield f"bo:{token('bo')},ann:{odd}", [ann, bo]
-    pairs = [ann, ("ann", token("ann")), bo]
+def spellings(secrets):
+    """Yields each way to give Ann these tokens, as the value of WORKSHOPS and who should sign in."""
+    pairs = [("bo", token("bo"))] + [("ann", secret) for secret in secrets]
+    plain = [(name, secret) for name, secret in pairs if "," not in secret and '"' not in secret]
+    if len(plain) > 1:
+        yield ",".join(f"{name}:{secret}" for name, secret in plain), plain
+    pairs.append(("ann", token("ann")))  # A good token mustn't hide a bad one.
     yield " " + json.dumps({secret: name for name, secret in pairs}), pairs
 
 
@@ -66,23 +67,24 @@ def is_unusable(odd):
     return not 0 < len(odd.encode()) <= LONGEST or any(c in odd for c in " \t\n\r\f")
 
 
-def check(odd):
-    for setting, pairs in spellings(odd):
-        message = try_to_start(setting, pairs)
-        case = (setting[:80], message)
-        has_control = any(c < " " or c == "\x7f" for c in odd)
-        assert (message is not None) == (is_unusable(odd) or has_control), case
-        if message is not None:
-            assert HEAD not in message and TAIL not in message, case
-        if is_unusable(odd):
-            assert "ann" in message.split() and "bo" not in message.split(), case
+def is_refused(odd):
+    return is_unusable(odd) or any(c < " " or c == "\x7f" for c in odd)
 
 
+# Each later start leaves out the warehouse, so one that got as far as the data would end this offer.
 with running():
     Client("ann").ok("LIST onyx:1")
     Client("warehouse").ok("LIST onyx:2")
     Client("warehouse").ok("OFFER ann onyx:2 FOR onyx:1 3600")
 
-# Each start leaves out the warehouse. The refused ones come first, while it has an offer to lose.
-for odd in sorted(odd_tokens(), key=is_unusable, reverse=True):
-    check(odd)
+for odd in filter(is_refused, odd_tokens()):
+    for setting, pairs in spellings([odd]):
+        message = try_to_start(setting, pairs)
+        case = (setting[:80], message)
+        assert message and HEAD not in message and TAIL not in message, case
+        if is_unusable(odd):
+            assert "ann" in message.split() and "bo" not in message.split(), case
+
+for setting, pairs in spellings([odd for odd in odd_tokens() if not is_refused(odd)]):
+    message = try_to_start(setting, pairs)
+    assert message is None, message
