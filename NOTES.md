@@ -1,13 +1,7 @@
 # Notes
 
 ## Open questions about the spec
-- **Who may join?** The spec only says that workshops identify themselves. Here the operator gives each one a token, and there's no sign-up.
-- **Who says that a slab is really yours?** A block's name and a slab's number identify one slab across the whole exchange, and it belongs to the first workshop that lists it. Nothing checks that against the yard, and the operator has no command to settle a dispute.
-- **Does protection follow a run to its new owner?** Here it does, and the new owner may lift it.
-- **What if a run is protected after an offer for part of it was made?** Here the offer stays open, so that it can be countered, but it can't be accepted while the run is protected.
-- **May a workshop learn how busy the others are?** Here it may: offer numbers count everyone's offers, and `too_many_offers` shows that a workshop is full. Rule 7 is taken to be about what's in a negotiation. Hiding the count would take random offer numbers. Careful timing can also show whether someone else's offer has ended, though not whose it is.
-- **How long is history kept?** Here it's for good, so one workshop's largest offers can add about 0.8 GB a day. Once the disk is full, nobody can withdraw or accept. The alternative is to drop old events, which would limit rule 7.
-- **What should a client see after an older backup is restored?** Here nothing tells it, and numbers are given out again. So an `ACCEPT` that it repeats can settle different terms, against rule 5, and `FOLLOW` can skip events. The operator has to tell every workshop to start over from `FOLLOW 0`. The alternative is numbers that are never reused.
+None.
 
 ## Rules that must always hold
 1. **No slab is traded twice.** I only give a slab that I hold at that moment, however many acceptances arrive at once.
@@ -22,6 +16,13 @@
 10. **If the server starts, each workshop can sign in with its token.**
 
 ## Other rules
+- The operator gives each workshop its token, and there's no sign-up.
+- A block's name and a slab's number identify one slab across the exchange, and the first workshop to list it holds it. Nothing checks that against the yard, and the operator has no command to settle a dispute.
+- Protection follows a run to its new holder, who may lift it.
+- Protecting a run blocks an earlier offer for part of it without ending it. The offer can be countered, but not accepted while the run is protected.
+- Offer numbers, `too_many_offers` and timing may show how busy others are. Rule 7 is about what's in a negotiation.
+- History is kept for good.
+- The server can't tell that an older backup was restored, and gives out the lost numbers again.
 - Either party may counter or withdraw, whoever wrote the latest terms. A counteroffer sets a new deadline.
 - An offer lasts from 1 second to 365 days, and is over at the moment of its deadline, by the server's clock. That's recorded just afterward, and always before anyone is told that it has expired. Until then the offer is still listed, and goes by the clock even if that's set back.
 - Both sides give at least one slab, and no slab may be named twice.
