@@ -16,7 +16,7 @@ CHARACTERS = [chr(code) for code in range(1, 128)] + list("\x85\xa0é\u2003\u202
 def odd_tokens():
     for size in [300, LONGEST - 1, LONGEST, LONGEST + 1, LONGEST + 2, 9000, 20_000]:
         yield HEAD + "x" * (size - 16) + TAIL
-        yield HEAD + "é" * ((size - 16) // 2) + TAIL
+        yield HEAD + "é" * ((size - 16) // 2) + "x" * (size % 2) + TAIL
     for c in CHARACTERS:
         yield from [c + HEAD + TAIL, HEAD + c + TAIL, HEAD + TAIL + c]
     yield from ["", f"{HEAD}:x {TAIL}", f"{HEAD} x:{TAIL}", f"{HEAD}, {TAIL}", "HTTP/1.1", "HELLO"]
@@ -38,7 +38,6 @@ def saved_data():
 
 def try_to_start(setting, pairs):
     """Returns the server's message if it refuses to start, and otherwise has everyone sign in."""
-    before = saved_data()
     with subprocess.Popen(
         [os.environ["PROGRAM"], "--listen", f"127.0.0.1:{PORT}"],
         env={**os.environ, "WORKSHOPS": setting},
@@ -47,7 +46,7 @@ def try_to_start(setting, pairs):
     ) as server:
         try:
             if not server.stdout.readline():
-                assert server.wait() == 2 and saved_data() == before
+                assert server.wait() == 2
                 return server.stderr.read().decode()
             for name, secret in pairs:
                 sign_in(name, secret)
@@ -77,6 +76,7 @@ with running():
     Client("warehouse").ok("LIST onyx:2")
     Client("warehouse").ok("OFFER ann onyx:2 FOR onyx:1 3600")
 
+before = saved_data()
 for odd in filter(is_refused, odd_tokens()):
     for setting, pairs in spellings([odd]):
         message = try_to_start(setting, pairs)
@@ -84,6 +84,8 @@ for odd in filter(is_refused, odd_tokens()):
         assert message and HEAD not in message and TAIL not in message, case
         if is_unusable(odd):
             assert "ann" in message.split() and "bo" not in message.split(), case
+
+assert saved_data() == before
 
 for setting, pairs in spellings([odd for odd in odd_tokens() if not is_refused(odd)]):
     message = try_to_start(setting, pairs)
