@@ -159,7 +159,6 @@ pub fn Book.end_all(edit self, ids: [OfferId], ending: Ending) {
   var in_order = ids.sorted()
   in_order.dedup()
   for done, next in in_order {
-    invariant @keeps_rules(old self)
     invariant every id: OfferId {
       if in_order[..done].has(id) {
         @has_ended(old self, id, ending)

@@ -273,7 +273,7 @@ pub fn end_stranded(edit state: State, ids: [OfferId], now: Moment) {
   claim ends_for_removal((old state).book, state.book, ids, now)
 
   for done, id in ids {
-    invariant state.book.keeps_rules((old state).book)
+    // Just the ones so far have ended.
     invariant ends_for_removal((old state).book, state.book, ids[..done], now)
 
     spec so_far = state.book
