@@ -1,7 +1,8 @@
 # Notes
 
 ## Open questions about the spec
-None.
+- **Which word ends the `OFFER` line of a linked offer that was agreed, and has since ended?** For now it's `LINKED`, since no acceptance is waiting any more. Its earlier events keep `AGREED`.
+- **Does "each part is checked in turn" cover how its runs are written?** For now the whole `LINK` line is parsed first, as any request is. So a later part's `gap` comes before an earlier part's `not_held`, and doesn't count toward the pace.
 
 ## Rules that must always hold
 1. **No slab is traded twice.** I only give a slab that I hold at that moment, however many acceptances arrive at once.
@@ -9,11 +10,14 @@ None.
 3. **My protected run is never broken up.**
 4. **What's offered to me as a run is one:** slabs of one block, with no gap.
 5. **I'm only bound by terms that I agreed to.** Only the latest terms can be accepted, by the workshop that they were put to, before they expire and unless they were withdrawn.
-6. **When a swap settles, every other offer for any of its slabs is withdrawn** in the same step, and no other offer is.
+6. **When a swap settles, every other offer for any of its slabs is withdrawn** in the same step, along with the rest of its link, and no other offer is.
 7. **I miss nothing by being offline.** I can read all that happened in my negotiations, in order, and nothing of anyone else's.
-8. **No swap settles with a workshop that has been removed,** and removing one ends nobody else's negotiations.
+8. **No swap settles with a workshop that has been removed,** and removing one ends nobody else's negotiations, except those that are linked to one of its own.
 9. **No request raises a workshop's stock past 100,000 slabs.**
 10. **If the server starts, each workshop can sign in with its token.**
+11. **A link's swaps settle together or not at all,** even through a crash or simultaneous requests. None stays open once another has ended.
+12. **A link only settles if both parties of each offer agreed to its latest terms,** and no deadline has passed.
+13. **Only a link's maker is told the terms, workshops or endings of its other offers.**
 
 ## Other rules
 - The operator gives each workshop its token, and there's no sign-up.
@@ -28,17 +32,28 @@ None.
 - Both sides give at least one slab, and no slab may be named twice.
 - Making an offer doesn't reserve its slabs. They can be in many offers until one settles.
 - An offer that has ended stays ended, even if its slabs come back.
-- A swap's `settled` event comes first. The offers that a swap or a delisting withdraws are reported in the order of their numbers.
+- Within a step, the `settled` events come first and then the other endings, each in the order of their numbers.
 - Protected runs can't overlap. One is unprotected or delisted only as a whole, and may be swapped in several lots, or along with other slabs, if all of it goes.
 - Anyone may list a slab again once it has been delisted.
 - Every workshop sees all stock. Someone else's offer is refused just as a missing one is.
 - Offers are numbered from 1 across the exchange.
 - At startup, before any request is answered, every open negotiation with a party that isn't in `WORKSHOPS` ends as `workshop_removed`, or as `expired` if its deadline has passed. They're reported in the order of their numbers. `ACCEPT`, `COUNTER` and `WITHDRAW` of one that ended as `workshop_removed` get `ERR withdrawn`.
-- If those endings can't be saved, the server exits with 1 and serves nobody. They're saved 100 at a time, so a start that fails may have ended the first of them.
+- If those endings can't be saved, the server exits with 1 and serves nobody. They're saved about 100 at a time, and a link's together, so a start that fails may have ended the first of them.
 - A removed workshop keeps its slabs, protection and events, and finds them if it's put back. No negotiation can be opened with it meanwhile. Changing a workshop's token ends nothing.
 - The server exits with 2, before it opens its data, if a token is empty, has a space or other ASCII whitespace, or is over 8,186 bytes. The message names the workshop, and never shows the token. Any other ASCII control character is refused too, without the name.
 - A side of an offer has at most 50 lots and 1,000 slabs, and a line at most 8,192 bytes.
-- `LIST` and `ACCEPT` get `ERR too_many_slabs` if they would raise a workshop's stock and leave it above 100,000. Any other refusal comes first, and the offer stays open. `OFFER` and `COUNTER` don't check this. A workshop that's over the limit in older data may still make a swap that doesn't raise its stock.
+- `LIST` and `ACCEPT` get `ERR too_many_slabs` if they would raise a workshop's stock and leave it above 100,000. Any other refusal comes first, and the offer stays open. `OFFER`, `LINK` and `COUNTER` don't check this, and a link is checked as a whole when it would settle. A workshop that's over the limit in older data may still make a swap that doesn't raise its stock.
 - A workshop is in at most 1,000 open negotiations, and may have opened at most 50 of them with any one other workshop.
 - A workshop may send 1,000 offers and counteroffers at once, and then one a second. Refused ones count, unless they couldn't be parsed.
 - A workshop may have 32 connections, and a further `HELLO` is refused with `too_many_sessions`. One is closed after a refused `HELLO`, after a line that isn't a command, or when it's silent for 30 seconds before `HELLO` or 30 minutes after it. A follower may be silent for any time.
+
+### Links
+- A `LINK` has two to eight parts, each to a different workshop, or it's `malformed`. Each is checked in turn as an `OFFER`, and after that a slab in two parts is `repeated_slab`. A refused `LINK` opens nothing and uses no number.
+- Each part counts as one offer toward the quotas and the pace. If the pace hasn't room for all of them, the `LINK` gets `slow_down` and uses none of it.
+- `ACCEPT` of a linked offer makes an ordinary one's checks, apart from the stock limit, even when it's repeated. While another offer of the link isn't agreed, it gets `OK waiting`, and only the first one adds an event. Agreeing reserves no slab.
+- The last acceptance settles the link, and adds no `AGREED` event. It gets `ERR link_blocked`, and isn't remembered, if another of the offers would break a protected run, or if the link would raise any workshop's stock and leave it above 100,000. A protected run can't be shared out among a link's offers.
+- A counteroffer cancels that offer's agreement and sets its deadline, and leaves the link's other offers as they were.
+- After the other checks, the maker's `COUNTER` or `ACCEPT` gets `repeated_slab` if those terms name a slab that's in the latest terms of another offer of the link. A refused repeat of an `ACCEPT` leaves the agreement standing. Nobody else is refused for that.
+- When a linked offer ends unsettled, the rest of its link ends in the same step. Each that has a reason of its own ends with that, which is `expired` if only its deadline has passed, and the others as `link_broken`. `ACCEPT`, `COUNTER` and `WITHDRAW` of those get `ERR withdrawn`.
+- A link is over at its earliest deadline. From then on, `ACCEPT`, `COUNTER` or `WITHDRAW` of any of its offers records that if it's still to do, and gets `ERR expired` if that offer's own deadline has passed, or else `ERR withdrawn`.
+- `SHOWLINK` works for the maker alone, also once the link has ended.
