@@ -8,7 +8,7 @@ import ./names { Workshop }
 import ./negotiation { Ending, Negotiation, OfferId }
 import ./refusal { Refusal }
 import ./slabs { SlabId }
-import ./terms { Side }
+import ./terms { Side, Terms }
 
 // This limits the work of one settlement, which may withdraw all of both parties' offers.
 const max_open_per_workshop = 1_000
@@ -37,6 +37,9 @@ fn opener_and_other(negotiation: Negotiation) -> (Workshop, Workshop) {
 
 pub data Ended { negotiation: Negotiation, ending: Ending }
 
+// A negotiation, whether it's open or has ended.
+pub data Standing { id: OfferId, negotiation: Negotiation, ending: Ending? }
+
 // A negotiation is in one table or the other, and is never forgotten.
 pub type Book {
   pub readonly open: store.Table<OfferId, Negotiation, store.InMemory, OpenIndexes> = store.Table(),
@@ -64,7 +67,23 @@ pub fn Book.find_open(self, caller: Workshop, id: OfferId) -> Negotiation {
   }
 }
 
-pub fn Book.find_ended(self, caller: Workshop, id: OfferId) -> Ended? {
+pub fn Book.find(self, caller: Workshop, id: OfferId) -> Standing {
+  if @find_ended(caller, id) is some(ended) {
+    return Standing { id, negotiation: ended.negotiation, ending: ended.ending }
+  }
+
+  Standing { id, negotiation: @find_open(caller, id), ending: none }
+}
+
+// Returns all of the offers of this one's link, which only its maker may see.
+pub fn Book.find_link(self, caller: Workshop, id: OfferId) -> List<Standing> {
+  named = @find(caller, id).negotiation
+  link = named.link else fail Refusal.no_such_offer
+  if named.opener != caller { fail Refusal.no_such_offer }
+  link.offers().map(offer => @find(caller, offer))
+}
+
+fn Book.find_ended(self, caller: Workshop, id: OfferId) -> Ended? {
   claim result
     == if @ended.row(id) is some(found) and found.negotiation.terms.has_party(caller) {
       some(found)
@@ -81,6 +100,17 @@ pub fn Book.is_overdue(self, caller: Workshop, id: OfferId, now: Moment) -> Bool
   @open.get(id) is some(found) and found.terms.has_party(caller) and found.has_expired(now)
 }
 
+// Returns the other offers of an open offer's link. An ordinary offer has none.
+pub fn Book.others_in_link(self, id: OfferId) -> List<Negotiation> {
+  link = @open.get(id)?.link else return []
+  link.offers().filter(other => other != id).filter_map(other => @open.get(other))
+}
+
+// Whether these terms name a slab that's in the latest terms of another offer of this one's link.
+pub fn Book.repeats_in_link(self, id: OfferId, terms: Terms) -> Bool {
+  @others_in_link(id).any(other => other.terms.shares_slab(terms))
+}
+
 // Returns a page of the caller's open negotiations.
 pub fn Book.list_open(
   self,
@@ -92,6 +122,8 @@ pub fn Book.list_open(
 
   @open.all_with_key(it => it.party, caller).after(after).limit(limit).to_list()
 }
+
+pub fn Book.next_id(self) -> OfferId { OfferId(@open.size() + @ended.size() + 1) }
 
 pub fn Book.add(edit self, negotiation: Negotiation) -> OfferId {
   claim succeeds
@@ -111,7 +143,7 @@ pub fn Book.add(edit self, negotiation: Negotiation) -> OfferId {
     fail Refusal.too_many_offers
   }
 
-  id = OfferId(@open.size() + @ended.size() + 1)
+  id = @next_id()
   @open.insert(id, negotiation)
   @feed.tell_parties(negotiation.terms, :proposed(id, negotiation))
   id

@@ -118,6 +118,10 @@ pub fn run(
       if not workshops.has(to) { fail Refusal.no_such_workshop }
       return :done("OK {trading.offer(edit state, caller, to, proposal, now)} 1")
     }
+    :link(parts) => {
+      link = trading.open_link(edit state, workshops, caller, parts, now)
+      return :done("OK {link.offers().map(id => "{id}").join(",")}")
+    }
     :counter(id, seen, proposal) =>
       return :done("OK {id} {trading.counter(edit state, caller, id, seen, proposal, now)}")
     :accept(id, seen) => trading.accept(edit state, caller, id, seen, now)

@@ -393,6 +393,17 @@ test "a workshop that was slowed may then make one offer a second, on any connec
   })
 }
 
+test "each part of a link counts toward the pace, even if the link is refused" {
+  with_server(() => {
+    link = "LINK ann onyx:9 FOR onyx:1 AND cy onyx:8 FOR onyx:2 AND di onyx:7 FOR onyx:3 60\n"
+    flood = link.repeat(334) + "OFFER ann onyx:9 FOR onyx:1 60\n".repeat(2)
+    answers = write_bytes("bo", flood, 10s).bytes().utf8_lossy()
+    codes = answers.lines().map(line => Text(line.words().get(1) else ""))
+    expect codes[..333].all(code => code == "not_held")
+    expect codes[333..] == ["slow_down", "not_held", "slow_down"]
+  })
+}
+
 // The setting that gives just these workshops their usual tokens.
 fn only(members: [Text]) -> Text {
   if members.is_empty() { return `WORKSHOPS={}` }

@@ -16,18 +16,32 @@ pub type Ending =
   | slab_delisted     // One of its slabs was taken off the exchange.
   | workshop_removed  // The server started without one of its two workshops.
 
+// Offers that settle together or not at all. They're opened at once, so their numbers are
+// consecutive.
+pub data Link { first: OfferId, last: OfferId }
+
+pub spec fn Link.has(self, id: OfferId) -> Bool { Int(@first) <= Int(id) <= Int(@last) }
+
+// Returns the link's offers in order.
+pub fn Link.offers(self) -> List<OfferId> {
+  claim every id: OfferId { result.has(id) == @has(id) }
+
+  List.filled_by(Int(@last) - Int(@first) + 1, i => OfferId(Int(@first) + i))
+}
+
 // Only the latest terms are kept, so no earlier ones can be settled.
 pub type Negotiation {
   pub readonly opener: Workshop,
   pub readonly revision: Revision,
   pub readonly terms: Terms,
   pub readonly expires: Moment,
+  pub readonly link: Link? = none,  // Its opener is the link's maker.
 }
 
 pub Negotiation is store.Row
 
-pub fn Negotiation.new(terms: Terms, expires: Moment) -> Negotiation {
-  Negotiation { opener: terms.offered.workshop, revision: Revision(1), terms, expires }
+pub fn Negotiation.new(terms: Terms, expires: Moment, link: Link? = none) -> Negotiation {
+  Negotiation { opener: terms.offered.workshop, revision: Revision(1), terms, expires, link }
 }
 
 pub fn Negotiation.has_expired(self, now: Moment) -> Bool { now >= @expires }

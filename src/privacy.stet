@@ -7,7 +7,7 @@ import ./queries
 import ./refusal { Refusal }
 import ./slabs { Run }
 import ./state { State }
-import ./trading { Proposal }
+import ./trading { Part, Proposal }
 
 // All that a request is run with, apart from the state.
 pub data Call { workshops: List<Text>, caller: Workshop, now: Moment }
@@ -65,6 +65,7 @@ pub fn command_reveals_nothing(a: State, b: State, call: Call, command: Command)
     :protect(run) => same_protect(a, b, call, run)
     :unprotect(run) => same_unprotect(a, b, call, run)
     :offer(to, proposal) => same_offer(a, b, call, to, proposal)
+    :link(parts) => same_link(a, b, call, parts)
     :counter(id, seen, proposal) => same_counter(a, b, call, id, seen, proposal)
     :accept(id, seen) => same_accept(a, b, call, id, seen)
     :withdraw(id) => same_withdraw(a, b, call, id)
@@ -112,6 +113,10 @@ fn same_offer(a: State, b: State, call: Call, to: Workshop, proposal: Proposal) 
   }
 
   in_a == in_b
+}
+
+fn same_link(a: State, b: State, call: Call, parts: List<Part>) -> Bool {
+  call.send(a, :link(parts)) == call.send(b, :link(parts))
 }
 
 fn same_counter(

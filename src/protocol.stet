@@ -3,9 +3,10 @@ import ./names { Block, Workshop }
 import ./negotiation { OfferId, Revision }
 import ./refusal { Refusal }
 import ./slabs { Number, Run, SlabId }
-import ./trading { Proposal }
+import ./trading { Part, Proposal }
 
 const max_lifetime_seconds = 365 * 24 * 60 * 60
+const max_link_parts = 8
 
 pub type Request = query(Query) | command(Command) | follow(seen: Int)
 
@@ -15,6 +16,7 @@ pub type Query =
   | block(Block)
   | offers(after: OfferId?)
   | show(OfferId)
+  | show_link(OfferId)
 
 pub type Command =
   | list(Run)
@@ -22,6 +24,7 @@ pub type Command =
   | protect(Run)
   | unprotect(Run)
   | offer(to: Workshop, proposal: Proposal)
+  | link(parts: List<Part>)
   | counter(id: OfferId, seen: Revision, proposal: Proposal)
   | accept(id: OfferId, seen: Revision)
   | withdraw(OfferId)
@@ -34,13 +37,15 @@ pub fn parse_hello(line: [u8]) -> Text? {
 
 pub fn parse(line: [u8]) -> Request {
   text = line.utf8() else fail Refusal.unknown_command
-  match text.words().list()[..] {
+  words = text.words().list()
+  match words[..] {
     ["LIST", run] => :command(:list(parse_run(run)))
     ["DELIST", run] => :command(:delist(parse_run(run)))
     ["PROTECT", run] => :command(:protect(parse_run(run)))
     ["UNPROTECT", run] => :command(:unprotect(parse_run(run)))
     ["OFFER", to, offered, "FOR", wanted, seconds] =>
       :command(:offer(parse_workshop(to), parse_proposal(offered, wanted, seconds)))
+    ["LINK", _, ..] => :command(:link(parse_link(words[1..])))
     ["COUNTER", id, seen, offered, "FOR", wanted, seconds] => :command(
       :counter(parse_offer_id(id), parse_revision(seen), parse_proposal(offered, wanted, seconds))
     )
@@ -53,6 +58,7 @@ pub fn parse(line: [u8]) -> Request {
     ["OFFERS"] => :query(:offers(none))
     ["OFFERS", after] => :query(:offers(parse_offer_id(after)))
     ["SHOW", id] => :query(:show(parse_offer_id(id)))
+    ["SHOWLINK", id] => :query(:show_link(parse_offer_id(id)))
     ["FOLLOW", seen] => :follow(parse_digits(seen))
     [word, ..] if is_command(word) => fail Refusal.malformed
     else => fail Refusal.unknown_command
@@ -61,7 +67,25 @@ pub fn parse(line: [u8]) -> Request {
 
 fn is_command(word: Str) -> Bool {
   word is "LIST" | "DELIST" | "PROTECT" | "UNPROTECT" | "OFFER" | "COUNTER" | "ACCEPT" | "WITHDRAW"
-    | "WORKSHOPS" | "STOCK" | "BLOCK" | "OFFERS" | "SHOW" | "FOLLOW"
+    | "LINK" | "WORKSHOPS" | "STOCK" | "BLOCK" | "OFFERS" | "SHOW" | "SHOWLINK" | "FOLLOW"
+}
+
+// Reads "workshop lots FOR lots AND workshop lots FOR lots … seconds".
+fn parse_link(words: [Str]) -> List<Part> {
+  seconds = words[words.size - 1]
+  written = words[..words.size - 1].split_where(word => word == "AND")
+  recipients = Set.of(written.filter_map(part => part.first()))
+  if not 2 <= written.size <= max_link_parts or recipients.size < written.size {
+    fail Refusal.malformed
+  }
+
+  var parts = List<Part>()
+  for part in written {
+    [to, offered, "FOR", wanted] = part else fail Refusal.malformed
+    parts.push(Part { to: parse_workshop(to), proposal: parse_proposal(offered, wanted, seconds) })
+  }
+
+  parts
 }
 
 fn parse_proposal(offered: Str, wanted: Str, seconds: Str) -> Proposal {

@@ -16,10 +16,8 @@ pub fn run(state: State, workshops: [Text], caller: Workshop, query: Query) -> T
     :stock(holder, after) => list_held(state.stock, holder, after)
     :block(block) => list_block(state.stock, block)
     :offers(after) => replies.offers(state.book.list_open(caller, after, offers_per_page))
-    :show(id) => {
-      if state.book.find_ended(caller, id) is some(ended) { return replies.ended_offer(id, ended) }
-      replies.offers([(id, state.book.find_open(caller, id))])
-    }
+    :show(id) => replies.shown([state.book.find(caller, id)])
+    :show_link(id) => replies.shown(state.book.find_link(caller, id))
   }
 }
 

@@ -1,7 +1,7 @@
 // Writes what the server sends. None of it ends with a line break, which talk.stet adds.
 import error
 import time
-import ./book { Ended }
+import ./book { Standing }
 import ./feed { Event }
 import ./negotiation { Ending, Negotiation, OfferId }
 import ./refusal { Refusal }
@@ -29,8 +29,12 @@ pub fn offers(rows: [(OfferId, Negotiation)]) -> Text {
   listing(rows.map(((id, negotiation)) => offer_line(id, negotiation)))
 }
 
-pub fn ended_offer(id: OfferId, ended: Ended) -> Text {
-  listing([offer_line(id, ended.negotiation), ending_line(id, ended.ending)])
+// Lists each offer, and how it ended if it has.
+pub fn shown(offers: [Standing]) -> Text { listing(offers.flat_map(standing_lines)) }
+
+fn standing_lines(offer: Standing) -> List<Text> {
+  line = offer_line(offer.id, offer.negotiation)
+  if offer.ending is some(ending) { [line, ending_line(offer.id, ending)] } else { [line] }
 }
 
 pub fn event(number: Int, what: Event) -> Text {
@@ -53,7 +57,8 @@ fn ending_line(id: OfferId, ending: Ending) -> Text {
 
 fn offer_line(id: OfferId, negotiation: Negotiation) -> Text {
   swap = "{side_words(negotiation.terms.offered)} FOR {side_words(negotiation.terms.wanted)}"
-  "OFFER {id} {negotiation.revision} {swap} UNTIL {time.format_ms(negotiation.expires)}"
+  line = "OFFER {id} {negotiation.revision} {swap} UNTIL {time.format_ms(negotiation.expires)}"
+  if negotiation.link is none { line } else { "{line} LINKED" }
 }
 
 fn side_words(side: Side) -> Text { "{side.workshop} {side.lots.map(run_word).join(",")}" }

@@ -136,8 +136,11 @@ fn Session.respond(edit self, line: [u8]) -> Text {
     :query(query) =>
       store.read_state(database.state(), state => queries.run(state, @workshops, @caller, query))
     :command(command) => {
-      is_proposal = command is :offer(_, _) | :counter(_, _, _)
-      if is_proposal and not rate.spend(proposal_rate, @caller, 1) { fail Refusal.slow_down }
+      proposals = count_proposals(command)
+      if proposals > 0 and not rate.spend(proposal_rate, @caller, proposals) {
+        fail Refusal.slow_down
+      }
+
       outcome = database.change(
         rules.no_caller(),
         (state, tx) => commands.run(edit state, @workshops, @caller, command, tx.now),
@@ -150,6 +153,14 @@ fn Session.respond(edit self, line: [u8]) -> Text {
       @last_event_sent = seen
       "OK {latest}"
     }
+  }
+}
+
+fn count_proposals(command: protocol.Command) -> Int {
+  match command {
+    :offer(_, _) | :counter(_, _, _) => 1
+    :link(parts) => parts.size
+    :list(_) | :delist(_) | :protect(_) | :unprotect(_) | :accept(_, _) | :withdraw(_) => 0
   }
 }
 

@@ -78,3 +78,9 @@ pub fn Terms.overlaps(self, side: Side) -> Bool {
 
   @offered.overlaps(side) or @wanted.overlaps(side)
 }
+
+pub fn Terms.shares_slab(self, other: Terms) -> Bool {
+  claim result == any slab: SlabId { @has(slab) and other.has(slab) }
+
+  @overlaps(other.offered) or @overlaps(other.wanted)
+}

@@ -1,7 +1,7 @@
 // The steps of a trade, which tie the negotiations to the stock.
 import ./book { Book }
 import ./names { Workshop }
-import ./negotiation { Negotiation, OfferId, Revision }
+import ./negotiation { Link, Negotiation, OfferId, Revision }
 import ./refusal { Refusal }
 import ./slabs { Run, SlabId }
 import ./state { State, is_backed }
@@ -46,6 +46,32 @@ pub fn offer(
 
   terms = feasible_terms(state.stock, caller, to, proposal)
   state.book.add(Negotiation(terms, now + proposal.lifetime))
+}
+
+// One of the offers that a LINK opens.
+pub data Part { to: Workshop, proposal: Proposal }
+
+// Opens an offer for each part. A refusal may leave some open, in a draft that's then discarded.
+pub fn open_link(
+  edit state: State,
+  workshops: [Text],
+  caller: Workshop,
+  parts: [Part],
+  now: Moment,
+) -> Link {
+  first = state.book.next_id()
+  link = Link { first, last: OfferId(Int(first) + parts.size - 1) }
+  var is_slab_repeated = false
+  for part in parts {
+    if not workshops.has(part.to) { fail Refusal.no_such_workshop }
+    terms = feasible_terms(state.stock, caller, part.to, part.proposal)
+    id = state.book.add(Negotiation(terms, now + part.proposal.lifetime, link))
+    if state.book.repeats_in_link(id, terms) { is_slab_repeated = true }
+  }
+
+  // Any part's own refusal comes before this one.
+  if is_slab_repeated { fail Refusal.repeated_slab }
+  link
 }
 
 // Returns the revision of the new terms.

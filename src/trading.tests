@@ -244,3 +244,95 @@ test "any other refusal of a swap comes before the stock limit" {
   desk.now += 60s
   expect desk.send("ann ACCEPT 1 1") == "ERR expired"
 }
+
+// ## Links
+
+// The exchange that the cases of links begin with.
+fn four_stocked() -> Desk {
+  var desk = Desk { workshops: ["ann", "bo", "cy", "di"] }
+  desk.prepare(["ann LIST wall:3-4", "ann LIST spare:1-9", "bo LIST wall:1-2", "bo LIST jade:1-4"])
+  desk.prepare(["cy LIST wall:5-7", "cy LIST ruby:1-4", "di LIST opal:1-2"])
+  desk
+}
+
+const wall_link = "ann LINK bo spare:1-2 FOR wall:1-2 AND cy spare:3-4 FOR wall:5-6 3600"
+const in_an_hour = "UNTIL 1970-01-01T01:00:00.000Z"
+
+test "a link's maker sees all of its offers, and each other workshop just its own" {
+  var desk = four_stocked()
+  expect desk.send(wall_link) == "OK 1,2"
+  with_bo = "OFFER 1 1 ann spare:1-2 FOR bo wall:1-2 {in_an_hour} LINKED"
+  with_cy = "OFFER 2 1 ann spare:3-4 FOR cy wall:5-6 {in_an_hour} LINKED"
+  expect desk.send("ann {each("SHOWLINK 1", "SHOWLINK 2", "OFFERS")}")
+    == "OK 2\n{with_bo}\n{with_cy}"
+  expect desk.send("bo {each("SHOW 1", "OFFERS")}") == "OK 1\n{with_bo}"
+  expect desk.send("cy FOLLOW 0") == "OK 1\nEVENT 1 {with_cy}"
+
+  desk.prepare(["ann OFFER bo spare:1 FOR jade:1 60", "bo COUNTER 1 1 wall:1 FOR spare:1 60"])
+  for line in ["bo SHOW 2", "bo SHOWLINK 1", "di SHOWLINK 1", "ann SHOWLINK 3", "ann SHOWLINK 4"] {
+    expect desk.send(line) == "ERR no_such_offer"
+  }
+}
+
+test "a link is refused for its first part that's wrong, and then opens nothing" {
+  var desk = four_stocked()
+  desk.prepare(["cy PROTECT ruby:3-4"])
+  for (rest, refusal) in [
+    ("60", "malformed"),
+    ("AND 60", "malformed"),
+    ("AND bo spare:2 FOR jade:2 60", "malformed"),
+    ("AND cy spare:2 FOR ruby:1", "malformed"),
+    ("AND cy spare:2 FOR ruby:1 0", "malformed"),
+    ("AND cy spare:2 FOR ruby:1 AND 60", "malformed"),
+    ("60 AND cy spare:2 FOR ruby:1 60", "malformed"),
+    ("cy spare:2 FOR ruby:1 60", "malformed"),
+    ("AND cy spare:2+spare:4 FOR ruby:1 60", "gap"),
+    ("AND cy spare:1 FOR ruby:1 60", "repeated_slab"),
+    ("AND cy spare:2 FOR ruby:1 AND di spare:1 FOR opal:1 60", "repeated_slab"),
+    ("AND cy spare:2 FOR opal:1 60", "not_held"),
+    ("AND cy spare:1 FOR ruby:1 AND di spare:2 FOR jade:2 60", "not_held"),
+    ("AND cy spare:2 FOR ruby:3 AND ed spare:3 FOR opal:1 60", "breaks_run"),
+    ("AND ed spare:3 FOR opal:1 AND cy spare:2 FOR ruby:3 60", "no_such_workshop"),
+    ("AND ann spare:2 FOR spare:3 60", "own_offer"),
+  ] {
+    expect (rest, desk.send("ann LINK bo spare:1 FOR jade:1 {rest}")) == (rest, "ERR {refusal}")
+  }
+
+  expect desk.send("ann {each("LINK", "LINK 60", "SHOWLINK")}") == "ERR malformed"
+  expect desk.send("bo FOLLOW 0") == "OK 0"
+  expect desk.send(wall_link) == "OK 1,2"
+}
+
+test "a link has at most eight parts" {
+  var desk = four_stocked()
+  parts = List.filled_by(9, i => "w{i} spare:{i + 1} FOR b{i}:1")
+  for i in 0..9 {
+    desk.workshops.push("w{i}")
+    desk.prepare(["w{i} LIST b{i}:1"])
+  }
+
+  expect desk.send("ann LINK {parts.join(" AND ")} 60") == "ERR malformed"
+  expect desk.send("ann LINK {parts[..8].join(" AND ")} 60") == "OK 1,2,3,4,5,6,7,8"
+}
+
+test "each part of a link counts toward the quotas" {
+  var desk = four_stocked()
+  for _ in 0..50 { desk.prepare([wall_link]) }
+  expect desk.send("ann OFFER cy spare:1 FOR ruby:1 60") == "ERR too_many_offers"
+  expect desk.send("ann LINK di spare:1 FOR opal:1 AND cy spare:1 FOR ruby:1 60")
+    == "ERR too_many_offers"
+
+  for i in 0..899 {
+    if i % 50 == 0 {
+      desk.workshops.push("w{i / 50}")
+      desk.prepare(["w{i / 50} LIST b{i / 50}:1"])
+    }
+
+    desk.prepare(["w{i / 50} OFFER ann b{i / 50}:1 FOR spare:9 60"])
+  }
+
+  link = "ann LINK di spare:1 FOR opal:1 AND w0 spare:2 FOR b0:1 60"
+  expect desk.send(link) == "ERR too_many_offers"
+  desk.prepare(["ann WITHDRAW 999"])
+  expect desk.send(link) == "OK 1000,1001"
+}
