@@ -62,7 +62,8 @@ pub fn Book.find_open(self, caller: Workshop, id: OfferId) -> Negotiation {
   fail match @find_ended(caller, id)?.ending {
     some(:settled) => Refusal.settled
     some(:expired) => Refusal.expired
-    some(:withdrawn(_) | :slab_traded | :slab_delisted | :workshop_removed) => Refusal.withdrawn
+    some(:withdrawn(_) | :slab_traded | :slab_delisted | :workshop_removed | :link_broken) =>
+      Refusal.withdrawn
     none => Refusal.no_such_offer
   }
 }
@@ -95,9 +96,26 @@ fn Book.find_ended(self, caller: Workshop, id: OfferId) -> Ended? {
   if found.negotiation.terms.has_party(caller) { found } else { none }
 }
 
-// It's one of the caller's negotiations, and its time has run out, but that isn't recorded yet.
-pub fn Book.is_overdue(self, caller: Workshop, id: OfferId, now: Moment) -> Bool {
-  @open.get(id) is some(found) and found.terms.has_party(caller) and found.has_expired(now)
+// If this is one of the caller's open negotiations, returns an offer whose deadline has ended it,
+// though that isn't recorded yet. That's this one if it's overdue, or else another of its link.
+pub fn Book.find_overdue(self, caller: Workshop, id: OfferId, now: Moment) -> OfferId? {
+  found = try @open.get(id)
+  if not found.terms.has_party(caller) { return none }
+  if found.has_expired(now) { return id }
+  (try found.link).offers().first_where(other => @has_expired(other, now))
+}
+
+fn Book.has_expired(self, id: OfferId, now: Moment) -> Bool {
+  @open.get(id) is some(found) and found.has_expired(now)
+}
+
+// Returns these offers and the others of their links, if they're open, in the order of their
+// numbers. Their parties see that order, so it mustn't depend on how they were found.
+pub fn Book.with_links(self, ids: [OfferId]) -> List<OfferId> {
+  linked = ids.flat_map(id => @open.get(id)?.link.map(link => link.offers()) else [])
+  var in_order = (ids + linked).filter(id => @open.has(id)).sorted()
+  in_order.dedup()
+  in_order
 }
 
 // Returns the other offers of an open offer's link. An ordinary offer has none.
@@ -180,16 +198,15 @@ pub fn Book.end(edit self, id: OfferId, ending: Ending) {
   @feed.tell_parties(negotiation.terms, :ended(id, ending))
 }
 
-// Ends each of these negotiations once, in the order of their numbers. Their parties see that
-// order, so it mustn't depend on how they were found.
-pub fn Book.end_all(edit self, ids: [OfferId], ending: Ending) {
+// Ends each of these negotiations for this reason, and with them the rest of their links.
+pub fn Book.end_all(edit self, ids: [OfferId], ending: Ending, now: Moment) {
   claim @keeps_rules(old self)
   claim every id: OfferId {
     if ids.has(id) { @has_ended(old self, id, ending) } else { @is_unchanged(old self, id) }
   }
 
-  var in_order = ids.sorted()
-  in_order.dedup()
+  named = Set.of(ids)
+  in_order = @with_links(ids)
   for done, next in in_order {
     invariant every id: OfferId {
       if in_order[..done].has(id) {
@@ -200,7 +217,15 @@ pub fn Book.end_all(edit self, ids: [OfferId], ending: Ending) {
     }
 
     spec so_far = self
-    @end(next, ending)
+    reason = if named.has(next) {
+      ending
+    } else if @has_expired(next, now) {
+      Ending.expired
+    } else {
+      Ending.link_broken
+    }
+
+    @end(next, reason)
     proof changes_combine(old self, so_far, self)
   }
 }

@@ -9,12 +9,14 @@ import ./negotiation { OfferId }
 
 // How a command ends if it has something to save. One that's too late for its offer saves the
 // expiry, so that the offer can't come back if the clock does.
-pub type Outcome = done(reply: Text) | too_late
+pub type Outcome = done(reply: Text) | too_late(why: Refusal)
 
 // Call this once the change is saved, since a failure inside the change would discard it.
 pub fn Outcome.reply(self) -> Text {
-  :done(reply) = self else fail Refusal.expired
-  reply
+  match self {
+    :done(reply) => reply
+    :too_late(why) => fail why
+  }
 }
 
 // Carries out a command for a workshop that has signed in. `workshops` are those that have a token.
@@ -93,25 +95,25 @@ pub fn run(
   }
 
   // A command is too late exactly when the caller's offer is open and past its deadline.
-  claim (succeeds and result is :too_late)
+  claim (succeeds and result is :too_late(_))
     == (command is :counter(id, _, _) | :accept(id, _) | :withdraw(id)
       and (old state).book.news(caller, id) is some(:proposed(_, was))
       and was.expires <= now)
 
-  claim if succeeds and result is :too_late {
+  claim if succeeds and result is :too_late(_) {
     command is :counter(id, _, _) | :accept(id, _) | :withdraw(id)
       and state.book.has_ended((old state).book, id, :expired)
   }
 
   if command is :counter(id, _, _) | :accept(id, _) | :withdraw(id)
-      and state.book.is_overdue(caller, id, now) {
-    trading.expire(edit state, id, now)
-    return :too_late
+      and state.book.find_overdue(caller, id, now) is some(overdue) {
+    trading.expire(edit state, overdue, now)
+    return :too_late(if overdue == id { :expired } else { :withdrawn })
   }
 
   match command {
     :list(run) => state.stock.list(caller, run)
-    :delist(run) => trading.delist(edit state, caller, run)
+    :delist(run) => trading.delist(edit state, caller, run, now)
     :protect(run) => state.stock.protect(caller, run)
     :unprotect(run) => state.stock.unprotect(caller, run)
     :offer(to, proposal) => {

@@ -39,7 +39,7 @@ pub fn Desk.record_expiries(edit self) {
 // Does what main does when it's started without this workshop.
 pub fn Desk.start_without(edit self, removed: Str) {
   kept = @workshops.filter(name => name != removed)
-  trading.end_stranded(edit @state, @state.book.find_stranded(kept), @now)
+  trading.end_stranded(edit @state, kept, trading.find_stranded(@state, kept), @now)
 }
 
 fn Desk.respond(edit self, caller: Workshop, request: Str) -> Text {

@@ -19,7 +19,8 @@ import ./state { database }
 import ./talk
 import ./trading
 
-// The store limits the size of a change, and only takes a small one while memory is short.
+// The store limits the size of a change, and only takes a small one while memory is short. A link
+// isn't split between two changes, so one may end a few more than this.
 const endings_per_change = 100
 
 data Options is cli.Cli {
@@ -68,11 +69,11 @@ fn names_and_tokens(setting: Str) -> List<(Text, Text)> {
 // Ends the negotiations of every workshop that has been removed. No command can open another, so
 // this is only needed at startup.
 fn end_stranded_offers(workshops: [Text]) {
-  stranded = database.state().book.find_stranded(workshops)
+  stranded = trading.find_stranded(database.state(), workshops)
   for batch in stranded.chunks(endings_per_change) {
     database.change(rules.no_caller(), (state, tx) => {
       tx.allow_when_full()  // The workshop may have been removed for filling the server.
-      trading.end_stranded(edit state, batch, tx.now)
+      trading.end_stranded(edit state, workshops, batch, tx.now)
     }) catch failure {
       fail config.exit_error(1, "can't end the offers of removed workshops: {failure}")
     }

@@ -590,6 +590,31 @@ fn try_to_settle(deals: [Deal], members: [Text]) {
   }
 }
 
+test "links end whole, in order and for the right reasons, across the changes of a removal" {
+  with_server(() => {
+    offer_one_slab_twice()
+    expect send("ann", "LIST onyx:4") == "OK" and send("bo", "LIST onyx:5") == "OK"
+
+    // Offer 2 comes first, so the first change's hundredth ending is half of a link.
+    for _ in 0..49 {
+      expect send("ann", "LINK bo onyx:1 FOR onyx:2 AND cy onyx:4 FOR onyx:3 60").starts_with("OK")
+    }
+
+    expect send("bo", "LINK ann onyx:2 FOR onyx:1 AND cy onyx:5 FOR onyx:3 60") == "OK 101,102"
+    expect send("bo", "LINK ann onyx:2 FOR onyx:1 AND cy onyx:5 FOR onyx:3 60") == "OK 103,104"
+    restart_with(["ann", "bo"])
+    endings = send("ann", "FOLLOW 102").lines()[1..].map(line => line.words().list()[3..].join(" "))
+    in_her_links = List.filled_by(98, i => {
+      "{i + 3} {if i % 2 == 0 { "link_broken" } else { "workshop_removed" }}"
+    })
+
+    expect endings
+      == [Text("2 workshop_removed")] + in_her_links + ["101 link_broken", "103 link_broken"]
+    expect send("bo", "SHOWLINK 101").ends_with("\nENDED 102 workshop_removed")
+    expect send("bo", "OFFERS").starts_with("OK 1\nOFFER 1 ")
+  })
+}
+
 test "a swap that can't be saved is neither seen nor announced" {
   with_server(() => {
     offer_one_slab_twice()

@@ -15,6 +15,7 @@ pub type Ending =
   | slab_traded       // Another swap took one of its slabs.
   | slab_delisted     // One of its slabs was taken off the exchange.
   | workshop_removed  // The server started without one of its two workshops.
+  | link_broken       // Another offer of its link ended unsettled.
 
 // Offers that settle together or not at all. They're opened at once, so their numbers are
 // consecutive.

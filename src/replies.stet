@@ -52,6 +52,7 @@ fn ending_line(id: OfferId, ending: Ending) -> Text {
     :slab_traded => "ENDED {id} slab_traded"
     :slab_delisted => "ENDED {id} slab_delisted"
     :workshop_removed => "ENDED {id} workshop_removed"
+    :link_broken => "ENDED {id} link_broken"
   }
 }
 

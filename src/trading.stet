@@ -1,7 +1,7 @@
 // The steps of a trade, which tie the negotiations to the stock.
 import ./book { Book }
 import ./names { Workshop }
-import ./negotiation { Link, Negotiation, OfferId, Revision }
+import ./negotiation { Ending, Link, Negotiation, OfferId, Revision }
 import ./refusal { Refusal }
 import ./slabs { Run, SlabId }
 import ./state { State, is_backed }
@@ -213,7 +213,7 @@ pub fn accept(edit state: State, caller: Workshop, id: OfferId, seen: Revision, 
 
   // Any offer that names a slab has its holder as a party (see State.is_valid).
   conflicts = state.book.find_naming(offered) + state.book.find_naming(wanted)
-  state.book.end_all(conflicts, :slab_traded)
+  state.book.end_all(conflicts, :slab_traded, now)
   proof book.changes_combine((old state).book, settled, state.book)
   prove if (old state).is_valid() { state.offers_are_backed() }
 }
@@ -227,7 +227,7 @@ spec fn both_have_room(stock: Stock, terms: Terms) -> Bool {
 }
 
 // Takes slabs off the exchange, along with the offers that name them.
-pub fn delist(edit state: State, caller: Workshop, run: Run) {
+pub fn delist(edit state: State, caller: Workshop, run: Run, now: Moment) {
   claim if succeeds { state.keeps_rules(old state) }
   claim if succeeds { state.stock.keeps_limit((old state).stock) }
   claim succeeds == (old state).stock.can_give(caller, Set.of(run.slabs()))
@@ -250,7 +250,7 @@ pub fn delist(edit state: State, caller: Workshop, run: Run) {
 
   state.stock.delist(caller, Set.of(run.slabs()))
   conflicts = state.book.find_naming(Side { workshop: caller, lots: [run] })
-  state.book.end_all(conflicts, :slab_delisted)
+  state.book.end_all(conflicts, :slab_delisted, now)
 }
 
 // Either party can walk away, whoever wrote the latest terms.
@@ -271,7 +271,7 @@ pub fn withdraw(edit state: State, caller: Workshop, id: OfferId, now: Moment) {
   }
 
   if state.book.find_open(caller, id).has_expired(now) { fail Refusal.expired }
-  state.book.end(id, :withdrawn(caller))
+  state.book.end_all([id], :withdrawn(caller), now)
 }
 
 // Records that an offer's time has run out, and does nothing if it hasn't. A command looks at the
@@ -288,23 +288,37 @@ pub fn expire(edit state: State, id: OfferId, now: Moment) {
   }
 
   if state.book.open.get(id) is some(open) and open.has_expired(now) {
-    state.book.end(id, :expired)
+    state.book.end_all([id], :expired, now)
   }
 }
 
-// Ends these negotiations in turn, each of which has a party that has been removed.
-pub fn end_stranded(edit state: State, ids: [OfferId], now: Moment) {
+// Returns the negotiations that have to end if the server starts with just these workshops.
+pub fn find_stranded(state: State, workshops: [Text]) -> List<OfferId> {
+  state.book.with_links(state.book.find_stranded(workshops))
+}
+
+// Ends any of these negotiations that's still open, and the rest of its link. Each has a party that
+// isn't in `workshops`, or is linked to one that has.
+pub fn end_stranded(edit state: State, workshops: [Text], ids: [OfferId], now: Moment) {
   claim state.keeps_rules(old state)
   claim identical(state.stock, (old state).stock)
   claim ends_for_removal((old state).book, state.book, ids, now)
 
-  for done, id in ids {
+  for done, id in state.book.with_links(ids) {
     // Just the ones so far have ended.
     invariant ends_for_removal((old state).book, state.book, ids[..done], now)
 
     spec so_far = state.book
     open = state.book.open.get(id) else panic("only an open negotiation is ended")
-    state.book.end(id, if open.has_expired(now) { :expired } else { :workshop_removed })
+    reason = if open.has_expired(now) {
+      Ending.expired
+    } else if open.terms.is_among(workshops) {
+      Ending.link_broken
+    } else {
+      Ending.workshop_removed
+    }
+
+    state.book.end(id, reason)
     proof book.changes_combine((old state).book, so_far, state.book)
   }
 }

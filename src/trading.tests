@@ -336,3 +336,89 @@ test "each part of a link counts toward the quotas" {
   desk.prepare(["ann WITHDRAW 999"])
   expect desk.send(link) == "OK 1000,1001"
 }
+
+// Returns the last events that a workshop has had, without their numbers.
+fn last_events(edit desk: Desk, who: Str, count: Int) -> List<Text> {
+  feed = desk.send("{who} FOLLOW 0")
+  feed.lines()[1..].last_items(count).map(line => line.words().list()[2..].join(" "))
+}
+
+test "when one offer of a link is withdrawn, the others end, and only the maker is told why" {
+  var desk = four_stocked()
+  desk.prepare([wall_link, "cy WITHDRAW 2"])
+  expect desk.send("ann FOLLOW 2")
+    == "OK 4\nEVENT 3 ENDED 1 link_broken\nEVENT 4 ENDED 2 withdrawn cy"
+  expect desk.send("bo FOLLOW 1") == "OK 2\nEVENT 2 ENDED 1 link_broken"
+  for request in ["ACCEPT 1 1", "COUNTER 1 1 wall:1 FOR spare:1 60", "WITHDRAW 1"] {
+    expect desk.send("bo {request}") == "ERR withdrawn"
+  }
+
+  expect desk.send("ann SHOWLINK 1").lines() == [
+    "OK 4",
+    "OFFER 1 1 ann spare:1-2 FOR bo wall:1-2 {in_an_hour} LINKED",
+    "ENDED 1 link_broken",
+    "OFFER 2 1 ann spare:3-4 FOR cy wall:5-6 {in_an_hour} LINKED",
+    "ENDED 2 withdrawn cy",
+  ]
+
+  expect desk.send("bo SHOWLINK 1") == "ERR no_such_offer"
+}
+
+const three_way_link =
+  "ann LINK bo spare:6 FOR jade:2 AND cy spare:7 FOR ruby:1 AND di spare:8 FOR opal:2"
+
+test "each offer of a broken link ends for its own reason if it has one, in order among others" {
+  var desk = four_stocked()
+  desk.prepare(["{three_way_link} 60", "ann OFFER bo spare:8 FOR jade:1 60"])
+  desk.prepare(["ann LINK bo spare:1 FOR jade:1 AND cy spare:8 FOR ruby:2 60"])
+  desk.prepare(["ann OFFER bo spare:7-8 FOR jade:4 60"])
+  (request, reason) =
+    each(("ann DELIST spare:7-8", "slab_delisted"), ("bo ACCEPT 7 1", "slab_traded"))
+  desk.prepare([request])
+  endings: List<Text> = [
+    "ENDED 1 link_broken",
+    "ENDED 2 {reason}",
+    "ENDED 3 {reason}",
+    "ENDED 4 {reason}",
+    "ENDED 5 link_broken",
+    "ENDED 6 {reason}",
+  ]
+
+  expect last_events(edit desk, "ann", 7)
+    == if reason == "slab_traded" {
+      [Text("ENDED 7 settled")] + endings
+    } else {
+      endings + ["ENDED 7 slab_delisted"]
+    }
+}
+
+test "a link is over at its earliest deadline, whatever is the first to notice" {
+  var desk = four_stocked()
+  desk.prepare(["{three_way_link} 2", "bo COUNTER 1 1 jade:2 FOR spare:9 3600"])
+  desk.now += 2s
+  expect desk.send("di WITHDRAW 1") == "ERR no_such_offer"
+  match each(0..3) {
+    0 => desk.record_expiries()
+    1 => expect desk.send("di ACCEPT 3 1") == "ERR expired"
+    else => {
+      request = each("ACCEPT 1 2", "COUNTER 1 2 spare:1 FOR jade:2 60", "WITHDRAW 1")
+      expect desk.send("ann {request}") == "ERR withdrawn"
+    }
+  }
+
+  expect last_events(edit desk, "ann", 3)
+    == ["ENDED 1 link_broken", "ENDED 2 expired", "ENDED 3 expired"]
+}
+
+test "an overdue offer ends as expired when something else breaks its link" {
+  var desk = four_stocked()
+  desk.prepare(["{three_way_link} 60", "cy COUNTER 2 1 ruby:1 FOR spare:7 1"])
+  desk.now += 1s
+  is_removed = each(true, false)
+  if is_removed { desk.start_without("di") } else { desk.prepare(["di DELIST opal:2"]) }
+  expect last_events(edit desk, "ann", 3) == [
+    "ENDED 1 link_broken",
+    "ENDED 2 expired",
+    if is_removed { "ENDED 3 workshop_removed" } else { "ENDED 3 slab_delisted" },
+  ]
+}
