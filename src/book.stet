@@ -129,6 +129,10 @@ pub fn Book.repeats_in_link(self, id: OfferId, terms: Terms) -> Bool {
   @others_in_link(id).any(other => other.terms.shares_slab(terms))
 }
 
+pub fn Book.terms_of(self, ids: [OfferId]) -> List<Terms> {
+  ids.map(id => @open.get(id)?.terms else panic("only an open negotiation's terms are asked for"))
+}
+
 // Returns a page of the caller's open negotiations.
 pub fn Book.list_open(
   self,

@@ -126,7 +126,11 @@ pub fn run(
     }
     :counter(id, seen, proposal) =>
       return :done("OK {id} {trading.counter(edit state, caller, id, seen, proposal, now)}")
-    :accept(id, seen) => trading.accept(edit state, caller, id, seen, now)
+    :accept(id, seen) => {
+      if trading.accept(edit state, caller, id, seen, now) is :waiting {
+        return :done("OK waiting")
+      }
+    }
     :withdraw(id) => trading.withdraw(edit state, caller, id, now)
   }
 

@@ -36,7 +36,8 @@ pub type Negotiation {
   pub readonly revision: Revision,
   pub readonly terms: Terms,
   pub readonly expires: Moment,
-  pub readonly link: Link? = none,  // Its opener is the link's maker.
+  pub readonly link: Link? = none,       // Its opener is the link's maker.
+  pub readonly is_agreed: Bool = false,  // It's been accepted, and waits for the rest of its link.
 }
 
 pub Negotiation is store.Row
@@ -47,11 +48,12 @@ pub fn Negotiation.new(terms: Terms, expires: Moment, link: Link? = none) -> Neg
 
 pub fn Negotiation.has_expired(self, now: Moment) -> Bool { now >= @expires }
 
-// It's between the same two workshops, and has a higher revision if anything has changed.
+// It's between the same two workshops, and has a higher revision if anything but its agreement has
+// changed.
 pub spec fn Negotiation.follows(self, earlier: Negotiation) -> Bool {
   @terms.has_party(earlier.terms.offered.workshop)
     and @terms.has_party(earlier.terms.wanted.workshop)
-    and (self == earlier or Int(@revision) > Int(earlier.revision))
+    and (self == earlier or self == earlier.agreed() or Int(@revision) > Int(earlier.revision))
 }
 
 // Fails unless `seen` is the latest revision, and its time hasn't run out.
@@ -73,7 +75,10 @@ pub fn Negotiation.counter(edit self, seen: Revision, terms: Terms, expires: Mom
   @revision = Revision(Int(@revision) + 1)
   @terms = terms
   @expires = expires
+  @is_agreed = false
 }
+
+pub fn Negotiation.agreed(self) -> Negotiation { Negotiation { ..self, is_agreed: true } }
 
 // Fails unless the caller can settle these terms now.
 pub fn Negotiation.check_can_accept(self, caller: Workshop, seen: Revision, now: Moment) {

@@ -23,5 +23,6 @@ pub table Refusal   | explanation: Str {
   expired           | "that offer has expired"
   withdrawn         | "that offer was withdrawn"
   settled           | "that offer has already been settled"
+  link_blocked      | "a protected run or the stock limit keeps the link from settling"
   no_such_event     | "you have had fewer events than that"
 }

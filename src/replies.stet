@@ -33,7 +33,7 @@ pub fn offers(rows: [(OfferId, Negotiation)]) -> Text {
 pub fn shown(offers: [Standing]) -> Text { listing(offers.flat_map(standing_lines)) }
 
 fn standing_lines(offer: Standing) -> List<Text> {
-  line = offer_line(offer.id, offer.negotiation)
+  line = offer_line(offer.id, offer.negotiation, is_open: offer.ending is none)
   if offer.ending is some(ending) { [line, ending_line(offer.id, ending)] } else { [line] }
 }
 
@@ -56,10 +56,11 @@ fn ending_line(id: OfferId, ending: Ending) -> Text {
   }
 }
 
-fn offer_line(id: OfferId, negotiation: Negotiation) -> Text {
+fn offer_line(id: OfferId, negotiation: Negotiation, is_open: Bool = true) -> Text {
   swap = "{side_words(negotiation.terms.offered)} FOR {side_words(negotiation.terms.wanted)}"
   line = "OFFER {id} {negotiation.revision} {swap} UNTIL {time.format_ms(negotiation.expires)}"
-  if negotiation.link is none { line } else { "{line} LINKED" }
+  if negotiation.link is none { return line }
+  if is_open and negotiation.is_agreed { "{line} AGREED" } else { "{line} LINKED" }
 }
 
 fn side_words(side: Side) -> Text { "{side.workshop} {side.lots.map(run_word).join(",")}" }

@@ -84,3 +84,10 @@ pub fn Terms.shares_slab(self, other: Terms) -> Bool {
 
   @overlaps(other.offered) or @overlaps(other.wanted)
 }
+
+// How many more slabs a workshop would hold after this swap.
+pub fn Terms.gain(self, workshop: Workshop) -> Int {
+  if not @has_party(workshop) { return 0 }
+  surplus = @offered.slabs().size - @wanted.slabs().size
+  if workshop == @wanted.workshop { surplus } else { -surplus }
+}

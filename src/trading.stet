@@ -3,6 +3,7 @@ import ./book { Book }
 import ./names { Workshop }
 import ./negotiation { Ending, Link, Negotiation, OfferId, Revision }
 import ./refusal { Refusal }
+import ./settlement
 import ./slabs { Run, SlabId }
 import ./state { State, is_backed }
 import ./stock { Stock }
@@ -113,8 +114,17 @@ pub fn counter(
   var negotiation = state.book.find_open(caller, id)
   terms = feasible_terms(state.stock, caller, negotiation.terms.other_party(caller), proposal)
   negotiation.counter(seen, terms, now + proposal.lifetime, now)
+  check_maker_repeats_none(state.book, caller, id, negotiation)
   state.book.revise(id, negotiation)
   negotiation.revision
+}
+
+// A link's maker can't put its name to a slab twice. Refusing anyone else for that would reveal the
+// link's other terms.
+fn check_maker_repeats_none(book: Book, caller: Workshop, id: OfferId, negotiation: Negotiation) {
+  if caller == negotiation.opener and book.repeats_in_link(id, negotiation.terms) {
+    fail Refusal.repeated_slab
+  }
 }
 
 // Who a workshop is dealing with, or none if it isn't a party.
@@ -140,8 +150,16 @@ spec fn is_feasible(stock: Stock, writer: Workshop, to: Workshop, proposal: Prop
     and can_give(stock, wanted)
 }
 
-// Settles a swap.
-pub fn accept(edit state: State, caller: Workshop, id: OfferId, seen: Revision, now: Moment) {
+pub type Acceptance = settled | waiting
+
+// Settles a swap. A linked one waits until the whole of its link is agreed.
+pub fn accept(
+  edit state: State,
+  caller: Workshop,
+  id: OfferId,
+  seen: Revision,
+  now: Moment,
+) -> Acceptance {
   claim if succeeds { state.keeps_rules(old state) }
   claim if succeeds { state.stock.keeps_limit((old state).stock) }
 
@@ -197,25 +215,30 @@ pub fn accept(edit state: State, caller: Workshop, id: OfferId, seen: Revision, 
 
   negotiation = state.book.find_open(caller, id)
   negotiation.check_can_accept(caller, seen, now)
-  Terms { offered, wanted } = negotiation.terms
-  (offered_slabs, wanted_slabs) = (offered.slabs(), wanted.slabs())
+  settlement.check_can_swap(state.stock, negotiation.terms)
+  link = negotiation.link else {
+    settlement.check_all_have_room(state.stock, [negotiation.terms])
+    settlement.settle(edit state, [id], now)
+    return :settled
+  }
 
-  state.stock.check_can_give(caller, wanted_slabs)
-  state.stock.check_can_give(offered.workshop, offered_slabs)
-  state.stock.check_has_room(caller, offered_slabs.size - wanted_slabs.size)
-  state.stock.check_has_room(offered.workshop, wanted_slabs.size - offered_slabs.size)
+  check_maker_repeats_none(state.book, caller, id, negotiation)
+  others = state.book.others_in_link(id)
+  if not others.all(other => other.is_agreed) {
+    if not negotiation.is_agreed { state.book.revise(id, negotiation.agreed()) }
+    return :waiting
+  }
 
-  state.stock.hand_over(offered.workshop, caller, offered_slabs)
-  state.stock.hand_over(caller, offered.workshop, wanted_slabs)
+  // The refusal doesn't say what's in the way, since that may be in another workshop's terms.
+  {
+    for other in others { settlement.check_can_swap(state.stock, other.terms) }
+    settlement.check_all_have_room(state.stock, state.book.terms_of(link.offers()))
+  } catch _ {
+    fail Refusal.link_blocked
+  }
 
-  state.book.end(id, :settled)
-  spec settled = state.book
-
-  // Any offer that names a slab has its holder as a party (see State.is_valid).
-  conflicts = state.book.find_naming(offered) + state.book.find_naming(wanted)
-  state.book.end_all(conflicts, :slab_traded, now)
-  proof book.changes_combine((old state).book, settled, state.book)
-  prove if (old state).is_valid() { state.offers_are_backed() }
+  settlement.settle(edit state, link.offers(), now)
+  :settled
 }
 
 spec fn can_give(stock: Stock, side: Side) -> Bool { stock.can_give(side.workshop, side.slabs()) }

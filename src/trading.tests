@@ -345,10 +345,11 @@ fn last_events(edit desk: Desk, who: Str, count: Int) -> List<Text> {
 
 test "when one offer of a link is withdrawn, the others end, and only the maker is told why" {
   var desk = four_stocked()
-  desk.prepare([wall_link, "cy WITHDRAW 2"])
-  expect desk.send("ann FOLLOW 2")
-    == "OK 4\nEVENT 3 ENDED 1 link_broken\nEVENT 4 ENDED 2 withdrawn cy"
-  expect desk.send("bo FOLLOW 1") == "OK 2\nEVENT 2 ENDED 1 link_broken"
+  stock_before = desk.send("ann STOCK ann")
+  desk.prepare([wall_link, "bo ACCEPT 1 1", "cy WITHDRAW 2"])
+  expect desk.send("ann FOLLOW 3")
+    == "OK 5\nEVENT 4 ENDED 1 link_broken\nEVENT 5 ENDED 2 withdrawn cy"
+  expect desk.send("bo FOLLOW 2") == "OK 3\nEVENT 3 ENDED 1 link_broken"
   for request in ["ACCEPT 1 1", "COUNTER 1 1 wall:1 FOR spare:1 60", "WITHDRAW 1"] {
     expect desk.send("bo {request}") == "ERR withdrawn"
   }
@@ -362,6 +363,7 @@ test "when one offer of a link is withdrawn, the others end, and only the maker 
   ]
 
   expect desk.send("bo SHOWLINK 1") == "ERR no_such_offer"
+  expect desk.send("ann STOCK ann") == stock_before
 }
 
 const three_way_link =
@@ -421,4 +423,146 @@ test "an overdue offer ends as expired when something else breaks its link" {
     "ENDED 2 expired",
     if is_removed { "ENDED 3 workshop_removed" } else { "ENDED 3 slab_delisted" },
   ]
+}
+
+fn expect_replies(edit desk: Desk, exchanges: [(Str, Str)]) {
+  for (line, reply) in exchanges { expect (line, desk.send(line)) == (line, reply) }
+}
+
+test "an acceptance waits for the rest of its link, and is announced once" {
+  var desk = four_stocked()
+  desk.prepare([wall_link])
+  with_bo = "OFFER 1 1 ann spare:1-2 FOR bo wall:1-2 {in_an_hour}"
+  with_cy = "OFFER 2 1 ann spare:3-4 FOR cy wall:5-6 {in_an_hour}"
+  expect_replies(edit desk, [
+    ("ann ACCEPT 1 1", "ERR own_offer"),
+    ("bo ACCEPT 1 1", "OK waiting"),
+    ("bo ACCEPT 1 1", "OK waiting"),
+    ("bo FOLLOW 0", "OK 2\nEVENT 1 {with_bo} LINKED\nEVENT 2 {with_bo} AGREED"),
+    ("ann FOLLOW 2", "OK 3\nEVENT 3 {with_bo} AGREED"),
+    ("cy FOLLOW 1", "OK 1"),
+    ("ann SHOWLINK 2", "OK 2\n{with_bo} AGREED\n{with_cy} LINKED"),
+    ("bo OFFERS", "OK 1\n{with_bo} AGREED"),
+    ("bo PROTECT wall:1-2", "OK"),
+    ("ann PROTECT spare:2-3", "OK"),
+    ("bo ACCEPT 1 1", "ERR breaks_run"),
+    ("cy ACCEPT 2 1", "ERR breaks_run"),
+  ])
+  expect desk.send("bo STOCK bo").contains("SLAB wall:1 bo protected wall:1-2\nSLAB wall:2 bo")
+}
+
+test "a link settles once every offer's latest terms are agreed, and none breaks a run" {
+  var desk = four_stocked()
+  expect_replies(edit desk, [
+    (wall_link, "OK 1,2"),
+    ("di OFFER bo opal:1 FOR wall:1 3600", "OK 3 1"),
+    ("bo ACCEPT 1 1", "OK waiting"),
+    ("bo COUNTER 1 1 wall:1-2 FOR spare:1-3 3600", "OK 1 2"),
+    ("cy ACCEPT 2 1", "OK waiting"),
+    ("ann ACCEPT 1 1", "ERR stale_terms"),
+    ("ann ACCEPT 1 2", "ERR repeated_slab"),
+    ("ann COUNTER 1 1 spare:4 FOR wall:1-2 3600", "ERR stale_terms"),
+    ("ann COUNTER 1 2 spare:4 FOR wall:1-2 3600", "ERR repeated_slab"),
+    ("ann COUNTER 1 2 spare:1-2,spare:5 FOR wall:1-2 3600", "OK 1 3"),
+    ("cy PROTECT wall:5-7", "OK"),
+    ("bo ACCEPT 1 3", "ERR link_blocked"),
+    ("bo FOLLOW 5", "OK 5"),
+    ("cy UNPROTECT wall:5-7", "OK"),
+    ("cy ACCEPT 2 1", "OK waiting"),
+    ("bo ACCEPT 1 3", "OK"),
+    ("bo FOLLOW 5", "OK 7\nEVENT 6 ENDED 1 settled\nEVENT 7 ENDED 3 slab_traded"),
+    ("cy ACCEPT 2 1", "ERR settled"),
+  ])
+  expect last_events(edit desk, "ann", 2) == ["ENDED 1 settled", "ENDED 2 settled"]
+  expect holders(edit desk, "wall") == "ann ann ann ann ann ann cy"
+  expect holders(edit desk, "spare") == "bo bo cy cy bo ann ann ann ann"
+}
+
+fn holders(edit desk: Desk, block: Str) -> Text {
+  desk.send("ann BLOCK {block}").lines()[1..].map(line => line.words().list()[2]).join(" ")
+}
+
+test "a counteroffer that names a slab of the link's other terms can't get it traded twice" {
+  var desk = four_stocked()
+  expect_replies(edit desk, [
+    (wall_link, "OK 1,2"),
+    ("bo COUNTER 1 1 wall:1-2 FOR spare:5 3600", "OK 1 2"),
+    ("ann ACCEPT 1 2", "OK waiting"),
+    ("cy COUNTER 2 1 wall:5-6 FOR spare:5 3600", "OK 2 2"),
+    ("ann ACCEPT 2 2", "ERR repeated_slab"),
+    ("ann ACCEPT 1 2", "ERR repeated_slab"),
+    ("cy COUNTER 2 2 wall:5-6 FOR spare:6 3600", "OK 2 3"),
+    ("ann ACCEPT 2 3", "OK"),
+  ])
+  expect holders(edit desk, "spare") == "ann ann ann ann bo cy ann ann ann"
+}
+
+test "agreeing reserves no slab" {
+  var desk = four_stocked()
+  expect_replies(edit desk, [
+    ("ann LINK bo spare:6 FOR jade:1 AND cy spare:7 FOR ruby:1 3600", "OK 1,2"),
+    ("bo ACCEPT 1 1", "OK waiting"),
+    ("di OFFER bo opal:1 FOR jade:1 3600", "OK 3 1"),
+    ("bo ACCEPT 3 1", "OK"),
+    ("cy ACCEPT 2 1", "ERR withdrawn"),
+  ])
+  expect last_events(edit desk, "ann", 2) == ["ENDED 1 slab_traded", "ENDED 2 link_broken"]
+}
+
+test "a link that settles ends the offers for any of its slabs in one order, after its own" {
+  var desk = four_stocked()
+  desk.prepare(["di OFFER ann opal:1 FOR spare:3 60", "di OFFER ann opal:1 FOR spare:1 60"])
+  desk.prepare(["ann LINK di spare:9 FOR opal:1 AND cy spare:8 FOR wall:6 60", wall_link])
+  desk.prepare(["cy ACCEPT 6 1", "bo ACCEPT 5 1"])
+  expect last_events(edit desk, "ann", 6) == [
+    "ENDED 5 settled",
+    "ENDED 6 settled",
+    "ENDED 1 slab_traded",
+    "ENDED 2 slab_traded",
+    "ENDED 3 link_broken",
+    "ENDED 4 slab_traded",
+  ]
+}
+
+test "a link doesn't settle once an agreed offer's deadline has passed, recorded or not" {
+  var desk = four_stocked()
+  desk.prepare([wall_link, "ann COUNTER 1 1 spare:1 FOR wall:1 60", "bo ACCEPT 1 2"])
+  var in_time = copy desk
+  in_time.now += 59_999ms
+  expect in_time.send("cy ACCEPT 2 1") == "OK"
+
+  desk.now += 60s
+  expect desk.send("cy ACCEPT 2 1") == "ERR withdrawn"
+  desk.now -= 1ms
+  expect desk.send("cy ACCEPT 2 1") == "ERR withdrawn"
+  expect desk.send("bo ACCEPT 1 2") == "ERR expired"
+}
+
+test "the stock limit goes by the maker's net change over the whole link" {
+  var desk = Desk {}
+  desk.fill("ann", 99_996)
+  desk.prepare(["ann LIST z:1-4", "bo LIST jade:1-3", "cy LIST ruby:1"])
+  expect_replies(edit desk, [
+    ("ann LINK bo z:1 FOR jade:1-3 AND cy z:2-3 FOR ruby:1 3600", "OK 1,2"),
+    ("bo ACCEPT 1 1", "OK waiting"),
+    ("cy ACCEPT 2 1", "ERR link_blocked"),
+    ("cy COUNTER 2 1 ruby:1 FOR z:2-4 3600", "OK 2 2"),
+    ("ann ACCEPT 2 2", "OK"),
+    ("ann LIST z:5", "ERR too_many_slabs"),
+    ("ann DELIST ruby:1", "OK"),
+    ("ann LIST z:5", "OK"),
+  ])
+}
+
+test "another workshop's stock limit blocks a link, whoever accepts last" {
+  var desk = stocked()
+  desk.fill("bo", 99_991)
+  (first, last) = each(("bo ACCEPT 1 1", "cy ACCEPT 2 1"), ("cy ACCEPT 2 1", "bo ACCEPT 1 1"))
+  expect_replies(edit desk, [
+    ("ann LINK bo onyx:1-2 FOR jade:1 AND cy onyx:3 FOR tufa:1-2 60", "OK 1,2"),
+    (first, "OK waiting"),
+    (last, "ERR link_blocked"),
+    ("bo DELIST jade:9", "OK"),
+    (last, "OK"),
+  ])
 }

@@ -1,0 +1,36 @@
+// Carries out the swaps that settle in one step: an ordinary offer's, or all of a link's.
+import ./negotiation { OfferId }
+import ./state { State }
+import ./stock { Stock }
+import ./terms { Terms }
+
+// Fails unless each side holds its slabs, and can give them without breaking up a protected run.
+pub fn check_can_swap(stock: Stock, terms: Terms) {
+  stock.check_can_give(terms.wanted.workshop, terms.wanted.slabs())
+  stock.check_can_give(terms.offered.workshop, terms.offered.slabs())
+}
+
+// Fails if the stock limit forbids any workshop's net change over all of these swaps.
+pub fn check_all_have_room(stock: Stock, swaps: [Terms]) {
+  for party in Set.of(swaps.flat_map(swap => [swap.offered.workshop, swap.wanted.workshop])) {
+    stock.check_has_room(party, swaps.sum(swap => swap.gain(party)))
+  }
+}
+
+// Settles these offers, and ends every other offer for any of their slabs.
+pub fn settle(edit state: State, ids: [OfferId], now: Moment) {
+  swaps = state.book.terms_of(ids)
+  for swap in swaps {
+    Terms { offered, wanted } = swap
+    state.stock.hand_over(offered.workshop, wanted.workshop, offered.slabs())
+    state.stock.hand_over(wanted.workshop, offered.workshop, wanted.slabs())
+  }
+
+  state.book.end_all(ids, :settled, now)
+
+  // Any offer that names a slab has its holder as a party (see State.is_valid).
+  conflicts = swaps.flat_map(
+    swap => state.book.find_naming(swap.offered) + state.book.find_naming(swap.wanted)
+  )
+  state.book.end_all(conflicts, :slab_traded, now)
+}
