@@ -17,6 +17,23 @@ pub fn check_all_have_room(stock: Stock, swaps: [Terms]) {
   }
 }
 
+// Whether each of these swaps could be made, and the stock limit allows all of them together.
+pub fn can_settle(stock: Stock, swaps: [Terms]) -> Bool {
+  // A blocked link can be accepted again and again, so find that out before looking up every slab.
+  if swaps.any(swap => stock.is_run_cut_by(swap.offered) or stock.is_run_cut_by(swap.wanted)) {
+    return false
+  }
+
+  {
+    check_all_have_room(stock, swaps)
+    for swap in swaps { check_can_swap(stock, swap) }
+  } catch _ {
+    return false
+  }
+
+  true
+}
+
 // Settles these offers, and ends every other offer for any of their slabs.
 pub fn settle(edit state: State, ids: [OfferId], now: Moment) {
   swaps = state.book.terms_of(ids)

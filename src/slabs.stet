@@ -21,6 +21,8 @@ pub fn Run.slabs(self) -> List<SlabId> {
   List.filled_by(@size(), i => (@block, Number(@first + i)))
 }
 
+pub fn Run.ends(self) -> List<SlabId> { [(@block, @first), (@block, @last)] }
+
 pub fn Run.is_within(self, ids: Set<SlabId>) -> Bool {
   claim result == every slab: SlabId {
     if @has(slab) { ids.has(slab) }

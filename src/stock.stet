@@ -3,6 +3,7 @@ import server/store
 import ./names { Workshop }
 import ./refusal { Refusal }
 import ./slabs { Run, SlabId }
+import ./terms { Side }
 
 const max_slabs_per_workshop = 100_000
 
@@ -58,6 +59,16 @@ pub fn Stock.check_can_give(self, workshop: Workshop, given: Set<SlabId>) {
 
   if not given.all(id => @holder(id) == workshop) { fail Refusal.not_held }
   if not @protected_runs(given).all(run => run.is_within(given)) { fail Refusal.breaks_run }
+}
+
+// A quicker test for a run that would be broken up. It looks only at the ends of the lots, since
+// that's where one would be cut.
+pub fn Stock.is_run_cut_by(self, side: Side) -> Bool {
+  claim if result { not @can_give(side.workshop, side.slabs()) }
+
+  given = side.slabs()
+  ends = Set.of(side.lots.flat_map(lot => lot.ends()))
+  not @protected_runs(ends).all(run => run.is_within(given))
 }
 
 // Returns each protected run that has any of these slabs.

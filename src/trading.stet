@@ -230,10 +230,7 @@ pub fn accept(
   }
 
   // The refusal doesn't say what's in the way, since that may be in another workshop's terms.
-  {
-    for other in others { settlement.check_can_swap(state.stock, other.terms) }
-    settlement.check_all_have_room(state.stock, state.book.terms_of(link.offers()))
-  } catch _ {
+  if not settlement.can_settle(state.stock, state.book.terms_of(link.offers())) {
     fail Refusal.link_blocked
   }
 

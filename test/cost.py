@@ -5,7 +5,7 @@ Requests take turns on one core, and most aren't rationed, so none may cost much
 whole block does. This compares the server's processor time, which a busy machine or a slow disk
 hardly changes.
 """
-from harness import TRADERS, Client, list_largest_side, running
+from harness import TRADERS, Client, fill_stock, list_largest_side, open_largest_link, running
 
 ROUNDS = 50
 MAX_RATIO = 4
@@ -25,10 +25,11 @@ def measure(server, client, exchange):
         for request, expected in exchange:
             reply = client.send(request)
             assert reply.startswith(expected), (request[:80], reply)
-            if request.split()[0] in ["WORKSHOPS", "STOCK", "BLOCK", "OFFERS", "SHOW"]:
+            if request.split()[0] in ["WORKSHOPS", "STOCK", "BLOCK", "OFFERS", "SHOW", "SHOWLINK"]:
                 for _ in range(int(reply.split()[1])):
                     client.line()
-    return (ticks_used(server) - before) / len(exchange)
+    # Each part of a LINK is rationed as an offer is, and so counts as a request.
+    return (ticks_used(server) - before) / sum(request.count(" AND ") + 1 for request, _ in exchange)
 
 
 def open_most_offers(ann):
@@ -74,12 +75,44 @@ def costliest_requests(ann):
     }
 
 
+def costliest_link_requests(bo):
+    """Sets up each in turn for the largest link. Bo makes it, and only its last offer isn't agreed."""
+    partners = TRADERS[20:28]
+    own = [list_largest_side("bo", f"bo{i}") for i in range(8)]
+    theirs = [list_largest_side(name) for name in partners]
+    ids = open_largest_link(bo, partners, own, theirs)
+    for id in ids[:-1]:
+        assert bo.ok(f"ACCEPT {id} 2") == ["waiting"]
+    for name in ["bo"] + partners:
+        Client(name).ok(f"LIST {name}:1-999")
+
+    parts = " AND ".join(f"{name} bo:1-999 FOR {name}:1-999" for name in partners)
+    yield "LINK", [(f"LINK {parts} 600", "ERR repeated_slab")]
+    yield "SHOWLINK", [(f"SHOWLINK {ids[0]}", "OK 8")]
+    yield "COUNTER in a link", [(f"COUNTER {ids[0]} 2 {own[-1]} FOR {theirs[0]} 600", "ERR repeated_slab")]
+    yield "ACCEPT that waits", [(f"ACCEPT {ids[0]} 2", "OK waiting")]
+
+    # The last lot of the last agreed offer now breaks up a run.
+    last_lot = own[-2].split(",")[-1]
+    block = last_lot.split(":")[0]
+    for request in [f"LIST {block}:921", f"UNPROTECT {last_lot}", f"PROTECT {block}:901-921"]:
+        bo.ok(request)
+    yield "ACCEPT blocked by a run", [(f"ACCEPT {ids[-1]} 2", "ERR link_blocked")]
+
+    # Now the link would raise the last partner's stock, which is full.
+    bo.ok(f"UNPROTECT {block}:901-921")
+    Client(partners[-1]).ok(f"COUNTER {ids[-1]} 2 {theirs[-1].rpartition(',')[0]} FOR {own[-1]} 600")
+    fill_stock(partners[-1], 98_001)
+    yield "ACCEPT blocked by the limit", [(f"ACCEPT {ids[-1]} 3", "ERR link_blocked")]
+
+
 with running() as server:
-    ann = Client("ann")
+    ann, bo = Client("ann"), Client("bo")
     yardstick = measure(server, ann, WHOLE_BLOCK)
     ratios = {
-        name: round(measure(server, ann, exchange) / yardstick, 1)
-        for name, exchange in costliest_requests(ann).items()
+        name: round(measure(server, client, exchange) / yardstick, 1)
+        for client, requests in [(ann, costliest_requests(ann).items()), (bo, costliest_link_requests(bo))]
+        for name, exchange in requests
     }
     print(ratios)
     too_costly = {name: ratio for name, ratio in ratios.items() if ratio > MAX_RATIO}

@@ -53,10 +53,26 @@ class Client:
         return [self.line() for _ in range(int(self.ok(request)[0]))]
 
 
-def list_largest_side(name):
+def list_largest_side(name, prefix=None):
     """Lists and protects 1,000 slabs in 50 blocks with the longest names, and returns those lots."""
-    client, lots = Client(name), [f"{name}-{i}-".ljust(32, "x") + ":901-920" for i in range(50)]
+    client, lots = Client(name), [f"{prefix or name}-{i}-".ljust(32, "x") + ":901-920" for i in range(50)]
     for lot in lots:
         client.ok(f"LIST {lot}")
         client.ok(f"PROTECT {lot}")
     return ",".join(lots)
+
+
+def fill_stock(name, count):
+    client = Client(name)
+    for listed in range(0, count, 999):
+        client.ok(f"LIST {name}-fill-{listed}:1-{min(999, count - listed)}")
+
+
+def open_largest_link(maker, partners, own_sides, their_sides):
+    """One line can't hold all of these sides, so each partner counters with them. Returns the numbers."""
+    offers = list(zip(partners, own_sides, their_sides))
+    parts = [f"{name} {own.split(',')[0]} FOR {theirs.split(',')[0]}" for name, own, theirs in offers]
+    ids = maker.ok(f"LINK {' AND '.join(parts)} 3600")[0].split(",")
+    for id, (name, own, theirs) in zip(ids, offers):
+        Client(name).ok(f"COUNTER {id} 1 {theirs} FOR {own} 3600")
+    return ids
