@@ -10,7 +10,8 @@ import ./refusal { Refusal }
 import ./slabs { SlabId }
 import ./terms { Side, Terms }
 
-// This limits the work of one settlement, which may withdraw all of both parties' offers.
+// This limits the work of one settlement, which may withdraw all of its parties' offers and their
+// links.
 const max_open_per_workshop = 1_000
 
 // This keeps one workshop from using up another's room.

@@ -19,9 +19,13 @@ import ./state { database }
 import ./talk
 import ./trading
 
-// The store limits the size of a change, and only takes a small one while memory is short. A link
-// isn't split between two changes, so one may end a few more than this.
+// The store only takes a small change while memory is short. A link isn't split between two
+// changes, so one may end a few more than this.
 const endings_per_change = 100
+
+// Settling a link can end 72,000 offers in one change: 1,000 for each of its nine workshops, and
+// the rest of their links. Each is saved with its terms, which may take 5 KB.
+const store_options: saved_state.Options = saved_state.Options { max_change_bytes: 512 << 20 }
 
 data Options is cli.Cli {
   listen: net.Address,  // where workshops connect
@@ -109,7 +113,7 @@ fn main() {
   options = cli.read<Options>("exchange")
   tokens = read_tokens()
   data: Path = options.data?.path() else "data"
-  with saved_state.Store = saved_state_disk.open_in(database, data) {
+  with saved_state.Store = saved_state_disk.open_in(database, data, store_options) {
     database.upkeep().run(() => serve(options.listen, tokens))
   }
 }

@@ -1,7 +1,7 @@
 #!/usr/bin/env python3
 """Removes 40 workshops at once, each with all the offers that it may have.
 
-With --largest, as in slow/removal.sh, their endings are more than the store takes in one change.
+With --largest, as in slow/removal.sh, their endings come to about 90 MB.
 """
 import sys
 import time
