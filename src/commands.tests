@@ -1,7 +1,7 @@
 // Compares the exchange with a plain model of the spec.
 import random
 import ./desk { Desk }
-import ./model { Model, Step, parties }
+import ./model { Model, Step }
 
 // Compares a workshop's stock, its open offers and its events after `seen`.
 fn expect_same_view(edit desk: Desk, model: Model, who: Str, seen: Int) {
@@ -14,12 +14,14 @@ fn expect_same_history(edit desk: Desk, model: Model, who: Str) {
   expect desk.send("{who} FOLLOW 0") == model.follow(who, 0)
   for id in 0..=model.offer_count() + 1 {
     expect desk.send("{who} SHOW {id}") == model.show(who, id)
+    expect desk.send("{who} SHOWLINK {id}") == model.show_link(who, id)
   }
 }
 
-// Returns how many swaps were settled.
-fn trade_at_random(seed: u64) -> Int {
-  var rng = random.new(seed), desk = Desk {}, model = Model()
+// Returns the model as it ends up.
+fn trade_at_random(seed: u64, take model: Model) -> Model {
+  parties = copy model.parties
+  var rng = random.new(seed), desk = Desk { workshops: parties }
   for _ in 0..400 {
     seen = parties.map(who => model.event_count(who))
 
@@ -48,15 +50,29 @@ fn trade_at_random(seed: u64) -> Int {
   }
 
   for who in parties { expect_same_history(edit desk, model, who) }
-  model.swap_count
+  model
 }
 
 test "the exchange agrees with a plain model" {
   var swap_count = 0
-  for seed in 0..200 { swap_count += trade_at_random(u64(seed)) }
+  for seed in 0..200 { swap_count += trade_at_random(u64(seed), Model()).swap_count }
 
   expect swap_count > 500  // Fewer would mean that the requests no longer reach the hard part.
 }
 
+test "it agrees when there are links too" {
+  set_time_limit(120s)
+  var link_count = 0
+  for seed in 0..100 {
+    link_count += trade_at_random(u64(seed), Model.with_links()).settled_link_count
+  }
+
+  expect link_count > 150  // Fewer would mean that the requests no longer reach the hard part.
+}
+
 // `stet test --for` keeps giving this one new seeds.
-test "it agrees for any seed" (seed: u64) { _ = trade_at_random(seed) }
+test "it agrees for any seed" (seed: u64) { _ = trade_at_random(seed, Model()) }
+
+test "it agrees for any seed, with links" (seed: u64) {
+  _ = trade_at_random(seed, Model.with_links())
+}
