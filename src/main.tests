@@ -650,3 +650,223 @@ test "whatever fails, a swap happens whole or not at all, and a confirmed one is
     }
   })
 }
+
+// ## Links
+
+// Sends each request, and expects its reply without any explanation or deadline.
+fn expect_replies(exchanges: [(Str, Str, Str)]) {
+  for (workshop, request, expected) in exchanges {
+    reply = send(workshop, request)
+    words = reply.words().list()
+    brief = if words.first() == "ERR" { words[..2].join(" ") } else { without_deadlines(reply) }
+    expect (workshop, request, brief) == (workshop, request, expected)
+  }
+}
+
+fn without_deadlines(reply: Str) -> Text {
+  reply.lines()
+    .map(line => {
+      (before, after) = line.cut_text(" UNTIL ")
+      if after?.cut(' ').1 is some(word) { "{before} {word}" } else { Text(before) }
+    })
+    .join("\n")
+}
+
+// Returns a workshop's events after that number, read on a connection of their own.
+fn events_after(workshop: Str, seen: Int) -> List<Text> {
+  sign_in("feed", workshop)
+  reply = without_deadlines(send("feed", "FOLLOW {seen}"))
+  close("feed")
+  reply.lines()[1..].map(line => line.words().list()[2..].join(" "))
+}
+
+fn holders(block: Str) -> Text {
+  send("ann", "BLOCK {block}").lines()[1..].map(line => line.words().list()[2]).join(" ")
+}
+
+const four: List<Text> = ["ann", "bo", "cy", "di"]
+const wall_link = "LINK bo spare:1-2 FOR wall:1-2 AND cy spare:3-4 FOR wall:5-6 3600"
+
+const three_way_link =
+  "LINK bo spare:6 FOR jade:2 AND cy spare:7 FOR ruby:1 AND di spare:8 FOR opal:2"
+
+const wall_as_listed = "bo bo ann ann cy cy cy"
+const wall_settled = "ann ann ann ann ann ann cy"
+
+fn list_for_links() {
+  restart_with(four)
+  for (workshop, runs) in [
+    ("ann", "wall:3-4 spare:1-9"),
+    ("bo", "wall:1-2 jade:1-4"),
+    ("cy", "wall:5-7 ruby:1-4"),
+    ("di", "opal:1-2"),
+  ] {
+    for run in runs.words() { expect send(workshop, "LIST {run}") == "OK" }
+  }
+}
+
+fn agree_and_withdraw() {
+  (with_bo, with_cy) =
+    ("OFFER 1 1 ann spare:1-2 FOR bo wall:1-2", "OFFER 2 1 ann spare:3-4 FOR cy wall:5-6")
+  expect_replies([
+    ("ann", wall_link, "OK 1,2"),
+    ("bo", "ACCEPT 1 1", "OK waiting"),
+    ("bo", "ACCEPT 1 1", "OK waiting"),
+    ("bo", "SHOW 2", "ERR no_such_offer"),
+    ("bo", "SHOWLINK 1", "ERR no_such_offer"),
+    ("ann", "SHOWLINK 2", "OK 2\n{with_bo} AGREED\n{with_cy} LINKED"),
+  ])
+  expect events_after("bo", 0) == ["{with_bo} LINKED", "{with_bo} AGREED"]
+  expect holders("wall") == wall_as_listed
+
+  expect_replies([("cy", "WITHDRAW 2", "OK"), ("bo", "ACCEPT 1 1", "ERR withdrawn")])
+  expect events_after("ann", 3) == ["ENDED 1 link_broken", "ENDED 2 withdrawn cy"]
+  expect events_after("bo", 2) == ["ENDED 1 link_broken"]
+  expect holders("wall") == wall_as_listed
+}
+
+fn counter_and_settle() {
+  first_part = "LINK bo spare:1 FOR jade:1"
+  expect_replies([
+    ("ann", "{first_part} 60", "ERR malformed"),
+    ("ann", "{first_part} AND bo spare:2 FOR jade:2 60", "ERR malformed"),
+    ("ann", "{first_part} AND cy spare:1 FOR ruby:1 60", "ERR repeated_slab"),
+    ("ann", "{first_part} AND cy spare:2 FOR opal:1 60", "ERR not_held"),
+    ("ann", wall_link, "OK 3,4"),
+    ("di", "OFFER bo opal:1 FOR wall:1 3600", "OK 5 1"),
+    ("bo", "ACCEPT 3 1", "OK waiting"),
+    ("bo", "COUNTER 3 1 wall:1-2 FOR spare:1-3 3600", "OK 3 2"),
+    ("cy", "ACCEPT 4 1", "OK waiting"),
+    ("ann", "ACCEPT 3 2", "ERR repeated_slab"),
+    ("ann", "COUNTER 3 2 spare:1-2,spare:5 FOR wall:1-2 3600", "OK 3 3"),
+  ])
+
+  power_loss()
+  restart_with(four)
+  expect_replies([
+    ("cy", "PROTECT wall:5-7", "OK"),
+    ("bo", "ACCEPT 3 3", "ERR link_blocked"),
+    ("cy", "UNPROTECT wall:5-7", "OK"),
+    ("bo", "ACCEPT 3 3", "OK"),
+  ])
+  expect (holders("wall"), holders("spare")) == (wall_settled, "bo bo cy cy bo ann ann ann ann")
+  expect events_after("ann", 11) == ["ENDED 3 settled", "ENDED 4 settled"]
+  expect events_after("bo", 8) == ["ENDED 3 settled", "ENDED 5 slab_traded"]
+}
+
+fn break_by_swap_expiry_and_removal() {
+  expect_replies([
+    ("ann", "LINK bo spare:6 FOR jade:1 AND cy spare:7 FOR ruby:1 3600", "OK 6,7"),
+    ("bo", "ACCEPT 6 1", "OK waiting"),
+    ("di", "OFFER bo opal:1 FOR jade:1 3600", "OK 8 1"),
+    ("bo", "ACCEPT 8 1", "OK"),
+    ("cy", "ACCEPT 7 1", "ERR withdrawn"),
+  ])
+  expect events_after("ann", 16) == ["ENDED 6 slab_traded", "ENDED 7 link_broken"]
+
+  expect_replies([
+    ("ann", "{three_way_link} 2", "OK 9,10,11"),
+    ("bo", "COUNTER 9 1 jade:2 FOR spare:9 3600", "OK 9 2"),
+  ])
+  wait(3s)
+  expect events_after("ann", 22) == ["ENDED 9 link_broken", "ENDED 10 expired", "ENDED 11 expired"]
+
+  expect send("ann", "{three_way_link} 3600") == "OK 12,13,14"
+  restart_with(["ann", "bo", "di"])
+  expect events_after("ann", 28)
+    == ["ENDED 12 link_broken", "ENDED 13 workshop_removed", "ENDED 14 link_broken"]
+}
+
+test "links are agreed, countered, settled and broken, with restarts in between" {
+  with_server(() => {
+    list_for_links()
+    agree_and_withdraw()
+    counter_and_settle()
+    break_by_swap_expiry_and_removal()
+  })
+}
+
+test "when a link's offers are accepted at once, one waits and the other settles both" {
+  with_server(() => {
+    list_for_links()
+    expect send("ann", wall_link) == "OK 1,2"
+    requests = [("bo", "ACCEPT 1 1"), ("cy", "ACCEPT 2 1")]
+    replies =
+      simulate(only: [], () => tasks.map(requests, ((name, request)) => send(name, request)))
+    expect replies.sorted() == ["OK", "OK waiting"]
+    expect holders("wall") == wall_settled
+    expect events_after("ann", 3) == ["ENDED 1 settled", "ENDED 2 settled"]
+  })
+}
+
+test "a link's last acceptance and anything that would stop it don't both succeed" {
+  with_server(() => {
+    list_for_links()
+    expect_replies([
+      ("ann", wall_link, "OK 1,2"),
+      ("bo", "ACCEPT 1 1", "OK waiting"),
+      ("di", "OFFER bo opal:1 FOR wall:1 3600", "OK 3 1"),
+    ])
+    (rival, wall_if_first, open_count) = each(
+      (("bo", "WITHDRAW 1"), wall_as_listed, "OK 0"),
+      (("bo", "DELIST wall:1"), "bo ann ann cy cy cy", "OK 0"),
+      (("bo", "ACCEPT 3 1"), "di bo ann ann cy cy cy", "OK 0"),
+      (("bo", "COUNTER 1 1 wall:1 FOR spare:1 60"), wall_as_listed, "OK 2"),
+    )
+    requests = [("cy", "ACCEPT 2 1"), rival]
+    replies =
+      simulate(only: [], () => tasks.map(requests, ((name, request)) => send(name, request)))
+    has_settled = replies[0] == "OK"
+    expect replies[1].starts_with(if has_settled { "ERR " } else { "OK" })
+    expect holders("wall") == if has_settled { wall_settled } else { wall_if_first }
+    expect send("ann", "OFFERS").cut('\n').0 == if has_settled { "OK 0" } else { open_count }
+  })
+}
+
+test "of two links that want one slab and are completed at once, just one settles" {
+  with_server(() => {
+    list_for_links()
+    expect_replies([
+      ("ann", wall_link, "OK 1,2"),
+      ("di", "LINK bo opal:1 FOR wall:1 AND ann opal:2 FOR spare:9 3600", "OK 3,4"),
+      ("bo", "ACCEPT 1 1", "OK waiting"),
+      ("bo", "ACCEPT 3 1", "OK waiting"),
+    ])
+    won = race([("cy", "ACCEPT 2 1"), ("ann", "ACCEPT 4 1")])
+    expect won[0] != won[1]
+    expect (holders("wall"), holders("opal"))
+      == if won[0] { (wall_settled, "di di") } else { ("di bo ann ann cy cy cy", "bo ann") }
+    expect send("ann", "OFFERS") == "OK 0"
+  })
+}
+
+// This runs many times, with a crash, a power loss, a full disk or a failed sync at each write.
+test "whatever fails, a link settles or breaks whole or not at all, and a confirmed one is kept" {
+  with_server(() => {
+    for (workshop, run) in [("ann", "wall:3-4"), ("bo", "wall:1-2"), ("cy", "wall:5-7")] {
+      expect send(workshop, "LIST {run}") == "OK"
+    }
+
+    expect_replies([
+      ("ann", "LINK bo wall:3 FOR wall:1 AND cy wall:4 FOR wall:5 86400", "OK 1,2"),
+      ("bo", "ACCEPT 1 1", "OK waiting"),
+    ])
+    (request, endings, wall) = each(
+      ("ACCEPT 2 1", "ENDED 1 settled, ENDED 2 settled", "ann bo bo cy ann cy cy"),
+      ("WITHDRAW 2", "ENDED 1 link_broken, ENDED 2 withdrawn cy", wall_as_listed),
+    )
+    reply = simulate(() => send("cy", request))
+
+    power_loss()
+    restart_with(["ann", "bo", "cy"])
+    events = events_after("ann", 3).join(", ")
+    if events == "" {
+      expect reply != "OK" and holders("wall") == wall_as_listed
+      expect send("cy", request) == "OK"
+    } else {
+      expect events == endings and not reply.starts_with("ERR unavailable ")
+    }
+
+    expect (holders("wall"), send("ann", "OFFERS")) == (wall, "OK 0")
+  })
+}
