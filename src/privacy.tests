@@ -122,3 +122,52 @@ test "a workshop isn't sent the offers or events of one whose name begins with i
   expect desk.send("ann OFFERS") == "OK 0"
   expect desk.send("ann FOLLOW 1") == "OK 2\nEVENT 2 ENDED 2 withdrawn ann"
 }
+
+// Ann links offer 2, to Cy, with others. Returns all that Cy is sent as those are negotiated and
+// end.
+fn seen_of_link(link: Str, haggling: [Text], ending: Str) -> List<Text> {
+  var desk = Desk { workshops: ["ann", "bo", "cy", "di"] }, seen = List<Text>()
+  desk.prepare(["ann LIST onyx:1-9", "bo LIST jade:1-9", "cy LIST tufa:1-9", "di LIST opal:1-9"])
+  desk.prepare(["ann LINK {link} 60"])
+  for line in haggling { desk.prepare([line]) }
+  desk.prepare(["cy COUNTER 2 1 tufa:1 FOR onyx:2 600", "ann COUNTER 2 2 onyx:2 FOR tufa:2 600"])
+  for has_ended in [false, true] {
+    match (has_ended, ending) {
+      (false, _) => {}
+      (true, "expiry") => {
+        desk.now += 60s
+        desk.record_expiries()
+      }
+      (true, "removal") => {
+        desk.start_without("bo")
+        desk.start_without("di")
+      }
+      else => desk.prepare([ending])
+    }
+
+    // Cy tries for each of Ann's slabs, on copies, to find out which are in the other offers.
+    for slab in 1..=9 {
+      var scratch = copy desk
+      seen.push(scratch.send("cy COUNTER 2 3 tufa:1 FOR onyx:{slab} 60"))
+    }
+
+    for request in ["ACCEPT 2 3", "OFFERS", "FOLLOW 0"] { seen.push(desk.send("cy {request}")) }
+    for id in 0..=4 {
+      for verb in ["SHOW", "SHOWLINK"] { seen.push(desk.send("cy {verb} {id}")) }
+    }
+  }
+
+  seen
+}
+
+test "a workshop in a link isn't told the terms, workshops or endings of its other offers" {
+  with_cy = "cy onyx:2 FOR tufa:1"
+  (link, haggling) = each(
+    ("di onyx:3-5 FOR opal:1 AND {with_cy}", List<Text>()),
+    ("bo onyx:9 FOR jade:4 AND {with_cy}", ["bo COUNTER 1 1 jade:1 FOR onyx:7-9 30"]),
+    ("di onyx:9 FOR opal:4 AND {with_cy} AND bo onyx:8 FOR jade:2", ["bo ACCEPT 3 1"]),
+  )
+  ending = each("ann WITHDRAW 1", "ann DELIST onyx:3-9", "expiry", "removal")
+  expect seen_of_link(link, haggling, ending)
+    == seen_of_link("bo onyx:1 FOR jade:1 AND {with_cy}", [], "bo WITHDRAW 1")
+}
