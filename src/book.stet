@@ -57,6 +57,7 @@ pub fn Book.find_open(self, caller: Workshop, id: OfferId) -> Negotiation {
   claim succeeds == (@open.row(id) is some(found) and found.terms.has_party(caller))
   claim if succeeds { @open.row(id) == result }
   claim if fails { fails :settled | :expired | :withdrawn | :no_such_offer }
+  claim if fails why { why == @why_not_open(caller, id) }
   claim if @is_valid() and @news(caller, id) is none { fails :no_such_offer }
 
   if @open.get(id) is some(found) and found.terms.has_party(caller) { return found }
@@ -69,20 +70,30 @@ pub fn Book.find_open(self, caller: Workshop, id: OfferId) -> Negotiation {
   }
 }
 
-pub fn Book.find(self, caller: Workshop, id: OfferId) -> Standing {
+pub fn Book.find(self, caller: Workshop, id: OfferId) -> Standing? {
+  claim result == @standing(caller, id)
+
   if @find_ended(caller, id) is some(ended) {
     return Standing { id, negotiation: ended.negotiation, ending: ended.ending }
   }
 
-  Standing { id, negotiation: @find_open(caller, id), ending: none }
+  negotiation = try @open.get(id)
+  if negotiation.terms.has_party(caller) {
+    Standing { id, negotiation, ending: none }
+  } else {
+    none
+  }
 }
 
 // Returns all of the offers of this one's link, which only its maker may see.
-pub fn Book.find_link(self, caller: Workshop, id: OfferId) -> List<Standing> {
-  named = @find(caller, id).negotiation
-  link = named.link else fail Refusal.no_such_offer
-  if named.opener != caller { fail Refusal.no_such_offer }
-  link.offers().map(offer => @find(caller, offer))
+pub fn Book.find_link(self, caller: Workshop, id: OfferId) -> List<Standing>? {
+  claim identical(result, @link_standings(caller, id))
+
+  named = (try @find(caller, id)).negotiation
+  link = try named.link
+  if named.opener != caller { return none }
+  link.offers()
+    .map(offer => @find(caller, offer) else panic("a maker is a party to all of its link"))
 }
 
 fn Book.find_ended(self, caller: Workshop, id: OfferId) -> Ended? {
@@ -100,10 +111,25 @@ fn Book.find_ended(self, caller: Workshop, id: OfferId) -> Ended? {
 // If this is one of the caller's open negotiations, returns an offer whose deadline has ended it,
 // though that isn't recorded yet. That's this one if it's overdue, or else another of its link.
 pub fn Book.find_overdue(self, caller: Workshop, id: OfferId, now: Moment) -> OfferId? {
+  claim (result is not none)
+    == (@open.row(id) is some(own)
+      and own.terms.has_party(caller)
+      and (own.expires <= now or @is_link_overdue(id, now)))
+
+  claim if result is some(overdue) {
+    @open.row(overdue) is some(open)
+      and open.expires <= now
+      and if @open.row(id) is some(own) and own.expires <= now {
+        overdue == id
+      } else {
+        @is_linked(id, overdue)
+      }
+  }
+
   found = try @open.get(id)
   if not found.terms.has_party(caller) { return none }
   if found.has_expired(now) { return id }
-  (try found.link).offers().first_where(other => @has_expired(other, now))
+  @link_offers(id).first_where(other => @has_expired(other, now))
 }
 
 fn Book.has_expired(self, id: OfferId, now: Moment) -> Bool {
@@ -113,24 +139,66 @@ fn Book.has_expired(self, id: OfferId, now: Moment) -> Bool {
 // Returns these offers and the others of their links, if they're open, in the order of their
 // numbers. Their parties see that order, so it mustn't depend on how they were found.
 pub fn Book.with_links(self, ids: [OfferId]) -> List<OfferId> {
-  linked = ids.flat_map(id => @open.get(id)?.link.map(link => link.offers()) else [])
-  var in_order = (ids + linked).filter(id => @open.has(id)).sorted()
-  in_order.dedup()
-  in_order
+  claim every id: OfferId { result.has(id) == @goes_with(ids, id) }
+
+  linked = ids.flat_map(id => @link_offers(id))
+  prove every id: OfferId {
+    linked.has(id) == any named in ids { @is_linked(named, id) }
+  }
+
+  found = (ids + linked).filter(id => @open.has(id))
+  prove every id: OfferId { found.has(id) == @goes_with(ids, id) }
+  sorted_once_each(found)
 }
 
-// Returns the other offers of an open offer's link. An ordinary offer has none.
-pub fn Book.others_in_link(self, id: OfferId) -> List<Negotiation> {
+fn sorted_once_each(ids: [OfferId]) -> List<OfferId> {
+  claim every id: OfferId { result.has(id) == ids.has(id) }
+
+  var sorted = ids.sorted()
+  sorted.dedup()
+  sorted
+}
+
+// Returns all of the offers of an open offer's link. An ordinary offer has none.
+fn Book.link_offers(self, id: OfferId) -> List<OfferId> {
+  claim every other: OfferId { result.has(other) == @is_linked(id, other) }
+
   link = @open.get(id)?.link else return []
-  link.offers().filter(other => other != id).filter_map(other => @open.get(other))
+  link.offers()
+}
+
+fn Book.others_in_link(self, id: OfferId) -> List<Negotiation> {
+  claim every open in result {
+    any other: OfferId {
+      other != id and @is_linked(id, other) and @open.row(other) == open
+    }
+  }
+
+  claim every other: OfferId {
+    if other != id and @is_linked(id, other) and @open.row(other) is some(open) { result.has(open) }
+  }
+
+  @link_offers(id).filter(other => other != id).filter_map(other => @open.get(other))
+}
+
+// Whether another offer of this one's link has yet to be agreed.
+pub fn Book.waits_for_link(self, id: OfferId) -> Bool {
+  claim result == not @is_rest_agreed(id)
+
+  @others_in_link(id).any(other => not other.is_agreed)
 }
 
 // Whether these terms name a slab that's in the latest terms of another offer of this one's link.
 pub fn Book.repeats_in_link(self, id: OfferId, terms: Terms) -> Bool {
+  claim result == not @is_rest_apart(id, terms)
+
   @others_in_link(id).any(other => other.terms.shares_slab(terms))
 }
 
 pub fn Book.terms_of(self, ids: [OfferId]) -> List<Terms> {
+  claim result.size == ids.size
+  claim every i in 0..ids.size { @open.row(ids[i])?.terms == result[i] }
+
   ids.map(id => @open.get(id)?.terms else panic("only an open negotiation's terms are asked for"))
 }
 
@@ -154,6 +222,10 @@ pub fn Book.add(edit self, negotiation: Negotiation) -> OfferId {
   claim @keeps_rules(old self)
   claim if succeeds {
     (old @open).row(result) is none and @open.row(result) == negotiation
+  }
+
+  claim if succeeds {
+    Int(result) == (old self).offer_count() + 1 == @offer_count()
   }
 
   claim if succeeds and (old self).is_valid() { not (old self).has_number(result) }
@@ -206,18 +278,27 @@ pub fn Book.end(edit self, id: OfferId, ending: Ending) {
 // Ends each of these negotiations for this reason, and with them the rest of their links.
 pub fn Book.end_all(edit self, ids: [OfferId], ending: Ending, now: Moment) {
   claim @keeps_rules(old self)
+  claim if (old self).links_are_valid() { @links_are_valid() }
   claim every id: OfferId {
-    if ids.has(id) { @has_ended(old self, id, ending) } else { @is_unchanged(old self, id) }
+    if not (old self).goes_with(ids, id) {
+      @is_unchanged(old self, id)
+    } else if ids.has(id) {
+      @has_ended(old self, id, ending)
+    } else {
+      @has_broken(old self, id, now)
+    }
   }
 
   named = Set.of(ids)
   in_order = @with_links(ids)
   for done, next in in_order {
     invariant every id: OfferId {
-      if in_order[..done].has(id) {
+      if not in_order[..done].has(id) {
+        @is_unchanged(old self, id)
+      } else if ids.has(id) {
         @has_ended(old self, id, ending)
       } else {
-        @is_unchanged(old self, id)
+        @has_broken(old self, id, now)
       }
     }
 

@@ -62,11 +62,144 @@ pub spec fn Book.has_ended(self, before: Book, id: OfferId, ending: Ending) -> B
     and @ended.row(id) == Ended { negotiation, ending }
 }
 
+// No negotiation has been opened or changed, though some may have ended.
+pub spec fn Book.only_ends(self, before: Book) -> Bool {
+  every id: OfferId {
+    @open.row(id) is none or @open.row(id) == before.open.row(id)
+  }
+}
+
 // Any negotiation that the workshop is or was a party to, in either book, is the same in both.
 pub spec fn Book.is_same_for(self, other: Book, workshop: Workshop) -> Bool {
   every id: OfferId {
     if @news(workshop, id) is not none or other.news(workshop, id) is not none {
       @is_unchanged(other, id)
+    }
+  }
+}
+
+// How a negotiation stands, or none if the workshop isn't a party to it.
+pub spec fn Book.standing(self, workshop: Workshop, id: OfferId) -> Standing? {
+  if @ended.row(id) is some(ended) and ended.negotiation.terms.has_party(workshop) {
+    return Standing { id, negotiation: ended.negotiation, ending: ended.ending }
+  }
+
+  negotiation = try @open.row(id)
+  if negotiation.terms.has_party(workshop) {
+    Standing { id, negotiation, ending: none }
+  } else {
+    none
+  }
+}
+
+pub spec fn Book.why_not_open(self, workshop: Workshop, id: OfferId) -> Refusal {
+  match @standing(workshop, id)?.ending {
+    none => :no_such_offer
+    some(:settled) => :settled
+    some(:expired) => :expired
+    some(_) => :withdrawn
+  }
+}
+
+// ## Links
+
+pub spec fn Book.link_standings(self, workshop: Workshop, id: OfferId) -> List<Standing>? {
+  named = try @standing(workshop, id)
+  link = try named.negotiation.link
+  if named.negotiation.opener != workshop { return none }
+  link.offers().map(offer => @standing(workshop, offer) else named)
+}
+
+// The first is open, and the other is in its link. That may be the same offer.
+pub spec fn Book.is_linked(self, id: OfferId, other: OfferId) -> Bool {
+  @open.row(id) is some(open) and open.link is some(link) and link.has(other)
+}
+
+// It's open, and is one of these or is linked to one.
+pub spec fn Book.goes_with(self, ids: [OfferId], id: OfferId) -> Bool {
+  @open.row(id) is not none and (ids.has(id) or any named in ids { @is_linked(named, id) })
+}
+
+pub spec fn Book.links_are_valid(self) -> Bool { @links_are_whole() and @links_repeat_no_slab() }
+
+// While one offer of a link is open they all are, and its maker is a party to each.
+pub spec fn Book.links_are_whole(self) -> Bool {
+  every id: OfferId, other: OfferId {
+    if @open.row(id) is some(open) and open.link is some(link) {
+      link.has(id)
+        and open.terms.has_party(open.opener)
+        and (not link.has(other)
+          or (@open.row(other) is some(next) and next.link == link and next.opener == open.opener))
+    }
+  }
+}
+
+// No slab is in two offers of a link that its maker is bound by.
+pub spec fn Book.links_repeat_no_slab(self) -> Bool {
+  every id: OfferId, other: OfferId {
+    if id != other
+        and @is_linked(id, other)
+        and @open.row(id) is some(open)
+        and @open.row(other) is some(next) {
+      not open.binds_opener() or not next.binds_opener() or open.terms.is_apart_from(next.terms)
+    }
+  }
+}
+
+// If one offer of a link has settled, they all have.
+pub spec fn Book.settles_links_whole(self, before: Book) -> Bool {
+  every id: OfferId, other: OfferId {
+    if before.is_linked(id, other) { @is_settled(id) == @is_settled(other) }
+  }
+}
+
+pub spec fn Book.is_settled(self, id: OfferId) -> Bool { @ended.row(id)?.ending is some(:settled) }
+
+// It has ended along with another offer of its link, and had no reason of its own unless its time
+// was up.
+pub spec fn Book.has_broken(self, before: Book, id: OfferId, now: Moment) -> Bool {
+  before.open.row(id) is some(was)
+    and @has_ended(before, id, if was.expires <= now { :expired } else { :link_broken })
+}
+
+// This offer has ended for this reason, and the rest of its link with it. No other has changed.
+pub spec fn Book.has_ended_with_link(
+  self,
+  before: Book,
+  id: OfferId,
+  ending: Ending,
+  now: Moment,
+) -> Bool {
+  every other: OfferId {
+    if other == id {
+      @has_ended(before, id, ending)
+    } else if before.is_linked(id, other) and before.open.row(other) is not none {
+      @has_broken(before, other, now)
+    } else {
+      @is_unchanged(before, other)
+    }
+  }
+}
+
+// A deadline in this offer's link has passed.
+pub spec fn Book.is_link_overdue(self, id: OfferId, now: Moment) -> Bool {
+  any other: OfferId {
+    @is_linked(id, other) and @open.row(other) is some(open) and open.expires <= now
+  }
+}
+
+// Each other offer of this one's link is agreed.
+pub spec fn Book.is_rest_agreed(self, id: OfferId) -> Bool {
+  every other: OfferId {
+    if other != id and @is_linked(id, other) and @open.row(other) is some(open) { open.is_agreed }
+  }
+}
+
+// These terms share no slab with any other offer of this one's link.
+pub spec fn Book.is_rest_apart(self, id: OfferId, terms: Terms) -> Bool {
+  every other: OfferId {
+    if other != id and @is_linked(id, other) and @open.row(other) is some(open) {
+      open.terms.is_apart_from(terms)
     }
   }
 }

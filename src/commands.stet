@@ -2,10 +2,11 @@
 import ./names { Workshop }
 import ./protocol { Command }
 import ./refusal { Refusal }
+import ./replies
 import ./slabs { SlabId }
 import ./state { State }
 import ./trading
-import ./negotiation { OfferId }
+import ./negotiation { Negotiation, OfferId }
 
 // How a command ends if it has something to save. One that's too late for its offer saves the
 // expiry, so that the offer can't come back if the clock does.
@@ -39,7 +40,8 @@ pub fn run(
     }
   }
 
-  // Even with one, a workshop only loses a slab that it's still offering to the caller.
+  // Even with one, a workshop only loses a slab that it's still offering to the caller, or gives in
+  // an agreed offer that's linked to the caller's.
   claim every slab: SlabId {
     if succeeds
         and (old state).stock.holder(slab) is some(holder)
@@ -47,10 +49,27 @@ pub fn run(
         and state.stock.holder(slab) != holder {
       command is :accept(id, _)
         and (old state).book.open.row(id) is some(open)
-        and open.terms.offered.workshop == holder
-        and open.terms.offered.has(slab)
         and open.terms.wanted.workshop == caller
         and now < open.expires
+        and ((open.terms.offered.workshop == holder and open.terms.offered.has(slab))
+          or any other: OfferId {
+            (old state).book.is_linked(id, other)
+              and (old state).book.open.row(other) is some(linked)
+              and linked.is_agreed
+              and now < linked.expires
+              and linked.terms.has(slab)
+              and linked.terms.has_party(holder)
+          })
+    }
+  }
+
+  // An offer only settles in time, and on terms that the workshop they were put to has accepted.
+  claim every id: OfferId {
+    if succeeds
+        and (old state).is_valid()
+        and (old state).book.open.row(id) is some(was)
+        and state.book.is_settled(id) {
+      now < was.expires and (was.is_agreed or accepts(caller, command, id, was))
     }
   }
 
@@ -72,19 +91,34 @@ pub fn run(
     }
   }
 
-  // Nobody can write terms in another workshop's name, or give its terms a new deadline.
+  // Nobody can write terms in another workshop's name, give its terms a new deadline or agree for
+  // it. New terms aren't agreed.
   claim every id: OfferId {
     if succeeds
         and state.book.open.row(id) is some(open)
         and (old state).book.open.row(id) != open {
-      open.terms.offered.workshop == caller
+      if open.is_agreed {
+        (old state).book.open.row(id) is some(was)
+          and accepts(caller, command, id, was)
+          and open == was.agreed()
+      } else {
+        open.terms.offered.workshop == caller
+      }
     }
   }
 
-  // Without a swap, nobody can end or change a negotiation between two others.
+  // Without a swap, nobody can change a negotiation between two others, or end one that isn't
+  // linked to its own.
   claim every id: OfferId {
-    if succeeds and command is not :accept(_, _) and (old state).book.open.row(id) is some(was) {
-      was.terms.has_party(caller) or state.book.open.row(id) == was
+    if succeeds
+        and (old state).is_valid()
+        and command is not :accept(_, _)
+        and (old state).book.open.row(id) is some(was) {
+      was.terms.has_party(caller)
+        or state.book.open.row(id) == was
+        or (state.book.open.row(id) is none and any own: OfferId {
+          (old state).book.is_linked(own, id) and (old state).book.news(caller, own) is not none
+        })
     }
   }
 
@@ -94,15 +128,23 @@ pub fn run(
       and (old state).book.news(caller, id) is some(:ended(_, _))
   }
 
-  // A command is too late exactly when the caller's offer is open and past its deadline.
+  // A command is too late exactly when the caller's offer is open, and past its deadline or another
+  // in its link.
   claim (succeeds and result is :too_late(_))
     == (command is :counter(id, _, _) | :accept(id, _) | :withdraw(id)
       and (old state).book.news(caller, id) is some(:proposed(_, was))
-      and was.expires <= now)
+      and (was.expires <= now or (old state).book.is_link_overdue(id, now)))
 
-  claim if succeeds and result is :too_late(_) {
+  claim if succeeds and result is :too_late(why) {
     command is :counter(id, _, _) | :accept(id, _) | :withdraw(id)
-      and state.book.has_ended((old state).book, id, :expired)
+      and (old state).book.open.row(id) is some(was)
+      and if was.expires <= now {
+        why is :expired and state.book.has_ended((old state).book, id, :expired)
+      } else {
+        why is :withdrawn
+          and (not (old state).is_valid()
+            or state.book.has_ended((old state).book, id, :link_broken))
+      }
   }
 
   if command is :counter(id, _, _) | :accept(id, _) | :withdraw(id)
@@ -120,10 +162,8 @@ pub fn run(
       if not workshops.has(to) { fail Refusal.no_such_workshop }
       return :done("OK {trading.offer(edit state, caller, to, proposal, now)} 1")
     }
-    :link(parts) => {
-      link = trading.open_link(edit state, workshops, caller, parts, now)
-      return :done("OK {link.offers().map(id => "{id}").join(",")}")
-    }
+    :link(parts) =>
+      return :done(replies.link(trading.open_link(edit state, workshops, caller, parts, now)))
     :counter(id, seen, proposal) =>
       return :done("OK {id} {trading.counter(edit state, caller, id, seen, proposal, now)}")
     :accept(id, seen) => {
@@ -135,4 +175,9 @@ pub fn run(
   }
 
   :done("OK")
+}
+
+// The workshop that these terms were put to is accepting them.
+spec fn accepts(caller: Workshop, command: Command, id: OfferId, open: Negotiation) -> Bool {
+  command == :accept(id, open.revision) and caller == open.terms.wanted.workshop
 }

@@ -48,12 +48,19 @@ pub fn Negotiation.new(terms: Terms, expires: Moment, link: Link? = none) -> Neg
 
 pub fn Negotiation.has_expired(self, now: Moment) -> Bool { now >= @expires }
 
-// It's between the same two workshops, and has a higher revision if anything but its agreement has
-// changed.
+// It's between the same two workshops and in the same link, and has a higher revision unless all
+// that's new is an agreement.
 pub spec fn Negotiation.follows(self, earlier: Negotiation) -> Bool {
   @terms.has_party(earlier.terms.offered.workshop)
     and @terms.has_party(earlier.terms.wanted.workshop)
+    and @opener == earlier.opener
+    and @link == earlier.link
     and (self == earlier or self == earlier.agreed() or Int(@revision) > Int(earlier.revision))
+}
+
+// Its opener wrote these terms, or has accepted them.
+pub spec fn Negotiation.binds_opener(self) -> Bool {
+  @terms.offered.workshop == @opener or @is_agreed
 }
 
 // Fails unless `seen` is the latest revision, and its time hasn't run out.
@@ -68,7 +75,7 @@ pub fn Negotiation.counter(edit self, seen: Revision, terms: Terms, expires: Mom
 
   // New terms get a new number, so an acceptance of the old ones can't be taken for them.
   claim if succeeds {
-    Int(@revision) == Int(seen) + 1 and @terms == terms and @expires == expires
+    Int(@revision) == Int(seen) + 1 and @terms == terms and @expires == expires and not @is_agreed
   }
 
   @check_is_current(seen, now)

@@ -5,6 +5,7 @@ import ./negotiation { OfferId, Revision }
 import ./protocol { Command, Query }
 import ./queries
 import ./refusal { Refusal }
+import ./settlement { is_clear }
 import ./slabs { Run }
 import ./state { State }
 import ./trading { Part, Proposal }
@@ -45,12 +46,41 @@ spec fn offer_can_tell(a: State, b: State, caller: Workshop, to: Workshop) -> Bo
     or a.book.has_room(caller, to) != b.book.has_room(caller, to)
 }
 
+// The caller is a party to this offer, which is in a link that another workshop made.
+spec fn is_guest(state: State, caller: Workshop, id: OfferId) -> Bool {
+  state.book.open.row(id) is some(open)
+    and open.terms.has_party(caller)
+    and open.link is not none
+    and open.opener != caller
+}
+
+// Such a workshop is refused once a deadline in the link has passed.
+spec fn deadline_can_tell(a: State, b: State, call: Call, id: OfferId) -> Bool {
+  is_guest(a, call.caller, id)
+    and a.book.is_link_overdue(id, call.now) != b.book.is_link_overdue(id, call.now)
+}
+
+// Its acceptance also shows whether the rest of the link is agreed, and if so whether it's blocked.
+spec fn accepting_can_tell(a: State, b: State, call: Call, id: OfferId) -> Bool {
+  is_guest(a, call.caller, id)
+    and a.book.open.row(id)?.link is some(link)
+    and (a.book.is_rest_agreed(id) != b.book.is_rest_agreed(id)
+      or (a.book.is_rest_agreed(id)
+        and is_clear(a.stock, a.book.terms_of(link.offers()))
+          != is_clear(b.stock, b.book.terms_of(link.offers()))))
+}
+
 // A proof doesn't know which rows are on a page, so OFFERS has just the claim on Book.list_open.
 pub fn query_reveals_nothing(a: State, b: State, call: Call, query: Query) -> ProofOnly<Bool>
     fails nothing {
   claim result
 
-  is_same = call.ask(a, query) == call.ask(b, query)
+  is_same = match query {
+    :show(id) => same_show(a, b, call, id)
+    :show_link(id) => same_show_link(a, b, call, id)
+    else => call.ask(a, query) == call.ask(b, query)
+  }
+
   proof_only(is_same or not look_alike(a, b, call.caller) or query is :offers(_))
 }
 
@@ -75,7 +105,33 @@ pub fn command_reveals_nothing(a: State, b: State, call: Call, command: Command)
     is_same
       or not look_alike(a, b, call.caller)
       or (command is :offer(to, _) and offer_can_tell(a, b, call.caller, to))
+      or (command is :link(_) and a.book.offer_count() != b.book.offer_count())
+      or (command is :counter(id, _, _) | :accept(id, _) | :withdraw(id)
+        and deadline_can_tell(a, b, call, id))
+      or (command is :accept(id, _) and accepting_can_tell(a, b, call, id))
   )
+}
+
+fn same_show(a: State, b: State, call: Call, id: OfferId) -> Bool {
+  claim if look_alike(a, b, call.caller) { result }
+
+  call.ask(a, :show(id)) == call.ask(b, :show(id))
+}
+
+fn same_show_link(a: State, b: State, call: Call, id: OfferId) -> Bool {
+  claim if look_alike(a, b, call.caller) { result }
+
+  prove if look_alike(a, b, call.caller) {
+    every other: OfferId {
+      a.book.standing(call.caller, other) == b.book.standing(call.caller, other)
+    }
+  }
+
+  prove if look_alike(a, b, call.caller) {
+    identical(a.book.link_standings(call.caller, id), b.book.link_standings(call.caller, id))
+  }
+
+  call.ask(a, :show_link(id)) == call.ask(b, :show_link(id))
 }
 
 fn same_list(a: State, b: State, call: Call, run: Run) -> Bool {
@@ -115,8 +171,12 @@ fn same_offer(a: State, b: State, call: Call, to: Workshop, proposal: Proposal) 
   in_a == in_b
 }
 
+// As for an offer, too_many_offers is an exception, so here it counts as the same as any reply.
 fn same_link(a: State, b: State, call: Call, parts: List<Part>) -> Bool {
-  call.send(a, :link(parts)) == call.send(b, :link(parts))
+  claim if look_alike(a, b, call.caller) and a.book.offer_count() == b.book.offer_count() { result }
+
+  (in_a, in_b) = (call.send(a, :link(parts)), call.send(b, :link(parts)))
+  in_a == in_b or in_a == :refused(:too_many_offers) or in_b == :refused(:too_many_offers)
 }
 
 fn same_counter(
@@ -127,19 +187,65 @@ fn same_counter(
   seen: Revision,
   proposal: Proposal,
 ) -> Bool {
-  claim if look_alike(a, b, call.caller) { result }
+  claim if look_alike(a, b, call.caller) and not deadline_can_tell(a, b, call, id) { result }
 
+  proof maker_sees_all(a, b, call, id)
   call.send(a, :counter(id, seen, proposal)) == call.send(b, :counter(id, seen, proposal))
 }
 
 fn same_accept(a: State, b: State, call: Call, id: OfferId, seen: Revision) -> Bool {
-  claim if look_alike(a, b, call.caller) { result }
+  claim if look_alike(a, b, call.caller)
+      and not deadline_can_tell(a, b, call, id)
+      and not accepting_can_tell(a, b, call, id) {
+    result
+  }
+
+  proof maker_sees_all(a, b, call, id)
+  spec is_hidden = look_alike(a, b, call.caller)
+    and not deadline_can_tell(a, b, call, id)
+    and not accepting_can_tell(a, b, call, id)
+  prove if is_hidden {
+    a.book.why_not_open(call.caller, id) == b.book.why_not_open(call.caller, id)
+  }
+
+  prove if is_hidden and a.book.open.row(id) is some(open) and open.terms.has_party(call.caller) {
+    b.book.open.row(id) == open
+      and a.book.is_link_overdue(id, call.now) == b.book.is_link_overdue(id, call.now)
+      and a.book.is_rest_agreed(id) == b.book.is_rest_agreed(id)
+      and (open.opener != call.caller
+        or a.book.is_rest_apart(id, open.terms) == b.book.is_rest_apart(id, open.terms))
+  }
+
+  prove if is_hidden
+      and a.book.open.row(id) is some(open)
+      and open.link is some(link)
+      and open.opener == call.caller {
+    if link.offers() returns ids
+        and a.book.terms_of(ids) returns in_a
+        and b.book.terms_of(ids) returns in_b {
+      identical(in_a, in_b)
+    }
+  }
 
   call.send(a, :accept(id, seen)) == call.send(b, :accept(id, seen))
 }
 
 fn same_withdraw(a: State, b: State, call: Call, id: OfferId) -> Bool {
-  claim if look_alike(a, b, call.caller) { result }
+  claim if look_alike(a, b, call.caller) and not deadline_can_tell(a, b, call, id) { result }
 
+  proof maker_sees_all(a, b, call, id)
   call.send(a, :withdraw(id)) == call.send(b, :withdraw(id))
+}
+
+// A link's maker is a party to all of its offers, so it needs no exception.
+proof fn maker_sees_all(a: State, b: State, call: Call, id: OfferId) {
+  claim if look_alike(a, b, call.caller)
+      and a.book.open.row(id) is some(open)
+      and open.opener == call.caller
+      and open.terms.has_party(call.caller) {
+    every other: OfferId {
+      a.book.is_linked(id, other) == b.book.is_linked(id, other)
+        and (not a.book.is_linked(id, other) or a.book.open.row(other) == b.book.open.row(other))
+    }
+  }
 }

@@ -1,6 +1,7 @@
 // The requests that only read.
 import ./names { Block, Workshop }
 import ./protocol { Query }
+import ./refusal { Refusal }
 import ./replies
 import ./slabs { SlabId }
 import ./state { State }
@@ -16,8 +17,9 @@ pub fn run(state: State, workshops: [Text], caller: Workshop, query: Query) -> T
     :stock(holder, after) => list_held(state.stock, holder, after)
     :block(block) => list_block(state.stock, block)
     :offers(after) => replies.offers(state.book.list_open(caller, after, offers_per_page))
-    :show(id) => replies.shown([state.book.find(caller, id)])
-    :show_link(id) => replies.shown(state.book.find_link(caller, id))
+    :show(id) => replies.shown([state.book.find(caller, id) else fail Refusal.no_such_offer])
+    :show_link(id) =>
+      replies.shown(state.book.find_link(caller, id) else fail Refusal.no_such_offer)
   }
 }
 

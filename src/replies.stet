@@ -3,7 +3,7 @@ import error
 import time
 import ./book { Standing }
 import ./feed { Event }
-import ./negotiation { Ending, Negotiation, OfferId }
+import ./negotiation { Ending, Link, Negotiation, OfferId }
 import ./refusal { Refusal }
 import ./slabs { Run, SlabId }
 import ./stock { Slab }
@@ -28,6 +28,8 @@ pub fn slabs(rows: [(SlabId, Slab)]) -> Text {
 pub fn offers(rows: [(OfferId, Negotiation)]) -> Text {
   listing(rows.map(((id, negotiation)) => offer_line(id, negotiation)))
 }
+
+pub fn link(opened: Link) -> Text { "OK {opened.offers().map(id => "{id}").join(",")}" }
 
 // Lists each offer, and how it ended if it has.
 pub fn shown(offers: [Standing]) -> Text { listing(offers.flat_map(standing_lines)) }

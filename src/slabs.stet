@@ -21,7 +21,11 @@ pub fn Run.slabs(self) -> List<SlabId> {
   List.filled_by(@size(), i => (@block, Number(@first + i)))
 }
 
-pub fn Run.ends(self) -> List<SlabId> { [(@block, @first), (@block, @last)] }
+pub fn Run.ends(self) -> List<SlabId> {
+  claim every slab in result { @has(slab) }
+
+  [(@block, @first), (@block, @last)]
+}
 
 pub fn Run.is_within(self, ids: Set<SlabId>) -> Bool {
   claim result == every slab: SlabId {

@@ -23,12 +23,13 @@ pub State is saved_state.Stored {
 }
 
 pub spec fn State.keeps_rules(self, before: State) -> Bool {
-  not before.is_valid() or (@is_valid() and @book.keeps_rules(before.book))
+  not before.is_valid()
+    or (@is_valid() and @book.keeps_rules(before.book) and @book.settles_links_whole(before.book))
 }
 
 // What's true of a new exchange, and is kept true by every change that's saved.
 pub spec fn State.is_valid(self) -> Bool {
-  @stock.runs_are_whole() and @book.is_valid() and @offers_are_backed()
+  @stock.runs_are_whole() and @book.is_valid() and @offers_are_backed() and @book.links_are_valid()
 }
 
 // No open offer names a slab that has been traded away or delisted.

@@ -43,6 +43,15 @@ pub spec fn Stock.is_counted(self, workshop: Workshop, id: SlabId) -> Bool {
   @slabs.rows_with(it => it.holder, workshop).has(id)
 }
 
+fn Stock.count_slabs(self, workshop: Workshop) -> Int {
+  claim result == min(@count(workshop), 1 << 50)
+  claim every id: SlabId {
+    if @slabs.row(id) is some(slab) { @is_counted(slab.holder, id) }
+  }
+
+  @slabs.count_by(it => it.holder, workshop)
+}
+
 // No workshop's stock has risen past the limit. Older data may have one that's already over it.
 pub spec fn Stock.keeps_limit(self, before: Stock) -> Bool {
   every workshop: Workshop { @count(workshop) <= max(before.count(workshop), 100_000) }
@@ -68,6 +77,7 @@ pub fn Stock.is_run_cut_by(self, side: Side) -> Bool {
 
   given = side.slabs()
   ends = Set.of(side.lots.flat_map(lot => lot.ends()))
+  prove every id in ends { given.has(id) }
   not @protected_runs(ends).all(run => run.is_within(given))
 }
 
@@ -106,11 +116,8 @@ pub spec fn Stock.can_give(self, workshop: Workshop, given: Set<SlabId>) -> Bool
 // Fails if gaining this many slabs would raise the workshop's stock, and leave it over the limit.
 pub fn Stock.check_has_room(self, workshop: Workshop, gain: Int) {
   claim succeeds == @has_room(workshop, gain)
-  claim every id: SlabId {
-    if @slabs.row(id) is some(slab) { @is_counted(slab.holder, id) }
-  }
 
-  held = @slabs.count_by(it => it.holder, workshop)
+  held = @count_slabs(workshop)
   if gain > 0 and held + gain > max_slabs_per_workshop { fail Refusal.too_many_slabs }
 }
 
@@ -214,12 +221,14 @@ pub fn Stock.hand_over(edit self, from: Workshop, to: Workshop, ids: Set<SlabId>
       }
   }
 
-  spec were_counted = every id in ids { (old self).is_counted(from, id) }
-  claim if were_counted { @has_moved(old self, from, to, ids.size) }
+  claim @has_moved(old self, from, to, ids.size)
+
+  // Counting is also what tells the proof that each of these is in the giver's count.
+  if @count_slabs(from) < ids.size { panic("the index counts every slab that a workshop holds") }
 
   in_order = ids.keys()
   for done, next in in_order {
-    invariant if were_counted { @has_moved(old self, from, to, done) }
+    invariant @has_moved(old self, from, to, done)
     invariant every id: SlabId {
       @slabs.row(id)
         == if in_order[..done].has(id) {
@@ -231,7 +240,7 @@ pub fn Stock.hand_over(edit self, from: Workshop, to: Workshop, ids: Set<SlabId>
 
     prove not in_order[..done].has(next)
     prove identical(@slabs.row(next), (old @slabs).row(next))
-    prove if were_counted { @is_counted(from, next) }
+    prove @is_counted(from, next)
     @slabs.put(next, Slab { holder: to, protected_run: @protected_run(next) })
   }
 }

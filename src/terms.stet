@@ -80,14 +80,47 @@ pub fn Terms.overlaps(self, side: Side) -> Bool {
 }
 
 pub fn Terms.shares_slab(self, other: Terms) -> Bool {
-  claim result == any slab: SlabId { @has(slab) and other.has(slab) }
+  claim result == not @is_apart_from(other)
 
   @overlaps(other.offered) or @overlaps(other.wanted)
 }
 
+pub spec fn Terms.is_apart_from(self, other: Terms) -> Bool {
+  every slab: SlabId { not (@has(slab) and other.has(slab)) }
+}
+
+// Whether any slab is in two of these.
+pub fn repeat_a_slab(swaps: [Terms]) -> Bool {
+  claim result == not are_apart(swaps)
+
+  for at, swap in swaps {
+    invariant are_apart(swaps[..at])
+
+    if swaps[..at].any(earlier => earlier.shares_slab(swap)) { return true }
+  }
+
+  false
+}
+
+pub spec fn are_apart(swaps: [Terms]) -> Bool {
+  every i in 0..swaps.size, j in 0..i { swaps[j].is_apart_from(swaps[i]) }
+}
+
 // How many more slabs a workshop would hold after this swap.
 pub fn Terms.gain(self, workshop: Workshop) -> Int {
+  claim result == @count_received(workshop) - @count_given(workshop)
+
   if not @has_party(workshop) { return 0 }
   surplus = @offered.slabs().size - @wanted.slabs().size
   if workshop == @wanted.workshop { surplus } else { -surplus }
+}
+
+pub spec fn Terms.count_given(self, workshop: Workshop) -> Int {
+  if workshop == @offered.workshop { return @offered.slabs().size }
+  if workshop == @wanted.workshop { @wanted.slabs().size } else { 0 }
+}
+
+pub spec fn Terms.count_received(self, workshop: Workshop) -> Int {
+  if workshop == @offered.workshop { return @wanted.slabs().size }
+  if workshop == @wanted.workshop { @offered.slabs().size } else { 0 }
 }

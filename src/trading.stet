@@ -3,11 +3,11 @@ import ./book { Book }
 import ./names { Workshop }
 import ./negotiation { Ending, Link, Negotiation, OfferId, Revision }
 import ./refusal { Refusal }
-import ./settlement
+import ./settlement { all_have_room, can_give, can_swap, has_settled, has_swapped, is_clear }
 import ./slabs { Run, SlabId }
 import ./state { State, is_backed }
 import ./stock { Stock }
-import ./terms { Side, Terms }
+import ./terms { Side, Terms, are_apart, repeat_a_slab }
 
 // New terms as their writer sends them. They can be accepted until `lifetime` has passed.
 pub data Proposal { offered: List<Run>, wanted: List<Run>, lifetime: Duration }
@@ -34,6 +34,8 @@ pub fn offer(
       and open.expires == now + proposal.lifetime
       and open.revision == Revision(1)
       and open.opener == caller
+      and open.link is none
+      and not open.is_agreed
   }
 
   claim if fails and is_feasible((old state).stock, caller, to, proposal) { fails :too_many_offers }
@@ -60,19 +62,120 @@ pub fn open_link(
   parts: [Part],
   now: Moment,
 ) -> Link {
-  first = state.book.next_id()
-  link = Link { first, last: OfferId(Int(first) + parts.size - 1) }
-  var is_slab_repeated = false
-  for part in parts {
-    if not workshops.has(part.to) { fail Refusal.no_such_workshop }
-    terms = feasible_terms(state.stock, caller, part.to, part.proposal)
-    id = state.book.add(Negotiation(terms, now + part.proposal.lifetime, link))
-    if state.book.repeats_in_link(id, terms) { is_slab_repeated = true }
+  claim if succeeds { state.keeps_rules(old state) }
+  claim identical(state.stock, (old state).stock)
+
+  // Unless a quota comes first, it's refused for its first part that couldn't be settled, or else
+  // if a slab is in two parts.
+  spec stock = (old state).stock
+  spec are_sound = every part in parts { is_sound(stock, workshops, caller, part) }
+  claim if succeeds { are_sound and are_parts_apart(parts) }
+  claim if fails why and why is not :too_many_offers {
+    if are_sound {
+      why is :repeated_slab and not are_parts_apart(parts)
+    } else {
+      any i in 0..parts.size {
+        (every j in 0..i { is_sound(stock, workshops, caller, parts[j]) })
+          and refusal_of(stock, workshops, caller, parts[i]) == why
+      }
+    }
   }
 
-  // Any part's own refusal comes before this one.
-  if is_slab_repeated { fail Refusal.repeated_slab }
+  claim never fails :expired | :withdrawn | :settled
+
+  // The parts get the next numbers, in order, just as they were proposed.
+  claim if succeeds {
+    Int(result.first) == (old state).book.offer_count() + 1
+      and Int(result.last) == (old state).book.offer_count() + parts.size
+  }
+
+  claim if succeeds {
+    every id: OfferId {
+      if result.has(id) {
+        part = parts[Int(id) - Int(result.first)]
+        (old state).book.open.row(id) is none
+          and state.book.open.row(id) is some(open)
+          and is_opened_for(open, caller, part, result, now)
+      } else {
+        state.book.is_unchanged((old state).book, id)
+      }
+    }
+  }
+
+  first = state.book.next_id()
+  link = Link { first, last: OfferId(Int(first) + parts.size - 1) }
+  var swaps = List<Terms>()
+  for done, part in parts {
+    invariant state.book.keeps_rules((old state).book)
+    invariant swaps.size == done and state.book.offer_count() == Int(first) + done - 1
+    invariant every i in 0..done {
+      is_sound(state.stock, workshops, caller, parts[i])
+        and is_as_proposed(swaps[i], caller, parts[i].to, parts[i].proposal)
+        and is_backed(swaps[i], state.stock)
+    }
+
+    invariant every id: OfferId {
+      at = Int(id) - Int(first)
+      if 0 <= at < done {
+        (old state).book.open.row(id) is none
+          and state.book.open.row(id) is some(open)
+          and is_opened_for(open, caller, parts[at], link, now)
+          and open.terms == swaps[at]
+          and state.book.is_settled(id) == (old state).book.is_settled(id)
+      } else {
+        state.book.is_unchanged((old state).book, id)
+      }
+    }
+
+    spec so_far = state.book
+    if not workshops.has(part.to) { fail Refusal.no_such_workshop }
+    terms = feasible_terms(state.stock, caller, part.to, part.proposal)
+    _ = state.book.add(Negotiation(terms, now + part.proposal.lifetime, link))
+    swaps.push(terms)
+    proof book.changes_combine((old state).book, so_far, state.book)
+  }
+
+  prove every i in 0..parts.size, slab: SlabId { swaps[i].has(slab) == parts[i].has(slab) }
+  if repeat_a_slab(swaps) { fail Refusal.repeated_slab }
   link
+}
+
+spec fn is_sound(stock: Stock, workshops: [Text], maker: Workshop, part: Part) -> Bool {
+  workshops.has(part.to) and is_feasible(stock, maker, part.to, part.proposal)
+}
+
+// Why this part would be refused as an OFFER, apart from the quotas. Only claims call this.
+fn refusal_of(stock: Stock, workshops: [Text], maker: Workshop, part: Part) -> Refusal? {
+  claim (result is none) == is_sound(stock, workshops, maker, part)
+
+  if not workshops.has(part.to) { return :no_such_workshop }
+  _ = feasible_terms(stock, maker, part.to, part.proposal) catch why { return why }
+  none
+}
+
+spec fn Part.has(self, slab: SlabId) -> Bool {
+  (any lot in @proposal.offered { lot.has(slab) }) or any lot in @proposal.wanted { lot.has(slab) }
+}
+
+spec fn are_parts_apart(parts: [Part]) -> Bool {
+  every i in 0..parts.size, j in 0..i, slab: SlabId {
+    not (parts[j].has(slab) and parts[i].has(slab))
+  }
+}
+
+spec fn is_opened_for(
+  open: Negotiation,
+  maker: Workshop,
+  part: Part,
+  link: Link,
+  now: Moment,
+) -> Bool {
+  is_as_proposed(open.terms, maker, part.to, part.proposal)
+    and open.expires == now + part.proposal.lifetime
+    and open.revision == Revision(1)
+    and open.opener == maker
+    and open.link == link
+    and not open.is_agreed
 }
 
 // Returns the revision of the new terms.
@@ -88,15 +191,20 @@ pub fn counter(
   claim identical(state.stock, (old state).stock)
 
   // A counteroffer is taken exactly when a party answers the latest terms in time, with terms that
-  // could be settled.
+  // could be settled. A link's maker can't name a slab of its other offers.
   claim succeeds
     == ((old state).book.open.row(id) is some(was)
       and partner(was.terms, caller) is some(to)
       and seen == was.revision
       and now < was.expires
-      and is_feasible((old state).stock, caller, to, proposal))
+      and is_feasible((old state).stock, caller, to, proposal)
+      and not is_makers_repeat((old state).book, caller, id, Terms {
+        offered: Side { workshop: caller, lots: proposal.offered },
+        wanted: Side { workshop: to, lots: proposal.wanted },
+      }))
 
-  // It's between the same two workshops, and has its own deadline and the next revision.
+  // It's between the same two workshops, has its own deadline and the next revision, and isn't
+  // agreed.
   claim if succeeds and (old state).book.open.row(id) is some(was) {
     state.book.open.row(id) is some(open)
       and partner(was.terms, caller) is some(to)
@@ -105,6 +213,8 @@ pub fn counter(
       and Int(open.revision) == Int(was.revision) + 1
       and open.revision == result
       and open.opener == was.opener
+      and open.link == was.link
+      and not open.is_agreed
   }
 
   claim every other: OfferId {
@@ -125,6 +235,10 @@ fn check_maker_repeats_none(book: Book, caller: Workshop, id: OfferId, negotiati
   if caller == negotiation.opener and book.repeats_in_link(id, negotiation.terms) {
     fail Refusal.repeated_slab
   }
+}
+
+spec fn is_makers_repeat(book: Book, caller: Workshop, id: OfferId, terms: Terms) -> Bool {
+  book.open.row(id)?.opener == caller and not book.is_rest_apart(id, terms)
 }
 
 // Who a workshop is dealing with, or none if it isn't a party.
@@ -162,60 +276,76 @@ pub fn accept(
 ) -> Acceptance {
   claim if succeeds { state.keeps_rules(old state) }
   claim if succeeds { state.stock.keeps_limit((old state).stock) }
+  claim if fails { identical(state, old state) }
 
-  // **Consent.** It only settles if these are the latest terms, they were put to the caller and are
+  spec stock = (old state).stock
+  spec book = (old state).book
+
+  // **Consent.** It's only taken if these are the latest terms, they were put to the caller and are
   // in time, and each side holds its slabs and can give them without breaking up a run.
-  spec is_agreed = (old state).book.open.row(id) is some(agreed)
+  spec has_consent = book.open.row(id) is some(agreed)
     and seen == agreed.revision
     and caller == agreed.terms.wanted.workshop
     and now < agreed.expires
-    and can_give((old state).stock, agreed.terms.offered)
-    and can_give((old state).stock, agreed.terms.wanted)
+    and can_swap(stock, agreed.terms)
 
-  // **Room.** Only the stock limit can then refuse it, and any other refusal comes first.
-  spec fits = (old state).book.open.row(id) is some(agreed)
-    and both_have_room((old state).stock, agreed.terms)
+  // Without it, the refusal goes by just this offer and the stock, so it reveals nothing of a link.
+  claim if book.open.row(id) is some(open) and open.terms.has_party(caller) {
+    if check_consent(stock, open, caller, seen, now) fails why { fails other and other == why }
+  } else {
+    fails why and why == book.why_not_open(caller, id)
+  }
 
-  claim succeeds == (is_agreed and fits)
-  claim (fails :too_many_slabs) == (is_agreed and not fits)
-  claim if fails { identical(state, old state) }
+  claim if (old state).is_valid() and fails :expired | :withdrawn | :settled {
+    book.news(caller, id) is some(news)
+      and (news is :ended(_, _) or (news is :proposed(_, open) and open.expires <= now))
+  }
 
-  // **The swap.** Each side gets all of the other's slabs, and no other slab moves.
-  claim if succeeds and (old state).book.open.row(id) is some(agreed) {
-    every slab: SlabId {
-      state.stock.holder(slab)
-        == if agreed.terms.offered.has(slab) {
-          some(agreed.terms.wanted.workshop)
-        } else if agreed.terms.wanted.has(slab) {
-          some(agreed.terms.offered.workshop)
-        } else {
-          (old state).stock.holder(slab)
-        }
+  // **Room.** Only the stock limit can then refuse an ordinary offer, and any other refusal comes
+  // first.
+  spec is_ordinary = book.open.row(id)?.link is none
+  spec fits = book.open.row(id) is some(agreed) and both_have_room(stock, agreed.terms)
+  claim if is_ordinary {
+    succeeds == (has_consent and fits) and not (succeeds and result is :waiting)
+  }
+
+  claim (fails :too_many_slabs) == (is_ordinary and has_consent and not fits)
+
+  // **Links.** The maker can't agree to a slab twice. Otherwise a linked offer waits until the rest
+  // are agreed, and is then blocked only by a swap that can't be made, or by the stock limit.
+  claim if book.open.row(id) is some(agreed) and agreed.link is some(link) {
+    if not has_consent {
+      fails
+    } else if is_makers_repeat(book, caller, id, agreed.terms) {
+      fails :repeated_slab
+    } else if not book.is_rest_agreed(id) {
+      succeeds and result is :waiting
+    } else if is_clear(stock, book.terms_of(link.offers())) {
+      succeeds and result is :settled
+    } else {
+      fails :link_blocked
     }
   }
 
-  claim every slab: SlabId {
-    state.stock.protected_run(slab) == (old state).stock.protected_run(slab)
+  // **Waiting.** All that changes is that this offer is agreed.
+  claim if succeeds and result is :waiting and book.open.row(id) is some(was) {
+    identical(state.stock, stock)
+      and state.book.open.row(id) == was.agreed()
+      and state.book.is_settled(id) == book.is_settled(id)
+      and every other: OfferId { other == id or state.book.is_unchanged(book, other) }
   }
 
-  // **Conflicts.** This offer ends, and so do just those that share a slab with it. No other
-  // number, whether it's open, ended or unused, is touched.
-  claim if succeeds and (old state).is_valid() and (old state).book.open.row(id) is some(agreed) {
-    every other: OfferId {
-      if other == id {
-        state.book.has_ended((old state).book, other, :settled)
-      } else if (old state).book.open.row(other) is some(was)
-          and any slab: SlabId { agreed.terms.has(slab) and was.terms.has(slab) } {
-        state.book.has_ended((old state).book, other, :slab_traded)
-      } else {
-        state.book.is_unchanged((old state).book, other)
-      }
-    }
+  // **Settling.** All of the link's swaps are made, and the offers that conflict with any are
+  // ended.
+  claim if succeeds and result is :settled and book.open.row(id) is some(agreed) {
+    ids = if agreed.link is some(link) { link.offers() } else { [id] }
+    has_swapped(stock, state.stock, book.terms_of(ids))
+      and state.book.only_ends(book)
+      and (not (old state).is_valid() or has_settled(book, state.book, ids, now))
   }
 
   negotiation = state.book.find_open(caller, id)
-  negotiation.check_can_accept(caller, seen, now)
-  settlement.check_can_swap(state.stock, negotiation.terms)
+  check_consent(state.stock, negotiation, caller, seen, now)
   link = negotiation.link else {
     settlement.check_all_have_room(state.stock, [negotiation.terms])
     settlement.settle(edit state, [id], now)
@@ -223,8 +353,7 @@ pub fn accept(
   }
 
   check_maker_repeats_none(state.book, caller, id, negotiation)
-  others = state.book.others_in_link(id)
-  if not others.all(other => other.is_agreed) {
+  if state.book.waits_for_link(id) {
     if not negotiation.is_agreed { state.book.revise(id, negotiation.agreed()) }
     return :waiting
   }
@@ -238,7 +367,16 @@ pub fn accept(
   :settled
 }
 
-spec fn can_give(stock: Stock, side: Side) -> Bool { stock.can_give(side.workshop, side.slabs()) }
+fn check_consent(
+  stock: Stock,
+  negotiation: Negotiation,
+  caller: Workshop,
+  seen: Revision,
+  now: Moment,
+) {
+  negotiation.check_can_accept(caller, seen, now)
+  settlement.check_can_swap(stock, negotiation.terms)
+}
 
 spec fn both_have_room(stock: Stock, terms: Terms) -> Bool {
   surplus = terms.offered.slabs().size - terms.wanted.slabs().size
@@ -256,12 +394,13 @@ pub fn delist(edit state: State, caller: Workshop, run: Run, now: Moment) {
       == if succeeds and run.has(slab) { none } else { (old state).stock.slabs.row(slab) }
   }
 
-  // Just the open offers that name one of these slabs end.
+  // Just the open offers that name one of these slabs end, and the rest of their links.
   claim if succeeds and (old state).is_valid() {
     every id: OfferId {
-      if (old state).book.open.row(id) is some(was)
-          and any slab: SlabId { run.has(slab) and was.terms.has(slab) } {
+      if names_any((old state).book, id, run) {
         state.book.has_ended((old state).book, id, :slab_delisted)
+      } else if is_linked_to_naming((old state).book, id, run) {
+        state.book.has_broken((old state).book, id, now)
       } else {
         state.book.is_unchanged((old state).book, id)
       }
@@ -270,7 +409,22 @@ pub fn delist(edit state: State, caller: Workshop, run: Run, now: Moment) {
 
   state.stock.delist(caller, Set.of(run.slabs()))
   conflicts = state.book.find_naming(Side { workshop: caller, lots: [run] })
+
+  // This and the last step make the proof quick.
+  prove if (old state).is_valid() {
+    every id: OfferId { conflicts.has(id) == names_any((old state).book, id, run) }
+  }
+
   state.book.end_all(conflicts, :slab_delisted, now)
+  prove if (old state).is_valid() { state.offers_are_backed() }
+}
+
+spec fn names_any(book: Book, id: OfferId, run: Run) -> Bool {
+  book.open.row(id) is some(open) and any slab: SlabId { run.has(slab) and open.terms.has(slab) }
+}
+
+spec fn is_linked_to_naming(book: Book, id: OfferId, run: Run) -> Bool {
+  any other: OfferId { book.is_linked(other, id) and names_any(book, other, run) }
 }
 
 // Either party can walk away, whoever wrote the latest terms.
@@ -283,12 +437,10 @@ pub fn withdraw(edit state: State, caller: Workshop, id: OfferId, now: Moment) {
       and now < was.expires)
 
   claim if succeeds {
-    state.book.has_ended((old state).book, id, :withdrawn(caller))
+    state.book.has_ended_with_link((old state).book, id, :withdrawn(caller), now)
   }
 
-  claim every other: OfferId {
-    other == id or state.book.is_unchanged((old state).book, other)
-  }
+  claim if fails { identical(state, old state) }
 
   if state.book.find_open(caller, id).has_expired(now) { fail Refusal.expired }
   state.book.end_all([id], :withdrawn(caller), now)
@@ -299,12 +451,10 @@ pub fn withdraw(edit state: State, caller: Workshop, id: OfferId, now: Moment) {
 pub fn expire(edit state: State, id: OfferId, now: Moment) {
   claim state.keeps_rules(old state)
   claim identical(state.stock, (old state).stock)
-  claim every other: OfferId {
-    if other == id and (old state).book.open.row(id) is some(was) and was.expires <= now {
-      state.book.has_ended((old state).book, id, :expired)
-    } else {
-      state.book.is_unchanged((old state).book, other)
-    }
+  claim if (old state).book.open.row(id) is some(was) and was.expires <= now {
+    state.book.has_ended_with_link((old state).book, id, :expired, now)
+  } else {
+    identical(state, old state)
   }
 
   if state.book.open.get(id) is some(open) and open.has_expired(now) {
@@ -314,6 +464,14 @@ pub fn expire(edit state: State, id: OfferId, now: Moment) {
 
 // Returns the negotiations that have to end if the server starts with just these workshops.
 pub fn find_stranded(state: State, workshops: [Text]) -> List<OfferId> {
+  claim every id: OfferId {
+    result.has(id)
+      == (state.book.open.row(id) is not none and any other: OfferId {
+        state.book.is_stranded(other, workshops)
+          and (other == id or state.book.is_linked(other, id))
+      })
+  }
+
   state.book.with_links(state.book.find_stranded(workshops))
 }
 
@@ -322,11 +480,24 @@ pub fn find_stranded(state: State, workshops: [Text]) -> List<OfferId> {
 pub fn end_stranded(edit state: State, workshops: [Text], ids: [OfferId], now: Moment) {
   claim state.keeps_rules(old state)
   claim identical(state.stock, (old state).stock)
-  claim ends_for_removal((old state).book, state.book, ids, now)
+  claim every id: OfferId {
+    if (old state).book.goes_with(ids, id) {
+      has_ended_for_removal((old state).book, state.book, workshops, id, now)
+    } else {
+      state.book.is_unchanged((old state).book, id)
+    }
+  }
 
-  for done, id in state.book.with_links(ids) {
+  in_order = state.book.with_links(ids)
+  for done, id in in_order {
     // Just the ones so far have ended.
-    invariant ends_for_removal((old state).book, state.book, ids[..done], now)
+    invariant every other: OfferId {
+      if in_order[..done].has(other) {
+        has_ended_for_removal((old state).book, state.book, workshops, other, now)
+      } else {
+        state.book.is_unchanged((old state).book, other)
+      }
+    }
 
     spec so_far = state.book
     open = state.book.open.get(id) else panic("only an open negotiation is ended")
@@ -343,19 +514,17 @@ pub fn end_stranded(edit state: State, workshops: [Text], ids: [OfferId], now: M
   }
 }
 
-// Just these negotiations have ended, and any that was overdue as expired.
-spec fn ends_for_removal(before: Book, after: Book, ids: [OfferId], now: Moment) -> Bool {
-  every id: OfferId {
-    if ids.has(id) {
-      before.open.row(id) is some(was)
-        and after.has_ended(
-          before,
-          id,
-          if was.expires <= now { :expired } else { :workshop_removed },
-        )
-    } else {
-      after.is_unchanged(before, id)
-    }
+spec fn has_ended_for_removal(
+  before: Book,
+  after: Book,
+  workshops: [Text],
+  id: OfferId,
+  now: Moment,
+) -> Bool {
+  if before.is_stranded(id, workshops) and before.open.row(id) is some(was) and now < was.expires {
+    after.has_ended(before, id, :workshop_removed)
+  } else {
+    after.has_broken(before, id, now)
   }
 }
 
