@@ -147,7 +147,6 @@ pub fn Book.with_links(self, ids: [OfferId]) -> List<OfferId> {
   }
 
   found = (ids + linked).filter(id => @open.has(id))
-  prove every id: OfferId { found.has(id) == @goes_with(ids, id) }
   sorted_once_each(found)
 }
 

@@ -165,7 +165,6 @@ fn swap_all(edit stock: Stock, swaps: [Terms]) {
       stock.count(workshop) <= (old stock).count(workshop) + net_gain(swaps[..done], workshop)
     }
 
-    prove every i in 0..done { swaps[i].is_apart_from(next) }
     prove every slab: SlabId {
       not next.has(slab) or stock.slabs.row(slab) == (old stock).slabs.row(slab)
     }

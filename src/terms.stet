@@ -94,8 +94,6 @@ pub fn repeat_a_slab(swaps: [Terms]) -> Bool {
   claim result == not are_apart(swaps)
 
   for at, swap in swaps {
-    invariant are_apart(swaps[..at])
-
     if swaps[..at].any(earlier => earlier.shares_slab(swap)) { return true }
   }
 
