@@ -1,6 +1,6 @@
 # Quarry Slab Match Exchange
 
-A TCP server where stone workshops list slabs, protect vein-matched runs, and negotiate swaps. When a swap settles, its slabs move and every other offer for any of them is withdrawn, in one saved step.
+A TCP server where stone workshops list slabs, protect vein-matched runs, and negotiate swaps. When a swap settles, its slabs move and every other offer for any of them is withdrawn, in one saved step. Offers to several workshops can be linked, so that they settle together or not at all.
 
 ## Running it
 
@@ -29,8 +29,31 @@ Connect with any line-based client, such as `nc 127.0.0.1 7400`. Here Ann and Bo
                                                  EVENT 4 ENDED 1 settled
                                                  EVENT 5 ENDED 2 slab_traded
 
+## Linked offers
+Ann holds `wall:3-4`, and needs both Bo's `wall:1-2` and Cy's `wall:5-6`, or neither. On a new exchange, with a long line folded:
+
+    ann> LIST wall:3-4                           OK
+    ann> LIST spare:1-9                          OK
+    bo>  LIST wall:1-2                           OK
+    cy>  LIST wall:5-6                           OK
+    ann> LINK bo spare:1-2 FOR wall:1-2
+           AND cy spare:3-4 FOR wall:5-6 3600    OK 1,2
+    bo>  ACCEPT 1 1                              OK waiting
+    cy>  COUNTER 2 1 wall:5-6 FOR spare:3-5 3600 OK 2 2
+    ann> SHOWLINK 1                              OK 2
+                                                 OFFER 1 1 ann spare:1-2 FOR bo wall:1-2 UNTIL … AGREED
+                                                 OFFER 2 2 cy wall:5-6 FOR ann spare:3-5 UNTIL … LINKED
+    ann> ACCEPT 2 2                              OK
+    ann> FOLLOW 4                                OK 6
+                                                 EVENT 5 ENDED 1 settled
+                                                 EVENT 6 ENDED 2 settled
+
+Each part is a negotiation between the link's maker and one workshop. Its line ends with `AGREED` while its acceptance is waiting, and otherwise with `LINKED`. Agreeing moves and reserves nothing, and a counteroffer from either party cancels it. The last acceptance settles every swap in one step. It gets `ERR link_blocked` instead, and changes nothing, if another of the offers would now break up a protected run, or if the link as a whole would take a workshop's stock past the limit.
+
+When one offer ends unsettled, they all do. Had Cy sent `WITHDRAW 2`, Ann would have been sent `ENDED 1 link_broken` and `ENDED 2 withdrawn cy`, and Bo just the first. NOTES.md has the finer rules.
+
 ## For the operator
-**Removing a workshop.** Restart without it in `WORKSHOPS`. Before anyone is served, each of its open negotiations ends as `workshop_removed`, or as `expired` if its deadline has passed. If that can't be saved, the server exits with 1. The workshop keeps its slabs, protection and events, and finds them if you put it back. Its ended offers stay ended.
+**Removing a workshop.** Restart without it in `WORKSHOPS`. Before anyone is served, each of its open negotiations ends as `workshop_removed`, or as `expired` if its deadline has passed, and any link that one is in ends with it. If that can't be saved, the server exits with 1. The workshop keeps its slabs, protection and events, and finds them if you put it back. Its ended offers stay ended.
 
 **A stolen token.** A new token shuts the thief out, but ends none of the thief's offers. To do both:
 1. Restart without the workshop, and wait for `listening on`. That ends all of its open negotiations, the honest ones too.
@@ -38,6 +61,10 @@ Connect with any line-based client, such as `nc 127.0.0.1 7400`. Here Ann and Bo
 3. Have it check `FOLLOW 0` and its `STOCK`. The thief's swaps, and any changes to its stock or protection, aren't undone.
 
 **History is kept for good.** Nothing prunes it, and one workshop's largest offers can add about 0.8 GB a day. Watch the disk: once it's full, nobody can accept or withdraw, and the server can't start without a workshop that has open offers.
+
+**One settlement can be large.** It ends every offer for its slabs, and the rest of their links. The most that the limits allow is about 72,000 offers, among 144 workshops. With the largest terms, that took 9 seconds, during which other requests waited, and the server's memory peaked at 2.8 GB.
+
+**An older build refuses the data once it has a link.** This build opens older data.
 
 **The server can't tell that an older backup was restored,** and nothing tells the clients. All that happened since the backup is lost, even confirmed swaps. Offers that have ended since may be open again, and the lost numbers of offers, revisions and events are given out again. So a repeated `ACCEPT` can settle different terms, and `FOLLOW` can skip events. Before you let the workshops back in, tell each of them to:
 - forget every offer, revision and event number that it has, and repeat no request from before the restore
@@ -61,26 +88,28 @@ A request is one line of words, and requests are answered in order. The reply is
 | `DELIST run` | Takes them off the exchange, and ends the offers that name them | `OK` |
 | `PROTECT run`, `UNPROTECT run` | Marks a run that must stay together, or lifts that | `OK` |
 | `OFFER workshop lots FOR lots seconds` | Offers your lots for theirs, for that long | `OK offer revision` |
+| `LINK workshop lots FOR lots AND workshop lots FOR lots … seconds` | Opens two to eight linked offers, each to a different workshop | `OK offer,offer,…` |
 | `COUNTER offer revision lots FOR lots seconds` | Replaces the latest terms, with your own lots first | `OK offer revision` |
-| `ACCEPT offer revision` | Settles the latest terms, if the other workshop wrote them | `OK` |
-| `WITHDRAW offer` | Ends a negotiation | `OK` |
+| `ACCEPT offer revision` | Settles the latest terms, if the other workshop wrote them. A linked offer waits for the rest of its link | `OK` or `OK waiting` |
+| `WITHDRAW offer` | Ends a negotiation, and the rest of its link | `OK` |
 | `WORKSHOPS` | Lists the workshops | `WORKSHOP` lines |
 | `BLOCK block` | Lists a block's slabs, so you can see who has the neighbors of yours | `SLAB` lines |
 | `STOCK workshop [slab]` | Lists up to 1,000 of a workshop's slabs, after that one | `SLAB` lines |
 | `OFFERS [offer]` | Lists up to 100 of your open offers, after that one | `OFFER` lines |
 | `SHOW offer` | Lists one of your offers, and how it ended if it has | `OFFER` and `ENDED` lines |
+| `SHOWLINK offer` | Lists all of the offers of that one's link, as `SHOW` would, if you made it | `OFFER` and `ENDED` lines |
 | `FOLLOW number` | Sends your events after that number, and then each new one | `OK latest-number` |
 
     WORKSHOP name
     SLAB slab holder [protected run]
-    OFFER offer revision writer lots FOR workshop lots UNTIL 2027-01-06T12:00:00.000Z
-    ENDED offer settled | expired | withdrawn workshop | slab_traded | slab_delisted | workshop_removed
+    OFFER offer revision writer lots FOR workshop lots UNTIL 2027-01-06T12:00:00.000Z [LINKED | AGREED]
+    ENDED offer settled | expired | withdrawn workshop | slab_traded | slab_delisted | workshop_removed | link_broken
     EVENT number OFFER … | ENDED …
     BYE idle | full | line_too_long | shutting_down | unavailable
 
 **Catching up.** Each workshop's events are numbered from 1 and kept for good. After a reconnect, send `FOLLOW` with the last number that you handled, or 0. Events arrive between replies, never inside one, and include your own offers and acceptances. If you close your sending side, the connection ends once you've caught up.
 
-**Failures.** `OK` means that the change is on disk. `ERR unavailable` means that the store failed and nothing changed. After `ERR unsure` or no reply, as when a command can't read the disk and its connection is reset, the change may have been saved, so look at your events or stock before you repeat it. Any other `ERR` changed nothing, except that `ERR expired` records the expiry if that was still to do.
+**Failures.** `OK` means that the change is on disk. `ERR unavailable` means that the store failed and nothing changed. After `ERR unsure` or no reply, as when a command can't read the disk and its connection is reset, the change may have been saved, so look at your events or stock before you repeat it. Any other `ERR` changed nothing, except that `ERR expired` records the expiry if that was still to do, and so does `ERR withdrawn` when another deadline in the offer's link has passed.
 
 ## What a third workshop can learn
 A negotiation's terms, deadlines and events are sent only to its two workshops. Any other can still learn this much:
@@ -89,45 +118,62 @@ A negotiation's terms, deadlines and events are sent only to its two workshops. 
 - **That a workshop is full.** `too_many_offers` shows that the other workshop is in 1,000 open negotiations. By making offers until it's refused, it can count them exactly when they're within 50 of that.
 - **Whatever timing shows.** Nothing hides how long a reply takes. `SHOW` takes some microseconds longer to refuse someone else's offer if it has ended and was large.
 
+## What a link's other workshops can learn
+Only its maker is told the terms, workshops or endings of a link's other offers. A workshop that has one of them can still learn this much, besides the above:
+- **That its offer is linked,** though not to how many others. Their numbers are next to its own, so the numbers of its other offers may narrow that down.
+- **Whether the rest are all agreed,** when it accepts. `OK waiting` means that at least one isn't. It isn't told when another is agreed or countered.
+- **That the link is blocked.** `ERR link_blocked` means that the rest are agreed, and that a protected run or the stock limit is in the way. It doesn't say which or whose, but stock and protection are public, so a workshop that watches them may guess.
+- **That the link broke, and when,** but not why. It may guess that too, if a slab was traded or delisted just then, a workshop was removed, or its own first deadline came.
+- **Who traded what, once the link settles,** since all of its slabs move at once in the public stock.
+
+It can't find out which of the maker's slabs are in the other offers by asking for them, since only the maker is refused for that.
+
 ## What's proved
 These hold for every input, taking the store library at its word. They begin at a parsed request, with its caller and its time. They say nothing of a request that panics, or of data that this server didn't write.
 
 **Each command**
-- An offer is taken exactly when it's to another workshop, both sides are within the size limits and repeat no slab, each could give its slabs now, and the quotas on open offers allow it. A counteroffer needs such terms too, but no room in the quotas, and has to come in time from a party who names the latest revision.
+- An offer is taken exactly when it's to another workshop, both sides are within the size limits and repeat no slab, each could give its slabs now, and the quotas on open offers allow it. A counteroffer needs such terms too, but no room in the quotas, and has to come in time from a party who names the latest revision. From a link's maker, it can't name a slab of the link's other offers.
 - Both record the lots that were proposed, the caller as their writer, and a deadline that is the lifetime from now. An offer is put to the workshop that it names. A counteroffer is put to the other party, and gets the next revision. Neither moves a slab or touches another negotiation.
-- An acceptance succeeds exactly when the offer is open and in time, the terms are the latest and were put to the caller, each side holds its slabs and can give them without breaking up a protected run, and neither's stock would rise to more than 100,000 slabs. It's refused as `too_many_slabs` exactly when that last is all that's wrong.
+- An acceptance of an ordinary offer succeeds exactly when the offer is open and in time, the terms are the latest and were put to the caller, each side holds its slabs and can give them without breaking up a protected run, and neither's stock would rise to more than 100,000 slabs. It's refused as `too_many_slabs` exactly when that last is all that's wrong.
 - No command raises a workshop's stock and leaves it above 100,000 slabs, as the store's index of holders counts them.
-- Settling gives each side all of the other's slabs and moves no other slab. It ends that offer and every open offer that shares a slab with it.
-- Either party, and nobody else, can withdraw an open offer before its deadline. Delisting ends the open offers that name its slabs. An offer is never recorded as expired before its deadline.
-- Each of those endings is saved with the right reason, and leaves all other offers as they were.
+- Settling gives each side all of the other's slabs and moves no other slab. It ends that offer, every open offer that shares a slab with it, and the rest of their links.
+- Either party, and nobody else, can withdraw an open offer before its deadline, or the earliest one in its link. Delisting ends the open offers that name its slabs. An offer is never recorded as expired before its deadline.
+- Each of those endings is saved with the right reason, and ends the rest of that offer's link: as `expired` if their own time is up, and otherwise as `link_broken`. All other offers stay as they were.
 - A command is only refused as expired, withdrawn or settled if the offer's ending was saved before, or is recorded in that command's own change. So setting the clock back can't undo it.
 - `LIST`, `DELIST`, `PROTECT` and `UNPROTECT` succeed exactly when the rules in NOTES.md allow them, and change just the slabs that they name.
-- A workshop only loses a slab by its own command, or when its open offer of that slab is accepted in time by the workshop that it was put to. Nobody else can change its slabs' protection, or write terms in its name.
+- A workshop only loses a slab by its own command, or when its open offer of that slab is accepted in time by the workshop that it was put to, or when a link settles in which its offer of that slab is agreed and in time. Nobody else can change its slabs' protection, write terms in its name or agree for it.
 - Parts that are taken as a run are together just the slabs of one unbroken range of one block. That a real run is never refused is only tested.
 
+**Links**
+- Unless a quota refuses it, a `LINK` is taken exactly when each part could be settled and no slab is in two parts. Otherwise it's refused for its first bad part, or else for the repeated slab. Its offers get the next numbers, in order, as they were proposed.
+- An acceptance of a linked offer needs all that an ordinary one does, apart from room in the stock. The maker's is then refused if the terms share a slab with another of the link's offers. While another isn't agreed, all that changes is that this one is.
+- The last acceptance is refused as `link_blocked`, and changes nothing, exactly when one of the swaps can't be made or the stock limit forbids a workshop's net change. Otherwise it makes all of the swaps, as above, and no slab is in two of them.
+- An offer only settles before its deadline, and if the workshop that its latest terms were put to has accepted them. A counteroffer cancels an agreement.
+
 **Removing a workshop**
-- The negotiations that are found at startup are just the open ones with a party that isn't in `WORKSHOPS`. Ending them records `workshop_removed`, or `expired` for one that's overdue, and touches no slab and no other negotiation.
+- The negotiations that are found at startup are just the open ones with a party that isn't in `WORKSHOPS`, and the rest of their links. Ending them records `expired` for one that's overdue, or else `workshop_removed` for the former and `link_broken` for the rest, and touches no slab and no other negotiation.
 - Once none is left, no command from a remaining workshop opens another, or moves a slab to or from a removed workshop.
 
 **Every change that's saved** (src/state.stet and src/book_rules.stet)
 - One workshop holds all of each protected run, and each side of an open offer holds the slabs that it would give. So a slab that has been traded away is in no open offer.
 - Once an offer's ending is recorded it never changes, and no offer's number is given out again.
-- A negotiation keeps its two workshops, and its terms and deadline only change along with a higher revision.
+- A negotiation keeps its two workshops and its link, and its terms and deadline only change along with a higher revision.
+- A link's offers are all open or have all ended, and if one has settled, they all have.
 - When a negotiation opens, changes or ends, each of its two parties gets exactly one event that says so, in the same change. Nobody gets any other event. A workshop's events are numbered with no gaps, and are never changed or removed.
 
 **Reading and privacy** (src/feed.stet and src/privacy.stet)
 - A batch that's read from a workshop's feed has just its next events, in order, with none skipped. Sending those batches to a follower is only tested.
-- The reply to a command or a query, even a refusal, is the same whatever negotiations other workshops have had, given the same stock. The exceptions are a new offer's number and `too_many_offers`. `OFFERS` is only proved to list none but the caller's own, and the reply to `FOLLOW` is only tested.
+- The reply to a command or a query, even a refusal, is the same whatever negotiations other workshops have had, given the same stock. The exceptions are a new offer's number, `too_many_offers`, and for a workshop that has an offer in someone else's link, whether a deadline there has passed, whether the rest are agreed and, if so, whether the link is blocked. `OFFERS` is only proved to list none but the caller's own, and the reply to `FOLLOW` is only tested.
 
 ## What's only tested
 - Signing in, reading requests and writing replies, and that a request is run as the command that it names, for the right workshop at the right time.
 - That the server only starts if every token can sign in, and otherwise shows no token and changes no data.
 - That startup saves all of a removed workshop's endings, in order, before it serves anyone, or else exits with 1.
-- That an offer to an unknown workshop, or with an empty side, is refused.
-- Which negotiations count toward a quota, and the limits on the pace of offers and on connections.
+- That an offer to an unknown workshop, or with an empty side, is refused, and so is a link with too few or too many parts or with one workshop twice.
+- Which negotiations count toward a quota, that each part of a link does, and the limits on the pace of offers and on connections.
 - That an expiry does get recorded once it's due, and that `ERR expired` is only sent once that's on disk.
 - That listings are complete, and that a follower is sent each event once.
-- The order of the events within one swap or delisting, and that it reveals nothing to a third workshop.
-- What rests on the store: that simultaneous requests take effect one at a time, that a refused one's edits are discarded, and that a swap survives a crash whole or not at all.
+- The order of the events within one step, and that it reveals nothing to a third workshop.
+- What rests on the store: that simultaneous requests take effect one at a time, that a refused one's edits are discarded, as a refused `LINK`'s first parts are, and that a swap or a link survives a crash whole or not at all.
 
-The tests compare random trading with a plain model, down to the words and order of each event. They also run it beside an exchange where two workshops negotiate differently, and expect that a third is sent the same in both. They run the real main through power failures and a failing disk, and race an acceptance with another, with `WITHDRAW`, `COUNTER`, `PROTECT`, `DELIST` and `FOLLOW`, and with its own expiry. test/load.py runs the built server with 40 simultaneous acceptances, a race for the last room in a stock, and the largest swap that the limits allow. test/connections.py tries it with half-closed connections and with more than it has room for, and test/cost.py checks that no request, short of a swap or one that ends many offers, costs much more than listing a whole block. test/removal.py removes 40 workshops with 20,500 offers, which slow/removal.sh repeats with the largest offers, and test/full.py removes one while memory is full. test/tokens.py starts the server with odd tokens.
+The tests compare random trading, with and without links, with a plain model, down to the words and order of each event. They also run it beside an exchange where two workshops negotiate differently, and expect that a third is sent the same in both, as they do for a workshop in a link whose other offers differ. They run the real main through power failures and a failing disk, and race an acceptance with another, with `WITHDRAW`, `COUNTER`, `PROTECT`, `DELIST` and `FOLLOW`, and with its own expiry. They race a link's acceptances with each other, with what would break it and with another link. test/load.py runs the built server with 40 simultaneous acceptances, a race for the last room in a stock, and the largest swap that the limits allow. test/connections.py tries it with half-closed connections and with more than it has room for, and test/cost.py checks that no request, short of a swap or one that ends many offers, costs much more than listing a whole block, where each part of a `LINK` counts as a request. test/cascade.py settles the largest link while it ends 71,872 other offers, which slow/cascade.sh repeats with the largest terms. test/removal.py removes 40 workshops with 20,500 offers, which slow/removal.sh repeats with the largest offers, and test/full.py removes one while memory is full. test/tokens.py starts the server with odd tokens.

@@ -497,6 +497,21 @@ test "a counteroffer that names a slab of the link's other terms can't get it tr
   expect holders(edit desk, "spare") == "ann ann ann ann bo cy ann ann ann"
 }
 
+test "the link in README.md goes as it's shown" {
+  var desk = Desk {}
+  desk.prepare(["ann LIST wall:3-4", "ann LIST spare:1-9", "bo LIST wall:1-2", "cy LIST wall:5-6"])
+  with_bo = "OFFER 1 1 ann spare:1-2 FOR bo wall:1-2 {in_an_hour} AGREED"
+  with_cy = "OFFER 2 2 cy wall:5-6 FOR ann spare:3-5 {in_an_hour} LINKED"
+  expect_replies(edit desk, [
+    (wall_link, "OK 1,2"),
+    ("bo ACCEPT 1 1", "OK waiting"),
+    ("cy COUNTER 2 1 wall:5-6 FOR spare:3-5 3600", "OK 2 2"),
+    ("ann SHOWLINK 1", "OK 2\n{with_bo}\n{with_cy}"),
+    ("ann ACCEPT 2 2", "OK"),
+    ("ann FOLLOW 4", "OK 6\nEVENT 5 ENDED 1 settled\nEVENT 6 ENDED 2 settled"),
+  ])
+}
+
 test "agreeing reserves no slab" {
   var desk = four_stocked()
   expect_replies(edit desk, [
