@@ -123,7 +123,7 @@ Only its maker is told the terms, workshops or endings of a link's other offers.
 - **That its offer is linked,** though not to how many others. Their numbers are next to its own, so the numbers of its other offers may narrow that down.
 - **Whether the rest are all agreed,** when it accepts. `OK waiting` means that at least one isn't. It isn't told when another is agreed or countered.
 - **That the link is blocked.** `ERR link_blocked` means that the rest are agreed, and that a protected run or the stock limit is in the way. It doesn't say which or whose, but stock and protection are public, so a workshop that watches them may guess.
-- **That the link broke, and when,** but not why. It may guess that too, if a slab was traded or delisted just then, a workshop was removed, or its own first deadline came.
+- **That the link broke, and when,** but not why. It may guess that too, if a slab was traded or delisted just then, a workshop was removed, or the deadline that the link began with came.
 - **Who traded what, once the link settles,** since all of its slabs move at once in the public stock.
 
 It can't find out which of the maker's slabs are in the other offers by asking for them, since only the maker is refused for that.
