@@ -1,8 +1,7 @@
 # Notes
 
 ## Open questions about the spec
-- **Which word ends the `OFFER` line of a linked offer that was agreed, and has since ended?** For now it's `LINKED`, since no acceptance is waiting any more. Its earlier events keep `AGREED`.
-- **Does "each part is checked in turn" cover how its runs are written?** For now the whole `LINK` line is parsed first, as any request is. So a later part's `gap` comes before an earlier part's `not_held`, and doesn't count toward the pace.
+- **May `CONFLICTS` warn of an offer that would end only through terms that the asker can't see?** Its ticket asks for every offer that would end, but with trial offers a workshop could then find out which slabs are in the other offers of someone else's link. Rule 13 forbids that, so for now those warnings are left out.
 
 ## Rules that must always hold
 1. **No slab is traded twice.** I only give a slab that I hold at that moment, however many acceptances arrive at once.
@@ -18,6 +17,9 @@
 11. **A link's swaps settle together or not at all,** even through a crash or simultaneous requests. None stays open once another has ended.
 12. **A link only settles if both parties of each offer agreed to its latest terms,** and no deadline has passed.
 13. **Only a link's maker is told the terms, workshops or endings of its other offers.**
+14. **Every offer that `CONFLICTS` warns me of would really end** if the one that I asked about settled now.
+15. **I'm always warned of an open offer of mine that shares a slab with that one,** unless they're in the same link.
+16. **Asking for a warning changes nothing.**
 
 ## Other rules
 - The operator gives each workshop its token, and there's no sign-up.
@@ -49,6 +51,7 @@
 
 ### Links
 - A `LINK` has two to eight parts, each to a different workshop, or it's `malformed`. Each is checked in turn as an `OFFER`, and after that a slab in two parts is `repeated_slab`. A refused `LINK` opens nothing and uses no number.
+- The whole `LINK` line is parsed before its parts are checked. So a later part's `gap` comes before an earlier part's `not_held`, and doesn't count toward the pace.
 - Each part counts as one offer toward the quotas and the pace. If the pace hasn't room for all of them, the `LINK` gets `slow_down` and uses none of it.
 - `ACCEPT` of a linked offer makes an ordinary one's checks, apart from the stock limit, even when it's repeated. While another offer of the link isn't agreed, it gets `OK waiting`, and only the first one adds an event. Agreeing reserves no slab.
 - The last acceptance settles the link, and adds no `AGREED` event. It gets `ERR link_blocked`, and isn't remembered, if another of the offers would break a protected run, or if the link would raise any workshop's stock and leave it above 100,000. A protected run can't be shared out among a link's offers.
@@ -56,4 +59,13 @@
 - After the other checks, the maker's `COUNTER` or `ACCEPT` gets `repeated_slab` if those terms name a slab that's in the latest terms of another offer of the link. A refused repeat of an `ACCEPT` leaves the agreement standing. Nobody else is refused for that.
 - When a linked offer ends unsettled, the rest of its link ends in the same step. Each that has a reason of its own ends with that, which is `expired` if only its deadline has passed, and the others as `link_broken`. `ACCEPT`, `COUNTER` and `WITHDRAW` of those get `ERR withdrawn`.
 - A link is over at its earliest deadline. From then on, `ACCEPT`, `COUNTER` or `WITHDRAW` of any of its offers records that if it's still to do, and gets `ERR expired` if that offer's own deadline has passed, or else `ERR withdrawn`.
+- An agreed offer that has ended is shown as `LINKED`. Its earlier events keep `AGREED`.
 - `SHOWLINK` works for the maker alone, also once the link has ended.
+
+### Warnings
+- `CONFLICTS` lists the asker's other open offers that would end if that offer settled on its latest terms, by losing a slab or because their link would break. A linked offer settles along with its link, whose own offers aren't listed.
+- It goes by the asker's own offers alone. So in someone else's link, only the asker's offer counts, whether that link would settle or break.
+- Either party may ask. A protected run, the stock limit, a link that isn't agreed and a slab that's in two of the link's offers don't change the answer.
+- An offer that has ended gets `OK 0`, and one that `SHOW` would refuse gets `ERR no_such_offer`.
+- An overdue offer counts as open until its expiry is recorded, as it does for `OFFERS`. Asking doesn't record that, adds no event and doesn't count toward the pace.
+- `after` only chooses the page. An offer is still listed if the one that would break its link is on an earlier page.
