@@ -17,6 +17,7 @@ pub type Query =
   | offers(after: OfferId?)
   | show(OfferId)
   | show_link(OfferId)
+  | conflicts(id: OfferId, after: OfferId?)
 
 pub type Command =
   | list(Run)
@@ -59,6 +60,8 @@ pub fn parse(line: [u8]) -> Request {
     ["OFFERS", after] => :query(:offers(parse_offer_id(after)))
     ["SHOW", id] => :query(:show(parse_offer_id(id)))
     ["SHOWLINK", id] => :query(:show_link(parse_offer_id(id)))
+    ["CONFLICTS", id] => :query(:conflicts(parse_offer_id(id), none))
+    ["CONFLICTS", id, after] => :query(:conflicts(parse_offer_id(id), parse_offer_id(after)))
     ["FOLLOW", seen] => :follow(parse_digits(seen))
     [word, ..] if is_command(word) => fail Refusal.malformed
     else => fail Refusal.unknown_command
@@ -67,7 +70,8 @@ pub fn parse(line: [u8]) -> Request {
 
 fn is_command(word: Str) -> Bool {
   word is "LIST" | "DELIST" | "PROTECT" | "UNPROTECT" | "OFFER" | "COUNTER" | "ACCEPT" | "WITHDRAW"
-    | "LINK" | "WORKSHOPS" | "STOCK" | "BLOCK" | "OFFERS" | "SHOW" | "SHOWLINK" | "FOLLOW"
+    | "LINK" | "WORKSHOPS" | "STOCK" | "BLOCK" | "OFFERS" | "SHOW" | "SHOWLINK" | "CONFLICTS"
+    | "FOLLOW"
 }
 
 // Reads "workshop lots FOR lots AND workshop lots FOR lots … seconds".

@@ -6,6 +6,7 @@ import ./replies
 import ./slabs { SlabId }
 import ./state { State }
 import ./stock { Stock }
+import ./warning
 
 const slabs_per_page = 1_000
 const offers_per_page = 100
@@ -20,6 +21,8 @@ pub fn run(state: State, workshops: [Text], caller: Workshop, query: Query) -> T
     :show(id) => replies.shown([state.book.find(caller, id) else fail Refusal.no_such_offer])
     :show_link(id) =>
       replies.shown(state.book.find_link(caller, id) else fail Refusal.no_such_offer)
+    :conflicts(id, after) =>
+      replies.offers(warning.list(state.book, caller, id, after, offers_per_page))
   }
 }
 

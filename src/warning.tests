@@ -1,0 +1,103 @@
+import ./desk { Desk }
+
+fn stocked() -> Desk {
+  var desk = Desk { workshops: ["ann", "bo", "cy", "di"] }
+  desk.prepare(["ann LIST onyx:1-9", "bo LIST jade:1-9", "cy LIST tufa:1-9", "di LIST opal:1-9"])
+  desk
+}
+
+// Returns the numbers of the offers that a workshop is warned of.
+fn warned(edit desk: Desk, who: Str, arguments: Str) -> Text {
+  reply = desk.send("{who} CONFLICTS {arguments}")
+  lines = reply.lines()
+  expect lines[0] == "OK {lines.size - 1}"
+  lines[1..].map(line => line.words().list()[1]).join(" ")
+}
+
+test "each party is warned of its own offers that share a slab, by their latest terms" {
+  var desk = stocked()
+  desk.prepare([
+    "ann OFFER bo onyx:2-3 FOR jade:2-3 60",
+    "cy OFFER ann tufa:1 FOR onyx:9,onyx:3-4 60",
+    "cy OFFER bo tufa:1 FOR jade:1-2 60",
+    "bo OFFER ann jade:3 FOR onyx:2 60",
+    "ann OFFER bo onyx:1,onyx:4 FOR jade:1,jade:4 60",
+  ])
+  expect (warned(edit desk, "ann", "1"), warned(edit desk, "bo", "1")) == ("2 4", "3 4")
+  expect desk.send("bo CONFLICTS 1 3")
+    == "OK 1\nOFFER 4 1 bo jade:3 FOR ann onyx:2 UNTIL 1970-01-01T00:01:00.000Z"
+
+  desk.prepare(["bo COUNTER 1 1 jade:9 FOR onyx:4 60"])
+  expect (warned(edit desk, "ann", "1"), warned(edit desk, "bo", "1")) == ("2 5", "5")
+}
+
+test "an offer that has ended has no conflicts, and someone else's is refused" {
+  var desk = stocked()
+  desk.prepare(["ann OFFER bo onyx:1 FOR jade:1 60", "ann OFFER cy onyx:1 FOR tufa:1 60"])
+  expect desk.send("cy CONFLICTS {each(0, 1, 3)}") == "ERR no_such_offer"
+  desk.prepare(["bo WITHDRAW 1"])
+  expect desk.send("ann CONFLICTS {each(1, 2)}") == "OK 0"
+  expect desk.send("cy CONFLICTS 1") == "ERR no_such_offer"
+}
+
+test "bad arguments are refused" {
+  var desk = stocked()
+  arguments = each("", "x", "-1", "1 x", "1 -1", "1 2 3", "99999999999999999999")
+  expect desk.send("ann CONFLICTS {arguments}") == "ERR malformed"
+}
+
+test "a link's maker is warned of all of a link that would break, on whichever page" {
+  var desk = stocked()
+  desk.prepare([
+    "ann LINK bo onyx:1 FOR jade:1 AND cy onyx:2 FOR tufa:1 AND di onyx:3 FOR opal:1 60",
+    "ann OFFER di onyx:3 FOR opal:9 60",
+    "ann OFFER bo onyx:1-2 FOR jade:9 60",
+  ])
+
+  // Offer 3 would end without losing its slab, so offer 4 would stay open.
+  expect warned(edit desk, "ann", "5") == "1 2 3"
+  expect warned(edit desk, "ann", "5 2") == "3"
+  expect warned(edit desk, "ann", "5 3") == ""
+}
+
+test "a link's maker is warned of what all of its swaps would end, though not of the link itself" {
+  var desk = stocked()
+  desk.prepare([
+    "ann LINK bo onyx:1 FOR jade:1 AND cy onyx:2 FOR tufa:1 60",
+    "di OFFER ann opal:1 FOR onyx:2 60",
+    "ann LINK bo onyx:8 FOR jade:1 AND di onyx:9 FOR opal:2 60",
+  ])
+  if each(false, true) { desk.prepare(["cy COUNTER 2 1 tufa:1 FOR onyx:1-2 60"]) }
+  expect warned(edit desk, "ann", each("1", "2")) == "3 4 5"
+}
+
+test "a workshop isn't warned of what only the rest of someone else's link would end" {
+  var desk = stocked()
+  desk.prepare([
+    "ann LINK bo onyx:1 FOR jade:1 AND cy onyx:2 FOR tufa:1 60",
+    "bo OFFER ann jade:8 FOR onyx:2 60",
+    "bo OFFER ann jade:9 FOR onyx:1 60",
+  ])
+  expect (warned(edit desk, "ann", "1"), warned(edit desk, "bo", "1")) == ("3 4", "4")
+  expect (warned(edit desk, "ann", "3"), warned(edit desk, "bo", "3")) == ("1 2", "")
+  expect (warned(edit desk, "ann", "4"), warned(edit desk, "bo", "4")) == ("1 2", "1")
+}
+
+test "a protected run or the stock limit doesn't change the warning" {
+  var desk = stocked()
+  desk.prepare(["bo OFFER ann jade:1-2 FOR onyx:1 60", "ann OFFER cy onyx:1 FOR tufa:1 60"])
+  if each(false, true) { desk.fill("ann", 99_991) } else { desk.prepare(["ann PROTECT onyx:1-2"]) }
+  expect desk.send("ann ACCEPT 1 1").starts_with("ERR ")
+  expect warned(edit desk, "ann", "1") == "2"
+}
+
+test "an overdue offer counts until its expiry is recorded, which asking doesn't do" {
+  var desk = stocked()
+  desk.prepare(["ann OFFER bo onyx:1 FOR jade:1 1", "ann OFFER cy onyx:1 FOR tufa:1 60"])
+  desk.now += 1s
+  expect (warned(edit desk, "ann", "1"), warned(edit desk, "ann", "2")) == ("2", "1")
+  expect desk.send("ann FOLLOW 2") == "OK 2"
+
+  desk.record_expiries()
+  expect (warned(edit desk, "ann", "1"), warned(edit desk, "ann", "2")) == ("", "")
+}
