@@ -18,10 +18,18 @@ fn expect_same_history(edit desk: Desk, model: Model, who: Str) {
   }
 }
 
+// Has a workshop ask about one of the latest offers, which are the likeliest to be open.
+fn expect_same_warning(edit desk: Desk, model: Model, edit rng: random.Rng) {
+  who = model.parties[rng.below(model.parties.size)]
+  id = max(model.offer_count() - rng.below(6), 0)
+  after = if rng.below(3) == 0 { max(model.offer_count() - rng.below(6), 0) } else { 0 }
+  expect desk.send("{who} CONFLICTS {id} {after}") == model.conflicts(who, id, after)
+}
+
 // Returns the model as it ends up.
 fn trade_at_random(seed: u64, take model: Model) -> Model {
   parties = copy model.parties
-  var rng = random.new(seed), desk = Desk { workshops: parties }
+  var rng = random.new(seed), desk = Desk { workshops: parties }, questions = random.new(~seed)
   for _ in 0..400 {
     seen = parties.map(who => model.event_count(who))
 
@@ -45,6 +53,7 @@ fn trade_at_random(seed: u64, take model: Model) -> Model {
       for i, who in parties { expect_same_view(edit desk, model, who, seen[i]) }
     }
 
+    expect_same_warning(edit desk, model, edit questions)
     model.second += 1
     desk.now += 1s
   }

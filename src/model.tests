@@ -230,6 +230,30 @@ pub fn Model.show_link(self, who: Str, id: Int) -> Text {
   "ERR no_such_offer"
 }
 
+// Tries the swaps on a copy, in which the deals that the asker can't see name no slab.
+pub fn Model.conflicts(self, who: Str, id: Int, after: Int) -> Text {
+  if @deals.get(id - 1) is not some(asked) or not asked.is_with(who) { return "ERR no_such_offer" }
+  if not @deals[id - 1].is_open() { return "OK 0" }
+
+  together = @together(id - 1)
+  traded = together.filter(i => @deals[i].is_with(who)).flat_map(i => @deals[i].pieces())
+  var trial = Model { deals: @deals }
+  for i in together { trial.end(i, "settled") }
+  trial.end_each((_, deal) => {
+    only_if(deal.is_with(who) and deal.pieces().any(it => traded.has(it)), "slab_traded")
+  })
+
+  var lines = List<Text>()
+  for at, deal in @deals {
+    would_end = deal.is_open() and not trial.deals[at].is_open()
+    if would_end and deal.is_with(who) and not together.has(at) and at + 1 > after {
+      lines.append(deal.lines(at))
+    }
+  }
+
+  listing(lines.first_items(100))
+}
+
 pub fn Model.event_count(self, who: Str) -> Int { @feeds.get(who)?.size else 0 }
 
 pub fn Model.follow(self, who: Str, seen: Int) -> Text {

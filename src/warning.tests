@@ -1,4 +1,6 @@
+import random
 import ./desk { Desk }
+import ./model { Model }
 
 fn stocked() -> Desk {
   var desk = Desk { workshops: ["ann", "bo", "cy", "di"] }
@@ -100,4 +102,52 @@ test "an overdue offer counts until its expiry is recorded, which asking doesn't
 
   desk.record_expiries()
   expect (warned(edit desk, "ann", "1"), warned(edit desk, "ann", "2")) == ("", "")
+}
+
+// Returns the numbers of a workshop's open offers.
+fn open_offers(edit desk: Desk, who: Str) -> List<Text> {
+  desk.send("{who} OFFERS").lines()[1..].map(line => Text(line.words().list()[1]))
+}
+
+// Checks a party's warning against what the settlement then did. Returns how many offers it named.
+fn expect_true_warning(edit before: Desk, edit after: Desk, who: Str, id: Str) -> Int {
+  warning = warned(edit before, who, id).words().map(word => Text(word))
+  ended = open_offers(edit before, who).filter(other => {
+    shown = after.send("{who} SHOW {other}")
+    shown.contains("\nENDED ") and not shown.ends_with(" settled")
+  })
+
+  expect warning.all(other => ended.has(other))
+  for missed in ended.filter(other => not warning.has(other)) {
+    expect is_guest(edit before, who, id) or is_guest(edit before, who, missed)
+  }
+
+  warning.size
+}
+
+// Whether this offer is in a link that another workshop made.
+fn is_guest(edit desk: Desk, who: Str, id: Str) -> Bool {
+  not desk.send("{who} SHOW {id}").ends_with("Z")
+    and desk.send("{who} SHOWLINK {id}") == "ERR no_such_offer"
+}
+
+test "in random trading a warning comes true, and misses nothing outside of others' links" {
+  set_time_limit(120s)
+  var warned_count = 0
+  for seed in 0..60 {
+    var rng = random.new(u64(seed)), model = Model.with_links()
+    var desk = Desk { workshops: model.parties }
+    for _ in 0..400 {
+      step = model.step(edit rng)
+      var before = copy desk
+      reply = desk.send("{step.who} {step.request}")
+      if step.request.words().list()[..] is ["ACCEPT", id, _] and reply == "OK" {
+        for who in model.parties.filter(it => open_offers(edit before, it).has(id)) {
+          warned_count += expect_true_warning(edit before, edit desk, who, id)
+        }
+      }
+    }
+  }
+
+  expect warned_count > 500  // Fewer would mean that the requests no longer reach the hard part.
 }
