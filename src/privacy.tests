@@ -59,6 +59,7 @@ fn Worlds.take_step(edit self, step: Step) -> Bool {
 // offers stay open.
 fn Worlds.probe_offer(edit self, id: Int) {
   @expect_same("cy SHOW {id}")
+  @expect_same("cy CONFLICTS {id}")
   for request in [
     "WITHDRAW {id}",
     "ACCEPT {id} 1",
@@ -123,6 +124,15 @@ test "a workshop isn't sent the offers or events of one whose name begins with i
   expect desk.send("ann FOLLOW 1") == "OK 2\nEVENT 2 ENDED 2 withdrawn ann"
 }
 
+// Cy makes a trial offer, and asks whether it and offer 2 would end each other. Returns the replies
+// without the trial's number, which counts the link's offers.
+fn warnings_of_trial(take desk: Desk, offer: Str) -> List<Text> {
+  reply = desk.send("cy OFFER {offer} 60")
+  ["OK", id, _] = reply.words().list()[..] else panic("the trial offer is sound")
+  replies: List<Text> = [desk.send("cy CONFLICTS {id}"), desk.send("cy CONFLICTS 2")]
+  replies.map(it => it.replace("OFFER {id} ", "OFFER trial "))
+}
+
 // Ann links offer 2, to Cy, with others. Returns all that Cy is sent as those are negotiated and
 // end.
 fn seen_of_link(link: Str, haggling: [Text], ending: Str) -> List<Text> {
@@ -131,6 +141,12 @@ fn seen_of_link(link: Str, haggling: [Text], ending: Str) -> List<Text> {
   desk.prepare(["ann LINK {link} 60"])
   for line in haggling { desk.prepare([line]) }
   desk.prepare(["cy COUNTER 2 1 tufa:1 FOR onyx:2 600", "ann COUNTER 2 2 onyx:2 FOR tufa:2 600"])
+  for (holder, block) in [("ann", "onyx"), ("bo", "jade"), ("di", "opal")] {
+    for slab in 1..=9 {
+      seen.append(warnings_of_trial(copy desk, "{holder} tufa:9 FOR {block}:{slab}"))
+    }
+  }
+
   for has_ended in [false, true] {
     match (has_ended, ending) {
       (false, _) => {}
@@ -153,7 +169,7 @@ fn seen_of_link(link: Str, haggling: [Text], ending: Str) -> List<Text> {
 
     for request in ["ACCEPT 2 3", "OFFERS", "FOLLOW 0"] { seen.push(desk.send("cy {request}")) }
     for id in 0..=4 {
-      for verb in ["SHOW", "SHOWLINK"] { seen.push(desk.send("cy {verb} {id}")) }
+      for verb in ["SHOW", "SHOWLINK", "CONFLICTS"] { seen.push(desk.send("cy {verb} {id}")) }
     }
   }
 
