@@ -162,7 +162,7 @@ fn sorted_once_each(ids: [OfferId]) -> List<OfferId> {
 fn Book.link_offers(self, id: OfferId) -> List<OfferId> {
   claim every other: OfferId { result.has(other) == @is_linked(id, other) }
 
-  link = @open.get(id)?.link else return []
+  some(some(link)) = @open.read(id, open => open.link) else return []
   link.offers()
 }
 

@@ -4,6 +4,8 @@ import ./book { Book }
 import ./names { Workshop }
 import ./negotiation { Negotiation, OfferId }
 import ./refusal { Refusal }
+import ./slab_set { SlabSet }
+import ./terms { Terms }
 
 // Returns a page of the caller's offers that would end if this one settled.
 pub fn list(
@@ -25,11 +27,17 @@ fn find(book: Book, caller: Workshop, id: OfferId) -> List<OfferId> {
   own = Set.of(book.open.all_with_key(it => it.party, caller).keys())
   settling = book.with_links([id])
   swaps = book.terms_of(settling.filter(other => own.has(other)))
+
+  // Comparing each offer's lots with each of a link's would keep other workshops waiting.
+  traded = SlabSet.of(swaps.flat_map(swap => swap.offered.lots + swap.wanted.lots))
   losing_a_slab = own.keys().filter(other => {
-    not settling.has(other)
-      and book.open.get(other) is some(open)
-      and swaps.any(swap => swap.shares_slab(open.terms))
+    not settling.has(other) and book.open.read(other, open => names_any(open.terms, traded)) == true
   })
 
   book.with_links(losing_a_slab).filter(other => own.has(other))
+}
+
+fn names_any(terms: Terms, set: SlabSet) -> Bool {
+  terms.offered.lots.any(lot => set.overlaps(lot))
+    or terms.wanted.lots.any(lot => set.overlaps(lot))
 }

@@ -5,11 +5,18 @@ Requests take turns on one core, and most aren't rationed, so none may cost much
 whole block does. This compares the server's processor time, which a busy machine or a slow disk
 hardly changes.
 """
-from harness import TRADERS, Client, fill_stock, list_largest_side, open_largest_link, running
+import itertools
+
+from harness import NAMES, TRADERS, Client, fill_stock, list_largest_side, open_largest_link, running
 
 ROUNDS = 50
 MAX_RATIO = 4
 WHOLE_BLOCK = [("LIST whole:1-999", "OK"), ("DELIST whole:1-999", "OK")]
+LISTINGS = ["WORKSHOPS", "STOCK", "BLOCK", "OFFERS", "SHOW", "SHOWLINK", "CONFLICTS"]
+
+# These ask for warnings. Each has its own number of blocks to spread the lots over, and size of lot.
+ASKERS = {"many-blocks": (800, 20), "full-blocks": (40, 20), "two-blocks": (2, 1)}
+ASKED = [f"asked-{i}" for i in range(28)]
 
 
 def ticks_used(server):
@@ -25,7 +32,7 @@ def measure(server, client, exchange):
         for request, expected in exchange:
             reply = client.send(request)
             assert reply.startswith(expected), (request[:80], reply)
-            if request.split()[0] in ["WORKSHOPS", "STOCK", "BLOCK", "OFFERS", "SHOW", "SHOWLINK"]:
+            if request.split()[0] in LISTINGS:
                 for _ in range(int(reply.split()[1])):
                     client.line()
     # Each part of a LINK is rationed as an offer is, and so counts as a request.
@@ -66,11 +73,12 @@ def costliest_requests(ann):
         "COUNTER": [(f"COUNTER 1 1 {swap}", "ERR breaks_run")],
         "ACCEPT": [("ACCEPT 1 1", "ERR breaks_run")],
         "WITHDRAW": [("WITHDRAW 1001", "ERR no_such_offer")],
-        "WORKSHOPS": [("WORKSHOPS", "OK 43")],
+        "WORKSHOPS": [("WORKSHOPS", "OK 74")],
         "STOCK": [("STOCK ann", "OK 1000")],
         "BLOCK": [("BLOCK kept", "OK 999")],
         "OFFERS": [("OFFERS 900", "OK 100")],
         "SHOW": [("SHOW 1", "OK 1")],
+        "CONFLICTS": [("CONFLICTS 1", "OK 100")],
         "FOLLOW": [("FOLLOW 1000", "OK 1000")],
     }
 
@@ -106,7 +114,41 @@ def costliest_link_requests(bo):
     yield "ACCEPT blocked by the limit", [(f"ACCEPT {ids[-1]} 3", "ERR link_blocked")]
 
 
-with running() as server:
+def scattered_sides(prefix, block_count, size):
+    """Returns a function that lists a workshop's next side: 50 lots of that size, in those blocks."""
+    used = itertools.count()
+
+    def list_side(name):
+        client, lots = Client(name), []
+        for at in itertools.islice(used, 50):
+            first = at // block_count * size + 1
+            block = f"{prefix}-{at % block_count}".rjust(32, "x")
+            lots.append(f"{block}:{first}-{first + size - 1}")
+            client.ok(f"LIST {lots[-1]}")
+        return ",".join(lots)
+
+    return list_side
+
+
+def costliest_warning(name, list_side):
+    """Has a workshop ask about its largest link, while it's in 992 more of the largest offers.
+
+    Only the last lot of the last 100 is in the link, so every lot has to be looked at.
+    """
+    maker, partners, others = Client(name), ASKED[:8], ASKED[8:]
+    own = [list_side(name) for _ in partners]
+    ids = open_largest_link(maker, partners, own, [list_side(partner) for partner in partners])
+    spare = list_side(name)
+    shared = spare.rpartition(",")[0] + "," + own[-1].rpartition(",")[2]
+    wanted = [spare] * 892 + [shared] * 100
+    for i, other in enumerate(others):
+        client, side = Client(other), list_side(other)
+        for lots in wanted[50 * i : 50 * i + 50]:
+            client.ok(f"OFFER {name} {side} FOR {lots} 600")
+    return maker, [(f"CONFLICTS {ids[0]}", "OK 100")]
+
+
+with running(names=NAMES + list(ASKERS) + ASKED) as server:
     ann, bo = Client("ann"), Client("bo")
     yardstick = measure(server, ann, WHOLE_BLOCK)
     ratios = {
@@ -114,6 +156,9 @@ with running() as server:
         for client, requests in [(ann, costliest_requests(ann).items()), (bo, costliest_link_requests(bo))]
         for name, exchange in requests
     }
+    for name, (block_count, size) in ASKERS.items():
+        client, exchange = costliest_warning(name, scattered_sides(name, block_count, size))
+        ratios[f"CONFLICTS in {name}"] = round(measure(server, client, exchange) / yardstick, 1)
     print(ratios)
     too_costly = {name: ratio for name, ratio in ratios.items() if ratio > MAX_RATIO}
     assert not too_costly, too_costly
