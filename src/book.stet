@@ -140,6 +140,7 @@ fn Book.has_expired(self, id: OfferId, now: Moment) -> Bool {
 // numbers. Their parties see that order, so it mustn't depend on how they were found.
 pub fn Book.with_links(self, ids: [OfferId]) -> List<OfferId> {
   claim every id: OfferId { result.has(id) == @goes_with(ids, id) }
+  claim is_ascending(result)
 
   linked = ids.flat_map(id => @link_offers(id))
   prove every id: OfferId {
@@ -152,10 +153,15 @@ pub fn Book.with_links(self, ids: [OfferId]) -> List<OfferId> {
 
 fn sorted_once_each(ids: [OfferId]) -> List<OfferId> {
   claim every id: OfferId { result.has(id) == ids.has(id) }
+  claim is_ascending(result)
 
   var sorted = ids.sorted()
   sorted.dedup()
   sorted
+}
+
+pub spec fn is_ascending(ids: [OfferId]) -> Bool {
+  every i in 0..ids.size, j in 0..i { ids[j] < ids[i] }
 }
 
 // Returns all of the offers of an open offer's link. An ordinary offer has none.

@@ -9,6 +9,7 @@ import ./settlement { is_clear }
 import ./slabs { Run }
 import ./state { State }
 import ./trading { Part, Proposal }
+import ./warning
 
 // All that a request is run with, apart from the state.
 pub data Call { workshops: List<Text>, caller: Workshop, now: Moment }
@@ -78,6 +79,7 @@ pub fn query_reveals_nothing(a: State, b: State, call: Call, query: Query) -> Pr
   is_same = match query {
     :show(id) => same_show(a, b, call, id)
     :show_link(id) => same_show_link(a, b, call, id)
+    :conflicts(id, after) => same_conflicts(a, b, call, id, after)
     else => call.ask(a, query) == call.ask(b, query)
   }
 
@@ -132,6 +134,26 @@ fn same_show_link(a: State, b: State, call: Call, id: OfferId) -> Bool {
   }
 
   call.ask(a, :show_link(id)) == call.ask(b, :show_link(id))
+}
+
+fn same_conflicts(a: State, b: State, call: Call, id: OfferId, after: OfferId?) -> Bool {
+  claim if look_alike(a, b, call.caller) { result }
+
+  prove if look_alike(a, b, call.caller) {
+    a.book.standing(call.caller, id) == b.book.standing(call.caller, id)
+  }
+
+  spec is_answered = look_alike(a, b, call.caller) and a.book.standing(call.caller, id) is not none
+  (in_a, in_b) = (warning.find(a.book, call.caller, id), warning.find(b.book, call.caller, id))
+  prove if is_answered { identical(in_a, in_b) } by {
+    warning.goes_by_own_offers(a.book, b.book, call.caller, id)
+    same_members_sorted(in_a, in_b, (x, y) => x < y)
+  }
+
+  page_a = warning.list(a.book, call.caller, id, after, queries.offers_per_page)
+  page_b = warning.list(b.book, call.caller, id, after, queries.offers_per_page)
+  prove if is_answered { identical(page_a, page_b) }
+  call.ask(a, :conflicts(id, after)) == call.ask(b, :conflicts(id, after))
 }
 
 fn same_list(a: State, b: State, call: Call, run: Run) -> Bool {

@@ -9,7 +9,7 @@ import ./stock { Stock }
 import ./warning
 
 const slabs_per_page = 1_000
-const offers_per_page = 100
+pub const offers_per_page = 100
 
 // Returns the reply. `workshops` are those that have a token.
 pub fn run(state: State, workshops: [Text], caller: Workshop, query: Query) -> Text {
@@ -21,8 +21,10 @@ pub fn run(state: State, workshops: [Text], caller: Workshop, query: Query) -> T
     :show(id) => replies.shown([state.book.find(caller, id) else fail Refusal.no_such_offer])
     :show_link(id) =>
       replies.shown(state.book.find_link(caller, id) else fail Refusal.no_such_offer)
-    :conflicts(id, after) =>
+    :conflicts(id, after) => {
+      if state.book.find(caller, id) is none { fail Refusal.no_such_offer }
       replies.offers(warning.list(state.book, caller, id, after, offers_per_page))
+    }
   }
 }
 

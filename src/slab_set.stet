@@ -1,23 +1,45 @@
 // A set of slabs that's asked about a run at a time, with one lookup for each.
 import ./names { Block }
-import ./slabs { Run, SlabId }
+import ./slabs { Number, Run, SlabId }
 
 // A block has a mark for each slab, at that slab's number.
 pub type SlabSet { blocks: Map<Block, [Bool; 1_000]> }
 
-pub fn SlabSet.of(runs: [Run]) -> SlabSet {
-  var set = SlabSet { blocks: Map() }
-  for run in runs { set.add(run) }
-  set
+pub spec fn SlabSet.has(self, slab: SlabId) -> Bool {
+  @blocks.get(slab.0) is some(marks) and marks[slab.1]
+}
+
+pub fn SlabSet.new() -> SlabSet { SlabSet { blocks: Map() } }
+
+pub fn SlabSet.add_all(edit self, runs: [Run]) {
+  claim every slab: SlabId {
+    @has(slab) == ((old self).has(slab) or any run in runs { run.has(slab) })
+  }
+
+  for done, next in runs {
+    invariant every slab: SlabId {
+      @has(slab) == ((old self).has(slab) or any run in runs[..done] { run.has(slab) })
+    }
+
+    @add(next)
+  }
 }
 
 fn SlabSet.add(edit self, run: Run) {
+  claim every slab: SlabId { @has(slab) == ((old self).has(slab) or run.has(slab)) }
+
   edit marks = @blocks.get_or_insert(run.block, [false; 1_000])
   for number in run.first..run.last + 1 { marks[number] = true }
 }
 
 pub fn SlabSet.overlaps(self, run: Run) -> Bool {
-  @blocks.get(run.block) is some(marks) and marks[run.first..run.last + 1].has(true)
+  claim result == any slab: SlabId { @has(slab) and run.has(slab) }
+
+  marks = @blocks.get(run.block) else return false
+  at = marks[run.first..run.last + 1].find(true) else return false
+  spec shared: SlabId = (run.block, Number(run.first + at))
+  prove @has(shared) and run.has(shared)
+  true
 }
 
 test "a run overlaps the set exactly when it overlaps one of its runs" {
@@ -31,5 +53,7 @@ test "a run overlaps the set exactly when it overlaps one of its runs" {
   first = each(1, 2, 3, 4, 6, 7, 998, 999)
   last = min(first + each(0, 1, 998), 999)
   run = Run { block: Block(each("onyx", "jade", "tufa")), first, last }
-  expect SlabSet.of(runs).overlaps(run) == runs.any(it => it.overlaps(run))
+  var set = SlabSet()
+  set.add_all(runs)
+  expect set.overlaps(run) == runs.any(it => it.overlaps(run))
 }
