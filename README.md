@@ -52,6 +52,30 @@ Each part is a negotiation between the link's maker and one workshop. Its line e
 
 When one offer ends unsettled, they all do. Had Cy sent `WITHDRAW 2`, Ann would have been sent `ENDED 1 link_broken` and `ENDED 2 withdrawn cy`, and Bo just the first. NOTES.md has the finer rules.
 
+## Asking what a swap would end
+`CONFLICTS` lists your other open offers that would end if an offer settled on its latest terms, because they'd lose a slab or their link would break. On a new exchange:
+
+    ann> LIST spare:1-9                          OK
+    bo>  LIST wall:1-2                           OK
+    cy>  LIST wall:5-6                           OK
+    di>  LIST opal:1                             OK
+    ann> LINK bo spare:1-2 FOR wall:1-2
+           AND cy spare:3-4 FOR wall:5-6 3600    OK 1,2
+    di>  OFFER ann opal:1 FOR spare:4 3600       OK 3 1
+    ann> CONFLICTS 3                             OK 2
+                                                 OFFER 1 1 ann spare:1-2 FOR bo wall:1-2 UNTIL … LINKED
+                                                 OFFER 2 1 ann spare:3-4 FOR cy wall:5-6 UNTIL … LINKED
+    ann> CONFLICTS 1                             OK 1
+                                                 OFFER 3 1 di opal:1 FOR ann spare:4 UNTIL …
+
+Either party may ask, whether or not the offer could settle just now, and asking changes nothing. A linked offer settles along with its link, so that link's own offers aren't listed. An offer that has ended gets `OK 0`. The warning is of how things stand, and a later offer or counteroffer can change it.
+
+**The warning can be incomplete if you're in a link that another workshop made.** That link's other offers are private, so the warning goes by your own offers alone. You aren't warned:
+- of an offer of yours that would end only through the slabs of those other offers, when you ask about your offer in that link
+- that your offer in that link would end because one of those others loses a slab, when you ask about any other offer
+
+You're always warned of an offer that shares a slab with the one that you ask about, unless they're in the same link. Among ordinary offers and the links that you made yourself, nothing is missed.
+
 ## For the operator
 **Removing a workshop.** Restart without it in `WORKSHOPS`. Before anyone is served, each of its open negotiations ends as `workshop_removed`, or as `expired` if its deadline has passed, and any link that one is in ends with it. If that can't be saved, the server exits with 1. The workshop keeps its slabs, protection and events, and finds them if you put it back. Its ended offers stay ended.
 
@@ -98,6 +122,7 @@ A request is one line of words, and requests are answered in order. The reply is
 | `OFFERS [offer]` | Lists up to 100 of your open offers, after that one | `OFFER` lines |
 | `SHOW offer` | Lists one of your offers, and how it ended if it has | `OFFER` and `ENDED` lines |
 | `SHOWLINK offer` | Lists all of the offers of that one's link, as `SHOW` would, if you made it | `OFFER` and `ENDED` lines |
+| `CONFLICTS offer [after]` | Lists up to 100 of your other open offers that would end if that one settled, after the number `after` | `OFFER` lines |
 | `FOLLOW number` | Sends your events after that number, and then each new one | `OK latest-number` |
 
     WORKSHOP name
@@ -126,7 +151,7 @@ Only its maker is told the terms, workshops or endings of a link's other offers.
 - **That the link broke, and when,** but not why. It may guess that too, if a slab was traded or delisted just then, a workshop was removed, or the deadline that the link began with came.
 - **Who traded what, once the link settles,** since all of its slabs move at once in the public stock.
 
-It can't find out which of the maker's slabs are in the other offers by asking for them, since only the maker is refused for that.
+It can't find out which of the maker's slabs are in the other offers by asking for them, since only the maker is refused for that, or with `CONFLICTS`, which doesn't look at them.
 
 ## What's proved
 These hold for every input, taking the store library at its word. They begin at a parsed request, with its caller and its time. They say nothing of a request that panics, or of data that this server didn't write.
@@ -149,6 +174,12 @@ These hold for every input, taking the store library at its word. They begin at 
 - An acceptance of a linked offer needs all that an ordinary one does, apart from room in the stock. The maker's is then refused if the terms share a slab with another of the link's offers. While another isn't agreed, all that changes is that this one is.
 - The last acceptance is refused as `link_blocked`, and changes nothing, exactly when one of the swaps can't be made or the stock limit forbids a workshop's net change. Otherwise it makes all of the swaps, as above, and no slab is in two of them.
 - An offer only settles before its deadline, and if the workshop that its latest terms were put to has accepted them. A counteroffer cancels an agreement.
+
+**Warnings** (src/warning.stet and src/warning_rules.stet)
+- Every offer that a workshop is warned of is an open one of its own, and ends unsettled if an acceptance then settles the offer that it asked about.
+- It's warned of each of its open offers that shares a slab with that one, unless they're in the same link. No other offer of its own ends unsettled without a warning, unless that offer or the one that it asked about is in someone else's link.
+- A page has the lowest of those numbers after `after`, in order and once each, with their latest terms, and only leaves one out if it's full. An offer that has ended has none.
+- Asking can't change the stock, an offer or an event, since a query is only given the state to read. That a page holds 100, that `CONFLICTS` refuses just what `SHOW` does and that it doesn't count toward the pace are only tested.
 
 **Removing a workshop**
 - The negotiations that are found at startup are just the open ones with a party that isn't in `WORKSHOPS`, and the rest of their links. Ending them records `expired` for one that's overdue, or else `workshop_removed` for the former and `link_broken` for the rest, and touches no slab and no other negotiation.
@@ -176,4 +207,4 @@ These hold for every input, taking the store library at its word. They begin at 
 - The order of the events within one step, and that it reveals nothing to a third workshop.
 - What rests on the store: that simultaneous requests take effect one at a time, that a refused one's edits are discarded, as a refused `LINK`'s first parts are, and that a swap or a link survives a crash whole or not at all.
 
-The tests compare random trading, with and without links, with a plain model, down to the words and order of each event. They also run it beside an exchange where two workshops negotiate differently, and expect that a third is sent the same in both, as they do for a workshop in a link whose other offers differ. They run the real main through power failures and a failing disk, and race an acceptance with another, with `WITHDRAW`, `COUNTER`, `PROTECT`, `DELIST` and `FOLLOW`, and with its own expiry. They race a link's acceptances with each other, with what would break it and with another link. test/load.py runs the built server with 40 simultaneous acceptances, a race for the last room in a stock, and the largest swap that the limits allow. test/connections.py tries it with half-closed connections and with more than it has room for, and test/cost.py checks that no request, short of a swap or one that ends many offers, costs much more than listing a whole block, where each part of a `LINK` counts as a request. test/cascade.py settles the largest link while it ends 71,872 other offers, which slow/cascade.sh repeats with the largest terms. test/removal.py removes 40 workshops with 20,500 offers, which slow/removal.sh repeats with the largest offers, and test/full.py removes one while memory is full. test/tokens.py starts the server with odd tokens.
+The tests compare random trading, with and without links, with a plain model, down to the words and order of each event and warning, and compare warnings with what settling then ends. They also run it beside an exchange where two workshops negotiate differently, and expect that a third is sent the same in both, as they do for a workshop in a link whose other offers differ. They run the real main through power failures and a failing disk, and race an acceptance with another, with `WITHDRAW`, `COUNTER`, `PROTECT`, `DELIST` and `FOLLOW`, and with its own expiry. They race a link's acceptances with each other, with what would break it and with another link. test/load.py runs the built server with 40 simultaneous acceptances, a race for the last room in a stock, and the largest swap that the limits allow. test/connections.py tries it with half-closed connections and with more than it has room for, and test/cost.py checks that no request, short of a swap or one that ends many offers, costs much more than listing a whole block, where each part of a `LINK` counts as a request. test/cascade.py settles the largest link while it ends 71,872 other offers, which slow/cascade.sh repeats with the largest terms. test/removal.py removes 40 workshops with 20,500 offers, which slow/removal.sh repeats with the largest offers, and test/full.py removes one while memory is full. test/tokens.py starts the server with odd tokens.

@@ -104,6 +104,16 @@ test "an overdue offer counts until its expiry is recorded, which asking doesn't
   expect (warned(edit desk, "ann", "1"), warned(edit desk, "ann", "2")) == ("", "")
 }
 
+test "the warnings in README.md are as they're shown" {
+  var desk = Desk { workshops: ["ann", "bo", "cy", "di"] }
+  desk.prepare(["ann LIST spare:1-9", "bo LIST wall:1-2", "cy LIST wall:5-6", "di LIST opal:1"])
+  desk.prepare([
+    "ann LINK bo spare:1-2 FOR wall:1-2 AND cy spare:3-4 FOR wall:5-6 3600",
+    "di OFFER ann opal:1 FOR spare:4 3600",
+  ])
+  expect (warned(edit desk, "ann", "3"), warned(edit desk, "ann", "1")) == ("1 2", "3")
+}
+
 // Returns the numbers of a workshop's open offers.
 fn open_offers(edit desk: Desk, who: Str) -> List<Text> {
   desk.send("{who} OFFERS").lines()[1..].map(line => Text(line.words().list()[1]))
