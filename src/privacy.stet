@@ -139,10 +139,6 @@ fn same_show_link(a: State, b: State, call: Call, id: OfferId) -> Bool {
 fn same_conflicts(a: State, b: State, call: Call, id: OfferId, after: OfferId?) -> Bool {
   claim if look_alike(a, b, call.caller) { result }
 
-  prove if look_alike(a, b, call.caller) {
-    a.book.standing(call.caller, id) == b.book.standing(call.caller, id)
-  }
-
   spec is_answered = look_alike(a, b, call.caller) and a.book.standing(call.caller, id) is not none
   (in_a, in_b) = (warning.find(a.book, call.caller, id), warning.find(b.book, call.caller, id))
   prove if is_answered { identical(in_a, in_b) } by {

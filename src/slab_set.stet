@@ -16,13 +16,7 @@ pub fn SlabSet.add_all(edit self, runs: [Run]) {
     @has(slab) == ((old self).has(slab) or any run in runs { run.has(slab) })
   }
 
-  for done, next in runs {
-    invariant every slab: SlabId {
-      @has(slab) == ((old self).has(slab) or any run in runs[..done] { run.has(slab) })
-    }
-
-    @add(next)
-  }
+  for next in runs { @add(next) }
 }
 
 fn SlabSet.add(edit self, run: Run) {

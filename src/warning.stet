@@ -59,10 +59,6 @@ pub fn find(book: Book, caller: Workshop, id: OfferId) -> List<OfferId> {
   prove every other: OfferId { own.has(other) == is_own(book, caller, other) }
   settling = book.with_links([id])
   visible = settling.filter(other => own.has(other))
-  prove every other: OfferId {
-    visible.has(other) == (settles_with(book, id, other) and is_own(book, caller, other))
-  }
-
   traded = slabs_of(book, visible)
   prove every slab: SlabId { traded.has(slab) == is_traded(book, caller, id, slab) }
   rivals = own_ids.filter(other => not settling.has(other))

@@ -40,19 +40,6 @@ pub proof fn goes_by_own_offers(a: Book, b: Book, caller: Workshop, id: OfferId)
   claim every other: OfferId {
     is_warned(a, caller, id, other) == is_warned(b, caller, id, other)
   }
-
-  prove every other: OfferId {
-    is_own(a, caller, other) == is_own(b, caller, other)
-      and (not is_own(a, caller, other) or a.open.row(other) == b.open.row(other))
-  }
-
-  prove every slab: SlabId {
-    is_traded(a, caller, id, slab) == is_traded(b, caller, id, slab)
-  }
-
-  prove every other: OfferId {
-    loses_a_slab(a, caller, id, other) == loses_a_slab(b, caller, id, other)
-  }
 }
 
 // A workshop is warned of each of its offers that shares a slab with this one, outside of its link.
@@ -108,7 +95,6 @@ pub fn accept_after_warning(
 
   acceptance = trading.accept(edit state, acceptor, id, seen, now)
   if acceptance is :settled {
-    prove if (old state).is_valid() { is_settlement_of(before, state.book, id, ids, now) }
     proof warning_comes_true(before, state.book, id, ids, now)
     proof warning_misses_nothing(before, state.book, id, ids, now)
   }
