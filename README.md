@@ -207,4 +207,4 @@ These hold for every input, taking the store library at its word. They begin at 
 - The order of the events within one step, and that it reveals nothing to a third workshop.
 - What rests on the store: that simultaneous requests take effect one at a time, that a refused one's edits are discarded, as a refused `LINK`'s first parts are, and that a swap or a link survives a crash whole or not at all.
 
-The tests compare random trading, with and without links, with a plain model, down to the words and order of each event and warning, and compare warnings with what settling then ends. They also run it beside an exchange where two workshops negotiate differently, and expect that a third is sent the same in both, as they do for a workshop in a link whose other offers differ. They run the real main through power failures and a failing disk, and race an acceptance with another, with `WITHDRAW`, `COUNTER`, `PROTECT`, `DELIST` and `FOLLOW`, and with its own expiry. They race a link's acceptances with each other, with what would break it and with another link. test/load.py runs the built server with 40 simultaneous acceptances, a race for the last room in a stock, and the largest swap that the limits allow. test/connections.py tries it with half-closed connections and with more than it has room for, and test/cost.py checks that no request, short of a swap or one that ends many offers, costs much more than listing a whole block, where each part of a `LINK` counts as a request. test/cascade.py settles the largest link while it ends 71,872 other offers, which slow/cascade.sh repeats with the largest terms. test/removal.py removes 40 workshops with 20,500 offers, which slow/removal.sh repeats with the largest offers, and test/full.py removes one while memory is full. test/tokens.py starts the server with odd tokens.
+The tests compare random trading, with and without links, with a plain model, down to the words and order of each event and warning, and compare warnings with what settling then ends. They also run it beside an exchange where two workshops negotiate differently, and expect that a third is sent the same in both, as they do for a workshop in a link whose other offers differ. They run the real main through power failures and a failing disk, and race an acceptance with another, with `WITHDRAW`, `COUNTER`, `PROTECT`, `DELIST` and `FOLLOW`, and with its own expiry. They race a link's acceptances with each other, with what would break it and with another link. test/load.py runs the built server with 40 simultaneous acceptances, a race for the last room in a stock, and the largest swap that the limits allow. test/connections.py tries it with half-closed connections and with more than it has room for, and test/cost.py checks that no request, short of a swap or one that ends many offers, costs much more than listing a whole block, where each part of a `LINK` counts as a request. test/cascade.py asks what the largest link would end, and settles it while it ends 71,872 other offers, which slow/cascade.sh repeats with the largest terms. test/removal.py removes 40 workshops with 20,500 offers, which slow/removal.sh repeats with the largest offers, and test/full.py removes one while memory is full. test/tokens.py starts the server with odd tokens.

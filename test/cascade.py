@@ -34,6 +34,16 @@ def counter_with_largest_terms(name, sides):
             client.ok(f"COUNTER {after} 1 {sides[name]} FOR {sides[maker]} 3600")
 
 
+def expect_warned_of_all_the_rest(name, id):
+    client, after, count = Client(name), 8, 0
+    began = time.monotonic()
+    while page := client.listing(f"CONFLICTS {id} {after}"):
+        assert page == client.listing(f"OFFERS {after}")
+        after, count = page[-1].split()[1], count + len(page)
+    assert client.listing(f"OFFERS {after}") == []
+    print(f"warning {name} of {count} offers took {time.monotonic() - began:.2f} s")
+
+
 def expect_endings(name, reasons):
     client = Client(name)
     assert client.listing("OFFERS") == []
@@ -53,6 +63,8 @@ with running(names=NAMES), ThreadPoolExecutor(16) as pool:
     if "--largest" in sys.argv:
         list(pool.map(lambda name: counter_with_largest_terms(name, sides), ["ann"] + PARTNERS + OUTSIDERS))
 
+    expect_warned_of_all_the_rest("ann", ids[0])
+    expect_warned_of_all_the_rest(PARTNERS[-1], ids[-1])
     for id in ids[:-1]:
         assert ann.ok(f"ACCEPT {id} 2") == ["waiting"]
     began = time.monotonic()
