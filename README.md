@@ -154,7 +154,7 @@ Only its maker is told the terms, workshops or endings of a link's other offers.
 It can't find out which of the maker's slabs are in the other offers by asking for them, since only the maker is refused for that, or with `CONFLICTS`, which doesn't look at them.
 
 ## What's proved
-These hold for every input, taking the store library at its word. They begin at a parsed request, with its caller and its time. They say nothing of a request that panics, or of data that this server didn't write.
+These hold for every input, taking the store library at its word. They're about what the server decides and saves. Reading a request, handing it to the right rule and putting the outcome in the reply are only tested, as is whether an `ACCEPT` says `OK` or `OK waiting`. Nothing is proved of a request that panics, or of data that this server didn't write.
 
 **Each command**
 - An offer is taken exactly when it's to another workshop, both sides are within the size limits and repeat no slab, each could give its slabs now, and the quotas on open offers allow it. A counteroffer needs such terms too, but no room in the quotas, and has to come in time from a party who names the latest revision. From a link's maker, it can't name a slab of the link's other offers.
@@ -170,15 +170,17 @@ These hold for every input, taking the store library at its word. They begin at 
 - Parts that are taken as a run are together just the slabs of one unbroken range of one block. That a real run is never refused is only tested.
 
 **Links**
-- Unless a quota refuses it, a `LINK` is taken exactly when each part could be settled and no slab is in two parts. Otherwise it's refused for its first bad part, or else for the repeated slab. Its offers get the next numbers, in order, as they were proposed.
+- A `LINK` is only taken if each part could be settled and no slab is in two parts. Its offers get the next numbers, in order, as they were proposed.
+- It's only refused for its first bad part, or else for a repeated slab, or as `too_many_offers`. That it gets `too_many_offers` just when a quota is full is only tested.
 - An acceptance of a linked offer needs all that an ordinary one does, apart from room in the stock. The maker's is then refused if the terms share a slab with another of the link's offers. While another isn't agreed, all that changes is that this one is.
-- The last acceptance is refused as `link_blocked`, and changes nothing, exactly when one of the swaps can't be made or the stock limit forbids a workshop's net change. Otherwise it makes all of the swaps, as above, and no slab is in two of them.
+- The last acceptance is refused as `link_blocked`, and changes nothing, exactly when another of the link's swaps can't be made or the stock limit forbids a workshop's net change. Otherwise it makes all of the swaps, as above, and no slab is in two of them.
 - An offer only settles before its deadline, and if the workshop that its latest terms were put to has accepted them. A counteroffer cancels an agreement.
 
 **Warnings** (src/warning.stet and src/warning_rules.stet)
-- Every offer that a workshop is warned of is an open one of its own, and ends unsettled if an acceptance then settles the offer that it asked about.
-- It's warned of each of its open offers that shares a slab with that one, unless they're in the same link. No other offer of its own ends unsettled without a warning, unless that offer or the one that it asked about is in someone else's link.
-- A page has the lowest of those numbers after `after`, in order and once each, with their latest terms, and only leaves one out if it's full. An offer that has ended has none.
+- Every offer that a workshop is warned of is an open one of its own, and would end unsettled if the offer that it asked about settled now.
+- It's warned of each of its open offers that shares a slab with that one, unless they're in the same link.
+- It's warned of every other offer of its own that would end unsettled, unless either of the two offers is in someone else's link.
+- A page lists those offers after the number `after`, in order, once each and with their latest terms. It skips none, and only stops early if it's full. Asking about an offer that has ended lists none.
 - Asking can't change the stock, an offer or an event, since a query is only given the state to read. That a page holds 100, that `CONFLICTS` refuses just what `SHOW` does and that it doesn't count toward the pace are only tested.
 
 **Removing a workshop**
@@ -186,7 +188,7 @@ These hold for every input, taking the store library at its word. They begin at 
 - Once none is left, no command from a remaining workshop opens another, or moves a slab to or from a removed workshop.
 
 **Every change that's saved** (src/state.stet and src/book_rules.stet)
-- One workshop holds all of each protected run, and each side of an open offer holds the slabs that it would give. So a slab that has been traded away is in no open offer.
+- One workshop holds all of each protected run, and each side of an open offer holds the slabs that it would give. So no open offer has a workshop give a slab that it has traded away.
 - Once an offer's ending is recorded it never changes, and no offer's number is given out again.
 - A negotiation keeps its two workshops and its link, and its terms and deadline only change along with a higher revision.
 - A link's offers are all open or have all ended, and if one has settled, they all have.
@@ -194,10 +196,13 @@ These hold for every input, taking the store library at its word. They begin at 
 
 **Reading and privacy** (src/feed.stet and src/privacy.stet)
 - A batch that's read from a workshop's feed has just its next events, in order, with none skipped. Sending those batches to a follower is only tested.
-- The reply to a command or a query, even a refusal, is the same whatever negotiations other workshops have had, given the same stock. The exceptions are a new offer's number, `too_many_offers`, and for a workshop that has an offer in someone else's link, whether a deadline there has passed, whether the rest are agreed and, if so, whether the link is blocked. `OFFERS` is only proved to list none but the caller's own, and the reply to `FOLLOW` is only tested.
+- Beyond what the stock shows, no reply or refusal tells a workshop anything of a negotiation that it isn't in, except for:
+  - a new offer's number, and `too_many_offers`
+  - in someone else's link, whether a deadline there has passed, whether the rest are agreed and, if so, whether the link is blocked
+- That proof leaves out `OFFERS` and `FOLLOW`. `OFFERS` is proved to list none but the caller's own offers, and the reply to `FOLLOW` is only tested.
 
 ## What's only tested
-- Signing in, reading requests and writing replies, and that a request is run as the command that it names, for the right workshop at the right time.
+- Signing in, reading requests and writing replies, and that a request is run as the command or query that it names, for the right workshop at the right time.
 - That the server only starts if every token can sign in, and otherwise shows no token and changes no data.
 - That startup saves all of a removed workshop's endings, in order, before it serves anyone, or else exits with 1.
 - That an offer to an unknown workshop, or with an empty side, is refused, and so is a link with too few or too many parts or with one workshop twice.
