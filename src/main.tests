@@ -985,3 +985,58 @@ test "a warning that's asked for during a swap is from before it or after it" {
     expect replies[2] == before or replies[2] == "OK 0"
   })
 }
+
+// ## Confirming a removal
+
+fn link_two_spares() {
+  restart_with(four)
+  expect_replies([
+    ("ann", "LIST spare:1-2", "OK"),
+    ("bo", "LIST wall:1-2", "OK"),
+    ("bo", "LIST jade:1-4", "OK"),
+    ("cy", "LIST wall:5-6", "OK"),
+    ("ann", "LINK bo spare:1 FOR wall:1-2 AND cy spare:2 FOR wall:5-6 3600", "OK 1,2"),
+  ])
+}
+
+// Expects that the server exits with 2 and shows no token. Returns the words that it logged.
+fn refused_start(members: Str, removed: Str) -> List<Text> {
+  server = scenarios.start_command("{members} REMOVED='{removed}' --listen 127.0.0.1:8090")
+  expect (server.wait_for_exit(10s), server.stdout()) == (2, "")
+  expect not server.stderr().contains("0123456789abcdef")
+  server.stderr().words().map(word => Text(word))
+}
+
+test "a slip in WORKSHOPS ends nothing, and the operator is told who is missing" {
+  with_server(() => {
+    link_two_spares()
+    send_sigterm()
+    for (members, removed, missing) in [
+      (only(["anne", "bo", "cy", "di"]), "", "ann"),
+      (only(["anne", "bo", "di"]), "cy", "ann"),
+      (only(four).replace(",", ";"), "", "bo cy"),
+    ] {
+      words = refused_start(members, removed)
+      expect four.filter(name => words.has(name)).join(" ") == missing and words.has("REMOVED")
+    }
+
+    restart_with(four)
+    expect send("ann", "OFFERS").starts_with("OK 2\n") and send("ann", "FOLLOW 2") == "OK 2"
+  })
+}
+
+test "a removal needs confirming only while the workshop has an open negotiation" {
+  with_server(() => {
+    link_two_spares()
+    start([only(["ann", "bo", "cy"])])
+    expect events_after("ann", 2).is_empty()
+
+    send_sigterm()
+    _ = refused_start(only(four), "cy")
+    _ = refused_start(only(["ann", "bo", "di"]), "Cy")
+    for removed in ["cy,zed", ""] {
+      start([only(["ann", "bo", "di"]), "REMOVED={removed}"])
+      expect events_after("ann", 2) == ["ENDED 1 link_broken", "ENDED 2 workshop_removed"]
+    }
+  })
+}
