@@ -410,9 +410,10 @@ fn only(members: [Text]) -> Text {
   "WORKSHOPS={members.map(name => "{name}:{name}-0123456789abcdef").join(",")}"
 }
 
-// Each of these workshops then has a new connection with its name.
+// Confirms the removal of the others. Each of these then has a new connection with its name.
 fn restart_with(members: [Text]) {
-  start([only(members)])
+  removed = four.filter(name => not members.has(name))
+  start([only(members), "REMOVED={removed.join(",")}"])
   for workshop in members {
     _ = receive(workshop)  // This finds that its old connection has ended.
     sign_in(workshop, workshop)
@@ -1038,5 +1039,51 @@ test "a removal needs confirming only while the workshop has an open negotiation
       start([only(["ann", "bo", "di"]), "REMOVED={removed}"])
       expect events_after("ann", 2) == ["ENDED 1 link_broken", "ENDED 2 workshop_removed"]
     }
+  })
+}
+
+test "whoever is left out, a start ends nothing unless each with a negotiation is confirmed" {
+  with_server(() => {
+    restart_with(four)
+    for workshop in four { expect send(workshop, "LIST {workshop}:1-2") == "OK" }
+
+    // Each workshop has one role: Ann has only written terms, and Bo has only been sent them. Cy's
+    // one open offer is overdue, and Di's has ended.
+    expect_replies([
+      ("ann", "OFFER bo ann:1 FOR bo:1 86400", "OK 1 1"),
+      ("ann", "OFFER cy ann:1 FOR cy:1 600", "OK 2 1"),
+      ("ann", "OFFER di ann:1 FOR di:1 86400", "OK 3 1"),
+      ("di", "WITHDRAW 3", "OK"),
+    ])
+    power_loss()
+    move_clock(1h)
+
+    kept = four.filter(_ => each(true, false))
+    confirmed = four.filter(name => not kept.has(name) and each(true, false))
+    unconfirmed =
+      four.filter(name => name != "di" and not kept.has(name) and not confirmed.has(name))
+    if unconfirmed.is_empty() {
+      start([only(kept), "REMOVED={confirmed.join(",")}"])
+      restart_with(four)
+      is_kept = kept.has("ann") and kept.has("bo")
+      expect events_after("bo", 1).join("") == if is_kept { "" } else { "ENDED 1 workshop_removed" }
+      expect events_after("cy", 1) == ["ENDED 2 expired"]
+    } else {
+      words = refused_start(only(kept), confirmed.join(","))
+      expect four.filter(name => words.has(name)) == unconfirmed
+
+      move_clock(-1h)  // so that only the refused start could have ended Cy's offer
+      restart_with(four)
+      expect events_after("ann", 4).is_empty()
+    }
+  })
+}
+
+test "a bad REMOVED is refused before the data is opened, and isn't shown" {
+  scenarios.run(main, autostart: false, () => {
+    bad = each("Cy", " cy", "", "cy;di", "c".repeat(33), "cy:cy-0123456789abcdef", "bo")
+    removed = each("{bad},zed", "zed,{bad}")
+    expect refused_start(only(["ann", "bo"]), removed).has("REMOVED")
+    expect scenarios.main_host().edit_disk(disk => not disk.is_folder("data"))
   })
 }
