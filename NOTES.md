@@ -20,6 +20,7 @@
 14. **Every offer that `CONFLICTS` warns me of would really end** if the one that I asked about settled now.
 15. **I'm always warned of an open offer of mine that shares a slab with that one,** unless they're in the same link.
 16. **Asking for a warning changes nothing.**
+17. **A start ends no negotiation for a removal that the operator didn't confirm.**
 
 ## Other rules
 - The operator gives each workshop its token, and there's no sign-up.
@@ -39,7 +40,9 @@
 - Anyone may list a slab again once it has been delisted.
 - Every workshop sees all stock. Someone else's offer is refused just as a missing one is.
 - Offers are numbered from 1 across the exchange.
-- At startup, before any request is answered, every open negotiation with a party that isn't in `WORKSHOPS` ends as `workshop_removed`, or as `expired` if its deadline has passed. They're reported in the order of their numbers. `ACCEPT`, `COUNTER` and `WITHDRAW` of one that ended as `workshop_removed` get `ERR withdrawn`.
+- If an open negotiation, even an overdue one, has a party that's in neither `WORKSHOPS` nor `REMOVED`, the server names each such workshop, ends nothing and exits with 2.
+- The server exits with 2, before it opens its data, if a name in `REMOVED` is malformed or is also in `WORKSHOPS`. A space or a stray comma makes it malformed, and a name may be repeated. A malformed name isn't shown, since it may be a token.
+- At startup, before any request is answered, every open negotiation with a party that's in `REMOVED` ends as `workshop_removed`, or as `expired` if its deadline has passed. They're reported in the order of their numbers. `ACCEPT`, `COUNTER` and `WITHDRAW` of one that ended as `workshop_removed` get `ERR withdrawn`.
 - If those endings can't be saved, the server exits with 1 and serves nobody. They're saved about 100 at a time, and a link's together, so a start that fails may have ended the first of them.
 - A removed workshop keeps its slabs, protection and events, and finds them if it's put back. No negotiation can be opened with it meanwhile. Changing a workshop's token ends nothing.
 - The server exits with 2, before it opens its data, if a token is empty, has a space or other ASCII whitespace, or is over 8,186 bytes. The message names the workshop, and never shows the token. Any other ASCII control character is refused too, without the name.

@@ -9,7 +9,7 @@ A TCP server where stone workshops list slabs, protect vein-matched runs, and ne
     echo "ann's token is $ANN, and bo's is $BO"
     WORKSHOPS=ann:$ANN,bo:$BO tmp/main --listen 127.0.0.1:7400 --data data
 
-`WORKSHOPS` names each workshop and its token, and is read at startup. A token is one word of up to 8,186 bytes, so that it fits in a `HELLO` line. Otherwise the server names the workshop and exits with 2. The connection isn't encrypted, so put a TLS proxy in front of it on any network that you don't trust.
+`WORKSHOPS` names each workshop and its token, and is read at startup. A token is one word of up to 8,186 bytes, so that it fits in a `HELLO` line. Otherwise the server names the workshop and exits with 2. Leaving out a workshop that has open negotiations has to be confirmed in `REMOVED` (see "For the operator"). The connection isn't encrypted, so put a TLS proxy in front of it on any network that you don't trust.
 
 Connect with any line-based client, such as `nc 127.0.0.1 7400`. Here Ann and Bo each have a connection, and send their own tokens in place of `$ANN` and `$BO`:
 
@@ -77,11 +77,21 @@ Either party may ask, whether or not the offer could settle just now, and asking
 You're always warned of an offer that shares a slab with the one that you ask about, unless they're in the same link. Among ordinary offers and the links that you made yourself, nothing is missed.
 
 ## For the operator
-**Removing a workshop.** Restart without it in `WORKSHOPS`. Before anyone is served, each of its open negotiations ends as `workshop_removed`, or as `expired` if its deadline has passed, and any link that one is in ends with it. If that can't be saved, the server exits with 1. The workshop keeps its slabs, protection and events, and finds them if you put it back. Its ended offers stay ended.
+**Removing a workshop.** Restart without it in `WORKSHOPS`, and with its name in `REMOVED`, as in `REMOVED=cy,di`. Before anyone is served, each of its open negotiations ends as `workshop_removed`, or as `expired` if its deadline has passed, and any link that one is in ends with it. If that can't be saved, the server exits with 1. The workshop keeps its slabs, protection and events, and finds them if you put it back. Its ended offers stay ended, even if that start then fails, as on a busy port.
+
+**A removal has to be confirmed,** so that a slip in `WORKSHOPS` ends nothing:
+- If an open negotiation, even an overdue one, has a party that's in neither setting, the server names each such workshop, ends nothing and exits with 2. Correct `WORKSHOPS`, or add the name to `REMOVED`.
+- `REMOVED` is names with commas between them and no spaces, or none if it's unset or empty. If one is malformed, or is also in `WORKSHOPS`, the server exits with 2 before it opens its data. So take a workshop out of `REMOVED` when you put it back.
+- A workshop with no open negotiation needs no confirming, and naming it does no harm. So later starts don't need `REMOVED`. But a slip that only leaves out such workshops isn't noticed: the server starts, and they can't sign in.
+
+**Freeing a removed workshop's slabs.** Nobody else can list them while it holds them. To free them:
+1. Restart with it back in `WORKSHOPS`, under a new token that only you know, and not in `REMOVED`.
+2. Sign in with that token, find its slabs with `STOCK`, and `DELIST` them. A protected run has to be delisted whole. That also ends any offer that it was sent meanwhile.
+3. Restart without it.
 
 **A stolen token.** A new token shuts the thief out, but ends none of the thief's offers. To do both:
-1. Restart without the workshop, and wait for `listening on`. That ends all of its open negotiations, the honest ones too.
-2. Restart with it back under the same name, with a new token.
+1. Restart without the workshop in `WORKSHOPS` and with it in `REMOVED`, and wait for `listening on`. That ends all of its open negotiations, the honest ones too.
+2. Restart with it back under the same name, with a new token, and no longer in `REMOVED`.
 3. Have it check `FOLLOW 0` and its `STOCK`. The thief's swaps, and any changes to its stock or protection, aren't undone.
 
 **History is kept for good.** Nothing prunes it, and one workshop's largest offers can add about 0.8 GB a day. Watch the disk: once it's full, nobody can accept or withdraw, and the server can't start without a workshop that has open offers.
@@ -95,7 +105,7 @@ You're always warned of an offer that shares a slab with the one that you ask ab
 - start over from `FOLLOW 0`
 - check its `STOCK` and `OFFERS`, and withdraw any offer that it no longer means
 
-If you ended a thief's offers since the backup, make the first start without that workshop, to end them again.
+If you ended a thief's offers since the backup, make the first start with that workshop in `REMOVED` and not in `WORKSHOPS`, to end them again. Any other workshop that you removed since needs confirming again if it has open negotiations in the backup.
 
 ## The protocol
 A request is one line of words, and requests are answered in order. The reply is `OK …` or `ERR code explanation` (src/refusal.stet lists the refusals), and a listing is `OK n` followed by n lines.
@@ -184,7 +194,8 @@ These hold for every input, taking the store library at its word. They're about 
 - Asking can't change the stock, an offer or an event, since a query is only given the state to read. That a page holds 100, that `CONFLICTS` refuses just what `SHOW` does and that it doesn't count toward the pace are only tested.
 
 **Removing a workshop**
-- The negotiations that are found at startup are just the open ones with a party that isn't in `WORKSHOPS`, and the rest of their links. Ending them records `expired` for one that's overdue, or else `workshop_removed` for the former and `link_broken` for the rest, and touches no slab and no other negotiation.
+- The search for negotiations to end at startup fails exactly when an open one has a party that's in neither `WORKSHOPS` nor `REMOVED`, and gives just those workshops' names.
+- Otherwise it finds just the open ones with a party that isn't in `WORKSHOPS`, and the rest of their links. Each has a party that's in `REMOVED`, or is linked to one that has. Ending them records `expired` for one that's overdue, or else `workshop_removed` for the former and `link_broken` for the rest, and touches no slab and no other negotiation.
 - Once none is left, no command from a remaining workshop opens another, or moves a slab to or from a removed workshop.
 
 **Every change that's saved** (src/state.stet and src/book_rules.stet)
@@ -204,6 +215,7 @@ These hold for every input, taking the store library at its word. They're about 
 ## What's only tested
 - Signing in, reading requests and writing replies, and that a request is run as the command or query that it names, for the right workshop at the right time.
 - That the server only starts if every token can sign in, and otherwise shows no token and changes no data.
+- Reading `REMOVED`, and that a start with an unconfirmed removal logs those names, ends nothing and exits with 2.
 - That startup saves all of a removed workshop's endings, in order, before it serves anyone, or else exits with 1.
 - That an offer to an unknown workshop, or with an empty side, is refused, and so is a link with too few or too many parts or with one workshop twice.
 - Which negotiations count toward a quota, that each part of a link does, and the limits on the pace of offers and on connections.

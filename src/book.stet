@@ -207,6 +207,20 @@ pub fn Book.terms_of(self, ids: [OfferId]) -> List<Terms> {
   ids.map(id => @open.get(id)?.terms else panic("only an open negotiation's terms are asked for"))
 }
 
+// Returns the workshops that are in any of these open negotiations, once each.
+pub fn Book.parties_of(self, ids: [OfferId]) -> List<Workshop> {
+  claim every party: Workshop {
+    result.has(party)
+      == any id in ids { @open.row(id) is some(open) and open.terms.has_party(party) }
+  }
+
+  parties = ids.flat_map(id => {
+    @open.get(id)?.terms.parties() else panic("only an open negotiation's parties are asked for")
+  })
+
+  Set.of(parties).keys()
+}
+
 // Returns a page of the caller's open negotiations.
 pub fn Book.list_open(
   self,

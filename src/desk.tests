@@ -36,10 +36,11 @@ pub fn Desk.record_expiries(edit self) {
   for id in @state.book.open.all().keys() { trading.expire(edit @state, id, @now) }
 }
 
-// Does what main does when it's started without this workshop.
+// Does what main does when it's started without this workshop, and that's confirmed.
 pub fn Desk.start_without(edit self, removed: Str) {
   kept = @workshops.filter(name => name != removed)
-  trading.end_stranded(edit @state, kept, trading.find_stranded(@state, kept), @now)
+  stranded = trading.find_stranded(@state, kept, [removed])
+  trading.end_stranded(edit @state, kept, stranded, @now)
 }
 
 fn Desk.respond(edit self, caller: Workshop, request: Str) -> Text {

@@ -1,4 +1,4 @@
-// WORKSHOPS=NAME:TOKEN,… exchange --listen HOST:PORT [--data DIR]
+// WORKSHOPS=NAME:TOKEN,… [REMOVED=NAME,…] exchange --listen HOST:PORT [--data DIR]
 //
 // A server where stone workshops swap slabs. README.md describes its protocol.
 import cli
@@ -70,10 +70,39 @@ fn names_and_tokens(setting: Str) -> List<(Text, Text)> {
   })
 }
 
+// Returns the workshops whose removal the operator confirms.
+fn read_removed(workshops: [Text]) -> List<Text> {
+  setting = settings.text("REMOVED") else return []
+  if setting.is_empty() { return [] }
+
+  // What isn't a workshop's name may be a token, so it isn't shown.
+  removed = setting.split(',').map(name => Text(name))
+  if removed.any(name => Workshop.of(name) is none) {
+    fail config.exit_error(2, "each name in REMOVED has to be 1 to 32 of a-z, 0-9 and -")
+  }
+
+  if removed.first_where(name => workshops.has(name)) is some(name) {
+    fail config.exit_error(2, "{name} is in REMOVED and also in WORKSHOPS")
+  }
+
+  removed
+}
+
 // Ends the negotiations of every workshop that has been removed. No command can open another, so
 // this is only needed at startup.
-fn end_stranded_offers(workshops: [Text]) {
-  stranded = trading.find_stranded(database.state(), workshops)
+fn end_stranded_offers(workshops: [Text], removed: [Text]) {
+  stranded = trading.find_stranded(database.state(), workshops, removed) catch unconfirmed {
+    // Each has its own line, since the log would cut a long list short.
+    for name in unconfirmed.workshops {
+      Log.line("workshop {name} has open negotiations, but is in neither WORKSHOPS nor REMOVED")
+    }
+
+    fail config.exit_error(
+      2,
+      "nothing was ended. Correct WORKSHOPS, or confirm a removal with REMOVED=NAME,NAME",
+    )
+  }
+
   for batch in stranded.chunks(endings_per_change) {
     database.change(rules.no_caller(), (state, tx) => {
       tx.allow_when_full()  // The workshop may have been removed for filling the server.
@@ -92,8 +121,8 @@ fn expire_offers() {
   )
 }
 
-fn serve(address: net.Address, tokens: config.Tokens) {
-  end_stranded_offers(tokens.names())
+fn serve(address: net.Address, tokens: config.Tokens, removed: [Text]) {
+  end_stranded_offers(tokens.names(), removed)
   has_listened = listener.serve(
     address.host,
     address.port,
@@ -112,8 +141,9 @@ fn main() {
   system.private_file_modes()  // so that this machine's other users can't read what it saves
   options = cli.read<Options>("exchange")
   tokens = read_tokens()
+  removed = read_removed(tokens.names())
   data: Path = options.data?.path() else "data"
   with saved_state.Store = saved_state_disk.open_in(database, data, store_options) {
-    database.upkeep().run(() => serve(options.listen, tokens))
+    database.upkeep().run(() => serve(options.listen, tokens, removed))
   }
 }

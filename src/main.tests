@@ -489,7 +489,7 @@ test "the server serves nobody if it can't save that a removed workshop's offers
     send_sigterm()
     is_full = each(true, false)  // With failing syncs, the store doesn't even open.
     set_disk_fault(if is_full { :full } else { :error })
-    ran = scenarios.run_command("{only(["bo", "cy"])} --listen 127.0.0.1:8090")
+    ran = scenarios.run_command("{only(["bo", "cy"])} REMOVED=ann --listen 127.0.0.1:8090")
     expect (ran.exit_code, ran.stdout) == (1, "")
     if is_full {
       expect ran.stderr.contains("can't end the offers of removed workshops")
@@ -506,7 +506,7 @@ test "whatever fails at startup, each of a removed workshop's offers ends once" 
   with_server(() => {
     offer_one_slab_twice()
     send_sigterm()
-    simulate(() => start([only(["bo", "cy"])]))
+    simulate(() => start([only(["bo", "cy"]), "REMOVED=ann"]))
     sign_in("later", "bo")
     expect send("later", "ACCEPT 1 1").starts_with("ERR withdrawn ")
 
@@ -1079,11 +1079,35 @@ test "whoever is left out, a start ends nothing unless each with a negotiation i
   })
 }
 
+fn has_data() -> Bool {
+  scenarios.main_host().edit_disk(disk => disk.files.any((path, _) => path.starts_with("data/")))
+}
+
 test "a bad REMOVED is refused before the data is opened, and isn't shown" {
   scenarios.run(main, autostart: false, () => {
     bad = each("Cy", " cy", "", "cy;di", "c".repeat(33), "cy:cy-0123456789abcdef", "bo")
     removed = each("{bad},zed", "zed,{bad}")
     expect refused_start(only(["ann", "bo"]), removed).has("REMOVED")
-    expect scenarios.main_host().edit_disk(disk => not disk.is_folder("data"))
+    expect not has_data()
+
+    start([only(["ann", "bo"]), "REMOVED=zed,zed", "--listen", "127.0.0.1:8090"])
+    expect has_data()
+  })
+}
+
+test "a removed workshop's slabs are freed by putting it back under a new token, to delist them" {
+  with_server(() => {
+    link_two_spares()
+    expect send("cy", "PROTECT wall:5-6") == "OK"
+    restart_with(["ann", "bo"])
+    expect_replies([("ann", "LIST wall:5", "ERR already_listed")])
+
+    start(["{only(["ann", "bo"])},cy:operator-0123456789abcdef", "REMOVED="])
+    expect send("operator", "HELLO operator-0123456789abcdef") == "OK cy"
+    expect send("operator", "DELIST wall:5-6") == "OK"
+
+    start([only(["ann", "bo"])])
+    sign_in("later", "ann")
+    expect send("later", "LIST wall:5") == "OK"
   })
 }

@@ -61,6 +61,8 @@ pub fn Terms.has_party(self, workshop: Workshop) -> Bool {
   workshop == @offered.workshop or workshop == @wanted.workshop
 }
 
+pub fn Terms.parties(self) -> List<Workshop> { [@offered.workshop, @wanted.workshop] }
+
 pub fn Terms.is_among(self, workshops: [Text]) -> Bool {
   workshops.has(@offered.workshop) and workshops.has(@wanted.workshop)
 }

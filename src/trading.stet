@@ -462,17 +462,52 @@ pub fn expire(edit state: State, id: OfferId, now: Moment) {
   }
 }
 
+// These have open negotiations and no token, and the operator hasn't confirmed their removal.
+pub data Unconfirmed { workshops: List<Workshop> }
+
 // Returns the negotiations that have to end if the server starts with just these workshops.
-pub fn find_stranded(state: State, workshops: [Text]) -> List<OfferId> {
-  claim every id: OfferId {
-    result.has(id)
-      == (state.book.open.row(id) is not none and any other: OfferId {
-        state.book.is_stranded(other, workshops)
-          and (other == id or state.book.is_linked(other, id))
-      })
+pub fn find_stranded(state: State, workshops: [Text], removed: [Text]) -> List<OfferId> {
+  claim if succeeds {
+    every id: OfferId {
+      result.has(id)
+        == (state.book.open.row(id) is not none and any other: OfferId {
+          state.book.is_stranded(other, workshops)
+            and (other == id or state.book.is_linked(other, id))
+        })
+    }
   }
 
-  state.book.with_links(state.book.find_stranded(workshops))
+  // It fails exactly when a removal needs confirming, and names each such workshop.
+  claim fails == any party: Workshop { is_unconfirmed(state.book, workshops, removed, party) }
+  claim if fails why {
+    every party: Workshop {
+      why.workshops.has(party) == is_unconfirmed(state.book, workshops, removed, party)
+    }
+  }
+
+  // No negotiation has to end unless it, or its link, has a party that the operator removed.
+  claim if succeeds {
+    every id in result {
+      any other: OfferId, party: Workshop {
+        (other == id or state.book.is_linked(other, id))
+          and state.book.open.row(other) is some(open)
+          and open.terms.has_party(party)
+          and removed.has(party)
+      }
+    }
+  }
+
+  stranded = state.book.find_stranded(workshops)
+  unconfirmed = state.book.parties_of(stranded)
+    .filter(party => not workshops.has(party) and not removed.has(party))
+  if not unconfirmed.is_empty() { fail Unconfirmed { workshops: unconfirmed } }
+  state.book.with_links(stranded)
+}
+
+spec fn is_unconfirmed(book: Book, workshops: [Text], removed: [Text], party: Workshop) -> Bool {
+  not workshops.has(party) and not removed.has(party) and any id: OfferId {
+    book.open.row(id) is some(open) and open.terms.has_party(party)
+  }
 }
 
 // Ends any of these negotiations that's still open, and the rest of its link. Each has a party that

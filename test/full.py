@@ -28,6 +28,6 @@ with running(STET_MEMORY=MEMORY):
     open_most_offers()
     fill_memory()
 
-with running(names=[name for name in NAMES if name != "ann"], STET_MEMORY=MEMORY):
+with running(names=[name for name in NAMES if name != "ann"], REMOVED="ann", STET_MEMORY=MEMORY):
     for name in TRADERS[:20]:
         assert Client(name).listing("OFFERS") == []

@@ -6,6 +6,7 @@ import socket
 import subprocess
 
 PORT = int(os.environ["PORT"])
+COMMAND = [os.environ["PROGRAM"], "--listen", f"127.0.0.1:{PORT}"]
 TRADERS = [f"trader-{i}" for i in range(40)]
 NAMES = ["ann", "bo", "warehouse"] + TRADERS
 
@@ -14,12 +15,16 @@ def token(name):
     return f"{name}-0123456789abcdef"
 
 
+def environment(names, **settings):
+    return {**os.environ, **settings, "WORKSHOPS": ",".join(f"{name}:{token(name)}" for name in names)}
+
+
 @contextlib.contextmanager
 def running(max_files=1024, names=NAMES, **settings):
     """Runs the server on the data in this folder, and kills it afterward."""
     server = subprocess.Popen(
-        [os.environ["PROGRAM"], "--listen", f"127.0.0.1:{PORT}"],
-        env={**os.environ, **settings, "WORKSHOPS": ",".join(f"{name}:{token(name)}" for name in names)},
+        COMMAND,
+        env=environment(names, **settings),
         stdout=subprocess.PIPE,
         preexec_fn=lambda: resource.setrlimit(resource.RLIMIT_NOFILE, (max_files, max_files)),
     )

@@ -3,11 +3,12 @@
 
 With --largest, as in slow/removal.sh, their endings come to about 90 MB.
 """
+import subprocess
 import sys
 import time
 from concurrent.futures import ThreadPoolExecutor
 
-from harness import TRADERS, Client, list_largest_side, running
+from harness import COMMAND, TRADERS, Client, environment, list_largest_side, running
 
 RING = ["bo"] + TRADERS
 
@@ -42,8 +43,11 @@ with running(), ThreadPoolExecutor(len(RING)) as pool:
     sides = dict(zip(RING, pool.map(list_side, RING)))
     list(pool.map(lambda i: make_offers(i, sides), range(len(RING))))
 
+refused = subprocess.run(COMMAND, env=environment(["bo"]), capture_output=True, text=True, timeout=60)
+assert refused.returncode == 2 and set(TRADERS) <= set(refused.stderr.split()), refused
+
 began = time.monotonic()
-with running(names=["bo"]):
+with running(names=["bo"], REMOVED=",".join(TRADERS)):
     print(f"ending 20,500 offers at startup took {time.monotonic() - began:.1f} s")
     expect_all_ended("bo")
 

@@ -40,7 +40,7 @@ def try_to_start(setting, pairs):
     """Returns the server's message if it refuses to start, and otherwise has everyone sign in."""
     with subprocess.Popen(
         [os.environ["PROGRAM"], "--listen", f"127.0.0.1:{PORT}"],
-        env={**os.environ, "WORKSHOPS": setting},
+        env={**os.environ, "WORKSHOPS": setting, "REMOVED": "warehouse"},
         stdout=subprocess.PIPE,
         stderr=subprocess.PIPE,
     ) as server:
@@ -70,7 +70,7 @@ def is_refused(odd):
     return is_unusable(odd) or any(c < " " or c == "\x7f" for c in odd)
 
 
-# Each later start leaves out the warehouse, so one that got as far as the data would end this offer.
+# Each later start removes the warehouse, so one that got as far as the data would end this offer.
 with running():
     Client("ann").ok("LIST onyx:1")
     Client("warehouse").ok("LIST onyx:2")
