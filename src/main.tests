@@ -1111,3 +1111,53 @@ test "a removed workshop's slabs are freed by putting it back under a new token,
     expect send("later", "LIST wall:5") == "OK"
   })
 }
+
+// ## Counteroffers that want the same slabs
+
+fn both_counter_for_both_spares() {
+  link_two_spares()
+  expect_replies([
+    ("bo", "COUNTER 1 1 wall:1-2 FOR spare:1-2 3600", "OK 1 2"),
+    ("cy", "COUNTER 2 1 wall:5-6 FOR spare:1-2 3600", "OK 2 2"),
+  ])
+}
+
+test "a link's maker can answer two counteroffers for the same slabs with her first terms" {
+  with_server(() => {
+    both_counter_for_both_spares()
+    expect_replies([
+      ("ann", "COUNTER 1 2 spare:1 FOR wall:1-2 3600", "OK 1 3"),
+      ("ann", "ACCEPT 2 2", "ERR repeated_slab"),
+      ("ann", "COUNTER 2 2 spare:2 FOR wall:5-6 3600", "OK 2 3"),
+      ("bo", "ACCEPT 1 3", "OK waiting"),
+      ("cy", "ACCEPT 2 3", "OK"),
+    ])
+    expect (holders("spare"), holders("wall")) == ("bo cy", "ann ann ann ann")
+  })
+}
+
+test "she can accept either of them, and the other only once that agreement is canceled" {
+  with_server(() => {
+    both_counter_for_both_spares()
+    expect_replies([
+      ("ann", "ACCEPT 1 2", "OK waiting"),
+      ("ann", "ACCEPT 1 2", "OK waiting"),
+      ("ann", "ACCEPT 2 2", "ERR repeated_slab"),
+      ("ann", "COUNTER 2 2 spare:2 FOR wall:5-6 3600", "ERR repeated_slab"),
+      ("bo", "COUNTER 1 2 wall:1-2 FOR spare:1 3600", "OK 1 3"),
+      ("ann", "ACCEPT 2 2", "OK waiting"),
+      ("ann", "ACCEPT 1 3", "ERR repeated_slab"),
+    ])
+    expect (holders("spare"), holders("wall")) == ("ann ann", "bo bo cy cy")
+  })
+}
+
+test "if she answers both at once, she puts her name to the slabs just once" {
+  with_server(() => {
+    both_counter_for_both_spares()
+    sign_in("other", "ann")
+    answer = each("ACCEPT 2 2", "COUNTER 2 2 spare:2 FOR wall:5-6 3600")
+    won = race([("ann", "ACCEPT 1 2"), ("other", answer)])
+    expect won[0] != won[1]
+  })
+}
