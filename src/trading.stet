@@ -221,6 +221,13 @@ pub fn counter(
     other == id or state.book.is_unchanged((old state).book, other)
   }
 
+  // Nobody else's counteroffer takes away an answer that a link's maker could have given.
+  claim every maker: Workshop, other: OfferId, answer: Terms {
+    if succeeds and maker != caller and is_makers_repeat(state.book, maker, other, answer) {
+      not (old state).is_valid() or is_makers_repeat((old state).book, maker, other, answer)
+    }
+  }
+
   var negotiation = state.book.find_open(caller, id)
   terms = feasible_terms(state.stock, caller, negotiation.terms.other_party(caller), proposal)
   negotiation.counter(seen, terms, now + proposal.lifetime, now)
