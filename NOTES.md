@@ -21,6 +21,7 @@
 15. **I'm always warned of an open offer of mine that shares a slab with that one,** unless they're in the same link.
 16. **Asking for a warning changes nothing.**
 17. **A start ends no negotiation for a removal that the operator didn't confirm.**
+18. **As a link's maker, I'm never blocked by terms that I neither wrote nor accepted,** and I can never put my name to a slab twice.
 
 ## Other rules
 - The operator gives each workshop its token, and there's no sign-up.
@@ -59,7 +60,8 @@
 - `ACCEPT` of a linked offer makes an ordinary one's checks, apart from the stock limit, even when it's repeated. While another offer of the link isn't agreed, it gets `OK waiting`, and only the first one adds an event. Agreeing reserves no slab.
 - The last acceptance settles the link, and adds no `AGREED` event. It gets `ERR link_blocked`, and isn't remembered, if another of the offers would break a protected run, or if the link would raise any workshop's stock and leave it above 100,000. A protected run can't be shared out among a link's offers.
 - A counteroffer cancels that offer's agreement and sets its deadline, and leaves the link's other offers as they were.
-- After the other checks, the maker's `COUNTER` or `ACCEPT` gets `repeated_slab` if those terms name a slab that's in the latest terms of another offer of the link. A refused repeat of an `ACCEPT` leaves the agreement standing. Nobody else is refused for that.
+- After the other checks, the maker's `COUNTER` or `ACCEPT` gets `repeated_slab` if those terms name a slab that's in the latest terms of another offer of the link, and the maker wrote those or they're `AGREED`. Nobody else is refused for that.
+- A refused repeat of an `ACCEPT` leaves the agreement standing.
 - When a linked offer ends unsettled, the rest of its link ends in the same step. Each that has a reason of its own ends with that, which is `expired` if only its deadline has passed, and the others as `link_broken`. `ACCEPT`, `COUNTER` and `WITHDRAW` of those get `ERR withdrawn`.
 - A link is over at its earliest deadline. From then on, `ACCEPT`, `COUNTER` or `WITHDRAW` of any of its offers records that if it's still to do, and gets `ERR expired` if that offer's own deadline has passed, or else `ERR withdrawn`.
 - An agreed offer that has ended is shown as `LINKED`. Its earlier events keep `AGREED`.

@@ -50,6 +50,8 @@ Ann holds `wall:3-4`, and needs both Bo's `wall:1-2` and Cy's `wall:5-6`, or nei
 
 Each part is a negotiation between the link's maker and one workshop. Its line ends with `AGREED` while its acceptance is waiting, and otherwise with `LINKED`. Agreeing moves and reserves nothing, and a counteroffer from either party cancels it. The last acceptance settles every swap in one step. It gets `ERR link_blocked` instead, and changes nothing, if another of the offers would now break up a protected run, or if the link as a whole would take a workshop's stock past the limit.
 
+The maker can't put its name to a slab twice. Its `COUNTER` or `ACCEPT` gets `ERR repeated_slab` for a slab that's in the latest terms of another of the link's offers, if it wrote those terms or they're `AGREED`. A counteroffer that it hasn't accepted holds no slab. So if Bo and Cy both ask for the same one, Ann may accept either, but has to counter the other without it. Nobody else is refused for this.
+
 When one offer ends unsettled, they all do. Had Cy sent `WITHDRAW 2`, Ann would have been sent `ENDED 1 link_broken` and `ENDED 2 withdrawn cy`, and Bo just the first. NOTES.md has the finer rules.
 
 ## Asking what a swap would end
@@ -167,7 +169,7 @@ It can't find out which of the maker's slabs are in the other offers by asking f
 These hold for every input, taking the store library at its word. They're about what the server decides and saves. Reading a request, handing it to the right rule and putting the outcome in the reply are only tested, as is whether an `ACCEPT` says `OK` or `OK waiting`. Nothing is proved of a request that panics, or of data that this server didn't write.
 
 **Each command**
-- An offer is taken exactly when it's to another workshop, both sides are within the size limits and repeat no slab, each could give its slabs now, and the quotas on open offers allow it. A counteroffer needs such terms too, but no room in the quotas, and has to come in time from a party who names the latest revision. From a link's maker, it can't name a slab of the link's other offers.
+- An offer is taken exactly when it's to another workshop, both sides are within the size limits and repeat no slab, each could give its slabs now, and the quotas on open offers allow it. A counteroffer needs such terms too, but no room in the quotas, and has to come in time from a party who names the latest revision. From a link's maker, it can't name a slab of the link's other offers whose latest terms the maker wrote or that are agreed.
 - Both record the lots that were proposed, the caller as their writer, and a deadline that is the lifetime from now. An offer is put to the workshop that it names. A counteroffer is put to the other party, and gets the next revision. Neither moves a slab or touches another negotiation.
 - An acceptance of an ordinary offer succeeds exactly when the offer is open and in time, the terms are the latest and were put to the caller, each side holds its slabs and can give them without breaking up a protected run, and neither's stock would rise to more than 100,000 slabs. It's refused as `too_many_slabs` exactly when that last is all that's wrong.
 - No command raises a workshop's stock and leaves it above 100,000 slabs, as the store's index of holders counts them.
@@ -182,7 +184,8 @@ These hold for every input, taking the store library at its word. They're about 
 **Links**
 - A `LINK` is only taken if each part could be settled and no slab is in two parts. Its offers get the next numbers, in order, as they were proposed.
 - It's only refused for its first bad part, or else for a repeated slab, or as `too_many_offers`. That it gets `too_many_offers` just when a quota is full is only tested.
-- An acceptance of a linked offer needs all that an ordinary one does, apart from room in the stock. The maker's is then refused if the terms share a slab with another of the link's offers. While another isn't agreed, all that changes is that this one is.
+- An acceptance of a linked offer needs all that an ordinary one does, apart from room in the stock. The maker's is then refused as `repeated_slab` exactly when the terms share a slab with another of the link's offers whose latest terms it wrote or that's agreed. While another isn't agreed, all that changes is that this one is.
+- No slab is ever in two open offers of a link whose latest terms its maker wrote or accepted. Another workshop's counteroffer never brings `repeated_slab` on an answer that the maker could have given before.
 - The last acceptance is refused as `link_blocked`, and changes nothing, exactly when another of the link's swaps can't be made or the stock limit forbids a workshop's net change. Otherwise it makes all of the swaps, as above, and no slab is in two of them.
 - An offer only settles before its deadline, and if the workshop that its latest terms were put to has accepted them. A counteroffer cancels an agreement.
 

@@ -193,11 +193,14 @@ pub fn Book.waits_for_link(self, id: OfferId) -> Bool {
   @others_in_link(id).any(other => not other.is_agreed)
 }
 
-// Whether these terms name a slab that's in the latest terms of another offer of this one's link.
+// Whether these terms name a slab that the maker has put its name to in another offer of this link.
 pub fn Book.repeats_in_link(self, id: OfferId, terms: Terms) -> Bool {
   claim result == not @is_rest_apart(id, terms)
 
-  @others_in_link(id).any(other => other.terms.shares_slab(terms))
+  @others_in_link(id).any(other => {
+    is_signed = other.is_agreed or other.terms.offered.workshop == other.opener
+    is_signed and other.terms.shares_slab(terms)
+  })
 }
 
 pub fn Book.terms_of(self, ids: [OfferId]) -> List<Terms> {

@@ -195,11 +195,11 @@ pub spec fn Book.is_rest_agreed(self, id: OfferId) -> Bool {
   }
 }
 
-// These terms share no slab with any other offer of this one's link.
+// These terms share no slab with any other offer of this one's link that its maker is bound by.
 pub spec fn Book.is_rest_apart(self, id: OfferId, terms: Terms) -> Bool {
   every other: OfferId {
     if other != id and @is_linked(id, other) and @open.row(other) is some(open) {
-      open.terms.is_apart_from(terms)
+      not open.binds_opener() or open.terms.is_apart_from(terms)
     }
   }
 }

@@ -490,7 +490,7 @@ test "a counteroffer that names a slab of the link's other terms can't get it tr
     ("ann ACCEPT 1 2", "OK waiting"),
     ("cy COUNTER 2 1 wall:5-6 FOR spare:5 3600", "OK 2 2"),
     ("ann ACCEPT 2 2", "ERR repeated_slab"),
-    ("ann ACCEPT 1 2", "ERR repeated_slab"),
+    ("ann ACCEPT 1 2", "OK waiting"),
     ("cy COUNTER 2 2 wall:5-6 FOR spare:6 3600", "OK 2 3"),
     ("ann ACCEPT 2 3", "OK"),
   ])

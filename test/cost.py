@@ -97,21 +97,25 @@ def costliest_link_requests(bo):
     parts = " AND ".join(f"{name} bo:1-999 FOR {name}:1-999" for name in partners)
     yield "LINK", [(f"LINK {parts} 600", "ERR repeated_slab")]
     yield "SHOWLINK", [(f"SHOWLINK {ids[0]}", "OK 8")]
+
+    # While the last offer's terms are Bo's own, his answers are compared with all seven others.
+    bo.ok(f"COUNTER {ids[-1]} 2 {own[-1]} FOR {theirs[-1]} 600")
     yield "COUNTER in a link", [(f"COUNTER {ids[0]} 2 {own[-1]} FOR {theirs[0]} 600", "ERR repeated_slab")]
     yield "ACCEPT that waits", [(f"ACCEPT {ids[0]} 2", "OK waiting")]
+    Client(partners[-1]).ok(f"COUNTER {ids[-1]} 3 {theirs[-1]} FOR {own[-1]} 600")
 
     # The last lot of the last agreed offer now breaks up a run.
     last_lot = own[-2].split(",")[-1]
     block = last_lot.split(":")[0]
     for request in [f"LIST {block}:921", f"UNPROTECT {last_lot}", f"PROTECT {block}:901-921"]:
         bo.ok(request)
-    yield "ACCEPT blocked by a run", [(f"ACCEPT {ids[-1]} 2", "ERR link_blocked")]
+    yield "ACCEPT blocked by a run", [(f"ACCEPT {ids[-1]} 4", "ERR link_blocked")]
 
     # Now the link would raise the last partner's stock, which is full.
     bo.ok(f"UNPROTECT {block}:901-921")
-    Client(partners[-1]).ok(f"COUNTER {ids[-1]} 2 {theirs[-1].rpartition(',')[0]} FOR {own[-1]} 600")
+    Client(partners[-1]).ok(f"COUNTER {ids[-1]} 4 {theirs[-1].rpartition(',')[0]} FOR {own[-1]} 600")
     fill_stock(partners[-1], 98_001)
-    yield "ACCEPT blocked by the limit", [(f"ACCEPT {ids[-1]} 3", "ERR link_blocked")]
+    yield "ACCEPT blocked by the limit", [(f"ACCEPT {ids[-1]} 5", "ERR link_blocked")]
 
 
 def scattered_sides(prefix, block_count, size):
