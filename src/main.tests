@@ -1161,3 +1161,69 @@ test "if she answers both at once, she puts her name to the slabs just once" {
     expect won[0] != won[1]
   })
 }
+
+// ## A change that may have been saved
+
+// The next write goes through, and then every sync and truncation fails.
+fn break_disk() {
+  scenarios.main_host().edit_disk(disk => { disk.failing_changes = [1] + List.filled(10_000, 0) })
+}
+
+fn mend_disk() {
+  scenarios.main_host().edit_disk(disk => { disk.failing_changes = [] })
+}
+
+const offer_3 = "OFFER 3 1 ann spare:1 FOR bo jade:1"
+
+fn offer_a_linked_spare() {
+  link_two_spares()
+  expect send("ann", "OFFER bo spare:1 FOR jade:1 3600") == "OK 3 1"
+}
+
+fn accept_unsurely() {
+  break_disk()
+  expect_replies([("bo", "ACCEPT 3 1", "ERR unsure")])
+}
+
+test "after ERR unsure, nobody is shown that there was no swap, since a restart may bring it" {
+  with_server(() => {
+    offer_a_linked_spare()
+    accept_unsurely()
+    expect_replies([
+      ("bo", "SHOW 3", "ERR unavailable"),
+      ("bo", "FOLLOW 0", "ERR unavailable"),
+      ("ann", "STOCK ann", "ERR unavailable"),
+    ])
+
+    scenarios.kill()
+    mend_disk()
+    restart_with(four)
+    expect_replies([
+      ("bo", "SHOW 3", "OK 2\n{offer_3}\nENDED 3 settled"),
+      ("ann", "STOCK ann", "OK 2\nSLAB jade:1 ann\nSLAB spare:2 ann"),
+    ])
+    expect events_after("bo", 2) == ["ENDED 3 settled", "ENDED 1 slab_traded"]
+  })
+}
+
+test "once another change is saved, listings are answered, and a restart agrees with them" {
+  with_server(() => {
+    offer_a_linked_spare()
+    accept_unsurely()
+    mend_disk()
+    wait(5s)
+    expect_replies([("cy", "LIST ruby:1", "OK"), ("bo", "SHOW 3", "OK 1\n{offer_3}")])
+
+    scenarios.kill()
+    restart_with(four)
+    expect_replies([("bo", "SHOW 3", "OK 1\n{offer_3}")])
+  })
+}
+
+test "a disk that's just full stops no reading" {
+  with_server(() => {
+    offer_a_linked_spare()
+    set_disk_fault(:full)
+    expect_replies([("bo", "ACCEPT 3 1", "ERR unavailable"), ("bo", "SHOW 3", "OK 1\n{offer_3}")])
+  })
+}
