@@ -1164,9 +1164,10 @@ test "if she answers both at once, she puts her name to the slabs just once" {
 
 // ## A change that may have been saved
 
-// The next write goes through, and then every sync and truncation fails.
-fn break_disk() {
-  scenarios.main_host().edit_disk(disk => { disk.failing_changes = [1] + List.filled(10_000, 0) })
+// That many more writes and syncs work, and then the disk fails every change, even a truncation.
+fn break_disk(after: Int = 1) {
+  failures = [after] + List.filled(10_000, 0)
+  scenarios.main_host().edit_disk(disk => { disk.failing_changes = failures })
 }
 
 fn mend_disk() {
@@ -1225,5 +1226,131 @@ test "a disk that's just full stops no reading" {
     offer_a_linked_spare()
     set_disk_fault(:full)
     expect_replies([("bo", "ACCEPT 3 1", "ERR unavailable"), ("bo", "SHOW 3", "OK 1\n{offer_3}")])
+  })
+}
+
+const readings: List<(Text, Text)> = [
+  ("di", "WORKSHOPS"),
+  ("di", "BLOCK spare"),
+  ("di", "STOCK bo"),
+  ("cy", "OFFERS"),
+  ("ann", "OFFERS"),
+  ("bo", "SHOW 3"),
+  ("ann", "SHOWLINK 1"),
+  ("ann", "CONFLICTS 3"),
+  ("bo", "FOLLOW 0"),
+  ("bo", "FOLLOW 4"),
+]
+
+// Returns the answer to each kind of reading, or none if it's unavailable.
+fn look() -> List<Text?> {
+  readings.map(((workshop, request)) => {
+    sign_in("look", workshop)
+    reply = send("look", request)
+    close("look")
+    if reply.starts_with("ERR unavailable ") { none } else { some(reply) }
+  })
+}
+
+test "whatever is unsure, and however the disk goes on, a restart agrees with all that was shown" {
+  set_time_limit(120s)
+  with_server(() => {
+    offer_a_linked_spare()
+    expect send("bo", "ACCEPT 1 1") == "OK waiting"
+    (workshop, change) = each(
+      ("bo", "LIST opal:1"),
+      ("bo", "PROTECT jade:3-4"),
+      ("ann", "DELIST spare:2"),
+      ("cy", "OFFER bo wall:5 FOR jade:2 3600"),
+      ("bo", "COUNTER 3 1 jade:2 FOR spare:1 3600"),
+      ("cy", "ACCEPT 2 1"),
+      ("bo", "WITHDRAW 3"),
+    )
+
+    // If just its syncs fail, the change can still come back when the power does.
+    can_truncate = each(false, true)
+    if can_truncate {
+      scenarios.main_host().edit_disk(disk => { disk.false_sync_failures = 1 })
+      set_disk_fault(:error)
+    } else {
+      break_disk()
+    }
+
+    expect_replies([(workshop, change, "ERR unsure")])
+    wait(each(0s, 20s))
+
+    // A refusal, or a repeat that has nothing to save, would be an answer too.
+    for request in ["PROTECT spare:2", "WITHDRAW 4", "ACCEPT 1 1"] {
+      expect_replies([("bo", request, "ERR unavailable")])
+    }
+
+    expect look().all(answer => answer is none)
+
+    if each(false, true) {
+      mend_disk()
+      set_disk_fault(:ok)
+      wait(each(0s, 20s))
+    }
+
+    shown = look()
+    if can_truncate { power_loss() } else { scenarios.kill() }
+    mend_disk()
+    set_disk_fault(:ok)
+    start([])
+    for i, answer in look() {
+      expect answer is not none and (shown[i] is none or shown[i] == answer)
+    }
+  })
+}
+
+test "any saved change lets reading go on, even on a full disk, until the next ERR unsure" {
+  with_server(() => {
+    offer_a_linked_spare()
+    expect send("cy", "OFFER bo wall:5 FOR jade:2 60") == "OK 4 1"
+    accept_unsurely()
+    mend_disk()
+    wait(5s)
+    if each(false, true) { expect send("cy", "LIST ruby:1") == "OK" } else { wait(2m) }
+
+    set_disk_fault(:full)
+    expect_replies([("bo", "ACCEPT 3 1", "ERR unavailable")])
+    expect look().all(answer => answer is not none)
+
+    set_disk_fault(:ok)
+    wait(5s)
+    accept_unsurely()
+    expect look().all(answer => answer is none)
+  })
+}
+
+test "a follower goes on following through ERR unsure, and a refused FOLLOW starts nothing" {
+  with_server(() => {
+    offer_a_linked_spare()
+    expect send("ann", "FOLLOW 3") == "OK 3"
+    accept_unsurely()
+    expect_replies([("ann", "FOLLOW 0", "ERR unavailable"), ("cy", "FOLLOW 0", "ERR unavailable")])
+
+    mend_disk()
+    wait(5s)
+    expect send("bo", "WITHDRAW 1") == "OK"
+    expect receive("ann") == "EVENT 4 ENDED 1 withdrawn bo\nEVENT 5 ENDED 2 link_broken"
+    expect receive("cy") == ""
+  })
+}
+
+test "a change that's saved alongside an unsure one doesn't let reading go on" {
+  with_server(() => {
+    offer_a_linked_spare()
+    break_disk(after: each(1..=4))
+    requests = [
+      ("bo", "ACCEPT 3 1"),
+      ("cy", "LIST ruby:1"),
+      ("di", "LIST opal:1"),
+      ("ann", "OFFERS"),
+    ]
+    replies =
+      simulate(only: [], () => tasks.map(requests, ((name, request)) => send(name, request)))
+    is_unsure = replies.any(reply => reply.starts_with("ERR unsure "))
+    expect look().all(answer => (answer is none) == is_unsure)
   })
 }
