@@ -22,6 +22,7 @@
 16. **Asking for a warning changes nothing.**
 17. **A start ends no negotiation for a removal that the operator didn't confirm.**
 18. **As a link's maker, I'm never blocked by terms that I neither wrote nor accepted,** and I can never put my name to a slab twice.
+19. **An unsure change that I was shown as not made never turns up later.**
 
 ## Other rules
 - The operator gives each workshop its token, and there's no sign-up.
@@ -47,6 +48,7 @@
 - If those endings can't be saved, the server exits with 1 and serves nobody. They're saved about 100 at a time, and a link's together, so a start that fails may have ended the first of them.
 - A removed workshop keeps its slabs, protection and events, and finds them if it's put back. No negotiation can be opened with it meanwhile. Changing a workshop's token ends nothing.
 - The server exits with 2, before it opens its data, if a token is empty, has a space or other ASCII whitespace, or is over 8,186 bytes. The message names the workshop, and never shows the token. Any other ASCII control character is refused too, without the name.
+- Once anyone gets `ERR unsure`, every listing and new `FOLLOW` gets `ERR unavailable`, until the store has removed that change from the disk or the server restarts. `malformed` comes before that, and any other refusal after it. A refused `FOLLOW` leaves the connection following as it was, or not at all.
 - A side of an offer has at most 50 lots and 1,000 slabs, and a line at most 8,192 bytes.
 - `LIST` and `ACCEPT` get `ERR too_many_slabs` if they would raise a workshop's stock and leave it above 100,000. Any other refusal comes first, and the offer stays open. `OFFER`, `LINK` and `COUNTER` don't check this, and a link is checked as a whole when it would settle. A workshop that's over the limit in older data may still make a swap that doesn't raise its stock.
 - A workshop is in at most 1,000 open negotiations, and may have opened at most 50 of them with any one other workshop.

@@ -96,6 +96,8 @@ You're always warned of an offer that shares a slab with the one that you ask ab
 2. Restart with it back under the same name, with a new token, and no longer in `REMOVED`.
 3. Have it check `FOLLOW 0` and its `STOCK`. The thief's swaps, and any changes to its stock or protection, aren't undone.
 
+**A failing disk stops reading too,** once a change has got `ERR unsure`. Mend the disk, and the server goes on by itself without that change. If you restart it first, the change may turn out to be saved. Either way, the workshops can then look and see which.
+
 **History is kept for good.** Nothing prunes it, and one workshop's largest offers can add about 0.8 GB a day. Watch the disk: once it's full, nobody can accept or withdraw, and the server can't start without a workshop that has open offers.
 
 **One settlement can be large.** It ends every offer for its slabs, and the rest of their links. The most that the limits allow is about 72,000 offers, among 144 workshops. With the largest terms, that took 9 seconds, during which other requests waited, and the server's memory peaked at 2.8 GB.
@@ -147,6 +149,11 @@ A request is one line of words, and requests are answered in order. The reply is
 **Catching up.** Each workshop's events are numbered from 1 and kept for good. After a reconnect, send `FOLLOW` with the last number that you handled, or 0. Events arrive between replies, never inside one, and include your own offers and acceptances. If you close your sending side, the connection ends once you've caught up.
 
 **Failures.** `OK` means that the change is on disk. `ERR unavailable` means that the store failed and nothing changed. After `ERR unsure` or no reply, as when a command can't read the disk and its connection is reset, the change may have been saved, so look at your events or stock before you repeat it. Any other `ERR` changed nothing, except that `ERR expired` records the expiry if that was still to do, and so does `ERR withdrawn` when another deadline in the offer's link has passed.
+
+**After `ERR unsure`,** a restart might still find the change on the disk. So once anyone gets it, every workshop's listings and new `FOLLOW` requests get `ERR unavailable`, and the connection stays open. Until one is answered, don't cut or promise the slabs. That lasts until the server has saved another change or restarted, and ends sooner if the disk recovers. What you're then shown is final. A disk that only refuses changes with `ERR unavailable`, as a full one does, stops no reading. There are some limits:
+- A connection that's already following stays so, and isn't told of the doubt. That no event has come doesn't mean that the change wasn't made.
+- A request that has had no reply may still be being saved, so a listing on another connection can be from before it.
+- If the disk fails as the server records an expiry by itself, nobody gets `ERR unsure`. The offer is listed until that's saved, though it's past its deadline.
 
 ## What a third workshop can learn
 A negotiation's terms, deadlines and events are sent only to its two workshops. Any other can still learn this much:
@@ -224,7 +231,8 @@ These hold for every input, taking the store library at its word. They're about 
 - Which negotiations count toward a quota, that each part of a link does, and the limits on the pace of offers and on connections.
 - That an expiry does get recorded once it's due, and that `ERR expired` is only sent once that's on disk.
 - That listings are complete, and that a follower is sent each event once.
+- That nothing is listed while a change may or may not have been saved, and that a restart agrees with what's listed afterward. This rests on the store refusing every change, even an empty one, until it has removed the failed one from the disk.
 - The order of the events within one step, and that it reveals nothing to a third workshop.
 - What rests on the store: that simultaneous requests take effect one at a time, that a refused one's edits are discarded, as a refused `LINK`'s first parts are, and that a swap or a link survives a crash whole or not at all.
 
-The tests compare random trading, with and without links, with a plain model, down to the words and order of each event and warning, and compare warnings with what settling then ends. They also run it beside an exchange where two workshops negotiate differently, and expect that a third is sent the same in both, as they do for a workshop in a link whose other offers differ. They run the real main through power failures and a failing disk, and race an acceptance with another, with `WITHDRAW`, `COUNTER`, `PROTECT`, `DELIST` and `FOLLOW`, and with its own expiry. They race a link's acceptances with each other, with what would break it and with another link. test/load.py runs the built server with 40 simultaneous acceptances, a race for the last room in a stock, and the largest swap that the limits allow. test/connections.py tries it with half-closed connections and with more than it has room for, and test/cost.py checks that no request, short of a swap or one that ends many offers, costs much more than listing a whole block, where each part of a `LINK` counts as a request. test/cascade.py asks what the largest link would end, and settles it while it ends 71,872 other offers, which slow/cascade.sh repeats with the largest terms. test/removal.py removes 40 workshops with 20,500 offers, which slow/removal.sh repeats with the largest offers, and test/full.py removes one while memory is full. test/tokens.py starts the server with odd tokens.
+The tests compare random trading, with and without links, with a plain model, down to the words and order of each event and warning, and compare warnings with what settling then ends. They also run it beside an exchange where two workshops negotiate differently, and expect that a third is sent the same in both, as they do for a workshop in a link whose other offers differ. They run the real main through power failures and a failing disk, even one that can't take a failed change back, and race an acceptance with another, with `WITHDRAW`, `COUNTER`, `PROTECT`, `DELIST` and `FOLLOW`, and with its own expiry. They race a link's acceptances with each other, with what would break it and with another link. test/load.py runs the built server with 40 simultaneous acceptances, a race for the last room in a stock, and the largest swap that the limits allow. test/connections.py tries it with half-closed connections and with more than it has room for, and test/cost.py checks that no request, short of a swap or one that ends many offers, costs much more than listing a whole block, where each part of a `LINK` counts as a request. test/cascade.py asks what the largest link would end, and settles it while it ends 71,872 other offers, which slow/cascade.sh repeats with the largest terms. test/removal.py removes 40 workshops with 20,500 offers, which slow/removal.sh repeats with the largest offers, and test/full.py removes one while memory is full. test/tokens.py starts the server with odd tokens.

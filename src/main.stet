@@ -15,6 +15,7 @@ import server/saved_state
 import server/saved_state_disk
 import ./names { Workshop }
 import ./privacy
+import ./saving
 import ./state { database }
 import ./talk
 import ./trading
@@ -143,7 +144,8 @@ fn main() {
   tokens = read_tokens()
   removed = read_removed(tokens.names())
   data: Path = options.data?.path() else "data"
-  with saved_state.Store = saved_state_disk.open_in(database, data, store_options) {
+  with saved_state.Store = saved_state_disk.open_in(database, data, store_options),
+      saving.Doubts = saving.Tally() {
     database.upkeep().run(() => serve(options.listen, tokens, removed))
   }
 }

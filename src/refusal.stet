@@ -25,4 +25,5 @@ pub table Refusal   | explanation: Str {
   settled           | "that offer has already been settled"
   link_blocked      | "a protected run or the stock limit keeps the link from settling"
   no_such_event     | "you have had fewer events than that"
+  unavailable       | "a change may or may not have been saved, so ask again later"
 }

@@ -6,7 +6,6 @@ import server/auth_throttle
 import server/config
 import server/listener
 import server/rate
-import server/rules
 import server/slots
 import server/store
 import ./commands
@@ -15,6 +14,7 @@ import ./protocol
 import ./queries
 import ./refusal { Refusal }
 import ./replies
+import ./saving
 import ./state { database }
 
 const max_line_size = 8_192
@@ -133,22 +133,22 @@ fn send_events(edit connection: listener.Connection, workshop: Workshop, sent: I
 
 fn Session.respond(edit self, line: [u8]) -> Text {
   match protocol.parse(line) {
-    :query(query) =>
-      store.read_state(database.state(), state => queries.run(state, @workshops, @caller, query))
+    :query(query) => store.read_state(
+      saving.certain_state(),
+      state => queries.run(state, @workshops, @caller, query),
+    )
     :command(command) => {
       proposals = count_proposals(command)
       if proposals > 0 and not rate.spend(proposal_rate, @caller, proposals) {
         fail Refusal.slow_down
       }
 
-      outcome = database.change(
-        rules.no_caller(),
-        (state, tx) => commands.run(edit state, @workshops, @caller, command, tx.now),
-      )
+      outcome =
+        saving.change((state, tx) => commands.run(edit state, @workshops, @caller, command, tx.now))
       outcome.reply()
     }
     :follow(seen) => {
-      latest = database.state().book.feed.latest(@caller)
+      latest = saving.certain_state().book.feed.latest(@caller)
       if seen > latest { fail Refusal.no_such_event }
       @last_event_sent = seen
       "OK {latest}"
