@@ -957,6 +957,28 @@ test "a workshop is warned of what swaps and links would end, a page at a time" 
   })
 }
 
+test "a warning says that it's partial while the asker has another offer and is in someone's link" {
+  with_server(() => {
+    link_two_spares()
+    with_bo = "OFFER 1 1 ann spare:1 FOR bo wall:1-2 LINKED"
+    with_cy = "OFFER 2 1 ann spare:2 FOR cy wall:5-6 LINKED"
+    for_cys_spare = "OFFER 3 1 bo jade:1 FOR ann spare:2"
+    expect_replies([
+      ("bo", "CONFLICTS 1", "OK 0"),
+      ("bo", "OFFER ann jade:1 FOR spare:2 3600", "OK 3 1"),
+      ("bo", "CONFLICTS 3", "OK 0 partial"),
+      ("bo", "CONFLICTS 1", "OK 0 partial"),
+      ("ann", "CONFLICTS 3", "OK 2\n{with_bo}\n{with_cy}"),
+      ("bo", "OFFER ann jade:1 FOR spare:1 3600", "OK 4 1"),
+      ("bo", "CONFLICTS 4", "OK 2 partial\n{with_bo}\n{for_cys_spare}"),
+      ("bo", "CONFLICTS 4 3", "OK 0 partial"),
+      ("cy", "WITHDRAW 2", "OK"),
+      ("bo", "CONFLICTS 4", "OK 1\n{for_cys_spare}"),
+      ("bo", "CONFLICTS 1", "OK 0"),
+    ])
+  })
+}
+
 test "asking for a warning adds no event, and uses neither the pace nor the disk's room" {
   with_server(() => {
     offer_one_slab_twice()
