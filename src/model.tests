@@ -199,7 +199,9 @@ fn Deal.lines(self, at: Int) -> List<Text> {
   if @ending is some(ending) { [terms, "ENDED {at + 1} {ending}"] } else { [terms] }
 }
 
-fn listing(lines: [Text]) -> Text { "OK {lines.size}{lines.map(line => "\n{line}").join("")}" }
+fn listing(lines: [Text], mark: Str = "") -> Text {
+  "OK {lines.size}{mark}{lines.map(line => "\n{line}").join("")}"
+}
 
 pub fn Model.stock(self, who: Str) -> Text {
   held = @slabs.filter(piece => @holds(who, [piece]))
@@ -252,7 +254,9 @@ pub fn Model.conflicts(self, who: Str, id: Int, after: Int) -> Text {
     }
   }
 
-  listing(lines.first_items(100))
+  own = @deals.filter(deal => deal.is_open() and deal.is_with(who))
+  is_partial = own.size >= 2 and own.any(deal => deal.link is some(link) and link.maker != who)
+  listing(lines.first_items(100), if is_partial { " partial" } else { "" })
 }
 
 pub fn Model.event_count(self, who: Str) -> Int { @feeds.get(who)?.size else 0 }

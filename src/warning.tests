@@ -12,7 +12,7 @@ fn stocked() -> Desk {
 fn warned(edit desk: Desk, who: Str, arguments: Str) -> Text {
   reply = desk.send("{who} CONFLICTS {arguments}")
   lines = reply.lines()
-  expect lines[0] == "OK {lines.size - 1}"
+  expect lines[0].trim_suffix(" partial") == "OK {lines.size - 1}"
   lines[1..].map(line => line.words().list()[1]).join(" ")
 }
 
@@ -129,6 +129,7 @@ fn expect_true_warning(edit before: Desk, edit after: Desk, who: Str, id: Str) -
 
   expect warning.all(other => ended.has(other))
   for missed in ended.filter(other => not warning.has(other)) {
+    expect before.send("{who} CONFLICTS {id}").lines()[0].ends_with(" partial")
     expect is_guest(edit before, who, id) or is_guest(edit before, who, missed)
   }
 
@@ -141,7 +142,7 @@ fn is_guest(edit desk: Desk, who: Str, id: Str) -> Bool {
     and desk.send("{who} SHOWLINK {id}") == "ERR no_such_offer"
 }
 
-test "in random trading a warning comes true, and misses nothing outside of others' links" {
+test "in random trading a warning comes true, and only a partial one misses anything" {
   set_time_limit(120s)
   var warned_count = 0
   for seed in 0..60 {
