@@ -1,7 +1,7 @@
 # Notes
 
 ## Open questions about the spec
-- **May `CONFLICTS` warn of an offer that would end only through terms that the asker can't see?** Its ticket asks for every offer that would end, but with trial offers a workshop could then find out which slabs are in the other offers of someone else's link. Rule 13 forbids that, so for now those warnings are left out.
+None.
 
 ## Rules that must always hold
 1. **No slab is traded twice.** I only give a slab that I hold at that moment, however many acceptances arrive at once.
@@ -23,6 +23,7 @@
 17. **A start ends no negotiation for a removal that the operator didn't confirm.**
 18. **As a link's maker, I'm never blocked by terms that I neither wrote nor accepted,** and I can never put my name to a slab twice.
 19. **An unsure change that I was shown as not made never turns up later.**
+20. **A warning without `partial` misses nothing.**
 
 ## Other rules
 - The operator gives each workshop its token, and there's no sign-up.
@@ -72,6 +73,7 @@
 ### Warnings
 - `CONFLICTS` lists the asker's other open offers that would end if that offer settled on its latest terms, by losing a slab or because their link would break. A linked offer settles along with its link, whose own offers aren't listed.
 - It goes by the asker's own offers alone. So in someone else's link, only the asker's offer counts, whether that link would settle or break.
+- The first line is `OK n partial`, on every page, exactly when the offer is open and the asker has two or more open offers, at least one of them in another workshop's link.
 - Either party may ask. A protected run, the stock limit, a link that isn't agreed and a slab that's in two of the link's offers don't change the answer.
 - An offer that has ended gets `OK 0`, and one that `SHOW` would refuse gets `ERR no_such_offer`.
 - An overdue offer counts as open until its expiry is recorded, as it does for `OFFERS`. Asking doesn't record that, adds no event and doesn't count toward the pace.

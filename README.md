@@ -78,6 +78,8 @@ Either party may ask, whether or not the offer could settle just now, and asking
 
 You're always warned of an offer that shares a slab with the one that you ask about, unless they're in the same link. Among ordinary offers and the links that you made yourself, nothing is missed.
 
+**A warning that may be incomplete says so.** Its first line is `OK n partial`, on every page, exactly when the offer is open and you have two or more open offers, at least one of them in another workshop's link. A warning without `partial` misses nothing. One with it may well be complete too, but saying whether it is would reveal that link's other terms.
+
 ## For the operator
 **Removing a workshop.** Restart without it in `WORKSHOPS`, and with its name in `REMOVED`, as in `REMOVED=cy,di`. Before anyone is served, each of its open negotiations ends as `workshop_removed`, or as `expired` if its deadline has passed, and any link that one is in ends with it. If that can't be saved, the server exits with 1. The workshop keeps its slabs, protection and events, and finds them if you put it back. Its ended offers stay ended, even if that start then fails, as on a busy port.
 
@@ -112,7 +114,7 @@ You're always warned of an offer that shares a slab with the one that you ask ab
 If you ended a thief's offers since the backup, make the first start with that workshop in `REMOVED` and not in `WORKSHOPS`, to end them again. Any other workshop that you removed since needs confirming again if it has open negotiations in the backup.
 
 ## The protocol
-A request is one line of words, and requests are answered in order. The reply is `OK …` or `ERR code explanation` (src/refusal.stet lists the refusals), and a listing is `OK n` followed by n lines.
+A request is one line of words, and requests are answered in order. The reply is `OK …` or `ERR code explanation` (src/refusal.stet lists the refusals), and a listing is `OK n` followed by n lines. `CONFLICTS` may say `OK n partial`.
 
 - A **name**, of a workshop or a block, is 1 to 32 of `a-z`, `0-9` and `-`.
 - A **slab** is a block and its place in the sawing order, from 1 to 999: `onyx:3`.
@@ -200,6 +202,7 @@ These hold for every input, taking the store library at its word. They're about 
 - Every offer that a workshop is warned of is an open one of its own, and would end unsettled if the offer that it asked about settled now.
 - It's warned of each of its open offers that shares a slab with that one, unless they're in the same link.
 - It's warned of every other offer of its own that would end unsettled, unless either of the two offers is in someone else's link.
+- A warning counts as partial exactly when the offer is open and the asker has another open offer, and one of its open offers is in someone else's link. A warning that isn't partial misses none of the asker's offers that would end unsettled. Putting that word on the reply's first line is only tested.
 - A page lists those offers after the number `after`, in order, once each and with their latest terms. It skips none, and only stops early if it's full. Asking about an offer that has ended lists none.
 - Asking can't change the stock, an offer or an event, since a query is only given the state to read. That a page holds 100, that `CONFLICTS` refuses just what `SHOW` does and that it doesn't count toward the pace are only tested.
 

@@ -8,6 +8,7 @@ import ./refusal { Refusal }
 import ./settlement { is_clear }
 import ./slabs { Run }
 import ./state { State }
+import ./terms { Terms }
 import ./trading { Part, Proposal }
 import ./warning
 
@@ -208,6 +209,17 @@ fn same_counter(
   claim if look_alike(a, b, call.caller) and not deadline_can_tell(a, b, call, id) { result }
 
   proof maker_sees_all(a, b, call, id)
+
+  // This makes the proof quick.
+  prove if look_alike(a, b, call.caller)
+      and a.book.open.row(id) is some(open)
+      and open.opener == call.caller
+      and open.terms.has_party(call.caller) {
+    every terms: Terms {
+      a.book.is_rest_apart(id, terms) == b.book.is_rest_apart(id, terms)
+    }
+  }
+
   call.send(a, :counter(id, seen, proposal)) == call.send(b, :counter(id, seen, proposal))
 }
 

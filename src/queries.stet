@@ -23,7 +23,8 @@ pub fn run(state: State, workshops: [Text], caller: Workshop, query: Query) -> T
       replies.shown(state.book.find_link(caller, id) else fail Refusal.no_such_offer)
     :conflicts(id, after) => {
       if state.book.find(caller, id) is none { fail Refusal.no_such_offer }
-      replies.offers(warning.list(state.book, caller, id, after, offers_per_page))
+      page = warning.list(state.book, caller, id, after, offers_per_page)
+      replies.offers(page, is_partial: warning.is_partial(state.book, caller, id))
     }
   }
 }

@@ -25,8 +25,8 @@ pub fn slabs(rows: [(SlabId, Slab)]) -> Text {
   listing(rows.map(((id, slab)) => slab_line(id, slab)))
 }
 
-pub fn offers(rows: [(OfferId, Negotiation)]) -> Text {
-  listing(rows.map(((id, negotiation)) => offer_line(id, negotiation)))
+pub fn offers(rows: [(OfferId, Negotiation)], is_partial: Bool = false) -> Text {
+  listing(rows.map(((id, negotiation)) => offer_line(id, negotiation)), is_partial)
 }
 
 pub fn link(opened: Link) -> Text { "OK {opened.offers().map(id => "{id}").join(",")}" }
@@ -76,8 +76,9 @@ fn run_word(run: Run) -> Text {
   if run.size() == 1 { "{run.block}:{run.first}" } else { "{run.block}:{run.first}-{run.last}" }
 }
 
-fn listing(lines: [Text]) -> Text {
+fn listing(lines: [Text], is_partial: Bool = false) -> Text {
   var reply = "OK {lines.size}"
+  if is_partial { reply.add(" partial") }
   for line in lines { reply.add("\n{line}") }
   reply
 }

@@ -33,6 +33,24 @@ pub fn list(
     .map(other => (other, book.open.get(other) else panic("only an open offer would end")))
 }
 
+// Whether the warning for this offer of the caller's may leave out one that would end. Saying
+// whether it really does would reveal the rest of someone else's link.
+pub fn is_partial(book: Book, caller: Workshop, id: OfferId) -> Bool {
+  claim result == may_miss(book, caller, id)
+
+  own = book.open.all_with_key(it => it.party, caller).keys()
+  prove every other: OfferId { own.has(other) == is_own(book, caller, other) }
+  own.has(id) and own.any(other => other != id) and own.any(other => is_guest(book, caller, other))
+}
+
+// Whether this offer is in a link that another workshop made.
+fn is_guest(book: Book, caller: Workshop, id: OfferId) -> Bool {
+  claim result
+    == (book.open.row(id) is some(open) and open.link is not none and open.opener != caller)
+
+  book.open.read(id, open => open.link is not none and open.opener != caller) == true
+}
+
 // Returns the lowest of these numbers that come after that one.
 fn page(ids: [OfferId], after: OfferId?, limit: Size) -> List<OfferId> {
   claim result.size <= limit

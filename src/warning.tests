@@ -85,6 +85,23 @@ test "a workshop isn't warned of what only the rest of someone else's link would
   expect (warned(edit desk, "ann", "4"), warned(edit desk, "bo", "4")) == ("1 2", "1")
 }
 
+test "each page of a partial warning says so, until the expiry of the other's link is recorded" {
+  var desk = stocked()
+  for (to, lot) in [("ann", "onyx:9"), ("cy", "tufa:9"), ("di", "opal:9")] {
+    for _ in 0..40 { desk.prepare(["bo OFFER {to} jade:9 FOR {lot} 60"]) }
+  }
+
+  desk.prepare(["ann LINK bo onyx:1 FOR jade:1 AND cy onyx:2 FOR tufa:1 1"])
+  desk.now += 1s
+  for mark in [" partial", ""] {
+    for (after, count) in [(0, 100), (101, 19), (200, 0)] {
+      expect desk.send("bo CONFLICTS 1 {after}").lines()[0] == "OK {count}{mark}"
+    }
+
+    desk.record_expiries()
+  }
+}
+
 test "a protected run or the stock limit doesn't change the warning" {
   var desk = stocked()
   desk.prepare(["bo OFFER ann jade:1-2 FOR onyx:1 60", "ann OFFER cy onyx:1 FOR tufa:1 60"])
@@ -130,14 +147,14 @@ fn expect_true_warning(edit before: Desk, edit after: Desk, who: Str, id: Str) -
   expect warning.all(other => ended.has(other))
   for missed in ended.filter(other => not warning.has(other)) {
     expect before.send("{who} CONFLICTS {id}").lines()[0].ends_with(" partial")
-    expect is_guest(edit before, who, id) or is_guest(edit before, who, missed)
+    expect is_in_others_link(edit before, who, id) or is_in_others_link(edit before, who, missed)
   }
 
   warning.size
 }
 
 // Whether this offer is in a link that another workshop made.
-fn is_guest(edit desk: Desk, who: Str, id: Str) -> Bool {
+fn is_in_others_link(edit desk: Desk, who: Str, id: Str) -> Bool {
   not desk.send("{who} SHOW {id}").ends_with("Z")
     and desk.send("{who} SHOWLINK {id}") == "ERR no_such_offer"
 }

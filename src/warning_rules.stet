@@ -34,12 +34,23 @@ spec fn loses_a_slab(book: Book, caller: Workshop, id: OfferId, other: OfferId) 
     and any slab: SlabId { open.terms.has(slab) and is_traded(book, caller, id, slab) }
 }
 
+// This offer is open, and the caller has two or more that are, with one in another workshop's link.
+pub spec fn may_miss(book: Book, caller: Workshop, id: OfferId) -> Bool {
+  is_own(book, caller, id)
+    and (any other: OfferId { other != id and is_own(book, caller, other) })
+    and any other: OfferId {
+      is_own(book, caller, other) and not sees_whole(book, caller, other)
+    }
+}
+
 // Other workshops' negotiations make no difference to it.
 pub proof fn goes_by_own_offers(a: Book, b: Book, caller: Workshop, id: OfferId) {
   require a.is_same_for(b, caller), a.open.row(id) == b.open.row(id)
   claim every other: OfferId {
     is_warned(a, caller, id, other) == is_warned(b, caller, id, other)
   }
+
+  claim may_miss(a, caller, id) == may_miss(b, caller, id)
 }
 
 // A workshop is warned of each of its offers that shares a slab with this one, outside of its link.
@@ -80,6 +91,19 @@ pub fn accept_after_warning(
   claim if (old state).is_valid() and succeeds and result is :settled {
     every caller: Workshop, other: OfferId {
       if sees_whole(before, caller, id) and sees_whole(before, caller, other) {
+        is_warned(before, caller, id, other)
+          or state.book.is_unchanged(before, other)
+          or state.book.is_settled(other)
+      }
+    }
+  }
+
+  // A warning that isn't partial misses nothing.
+  claim if (old state).is_valid() and succeeds and result is :settled {
+    every caller: Workshop, other: OfferId {
+      if is_own(before, caller, id)
+          and is_own(before, caller, other)
+          and not may_miss(before, caller, id) {
         is_warned(before, caller, id, other)
           or state.book.is_unchanged(before, other)
           or state.book.is_settled(other)
