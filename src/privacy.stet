@@ -8,7 +8,7 @@ import ./refusal { Refusal }
 import ./settlement { is_clear }
 import ./slabs { Run }
 import ./state { State }
-import ./terms { Terms }
+import ./terms { Side, Terms }
 import ./trading { Part, Proposal }
 import ./warning
 
@@ -215,9 +215,12 @@ fn same_counter(
       and a.book.open.row(id) is some(open)
       and open.opener == call.caller
       and open.terms.has_party(call.caller) {
-    every terms: Terms {
-      a.book.is_rest_apart(id, terms) == b.book.is_rest_apart(id, terms)
+    terms = Terms {
+      offered: Side { workshop: call.caller, lots: proposal.offered },
+      wanted: Side { workshop: open.terms.other_party(call.caller), lots: proposal.wanted },
     }
+
+    a.book.is_rest_apart(id, terms) == b.book.is_rest_apart(id, terms)
   }
 
   call.send(a, :counter(id, seen, proposal)) == call.send(b, :counter(id, seen, proposal))
