@@ -152,7 +152,7 @@ A request is one line of words, and requests are answered in order. The reply is
 
 **Failures.** `OK` means that the change is on disk. `ERR unavailable` means that the store failed and nothing changed. After `ERR unsure` or no reply, as when a command can't read the disk and its connection is reset, the change may have been saved, so look at your events or stock before you repeat it. Any other `ERR` changed nothing, except that `ERR expired` records the expiry if that was still to do, and so does `ERR withdrawn` when another deadline in the offer's link has passed.
 
-**After `ERR unsure`,** a restart might still find the change on the disk. So once anyone gets it, every workshop's listings and new `FOLLOW` requests get `ERR unavailable`, and the connection stays open. Until one is answered, don't cut or promise the slabs. That lasts until the server has saved another change or restarted, and ends sooner if the disk recovers. What you're then shown is final. A disk that only refuses changes with `ERR unavailable`, as a full one does, stops no reading. There are some limits:
+**After `ERR unsure`,** a restart might still find the change on the disk. So once anyone gets it, every workshop's listings and new `FOLLOW` requests get `ERR unavailable`, and the connection stays open. Until one is answered, don't cut or promise the slabs. That lasts until the server has saved another change or restarted, and ends sooner if the disk recovers. Whether you're then shown the change as made or not, that's final. A disk that only refuses changes with `ERR unavailable`, as a full one does, stops no reading. There are some limits:
 - A connection that's already following stays so, and isn't told of the doubt. That no event has come doesn't mean that the change wasn't made.
 - A request that has had no reply may still be being saved, so a listing on another connection can be from before it.
 - If the disk fails as the server records an expiry by itself, nobody gets `ERR unsure`. The offer is listed until that's saved, though it's past its deadline.

@@ -1315,13 +1315,18 @@ test "whatever is unsure, and however the disk goes on, a restart agrees with al
     }
 
     shown = look()
-    if can_truncate { power_loss() } else { scenarios.kill() }
+    if each(false, true) { power_loss() } else { scenarios.kill() }
     mend_disk()
     set_disk_fault(:ok)
     start([])
-    for i, answer in look() {
+    restarted = look()
+    for i, answer in restarted {
       expect answer is not none and (shown[i] is none or shown[i] == answer)
     }
+
+    power_loss()
+    start([])
+    expect look() == restarted
   })
 }
 
