@@ -18,9 +18,10 @@ fn with_server(scenario: fn()) {
   })
 }
 
-// Sends a request on the named connection, which stays open. Returns the reply, which is empty if
-// there wasn't one.
-fn send(connection: Str, request: Str) -> Text {
+// Takes a line such as "ann LIST onyx:1", as the Desk does, and sends the request on the connection
+// with that name, which stays open. Returns the reply, which is empty if there wasn't one.
+fn send(line: Str) -> Text {
+  (connection, some(request)) = line.cut(' ') else panic("a line begins with its connection")
   write_bytes(connection, "{request}\n", 10s).bytes().utf8_lossy().trim_end()
 }
 
@@ -30,19 +31,19 @@ fn receive(connection: Str) -> Text {
 }
 
 fn sign_in(connection: Str, workshop: Str) {
-  expect send(connection, "HELLO {workshop}-0123456789abcdef") == "OK {workshop}"
+  expect send("{connection} HELLO {workshop}-0123456789abcdef") == "OK {workshop}"
 }
 
 test "listed slabs are seen by every workshop, and survive a power failure" {
   with_server(() => {
-    expect send("ann", "LIST onyx:1-2") == "OK"
-    expect send("bo", "LIST onyx:2-3").starts_with("ERR already_listed ")
-    expect send("bo", "LIST onyx:10") == "OK"
+    expect send("ann LIST onyx:1-2") == "OK"
+    expect send("bo LIST onyx:2-3").starts_with("ERR already_listed ")
+    expect send("bo LIST onyx:10") == "OK"
 
     power_loss()
     start([])
     sign_in("later", "cy")
-    expect send("later", "BLOCK onyx") == "OK 3\nSLAB onyx:1 ann\nSLAB onyx:2 ann\nSLAB onyx:10 bo"
+    expect send("later BLOCK onyx") == "OK 3\nSLAB onyx:1 ann\nSLAB onyx:2 ann\nSLAB onyx:10 bo"
   })
 }
 
@@ -51,7 +52,7 @@ test "without a workshop's token, the connection closes and nothing runs" {
     (first_line, refusal) = each(("HELLO ann", "bad_token"), ("LIST onyx:2", "hello_first"))
     reply = write_bytes("stranger", "{first_line}\nLIST onyx:1\n", 1s)
     expect reply.bytes().starts_with("ERR {refusal} ") and reply.is_closed()
-    expect send("ann", "BLOCK onyx") == "OK 0"
+    expect send("ann BLOCK onyx") == "OK 0"
   })
 }
 
@@ -59,13 +60,13 @@ test "a line that isn't a command closes the connection, and the lines after it 
   with_server(() => {
     reply = write_bytes("ann", "SELL onyx:1\nLIST onyx:1\n", 1s)
     expect reply.bytes() == "ERR unknown_command there is no such command\n" and reply.is_closed()
-    expect send("bo", "BLOCK onyx") == "OK 0"
+    expect send("bo BLOCK onyx") == "OK 0"
   })
 }
 
 test "a client is told why the server ends its connection" {
   with_server(() => {
-    expect send("ann", "x".repeat(9_000)) == "BYE line_too_long"
+    expect send("ann {"x".repeat(9_000)}") == "BYE line_too_long"
 
     expect receive("silent") == ""
     wait(30s)
@@ -83,10 +84,10 @@ test "a workshop has up to 32 connections, and one that ends makes room for anot
     for i in 2..=32 { sign_in("ann-{i}", "ann") }
     reply = write_bytes("extra", "HELLO ann-0123456789abcdef\nLIST onyx:1\n", 1s)
     expect reply.bytes().starts_with("ERR too_many_sessions ") and reply.is_closed()
-    for i in 2..=32 { expect send("ann-{i}", "BLOCK onyx") == "OK 0" }
+    for i in 2..=32 { expect send("ann-{i} BLOCK onyx") == "OK 0" }
     sign_in("other", "bo")
 
-    _ = send("ann", each("FOLLOW 0", "OFFERS", "SELL onyx:1", "x".repeat(9_000)))
+    _ = send("ann {each("FOLLOW 0", "OFFERS", "SELL onyx:1", "x".repeat(9_000))}")
     close("ann")
     wait(1s)
     sign_in("later", "ann")
@@ -107,17 +108,17 @@ test "the server doesn't start with a token that has a space, or is too long for
     expect ran.stderr.contains("ann") and not ran.stderr.contains(token)
 
     start(["WORKSHOPS=ann:{"x".repeat(300)}"])
-    expect send("ann", "HELLO {"x".repeat(300)}") == "OK ann"
+    expect send("ann HELLO {"x".repeat(300)}") == "OK ann"
   })
 }
 
 // Ann offers the same slab to Bo, as offer 1, and to Cy, as offer 2.
 fn offer_one_slab_twice() {
-  expect send("ann", "LIST onyx:1") == "OK"
-  expect send("bo", "LIST onyx:2") == "OK"
-  expect send("cy", "LIST onyx:3") == "OK"
-  expect send("ann", "OFFER bo onyx:1 FOR onyx:2 86400") == "OK 1 1"
-  expect send("ann", "OFFER cy onyx:1 FOR onyx:3 86400") == "OK 2 1"
+  expect send("ann LIST onyx:1") == "OK"
+  expect send("bo LIST onyx:2") == "OK"
+  expect send("cy LIST onyx:3") == "OK"
+  expect send("ann OFFER bo onyx:1 FOR onyx:2 86400") == "OK 1 1"
+  expect send("ann OFFER cy onyx:1 FOR onyx:3 86400") == "OK 2 1"
 }
 
 const nothing_swapped = "OK 3\nSLAB onyx:1 ann\nSLAB onyx:2 bo\nSLAB onyx:3 cy"
@@ -126,8 +127,8 @@ const swapped_with_cy = "OK 3\nSLAB onyx:1 cy\nSLAB onyx:2 bo\nSLAB onyx:3 ann"
 
 // Sends each request on its connection at the same time, in every order that the server might
 // take them. Returns whether each one succeeded.
-fn race(requests: [(Str, Str)]) -> List<Bool> {
-  replies = simulate(only: [], () => tasks.map(requests, ((name, request)) => send(name, request)))
+fn race(requests: [Str]) -> List<Bool> {
+  replies = simulate(only: [], () => tasks.map(requests, send))
   expect replies.all(reply => reply.starts_with("OK") or reply.starts_with("ERR"))
   replies.map(reply => reply.starts_with("OK"))
 }
@@ -135,10 +136,10 @@ fn race(requests: [(Str, Str)]) -> List<Bool> {
 test "when two workshops accept the same slab at once, exactly one gets it" {
   with_server(() => {
     offer_one_slab_twice()
-    won = race([("bo", "ACCEPT 1 1"), ("cy", "ACCEPT 2 1")])
+    won = race(["bo ACCEPT 1 1", "cy ACCEPT 2 1"])
     expect won[0] != won[1]
-    expect send("ann", "BLOCK onyx") == if won[0] { swapped_with_bo } else { swapped_with_cy }
-    expect send("ann", "OFFERS") == "OK 0"
+    expect send("ann BLOCK onyx") == if won[0] { swapped_with_bo } else { swapped_with_cy }
+    expect send("ann OFFERS") == "OK 0"
   })
 }
 
@@ -146,28 +147,28 @@ test "an acceptance and a change of mind at once don't both succeed" {
   with_server(() => {
     offer_one_slab_twice()
     change = each("WITHDRAW 1", "COUNTER 1 1 onyx:1 FOR onyx:2 60")
-    won = race([("bo", "ACCEPT 1 1"), ("ann", change)])
+    won = race(["bo ACCEPT 1 1", "ann {change}"])
     expect won[0] != won[1]
-    expect send("ann", "BLOCK onyx") == if won[0] { swapped_with_bo } else { nothing_swapped }
+    expect send("ann BLOCK onyx") == if won[0] { swapped_with_bo } else { nothing_swapped }
   })
 }
 
 test "an acceptance and a PROTECT at once never leave a protected run broken up" {
   with_server(() => {
     offer_one_slab_twice()
-    expect send("ann", "LIST jade:1-2") == "OK"
-    expect send("bo", "LIST jade:3-4") == "OK"
-    expect send("ann", "OFFER bo jade:2 FOR jade:3 60") == "OK 3 1"
+    expect send("ann LIST jade:1-2") == "OK"
+    expect send("bo LIST jade:3-4") == "OK"
+    expect send("ann OFFER bo jade:2 FOR jade:3 60") == "OK 3 1"
     (holder, run) = each(("ann", "jade:1-2"), ("bo", "jade:3-4"))
     sign_in("other", holder)
-    won = race([("bo", "ACCEPT 3 1"), ("other", "PROTECT {run}")])
+    won = race(["bo ACCEPT 3 1", "other PROTECT {run}"])
     expect won[0] != won[1]
 
     swapped = "OK 4\nSLAB jade:1 ann\nSLAB jade:2 bo\nSLAB jade:3 ann\nSLAB jade:4 bo"
     kept = "OK 4\nSLAB jade:1 ann\nSLAB jade:2 ann\nSLAB jade:3 bo\nSLAB jade:4 bo"
-    expect send("cy", "BLOCK jade")
+    expect send("cy BLOCK jade")
       == if won[0] { swapped } else { kept.replace(holder, "{holder} protected {run}") }
-    expect send("ann", "FOLLOW 3") == if won[0] { "OK 4\nEVENT 4 ENDED 3 settled" } else { "OK 3" }
+    expect send("ann FOLLOW 3") == if won[0] { "OK 4\nEVENT 4 ENDED 3 settled" } else { "OK 3" }
   })
 }
 
@@ -176,11 +177,11 @@ test "an acceptance and a DELIST at once don't both succeed" {
     offer_one_slab_twice()
     (holder, slab, left) = each(("ann", "onyx:1", "onyx:2 bo"), ("bo", "onyx:2", "onyx:1 ann"))
     sign_in("other", holder)
-    won = race([("bo", "ACCEPT 1 1"), ("other", "DELIST {slab}")])
+    won = race(["bo ACCEPT 1 1", "other DELIST {slab}"])
     expect won[0] != won[1]
-    expect send("cy", "BLOCK onyx")
+    expect send("cy BLOCK onyx")
       == if won[0] { swapped_with_bo } else { "OK 2\nSLAB {left}\nSLAB onyx:3 cy" }
-    expect send("bo", "FOLLOW 1")
+    expect send("bo FOLLOW 1")
       == "OK 2\nEVENT 2 ENDED 1 {if won[0] { "settled" } else { "slab_delisted" }}"
   })
 }
@@ -189,13 +190,13 @@ test "an acceptance and a DELIST at once don't both succeed" {
 // The disk is slow, so the expiry falls due while a request that was in time is still being saved.
 // Returns whether the request succeeded.
 fn race_with_expiry(request: Str, lead: Duration) -> Bool {
-  expect send("ann", "COUNTER 1 1 onyx:1 FOR onyx:2 2") == "OK 1 2"
-  deadline = time.parse(send("bo", "SHOW 1").cut_last(' ').1 else "") else panic("it ends in one")
+  expect send("ann COUNTER 1 1 onyx:1 FOR onyx:2 2") == "OK 1 2"
+  deadline = time.parse(send("bo SHOW 1").cut_last(' ').1 else "") else panic("it ends in one")
   set_disk_fault(:slow(500ms))
   reply = simulate(only: [], () => {
     sim.set_max_delay(5ms)
     _ = tasks.sleep(deadline - lead - Moment.from_ms(checkpoint().at))
-    send("bo", request)
+    send("bo {request}")
   })
 
   wait(5s)
@@ -211,9 +212,9 @@ test "an acceptance at the deadline either settles or expires, and both parties 
     offer_one_slab_twice()
     won = race_with_expiry("ACCEPT 1 2", each(100ms, 2ms, 0ms))
     ending = if won { "ENDED 1 settled" } else { "ENDED 1 expired" }
-    expect send("cy", "BLOCK onyx") == if won { swapped_with_bo } else { nothing_swapped }
-    expect send("bo", "FOLLOW 2") == "OK 3\nEVENT 3 {ending}"
-    expect send("ann", "FOLLOW 3")
+    expect send("cy BLOCK onyx") == if won { swapped_with_bo } else { nothing_swapped }
+    expect send("bo FOLLOW 2") == "OK 3\nEVENT 3 {ending}"
+    expect send("ann FOLLOW 3")
       == if won {
         "OK 5\nEVENT 4 {ending}\nEVENT 5 ENDED 2 slab_traded"
       } else {
@@ -227,23 +228,23 @@ test "a counteroffer that just beats the deadline isn't expired in place of the 
     offer_one_slab_twice()
     won = race_with_expiry("COUNTER 1 2 onyx:2 FOR onyx:1 600", each(100ms, 2ms, 0ms))
     news = if won { "OFFER 1 3 bo onyx:2 FOR ann onyx:1" } else { "ENDED 1 expired" }
-    expect undated(send("bo", "FOLLOW 2")) == ["OK 3", "EVENT 3 {news}"]
-    expect send("ann", "ACCEPT 1 3").starts_with(if won { "OK" } else { "ERR expired " })
+    expect undated(send("bo FOLLOW 2")) == ["OK 3", "EVENT 3 {news}"]
+    expect send("ann ACCEPT 1 3").starts_with(if won { "OK" } else { "ERR expired " })
   })
 }
 
 test "an offer expires by the deadline of its latest terms, and stays expired" {
   with_server(() => {
     offer_one_slab_twice()
-    expect send("ann", "COUNTER 1 1 onyx:1 FOR onyx:2 10") == "OK 1 2"
-    expect send("ann", "COUNTER 2 1 onyx:1 FOR onyx:3 10") == "OK 2 2"
-    expect send("ann", "COUNTER 2 2 onyx:1 FOR onyx:3 100") == "OK 2 3"
+    expect send("ann COUNTER 1 1 onyx:1 FOR onyx:2 10") == "OK 1 2"
+    expect send("ann COUNTER 2 1 onyx:1 FOR onyx:3 10") == "OK 2 2"
+    expect send("ann COUNTER 2 2 onyx:1 FOR onyx:3 100") == "OK 2 3"
     wait(12s)
-    expect send("bo", "SHOW 1").ends_with("\nENDED 1 expired")
+    expect send("bo SHOW 1").ends_with("\nENDED 1 expired")
 
     move_clock(-1h)
-    expect send("bo", "ACCEPT 1 2").starts_with("ERR expired ")
-    expect send("cy", "ACCEPT 2 3") == "OK"
+    expect send("bo ACCEPT 1 2").starts_with("ERR expired ")
+    expect send("cy ACCEPT 2 3") == "OK"
   })
 }
 
@@ -251,23 +252,23 @@ test "an offer that a workshop was told had expired doesn't come back with the c
   with_server(() => {
     offer_one_slab_twice()
     move_clock(25h)
-    expect send("ann", "WITHDRAW 1").starts_with("ERR expired ")
+    expect send("ann WITHDRAW 1").starts_with("ERR expired ")
     move_clock(-25h)
-    expect send("bo", "ACCEPT 1 1").starts_with("ERR expired ")
-    expect send("ann", "BLOCK onyx") == nothing_swapped
+    expect send("bo ACCEPT 1 1").starts_with("ERR expired ")
+    expect send("ann BLOCK onyx") == nothing_swapped
   })
 }
 
 test "a workshop isn't told that an offer has expired while that can't be saved" {
   with_server(() => {
     offer_one_slab_twice()
-    expect send("ann", "COUNTER 1 1 onyx:1 FOR onyx:2 60") == "OK 1 2"
+    expect send("ann COUNTER 1 1 onyx:1 FOR onyx:2 60") == "OK 1 2"
     set_disk_fault(:full)
     wait(2m)
-    expect send("ann", "WITHDRAW 1").starts_with("ERR unavailable ")
+    expect send("ann WITHDRAW 1").starts_with("ERR unavailable ")
 
     set_disk_fault(:ok)
-    expect send("ann", "WITHDRAW 1").starts_with("ERR expired ")
+    expect send("ann WITHDRAW 1").starts_with("ERR expired ")
   })
 }
 
@@ -278,8 +279,8 @@ test "an offer expires while the server is down" {
     move_clock(25h)
     start([])
     sign_in("later", "bo")
-    expect send("later", "ACCEPT 1 1").starts_with("ERR expired ")
-    expect send("later", "OFFERS") == "OK 0"
+    expect send("later ACCEPT 1 1").starts_with("ERR expired ")
+    expect send("later OFFERS") == "OK 0"
   })
 }
 
@@ -290,12 +291,12 @@ test "a follower is told at once what happens in its own negotiations, and in no
   with_server(() => {
     for workshop in ["bo", "cy"] {
       sign_in("{workshop}-feed", workshop)
-      expect send("{workshop}-feed", "FOLLOW 0") == "OK 0"
+      expect send("{workshop}-feed FOLLOW 0") == "OK 0"
     }
 
     offer_one_slab_twice()
     expect undated(receive("bo-feed")) == ["EVENT 1 OFFER 1 1 ann onyx:1 FOR bo onyx:2"]
-    expect send("bo", "ACCEPT 1 1") == "OK"
+    expect send("bo ACCEPT 1 1") == "OK"
     expect receive("bo-feed") == "EVENT 2 ENDED 1 settled"
     expect undated(receive("cy-feed"))
       == ["EVENT 1 OFFER 2 1 ann onyx:1 FOR cy onyx:3", "EVENT 2 ENDED 2 slab_traded"]
@@ -305,8 +306,8 @@ test "a follower is told at once what happens in its own negotiations, and in no
 test "a follower can send commands too, and isn't dropped for being silent" {
   with_server(() => {
     offer_one_slab_twice()
-    expect send("bo", "FOLLOW 1") == "OK 1"
-    expect undated(send("bo", "COUNTER 1 1 onyx:2 FOR onyx:1 3600"))
+    expect send("bo FOLLOW 1") == "OK 1"
+    expect undated(send("bo COUNTER 1 1 onyx:2 FOR onyx:1 3600"))
       == ["OK 1 2", "EVENT 2 OFFER 1 2 bo onyx:2 FOR ann onyx:1"]
     wait(2h)
     expect receive("bo") == "EVENT 3 ENDED 1 expired"
@@ -327,9 +328,9 @@ test "a workshop that starts to follow during a swap gets each event once, in or
       tasks.all(
         () => {
           _ = tasks.sleep(delay)
-          send("ann", "FOLLOW 1")
+          send("ann FOLLOW 1")
         },
-        () => send("bo", "ACCEPT 1 1"),
+        () => send("bo ACCEPT 1 1"),
       )
     })
 
@@ -348,22 +349,22 @@ test "a workshop that reconnects gets just what it missed, even after a power fa
     offer_one_slab_twice()
     close("bo")
     for revision in 1..=120 {
-      expect send("ann", "COUNTER 1 {revision} onyx:1 FOR onyx:2 600") == "OK 1 {revision + 1}"
+      expect send("ann COUNTER 1 {revision} onyx:1 FOR onyx:2 600") == "OK 1 {revision + 1}"
     }
 
     power_loss()
     start([])
     sign_in("later", "bo")
-    expect send("later", "FOLLOW 122").starts_with("ERR no_such_event ")
+    expect send("later FOLLOW 122").starts_with("ERR no_such_event ")
     missed = List.filled_by(120, i => "EVENT {i + 2} OFFER 1 {i + 2} ann onyx:1 FOR bo onyx:2")
-    expect undated(send("later", "FOLLOW 1")) == ["OK 121"] + missed
+    expect undated(send("later FOLLOW 1")) == ["OK 121"] + missed
   })
 }
 
 test "a reply or an event isn't held back until the requests behind it are saved" {
   with_server(() => {
     offer_one_slab_twice()
-    expect send("bo", "FOLLOW 1") == "OK 1"
+    expect send("bo FOLLOW 1") == "OK 1"
     set_disk_fault(:slow(2s))
     requests = "ACCEPT 1 1\n" + List.filled_by(20, i => "LIST jade:{i + 1}\n").join("")
     expect write_bytes("bo", requests, 10s).bytes() == "OK\nEVENT 2 ENDED 1 settled\n"
@@ -377,8 +378,8 @@ test "a workshop that floods the exchange with offers is slowed, and can still s
     answers = write_bytes("bo", flood, 10s).bytes().utf8_lossy().lines().map(line => Text(line))
     expect answers.size == 1_100 and answers[1_099].starts_with("ERR slow_down ")
     expect answers[..1_000].all(answer => answer.starts_with("ERR not_held "))
-    expect send("cy", "COUNTER 2 1 onyx:3 FOR onyx:1 60") == "OK 2 2"
-    expect send("bo", "ACCEPT 1 1") == "OK"
+    expect send("cy COUNTER 2 1 onyx:3 FOR onyx:1 60") == "OK 2 2"
+    expect send("bo ACCEPT 1 1") == "OK"
   })
 }
 
@@ -424,50 +425,50 @@ test "a workshop that's removed keeps its slabs, but nobody can trade with it" {
   with_server(() => {
     offer_one_slab_twice()
     restart_with(["bo"])
-    expect send("removed", "HELLO ann-0123456789abcdef").starts_with("ERR bad_token ")
-    expect send("bo", "OFFER ann onyx:2 FOR onyx:1 60").starts_with("ERR no_such_workshop ")
-    expect send("bo", "ACCEPT 1 1").starts_with("ERR withdrawn ")
-    expect send("bo", "BLOCK onyx") == nothing_swapped
+    expect send("removed HELLO ann-0123456789abcdef").starts_with("ERR bad_token ")
+    expect send("bo OFFER ann onyx:2 FOR onyx:1 60").starts_with("ERR no_such_workshop ")
+    expect send("bo ACCEPT 1 1").starts_with("ERR withdrawn ")
+    expect send("bo BLOCK onyx") == nothing_swapped
   })
 }
 
 test "a new token ends nothing, and a removal ends a workshop's negotiations once and for good" {
   with_server(() => {
-    for (workshop, request, reply) in [
-      ("ann", "LIST onyx:1-4", "OK"),
-      ("ann", "PROTECT onyx:3-4", "OK"),
-      ("bo", "LIST jade:1-4", "OK"),
-      ("cy", "LIST ruby:1-2", "OK"),
-      ("ann", "OFFER bo onyx:1 FOR jade:1 3600", "OK 1 1"),
-      ("bo", "OFFER cy jade:1 FOR ruby:1 3600", "OK 2 1"),
-      ("bo", "OFFER ann jade:2 FOR onyx:2 3600", "OK 3 1"),
+    for (line, reply) in [
+      ("ann LIST onyx:1-4", "OK"),
+      ("ann PROTECT onyx:3-4", "OK"),
+      ("bo LIST jade:1-4", "OK"),
+      ("cy LIST ruby:1-2", "OK"),
+      ("ann OFFER bo onyx:1 FOR jade:1 3600", "OK 1 1"),
+      ("bo OFFER cy jade:1 FOR ruby:1 3600", "OK 2 1"),
+      ("bo OFFER ann jade:2 FOR onyx:2 3600", "OK 3 1"),
     ] {
-      expect send(workshop, request) == reply
+      expect send(line) == reply
     }
 
     start([workshops.replace("ann-0123456789abcdef", "ann-fedcba9876543210")])
     sign_in("later", "bo")
-    expect send("later", "OFFERS").starts_with("OK 3\n")
-    expect send("later", "FOLLOW 3") == "OK 3"
+    expect send("later OFFERS").starts_with("OK 3\n")
+    expect send("later FOLLOW 3") == "OK 3"
 
     restart_with(["bo", "cy"])
-    expect send("bo", "FOLLOW 3")
+    expect send("bo FOLLOW 3")
       == "OK 5\nEVENT 4 ENDED 1 workshop_removed\nEVENT 5 ENDED 3 workshop_removed"
     for request in ["ACCEPT 1 1", "COUNTER 3 1 jade:2 FOR onyx:1 60", "WITHDRAW 3"] {
-      expect send("bo", request).starts_with("ERR withdrawn ")
+      expect send("bo {request}").starts_with("ERR withdrawn ")
     }
 
-    expect send("bo", "SHOW 3").ends_with("\nENDED 3 workshop_removed")
-    expect undated(send("bo", "OFFERS")) == ["OK 1", "OFFER 2 1 bo jade:1 FOR cy ruby:1"]
-    expect send("cy", "FOLLOW 1") == "OK 1"
-    expect send("cy", "ACCEPT 2 1") == "OK\nEVENT 2 ENDED 2 settled"
+    expect send("bo SHOW 3").ends_with("\nENDED 3 workshop_removed")
+    expect undated(send("bo OFFERS")) == ["OK 1", "OFFER 2 1 bo jade:1 FOR cy ruby:1"]
+    expect send("cy FOLLOW 1") == "OK 1"
+    expect send("cy ACCEPT 2 1") == "OK\nEVENT 2 ENDED 2 settled"
 
     restart_with(["bo", "cy"])
     restart_with(["ann", "bo", "cy"])
-    expect send("ann", "FOLLOW 2")
+    expect send("ann FOLLOW 2")
       == "OK 4\nEVENT 3 ENDED 1 workshop_removed\nEVENT 4 ENDED 3 workshop_removed"
-    expect send("ann", "OFFERS") == "OK 0"
-    expect send("ann", "STOCK ann") == """
+    expect send("ann OFFERS") == "OK 0"
+    expect send("ann STOCK ann") == """
       OK 4
       SLAB onyx:1 ann
       SLAB onyx:2 ann
@@ -475,11 +476,11 @@ test "a new token ends nothing, and a removal ends a workshop's negotiations onc
       SLAB onyx:4 ann protected onyx:3-4
       """
 
-    expect send("ann", "OFFER bo onyx:1 FOR jade:2 2").starts_with("OK 4 1\n")
+    expect send("ann OFFER bo onyx:1 FOR jade:2 2").starts_with("OK 4 1\n")
     power_loss()
     wait(3s)
     restart_with(["bo", "cy"])
-    expect send("bo", "SHOW 4").ends_with("\nENDED 4 expired")
+    expect send("bo SHOW 4").ends_with("\nENDED 4 expired")
   })
 }
 
@@ -497,7 +498,7 @@ test "the server serves nobody if it can't save that a removed workshop's offers
 
     set_disk_fault(:ok)
     restart_with(["bo", "cy"])
-    expect send("bo", "FOLLOW 1") == "OK 2\nEVENT 2 ENDED 1 workshop_removed"
+    expect send("bo FOLLOW 1") == "OK 2\nEVENT 2 ENDED 1 workshop_removed"
   })
 }
 
@@ -508,11 +509,11 @@ test "whatever fails at startup, each of a removed workshop's offers ends once" 
     send_sigterm()
     simulate(() => start([only(["bo", "cy"]), "REMOVED=ann"]))
     sign_in("later", "bo")
-    expect send("later", "ACCEPT 1 1").starts_with("ERR withdrawn ")
+    expect send("later ACCEPT 1 1").starts_with("ERR withdrawn ")
 
     power_loss()
     restart_with(["ann", "bo", "cy"])
-    expect send("ann", "FOLLOW 2")
+    expect send("ann FOLLOW 2")
       == "OK 4\nEVENT 3 ENDED 1 workshop_removed\nEVENT 4 ENDED 2 workshop_removed"
   })
 }
@@ -524,10 +525,10 @@ data Deal { id: Int, writer: Text, reader: Text, revision: Int, ending: Text? }
 fn open_deal(id: Int, opener: Str, other: Str, revision: Int, lifetime: Int, kept: [Text]) -> Deal {
   is_kept = kept.has(opener) and kept.has(other)
   seconds = if is_kept { 86_400 } else { lifetime }
-  expect send(opener, "LIST {opener}:{id}") == "OK" and send(other, "LIST {other}:{id}") == "OK"
-  expect send(opener, "OFFER {other} {opener}:{id} FOR {other}:{id} {seconds}") == "OK {id} 1"
+  expect send("{opener} LIST {opener}:{id}") == "OK" and send("{other} LIST {other}:{id}") == "OK"
+  expect send("{opener} OFFER {other} {opener}:{id} FOR {other}:{id} {seconds}") == "OK {id} 1"
   if revision == 2 {
-    expect send(other, "COUNTER {id} 1 {other}:{id} FOR {opener}:{id} {seconds}") == "OK {id} 2"
+    expect send("{other} COUNTER {id} 1 {other}:{id} FOR {opener}:{id} {seconds}") == "OK {id} 2"
   }
 
   (writer, reader) = if revision == 1 { (opener, other) } else { (other, opener) }
@@ -542,7 +543,7 @@ fn expect_endings(workshop: Str, deals: [Deal]) {
   endings = own.filter_map(deal => deal.ending.map(ending => "ENDED {deal.id} {ending}"))
   events = List.filled_by(endings.size, i => "\nEVENT {seen + i + 1} {endings[i]}")
   sign_in("feed", workshop)
-  expect send("feed", "FOLLOW {seen}") == "OK {seen + endings.size}{events.join("")}"
+  expect send("feed FOLLOW {seen}") == "OK {seen + endings.size}{events.join("")}"
   close("feed")
 }
 
@@ -583,9 +584,9 @@ fn try_to_settle(deals: [Deal], members: [Text]) {
       some(_) => "ERR withdrawn "
     }
 
-    expect send(deal.reader, "ACCEPT {deal.id} {deal.revision}").starts_with(reply)
+    expect send("{deal.reader} ACCEPT {deal.id} {deal.revision}").starts_with(reply)
     holder = if deal.ending is none { deal.writer } else { deal.reader }
-    expect send(deal.reader, "BLOCK {deal.reader}")
+    expect send("{deal.reader} BLOCK {deal.reader}")
       .lines()
       .has("SLAB {deal.reader}:{deal.id} {holder}")
   }
@@ -594,38 +595,38 @@ fn try_to_settle(deals: [Deal], members: [Text]) {
 test "links end whole, in order and for the right reasons, across the changes of a removal" {
   with_server(() => {
     offer_one_slab_twice()
-    expect send("ann", "LIST onyx:4") == "OK" and send("bo", "LIST onyx:5") == "OK"
+    expect send("ann LIST onyx:4") == "OK" and send("bo LIST onyx:5") == "OK"
 
     // Offer 2 comes first, so the first change's hundredth ending is half of a link.
     for _ in 0..49 {
-      expect send("ann", "LINK bo onyx:1 FOR onyx:2 AND cy onyx:4 FOR onyx:3 60").starts_with("OK")
+      expect send("ann LINK bo onyx:1 FOR onyx:2 AND cy onyx:4 FOR onyx:3 60").starts_with("OK")
     }
 
-    expect send("bo", "LINK ann onyx:2 FOR onyx:1 AND cy onyx:5 FOR onyx:3 60") == "OK 101,102"
-    expect send("bo", "LINK ann onyx:2 FOR onyx:1 AND cy onyx:5 FOR onyx:3 60") == "OK 103,104"
+    expect send("bo LINK ann onyx:2 FOR onyx:1 AND cy onyx:5 FOR onyx:3 60") == "OK 101,102"
+    expect send("bo LINK ann onyx:2 FOR onyx:1 AND cy onyx:5 FOR onyx:3 60") == "OK 103,104"
     restart_with(["ann", "bo"])
-    endings = send("ann", "FOLLOW 102").lines()[1..].map(line => line.words().list()[3..].join(" "))
+    endings = send("ann FOLLOW 102").lines()[1..].map(line => line.words().list()[3..].join(" "))
     in_her_links = List.filled_by(98, i => {
       "{i + 3} {if i % 2 == 0 { "link_broken" } else { "workshop_removed" }}"
     })
 
     expect endings
       == [Text("2 workshop_removed")] + in_her_links + ["101 link_broken", "103 link_broken"]
-    expect send("bo", "SHOWLINK 101").ends_with("\nENDED 102 workshop_removed")
-    expect send("bo", "OFFERS").starts_with("OK 1\nOFFER 1 ")
+    expect send("bo SHOWLINK 101").ends_with("\nENDED 102 workshop_removed")
+    expect send("bo OFFERS").starts_with("OK 1\nOFFER 1 ")
   })
 }
 
 test "a swap that can't be saved is neither seen nor announced" {
   with_server(() => {
     offer_one_slab_twice()
-    expect send("cy", "FOLLOW 1") == "OK 1"
+    expect send("cy FOLLOW 1") == "OK 1"
     set_disk_fault(:full)
-    expect send("bo", "ACCEPT 1 1").starts_with("ERR unavailable ")
-    expect send("cy", "BLOCK onyx") == nothing_swapped
+    expect send("bo ACCEPT 1 1").starts_with("ERR unavailable ")
+    expect send("cy BLOCK onyx") == nothing_swapped
 
     set_disk_fault(:ok)
-    expect send("bo", "ACCEPT 1 1") == "OK"
+    expect send("bo ACCEPT 1 1") == "OK"
     expect receive("cy") == "EVENT 2 ENDED 2 slab_traded"
   })
 }
@@ -634,14 +635,14 @@ test "a swap that can't be saved is neither seen nor announced" {
 test "whatever fails, a swap happens whole or not at all, and a confirmed one is kept" {
   with_server(() => {
     offer_one_slab_twice()
-    reply = simulate(() => send("bo", "ACCEPT 1 1"))
+    reply = simulate(() => send("bo ACCEPT 1 1"))
 
     power_loss()
     start([])
     sign_in("later", "ann")
-    holders = send("later", "BLOCK onyx")
-    open_count = send("later", "OFFERS").cut('\n').0
-    events = send("later", "FOLLOW 2")
+    holders = send("later BLOCK onyx")
+    open_count = send("later OFFERS").cut('\n').0
+    events = send("later FOLLOW 2")
     if holders == swapped_with_bo {
       expect open_count == "OK 0" and not reply.starts_with("ERR unavailable ")
       expect events == "OK 4\nEVENT 3 ENDED 1 settled\nEVENT 4 ENDED 2 slab_traded"
@@ -655,12 +656,12 @@ test "whatever fails, a swap happens whole or not at all, and a confirmed one is
 // ## Links
 
 // Sends each request, and expects its reply without any explanation or deadline.
-fn expect_replies(exchanges: [(Str, Str, Str)]) {
-  for (workshop, request, expected) in exchanges {
-    reply = send(workshop, request)
+fn expect_replies(exchanges: [(Str, Str)]) {
+  for (line, expected) in exchanges {
+    reply = send(line)
     words = reply.words().list()
     brief = if words.first() == "ERR" { words[..2].join(" ") } else { without_deadlines(reply) }
-    expect (workshop, request, brief) == (workshop, request, expected)
+    expect (line, brief) == (line, expected)
   }
 }
 
@@ -676,13 +677,13 @@ fn without_deadlines(reply: Str) -> Text {
 // Returns a workshop's events after that number, read on a connection of their own.
 fn events_after(workshop: Str, seen: Int) -> List<Text> {
   sign_in("feed", workshop)
-  reply = without_deadlines(send("feed", "FOLLOW {seen}"))
+  reply = without_deadlines(send("feed FOLLOW {seen}"))
   close("feed")
   reply.lines()[1..].map(line => line.words().list()[2..].join(" "))
 }
 
 fn holders(block: Str) -> Text {
-  send("ann", "BLOCK {block}").lines()[1..].map(line => line.words().list()[2]).join(" ")
+  send("ann BLOCK {block}").lines()[1..].map(line => line.words().list()[2]).join(" ")
 }
 
 const four: List<Text> = ["ann", "bo", "cy", "di"]
@@ -702,7 +703,7 @@ fn list_for_links() {
     ("cy", "wall:5-7 ruby:1-4"),
     ("di", "opal:1-2"),
   ] {
-    for run in runs.words() { expect send(workshop, "LIST {run}") == "OK" }
+    for run in runs.words() { expect send("{workshop} LIST {run}") == "OK" }
   }
 }
 
@@ -710,17 +711,17 @@ fn agree_and_withdraw() {
   (with_bo, with_cy) =
     ("OFFER 1 1 ann spare:1-2 FOR bo wall:1-2", "OFFER 2 1 ann spare:3-4 FOR cy wall:5-6")
   expect_replies([
-    ("ann", wall_link, "OK 1,2"),
-    ("bo", "ACCEPT 1 1", "OK waiting"),
-    ("bo", "ACCEPT 1 1", "OK waiting"),
-    ("bo", "SHOW 2", "ERR no_such_offer"),
-    ("bo", "SHOWLINK 1", "ERR no_such_offer"),
-    ("ann", "SHOWLINK 2", "OK 2\n{with_bo} AGREED\n{with_cy} LINKED"),
+    ("ann {wall_link}", "OK 1,2"),
+    ("bo ACCEPT 1 1", "OK waiting"),
+    ("bo ACCEPT 1 1", "OK waiting"),
+    ("bo SHOW 2", "ERR no_such_offer"),
+    ("bo SHOWLINK 1", "ERR no_such_offer"),
+    ("ann SHOWLINK 2", "OK 2\n{with_bo} AGREED\n{with_cy} LINKED"),
   ])
   expect events_after("bo", 0) == ["{with_bo} LINKED", "{with_bo} AGREED"]
   expect holders("wall") == wall_as_listed
 
-  expect_replies([("cy", "WITHDRAW 2", "OK"), ("bo", "ACCEPT 1 1", "ERR withdrawn")])
+  expect_replies([("cy WITHDRAW 2", "OK"), ("bo ACCEPT 1 1", "ERR withdrawn")])
   expect events_after("ann", 3) == ["ENDED 1 link_broken", "ENDED 2 withdrawn cy"]
   expect events_after("bo", 2) == ["ENDED 1 link_broken"]
   expect holders("wall") == wall_as_listed
@@ -729,26 +730,26 @@ fn agree_and_withdraw() {
 fn counter_and_settle() {
   first_part = "LINK bo spare:1 FOR jade:1"
   expect_replies([
-    ("ann", "{first_part} 60", "ERR malformed"),
-    ("ann", "{first_part} AND bo spare:2 FOR jade:2 60", "ERR malformed"),
-    ("ann", "{first_part} AND cy spare:1 FOR ruby:1 60", "ERR repeated_slab"),
-    ("ann", "{first_part} AND cy spare:2 FOR opal:1 60", "ERR not_held"),
-    ("ann", wall_link, "OK 3,4"),
-    ("di", "OFFER bo opal:1 FOR wall:1 3600", "OK 5 1"),
-    ("bo", "ACCEPT 3 1", "OK waiting"),
-    ("bo", "COUNTER 3 1 wall:1-2 FOR spare:1-3 3600", "OK 3 2"),
-    ("cy", "ACCEPT 4 1", "OK waiting"),
-    ("ann", "ACCEPT 3 2", "ERR repeated_slab"),
-    ("ann", "COUNTER 3 2 spare:1-2,spare:5 FOR wall:1-2 3600", "OK 3 3"),
+    ("ann {first_part} 60", "ERR malformed"),
+    ("ann {first_part} AND bo spare:2 FOR jade:2 60", "ERR malformed"),
+    ("ann {first_part} AND cy spare:1 FOR ruby:1 60", "ERR repeated_slab"),
+    ("ann {first_part} AND cy spare:2 FOR opal:1 60", "ERR not_held"),
+    ("ann {wall_link}", "OK 3,4"),
+    ("di OFFER bo opal:1 FOR wall:1 3600", "OK 5 1"),
+    ("bo ACCEPT 3 1", "OK waiting"),
+    ("bo COUNTER 3 1 wall:1-2 FOR spare:1-3 3600", "OK 3 2"),
+    ("cy ACCEPT 4 1", "OK waiting"),
+    ("ann ACCEPT 3 2", "ERR repeated_slab"),
+    ("ann COUNTER 3 2 spare:1-2,spare:5 FOR wall:1-2 3600", "OK 3 3"),
   ])
 
   power_loss()
   restart_with(four)
   expect_replies([
-    ("cy", "PROTECT wall:5-7", "OK"),
-    ("bo", "ACCEPT 3 3", "ERR link_blocked"),
-    ("cy", "UNPROTECT wall:5-7", "OK"),
-    ("bo", "ACCEPT 3 3", "OK"),
+    ("cy PROTECT wall:5-7", "OK"),
+    ("bo ACCEPT 3 3", "ERR link_blocked"),
+    ("cy UNPROTECT wall:5-7", "OK"),
+    ("bo ACCEPT 3 3", "OK"),
   ])
   expect (holders("wall"), holders("spare")) == (wall_settled, "bo bo cy cy bo ann ann ann ann")
   expect events_after("ann", 11) == ["ENDED 3 settled", "ENDED 4 settled"]
@@ -757,22 +758,22 @@ fn counter_and_settle() {
 
 fn break_by_swap_expiry_and_removal() {
   expect_replies([
-    ("ann", "LINK bo spare:6 FOR jade:1 AND cy spare:7 FOR ruby:1 3600", "OK 6,7"),
-    ("bo", "ACCEPT 6 1", "OK waiting"),
-    ("di", "OFFER bo opal:1 FOR jade:1 3600", "OK 8 1"),
-    ("bo", "ACCEPT 8 1", "OK"),
-    ("cy", "ACCEPT 7 1", "ERR withdrawn"),
+    ("ann LINK bo spare:6 FOR jade:1 AND cy spare:7 FOR ruby:1 3600", "OK 6,7"),
+    ("bo ACCEPT 6 1", "OK waiting"),
+    ("di OFFER bo opal:1 FOR jade:1 3600", "OK 8 1"),
+    ("bo ACCEPT 8 1", "OK"),
+    ("cy ACCEPT 7 1", "ERR withdrawn"),
   ])
   expect events_after("ann", 16) == ["ENDED 6 slab_traded", "ENDED 7 link_broken"]
 
   expect_replies([
-    ("ann", "{three_way_link} 2", "OK 9,10,11"),
-    ("bo", "COUNTER 9 1 jade:2 FOR spare:9 3600", "OK 9 2"),
+    ("ann {three_way_link} 2", "OK 9,10,11"),
+    ("bo COUNTER 9 1 jade:2 FOR spare:9 3600", "OK 9 2"),
   ])
   wait(3s)
   expect events_after("ann", 22) == ["ENDED 9 link_broken", "ENDED 10 expired", "ENDED 11 expired"]
 
-  expect send("ann", "{three_way_link} 3600") == "OK 12,13,14"
+  expect send("ann {three_way_link} 3600") == "OK 12,13,14"
   restart_with(["ann", "bo", "di"])
   expect events_after("ann", 28)
     == ["ENDED 12 link_broken", "ENDED 13 workshop_removed", "ENDED 14 link_broken"]
@@ -790,10 +791,9 @@ test "links are agreed, countered, settled and broken, with restarts in between"
 test "when a link's offers are accepted at once, one waits and the other settles both" {
   with_server(() => {
     list_for_links()
-    expect send("ann", wall_link) == "OK 1,2"
-    requests = [("bo", "ACCEPT 1 1"), ("cy", "ACCEPT 2 1")]
-    replies =
-      simulate(only: [], () => tasks.map(requests, ((name, request)) => send(name, request)))
+    expect send("ann {wall_link}") == "OK 1,2"
+    requests = ["bo ACCEPT 1 1", "cy ACCEPT 2 1"]
+    replies = simulate(only: [], () => tasks.map(requests, send))
     expect replies.sorted() == ["OK", "OK waiting"]
     expect holders("wall") == wall_settled
     expect events_after("ann", 3) == ["ENDED 1 settled", "ENDED 2 settled"]
@@ -804,23 +804,22 @@ test "a link's last acceptance and anything that would stop it don't both succee
   with_server(() => {
     list_for_links()
     expect_replies([
-      ("ann", wall_link, "OK 1,2"),
-      ("bo", "ACCEPT 1 1", "OK waiting"),
-      ("di", "OFFER bo opal:1 FOR wall:1 3600", "OK 3 1"),
+      ("ann {wall_link}", "OK 1,2"),
+      ("bo ACCEPT 1 1", "OK waiting"),
+      ("di OFFER bo opal:1 FOR wall:1 3600", "OK 3 1"),
     ])
     (rival, wall_if_first, open_count) = each(
-      (("bo", "WITHDRAW 1"), wall_as_listed, "OK 0"),
-      (("bo", "DELIST wall:1"), "bo ann ann cy cy cy", "OK 0"),
-      (("bo", "ACCEPT 3 1"), "di bo ann ann cy cy cy", "OK 0"),
-      (("bo", "COUNTER 1 1 wall:1 FOR spare:1 60"), wall_as_listed, "OK 2"),
+      ("bo WITHDRAW 1", wall_as_listed, "OK 0"),
+      ("bo DELIST wall:1", "bo ann ann cy cy cy", "OK 0"),
+      ("bo ACCEPT 3 1", "di bo ann ann cy cy cy", "OK 0"),
+      ("bo COUNTER 1 1 wall:1 FOR spare:1 60", wall_as_listed, "OK 2"),
     )
-    requests = [("cy", "ACCEPT 2 1"), rival]
-    replies =
-      simulate(only: [], () => tasks.map(requests, ((name, request)) => send(name, request)))
+    requests = ["cy ACCEPT 2 1", rival]
+    replies = simulate(only: [], () => tasks.map(requests, send))
     has_settled = replies[0] == "OK"
     expect replies[1].starts_with(if has_settled { "ERR " } else { "OK" })
     expect holders("wall") == if has_settled { wall_settled } else { wall_if_first }
-    expect send("ann", "OFFERS").cut('\n').0 == if has_settled { "OK 0" } else { open_count }
+    expect send("ann OFFERS").cut('\n').0 == if has_settled { "OK 0" } else { open_count }
   })
 }
 
@@ -828,16 +827,16 @@ test "of two links that want one slab and are completed at once, just one settle
   with_server(() => {
     list_for_links()
     expect_replies([
-      ("ann", wall_link, "OK 1,2"),
-      ("di", "LINK bo opal:1 FOR wall:1 AND ann opal:2 FOR spare:9 3600", "OK 3,4"),
-      ("bo", "ACCEPT 1 1", "OK waiting"),
-      ("bo", "ACCEPT 3 1", "OK waiting"),
+      ("ann {wall_link}", "OK 1,2"),
+      ("di LINK bo opal:1 FOR wall:1 AND ann opal:2 FOR spare:9 3600", "OK 3,4"),
+      ("bo ACCEPT 1 1", "OK waiting"),
+      ("bo ACCEPT 3 1", "OK waiting"),
     ])
-    won = race([("cy", "ACCEPT 2 1"), ("ann", "ACCEPT 4 1")])
+    won = race(["cy ACCEPT 2 1", "ann ACCEPT 4 1"])
     expect won[0] != won[1]
     expect (holders("wall"), holders("opal"))
       == if won[0] { (wall_settled, "di di") } else { ("di bo ann ann cy cy cy", "bo ann") }
-    expect send("ann", "OFFERS") == "OK 0"
+    expect send("ann OFFERS") == "OK 0"
   })
 }
 
@@ -845,30 +844,30 @@ test "of two links that want one slab and are completed at once, just one settle
 test "whatever fails, a link settles or breaks whole or not at all, and a confirmed one is kept" {
   with_server(() => {
     for (workshop, run) in [("ann", "wall:3-4"), ("bo", "wall:1-2"), ("cy", "wall:5-7")] {
-      expect send(workshop, "LIST {run}") == "OK"
+      expect send("{workshop} LIST {run}") == "OK"
     }
 
     expect_replies([
-      ("ann", "LINK bo wall:3 FOR wall:1 AND cy wall:4 FOR wall:5 86400", "OK 1,2"),
-      ("bo", "ACCEPT 1 1", "OK waiting"),
+      ("ann LINK bo wall:3 FOR wall:1 AND cy wall:4 FOR wall:5 86400", "OK 1,2"),
+      ("bo ACCEPT 1 1", "OK waiting"),
     ])
     (request, endings, wall) = each(
       ("ACCEPT 2 1", "ENDED 1 settled, ENDED 2 settled", "ann bo bo cy ann cy cy"),
       ("WITHDRAW 2", "ENDED 1 link_broken, ENDED 2 withdrawn cy", wall_as_listed),
     )
-    reply = simulate(() => send("cy", request))
+    reply = simulate(() => send("cy {request}"))
 
     power_loss()
     restart_with(["ann", "bo", "cy"])
     events = events_after("ann", 3).join(", ")
     if events == "" {
       expect reply != "OK" and holders("wall") == wall_as_listed
-      expect send("cy", request) == "OK"
+      expect send("cy {request}") == "OK"
     } else {
       expect events == endings and not reply.starts_with("ERR unavailable ")
     }
 
-    expect (holders("wall"), send("ann", "OFFERS")) == (wall, "OK 0")
+    expect (holders("wall"), send("ann OFFERS")) == (wall, "OK 0")
   })
 }
 
@@ -879,45 +878,44 @@ const offer_4 = "OFFER 4 1 ann spare:4 FOR bo jade:1-2"
 
 fn ask_about_ordinary_offers() {
   expect_replies([
-    ("ann", "OFFER bo spare:1-2 FOR jade:1 3600", "OK 1 1"),
-    ("cy", "OFFER ann ruby:1 FOR spare:2-3 3600", "OK 2 1"),
-    ("ann", "OFFER di spare:3 FOR opal:1 3600", "OK 3 1"),
-    ("ann", "OFFER bo spare:4 FOR jade:1-2 3600", "OK 4 1"),
-    ("ann", "CONFLICTS 1", "OK 2\n{offer_2}\n{offer_4}"),
-    ("ann", "CONFLICTS 1 2", "OK 1\n{offer_4}"),
-    ("ann", "CONFLICTS 3", "OK 1\n{offer_2}"),
-    ("ann", "CONFLICTS 99", "ERR no_such_offer"),
-    ("ann", "CONFLICTS", "ERR malformed"),
-    ("ann", "CONFLICTS x", "ERR malformed"),
-    ("ann", "CONFLICTS 1 2 3", "ERR malformed"),
-    ("cy", "COUNTER 2 1 ruby:1 FOR spare:5 3600", "OK 2 2"),
-    ("ann", "CONFLICTS 3", "OK 0"),
-    ("ann", "PROTECT spare:1-3", "OK"),
-    ("ann", "CONFLICTS 1", "OK 1\n{offer_4}"),
-    ("ann", "UNPROTECT spare:1-3", "OK"),
-    ("bo", "ACCEPT 1 1", "OK"),
+    ("ann OFFER bo spare:1-2 FOR jade:1 3600", "OK 1 1"),
+    ("cy OFFER ann ruby:1 FOR spare:2-3 3600", "OK 2 1"),
+    ("ann OFFER di spare:3 FOR opal:1 3600", "OK 3 1"),
+    ("ann OFFER bo spare:4 FOR jade:1-2 3600", "OK 4 1"),
+    ("ann CONFLICTS 1", "OK 2\n{offer_2}\n{offer_4}"),
+    ("ann CONFLICTS 1 2", "OK 1\n{offer_4}"),
+    ("ann CONFLICTS 3", "OK 1\n{offer_2}"),
+    ("ann CONFLICTS 99", "ERR no_such_offer"),
+    ("ann CONFLICTS", "ERR malformed"),
+    ("ann CONFLICTS x", "ERR malformed"),
+    ("ann CONFLICTS 1 2 3", "ERR malformed"),
+    ("cy COUNTER 2 1 ruby:1 FOR spare:5 3600", "OK 2 2"),
+    ("ann CONFLICTS 3", "OK 0"),
+    ("ann PROTECT spare:1-3", "OK"),
+    ("ann CONFLICTS 1", "OK 1\n{offer_4}"),
+    ("ann UNPROTECT spare:1-3", "OK"),
+    ("bo ACCEPT 1 1", "OK"),
   ])
   sign_in("follower", "ann")
-  expect send("follower", "FOLLOW 5")
-    == "OK 7\nEVENT 6 ENDED 1 settled\nEVENT 7 ENDED 4 slab_traded"
-  expect_replies([("ann", "CONFLICTS 1", "OK 0"), ("ann", "CONFLICTS 4", "OK 0")])
+  expect send("follower FOLLOW 5") == "OK 7\nEVENT 6 ENDED 1 settled\nEVENT 7 ENDED 4 slab_traded"
+  expect_replies([("ann CONFLICTS 1", "OK 0"), ("ann CONFLICTS 4", "OK 0")])
 }
 
 fn ask_about_a_link() {
   with_bo = "OFFER 5 1 ann spare:3 FOR bo wall:1-2 AGREED"
   with_cy = "OFFER 6 1 ann spare:5-6 FOR cy wall:5-6 LINKED"
   expect_replies([
-    ("ann", "LINK bo spare:3 FOR wall:1-2 AND cy spare:5-6 FOR wall:5-6 3600", "OK 5,6"),
-    ("bo", "ACCEPT 5 1", "OK waiting"),
-    ("ann", "CONFLICTS 3", "OK 2\n{with_bo}\n{with_cy}"),
+    ("ann LINK bo spare:3 FOR wall:1-2 AND cy spare:5-6 FOR wall:5-6 3600", "OK 5,6"),
+    ("bo ACCEPT 5 1", "OK waiting"),
+    ("ann CONFLICTS 3", "OK 2\n{with_bo}\n{with_cy}"),
   ])
 
   restart_with(four)
   rivals = "OK 2\nOFFER 2 2 cy ruby:1 FOR ann spare:5\nOFFER 3 1 ann spare:3 FOR di opal:1"
   expect_replies([
-    ("ann", "CONFLICTS 5", rivals),
-    ("ann", "CONFLICTS 6", rivals),
-    ("cy", "ACCEPT 6 1", "OK"),
+    ("ann CONFLICTS 5", rivals),
+    ("ann CONFLICTS 6", rivals),
+    ("cy ACCEPT 6 1", "OK"),
   ])
   expect events_after("ann", 10)
     == ["ENDED 5 settled", "ENDED 6 settled", "ENDED 2 slab_traded", "ENDED 3 slab_traded"]
@@ -928,14 +926,14 @@ fn ask_for_two_pages() {
   for (to, lot) in [("bo", "jade:2"), ("cy", "ruby:1"), ("di", "opal:1")] {
     for _ in 0..40 {
       id = 7 + lines.size
-      expect send("ann", "OFFER {to} spare:9 FOR {lot} 3600") == "OK {id} 1"
+      expect send("ann OFFER {to} spare:9 FOR {lot} 3600") == "OK {id} 1"
       lines.push("OFFER {id} 1 ann spare:9 FOR {to} {lot}")
     }
   }
 
   expect_replies([
-    ("ann", "CONFLICTS 7", "OK 100\n{lines[1..101].join("\n")}"),
-    ("ann", "CONFLICTS 7 107", "OK 19\n{lines[101..].join("\n")}"),
+    ("ann CONFLICTS 7", "OK 100\n{lines[1..101].join("\n")}"),
+    ("ann CONFLICTS 7 107", "OK 19\n{lines[101..].join("\n")}"),
   ])
 }
 
@@ -948,7 +946,7 @@ test "a workshop is warned of what swaps and links would end, a page at a time" 
       ("cy", "wall:5-6 ruby:1-4"),
       ("di", "opal:1-4"),
     ] {
-      for run in runs.words() { expect send(workshop, "LIST {run}") == "OK" }
+      for run in runs.words() { expect send("{workshop} LIST {run}") == "OK" }
     }
 
     ask_about_ordinary_offers()
@@ -964,17 +962,17 @@ test "a warning says that it's partial while the asker has another offer and is 
     with_cy = "OFFER 2 1 ann spare:2 FOR cy wall:5-6 LINKED"
     for_cys_spare = "OFFER 3 1 bo jade:1 FOR ann spare:2"
     expect_replies([
-      ("bo", "CONFLICTS 1", "OK 0"),
-      ("bo", "OFFER ann jade:1 FOR spare:2 3600", "OK 3 1"),
-      ("bo", "CONFLICTS 3", "OK 0 partial"),
-      ("bo", "CONFLICTS 1", "OK 0 partial"),
-      ("ann", "CONFLICTS 3", "OK 2\n{with_bo}\n{with_cy}"),
-      ("bo", "OFFER ann jade:1 FOR spare:1 3600", "OK 4 1"),
-      ("bo", "CONFLICTS 4", "OK 2 partial\n{with_bo}\n{for_cys_spare}"),
-      ("bo", "CONFLICTS 4 3", "OK 0 partial"),
-      ("cy", "WITHDRAW 2", "OK"),
-      ("bo", "CONFLICTS 4", "OK 1\n{for_cys_spare}"),
-      ("bo", "CONFLICTS 1", "OK 0"),
+      ("bo CONFLICTS 1", "OK 0"),
+      ("bo OFFER ann jade:1 FOR spare:2 3600", "OK 3 1"),
+      ("bo CONFLICTS 3", "OK 0 partial"),
+      ("bo CONFLICTS 1", "OK 0 partial"),
+      ("ann CONFLICTS 3", "OK 2\n{with_bo}\n{with_cy}"),
+      ("bo OFFER ann jade:1 FOR spare:1 3600", "OK 4 1"),
+      ("bo CONFLICTS 4", "OK 2 partial\n{with_bo}\n{for_cys_spare}"),
+      ("bo CONFLICTS 4 3", "OK 0 partial"),
+      ("cy WITHDRAW 2", "OK"),
+      ("bo CONFLICTS 4", "OK 1\n{for_cys_spare}"),
+      ("bo CONFLICTS 1", "OK 0"),
     ])
   })
 }
@@ -985,11 +983,11 @@ test "asking for a warning adds no event, and uses neither the pace nor the disk
     answers = write_bytes("ann", "CONFLICTS 1\n".repeat(1_100), 10s).bytes().utf8_lossy()
     expect answers.count("OK 1\nOFFER 2 ") == 1_100
     expect events_after("ann", 2).is_empty()
-    expect send("ann", "OFFER bo onyx:1 FOR onyx:2 60") == "OK 3 1"
+    expect send("ann OFFER bo onyx:1 FOR onyx:2 60") == "OK 3 1"
 
     set_disk_fault(:full)
-    expect send("bo", "ACCEPT 1 1").starts_with("ERR unavailable ")
-    expect send("ann", "CONFLICTS 1").starts_with("OK 2\n")
+    expect send("bo ACCEPT 1 1").starts_with("ERR unavailable ")
+    expect send("ann CONFLICTS 1").starts_with("OK 2\n")
   })
 }
 
@@ -997,13 +995,12 @@ test "a warning that's asked for during a swap is from before it or after it" {
   with_server(() => {
     list_for_links()
     expect_replies([
-      ("ann", wall_link, "OK 1,2"),
-      ("ann", "OFFER di spare:1 FOR opal:1 3600", "OK 3 1"),
+      ("ann {wall_link}", "OK 1,2"),
+      ("ann OFFER di spare:1 FOR opal:1 3600", "OK 3 1"),
     ])
-    before = send("ann", "CONFLICTS 3")
-    requests = [("cy", "WITHDRAW 2"), ("di", "ACCEPT 3 1"), ("ann", "CONFLICTS 3")]
-    replies =
-      simulate(only: [], () => tasks.map(requests, ((name, request)) => send(name, request)))
+    before = send("ann CONFLICTS 3")
+    requests = ["cy WITHDRAW 2", "di ACCEPT 3 1", "ann CONFLICTS 3"]
+    replies = simulate(only: [], () => tasks.map(requests, send))
     expect before.starts_with("OK 2\n") and replies[1] == "OK"
     expect replies[2] == before or replies[2] == "OK 0"
   })
@@ -1014,11 +1011,11 @@ test "a warning that's asked for during a swap is from before it or after it" {
 fn link_two_spares() {
   restart_with(four)
   expect_replies([
-    ("ann", "LIST spare:1-2", "OK"),
-    ("bo", "LIST wall:1-2", "OK"),
-    ("bo", "LIST jade:1-4", "OK"),
-    ("cy", "LIST wall:5-6", "OK"),
-    ("ann", "LINK bo spare:1 FOR wall:1-2 AND cy spare:2 FOR wall:5-6 3600", "OK 1,2"),
+    ("ann LIST spare:1-2", "OK"),
+    ("bo LIST wall:1-2", "OK"),
+    ("bo LIST jade:1-4", "OK"),
+    ("cy LIST wall:5-6", "OK"),
+    ("ann LINK bo spare:1 FOR wall:1-2 AND cy spare:2 FOR wall:5-6 3600", "OK 1,2"),
   ])
 }
 
@@ -1044,7 +1041,7 @@ test "a slip in WORKSHOPS ends nothing, and the operator is told who is missing"
     }
 
     restart_with(four)
-    expect send("ann", "OFFERS").starts_with("OK 2\n") and send("ann", "FOLLOW 2") == "OK 2"
+    expect send("ann OFFERS").starts_with("OK 2\n") and send("ann FOLLOW 2") == "OK 2"
   })
 }
 
@@ -1067,15 +1064,15 @@ test "a removal needs confirming only while the workshop has an open negotiation
 test "whoever is left out, a start ends nothing unless each with a negotiation is confirmed" {
   with_server(() => {
     restart_with(four)
-    for workshop in four { expect send(workshop, "LIST {workshop}:1-2") == "OK" }
+    for workshop in four { expect send("{workshop} LIST {workshop}:1-2") == "OK" }
 
     // Each workshop has one role: Ann has only written terms, and Bo has only been sent them. Cy's
     // one open offer is overdue, and Di's has ended.
     expect_replies([
-      ("ann", "OFFER bo ann:1 FOR bo:1 86400", "OK 1 1"),
-      ("ann", "OFFER cy ann:1 FOR cy:1 600", "OK 2 1"),
-      ("ann", "OFFER di ann:1 FOR di:1 86400", "OK 3 1"),
-      ("di", "WITHDRAW 3", "OK"),
+      ("ann OFFER bo ann:1 FOR bo:1 86400", "OK 1 1"),
+      ("ann OFFER cy ann:1 FOR cy:1 600", "OK 2 1"),
+      ("ann OFFER di ann:1 FOR di:1 86400", "OK 3 1"),
+      ("di WITHDRAW 3", "OK"),
     ])
     power_loss()
     move_clock(1h)
@@ -1120,17 +1117,17 @@ test "a bad REMOVED is refused before the data is opened, and isn't shown" {
 test "a removed workshop's slabs are freed by putting it back under a new token, to delist them" {
   with_server(() => {
     link_two_spares()
-    expect send("cy", "PROTECT wall:5-6") == "OK"
+    expect send("cy PROTECT wall:5-6") == "OK"
     restart_with(["ann", "bo"])
-    expect_replies([("ann", "LIST wall:5", "ERR already_listed")])
+    expect_replies([("ann LIST wall:5", "ERR already_listed")])
 
     start(["{only(["ann", "bo"])},cy:operator-0123456789abcdef", "REMOVED="])
-    expect send("operator", "HELLO operator-0123456789abcdef") == "OK cy"
-    expect send("operator", "DELIST wall:5-6") == "OK"
+    expect send("operator HELLO operator-0123456789abcdef") == "OK cy"
+    expect send("operator DELIST wall:5-6") == "OK"
 
     start([only(["ann", "bo"])])
     sign_in("later", "ann")
-    expect send("later", "LIST wall:5") == "OK"
+    expect send("later LIST wall:5") == "OK"
   })
 }
 
@@ -1139,8 +1136,8 @@ test "a removed workshop's slabs are freed by putting it back under a new token,
 fn both_counter_for_both_spares() {
   link_two_spares()
   expect_replies([
-    ("bo", "COUNTER 1 1 wall:1-2 FOR spare:1-2 3600", "OK 1 2"),
-    ("cy", "COUNTER 2 1 wall:5-6 FOR spare:1-2 3600", "OK 2 2"),
+    ("bo COUNTER 1 1 wall:1-2 FOR spare:1-2 3600", "OK 1 2"),
+    ("cy COUNTER 2 1 wall:5-6 FOR spare:1-2 3600", "OK 2 2"),
   ])
 }
 
@@ -1148,11 +1145,11 @@ test "a link's maker can answer two counteroffers for the same slabs with her fi
   with_server(() => {
     both_counter_for_both_spares()
     expect_replies([
-      ("ann", "COUNTER 1 2 spare:1 FOR wall:1-2 3600", "OK 1 3"),
-      ("ann", "ACCEPT 2 2", "ERR repeated_slab"),
-      ("ann", "COUNTER 2 2 spare:2 FOR wall:5-6 3600", "OK 2 3"),
-      ("bo", "ACCEPT 1 3", "OK waiting"),
-      ("cy", "ACCEPT 2 3", "OK"),
+      ("ann COUNTER 1 2 spare:1 FOR wall:1-2 3600", "OK 1 3"),
+      ("ann ACCEPT 2 2", "ERR repeated_slab"),
+      ("ann COUNTER 2 2 spare:2 FOR wall:5-6 3600", "OK 2 3"),
+      ("bo ACCEPT 1 3", "OK waiting"),
+      ("cy ACCEPT 2 3", "OK"),
     ])
     expect (holders("spare"), holders("wall")) == ("bo cy", "ann ann ann ann")
   })
@@ -1162,13 +1159,13 @@ test "she can accept either of them, and the other only once that agreement is c
   with_server(() => {
     both_counter_for_both_spares()
     expect_replies([
-      ("ann", "ACCEPT 1 2", "OK waiting"),
-      ("ann", "ACCEPT 1 2", "OK waiting"),
-      ("ann", "ACCEPT 2 2", "ERR repeated_slab"),
-      ("ann", "COUNTER 2 2 spare:2 FOR wall:5-6 3600", "ERR repeated_slab"),
-      ("bo", "COUNTER 1 2 wall:1-2 FOR spare:1 3600", "OK 1 3"),
-      ("ann", "ACCEPT 2 2", "OK waiting"),
-      ("ann", "ACCEPT 1 3", "ERR repeated_slab"),
+      ("ann ACCEPT 1 2", "OK waiting"),
+      ("ann ACCEPT 1 2", "OK waiting"),
+      ("ann ACCEPT 2 2", "ERR repeated_slab"),
+      ("ann COUNTER 2 2 spare:2 FOR wall:5-6 3600", "ERR repeated_slab"),
+      ("bo COUNTER 1 2 wall:1-2 FOR spare:1 3600", "OK 1 3"),
+      ("ann ACCEPT 2 2", "OK waiting"),
+      ("ann ACCEPT 1 3", "ERR repeated_slab"),
     ])
     expect (holders("spare"), holders("wall")) == ("ann ann", "bo bo cy cy")
   })
@@ -1179,7 +1176,7 @@ test "if she answers both at once, she puts her name to the slabs just once" {
     both_counter_for_both_spares()
     sign_in("other", "ann")
     answer = each("ACCEPT 2 2", "COUNTER 2 2 spare:2 FOR wall:5-6 3600")
-    won = race([("ann", "ACCEPT 1 2"), ("other", answer)])
+    won = race(["ann ACCEPT 1 2", "other {answer}"])
     expect won[0] != won[1]
   })
 }
@@ -1200,12 +1197,12 @@ const offer_3 = "OFFER 3 1 ann spare:1 FOR bo jade:1"
 
 fn offer_a_linked_spare() {
   link_two_spares()
-  expect send("ann", "OFFER bo spare:1 FOR jade:1 3600") == "OK 3 1"
+  expect send("ann OFFER bo spare:1 FOR jade:1 3600") == "OK 3 1"
 }
 
 fn accept_unsurely() {
   break_disk()
-  expect_replies([("bo", "ACCEPT 3 1", "ERR unsure")])
+  expect_replies([("bo ACCEPT 3 1", "ERR unsure")])
 }
 
 test "after ERR unsure, nobody is shown that there was no swap, since a restart may bring it" {
@@ -1213,17 +1210,17 @@ test "after ERR unsure, nobody is shown that there was no swap, since a restart 
     offer_a_linked_spare()
     accept_unsurely()
     expect_replies([
-      ("bo", "SHOW 3", "ERR unavailable"),
-      ("bo", "FOLLOW 0", "ERR unavailable"),
-      ("ann", "STOCK ann", "ERR unavailable"),
+      ("bo SHOW 3", "ERR unavailable"),
+      ("bo FOLLOW 0", "ERR unavailable"),
+      ("ann STOCK ann", "ERR unavailable"),
     ])
 
     scenarios.kill()
     mend_disk()
     restart_with(four)
     expect_replies([
-      ("bo", "SHOW 3", "OK 2\n{offer_3}\nENDED 3 settled"),
-      ("ann", "STOCK ann", "OK 2\nSLAB jade:1 ann\nSLAB spare:2 ann"),
+      ("bo SHOW 3", "OK 2\n{offer_3}\nENDED 3 settled"),
+      ("ann STOCK ann", "OK 2\nSLAB jade:1 ann\nSLAB spare:2 ann"),
     ])
     expect events_after("bo", 2) == ["ENDED 3 settled", "ENDED 1 slab_traded"]
   })
@@ -1235,11 +1232,11 @@ test "once another change is saved, listings are answered, and a restart agrees 
     accept_unsurely()
     mend_disk()
     wait(5s)
-    expect_replies([("cy", "LIST ruby:1", "OK"), ("bo", "SHOW 3", "OK 1\n{offer_3}")])
+    expect_replies([("cy LIST ruby:1", "OK"), ("bo SHOW 3", "OK 1\n{offer_3}")])
 
     scenarios.kill()
     restart_with(four)
-    expect_replies([("bo", "SHOW 3", "OK 1\n{offer_3}")])
+    expect_replies([("bo SHOW 3", "OK 1\n{offer_3}")])
   })
 }
 
@@ -1247,7 +1244,7 @@ test "a disk that's just full stops no reading" {
   with_server(() => {
     offer_a_linked_spare()
     set_disk_fault(:full)
-    expect_replies([("bo", "ACCEPT 3 1", "ERR unavailable"), ("bo", "SHOW 3", "OK 1\n{offer_3}")])
+    expect_replies([("bo ACCEPT 3 1", "ERR unavailable"), ("bo SHOW 3", "OK 1\n{offer_3}")])
   })
 }
 
@@ -1268,7 +1265,7 @@ const readings: List<(Text, Text)> = [
 fn look() -> List<Text?> {
   readings.map(((workshop, request)) => {
     sign_in("look", workshop)
-    reply = send("look", request)
+    reply = send("look {request}")
     close("look")
     if reply.starts_with("ERR unavailable ") { none } else { some(reply) }
   })
@@ -1278,15 +1275,15 @@ test "whatever is unsure, and however the disk goes on, a restart agrees with al
   set_time_limit(120s)
   with_server(() => {
     offer_a_linked_spare()
-    expect send("bo", "ACCEPT 1 1") == "OK waiting"
-    (workshop, change) = each(
-      ("bo", "LIST opal:1"),
-      ("bo", "PROTECT jade:3-4"),
-      ("ann", "DELIST spare:2"),
-      ("cy", "OFFER bo wall:5 FOR jade:2 3600"),
-      ("bo", "COUNTER 3 1 jade:2 FOR spare:1 3600"),
-      ("cy", "ACCEPT 2 1"),
-      ("bo", "WITHDRAW 3"),
+    expect send("bo ACCEPT 1 1") == "OK waiting"
+    change = each(
+      "bo LIST opal:1",
+      "bo PROTECT jade:3-4",
+      "ann DELIST spare:2",
+      "cy OFFER bo wall:5 FOR jade:2 3600",
+      "bo COUNTER 3 1 jade:2 FOR spare:1 3600",
+      "cy ACCEPT 2 1",
+      "bo WITHDRAW 3",
     )
 
     // If just its syncs fail, the change can still come back when the power does.
@@ -1298,12 +1295,12 @@ test "whatever is unsure, and however the disk goes on, a restart agrees with al
       break_disk()
     }
 
-    expect_replies([(workshop, change, "ERR unsure")])
+    expect_replies([(change, "ERR unsure")])
     wait(each(0s, 20s))
 
     // A refusal, or a repeat that has nothing to save, would be an answer too.
     for request in ["PROTECT spare:2", "WITHDRAW 4", "ACCEPT 1 1"] {
-      expect_replies([("bo", request, "ERR unavailable")])
+      expect_replies([("bo {request}", "ERR unavailable")])
     }
 
     expect look().all(answer => answer is none)
@@ -1333,14 +1330,14 @@ test "whatever is unsure, and however the disk goes on, a restart agrees with al
 test "any saved change lets reading go on, even on a full disk, until the next ERR unsure" {
   with_server(() => {
     offer_a_linked_spare()
-    expect send("cy", "OFFER bo wall:5 FOR jade:2 60") == "OK 4 1"
+    expect send("cy OFFER bo wall:5 FOR jade:2 60") == "OK 4 1"
     accept_unsurely()
     mend_disk()
     wait(5s)
-    if each(false, true) { expect send("cy", "LIST ruby:1") == "OK" } else { wait(2m) }
+    if each(false, true) { expect send("cy LIST ruby:1") == "OK" } else { wait(2m) }
 
     set_disk_fault(:full)
-    expect_replies([("bo", "ACCEPT 3 1", "ERR unavailable")])
+    expect_replies([("bo ACCEPT 3 1", "ERR unavailable")])
     expect look().all(answer => answer is not none)
 
     set_disk_fault(:ok)
@@ -1353,13 +1350,13 @@ test "any saved change lets reading go on, even on a full disk, until the next E
 test "a follower goes on following through ERR unsure, and a refused FOLLOW starts nothing" {
   with_server(() => {
     offer_a_linked_spare()
-    expect send("ann", "FOLLOW 3") == "OK 3"
+    expect send("ann FOLLOW 3") == "OK 3"
     accept_unsurely()
-    expect_replies([("ann", "FOLLOW 0", "ERR unavailable"), ("cy", "FOLLOW 0", "ERR unavailable")])
+    expect_replies([("ann FOLLOW 0", "ERR unavailable"), ("cy FOLLOW 0", "ERR unavailable")])
 
     mend_disk()
     wait(5s)
-    expect send("bo", "WITHDRAW 1") == "OK"
+    expect send("bo WITHDRAW 1") == "OK"
     expect receive("ann") == "EVENT 4 ENDED 1 withdrawn bo\nEVENT 5 ENDED 2 link_broken"
     expect receive("cy") == ""
   })
@@ -1370,13 +1367,12 @@ test "a change that's saved alongside an unsure one doesn't let reading go on" {
     offer_a_linked_spare()
     break_disk(after: each(1..=4))
     requests = [
-      ("bo", "ACCEPT 3 1"),
-      ("cy", "LIST ruby:1"),
-      ("di", "LIST opal:1"),
-      ("ann", "OFFERS"),
+      "bo ACCEPT 3 1",
+      "cy LIST ruby:1",
+      "di LIST opal:1",
+      "ann OFFERS",
     ]
-    replies =
-      simulate(only: [], () => tasks.map(requests, ((name, request)) => send(name, request)))
+    replies = simulate(only: [], () => tasks.map(requests, send))
     is_unsure = replies.any(reply => reply.starts_with("ERR unsure "))
     expect look().all(answer => (answer is none) == is_unsure)
   })
