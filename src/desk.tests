@@ -3,6 +3,7 @@ import ./commands
 import ./names { Workshop }
 import ./protocol
 import ./queries
+import ./reading
 import ./replies
 import ./state { State }
 import ./trading
@@ -22,6 +23,11 @@ pub fn Desk.send(edit self, line: Str) -> Text {
 // Sends lines that all have to succeed.
 pub fn Desk.prepare(edit self, lines: [Str]) {
   for line in lines { expect @send(line).starts_with("OK") }
+}
+
+// Returns the last events that a workshop has had.
+pub fn Desk.last_events(edit self, who: Str, count: Int) -> List<Text> {
+  reading.events(@send("{who} FOLLOW 0"), 0).last_items(count)
 }
 
 // Lists this many slabs for a workshop, in blocks whose names sort before "b".

@@ -5,6 +5,7 @@ import time
 import server/scenarios {
   checkpoint, close, move_clock, power_loss, send_sigterm, set_disk_fault, start, wait, write_bytes,
 }
+import ./reading { expect_replies, holders, without_deadlines }
 
 with scenarios
 
@@ -228,7 +229,7 @@ test "a counteroffer that just beats the deadline isn't expired in place of the 
     offer_one_slab_twice()
     won = race_with_expiry("COUNTER 1 2 onyx:2 FOR onyx:1 600", each(100ms, 2ms, 0ms))
     news = if won { "OFFER 1 3 bo onyx:2 FOR ann onyx:1" } else { "ENDED 1 expired" }
-    expect undated(send("bo FOLLOW 2")) == ["OK 3", "EVENT 3 {news}"]
+    expect without_deadlines(send("bo FOLLOW 2")).lines() == ["OK 3", "EVENT 3 {news}"]
     expect send("ann ACCEPT 1 3").starts_with(if won { "OK" } else { "ERR expired " })
   })
 }
@@ -284,9 +285,6 @@ test "an offer expires while the server is down" {
   })
 }
 
-// Returns the lines of a reply, without the deadlines of any offers.
-fn undated(reply: Str) -> List<Text> { reply.lines().map(line => Text(line.cut_text(" UNTIL ").0)) }
-
 test "a follower is told at once what happens in its own negotiations, and in no others" {
   with_server(() => {
     for workshop in ["bo", "cy"] {
@@ -295,10 +293,11 @@ test "a follower is told at once what happens in its own negotiations, and in no
     }
 
     offer_one_slab_twice()
-    expect undated(receive("bo-feed")) == ["EVENT 1 OFFER 1 1 ann onyx:1 FOR bo onyx:2"]
+    expect without_deadlines(receive("bo-feed")).lines()
+      == ["EVENT 1 OFFER 1 1 ann onyx:1 FOR bo onyx:2"]
     expect send("bo ACCEPT 1 1") == "OK"
     expect receive("bo-feed") == "EVENT 2 ENDED 1 settled"
-    expect undated(receive("cy-feed"))
+    expect without_deadlines(receive("cy-feed")).lines()
       == ["EVENT 1 OFFER 2 1 ann onyx:1 FOR cy onyx:3", "EVENT 2 ENDED 2 slab_traded"]
   })
 }
@@ -307,7 +306,7 @@ test "a follower can send commands too, and isn't dropped for being silent" {
   with_server(() => {
     offer_one_slab_twice()
     expect send("bo FOLLOW 1") == "OK 1"
-    expect undated(send("bo COUNTER 1 1 onyx:2 FOR onyx:1 3600"))
+    expect without_deadlines(send("bo COUNTER 1 1 onyx:2 FOR onyx:1 3600")).lines()
       == ["OK 1 2", "EVENT 2 OFFER 1 2 bo onyx:2 FOR ann onyx:1"]
     wait(2h)
     expect receive("bo") == "EVENT 3 ENDED 1 expired"
@@ -334,7 +333,8 @@ test "a workshop that starts to follow during a swap gets each event once, in or
       )
     })
 
-    lines = undated("{followed}\n{receive("ann")}")
+    received = without_deadlines("{followed}\n{receive("ann")}")
+    lines = received.lines()
     expect accepted == "OK" and lines[0] == "OK {latest}"
     expect lines[1..] == [
       "EVENT 2 OFFER 2 1 ann onyx:1 FOR cy onyx:3",
@@ -356,8 +356,8 @@ test "a workshop that reconnects gets just what it missed, even after a power fa
     start([])
     sign_in("later", "bo")
     expect send("later FOLLOW 122").starts_with("ERR no_such_event ")
-    missed = List.filled_by(120, i => "EVENT {i + 2} OFFER 1 {i + 2} ann onyx:1 FOR bo onyx:2")
-    expect undated(send("later FOLLOW 1")) == ["OK 121"] + missed
+    expect reading.events(send("later FOLLOW 1"), 1)
+      == List.filled_by(120, i => "OFFER 1 {i + 2} ann onyx:1 FOR bo onyx:2")
   })
 }
 
@@ -434,7 +434,7 @@ test "a workshop that's removed keeps its slabs, but nobody can trade with it" {
 
 test "a new token ends nothing, and a removal ends a workshop's negotiations once and for good" {
   with_server(() => {
-    for (line, reply) in [
+    expect_replies(send, [
       ("ann LIST onyx:1-4", "OK"),
       ("ann PROTECT onyx:3-4", "OK"),
       ("bo LIST jade:1-4", "OK"),
@@ -442,9 +442,7 @@ test "a new token ends nothing, and a removal ends a workshop's negotiations onc
       ("ann OFFER bo onyx:1 FOR jade:1 3600", "OK 1 1"),
       ("bo OFFER cy jade:1 FOR ruby:1 3600", "OK 2 1"),
       ("bo OFFER ann jade:2 FOR onyx:2 3600", "OK 3 1"),
-    ] {
-      expect send(line) == reply
-    }
+    ])
 
     start([workshops.replace("ann-0123456789abcdef", "ann-fedcba9876543210")])
     sign_in("later", "bo")
@@ -459,7 +457,8 @@ test "a new token ends nothing, and a removal ends a workshop's negotiations onc
     }
 
     expect send("bo SHOW 3").ends_with("\nENDED 3 workshop_removed")
-    expect undated(send("bo OFFERS")) == ["OK 1", "OFFER 2 1 bo jade:1 FOR cy ruby:1"]
+    expect without_deadlines(send("bo OFFERS")).lines()
+      == ["OK 1", "OFFER 2 1 bo jade:1 FOR cy ruby:1"]
     expect send("cy FOLLOW 1") == "OK 1"
     expect send("cy ACCEPT 2 1") == "OK\nEVENT 2 ENDED 2 settled"
 
@@ -541,10 +540,7 @@ fn expect_endings(workshop: Str, deals: [Deal]) {
   own = deals.filter(deal => workshop == deal.writer or workshop == deal.reader)
   seen = own.sum(deal => deal.revision)
   endings = own.filter_map(deal => deal.ending.map(ending => "ENDED {deal.id} {ending}"))
-  events = List.filled_by(endings.size, i => "\nEVENT {seen + i + 1} {endings[i]}")
-  sign_in("feed", workshop)
-  expect send("feed FOLLOW {seen}") == "OK {seen + endings.size}{events.join("")}"
-  close("feed")
+  expect events_after(workshop, seen) == endings
 }
 
 test "whoever is removed, just their negotiations end, and only the others can be settled" {
@@ -605,13 +601,13 @@ test "links end whole, in order and for the right reasons, across the changes of
     expect send("bo LINK ann onyx:2 FOR onyx:1 AND cy onyx:5 FOR onyx:3 60") == "OK 101,102"
     expect send("bo LINK ann onyx:2 FOR onyx:1 AND cy onyx:5 FOR onyx:3 60") == "OK 103,104"
     restart_with(["ann", "bo"])
-    endings = send("ann FOLLOW 102").lines()[1..].map(line => line.words().list()[3..].join(" "))
     in_her_links = List.filled_by(98, i => {
-      "{i + 3} {if i % 2 == 0 { "link_broken" } else { "workshop_removed" }}"
+      "ENDED {i + 3} {if i % 2 == 0 { "link_broken" } else { "workshop_removed" }}"
     })
 
-    expect endings
-      == [Text("2 workshop_removed")] + in_her_links + ["101 link_broken", "103 link_broken"]
+    in_bos_links: List<Text> = ["ENDED 101 link_broken", "ENDED 103 link_broken"]
+    expect events_after("ann", 102)
+      == [Text("ENDED 2 workshop_removed")] + in_her_links + in_bos_links
     expect send("bo SHOWLINK 101").ends_with("\nENDED 102 workshop_removed")
     expect send("bo OFFERS").starts_with("OK 1\nOFFER 1 ")
   })
@@ -640,14 +636,14 @@ test "whatever fails, a swap happens whole or not at all, and a confirmed one is
     power_loss()
     start([])
     sign_in("later", "ann")
-    holders = send("later BLOCK onyx")
+    block = send("later BLOCK onyx")
     open_count = send("later OFFERS").cut('\n').0
     events = send("later FOLLOW 2")
-    if holders == swapped_with_bo {
+    if block == swapped_with_bo {
       expect open_count == "OK 0" and not reply.starts_with("ERR unavailable ")
       expect events == "OK 4\nEVENT 3 ENDED 1 settled\nEVENT 4 ENDED 2 slab_traded"
     } else {
-      expect holders == nothing_swapped and reply != "OK"
+      expect block == nothing_swapped and reply != "OK"
       expect open_count == "OK 2" and events == "OK 2"
     }
   })
@@ -655,35 +651,12 @@ test "whatever fails, a swap happens whole or not at all, and a confirmed one is
 
 // ## Links
 
-// Sends each request, and expects its reply without any explanation or deadline.
-fn expect_replies(exchanges: [(Str, Str)]) {
-  for (line, expected) in exchanges {
-    reply = send(line)
-    words = reply.words().list()
-    brief = if words.first() == "ERR" { words[..2].join(" ") } else { without_deadlines(reply) }
-    expect (line, brief) == (line, expected)
-  }
-}
-
-fn without_deadlines(reply: Str) -> Text {
-  reply.lines()
-    .map(line => {
-      (before, after) = line.cut_text(" UNTIL ")
-      if after?.cut(' ').1 is some(word) { "{before} {word}" } else { Text(before) }
-    })
-    .join("\n")
-}
-
 // Returns a workshop's events after that number, read on a connection of their own.
 fn events_after(workshop: Str, seen: Int) -> List<Text> {
   sign_in("feed", workshop)
-  reply = without_deadlines(send("feed FOLLOW {seen}"))
+  answer = send("feed FOLLOW {seen}")
   close("feed")
-  reply.lines()[1..].map(line => line.words().list()[2..].join(" "))
-}
-
-fn holders(block: Str) -> Text {
-  send("ann BLOCK {block}").lines()[1..].map(line => line.words().list()[2]).join(" ")
+  reading.events(answer, seen)
 }
 
 const four: List<Text> = ["ann", "bo", "cy", "di"]
@@ -710,7 +683,7 @@ fn list_for_links() {
 fn agree_and_withdraw() {
   (with_bo, with_cy) =
     ("OFFER 1 1 ann spare:1-2 FOR bo wall:1-2", "OFFER 2 1 ann spare:3-4 FOR cy wall:5-6")
-  expect_replies([
+  expect_replies(send, [
     ("ann {wall_link}", "OK 1,2"),
     ("bo ACCEPT 1 1", "OK waiting"),
     ("bo ACCEPT 1 1", "OK waiting"),
@@ -719,17 +692,17 @@ fn agree_and_withdraw() {
     ("ann SHOWLINK 2", "OK 2\n{with_bo} AGREED\n{with_cy} LINKED"),
   ])
   expect events_after("bo", 0) == ["{with_bo} LINKED", "{with_bo} AGREED"]
-  expect holders("wall") == wall_as_listed
+  expect holders(send("ann BLOCK wall")) == wall_as_listed
 
-  expect_replies([("cy WITHDRAW 2", "OK"), ("bo ACCEPT 1 1", "ERR withdrawn")])
+  expect_replies(send, [("cy WITHDRAW 2", "OK"), ("bo ACCEPT 1 1", "ERR withdrawn")])
   expect events_after("ann", 3) == ["ENDED 1 link_broken", "ENDED 2 withdrawn cy"]
   expect events_after("bo", 2) == ["ENDED 1 link_broken"]
-  expect holders("wall") == wall_as_listed
+  expect holders(send("ann BLOCK wall")) == wall_as_listed
 }
 
 fn counter_and_settle() {
   first_part = "LINK bo spare:1 FOR jade:1"
-  expect_replies([
+  expect_replies(send, [
     ("ann {first_part} 60", "ERR malformed"),
     ("ann {first_part} AND bo spare:2 FOR jade:2 60", "ERR malformed"),
     ("ann {first_part} AND cy spare:1 FOR ruby:1 60", "ERR repeated_slab"),
@@ -745,19 +718,20 @@ fn counter_and_settle() {
 
   power_loss()
   restart_with(four)
-  expect_replies([
+  expect_replies(send, [
     ("cy PROTECT wall:5-7", "OK"),
     ("bo ACCEPT 3 3", "ERR link_blocked"),
     ("cy UNPROTECT wall:5-7", "OK"),
     ("bo ACCEPT 3 3", "OK"),
   ])
-  expect (holders("wall"), holders("spare")) == (wall_settled, "bo bo cy cy bo ann ann ann ann")
+  expect (holders(send("ann BLOCK wall")), holders(send("ann BLOCK spare")))
+    == (wall_settled, "bo bo cy cy bo ann ann ann ann")
   expect events_after("ann", 11) == ["ENDED 3 settled", "ENDED 4 settled"]
   expect events_after("bo", 8) == ["ENDED 3 settled", "ENDED 5 slab_traded"]
 }
 
 fn break_by_swap_expiry_and_removal() {
-  expect_replies([
+  expect_replies(send, [
     ("ann LINK bo spare:6 FOR jade:1 AND cy spare:7 FOR ruby:1 3600", "OK 6,7"),
     ("bo ACCEPT 6 1", "OK waiting"),
     ("di OFFER bo opal:1 FOR jade:1 3600", "OK 8 1"),
@@ -766,7 +740,7 @@ fn break_by_swap_expiry_and_removal() {
   ])
   expect events_after("ann", 16) == ["ENDED 6 slab_traded", "ENDED 7 link_broken"]
 
-  expect_replies([
+  expect_replies(send, [
     ("ann {three_way_link} 2", "OK 9,10,11"),
     ("bo COUNTER 9 1 jade:2 FOR spare:9 3600", "OK 9 2"),
   ])
@@ -795,7 +769,7 @@ test "when a link's offers are accepted at once, one waits and the other settles
     requests = ["bo ACCEPT 1 1", "cy ACCEPT 2 1"]
     replies = simulate(only: [], () => tasks.map(requests, send))
     expect replies.sorted() == ["OK", "OK waiting"]
-    expect holders("wall") == wall_settled
+    expect holders(send("ann BLOCK wall")) == wall_settled
     expect events_after("ann", 3) == ["ENDED 1 settled", "ENDED 2 settled"]
   })
 }
@@ -803,7 +777,7 @@ test "when a link's offers are accepted at once, one waits and the other settles
 test "a link's last acceptance and anything that would stop it don't both succeed" {
   with_server(() => {
     list_for_links()
-    expect_replies([
+    expect_replies(send, [
       ("ann {wall_link}", "OK 1,2"),
       ("bo ACCEPT 1 1", "OK waiting"),
       ("di OFFER bo opal:1 FOR wall:1 3600", "OK 3 1"),
@@ -818,7 +792,7 @@ test "a link's last acceptance and anything that would stop it don't both succee
     replies = simulate(only: [], () => tasks.map(requests, send))
     has_settled = replies[0] == "OK"
     expect replies[1].starts_with(if has_settled { "ERR " } else { "OK" })
-    expect holders("wall") == if has_settled { wall_settled } else { wall_if_first }
+    expect holders(send("ann BLOCK wall")) == if has_settled { wall_settled } else { wall_if_first }
     expect send("ann OFFERS").cut('\n').0 == if has_settled { "OK 0" } else { open_count }
   })
 }
@@ -826,7 +800,7 @@ test "a link's last acceptance and anything that would stop it don't both succee
 test "of two links that want one slab and are completed at once, just one settles" {
   with_server(() => {
     list_for_links()
-    expect_replies([
+    expect_replies(send, [
       ("ann {wall_link}", "OK 1,2"),
       ("di LINK bo opal:1 FOR wall:1 AND ann opal:2 FOR spare:9 3600", "OK 3,4"),
       ("bo ACCEPT 1 1", "OK waiting"),
@@ -834,7 +808,7 @@ test "of two links that want one slab and are completed at once, just one settle
     ])
     won = race(["cy ACCEPT 2 1", "ann ACCEPT 4 1"])
     expect won[0] != won[1]
-    expect (holders("wall"), holders("opal"))
+    expect (holders(send("ann BLOCK wall")), holders(send("ann BLOCK opal")))
       == if won[0] { (wall_settled, "di di") } else { ("di bo ann ann cy cy cy", "bo ann") }
     expect send("ann OFFERS") == "OK 0"
   })
@@ -847,7 +821,7 @@ test "whatever fails, a link settles or breaks whole or not at all, and a confir
       expect send("{workshop} LIST {run}") == "OK"
     }
 
-    expect_replies([
+    expect_replies(send, [
       ("ann LINK bo wall:3 FOR wall:1 AND cy wall:4 FOR wall:5 86400", "OK 1,2"),
       ("bo ACCEPT 1 1", "OK waiting"),
     ])
@@ -861,13 +835,13 @@ test "whatever fails, a link settles or breaks whole or not at all, and a confir
     restart_with(["ann", "bo", "cy"])
     events = events_after("ann", 3).join(", ")
     if events == "" {
-      expect reply != "OK" and holders("wall") == wall_as_listed
+      expect reply != "OK" and holders(send("ann BLOCK wall")) == wall_as_listed
       expect send("cy {request}") == "OK"
     } else {
       expect events == endings and not reply.starts_with("ERR unavailable ")
     }
 
-    expect (holders("wall"), send("ann OFFERS")) == (wall, "OK 0")
+    expect (holders(send("ann BLOCK wall")), send("ann OFFERS")) == (wall, "OK 0")
   })
 }
 
@@ -877,7 +851,7 @@ const offer_2 = "OFFER 2 1 cy ruby:1 FOR ann spare:2-3"
 const offer_4 = "OFFER 4 1 ann spare:4 FOR bo jade:1-2"
 
 fn ask_about_ordinary_offers() {
-  expect_replies([
+  expect_replies(send, [
     ("ann OFFER bo spare:1-2 FOR jade:1 3600", "OK 1 1"),
     ("cy OFFER ann ruby:1 FOR spare:2-3 3600", "OK 2 1"),
     ("ann OFFER di spare:3 FOR opal:1 3600", "OK 3 1"),
@@ -898,13 +872,13 @@ fn ask_about_ordinary_offers() {
   ])
   sign_in("follower", "ann")
   expect send("follower FOLLOW 5") == "OK 7\nEVENT 6 ENDED 1 settled\nEVENT 7 ENDED 4 slab_traded"
-  expect_replies([("ann CONFLICTS 1", "OK 0"), ("ann CONFLICTS 4", "OK 0")])
+  expect_replies(send, [("ann CONFLICTS 1", "OK 0"), ("ann CONFLICTS 4", "OK 0")])
 }
 
 fn ask_about_a_link() {
   with_bo = "OFFER 5 1 ann spare:3 FOR bo wall:1-2 AGREED"
   with_cy = "OFFER 6 1 ann spare:5-6 FOR cy wall:5-6 LINKED"
-  expect_replies([
+  expect_replies(send, [
     ("ann LINK bo spare:3 FOR wall:1-2 AND cy spare:5-6 FOR wall:5-6 3600", "OK 5,6"),
     ("bo ACCEPT 5 1", "OK waiting"),
     ("ann CONFLICTS 3", "OK 2\n{with_bo}\n{with_cy}"),
@@ -912,7 +886,7 @@ fn ask_about_a_link() {
 
   restart_with(four)
   rivals = "OK 2\nOFFER 2 2 cy ruby:1 FOR ann spare:5\nOFFER 3 1 ann spare:3 FOR di opal:1"
-  expect_replies([
+  expect_replies(send, [
     ("ann CONFLICTS 5", rivals),
     ("ann CONFLICTS 6", rivals),
     ("cy ACCEPT 6 1", "OK"),
@@ -931,7 +905,7 @@ fn ask_for_two_pages() {
     }
   }
 
-  expect_replies([
+  expect_replies(send, [
     ("ann CONFLICTS 7", "OK 100\n{lines[1..101].join("\n")}"),
     ("ann CONFLICTS 7 107", "OK 19\n{lines[101..].join("\n")}"),
   ])
@@ -961,7 +935,7 @@ test "a warning says that it's partial while the asker has another offer and is 
     with_bo = "OFFER 1 1 ann spare:1 FOR bo wall:1-2 LINKED"
     with_cy = "OFFER 2 1 ann spare:2 FOR cy wall:5-6 LINKED"
     for_cys_spare = "OFFER 3 1 bo jade:1 FOR ann spare:2"
-    expect_replies([
+    expect_replies(send, [
       ("bo CONFLICTS 1", "OK 0"),
       ("bo OFFER ann jade:1 FOR spare:2 3600", "OK 3 1"),
       ("bo CONFLICTS 3", "OK 0 partial"),
@@ -994,7 +968,7 @@ test "asking for a warning adds no event, and uses neither the pace nor the disk
 test "a warning that's asked for during a swap is from before it or after it" {
   with_server(() => {
     list_for_links()
-    expect_replies([
+    expect_replies(send, [
       ("ann {wall_link}", "OK 1,2"),
       ("ann OFFER di spare:1 FOR opal:1 3600", "OK 3 1"),
     ])
@@ -1010,7 +984,7 @@ test "a warning that's asked for during a swap is from before it or after it" {
 
 fn link_two_spares() {
   restart_with(four)
-  expect_replies([
+  expect_replies(send, [
     ("ann LIST spare:1-2", "OK"),
     ("bo LIST wall:1-2", "OK"),
     ("bo LIST jade:1-4", "OK"),
@@ -1068,7 +1042,7 @@ test "whoever is left out, a start ends nothing unless each with a negotiation i
 
     // Each workshop has one role: Ann has only written terms, and Bo has only been sent them. Cy's
     // one open offer is overdue, and Di's has ended.
-    expect_replies([
+    expect_replies(send, [
       ("ann OFFER bo ann:1 FOR bo:1 86400", "OK 1 1"),
       ("ann OFFER cy ann:1 FOR cy:1 600", "OK 2 1"),
       ("ann OFFER di ann:1 FOR di:1 86400", "OK 3 1"),
@@ -1119,7 +1093,7 @@ test "a removed workshop's slabs are freed by putting it back under a new token,
     link_two_spares()
     expect send("cy PROTECT wall:5-6") == "OK"
     restart_with(["ann", "bo"])
-    expect_replies([("ann LIST wall:5", "ERR already_listed")])
+    expect_replies(send, [("ann LIST wall:5", "ERR already_listed")])
 
     start(["{only(["ann", "bo"])},cy:operator-0123456789abcdef", "REMOVED="])
     expect send("operator HELLO operator-0123456789abcdef") == "OK cy"
@@ -1135,7 +1109,7 @@ test "a removed workshop's slabs are freed by putting it back under a new token,
 
 fn both_counter_for_both_spares() {
   link_two_spares()
-  expect_replies([
+  expect_replies(send, [
     ("bo COUNTER 1 1 wall:1-2 FOR spare:1-2 3600", "OK 1 2"),
     ("cy COUNTER 2 1 wall:5-6 FOR spare:1-2 3600", "OK 2 2"),
   ])
@@ -1144,21 +1118,22 @@ fn both_counter_for_both_spares() {
 test "a link's maker can answer two counteroffers for the same slabs with her first terms" {
   with_server(() => {
     both_counter_for_both_spares()
-    expect_replies([
+    expect_replies(send, [
       ("ann COUNTER 1 2 spare:1 FOR wall:1-2 3600", "OK 1 3"),
       ("ann ACCEPT 2 2", "ERR repeated_slab"),
       ("ann COUNTER 2 2 spare:2 FOR wall:5-6 3600", "OK 2 3"),
       ("bo ACCEPT 1 3", "OK waiting"),
       ("cy ACCEPT 2 3", "OK"),
     ])
-    expect (holders("spare"), holders("wall")) == ("bo cy", "ann ann ann ann")
+    expect (holders(send("ann BLOCK spare")), holders(send("ann BLOCK wall")))
+      == ("bo cy", "ann ann ann ann")
   })
 }
 
 test "she can accept either of them, and the other only once that agreement is canceled" {
   with_server(() => {
     both_counter_for_both_spares()
-    expect_replies([
+    expect_replies(send, [
       ("ann ACCEPT 1 2", "OK waiting"),
       ("ann ACCEPT 1 2", "OK waiting"),
       ("ann ACCEPT 2 2", "ERR repeated_slab"),
@@ -1167,7 +1142,8 @@ test "she can accept either of them, and the other only once that agreement is c
       ("ann ACCEPT 2 2", "OK waiting"),
       ("ann ACCEPT 1 3", "ERR repeated_slab"),
     ])
-    expect (holders("spare"), holders("wall")) == ("ann ann", "bo bo cy cy")
+    expect (holders(send("ann BLOCK spare")), holders(send("ann BLOCK wall")))
+      == ("ann ann", "bo bo cy cy")
   })
 }
 
@@ -1202,14 +1178,14 @@ fn offer_a_linked_spare() {
 
 fn accept_unsurely() {
   break_disk()
-  expect_replies([("bo ACCEPT 3 1", "ERR unsure")])
+  expect_replies(send, [("bo ACCEPT 3 1", "ERR unsure")])
 }
 
 test "after ERR unsure, nobody is shown that there was no swap, since a restart may bring it" {
   with_server(() => {
     offer_a_linked_spare()
     accept_unsurely()
-    expect_replies([
+    expect_replies(send, [
       ("bo SHOW 3", "ERR unavailable"),
       ("bo FOLLOW 0", "ERR unavailable"),
       ("ann STOCK ann", "ERR unavailable"),
@@ -1218,7 +1194,7 @@ test "after ERR unsure, nobody is shown that there was no swap, since a restart 
     scenarios.kill()
     mend_disk()
     restart_with(four)
-    expect_replies([
+    expect_replies(send, [
       ("bo SHOW 3", "OK 2\n{offer_3}\nENDED 3 settled"),
       ("ann STOCK ann", "OK 2\nSLAB jade:1 ann\nSLAB spare:2 ann"),
     ])
@@ -1232,11 +1208,11 @@ test "once another change is saved, listings are answered, and a restart agrees 
     accept_unsurely()
     mend_disk()
     wait(5s)
-    expect_replies([("cy LIST ruby:1", "OK"), ("bo SHOW 3", "OK 1\n{offer_3}")])
+    expect_replies(send, [("cy LIST ruby:1", "OK"), ("bo SHOW 3", "OK 1\n{offer_3}")])
 
     scenarios.kill()
     restart_with(four)
-    expect_replies([("bo SHOW 3", "OK 1\n{offer_3}")])
+    expect_replies(send, [("bo SHOW 3", "OK 1\n{offer_3}")])
   })
 }
 
@@ -1244,7 +1220,7 @@ test "a disk that's just full stops no reading" {
   with_server(() => {
     offer_a_linked_spare()
     set_disk_fault(:full)
-    expect_replies([("bo ACCEPT 3 1", "ERR unavailable"), ("bo SHOW 3", "OK 1\n{offer_3}")])
+    expect_replies(send, [("bo ACCEPT 3 1", "ERR unavailable"), ("bo SHOW 3", "OK 1\n{offer_3}")])
   })
 }
 
@@ -1295,12 +1271,12 @@ test "whatever is unsure, and however the disk goes on, a restart agrees with al
       break_disk()
     }
 
-    expect_replies([(change, "ERR unsure")])
+    expect_replies(send, [(change, "ERR unsure")])
     wait(each(0s, 20s))
 
     // A refusal, or a repeat that has nothing to save, would be an answer too.
     for request in ["PROTECT spare:2", "WITHDRAW 4", "ACCEPT 1 1"] {
-      expect_replies([("bo {request}", "ERR unavailable")])
+      expect_replies(send, [("bo {request}", "ERR unavailable")])
     }
 
     expect look().all(answer => answer is none)
@@ -1337,7 +1313,7 @@ test "any saved change lets reading go on, even on a full disk, until the next E
     if each(false, true) { expect send("cy LIST ruby:1") == "OK" } else { wait(2m) }
 
     set_disk_fault(:full)
-    expect_replies([("bo ACCEPT 3 1", "ERR unavailable")])
+    expect_replies(send, [("bo ACCEPT 3 1", "ERR unavailable")])
     expect look().all(answer => answer is not none)
 
     set_disk_fault(:ok)
@@ -1352,7 +1328,7 @@ test "a follower goes on following through ERR unsure, and a refused FOLLOW star
     offer_a_linked_spare()
     expect send("ann FOLLOW 3") == "OK 3"
     accept_unsurely()
-    expect_replies([("ann FOLLOW 0", "ERR unavailable"), ("cy FOLLOW 0", "ERR unavailable")])
+    expect_replies(send, [("ann FOLLOW 0", "ERR unavailable"), ("cy FOLLOW 0", "ERR unavailable")])
 
     mend_disk()
     wait(5s)

@@ -1,4 +1,5 @@
 import ./desk { Desk }
+import ./reading { expect_replies, holders }
 
 fn stocked() -> Desk {
   var desk = Desk {}
@@ -337,12 +338,6 @@ test "each part of a link counts toward the quotas" {
   expect desk.send(link) == "OK 1000,1001"
 }
 
-// Returns the last events that a workshop has had, without their numbers.
-fn last_events(edit desk: Desk, who: Str, count: Int) -> List<Text> {
-  feed = desk.send("{who} FOLLOW 0")
-  feed.lines()[1..].last_items(count).map(line => line.words().list()[2..].join(" "))
-}
-
 test "when one offer of a link is withdrawn, the others end, and only the maker is told why" {
   var desk = four_stocked()
   stock_before = desk.send("ann STOCK ann")
@@ -386,7 +381,7 @@ test "each offer of a broken link ends for its own reason if it has one, in orde
     "ENDED 6 {reason}",
   ]
 
-  expect last_events(edit desk, "ann", 7)
+  expect desk.last_events("ann", 7)
     == if reason == "slab_traded" {
       [Text("ENDED 7 settled")] + endings
     } else {
@@ -408,8 +403,7 @@ test "a link is over at its earliest deadline, whatever is the first to notice" 
     }
   }
 
-  expect last_events(edit desk, "ann", 3)
-    == ["ENDED 1 link_broken", "ENDED 2 expired", "ENDED 3 expired"]
+  expect desk.last_events("ann", 3) == ["ENDED 1 link_broken", "ENDED 2 expired", "ENDED 3 expired"]
 }
 
 test "an overdue offer ends as expired when something else breaks its link" {
@@ -418,15 +412,11 @@ test "an overdue offer ends as expired when something else breaks its link" {
   desk.now += 1s
   is_removed = each(true, false)
   if is_removed { desk.start_without("di") } else { desk.prepare(["di DELIST opal:2"]) }
-  expect last_events(edit desk, "ann", 3) == [
+  expect desk.last_events("ann", 3) == [
     "ENDED 1 link_broken",
     "ENDED 2 expired",
     if is_removed { "ENDED 3 workshop_removed" } else { "ENDED 3 slab_delisted" },
   ]
-}
-
-fn expect_replies(edit desk: Desk, exchanges: [(Str, Str)]) {
-  for (line, reply) in exchanges { expect (line, desk.send(line)) == (line, reply) }
 }
 
 test "an acceptance waits for the rest of its link, and is announced once" {
@@ -434,7 +424,7 @@ test "an acceptance waits for the rest of its link, and is announced once" {
   desk.prepare([wall_link])
   with_bo = "OFFER 1 1 ann spare:1-2 FOR bo wall:1-2 {in_an_hour}"
   with_cy = "OFFER 2 1 ann spare:3-4 FOR cy wall:5-6 {in_an_hour}"
-  expect_replies(edit desk, [
+  expect_replies(line => desk.send(line), [
     ("ann ACCEPT 1 1", "ERR own_offer"),
     ("bo ACCEPT 1 1", "OK waiting"),
     ("bo ACCEPT 1 1", "OK waiting"),
@@ -453,7 +443,7 @@ test "an acceptance waits for the rest of its link, and is announced once" {
 
 test "a link settles once every offer's latest terms are agreed, and none breaks a run" {
   var desk = four_stocked()
-  expect_replies(edit desk, [
+  expect_replies(line => desk.send(line), [
     (wall_link, "OK 1,2"),
     ("di OFFER bo opal:1 FOR wall:1 3600", "OK 3 1"),
     ("bo ACCEPT 1 1", "OK waiting"),
@@ -473,18 +463,14 @@ test "a link settles once every offer's latest terms are agreed, and none breaks
     ("bo FOLLOW 5", "OK 7\nEVENT 6 ENDED 1 settled\nEVENT 7 ENDED 3 slab_traded"),
     ("cy ACCEPT 2 1", "ERR settled"),
   ])
-  expect last_events(edit desk, "ann", 2) == ["ENDED 1 settled", "ENDED 2 settled"]
-  expect holders(edit desk, "wall") == "ann ann ann ann ann ann cy"
-  expect holders(edit desk, "spare") == "bo bo cy cy bo ann ann ann ann"
-}
-
-fn holders(edit desk: Desk, block: Str) -> Text {
-  desk.send("ann BLOCK {block}").lines()[1..].map(line => line.words().list()[2]).join(" ")
+  expect desk.last_events("ann", 2) == ["ENDED 1 settled", "ENDED 2 settled"]
+  expect holders(desk.send("ann BLOCK wall")) == "ann ann ann ann ann ann cy"
+  expect holders(desk.send("ann BLOCK spare")) == "bo bo cy cy bo ann ann ann ann"
 }
 
 test "a counteroffer that names a slab of the link's other terms can't get it traded twice" {
   var desk = four_stocked()
-  expect_replies(edit desk, [
+  expect_replies(line => desk.send(line), [
     (wall_link, "OK 1,2"),
     ("bo COUNTER 1 1 wall:1-2 FOR spare:5 3600", "OK 1 2"),
     ("ann ACCEPT 1 2", "OK waiting"),
@@ -494,7 +480,7 @@ test "a counteroffer that names a slab of the link's other terms can't get it tr
     ("cy COUNTER 2 2 wall:5-6 FOR spare:6 3600", "OK 2 3"),
     ("ann ACCEPT 2 3", "OK"),
   ])
-  expect holders(edit desk, "spare") == "ann ann ann ann bo cy ann ann ann"
+  expect holders(desk.send("ann BLOCK spare")) == "ann ann ann ann bo cy ann ann ann"
 }
 
 test "the link in README.md goes as it's shown" {
@@ -502,7 +488,7 @@ test "the link in README.md goes as it's shown" {
   desk.prepare(["ann LIST wall:3-4", "ann LIST spare:1-9", "bo LIST wall:1-2", "cy LIST wall:5-6"])
   with_bo = "OFFER 1 1 ann spare:1-2 FOR bo wall:1-2 {in_an_hour} AGREED"
   with_cy = "OFFER 2 2 cy wall:5-6 FOR ann spare:3-5 {in_an_hour} LINKED"
-  expect_replies(edit desk, [
+  expect_replies(line => desk.send(line), [
     (wall_link, "OK 1,2"),
     ("bo ACCEPT 1 1", "OK waiting"),
     ("cy COUNTER 2 1 wall:5-6 FOR spare:3-5 3600", "OK 2 2"),
@@ -514,14 +500,14 @@ test "the link in README.md goes as it's shown" {
 
 test "agreeing reserves no slab" {
   var desk = four_stocked()
-  expect_replies(edit desk, [
+  expect_replies(line => desk.send(line), [
     ("ann LINK bo spare:6 FOR jade:1 AND cy spare:7 FOR ruby:1 3600", "OK 1,2"),
     ("bo ACCEPT 1 1", "OK waiting"),
     ("di OFFER bo opal:1 FOR jade:1 3600", "OK 3 1"),
     ("bo ACCEPT 3 1", "OK"),
     ("cy ACCEPT 2 1", "ERR withdrawn"),
   ])
-  expect last_events(edit desk, "ann", 2) == ["ENDED 1 slab_traded", "ENDED 2 link_broken"]
+  expect desk.last_events("ann", 2) == ["ENDED 1 slab_traded", "ENDED 2 link_broken"]
 }
 
 test "a link that settles ends the offers for any of its slabs in one order, after its own" {
@@ -529,7 +515,7 @@ test "a link that settles ends the offers for any of its slabs in one order, aft
   desk.prepare(["di OFFER ann opal:1 FOR spare:3 60", "di OFFER ann opal:1 FOR spare:1 60"])
   desk.prepare(["ann LINK di spare:9 FOR opal:1 AND cy spare:8 FOR wall:6 60", wall_link])
   desk.prepare(["cy ACCEPT 6 1", "bo ACCEPT 5 1"])
-  expect last_events(edit desk, "ann", 6) == [
+  expect desk.last_events("ann", 6) == [
     "ENDED 5 settled",
     "ENDED 6 settled",
     "ENDED 1 slab_traded",
@@ -557,7 +543,7 @@ test "the stock limit goes by the maker's net change over the whole link" {
   var desk = Desk {}
   desk.fill("ann", 99_996)
   desk.prepare(["ann LIST z:1-4", "bo LIST jade:1-3", "cy LIST ruby:1"])
-  expect_replies(edit desk, [
+  expect_replies(line => desk.send(line), [
     ("ann LINK bo z:1 FOR jade:1-3 AND cy z:2-3 FOR ruby:1 3600", "OK 1,2"),
     ("bo ACCEPT 1 1", "OK waiting"),
     ("cy ACCEPT 2 1", "ERR link_blocked"),
@@ -573,7 +559,7 @@ test "another workshop's stock limit blocks a link, whoever accepts last" {
   var desk = stocked()
   desk.fill("bo", 99_991)
   (first, last) = each(("bo ACCEPT 1 1", "cy ACCEPT 2 1"), ("cy ACCEPT 2 1", "bo ACCEPT 1 1"))
-  expect_replies(edit desk, [
+  expect_replies(line => desk.send(line), [
     ("ann LINK bo onyx:1-2 FOR jade:1 AND cy onyx:3 FOR tufa:1-2 60", "OK 1,2"),
     (first, "OK waiting"),
     (last, "ERR link_blocked"),

@@ -1,6 +1,7 @@
 import random
 import ./desk { Desk }
 import ./model { Model }
+import ./reading { offer_numbers }
 
 fn stocked() -> Desk {
   var desk = Desk { workshops: ["ann", "bo", "cy", "di"] }
@@ -10,10 +11,7 @@ fn stocked() -> Desk {
 
 // Returns the numbers of the offers that a workshop is warned of.
 fn warned(edit desk: Desk, who: Str, arguments: Str) -> Text {
-  reply = desk.send("{who} CONFLICTS {arguments}")
-  lines = reply.lines()
-  expect lines[0].trim_suffix(" partial") == "OK {lines.size - 1}"
-  lines[1..].map(line => line.words().list()[1]).join(" ")
+  offer_numbers(desk.send("{who} CONFLICTS {arguments}")).join(" ")
 }
 
 test "each party is warned of its own offers that share a slab, by their latest terms" {
@@ -131,15 +129,10 @@ test "the warnings in README.md are as they're shown" {
   expect (warned(edit desk, "ann", "3"), warned(edit desk, "ann", "1")) == ("1 2", "3")
 }
 
-// Returns the numbers of a workshop's open offers.
-fn open_offers(edit desk: Desk, who: Str) -> List<Text> {
-  desk.send("{who} OFFERS").lines()[1..].map(line => Text(line.words().list()[1]))
-}
-
 // Checks a party's warning against what the settlement then did. Returns how many offers it named.
 fn expect_true_warning(edit before: Desk, edit after: Desk, who: Str, id: Str) -> Int {
-  warning = warned(edit before, who, id).words().map(word => Text(word))
-  ended = open_offers(edit before, who).filter(other => {
+  warning = offer_numbers(before.send("{who} CONFLICTS {id}"))
+  ended = offer_numbers(before.send("{who} OFFERS")).filter(other => {
     shown = after.send("{who} SHOW {other}")
     shown.contains("\nENDED ") and not shown.ends_with(" settled")
   })
@@ -170,7 +163,7 @@ test "in random trading a warning comes true, and only a partial one misses anyt
       var before = copy desk
       reply = desk.send("{step.who} {step.request}")
       if step.request.words().list()[..] is ["ACCEPT", id, _] and reply == "OK" {
-        for who in model.parties.filter(it => open_offers(edit before, it).has(id)) {
+        for who in model.parties.filter(it => offer_numbers(before.send("{it} OFFERS")).has(id)) {
           warned_count += expect_true_warning(edit before, edit desk, who, id)
         }
       }
