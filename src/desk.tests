@@ -7,11 +7,26 @@ import ./reading
 import ./replies
 import ./state { State }
 import ./trading
+import ./wall { wall_stock }
 
 pub type Desk {
   pub state: State = State.new(),
   pub workshops: List<Text> = ["ann", "bo", "cy"],
   pub now: Moment = Moment.epoch(),
+}
+
+// Four workshops, each with nine slabs of a block of its own.
+pub fn Desk.stocked() -> Desk {
+  var desk = Desk { workshops: ["ann", "bo", "cy", "di"] }
+  desk.prepare(["ann LIST onyx:1-9", "bo LIST jade:1-9", "cy LIST tufa:1-9", "di LIST opal:1-9"])
+  desk
+}
+
+// The same four, with the stock in wall.tests instead.
+pub fn Desk.with_wall() -> Desk {
+  var desk = Desk { workshops: ["ann", "bo", "cy", "di"] }
+  for line in wall_stock { desk.prepare([line]) }
+  desk
 }
 
 // Takes a line such as "ann LIST onyx:1". A refusal is returned without its explanation.

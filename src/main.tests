@@ -6,6 +6,7 @@ import server/scenarios {
   checkpoint, close, move_clock, power_loss, send_sigterm, set_disk_fault, start, wait, write_bytes,
 }
 import ./reading { expect_replies, holders, without_deadlines }
+import ./wall { three_way_link, wall_as_listed, wall_link, wall_settled, wall_stock }
 
 with scenarios
 
@@ -660,31 +661,17 @@ fn events_after(workshop: Str, seen: Int) -> List<Text> {
 }
 
 const four: List<Text> = ["ann", "bo", "cy", "di"]
-const wall_link = "LINK bo spare:1-2 FOR wall:1-2 AND cy spare:3-4 FOR wall:5-6 3600"
 
-const three_way_link =
-  "LINK bo spare:6 FOR jade:2 AND cy spare:7 FOR ruby:1 AND di spare:8 FOR opal:2"
-
-const wall_as_listed = "bo bo ann ann cy cy cy"
-const wall_settled = "ann ann ann ann ann ann cy"
-
-fn list_for_links() {
+fn list_wall_stock() {
   restart_with(four)
-  for (workshop, runs) in [
-    ("ann", "wall:3-4 spare:1-9"),
-    ("bo", "wall:1-2 jade:1-4"),
-    ("cy", "wall:5-7 ruby:1-4"),
-    ("di", "opal:1-2"),
-  ] {
-    for run in runs.words() { expect send("{workshop} LIST {run}") == "OK" }
-  }
+  for line in wall_stock { expect send(line) == "OK" }
 }
 
 fn agree_and_withdraw() {
   (with_bo, with_cy) =
     ("OFFER 1 1 ann spare:1-2 FOR bo wall:1-2", "OFFER 2 1 ann spare:3-4 FOR cy wall:5-6")
   expect_replies(send, [
-    ("ann {wall_link}", "OK 1,2"),
+    (wall_link, "OK 1,2"),
     ("bo ACCEPT 1 1", "OK waiting"),
     ("bo ACCEPT 1 1", "OK waiting"),
     ("bo SHOW 2", "ERR no_such_offer"),
@@ -707,7 +694,7 @@ fn counter_and_settle() {
     ("ann {first_part} AND bo spare:2 FOR jade:2 60", "ERR malformed"),
     ("ann {first_part} AND cy spare:1 FOR ruby:1 60", "ERR repeated_slab"),
     ("ann {first_part} AND cy spare:2 FOR opal:1 60", "ERR not_held"),
-    ("ann {wall_link}", "OK 3,4"),
+    (wall_link, "OK 3,4"),
     ("di OFFER bo opal:1 FOR wall:1 3600", "OK 5 1"),
     ("bo ACCEPT 3 1", "OK waiting"),
     ("bo COUNTER 3 1 wall:1-2 FOR spare:1-3 3600", "OK 3 2"),
@@ -741,13 +728,13 @@ fn break_by_swap_expiry_and_removal() {
   expect events_after("ann", 16) == ["ENDED 6 slab_traded", "ENDED 7 link_broken"]
 
   expect_replies(send, [
-    ("ann {three_way_link} 2", "OK 9,10,11"),
+    ("{three_way_link} 2", "OK 9,10,11"),
     ("bo COUNTER 9 1 jade:2 FOR spare:9 3600", "OK 9 2"),
   ])
   wait(3s)
   expect events_after("ann", 22) == ["ENDED 9 link_broken", "ENDED 10 expired", "ENDED 11 expired"]
 
-  expect send("ann {three_way_link} 3600") == "OK 12,13,14"
+  expect send("{three_way_link} 3600") == "OK 12,13,14"
   restart_with(["ann", "bo", "di"])
   expect events_after("ann", 28)
     == ["ENDED 12 link_broken", "ENDED 13 workshop_removed", "ENDED 14 link_broken"]
@@ -755,7 +742,7 @@ fn break_by_swap_expiry_and_removal() {
 
 test "links are agreed, countered, settled and broken, with restarts in between" {
   with_server(() => {
-    list_for_links()
+    list_wall_stock()
     agree_and_withdraw()
     counter_and_settle()
     break_by_swap_expiry_and_removal()
@@ -764,8 +751,8 @@ test "links are agreed, countered, settled and broken, with restarts in between"
 
 test "when a link's offers are accepted at once, one waits and the other settles both" {
   with_server(() => {
-    list_for_links()
-    expect send("ann {wall_link}") == "OK 1,2"
+    list_wall_stock()
+    expect send(wall_link) == "OK 1,2"
     requests = ["bo ACCEPT 1 1", "cy ACCEPT 2 1"]
     replies = simulate(only: [], () => tasks.map(requests, send))
     expect replies.sorted() == ["OK", "OK waiting"]
@@ -776,9 +763,9 @@ test "when a link's offers are accepted at once, one waits and the other settles
 
 test "a link's last acceptance and anything that would stop it don't both succeed" {
   with_server(() => {
-    list_for_links()
+    list_wall_stock()
     expect_replies(send, [
-      ("ann {wall_link}", "OK 1,2"),
+      (wall_link, "OK 1,2"),
       ("bo ACCEPT 1 1", "OK waiting"),
       ("di OFFER bo opal:1 FOR wall:1 3600", "OK 3 1"),
     ])
@@ -799,9 +786,9 @@ test "a link's last acceptance and anything that would stop it don't both succee
 
 test "of two links that want one slab and are completed at once, just one settles" {
   with_server(() => {
-    list_for_links()
+    list_wall_stock()
     expect_replies(send, [
-      ("ann {wall_link}", "OK 1,2"),
+      (wall_link, "OK 1,2"),
       ("di LINK bo opal:1 FOR wall:1 AND ann opal:2 FOR spare:9 3600", "OK 3,4"),
       ("bo ACCEPT 1 1", "OK waiting"),
       ("bo ACCEPT 3 1", "OK waiting"),
@@ -967,9 +954,9 @@ test "asking for a warning adds no event, and uses neither the pace nor the disk
 
 test "a warning that's asked for during a swap is from before it or after it" {
   with_server(() => {
-    list_for_links()
+    list_wall_stock()
     expect_replies(send, [
-      ("ann {wall_link}", "OK 1,2"),
+      (wall_link, "OK 1,2"),
       ("ann OFFER di spare:1 FOR opal:1 3600", "OK 3 1"),
     ])
     before = send("ann CONFLICTS 3")

@@ -136,8 +136,7 @@ fn warnings_of_trial(take desk: Desk, offer: Str) -> List<Text> {
 // Ann links offer 2, to Cy, with others. Returns all that Cy is sent as those are negotiated and
 // end.
 fn seen_of_link(link: Str, haggling: [Text], ending: Str) -> List<Text> {
-  var desk = Desk { workshops: ["ann", "bo", "cy", "di"] }, seen = List<Text>()
-  desk.prepare(["ann LIST onyx:1-9", "bo LIST jade:1-9", "cy LIST tufa:1-9", "di LIST opal:1-9"])
+  var desk = Desk.stocked(), seen = List<Text>()
   desk.prepare(["ann LINK {link} 60"])
   for line in haggling { desk.prepare([line]) }
   desk.prepare(["cy COUNTER 2 1 tufa:1 FOR onyx:2 600", "ann COUNTER 2 2 onyx:2 FOR tufa:2 600"])

@@ -1,14 +1,9 @@
 import ./desk { Desk }
 import ./reading { expect_replies, holders }
-
-fn stocked() -> Desk {
-  var desk = Desk {}
-  desk.prepare(["ann LIST onyx:1-9", "bo LIST jade:1-9", "cy LIST tufa:1-9"])
-  desk
-}
+import ./wall { three_way_link, wall_link, wall_settled }
 
 test "an offer is seen by its two workshops and by nobody else" {
-  var desk = stocked()
+  var desk = Desk.stocked()
   expect desk.send("ann OFFER bo onyx:2+onyx:1,onyx:7 FOR jade:4 60") == "OK 1 1"
 
   listing = "OK 1\nOFFER 1 1 ann onyx:1-2,onyx:7 FOR bo jade:4 UNTIL 1970-01-01T00:01:00.000Z"
@@ -18,7 +13,7 @@ test "an offer is seen by its two workshops and by nobody else" {
 }
 
 test "an offer that couldn't be settled is refused" {
-  var desk = stocked()
+  var desk = Desk.stocked()
   desk.prepare(["ann PROTECT onyx:7-9", "bo PROTECT jade:7-9"])
   for (offer, refusal) in [
     ("bo onyx:1+onyx:3 FOR jade:1 60", "gap"),
@@ -33,7 +28,7 @@ test "an offer that couldn't be settled is refused" {
     ("bo onyx:1 FOR onyx:1 60", "not_held"),
     ("bo onyx:10 FOR jade:1 60", "not_held"),
     ("ann onyx:1 FOR onyx:2 60", "own_offer"),
-    ("di onyx:1 FOR jade:1 60", "no_such_workshop"),
+    ("ed onyx:1 FOR jade:1 60", "no_such_workshop"),
     ("bo onyx:1 FOR 60", "malformed"),
     ("bo onyx:1, FOR jade:1 60", "malformed"),
     ("bo onyx:1 FOR jade:1 0", "malformed"),
@@ -46,7 +41,7 @@ test "an offer that couldn't be settled is refused" {
 }
 
 test "a side has at most 50 lots and 1,000 slabs" {
-  var desk = stocked()
+  var desk = Desk.stocked()
   desk.prepare(["ann LIST big:1-999"])
   lots = List.filled_by(50, i => "big:{i + 1}").join(",")
   expect desk.send("ann OFFER bo {lots},onyx:1 FOR jade:1 60") == "ERR too_many_slabs"
@@ -55,14 +50,14 @@ test "a side has at most 50 lots and 1,000 slabs" {
 }
 
 test "one workshop can't use up another's room for offers" {
-  var desk = stocked()
+  var desk = Desk.stocked()
   for _ in 0..50 { desk.prepare(["ann OFFER bo onyx:1 FOR jade:1 60"]) }
   expect desk.send("ann OFFER bo onyx:1 FOR jade:1 60") == "ERR too_many_offers"
   desk.prepare(["bo OFFER ann jade:1 FOR onyx:1 60", "cy OFFER bo tufa:1 FOR jade:1 60"])
 }
 
 test "a negotiation counts against the workshop that opened it, whoever has countered" {
-  var desk = stocked()
+  var desk = Desk.stocked()
   for id in 1..=50 {
     desk.prepare(["ann OFFER bo onyx:1 FOR jade:1 60", "bo COUNTER {id} 1 jade:2 FOR onyx:1 60"])
   }
@@ -73,7 +68,7 @@ test "a negotiation counts against the workshop that opened it, whoever has coun
 }
 
 test "a workshop has at most 1,000 open offers, which are listed 100 at a time" {
-  var desk = stocked()
+  var desk = Desk.stocked()
   for i in 0..20 {
     desk.workshops.push("w{i}")
     desk.prepare(["w{i} LIST b{i}:1"])
@@ -87,7 +82,7 @@ test "a workshop has at most 1,000 open offers, which are listed 100 at a time" 
 }
 
 test "either party counters the latest terms, and nobody else does" {
-  var desk = stocked()
+  var desk = Desk.stocked()
   desk.prepare(["ann OFFER bo onyx:1 FOR jade:1-2 60"])
   expect desk.send("cy COUNTER 1 1 tufa:1 FOR onyx:1 60") == "ERR no_such_offer"
   expect desk.send("bo COUNTER 1 1 jade:1 FOR tufa:1 60") == "ERR not_held"
@@ -99,7 +94,7 @@ test "either party counters the latest terms, and nobody else does" {
 }
 
 test "either party withdraws, and the negotiation is then over" {
-  var desk = stocked()
+  var desk = Desk.stocked()
   desk.prepare(["ann OFFER bo onyx:1 FOR jade:1 60"])
   party = each("ann", "bo")
   expect desk.send("cy WITHDRAW 1") == "ERR no_such_offer"
@@ -113,7 +108,7 @@ test "either party withdraws, and the negotiation is then over" {
 }
 
 test "only the latest terms are accepted, once, by the workshop that they were put to" {
-  var desk = stocked()
+  var desk = Desk.stocked()
   desk.prepare(["ann OFFER bo onyx:1 FOR jade:1-2 60", "bo COUNTER 1 1 jade:1 FOR onyx:1-2 60"])
   expect desk.send("{each("ann", "bo")} ACCEPT 1 1") == "ERR stale_terms"
   expect desk.send("bo ACCEPT 1 2") == "ERR own_offer"
@@ -126,7 +121,7 @@ test "only the latest terms are accepted, once, by the workshop that they were p
 }
 
 test "settling withdraws every other offer for its slabs, and no others" {
-  var desk = stocked()
+  var desk = Desk.stocked()
   desk.prepare([
     "ann OFFER bo onyx:2-3 FOR jade:2-3 60",
     "ann OFFER cy onyx:3-4 FOR tufa:1 60",
@@ -147,14 +142,14 @@ test "settling withdraws every other offer for its slabs, and no others" {
 }
 
 test "an offer stays withdrawn even if its slab comes back" {
-  var desk = stocked()
+  var desk = Desk.stocked()
   desk.prepare(["ann OFFER cy onyx:1 FOR tufa:1 60", "ann DELIST onyx:1", "ann LIST onyx:1"])
   expect desk.send("cy SHOW 1").ends_with("\nENDED 1 slab_delisted")
   expect desk.send("cy ACCEPT 1 1") == "ERR withdrawn"
 }
 
 test "a run that's protected after an offer was made still isn't broken up" {
-  var desk = stocked()
+  var desk = Desk.stocked()
   (holder, run) = each(("ann", "onyx:1-2"), ("bo", "jade:1-2"))
   desk.prepare(["ann OFFER bo onyx:1 FOR jade:1 60", "{holder} PROTECT {run}"])
   expect desk.send("bo ACCEPT 1 1") == "ERR breaks_run"
@@ -162,7 +157,7 @@ test "a run that's protected after an offer was made still isn't broken up" {
 }
 
 test "a protected run is still protected when it has changed hands" {
-  var desk = stocked()
+  var desk = Desk.stocked()
   desk.prepare(["ann PROTECT onyx:1-2", "ann OFFER bo onyx:1-2 FOR jade:1 60", "bo ACCEPT 1 1"])
   expect desk.send("bo OFFER cy onyx:1 FOR tufa:1 60") == "ERR breaks_run"
   expect desk.send("ann UNPROTECT onyx:1-2") == "ERR not_held"
@@ -170,7 +165,7 @@ test "a protected run is still protected when it has changed hands" {
 }
 
 test "an offer is over at its deadline, even before that has been recorded" {
-  var desk = stocked()
+  var desk = Desk.stocked()
   desk.prepare(["ann OFFER bo onyx:1 FOR jade:1 60"])
   request = each("bo ACCEPT 1 1", "bo COUNTER 1 1 jade:2 FOR onyx:1 60", "ann WITHDRAW 1")
   var in_time = copy desk
@@ -184,7 +179,7 @@ test "an offer is over at its deadline, even before that has been recorded" {
 }
 
 test "an expiry is recorded once, and not before the deadline" {
-  var desk = stocked()
+  var desk = Desk.stocked()
   desk.prepare(["ann OFFER bo onyx:1 FOR jade:1 60"])
   desk.now += 59_999ms
   desk.record_expiries()
@@ -197,7 +192,7 @@ test "an expiry is recorded once, and not before the deadline" {
 }
 
 test "the order in which a swap ends a third workshop's offers doesn't tell who accepted it" {
-  var desk = stocked()
+  var desk = Desk.stocked()
   (offer, acceptance) = each(
     ("ann OFFER bo onyx:1 FOR jade:1 60", "bo ACCEPT 3 1"),
     ("bo OFFER ann jade:1 FOR onyx:1 60", "ann ACCEPT 3 1"),
@@ -230,7 +225,7 @@ test "a swap can fill a workshop's stock, but can't take it past 100,000 slabs" 
 }
 
 test "any other refusal of a swap comes before the stock limit" {
-  var desk = stocked()
+  var desk = Desk.stocked()
   desk.fill("ann", 99_991)
   desk.prepare(["bo OFFER ann jade:1-2 FOR onyx:1 60"])
   expect desk.send("cy ACCEPT 1 1") == "ERR no_such_offer"
@@ -248,19 +243,10 @@ test "any other refusal of a swap comes before the stock limit" {
 
 // ## Links
 
-// The exchange that the cases of links begin with.
-fn four_stocked() -> Desk {
-  var desk = Desk { workshops: ["ann", "bo", "cy", "di"] }
-  desk.prepare(["ann LIST wall:3-4", "ann LIST spare:1-9", "bo LIST wall:1-2", "bo LIST jade:1-4"])
-  desk.prepare(["cy LIST wall:5-7", "cy LIST ruby:1-4", "di LIST opal:1-2"])
-  desk
-}
-
-const wall_link = "ann LINK bo spare:1-2 FOR wall:1-2 AND cy spare:3-4 FOR wall:5-6 3600"
 const in_an_hour = "UNTIL 1970-01-01T01:00:00.000Z"
 
 test "a link's maker sees all of its offers, and each other workshop just its own" {
-  var desk = four_stocked()
+  var desk = Desk.with_wall()
   expect desk.send(wall_link) == "OK 1,2"
   with_bo = "OFFER 1 1 ann spare:1-2 FOR bo wall:1-2 {in_an_hour} LINKED"
   with_cy = "OFFER 2 1 ann spare:3-4 FOR cy wall:5-6 {in_an_hour} LINKED"
@@ -276,7 +262,7 @@ test "a link's maker sees all of its offers, and each other workshop just its ow
 }
 
 test "a link is refused for its first part that's wrong, and then opens nothing" {
-  var desk = four_stocked()
+  var desk = Desk.with_wall()
   desk.prepare(["cy PROTECT ruby:3-4"])
   for (rest, refusal) in [
     ("60", "malformed"),
@@ -305,7 +291,7 @@ test "a link is refused for its first part that's wrong, and then opens nothing"
 }
 
 test "a link has at most eight parts" {
-  var desk = four_stocked()
+  var desk = Desk.with_wall()
   parts = List.filled_by(9, i => "w{i} spare:{i + 1} FOR b{i}:1")
   for i in 0..9 {
     desk.workshops.push("w{i}")
@@ -317,7 +303,7 @@ test "a link has at most eight parts" {
 }
 
 test "each part of a link counts toward the quotas" {
-  var desk = four_stocked()
+  var desk = Desk.with_wall()
   for _ in 0..50 { desk.prepare([wall_link]) }
   expect desk.send("ann OFFER cy spare:1 FOR ruby:1 60") == "ERR too_many_offers"
   expect desk.send("ann LINK di spare:1 FOR opal:1 AND cy spare:1 FOR ruby:1 60")
@@ -339,7 +325,7 @@ test "each part of a link counts toward the quotas" {
 }
 
 test "when one offer of a link is withdrawn, the others end, and only the maker is told why" {
-  var desk = four_stocked()
+  var desk = Desk.with_wall()
   stock_before = desk.send("ann STOCK ann")
   desk.prepare([wall_link, "bo ACCEPT 1 1", "cy WITHDRAW 2"])
   expect desk.send("ann FOLLOW 3")
@@ -361,11 +347,8 @@ test "when one offer of a link is withdrawn, the others end, and only the maker 
   expect desk.send("ann STOCK ann") == stock_before
 }
 
-const three_way_link =
-  "ann LINK bo spare:6 FOR jade:2 AND cy spare:7 FOR ruby:1 AND di spare:8 FOR opal:2"
-
 test "each offer of a broken link ends for its own reason if it has one, in order among others" {
-  var desk = four_stocked()
+  var desk = Desk.with_wall()
   desk.prepare(["{three_way_link} 60", "ann OFFER bo spare:8 FOR jade:1 60"])
   desk.prepare(["ann LINK bo spare:1 FOR jade:1 AND cy spare:8 FOR ruby:2 60"])
   desk.prepare(["ann OFFER bo spare:7-8 FOR jade:4 60"])
@@ -390,7 +373,7 @@ test "each offer of a broken link ends for its own reason if it has one, in orde
 }
 
 test "a link is over at its earliest deadline, whatever is the first to notice" {
-  var desk = four_stocked()
+  var desk = Desk.with_wall()
   desk.prepare(["{three_way_link} 2", "bo COUNTER 1 1 jade:2 FOR spare:9 3600"])
   desk.now += 2s
   expect desk.send("di WITHDRAW 1") == "ERR no_such_offer"
@@ -407,7 +390,7 @@ test "a link is over at its earliest deadline, whatever is the first to notice" 
 }
 
 test "an overdue offer ends as expired when something else breaks its link" {
-  var desk = four_stocked()
+  var desk = Desk.with_wall()
   desk.prepare(["{three_way_link} 60", "cy COUNTER 2 1 ruby:1 FOR spare:7 1"])
   desk.now += 1s
   is_removed = each(true, false)
@@ -420,7 +403,7 @@ test "an overdue offer ends as expired when something else breaks its link" {
 }
 
 test "an acceptance waits for the rest of its link, and is announced once" {
-  var desk = four_stocked()
+  var desk = Desk.with_wall()
   desk.prepare([wall_link])
   with_bo = "OFFER 1 1 ann spare:1-2 FOR bo wall:1-2 {in_an_hour}"
   with_cy = "OFFER 2 1 ann spare:3-4 FOR cy wall:5-6 {in_an_hour}"
@@ -442,7 +425,7 @@ test "an acceptance waits for the rest of its link, and is announced once" {
 }
 
 test "a link settles once every offer's latest terms are agreed, and none breaks a run" {
-  var desk = four_stocked()
+  var desk = Desk.with_wall()
   expect_replies(line => desk.send(line), [
     (wall_link, "OK 1,2"),
     ("di OFFER bo opal:1 FOR wall:1 3600", "OK 3 1"),
@@ -464,12 +447,12 @@ test "a link settles once every offer's latest terms are agreed, and none breaks
     ("cy ACCEPT 2 1", "ERR settled"),
   ])
   expect desk.last_events("ann", 2) == ["ENDED 1 settled", "ENDED 2 settled"]
-  expect holders(desk.send("ann BLOCK wall")) == "ann ann ann ann ann ann cy"
+  expect holders(desk.send("ann BLOCK wall")) == wall_settled
   expect holders(desk.send("ann BLOCK spare")) == "bo bo cy cy bo ann ann ann ann"
 }
 
 test "a counteroffer that names a slab of the link's other terms can't get it traded twice" {
-  var desk = four_stocked()
+  var desk = Desk.with_wall()
   expect_replies(line => desk.send(line), [
     (wall_link, "OK 1,2"),
     ("bo COUNTER 1 1 wall:1-2 FOR spare:5 3600", "OK 1 2"),
@@ -499,7 +482,7 @@ test "the link in README.md goes as it's shown" {
 }
 
 test "agreeing reserves no slab" {
-  var desk = four_stocked()
+  var desk = Desk.with_wall()
   expect_replies(line => desk.send(line), [
     ("ann LINK bo spare:6 FOR jade:1 AND cy spare:7 FOR ruby:1 3600", "OK 1,2"),
     ("bo ACCEPT 1 1", "OK waiting"),
@@ -511,7 +494,7 @@ test "agreeing reserves no slab" {
 }
 
 test "a link that settles ends the offers for any of its slabs in one order, after its own" {
-  var desk = four_stocked()
+  var desk = Desk.with_wall()
   desk.prepare(["di OFFER ann opal:1 FOR spare:3 60", "di OFFER ann opal:1 FOR spare:1 60"])
   desk.prepare(["ann LINK di spare:9 FOR opal:1 AND cy spare:8 FOR wall:6 60", wall_link])
   desk.prepare(["cy ACCEPT 6 1", "bo ACCEPT 5 1"])
@@ -526,7 +509,7 @@ test "a link that settles ends the offers for any of its slabs in one order, aft
 }
 
 test "a link doesn't settle once an agreed offer's deadline has passed, recorded or not" {
-  var desk = four_stocked()
+  var desk = Desk.with_wall()
   desk.prepare([wall_link, "ann COUNTER 1 1 spare:1 FOR wall:1 60", "bo ACCEPT 1 2"])
   var in_time = copy desk
   in_time.now += 59_999ms
@@ -556,7 +539,7 @@ test "the stock limit goes by the maker's net change over the whole link" {
 }
 
 test "another workshop's stock limit blocks a link, whoever accepts last" {
-  var desk = stocked()
+  var desk = Desk.stocked()
   desk.fill("bo", 99_991)
   (first, last) = each(("bo ACCEPT 1 1", "cy ACCEPT 2 1"), ("cy ACCEPT 2 1", "bo ACCEPT 1 1"))
   expect_replies(line => desk.send(line), [

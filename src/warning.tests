@@ -3,19 +3,13 @@ import ./desk { Desk }
 import ./model { Model }
 import ./reading { offer_numbers }
 
-fn stocked() -> Desk {
-  var desk = Desk { workshops: ["ann", "bo", "cy", "di"] }
-  desk.prepare(["ann LIST onyx:1-9", "bo LIST jade:1-9", "cy LIST tufa:1-9", "di LIST opal:1-9"])
-  desk
-}
-
 // Returns the numbers of the offers that a workshop is warned of.
 fn warned(edit desk: Desk, who: Str, arguments: Str) -> Text {
   offer_numbers(desk.send("{who} CONFLICTS {arguments}")).join(" ")
 }
 
 test "each party is warned of its own offers that share a slab, by their latest terms" {
-  var desk = stocked()
+  var desk = Desk.stocked()
   desk.prepare([
     "ann OFFER bo onyx:2-3 FOR jade:2-3 60",
     "cy OFFER ann tufa:1 FOR onyx:9,onyx:3-4 60",
@@ -32,7 +26,7 @@ test "each party is warned of its own offers that share a slab, by their latest 
 }
 
 test "an offer that has ended has no conflicts, and someone else's is refused" {
-  var desk = stocked()
+  var desk = Desk.stocked()
   desk.prepare(["ann OFFER bo onyx:1 FOR jade:1 60", "ann OFFER cy onyx:1 FOR tufa:1 60"])
   expect desk.send("cy CONFLICTS {each(0, 1, 3)}") == "ERR no_such_offer"
   desk.prepare(["bo WITHDRAW 1"])
@@ -41,13 +35,13 @@ test "an offer that has ended has no conflicts, and someone else's is refused" {
 }
 
 test "bad arguments are refused" {
-  var desk = stocked()
+  var desk = Desk.stocked()
   arguments = each("", "x", "-1", "1 x", "1 -1", "1 2 3", "99999999999999999999")
   expect desk.send("ann CONFLICTS {arguments}") == "ERR malformed"
 }
 
 test "a link's maker is warned of all of a link that would break, on whichever page" {
-  var desk = stocked()
+  var desk = Desk.stocked()
   desk.prepare([
     "ann LINK bo onyx:1 FOR jade:1 AND cy onyx:2 FOR tufa:1 AND di onyx:3 FOR opal:1 60",
     "ann OFFER di onyx:3 FOR opal:9 60",
@@ -61,7 +55,7 @@ test "a link's maker is warned of all of a link that would break, on whichever p
 }
 
 test "a link's maker is warned of what all of its swaps would end, though not of the link itself" {
-  var desk = stocked()
+  var desk = Desk.stocked()
   desk.prepare([
     "ann LINK bo onyx:1 FOR jade:1 AND cy onyx:2 FOR tufa:1 60",
     "di OFFER ann opal:1 FOR onyx:2 60",
@@ -72,7 +66,7 @@ test "a link's maker is warned of what all of its swaps would end, though not of
 }
 
 test "a workshop isn't warned of what only the rest of someone else's link would end" {
-  var desk = stocked()
+  var desk = Desk.stocked()
   desk.prepare([
     "ann LINK bo onyx:1 FOR jade:1 AND cy onyx:2 FOR tufa:1 60",
     "bo OFFER ann jade:8 FOR onyx:2 60",
@@ -84,7 +78,7 @@ test "a workshop isn't warned of what only the rest of someone else's link would
 }
 
 test "each page of a partial warning says so, until the expiry of the other's link is recorded" {
-  var desk = stocked()
+  var desk = Desk.stocked()
   for (to, lot) in [("ann", "onyx:9"), ("cy", "tufa:9"), ("di", "opal:9")] {
     for _ in 0..40 { desk.prepare(["bo OFFER {to} jade:9 FOR {lot} 60"]) }
   }
@@ -101,7 +95,7 @@ test "each page of a partial warning says so, until the expiry of the other's li
 }
 
 test "a protected run or the stock limit doesn't change the warning" {
-  var desk = stocked()
+  var desk = Desk.stocked()
   desk.prepare(["bo OFFER ann jade:1-2 FOR onyx:1 60", "ann OFFER cy onyx:1 FOR tufa:1 60"])
   if each(false, true) { desk.fill("ann", 99_991) } else { desk.prepare(["ann PROTECT onyx:1-2"]) }
   expect desk.send("ann ACCEPT 1 1").starts_with("ERR ")
@@ -109,7 +103,7 @@ test "a protected run or the stock limit doesn't change the warning" {
 }
 
 test "an overdue offer counts until its expiry is recorded, which asking doesn't do" {
-  var desk = stocked()
+  var desk = Desk.stocked()
   desk.prepare(["ann OFFER bo onyx:1 FOR jade:1 1", "ann OFFER cy onyx:1 FOR tufa:1 60"])
   desk.now += 1s
   expect (warned(edit desk, "ann", "1"), warned(edit desk, "ann", "2")) == ("2", "1")
