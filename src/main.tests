@@ -6,35 +6,17 @@ import server/scenarios {
   checkpoint, close, move_clock, power_loss, send_sigterm, set_disk_fault, start, wait, write_bytes,
 }
 import ./reading { expect_replies, holders, without_deadlines }
-import ./wall { three_way_link, wall_as_listed, wall_link, wall_settled, wall_stock }
+import ./scenes/harness {
+  events_after, everyone, only, race, receive, refused_start, restart_with, send, send_at_once,
+  send_with_faults, sign_in, with_server,
+}
+import ./scenes/openings {
+  link_two_spares, list_wall_stock, nothing_swapped, offer_one_slab_twice, swapped_with_bo,
+  swapped_with_cy,
+}
+import ./wall { three_way_link, wall_as_listed, wall_link, wall_settled }
 
 with scenarios
-
-const workshops = "WORKSHOPS=ann:ann-0123456789abcdef,bo:bo-0123456789abcdef,cy:cy-0123456789abcdef"
-
-// Starts the server, with a connection for each workshop that has the workshop's name.
-fn with_server(scenario: fn()) {
-  scenarios.run(main, settings: [workshops, "--listen", "127.0.0.1:8090"], () => {
-    for workshop in ["ann", "bo", "cy"] { sign_in(workshop, workshop) }
-    scenario()
-  })
-}
-
-// Takes a line such as "ann LIST onyx:1", as the Desk does, and sends the request on the connection
-// with that name, which stays open. Returns the reply, which is empty if there wasn't one.
-fn send(line: Str) -> Text {
-  (connection, some(request)) = line.cut(' ') else panic("a line begins with its connection")
-  write_bytes(connection, "{request}\n", 10s).bytes().utf8_lossy().trim_end()
-}
-
-// Returns what has arrived on a connection, or arrives within a second.
-fn receive(connection: Str) -> Text {
-  write_bytes(connection, "", 1s).bytes().utf8_lossy().trim_end()
-}
-
-fn sign_in(connection: Str, workshop: Str) {
-  expect send("{connection} HELLO {workshop}-0123456789abcdef") == "OK {workshop}"
-}
 
 test "listed slabs are seen by every workshop, and survive a power failure" {
   with_server(() => {
@@ -112,27 +94,6 @@ test "the server doesn't start with a token that has a space, or is too long for
     start(["WORKSHOPS=ann:{"x".repeat(300)}"])
     expect send("ann HELLO {"x".repeat(300)}") == "OK ann"
   })
-}
-
-// Ann offers the same slab to Bo, as offer 1, and to Cy, as offer 2.
-fn offer_one_slab_twice() {
-  expect send("ann LIST onyx:1") == "OK"
-  expect send("bo LIST onyx:2") == "OK"
-  expect send("cy LIST onyx:3") == "OK"
-  expect send("ann OFFER bo onyx:1 FOR onyx:2 86400") == "OK 1 1"
-  expect send("ann OFFER cy onyx:1 FOR onyx:3 86400") == "OK 2 1"
-}
-
-const nothing_swapped = "OK 3\nSLAB onyx:1 ann\nSLAB onyx:2 bo\nSLAB onyx:3 cy"
-const swapped_with_bo = "OK 3\nSLAB onyx:1 bo\nSLAB onyx:2 ann\nSLAB onyx:3 cy"
-const swapped_with_cy = "OK 3\nSLAB onyx:1 cy\nSLAB onyx:2 bo\nSLAB onyx:3 ann"
-
-// Sends each request on its connection at the same time, in every order that the server might
-// take them. Returns whether each one succeeded.
-fn race(requests: [Str]) -> List<Bool> {
-  replies = simulate(only: [], () => tasks.map(requests, send))
-  expect replies.all(reply => reply.starts_with("OK") or reply.starts_with("ERR"))
-  replies.map(reply => reply.starts_with("OK"))
 }
 
 test "when two workshops accept the same slab at once, exactly one gets it" {
@@ -406,22 +367,6 @@ test "each part of a link counts toward the pace, even if the link is refused" {
   })
 }
 
-// The setting that gives just these workshops their usual tokens.
-fn only(members: [Text]) -> Text {
-  if members.is_empty() { return `WORKSHOPS={}` }
-  "WORKSHOPS={members.map(name => "{name}:{name}-0123456789abcdef").join(",")}"
-}
-
-// Confirms the removal of the others. Each of these then has a new connection with its name.
-fn restart_with(members: [Text]) {
-  removed = four.filter(name => not members.has(name))
-  start([only(members), "REMOVED={removed.join(",")}"])
-  for workshop in members {
-    _ = receive(workshop)  // This finds that its old connection has ended.
-    sign_in(workshop, workshop)
-  }
-}
-
 test "a workshop that's removed keeps its slabs, but nobody can trade with it" {
   with_server(() => {
     offer_one_slab_twice()
@@ -445,7 +390,7 @@ test "a new token ends nothing, and a removal ends a workshop's negotiations onc
       ("bo OFFER ann jade:2 FOR onyx:2 3600", "OK 3 1"),
     ])
 
-    start([workshops.replace("ann-0123456789abcdef", "ann-fedcba9876543210")])
+    start([only(everyone).replace("ann-0123456789abcdef", "ann-fedcba9876543210")])
     sign_in("later", "bo")
     expect send("later OFFERS").starts_with("OK 3\n")
     expect send("later FOLLOW 3") == "OK 3"
@@ -546,12 +491,12 @@ fn expect_endings(workshop: Str, deals: [Deal]) {
 
 test "whoever is removed, just their negotiations end, and only the others can be settled" {
   with_server(() => {
-    everyone: List<Text> = ["ann", "bo", "cy"]
-    kept = everyone.filter(_ => each(true, false))
+    traders: List<Text> = ["ann", "bo", "cy"]
+    kept = traders.filter(_ => each(true, false))
     var deals = List<Deal>()
     for (revision, lifetime) in [(1, 86_400), (2, 600), (2, 86_400), (1, 600)] {
-      for opener in everyone {
-        for other in everyone.filter(it => it != opener) {
+      for opener in traders {
+        for other in traders.filter(it => it != opener) {
           deals.push(open_deal(deals.size + 1, opener, other, revision, lifetime, kept))
         }
       }
@@ -564,9 +509,9 @@ test "whoever is removed, just their negotiations end, and only the others can b
 
     // Those that are put back find the same, and nothing has reopened.
     if each(false, true) {
-      restart_with(everyone)
-      for workshop in everyone { expect_endings(workshop, deals) }
-      try_to_settle(deals, everyone)
+      restart_with(traders)
+      for workshop in traders { expect_endings(workshop, deals) }
+      try_to_settle(deals, traders)
     } else {
       try_to_settle(deals, kept)
     }
@@ -628,11 +573,10 @@ test "a swap that can't be saved is neither seen nor announced" {
   })
 }
 
-// This runs many times, with a crash, a power loss, a full disk or a failed sync at each write.
 test "whatever fails, a swap happens whole or not at all, and a confirmed one is kept" {
   with_server(() => {
     offer_one_slab_twice()
-    reply = simulate(() => send("bo ACCEPT 1 1"))
+    reply = send_with_faults("bo ACCEPT 1 1")
 
     power_loss()
     start([])
@@ -651,21 +595,6 @@ test "whatever fails, a swap happens whole or not at all, and a confirmed one is
 }
 
 // ## Links
-
-// Returns a workshop's events after that number, read on a connection of their own.
-fn events_after(workshop: Str, seen: Int) -> List<Text> {
-  sign_in("feed", workshop)
-  answer = send("feed FOLLOW {seen}")
-  close("feed")
-  reading.events(answer, seen)
-}
-
-const four: List<Text> = ["ann", "bo", "cy", "di"]
-
-fn list_wall_stock() {
-  restart_with(four)
-  for line in wall_stock { expect send(line) == "OK" }
-}
 
 fn agree_and_withdraw() {
   (with_bo, with_cy) =
@@ -704,7 +633,7 @@ fn counter_and_settle() {
   ])
 
   power_loss()
-  restart_with(four)
+  restart_with(everyone)
   expect_replies(send, [
     ("cy PROTECT wall:5-7", "OK"),
     ("bo ACCEPT 3 3", "ERR link_blocked"),
@@ -753,8 +682,7 @@ test "when a link's offers are accepted at once, one waits and the other settles
   with_server(() => {
     list_wall_stock()
     expect send(wall_link) == "OK 1,2"
-    requests = ["bo ACCEPT 1 1", "cy ACCEPT 2 1"]
-    replies = simulate(only: [], () => tasks.map(requests, send))
+    replies = send_at_once(["bo ACCEPT 1 1", "cy ACCEPT 2 1"])
     expect replies.sorted() == ["OK", "OK waiting"]
     expect holders(send("ann BLOCK wall")) == wall_settled
     expect events_after("ann", 3) == ["ENDED 1 settled", "ENDED 2 settled"]
@@ -775,8 +703,7 @@ test "a link's last acceptance and anything that would stop it don't both succee
       ("bo ACCEPT 3 1", "di bo ann ann cy cy cy", "OK 0"),
       ("bo COUNTER 1 1 wall:1 FOR spare:1 60", wall_as_listed, "OK 2"),
     )
-    requests = ["cy ACCEPT 2 1", rival]
-    replies = simulate(only: [], () => tasks.map(requests, send))
+    replies = send_at_once(["cy ACCEPT 2 1", rival])
     has_settled = replies[0] == "OK"
     expect replies[1].starts_with(if has_settled { "ERR " } else { "OK" })
     expect holders(send("ann BLOCK wall")) == if has_settled { wall_settled } else { wall_if_first }
@@ -801,7 +728,6 @@ test "of two links that want one slab and are completed at once, just one settle
   })
 }
 
-// This runs many times, with a crash, a power loss, a full disk or a failed sync at each write.
 test "whatever fails, a link settles or breaks whole or not at all, and a confirmed one is kept" {
   with_server(() => {
     for (workshop, run) in [("ann", "wall:3-4"), ("bo", "wall:1-2"), ("cy", "wall:5-7")] {
@@ -816,7 +742,7 @@ test "whatever fails, a link settles or breaks whole or not at all, and a confir
       ("ACCEPT 2 1", "ENDED 1 settled, ENDED 2 settled", "ann bo bo cy ann cy cy"),
       ("WITHDRAW 2", "ENDED 1 link_broken, ENDED 2 withdrawn cy", wall_as_listed),
     )
-    reply = simulate(() => send("cy {request}"))
+    reply = send_with_faults("cy {request}")
 
     power_loss()
     restart_with(["ann", "bo", "cy"])
@@ -871,7 +797,7 @@ fn ask_about_a_link() {
     ("ann CONFLICTS 3", "OK 2\n{with_bo}\n{with_cy}"),
   ])
 
-  restart_with(four)
+  restart_with(everyone)
   rivals = "OK 2\nOFFER 2 2 cy ruby:1 FOR ann spare:5\nOFFER 3 1 ann spare:3 FOR di opal:1"
   expect_replies(send, [
     ("ann CONFLICTS 5", rivals),
@@ -900,7 +826,6 @@ fn ask_for_two_pages() {
 
 test "a workshop is warned of what swaps and links would end, a page at a time" {
   with_server(() => {
-    restart_with(four)
     for (workshop, runs) in [
       ("ann", "spare:1-9"),
       ("bo", "wall:1-2 jade:1-4"),
@@ -960,33 +885,13 @@ test "a warning that's asked for during a swap is from before it or after it" {
       ("ann OFFER di spare:1 FOR opal:1 3600", "OK 3 1"),
     ])
     before = send("ann CONFLICTS 3")
-    requests = ["cy WITHDRAW 2", "di ACCEPT 3 1", "ann CONFLICTS 3"]
-    replies = simulate(only: [], () => tasks.map(requests, send))
+    replies = send_at_once(["cy WITHDRAW 2", "di ACCEPT 3 1", "ann CONFLICTS 3"])
     expect before.starts_with("OK 2\n") and replies[1] == "OK"
     expect replies[2] == before or replies[2] == "OK 0"
   })
 }
 
 // ## Confirming a removal
-
-fn link_two_spares() {
-  restart_with(four)
-  expect_replies(send, [
-    ("ann LIST spare:1-2", "OK"),
-    ("bo LIST wall:1-2", "OK"),
-    ("bo LIST jade:1-4", "OK"),
-    ("cy LIST wall:5-6", "OK"),
-    ("ann LINK bo spare:1 FOR wall:1-2 AND cy spare:2 FOR wall:5-6 3600", "OK 1,2"),
-  ])
-}
-
-// Expects that the server exits with 2 and shows no token. Returns the words that it logged.
-fn refused_start(members: Str, removed: Str) -> List<Text> {
-  server = scenarios.start_command("{members} REMOVED='{removed}' --listen 127.0.0.1:8090")
-  expect (server.wait_for_exit(10s), server.stdout()) == (2, "")
-  expect not server.stderr().contains("0123456789abcdef")
-  server.stderr().words().map(word => Text(word))
-}
 
 test "a slip in WORKSHOPS ends nothing, and the operator is told who is missing" {
   with_server(() => {
@@ -995,13 +900,13 @@ test "a slip in WORKSHOPS ends nothing, and the operator is told who is missing"
     for (members, removed, missing) in [
       (only(["anne", "bo", "cy", "di"]), "", "ann"),
       (only(["anne", "bo", "di"]), "cy", "ann"),
-      (only(four).replace(",", ";"), "", "bo cy"),
+      (only(everyone).replace(",", ";"), "", "bo cy"),
     ] {
       words = refused_start(members, removed)
-      expect four.filter(name => words.has(name)).join(" ") == missing and words.has("REMOVED")
+      expect everyone.filter(name => words.has(name)).join(" ") == missing and words.has("REMOVED")
     }
 
-    restart_with(four)
+    restart_with(everyone)
     expect send("ann OFFERS").starts_with("OK 2\n") and send("ann FOLLOW 2") == "OK 2"
   })
 }
@@ -1013,7 +918,7 @@ test "a removal needs confirming only while the workshop has an open negotiation
     expect events_after("ann", 2).is_empty()
 
     send_sigterm()
-    _ = refused_start(only(four), "cy")
+    _ = refused_start(only(everyone), "cy")
     _ = refused_start(only(["ann", "bo", "di"]), "Cy")
     for removed in ["cy,zed", ""] {
       start([only(["ann", "bo", "di"]), "REMOVED={removed}"])
@@ -1024,8 +929,7 @@ test "a removal needs confirming only while the workshop has an open negotiation
 
 test "whoever is left out, a start ends nothing unless each with a negotiation is confirmed" {
   with_server(() => {
-    restart_with(four)
-    for workshop in four { expect send("{workshop} LIST {workshop}:1-2") == "OK" }
+    for workshop in everyone { expect send("{workshop} LIST {workshop}:1-2") == "OK" }
 
     // Each workshop has one role: Ann has only written terms, and Bo has only been sent them. Cy's
     // one open offer is overdue, and Di's has ended.
@@ -1038,22 +942,22 @@ test "whoever is left out, a start ends nothing unless each with a negotiation i
     power_loss()
     move_clock(1h)
 
-    kept = four.filter(_ => each(true, false))
-    confirmed = four.filter(name => not kept.has(name) and each(true, false))
+    kept = everyone.filter(_ => each(true, false))
+    confirmed = everyone.filter(name => not kept.has(name) and each(true, false))
     unconfirmed =
-      four.filter(name => name != "di" and not kept.has(name) and not confirmed.has(name))
+      everyone.filter(name => name != "di" and not kept.has(name) and not confirmed.has(name))
     if unconfirmed.is_empty() {
       start([only(kept), "REMOVED={confirmed.join(",")}"])
-      restart_with(four)
+      restart_with(everyone)
       is_kept = kept.has("ann") and kept.has("bo")
       expect events_after("bo", 1).join("") == if is_kept { "" } else { "ENDED 1 workshop_removed" }
       expect events_after("cy", 1) == ["ENDED 2 expired"]
     } else {
       words = refused_start(only(kept), confirmed.join(","))
-      expect four.filter(name => words.has(name)) == unconfirmed
+      expect everyone.filter(name => words.has(name)) == unconfirmed
 
       move_clock(-1h)  // so that only the refused start could have ended Cy's offer
-      restart_with(four)
+      restart_with(everyone)
       expect events_after("ann", 4).is_empty()
     }
   })
@@ -1180,7 +1084,7 @@ test "after ERR unsure, nobody is shown that there was no swap, since a restart 
 
     scenarios.kill()
     mend_disk()
-    restart_with(four)
+    restart_with(everyone)
     expect_replies(send, [
       ("bo SHOW 3", "OK 2\n{offer_3}\nENDED 3 settled"),
       ("ann STOCK ann", "OK 2\nSLAB jade:1 ann\nSLAB spare:2 ann"),
@@ -1198,7 +1102,7 @@ test "once another change is saved, listings are answered, and a restart agrees 
     expect_replies(send, [("cy LIST ruby:1", "OK"), ("bo SHOW 3", "OK 1\n{offer_3}")])
 
     scenarios.kill()
-    restart_with(four)
+    restart_with(everyone)
     expect_replies(send, [("bo SHOW 3", "OK 1\n{offer_3}")])
   })
 }
@@ -1329,13 +1233,12 @@ test "a change that's saved alongside an unsure one doesn't let reading go on" {
   with_server(() => {
     offer_a_linked_spare()
     break_disk(after: each(1..=4))
-    requests = [
+    replies = send_at_once([
       "bo ACCEPT 3 1",
       "cy LIST ruby:1",
       "di LIST opal:1",
       "ann OFFERS",
-    ]
-    replies = simulate(only: [], () => tasks.map(requests, send))
+    ])
     is_unsure = replies.any(reply => reply.starts_with("ERR unsure "))
     expect look().all(answer => (answer is none) == is_unsure)
   })
