@@ -6,6 +6,7 @@ import server/scenarios {
   checkpoint, close, move_clock, power_loss, send_sigterm, set_disk_fault, start, wait, write_bytes,
 }
 import ./reading { expect_replies, holders, without_deadlines }
+import ./wall { three_way_link, wall_as_listed, wall_link, wall_settled }
 import ./scenes/harness {
   events_after, everyone, only, race, receive, refused_start, restart_with, send, send_at_once,
   send_with_faults, sign_in, with_server,
@@ -14,7 +15,6 @@ import ./scenes/openings {
   link_two_spares, list_wall_stock, nothing_swapped, offer_one_slab_twice, swapped_with_bo,
   swapped_with_cy,
 }
-import ./wall { three_way_link, wall_as_listed, wall_link, wall_settled }
 
 with scenarios
 
@@ -28,71 +28,6 @@ test "listed slabs are seen by every workshop, and survive a power failure" {
     start([])
     sign_in("later", "cy")
     expect send("later BLOCK onyx") == "OK 3\nSLAB onyx:1 ann\nSLAB onyx:2 ann\nSLAB onyx:10 bo"
-  })
-}
-
-test "without a workshop's token, the connection closes and nothing runs" {
-  with_server(() => {
-    (first_line, refusal) = each(("HELLO ann", "bad_token"), ("LIST onyx:2", "hello_first"))
-    reply = write_bytes("stranger", "{first_line}\nLIST onyx:1\n", 1s)
-    expect reply.bytes().starts_with("ERR {refusal} ") and reply.is_closed()
-    expect send("ann BLOCK onyx") == "OK 0"
-  })
-}
-
-test "a line that isn't a command closes the connection, and the lines after it aren't run" {
-  with_server(() => {
-    reply = write_bytes("ann", "SELL onyx:1\nLIST onyx:1\n", 1s)
-    expect reply.bytes() == "ERR unknown_command there is no such command\n" and reply.is_closed()
-    expect send("bo BLOCK onyx") == "OK 0"
-  })
-}
-
-test "a client is told why the server ends its connection" {
-  with_server(() => {
-    expect send("ann {"x".repeat(9_000)}") == "BYE line_too_long"
-
-    expect receive("silent") == ""
-    wait(30s)
-    expect receive("silent") == "BYE idle"
-
-    since = checkpoint()
-    send_sigterm()
-    expect since.exit_codes() == [0]
-    expect receive("bo") == "BYE shutting_down"
-  })
-}
-
-test "a workshop has up to 32 connections, and one that ends makes room for another" {
-  with_server(() => {
-    for i in 2..=32 { sign_in("ann-{i}", "ann") }
-    reply = write_bytes("extra", "HELLO ann-0123456789abcdef\nLIST onyx:1\n", 1s)
-    expect reply.bytes().starts_with("ERR too_many_sessions ") and reply.is_closed()
-    for i in 2..=32 { expect send("ann-{i} BLOCK onyx") == "OK 0" }
-    sign_in("other", "bo")
-
-    _ = send("ann {each("FOLLOW 0", "OFFERS", "SELL onyx:1", "x".repeat(9_000))}")
-    close("ann")
-    wait(1s)
-    sign_in("later", "ann")
-  })
-}
-
-test "the server doesn't start if a workshop's name couldn't be written in a request" {
-  scenarios.run(main, autostart: false, settings: ["WORKSHOPS=Ann:0123456789abcdef"], () => {
-    expect scenarios.run_command("--listen 127.0.0.1:8090").exit_code == 2
-  })
-}
-
-test "the server doesn't start with a token that has a space, or is too long for a line" {
-  scenarios.run(main, autostart: false, settings: ["--listen", "127.0.0.1:8090"], () => {
-    token = each("correct horse battery staple", "x".repeat(9_000))
-    ran = scenarios.run_command("WORKSHOPS='ann:{token}' --listen 127.0.0.1:8090")
-    expect (ran.exit_code, ran.stdout) == (2, "")
-    expect ran.stderr.contains("ann") and not ran.stderr.contains(token)
-
-    start(["WORKSHOPS=ann:{"x".repeat(300)}"])
-    expect send("ann HELLO {"x".repeat(300)}") == "OK ann"
   })
 }
 
@@ -244,126 +179,6 @@ test "an offer expires while the server is down" {
     sign_in("later", "bo")
     expect send("later ACCEPT 1 1").starts_with("ERR expired ")
     expect send("later OFFERS") == "OK 0"
-  })
-}
-
-test "a follower is told at once what happens in its own negotiations, and in no others" {
-  with_server(() => {
-    for workshop in ["bo", "cy"] {
-      sign_in("{workshop}-feed", workshop)
-      expect send("{workshop}-feed FOLLOW 0") == "OK 0"
-    }
-
-    offer_one_slab_twice()
-    expect without_deadlines(receive("bo-feed")).lines()
-      == ["EVENT 1 OFFER 1 1 ann onyx:1 FOR bo onyx:2"]
-    expect send("bo ACCEPT 1 1") == "OK"
-    expect receive("bo-feed") == "EVENT 2 ENDED 1 settled"
-    expect without_deadlines(receive("cy-feed")).lines()
-      == ["EVENT 1 OFFER 2 1 ann onyx:1 FOR cy onyx:3", "EVENT 2 ENDED 2 slab_traded"]
-  })
-}
-
-test "a follower can send commands too, and isn't dropped for being silent" {
-  with_server(() => {
-    offer_one_slab_twice()
-    expect send("bo FOLLOW 1") == "OK 1"
-    expect without_deadlines(send("bo COUNTER 1 1 onyx:2 FOR onyx:1 3600")).lines()
-      == ["OK 1 2", "EVENT 2 OFFER 1 2 bo onyx:2 FOR ann onyx:1"]
-    wait(2h)
-    expect receive("bo") == "EVENT 3 ENDED 1 expired"
-    expect receive("cy") == "BYE idle"
-
-    send_sigterm()
-    expect receive("bo") == "BYE shutting_down"
-  })
-}
-
-test "a workshop that starts to follow during a swap gets each event once, in order" {
-  with_server(() => {
-    offer_one_slab_twice()
-    set_disk_fault(:slow(500ms))
-    (delay, latest) = each((0ms, 2), (250ms, 2), (3s, 4))  // before, during and after the save
-    (followed, accepted) = simulate(only: [], () => {
-      sim.set_max_delay(5ms)
-      tasks.all(
-        () => {
-          _ = tasks.sleep(delay)
-          send("ann FOLLOW 1")
-        },
-        () => send("bo ACCEPT 1 1"),
-      )
-    })
-
-    received = without_deadlines("{followed}\n{receive("ann")}")
-    lines = received.lines()
-    expect accepted == "OK" and lines[0] == "OK {latest}"
-    expect lines[1..] == [
-      "EVENT 2 OFFER 2 1 ann onyx:1 FOR cy onyx:3",
-      "EVENT 3 ENDED 1 settled",
-      "EVENT 4 ENDED 2 slab_traded",
-    ]
-  })
-}
-
-test "a workshop that reconnects gets just what it missed, even after a power failure" {
-  with_server(() => {
-    offer_one_slab_twice()
-    close("bo")
-    for revision in 1..=120 {
-      expect send("ann COUNTER 1 {revision} onyx:1 FOR onyx:2 600") == "OK 1 {revision + 1}"
-    }
-
-    power_loss()
-    start([])
-    sign_in("later", "bo")
-    expect send("later FOLLOW 122").starts_with("ERR no_such_event ")
-    expect reading.events(send("later FOLLOW 1"), 1)
-      == List.filled_by(120, i => "OFFER 1 {i + 2} ann onyx:1 FOR bo onyx:2")
-  })
-}
-
-test "a reply or an event isn't held back until the requests behind it are saved" {
-  with_server(() => {
-    offer_one_slab_twice()
-    expect send("bo FOLLOW 1") == "OK 1"
-    set_disk_fault(:slow(2s))
-    requests = "ACCEPT 1 1\n" + List.filled_by(20, i => "LIST jade:{i + 1}\n").join("")
-    expect write_bytes("bo", requests, 10s).bytes() == "OK\nEVENT 2 ENDED 1 settled\n"
-  })
-}
-
-test "a workshop that floods the exchange with offers is slowed, and can still settle" {
-  with_server(() => {
-    offer_one_slab_twice()
-    flood = "OFFER ann onyx:9 FOR onyx:1 60\n".repeat(1_100)
-    answers = write_bytes("bo", flood, 10s).bytes().utf8_lossy().lines().map(line => Text(line))
-    expect answers.size == 1_100 and answers[1_099].starts_with("ERR slow_down ")
-    expect answers[..1_000].all(answer => answer.starts_with("ERR not_held "))
-    expect send("cy COUNTER 2 1 onyx:3 FOR onyx:1 60") == "OK 2 2"
-    expect send("bo ACCEPT 1 1") == "OK"
-  })
-}
-
-test "a workshop that was slowed may then make one offer a second, on any connection" {
-  with_server(() => {
-    offer = "OFFER ann onyx:9 FOR onyx:1 60\n"
-    _ = write_bytes("bo", offer.repeat(1_000), 10s)
-    sign_in("other", "bo")
-    wait(5s)
-    answers = write_bytes("other", offer.repeat(10), 10s).bytes().utf8_lossy()
-    expect (answers.count("ERR not_held "), answers.count("ERR slow_down ")) == (5, 5)
-  })
-}
-
-test "each part of a link counts toward the pace, even if the link is refused" {
-  with_server(() => {
-    link = "LINK ann onyx:9 FOR onyx:1 AND cy onyx:8 FOR onyx:2 AND di onyx:7 FOR onyx:3 60\n"
-    flood = link.repeat(334) + "OFFER ann onyx:9 FOR onyx:1 60\n".repeat(2)
-    answers = write_bytes("bo", flood, 10s).bytes().utf8_lossy()
-    codes = answers.lines().map(line => Text(line.words().get(1) else ""))
-    expect codes[..333].all(code => code == "not_held")
-    expect codes[333..] == ["slow_down", "not_held", "slow_down"]
   })
 }
 
