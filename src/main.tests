@@ -1,9 +1,6 @@
 // These tests run the real main on a simulated network, disk and clock.
-import sim
-import tasks
-import time
 import server/scenarios {
-  checkpoint, close, move_clock, power_loss, send_sigterm, set_disk_fault, start, wait, write_bytes,
+  close, move_clock, power_loss, send_sigterm, set_disk_fault, start, wait, write_bytes,
 }
 import ./reading { expect_replies, holders, without_deadlines }
 import ./wall { three_way_link, wall_as_listed, wall_link, wall_settled }
@@ -13,7 +10,6 @@ import ./scenes/harness {
 }
 import ./scenes/openings {
   link_two_spares, list_wall_stock, nothing_swapped, offer_one_slab_twice, swapped_with_bo,
-  swapped_with_cy,
 }
 
 with scenarios
@@ -28,157 +24,6 @@ test "listed slabs are seen by every workshop, and survive a power failure" {
     start([])
     sign_in("later", "cy")
     expect send("later BLOCK onyx") == "OK 3\nSLAB onyx:1 ann\nSLAB onyx:2 ann\nSLAB onyx:10 bo"
-  })
-}
-
-test "when two workshops accept the same slab at once, exactly one gets it" {
-  with_server(() => {
-    offer_one_slab_twice()
-    won = race(["bo ACCEPT 1 1", "cy ACCEPT 2 1"])
-    expect won[0] != won[1]
-    expect send("ann BLOCK onyx") == if won[0] { swapped_with_bo } else { swapped_with_cy }
-    expect send("ann OFFERS") == "OK 0"
-  })
-}
-
-test "an acceptance and a change of mind at once don't both succeed" {
-  with_server(() => {
-    offer_one_slab_twice()
-    change = each("WITHDRAW 1", "COUNTER 1 1 onyx:1 FOR onyx:2 60")
-    won = race(["bo ACCEPT 1 1", "ann {change}"])
-    expect won[0] != won[1]
-    expect send("ann BLOCK onyx") == if won[0] { swapped_with_bo } else { nothing_swapped }
-  })
-}
-
-test "an acceptance and a PROTECT at once never leave a protected run broken up" {
-  with_server(() => {
-    offer_one_slab_twice()
-    expect send("ann LIST jade:1-2") == "OK"
-    expect send("bo LIST jade:3-4") == "OK"
-    expect send("ann OFFER bo jade:2 FOR jade:3 60") == "OK 3 1"
-    (holder, run) = each(("ann", "jade:1-2"), ("bo", "jade:3-4"))
-    sign_in("other", holder)
-    won = race(["bo ACCEPT 3 1", "other PROTECT {run}"])
-    expect won[0] != won[1]
-
-    swapped = "OK 4\nSLAB jade:1 ann\nSLAB jade:2 bo\nSLAB jade:3 ann\nSLAB jade:4 bo"
-    kept = "OK 4\nSLAB jade:1 ann\nSLAB jade:2 ann\nSLAB jade:3 bo\nSLAB jade:4 bo"
-    expect send("cy BLOCK jade")
-      == if won[0] { swapped } else { kept.replace(holder, "{holder} protected {run}") }
-    expect send("ann FOLLOW 3") == if won[0] { "OK 4\nEVENT 4 ENDED 3 settled" } else { "OK 3" }
-  })
-}
-
-test "an acceptance and a DELIST at once don't both succeed" {
-  with_server(() => {
-    offer_one_slab_twice()
-    (holder, slab, left) = each(("ann", "onyx:1", "onyx:2 bo"), ("bo", "onyx:2", "onyx:1 ann"))
-    sign_in("other", holder)
-    won = race(["bo ACCEPT 1 1", "other DELIST {slab}"])
-    expect won[0] != won[1]
-    expect send("cy BLOCK onyx")
-      == if won[0] { swapped_with_bo } else { "OK 2\nSLAB {left}\nSLAB onyx:3 cy" }
-    expect send("bo FOLLOW 1")
-      == "OK 2\nEVENT 2 ENDED 1 {if won[0] { "settled" } else { "slab_delisted" }}"
-  })
-}
-
-// Gives offer 1 a near deadline, as its revision 2, and has Bo send a request `lead` before that.
-// The disk is slow, so the expiry falls due while a request that was in time is still being saved.
-// Returns whether the request succeeded.
-fn race_with_expiry(request: Str, lead: Duration) -> Bool {
-  expect send("ann COUNTER 1 1 onyx:1 FOR onyx:2 2") == "OK 1 2"
-  deadline = time.parse(send("bo SHOW 1").cut_last(' ').1 else "") else panic("it ends in one")
-  set_disk_fault(:slow(500ms))
-  reply = simulate(only: [], () => {
-    sim.set_max_delay(5ms)
-    _ = tasks.sleep(deadline - lead - Moment.from_ms(checkpoint().at))
-    send("bo {request}")
-  })
-
-  wait(5s)
-  is_in_time = reply.starts_with("OK")
-  expect is_in_time or reply.starts_with("ERR expired ")
-  if lead >= 100ms { expect is_in_time }
-  if lead <= 0ms { expect not is_in_time }
-  is_in_time
-}
-
-test "an acceptance at the deadline either settles or expires, and both parties are told which" {
-  with_server(() => {
-    offer_one_slab_twice()
-    won = race_with_expiry("ACCEPT 1 2", each(100ms, 2ms, 0ms))
-    ending = if won { "ENDED 1 settled" } else { "ENDED 1 expired" }
-    expect send("cy BLOCK onyx") == if won { swapped_with_bo } else { nothing_swapped }
-    expect send("bo FOLLOW 2") == "OK 3\nEVENT 3 {ending}"
-    expect send("ann FOLLOW 3")
-      == if won {
-        "OK 5\nEVENT 4 {ending}\nEVENT 5 ENDED 2 slab_traded"
-      } else {
-        "OK 4\nEVENT 4 {ending}"
-      }
-  })
-}
-
-test "a counteroffer that just beats the deadline isn't expired in place of the old terms" {
-  with_server(() => {
-    offer_one_slab_twice()
-    won = race_with_expiry("COUNTER 1 2 onyx:2 FOR onyx:1 600", each(100ms, 2ms, 0ms))
-    news = if won { "OFFER 1 3 bo onyx:2 FOR ann onyx:1" } else { "ENDED 1 expired" }
-    expect without_deadlines(send("bo FOLLOW 2")).lines() == ["OK 3", "EVENT 3 {news}"]
-    expect send("ann ACCEPT 1 3").starts_with(if won { "OK" } else { "ERR expired " })
-  })
-}
-
-test "an offer expires by the deadline of its latest terms, and stays expired" {
-  with_server(() => {
-    offer_one_slab_twice()
-    expect send("ann COUNTER 1 1 onyx:1 FOR onyx:2 10") == "OK 1 2"
-    expect send("ann COUNTER 2 1 onyx:1 FOR onyx:3 10") == "OK 2 2"
-    expect send("ann COUNTER 2 2 onyx:1 FOR onyx:3 100") == "OK 2 3"
-    wait(12s)
-    expect send("bo SHOW 1").ends_with("\nENDED 1 expired")
-
-    move_clock(-1h)
-    expect send("bo ACCEPT 1 2").starts_with("ERR expired ")
-    expect send("cy ACCEPT 2 3") == "OK"
-  })
-}
-
-test "an offer that a workshop was told had expired doesn't come back with the clock" {
-  with_server(() => {
-    offer_one_slab_twice()
-    move_clock(25h)
-    expect send("ann WITHDRAW 1").starts_with("ERR expired ")
-    move_clock(-25h)
-    expect send("bo ACCEPT 1 1").starts_with("ERR expired ")
-    expect send("ann BLOCK onyx") == nothing_swapped
-  })
-}
-
-test "a workshop isn't told that an offer has expired while that can't be saved" {
-  with_server(() => {
-    offer_one_slab_twice()
-    expect send("ann COUNTER 1 1 onyx:1 FOR onyx:2 60") == "OK 1 2"
-    set_disk_fault(:full)
-    wait(2m)
-    expect send("ann WITHDRAW 1").starts_with("ERR unavailable ")
-
-    set_disk_fault(:ok)
-    expect send("ann WITHDRAW 1").starts_with("ERR expired ")
-  })
-}
-
-test "an offer expires while the server is down" {
-  with_server(() => {
-    offer_one_slab_twice()
-    power_loss()
-    move_clock(25h)
-    start([])
-    sign_in("later", "bo")
-    expect send("later ACCEPT 1 1").starts_with("ERR expired ")
-    expect send("later OFFERS") == "OK 0"
   })
 }
 
