@@ -2,10 +2,11 @@
 import server/scenarios { move_clock, power_loss, send_sigterm, set_disk_fault, start, wait }
 import ../main
 import ../reading { expect_replies, without_deadlines }
+import ../wall { three_way_link }
 import ./harness {
   events_after, everyone, only, refused_start, restart_with, send, sign_in, with_server,
 }
-import ./openings { link_two_spares, nothing_swapped, offer_one_slab_twice }
+import ./openings { link_two_spares, list_wall_stock, nothing_swapped, offer_one_slab_twice }
 
 with scenarios
 
@@ -141,6 +142,16 @@ test "whoever is removed, just their negotiations end, and only the others can b
     } else {
       try_to_settle(deals, kept)
     }
+  })
+}
+
+test "a link breaks when one of its workshops is removed" {
+  with_server(() => {
+    list_wall_stock()
+    expect send("{three_way_link} 3600") == "OK 1,2,3"
+    restart_with(["ann", "bo", "di"])
+    expect events_after("ann", 3)
+      == ["ENDED 1 link_broken", "ENDED 2 workshop_removed", "ENDED 3 link_broken"]
   })
 }
 
