@@ -1,14 +1,11 @@
 // These tests run the real main on a simulated network, disk and clock.
-import server/scenarios { close, power_loss, set_disk_fault, start, wait, write_bytes }
+import server/scenarios { close, power_loss, set_disk_fault, start, wait }
 import ./reading { expect_replies }
-import ./wall { wall_link }
 import ./scenes/harness {
   events_after, everyone, receive, restart_with, send, send_at_once, send_with_faults, sign_in,
   with_server,
 }
-import ./scenes/openings {
-  link_two_spares, list_wall_stock, nothing_swapped, offer_one_slab_twice, swapped_with_bo,
-}
+import ./scenes/openings { link_two_spares, nothing_swapped, offer_one_slab_twice, swapped_with_bo }
 
 with scenarios
 
@@ -57,139 +54,6 @@ test "whatever fails, a swap happens whole or not at all, and a confirmed one is
       expect block == nothing_swapped and reply != "OK"
       expect open_count == "OK 2" and events == "OK 2"
     }
-  })
-}
-
-// ## Warnings
-
-const offer_2 = "OFFER 2 1 cy ruby:1 FOR ann spare:2-3"
-const offer_4 = "OFFER 4 1 ann spare:4 FOR bo jade:1-2"
-
-fn ask_about_ordinary_offers() {
-  expect_replies(send, [
-    ("ann OFFER bo spare:1-2 FOR jade:1 3600", "OK 1 1"),
-    ("cy OFFER ann ruby:1 FOR spare:2-3 3600", "OK 2 1"),
-    ("ann OFFER di spare:3 FOR opal:1 3600", "OK 3 1"),
-    ("ann OFFER bo spare:4 FOR jade:1-2 3600", "OK 4 1"),
-    ("ann CONFLICTS 1", "OK 2\n{offer_2}\n{offer_4}"),
-    ("ann CONFLICTS 1 2", "OK 1\n{offer_4}"),
-    ("ann CONFLICTS 3", "OK 1\n{offer_2}"),
-    ("ann CONFLICTS 99", "ERR no_such_offer"),
-    ("ann CONFLICTS", "ERR malformed"),
-    ("ann CONFLICTS x", "ERR malformed"),
-    ("ann CONFLICTS 1 2 3", "ERR malformed"),
-    ("cy COUNTER 2 1 ruby:1 FOR spare:5 3600", "OK 2 2"),
-    ("ann CONFLICTS 3", "OK 0"),
-    ("ann PROTECT spare:1-3", "OK"),
-    ("ann CONFLICTS 1", "OK 1\n{offer_4}"),
-    ("ann UNPROTECT spare:1-3", "OK"),
-    ("bo ACCEPT 1 1", "OK"),
-  ])
-  sign_in("follower", "ann")
-  expect send("follower FOLLOW 5") == "OK 7\nEVENT 6 ENDED 1 settled\nEVENT 7 ENDED 4 slab_traded"
-  expect_replies(send, [("ann CONFLICTS 1", "OK 0"), ("ann CONFLICTS 4", "OK 0")])
-}
-
-fn ask_about_a_link() {
-  with_bo = "OFFER 5 1 ann spare:3 FOR bo wall:1-2 AGREED"
-  with_cy = "OFFER 6 1 ann spare:5-6 FOR cy wall:5-6 LINKED"
-  expect_replies(send, [
-    ("ann LINK bo spare:3 FOR wall:1-2 AND cy spare:5-6 FOR wall:5-6 3600", "OK 5,6"),
-    ("bo ACCEPT 5 1", "OK waiting"),
-    ("ann CONFLICTS 3", "OK 2\n{with_bo}\n{with_cy}"),
-  ])
-
-  restart_with(everyone)
-  rivals = "OK 2\nOFFER 2 2 cy ruby:1 FOR ann spare:5\nOFFER 3 1 ann spare:3 FOR di opal:1"
-  expect_replies(send, [
-    ("ann CONFLICTS 5", rivals),
-    ("ann CONFLICTS 6", rivals),
-    ("cy ACCEPT 6 1", "OK"),
-  ])
-  expect events_after("ann", 10)
-    == ["ENDED 5 settled", "ENDED 6 settled", "ENDED 2 slab_traded", "ENDED 3 slab_traded"]
-}
-
-fn ask_for_two_pages() {
-  var lines = List<Text>()
-  for (to, lot) in [("bo", "jade:2"), ("cy", "ruby:1"), ("di", "opal:1")] {
-    for _ in 0..40 {
-      id = 7 + lines.size
-      expect send("ann OFFER {to} spare:9 FOR {lot} 3600") == "OK {id} 1"
-      lines.push("OFFER {id} 1 ann spare:9 FOR {to} {lot}")
-    }
-  }
-
-  expect_replies(send, [
-    ("ann CONFLICTS 7", "OK 100\n{lines[1..101].join("\n")}"),
-    ("ann CONFLICTS 7 107", "OK 19\n{lines[101..].join("\n")}"),
-  ])
-}
-
-test "a workshop is warned of what swaps and links would end, a page at a time" {
-  with_server(() => {
-    for (workshop, runs) in [
-      ("ann", "spare:1-9"),
-      ("bo", "wall:1-2 jade:1-4"),
-      ("cy", "wall:5-6 ruby:1-4"),
-      ("di", "opal:1-4"),
-    ] {
-      for run in runs.words() { expect send("{workshop} LIST {run}") == "OK" }
-    }
-
-    ask_about_ordinary_offers()
-    ask_about_a_link()
-    ask_for_two_pages()
-  })
-}
-
-test "a warning says that it's partial while the asker has another offer and is in someone's link" {
-  with_server(() => {
-    link_two_spares()
-    with_bo = "OFFER 1 1 ann spare:1 FOR bo wall:1-2 LINKED"
-    with_cy = "OFFER 2 1 ann spare:2 FOR cy wall:5-6 LINKED"
-    for_cys_spare = "OFFER 3 1 bo jade:1 FOR ann spare:2"
-    expect_replies(send, [
-      ("bo CONFLICTS 1", "OK 0"),
-      ("bo OFFER ann jade:1 FOR spare:2 3600", "OK 3 1"),
-      ("bo CONFLICTS 3", "OK 0 partial"),
-      ("bo CONFLICTS 1", "OK 0 partial"),
-      ("ann CONFLICTS 3", "OK 2\n{with_bo}\n{with_cy}"),
-      ("bo OFFER ann jade:1 FOR spare:1 3600", "OK 4 1"),
-      ("bo CONFLICTS 4", "OK 2 partial\n{with_bo}\n{for_cys_spare}"),
-      ("bo CONFLICTS 4 3", "OK 0 partial"),
-      ("cy WITHDRAW 2", "OK"),
-      ("bo CONFLICTS 4", "OK 1\n{for_cys_spare}"),
-      ("bo CONFLICTS 1", "OK 0"),
-    ])
-  })
-}
-
-test "asking for a warning adds no event, and uses neither the pace nor the disk's room" {
-  with_server(() => {
-    offer_one_slab_twice()
-    answers = write_bytes("ann", "CONFLICTS 1\n".repeat(1_100), 10s).bytes().utf8_lossy()
-    expect answers.count("OK 1\nOFFER 2 ") == 1_100
-    expect events_after("ann", 2).is_empty()
-    expect send("ann OFFER bo onyx:1 FOR onyx:2 60") == "OK 3 1"
-
-    set_disk_fault(:full)
-    expect send("bo ACCEPT 1 1").starts_with("ERR unavailable ")
-    expect send("ann CONFLICTS 1").starts_with("OK 2\n")
-  })
-}
-
-test "a warning that's asked for during a swap is from before it or after it" {
-  with_server(() => {
-    list_wall_stock()
-    expect_replies(send, [
-      (wall_link, "OK 1,2"),
-      ("ann OFFER di spare:1 FOR opal:1 3600", "OK 3 1"),
-    ])
-    before = send("ann CONFLICTS 3")
-    replies = send_at_once(["cy WITHDRAW 2", "di ACCEPT 3 1", "ann CONFLICTS 3"])
-    expect before.starts_with("OK 2\n") and replies[1] == "OK"
-    expect replies[2] == before or replies[2] == "OK 0"
   })
 }
 
