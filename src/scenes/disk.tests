@@ -1,13 +1,21 @@
-// These tests run the real main on a simulated network, disk and clock.
+// What is kept, and what is shown, when the power or the disk fails.
 import server/scenarios { close, power_loss, set_disk_fault, start, wait }
-import ./reading { expect_replies }
-import ./scenes/harness {
+import ../reading { expect_replies }
+import ./harness {
   events_after, everyone, receive, restart_with, send, send_at_once, send_with_faults, sign_in,
   with_server,
 }
-import ./scenes/openings { link_two_spares, nothing_swapped, offer_one_slab_twice, swapped_with_bo }
+import ./openings { link_two_spares, nothing_swapped, offer_one_slab_twice, swapped_with_bo }
 
 with scenarios
+
+// Ann offers Bo, as offer 3, a slab that's also in her link.
+fn offer_a_linked_spare() {
+  link_two_spares()
+  expect send("ann OFFER bo spare:1 FOR jade:1 3600") == "OK 3 1"
+}
+
+const spare_for_jade = "OFFER 3 1 ann spare:1 FOR bo jade:1"
 
 test "listed slabs are seen by every workshop, and survive a power failure" {
   with_server(() => {
@@ -33,6 +41,17 @@ test "a swap that can't be saved is neither seen nor announced" {
     set_disk_fault(:ok)
     expect send("bo ACCEPT 1 1") == "OK"
     expect receive("cy") == "EVENT 2 ENDED 2 slab_traded"
+  })
+}
+
+test "a disk that's just full stops no reading" {
+  with_server(() => {
+    offer_a_linked_spare()
+    set_disk_fault(:full)
+    expect_replies(send, [
+      ("bo ACCEPT 3 1", "ERR unavailable"),
+      ("bo SHOW 3", "OK 1\n{spare_for_jade}"),
+    ])
   })
 }
 
@@ -69,22 +88,16 @@ fn mend_disk() {
   scenarios.main_host().edit_disk(disk => { disk.failing_changes = [] })
 }
 
-const offer_3 = "OFFER 3 1 ann spare:1 FOR bo jade:1"
-
-fn offer_a_linked_spare() {
-  link_two_spares()
-  expect send("ann OFFER bo spare:1 FOR jade:1 3600") == "OK 3 1"
-}
-
-fn accept_unsurely() {
+// Breaks the disk, so that this change may or may not be saved.
+fn send_unsurely(line: Str) {
   break_disk()
-  expect_replies(send, [("bo ACCEPT 3 1", "ERR unsure")])
+  expect_replies(send, [(line, "ERR unsure")])
 }
 
 test "after ERR unsure, nobody is shown that there was no swap, since a restart may bring it" {
   with_server(() => {
     offer_a_linked_spare()
-    accept_unsurely()
+    send_unsurely("bo ACCEPT 3 1")
     expect_replies(send, [
       ("bo SHOW 3", "ERR unavailable"),
       ("bo FOLLOW 0", "ERR unavailable"),
@@ -95,7 +108,7 @@ test "after ERR unsure, nobody is shown that there was no swap, since a restart 
     mend_disk()
     restart_with(everyone)
     expect_replies(send, [
-      ("bo SHOW 3", "OK 2\n{offer_3}\nENDED 3 settled"),
+      ("bo SHOW 3", "OK 2\n{spare_for_jade}\nENDED 3 settled"),
       ("ann STOCK ann", "OK 2\nSLAB jade:1 ann\nSLAB spare:2 ann"),
     ])
     expect events_after("bo", 2) == ["ENDED 3 settled", "ENDED 1 slab_traded"]
@@ -105,25 +118,18 @@ test "after ERR unsure, nobody is shown that there was no swap, since a restart 
 test "once another change is saved, listings are answered, and a restart agrees with them" {
   with_server(() => {
     offer_a_linked_spare()
-    accept_unsurely()
+    send_unsurely("bo ACCEPT 3 1")
     mend_disk()
     wait(5s)
-    expect_replies(send, [("cy LIST ruby:1", "OK"), ("bo SHOW 3", "OK 1\n{offer_3}")])
+    expect_replies(send, [("cy LIST ruby:1", "OK"), ("bo SHOW 3", "OK 1\n{spare_for_jade}")])
 
     scenarios.kill()
     restart_with(everyone)
-    expect_replies(send, [("bo SHOW 3", "OK 1\n{offer_3}")])
+    expect_replies(send, [("bo SHOW 3", "OK 1\n{spare_for_jade}")])
   })
 }
 
-test "a disk that's just full stops no reading" {
-  with_server(() => {
-    offer_a_linked_spare()
-    set_disk_fault(:full)
-    expect_replies(send, [("bo ACCEPT 3 1", "ERR unavailable"), ("bo SHOW 3", "OK 1\n{offer_3}")])
-  })
-}
-
+// Each kind of reading, on the exchange that offer_a_linked_spare sets up.
 const readings: List<(Text, Text)> = [
   ("di", "WORKSHOPS"),
   ("di", "BLOCK spare"),
@@ -207,7 +213,7 @@ test "any saved change lets reading go on, even on a full disk, until the next E
   with_server(() => {
     offer_a_linked_spare()
     expect send("cy OFFER bo wall:5 FOR jade:2 60") == "OK 4 1"
-    accept_unsurely()
+    send_unsurely("bo ACCEPT 3 1")
     mend_disk()
     wait(5s)
     if each(false, true) { expect send("cy LIST ruby:1") == "OK" } else { wait(2m) }
@@ -218,7 +224,7 @@ test "any saved change lets reading go on, even on a full disk, until the next E
 
     set_disk_fault(:ok)
     wait(5s)
-    accept_unsurely()
+    send_unsurely("bo ACCEPT 3 1")
     expect look().all(answer => answer is none)
   })
 }
@@ -227,7 +233,7 @@ test "a follower goes on following through ERR unsure, and a refused FOLLOW star
   with_server(() => {
     offer_a_linked_spare()
     expect send("ann FOLLOW 3") == "OK 3"
-    accept_unsurely()
+    send_unsurely("bo ACCEPT 3 1")
     expect_replies(send, [("ann FOLLOW 0", "ERR unavailable"), ("cy FOLLOW 0", "ERR unavailable")])
 
     mend_disk()
