@@ -52,6 +52,14 @@ test "stock is listed 1,000 slabs at a time" {
   expect desk.send("bo STOCK ann onyx:1") == "OK 1\nSLAB onyx:2 ann"
 }
 
+test "STOCK takes any well-formed name, and may begin after a slab that nobody listed" {
+  var desk = Desk {}
+  desk.prepare(["bo LIST wall:1-2", "bo LIST jade:1-4"])
+  expect desk.send("ann STOCK zed") == "OK 0"
+  expect desk.send("ann STOCK Bo") == "ERR malformed"
+  expect desk.send("ann STOCK bo jade:9") == "OK 2\nSLAB wall:1 bo\nSLAB wall:2 bo"
+}
+
 // An older server let a swap take a workshop over the limit, and its data still opens.
 fn with_100_998_slabs() -> Desk {
   var desk = Desk {}

@@ -22,6 +22,13 @@ test "a line that isn't a command closes the connection, and the lines after it 
   })
 }
 
+test "a blank line or a second HELLO isn't a command either" {
+  with_server(() => {
+    reply = write_bytes("ann", each("\n", "HELLO ann-0123456789abcdef\n"), 1s)
+    expect reply.bytes() == "ERR unknown_command there is no such command\n" and reply.is_closed()
+  })
+}
+
 test "a client is told why the server ends its connection" {
   with_server(() => {
     expect send("ann {"x".repeat(9_000)}") == "BYE line_too_long"

@@ -94,6 +94,24 @@ fn send_unsurely(line: Str) {
   expect_replies(send, [(line, "ERR unsure")])
 }
 
+test "a failed change, an unsure one and a reading that has to wait each have their own words" {
+  with_server(() => {
+    link_two_spares()
+    break_disk()
+    expect send("bo ACCEPT 1 1")
+      == "ERR unsure this may have been saved, so check before you send it again"
+
+    sign_in("later", "di")
+    in_doubt = "ERR unavailable a change may or may not have been saved, so ask again later"
+    expect_replies(send, [
+      ("later SHOW x", "ERR malformed"),
+      ("later SHOW 99", in_doubt),
+      ("later FOLLOW 99", in_doubt),
+      ("later LIST opal:1", "ERR unavailable nothing was changed, so try again later"),
+    ])
+  })
+}
+
 test "after ERR unsure, nobody is shown that there was no swap, since a restart may bring it" {
   with_server(() => {
     offer_a_linked_spare()

@@ -2,9 +2,9 @@
 import sim
 import tasks
 import server/scenarios { close, power_loss, send_sigterm, set_disk_fault, start, wait }
-import ../reading { without_deadlines }
+import ../reading { expect_replies, without_deadlines }
 import ./harness { receive, send, sign_in, with_server }
-import ./openings { offer_one_slab_twice }
+import ./openings { link_two_spares, offer_one_slab_twice }
 
 with scenarios
 
@@ -37,6 +37,19 @@ test "a follower can send commands too, and isn't dropped for being silent" {
 
     send_sigterm()
     expect receive("bo") == "BYE shutting_down"
+  })
+}
+
+test "a second FOLLOW starts over from its own number, and a refused one changes nothing" {
+  with_server(() => {
+    link_two_spares()
+    expect_replies(send, [
+      ("bo FOLLOW 1", "OK 1"),
+      ("bo FOLLOW 0", "OK 1\nEVENT 1 OFFER 1 1 ann spare:1 FOR bo wall:1-2 LINKED"),
+      ("bo FOLLOW 2", "ERR no_such_event"),
+      ("cy WITHDRAW 2", "OK"),
+    ])
+    expect receive("bo") == "EVENT 2 ENDED 1 link_broken"
   })
 }
 

@@ -155,6 +155,28 @@ test "a link breaks when one of its workshops is removed" {
   })
 }
 
+test "an agreed offer that's overdue at a removal ends as expired, and no longer affects warnings" {
+  with_server(() => {
+    link_two_spares()
+    expect_replies(send, [
+      ("bo OFFER ann jade:1 FOR spare:2 3600", "OK 3 1"),
+      ("ann COUNTER 1 1 spare:1 FOR wall:1 2", "OK 1 2"),
+      ("bo ACCEPT 1 2", "OK waiting"),
+      ("bo CONFLICTS 3", "OK 0 partial"),
+    ])
+
+    scenarios.kill()
+    wait(3s)
+    restart_with(["ann", "bo", "di"])
+    expect events_after("ann", 5) == ["ENDED 1 expired", "ENDED 2 workshop_removed"]
+    expect_replies(send, [
+      ("bo SHOW 1", "OK 2\nOFFER 1 2 ann spare:1 FOR bo wall:1 LINKED\nENDED 1 expired"),
+      ("bo CONFLICTS 3", "OK 0"),
+      ("ann ACCEPT 3 1", "OK"),
+    ])
+  })
+}
+
 test "links end whole, in order and for the right reasons, across the changes of a removal" {
   with_server(() => {
     offer_one_slab_twice()
@@ -230,6 +252,19 @@ test "a removal needs confirming only while the workshop has an open negotiation
       start([only(["ann", "bo", "di"]), "REMOVED={removed}"])
       expect events_after("ann", 2) == ["ENDED 1 link_broken", "ENDED 2 workshop_removed"]
     }
+  })
+}
+
+test "a removal needs confirming when WORKSHOPS is JSON too" {
+  with_server(() => {
+    link_two_spares()
+    send_sigterm()
+    names_by_token =
+      `{"ann-0123456789abcdef":"ann","bo-0123456789abcdef":"bo","di-0123456789abcdef":"di"}`
+    expect refused_start("WORKSHOPS='{names_by_token}'", "").has("cy")
+
+    start(["WORKSHOPS={names_by_token}", "REMOVED=cy"])
+    expect events_after("ann", 2) == ["ENDED 1 link_broken", "ENDED 2 workshop_removed"]
   })
 }
 
@@ -318,5 +353,14 @@ test "whatever fails at startup, each of a removed workshop's offers ends once" 
     restart_with(["ann", "bo", "cy"])
     expect send("ann FOLLOW 2")
       == "OK 4\nEVENT 3 ENDED 1 workshop_removed\nEVENT 4 ENDED 2 workshop_removed"
+  })
+}
+
+test "a second server on the same data exits with 3, and removes nobody" {
+  with_server(() => {
+    link_two_spares()
+    second = scenarios.start_command("{only(["ann", "bo"])} REMOVED=cy --listen 127.0.0.1:8091")
+    expect second.wait_for_exit(1m) == 3
+    expect send("ann OFFERS").starts_with("OK 2\n") and send("ann FOLLOW 2") == "OK 2"
   })
 }

@@ -1,13 +1,20 @@
 // Starting with a WORKSHOPS that can't be used. The scenes of REMOVED are in removal.tests.
 import server/scenarios { start }
 import ../main
-import ./harness { send }
+import ./harness { only, refused_start, send }
 
 with scenarios
 
 test "the server doesn't start if a workshop's name couldn't be written in a request" {
   scenarios.run(main.main, autostart: false, settings: ["WORKSHOPS=Ann:0123456789abcdef"], () => {
     expect scenarios.run_command("--listen 127.0.0.1:8090").exit_code == 2
+  })
+}
+
+test "a bad name in WORKSHOPS is reported before one in REMOVED" {
+  scenarios.run(main.main, autostart: false, () => {
+    words = refused_start(only(["Ann", "bo", "cy", "di"]), "Cy")
+    expect words.has("WORKSHOPS") and not words.has("REMOVED")
   })
 }
 
