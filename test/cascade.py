@@ -8,7 +8,7 @@ import sys
 import time
 from concurrent.futures import ThreadPoolExecutor
 
-from harness import Client, list_largest_side, open_largest_link, running
+from harness import Client, list_largest_side, open_largest_link, reasons_in_order, running
 
 PARTNERS = [f"partner-{i}" for i in range(8)]
 MAKERS = [f"maker-{i}" for i in range(72)]
@@ -47,11 +47,8 @@ def expect_warned_of_all_the_rest(name, id):
 def expect_endings(name, reasons):
     client = Client(name)
     assert client.listing("OFFERS") == []
-    latest = int(client.ok("FOLLOW 0")[0])
-    endings = [words for words in (client.line().split() for _ in range(latest)) if words[2] == "ENDED"]
-    assert [words[4] for words in endings] == reasons
-    numbers = [int(words[3]) for words in endings]
-    assert numbers == sorted(set(numbers))
+    endings = [event for event in client.events_after(0) if event[0] == "ENDED"]
+    assert reasons_in_order(endings) == reasons
 
 
 with running(names=NAMES), ThreadPoolExecutor(16) as pool:

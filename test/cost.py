@@ -7,7 +7,9 @@ hardly changes.
 """
 import itertools
 
-from harness import NAMES, TRADERS, Client, fill_stock, list_largest_side, open_largest_link, running
+from harness import (
+    NAMES, TRADERS, Client, fill_stock, list_largest_side, open_largest_link, open_most_offers, running,
+)
 
 ROUNDS = 50
 MAX_RATIO = 4
@@ -39,26 +41,23 @@ def measure(server, client, exchange):
     return (ticks_used(server) - before) / sum(request.count(" AND ") + 1 for request, _ in exchange)
 
 
-def open_most_offers(ann):
-    """Puts Ann in 1,000 of the largest negotiations, and returns each workshop's side of them."""
-    sides = {name: list_largest_side(name) for name in ["ann"] + TRADERS[:20]}
-    for name in TRADERS[:20]:
-        trader = Client(name)
-        for _ in range(50):
-            trader.ok(f"OFFER ann {sides[name]} FOR {sides['ann']} 600")
-    return sides
+def lengthen_last_run(client, side):
+    """Adds a slab to a largest side's last run, so that the side breaks it up. Returns the new run."""
+    last_lot = side.split(",")[-1]
+    block = last_lot.split(":")[0]
+    run = f"{block}:901-921"
+    for request in [f"LIST {block}:921", f"UNPROTECT {last_lot}", f"PROTECT {run}"]:
+        client.ok(request)
+    return run
 
 
 def costliest_requests(ann):
     """Sets up and returns the worst of each request. One that uses up an offer is rationed by that."""
-    sides = open_most_offers(ann)
+    sides = open_most_offers()
     swap = f"{sides['ann']} FOR {sides[TRADERS[0]]} 600"
 
     # Offer 1 now breaks up a run of its writer's, which is the last thing that ACCEPT finds out.
-    trader, last_lot = Client(TRADERS[0]), sides[TRADERS[0]].split(",")[-1]
-    block = last_lot.split(":")[0]
-    for request in [f"LIST {block}:921", f"UNPROTECT {last_lot}", f"PROTECT {block}:901-921"]:
-        trader.ok(request)
+    lengthen_last_run(Client(TRADERS[0]), sides[TRADERS[0]])
 
     ann.ok("LIST kept:1-999")
     many_parts = "a:1+" * 2000 + "a:1-999"
@@ -105,14 +104,11 @@ def costliest_link_requests(bo):
     Client(partners[-1]).ok(f"COUNTER {ids[-1]} 3 {theirs[-1]} FOR {own[-1]} 600")
 
     # The last lot of the last agreed offer now breaks up a run.
-    last_lot = own[-2].split(",")[-1]
-    block = last_lot.split(":")[0]
-    for request in [f"LIST {block}:921", f"UNPROTECT {last_lot}", f"PROTECT {block}:901-921"]:
-        bo.ok(request)
+    run = lengthen_last_run(bo, own[-2])
     yield "ACCEPT blocked by a run", [(f"ACCEPT {ids[-1]} 4", "ERR link_blocked")]
 
     # Now the link would raise the last partner's stock, which is full.
-    bo.ok(f"UNPROTECT {block}:901-921")
+    bo.ok(f"UNPROTECT {run}")
     Client(partners[-1]).ok(f"COUNTER {ids[-1]} 4 {theirs[-1].rpartition(',')[0]} FOR {own[-1]} 600")
     fill_stock(partners[-1], 98_001)
     yield "ACCEPT blocked by the limit", [(f"ACCEPT {ids[-1]} 5", "ERR link_blocked")]

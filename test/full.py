@@ -1,16 +1,8 @@
 #!/usr/bin/env python3
 """Tests that a workshop can be removed from a server whose memory is full."""
-from harness import NAMES, TRADERS, Client, list_largest_side, running
+from harness import NAMES, TRADERS, Client, open_most_offers, running
 
 MEMORY = "64M"
-
-
-def open_most_offers():
-    sides = {name: list_largest_side(name) for name in ["ann"] + TRADERS[:20]}
-    for name in TRADERS[:20]:
-        trader = Client(name)
-        for _ in range(50):
-            trader.ok(f"OFFER ann {sides[name]} FOR {sides['ann']} 3600")
 
 
 def fill_memory():

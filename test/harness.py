@@ -57,6 +57,23 @@ class Client:
     def listing(self, request):
         return [self.line() for _ in range(int(self.ok(request)[0]))]
 
+    def events_after(self, seen):
+        """Follows from that number to the latest, and returns the words of what each event says."""
+        events = []
+        for expected in range(seen + 1, int(self.ok(f"FOLLOW {seen}")[0]) + 1):
+            kind, number, *words = self.line().split()
+            assert (kind, number) == ("EVENT", str(expected)), (kind, number, expected)
+            events.append(words)
+        return events
+
+
+def reasons_in_order(endings):
+    """Returns the reason in each of these ENDED events, and checks that their offers' numbers rise."""
+    assert all(kind == "ENDED" for kind, _, _ in endings)
+    offers = [int(offer) for _, offer, _ in endings]
+    assert offers == sorted(set(offers))
+    return [reason for _, _, reason in endings]
+
 
 def list_largest_side(name, prefix=None):
     """Lists and protects 1,000 slabs in 50 blocks with the longest names, and returns those lots."""
@@ -65,6 +82,16 @@ def list_largest_side(name, prefix=None):
         client.ok(f"LIST {lot}")
         client.ok(f"PROTECT {lot}")
     return ",".join(lots)
+
+
+def open_most_offers():
+    """Puts Ann in 1,000 of the largest negotiations, and returns each workshop's side of them."""
+    sides = {name: list_largest_side(name) for name in ["ann"] + TRADERS[:20]}
+    for name in TRADERS[:20]:
+        trader = Client(name)
+        for _ in range(50):
+            trader.ok(f"OFFER ann {sides[name]} FOR {sides['ann']} 3600")
+    return sides
 
 
 def fill_stock(name, count):

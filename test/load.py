@@ -3,7 +3,7 @@
 import time
 from concurrent.futures import ThreadPoolExecutor
 
-from harness import TRADERS, Client, list_largest_side, running
+from harness import TRADERS, Client, list_largest_side, reasons_in_order, running
 
 
 def race_for_one_slab(pool):
@@ -79,11 +79,9 @@ def catch_up(swap):
     bo = Client("bo")
     assert bo.listing("OFFERS") == []
     assert [line.split()[1][:4] for line in bo.listing("STOCK bo")] == ["ann-"] * 1000
-    assert bo.ok("FOLLOW 0") == ["2000"]
-    events = [bo.line().split() for _ in range(2000)]
-    assert [int(event[1]) for event in events] == list(range(1, 2001))
-    assert events[1000][2:] == ["ENDED", swap, "settled"]
-    assert all(event[4] == "slab_traded" for event in events[1001:])
+    events = bo.events_after(0)
+    assert events[1000] == ["ENDED", swap, "settled"]
+    assert reasons_in_order(events[1001:]) == ["slab_traded"] * 999
 
 
 with running(), ThreadPoolExecutor(len(TRADERS)) as pool:

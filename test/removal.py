@@ -8,7 +8,7 @@ import sys
 import time
 from concurrent.futures import ThreadPoolExecutor
 
-from harness import COMMAND, TRADERS, Client, environment, list_largest_side, running
+from harness import COMMAND, TRADERS, Client, environment, list_largest_side, reasons_in_order, running
 
 RING = ["bo"] + TRADERS
 
@@ -32,11 +32,7 @@ def make_offers(i, sides):
 def expect_all_ended(name):
     client = Client(name)
     assert client.listing("OFFERS") == []
-    assert client.ok("FOLLOW 1000") == ["2000"]
-    events = [client.line().split() for _ in range(1000)]
-    assert all(event[2::2] == ["ENDED", "workshop_removed"] for event in events)
-    numbers = [int(event[3]) for event in events]
-    assert numbers == sorted(set(numbers))
+    assert reasons_in_order(client.events_after(1000)) == ["workshop_removed"] * 1000
 
 
 with running(), ThreadPoolExecutor(len(RING)) as pool:

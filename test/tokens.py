@@ -6,7 +6,7 @@ import pathlib
 import socket
 import subprocess
 
-from harness import PORT, Client, running, token
+from harness import COMMAND, PORT, Client, running, token
 
 LONGEST = 8192 - len("HELLO ")
 HEAD, TAIL = "Q7wErTy9", "Z3xCvBn5"
@@ -39,7 +39,7 @@ def saved_data():
 def try_to_start(setting, pairs):
     """Returns the server's message if it refuses to start, and otherwise has everyone sign in."""
     with subprocess.Popen(
-        [os.environ["PROGRAM"], "--listen", f"127.0.0.1:{PORT}"],
+        COMMAND,
         env={**os.environ, "WORKSHOPS": setting, "REMOVED": "warehouse"},
         stdout=subprocess.PIPE,
         stderr=subprocess.PIPE,
