@@ -2,9 +2,7 @@
 //
 // A server where stone workshops swap slabs. README.md describes its protocol.
 import cli
-import json
 import net
-import settings
 import system
 import tasks
 import server/config
@@ -13,8 +11,8 @@ import server/listener
 import server/rules
 import server/saved_state
 import server/saved_state_disk
-import ./names { Workshop }
 import ./privacy
+import ./roster { Roster }
 import ./saving
 import ./state { database }
 import ./talk
@@ -31,62 +29,6 @@ const store_options: saved_state.Options = saved_state.Options { max_change_byte
 data Options is cli.Cli {
   listen: net.Address,  // where workshops connect
   data: cli.File?,      // the folder that holds the exchange's data (data by default)
-}
-
-fn read_tokens() -> config.Tokens {
-  // This comes first, since the library refuses some of these tokens without saying whose they are.
-  if settings.secret("WORKSHOPS") is some(setting) { check_tokens_fit_hello(setting.expose()) }
-
-  tokens = config.tokens_from_env("WORKSHOPS")
-  if tokens.names().any(name => Workshop.of(name) is none) {
-    fail config.exit_error(2, "each name in WORKSHOPS has to be 1 to 32 of a-z, 0-9 and -")
-  }
-
-  tokens
-}
-
-fn check_tokens_fit_hello(setting: Str) {
-  for (name, token) in names_and_tokens(setting) {
-    // What isn't a workshop's name may be part of a token, so read_tokens refuses it unshown.
-    if Workshop.of(name) is some(workshop) and not talk.fits_hello(token) {
-      fail config.exit_error(
-        2,
-        "the token of {workshop} in WORKSHOPS has to be one word that fits in a HELLO line",
-      )
-    }
-  }
-}
-
-// Reads both forms of WORKSHOPS, since a config.Tokens has only the tokens' hashes. This leaves out
-// what's malformed, which config.tokens_from_env refuses.
-fn names_and_tokens(setting: Str) -> List<(Text, Text)> {
-  if setting.trim_start().starts_with(`{`) {
-    names_by_token = json.decode<Map<Text, Text>>(setting) catch _ { return [] }
-    return names_by_token.map((token, name) => (name, token))
-  }
-
-  setting.split(',').filter_map(pair => {
-    (name, token) = pair.cut(':')
-    (Text(name), Text(try token))
-  })
-}
-
-// Returns the workshops whose removal the operator confirms.
-fn read_removed(workshops: [Text]) -> List<Text> {
-  setting = settings.text("REMOVED") else return []
-  if setting.is_empty() { return [] }
-
-  // What isn't a workshop's name may be a token, so it isn't shown.
-  removed = setting.split(',').map(name => Text(name))
-  if removed.any(name => Workshop.of(name) is none) {
-    fail config.exit_error(2, "each name in REMOVED has to be 1 to 32 of a-z, 0-9 and -")
-  }
-
-  if removed.first_where(name => workshops.has(name)) is some(name) {
-    fail config.exit_error(2, "{name} is in REMOVED and also in WORKSHOPS")
-  }
-
-  removed
 }
 
 // Ends the negotiations of every workshop that has been removed. No command can open another, so
@@ -141,8 +83,7 @@ fn serve(address: net.Address, tokens: config.Tokens, removed: [Text]) {
 fn main() {
   system.private_file_modes()  // so that this machine's other users can't read what it saves
   options = cli.read<Options>("exchange")
-  tokens = read_tokens()
-  removed = read_removed(tokens.names())
+  Roster { tokens, removed } = roster.read()
   data: Path = options.data?.path() else "data"
   with saved_state.Store = saved_state_disk.open_in(database, data, store_options),
       saving.Doubts = saving.Tally() {
