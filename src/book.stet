@@ -210,20 +210,6 @@ pub fn Book.terms_of(self, ids: [OfferId]) -> List<Terms> {
   ids.map(id => @open.get(id)?.terms else panic("only an open negotiation's terms are asked for"))
 }
 
-// Returns the workshops that are in any of these open negotiations, once each.
-pub fn Book.parties_of(self, ids: [OfferId]) -> List<Workshop> {
-  claim every party: Workshop {
-    result.has(party)
-      == any id in ids { @open.row(id) is some(open) and open.terms.has_party(party) }
-  }
-
-  parties = ids.flat_map(id => {
-    @open.get(id)?.terms.parties() else panic("only an open negotiation's parties are asked for")
-  })
-
-  Set.of(parties).keys()
-}
-
 // Returns a page of the caller's open negotiations.
 pub fn Book.list_open(
   self,
@@ -350,22 +336,4 @@ pub spec fn Book.names(self, id: OfferId, given: Side) -> Bool {
   @open.row(id) is some(found)
     and found.terms.has_party(given.workshop)
     and any slab: SlabId { given.has(slab) and found.terms.has(slab) }
-}
-
-// Returns each open negotiation with a party that isn't in `workshops`, in the order of their
-// numbers.
-pub fn Book.find_stranded(self, workshops: [Text]) -> List<OfferId> {
-  claim every id: OfferId { result.has(id) == @is_stranded(id, workshops) }
-
-  ids = @open.all().keys()
-  ids.filter(id => @open.get(id) is some(found) and not found.terms.is_among(workshops))
-}
-
-pub spec fn Book.is_stranded(self, id: OfferId, workshops: [Text]) -> Bool {
-  @open.row(id) is some(found)
-    and any party: Workshop { found.terms.has_party(party) and not workshops.has(party) }
-}
-
-pub spec fn Book.has_none_stranded(self, workshops: [Text]) -> Bool {
-  every id: OfferId { not @is_stranded(id, workshops) }
 }

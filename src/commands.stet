@@ -2,6 +2,7 @@
 import ./names { Workshop }
 import ./protocol { Command }
 import ./refusal { Refusal }
+import ./removal { has_none_stranded }
 import ./replies
 import ./slabs { SlabId }
 import ./state { State }
@@ -75,8 +76,8 @@ pub fn run(
 
   // The server starts with no negotiation of a removed workshop's, and no command opens one. So
   // such a workshop neither gains nor loses a slab.
-  spec is_among_members = workshops.has(caller) and (old state).book.has_none_stranded(workshops)
-  claim if succeeds and is_among_members { state.book.has_none_stranded(workshops) }
+  spec is_among_members = workshops.has(caller) and has_none_stranded((old state).book, workshops)
+  claim if succeeds and is_among_members { has_none_stranded(state.book, workshops) }
   claim every slab: SlabId, removed: Workshop {
     if succeeds and is_among_members and not workshops.has(removed) {
       (state.stock.holder(slab) == removed) == ((old state).stock.holder(slab) == removed)

@@ -4,6 +4,7 @@ import ./names { Workshop }
 import ./protocol
 import ./queries
 import ./reading
+import ./removal
 import ./replies
 import ./state { State }
 import ./trading
@@ -60,8 +61,8 @@ pub fn Desk.record_expiries(edit self) {
 // Does what main does when it's started without this workshop, and that's confirmed.
 pub fn Desk.start_without(edit self, removed: Str) {
   kept = @workshops.filter(name => name != removed)
-  stranded = trading.find_stranded(@state, kept, [removed])
-  trading.end_stranded(edit @state, kept, stranded, @now)
+  ids = removal.find_all_to_end(@state, kept, [removed])
+  removal.end_batch(edit @state, kept, ids, @now)
 }
 
 fn Desk.respond(edit self, caller: Workshop, request: Str) -> Text {

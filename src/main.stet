@@ -8,19 +8,15 @@ import tasks
 import server/config
 import server/jobs
 import server/listener
-import server/rules
 import server/saved_state
 import server/saved_state_disk
 import ./privacy
+import ./removal
 import ./roster { Roster }
 import ./saving
 import ./state { database }
 import ./talk
 import ./trading
-
-// The store only takes a small change while memory is short. A link isn't split between two
-// changes, so one may end a few more than this.
-const endings_per_change = 100
 
 // Settling a link can end 72,000 offers in one change: 1,000 for each of its nine workshops, and
 // the rest of their links. Each is saved with its terms, which may take 5 KB.
@@ -29,31 +25,6 @@ const store_options: saved_state.Options = saved_state.Options { max_change_byte
 data Options is cli.Cli {
   listen: net.Address,  // where workshops connect
   data: cli.File?,      // the folder that holds the exchange's data (data by default)
-}
-
-// Ends the negotiations of every workshop that has been removed. No command can open another, so
-// this is only needed at startup.
-fn end_stranded_offers(workshops: [Text], removed: [Text]) {
-  stranded = trading.find_stranded(database.state(), workshops, removed) catch unconfirmed {
-    // Each has its own line, since the log would cut a long list short.
-    for name in unconfirmed.workshops {
-      Log.line("workshop {name} has open negotiations, but is in neither WORKSHOPS nor REMOVED")
-    }
-
-    fail config.exit_error(
-      2,
-      "nothing was ended. Correct WORKSHOPS, or confirm a removal with REMOVED=NAME,NAME",
-    )
-  }
-
-  for batch in stranded.chunks(endings_per_change) {
-    database.change(rules.no_caller(), (state, tx) => {
-      tx.allow_when_full()  // The workshop may have been removed for filling the server.
-      trading.end_stranded(edit state, workshops, batch, tx.now)
-    }) catch failure {
-      fail config.exit_error(1, "can't end the offers of removed workshops: {failure}")
-    }
-  }
 }
 
 fn expire_offers() {
@@ -65,7 +36,7 @@ fn expire_offers() {
 }
 
 fn serve(address: net.Address, tokens: config.Tokens, removed: [Text]) {
-  end_stranded_offers(tokens.names(), removed)
+  removal.end_at_startup(tokens.names(), removed)
   has_listened = listener.serve(
     address.host,
     address.port,

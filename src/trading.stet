@@ -1,7 +1,7 @@
 // The steps of a trade, which tie the negotiations to the stock.
 import ./book { Book }
 import ./names { Workshop }
-import ./negotiation { Ending, Link, Negotiation, OfferId, Revision }
+import ./negotiation { Link, Negotiation, OfferId, Revision }
 import ./refusal { Refusal }
 import ./settlement { all_have_room, can_give, can_swap, has_settled, has_swapped, is_clear }
 import ./slabs { Run, SlabId }
@@ -466,107 +466,6 @@ pub fn expire(edit state: State, id: OfferId, now: Moment) {
 
   if state.book.open.get(id) is some(open) and open.has_expired(now) {
     state.book.end_all([id], :expired, now)
-  }
-}
-
-// These have open negotiations and no token, and the operator hasn't confirmed their removal.
-pub data Unconfirmed { workshops: List<Workshop> }
-
-// Returns the negotiations that have to end if the server starts with just these workshops.
-pub fn find_stranded(state: State, workshops: [Text], removed: [Text]) -> List<OfferId> {
-  claim if succeeds {
-    every id: OfferId {
-      result.has(id)
-        == (state.book.open.row(id) is not none and any other: OfferId {
-          state.book.is_stranded(other, workshops)
-            and (other == id or state.book.is_linked(other, id))
-        })
-    }
-  }
-
-  // It fails exactly when a removal needs confirming, and names each such workshop.
-  claim fails == any party: Workshop { is_unconfirmed(state.book, workshops, removed, party) }
-  claim if fails why {
-    every party: Workshop {
-      why.workshops.has(party) == is_unconfirmed(state.book, workshops, removed, party)
-    }
-  }
-
-  // No negotiation has to end unless it, or its link, has a party that the operator removed.
-  claim if succeeds {
-    every id in result {
-      any other: OfferId, party: Workshop {
-        (other == id or state.book.is_linked(other, id))
-          and state.book.open.row(other) is some(open)
-          and open.terms.has_party(party)
-          and removed.has(party)
-      }
-    }
-  }
-
-  stranded = state.book.find_stranded(workshops)
-  unconfirmed = state.book.parties_of(stranded)
-    .filter(party => not workshops.has(party) and not removed.has(party))
-  if not unconfirmed.is_empty() { fail Unconfirmed { workshops: unconfirmed } }
-  state.book.with_links(stranded)
-}
-
-spec fn is_unconfirmed(book: Book, workshops: [Text], removed: [Text], party: Workshop) -> Bool {
-  not workshops.has(party) and not removed.has(party) and any id: OfferId {
-    book.open.row(id) is some(open) and open.terms.has_party(party)
-  }
-}
-
-// Ends any of these negotiations that's still open, and the rest of its link. Each has a party that
-// isn't in `workshops`, or is linked to one that has.
-pub fn end_stranded(edit state: State, workshops: [Text], ids: [OfferId], now: Moment) {
-  claim state.keeps_rules(old state)
-  claim identical(state.stock, (old state).stock)
-  claim every id: OfferId {
-    if (old state).book.goes_with(ids, id) {
-      has_ended_for_removal((old state).book, state.book, workshops, id, now)
-    } else {
-      state.book.is_unchanged((old state).book, id)
-    }
-  }
-
-  in_order = state.book.with_links(ids)
-  for done, id in in_order {
-    // Just the ones so far have ended.
-    invariant every other: OfferId {
-      if in_order[..done].has(other) {
-        has_ended_for_removal((old state).book, state.book, workshops, other, now)
-      } else {
-        state.book.is_unchanged((old state).book, other)
-      }
-    }
-
-    spec so_far = state.book
-    open = state.book.open.get(id) else panic("only an open negotiation is ended")
-    reason = if open.has_expired(now) {
-      Ending.expired
-    } else if open.terms.is_among(workshops) {
-      Ending.link_broken
-    } else {
-      Ending.workshop_removed
-    }
-
-    state.book.end(id, reason)
-    proof book.changes_combine((old state).book, so_far, state.book)
-  }
-}
-
-spec fn has_ended_for_removal(
-  before: Book,
-  after: Book,
-  workshops: [Text],
-  id: OfferId,
-  now: Moment,
-) -> Bool {
-  if before.is_stranded(id, workshops) and before.open.row(id) is some(was) and now < was.expires {
-    after.has_ended(before, id, :workshop_removed)
-  } else {
-    after.has_broken(before, id, now)
   }
 }
 
