@@ -272,7 +272,7 @@ pub fn Book.revise(edit self, id: OfferId, negotiation: Negotiation) {
   @feed.tell_parties(negotiation.terms, :proposed(id, negotiation))
 }
 
-pub fn Book.end(edit self, id: OfferId, ending: Ending) {
+fn Book.end(edit self, id: OfferId, ending: Ending) {
   claim @keeps_rules(old self)
   claim @has_ended(old self, id, ending)
   claim every other: OfferId { other == id or @is_unchanged(old self, other) }
@@ -297,13 +297,37 @@ pub fn Book.end_all(edit self, ids: [OfferId], ending: Ending, now: Moment) {
     }
   }
 
-  named = Set.of(ids)
+  @end_with_links(ids, ids, ending, now)
+}
+
+// Ends these negotiations and the rest of their links, in the order of their numbers. Those among
+// `causes` end for this reason, and the others as expired or link_broken.
+pub fn Book.end_with_links(
+  edit self,
+  ids: [OfferId],
+  causes: [OfferId],
+  ending: Ending,
+  now: Moment,
+) {
+  claim @keeps_rules(old self)
+  claim if (old self).links_are_valid() { @links_are_valid() }
+  claim every id: OfferId {
+    if not (old self).goes_with(ids, id) {
+      @is_unchanged(old self, id)
+    } else if causes.has(id) {
+      @has_ended(old self, id, ending)
+    } else {
+      @has_broken(old self, id, now)
+    }
+  }
+
+  named = Set.of(causes)
   in_order = @with_links(ids)
   for done, next in in_order {
     invariant every id: OfferId {
       if not in_order[..done].has(id) {
         @is_unchanged(old self, id)
-      } else if ids.has(id) {
+      } else if causes.has(id) {
         @has_ended(old self, id, ending)
       } else {
         @has_broken(old self, id, now)

@@ -4,7 +4,7 @@ import server/config
 import server/rules
 import ./book { Book }
 import ./names { Workshop }
-import ./negotiation { Ending, OfferId }
+import ./negotiation { OfferId }
 import ./state { State, database }
 
 // The store only takes a small change while memory is short. A link isn't split between two
@@ -131,30 +131,18 @@ pub fn end_batch(edit state: State, workshops: [Text], ids: [OfferId], now: Mome
     }
   }
 
-  in_order = state.book.with_links(ids)
-  for done, id in in_order {
-    // Just the ones so far have ended.
-    invariant every other: OfferId {
-      if in_order[..done].has(other) {
-        has_ended_for_removal((old state).book, state.book, workshops, other, now)
-      } else {
-        state.book.is_unchanged((old state).book, other)
-      }
-    }
+  causes =
+    state.book.with_links(ids).filter(id => is_ended_by_removal(state.book, workshops, id, now))
+  state.book.end_with_links(ids, causes, :workshop_removed, now)
+}
 
-    spec so_far = state.book
-    open = state.book.open.get(id) else panic("only an open negotiation is ended")
-    reason = if open.has_expired(now) {
-      Ending.expired
-    } else if open.terms.is_among(workshops) {
-      Ending.link_broken
-    } else {
-      Ending.workshop_removed
-    }
+// One that's overdue ends as expired instead.
+fn is_ended_by_removal(book: Book, workshops: [Text], id: OfferId, now: Moment) -> Bool {
+  claim result
+    == (is_stranded(book, workshops, id) and book.open.row(id) is some(open) and now < open.expires)
 
-    state.book.end(id, reason)
-    proof book.changes_combine((old state).book, so_far, state.book)
-  }
+  book.open.read(id, open => not open.terms.is_among(workshops) and not open.has_expired(now))
+    == true
 }
 
 spec fn has_ended_for_removal(
