@@ -1,4 +1,5 @@
 // The requests that change something.
+import ./linking
 import ./names { Workshop }
 import ./protocol { Command }
 import ./refusal { Refusal }
@@ -164,7 +165,7 @@ pub fn run(
       return :done("OK {trading.offer(edit state, caller, to, proposal, now)} 1")
     }
     :link(parts) =>
-      return :done(replies.link(trading.open_link(edit state, workshops, caller, parts, now)))
+      return :done(replies.link(linking.open_link(edit state, workshops, caller, parts, now)))
     :counter(id, seen, proposal) =>
       return :done("OK {id} {trading.counter(edit state, caller, id, seen, proposal, now)}")
     :accept(id, seen) => {

@@ -1,7 +1,9 @@
 // Proves that a reply doesn't depend on other workshops' negotiations. Nothing calls this code.
 import ./commands
+import ./linking { Part }
 import ./names { Workshop }
 import ./negotiation { OfferId, Revision }
+import ./proposals { Proposal }
 import ./protocol { Command, Query }
 import ./queries
 import ./refusal { Refusal }
@@ -9,7 +11,6 @@ import ./settlement { is_clear }
 import ./slabs { Run }
 import ./state { State }
 import ./terms { Side, Terms }
-import ./trading { Part, Proposal }
 import ./warning
 
 // All that a request is run with, apart from the state.

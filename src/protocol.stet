@@ -1,9 +1,10 @@
 // Parses a line into a request. README.md describes the protocol.
+import ./linking { Part }
 import ./names { Block, Workshop }
 import ./negotiation { OfferId, Revision }
+import ./proposals { Proposal }
 import ./refusal { Refusal }
 import ./slabs { Number, Run, SlabId }
-import ./trading { Part, Proposal }
 
 const max_lifetime_seconds = 365 * 24 * 60 * 60
 const max_link_parts = 8
