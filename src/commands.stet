@@ -1,4 +1,5 @@
 // The requests that change something.
+import ./accepting
 import ./linking
 import ./names { Workshop }
 import ./protocol { Command }
@@ -169,7 +170,7 @@ pub fn run(
     :counter(id, seen, proposal) =>
       return :done("OK {id} {trading.counter(edit state, caller, id, seen, proposal, now)}")
     :accept(id, seen) => {
-      if trading.accept(edit state, caller, id, seen, now) is :waiting {
+      if accepting.accept(edit state, caller, id, seen, now) is :waiting {
         return :done("OK waiting")
       }
     }

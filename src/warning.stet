@@ -2,6 +2,7 @@
 // offers, since the rest of someone else's link is private.
 part warning_rules
 
+import ./accepting { Acceptance }
 import ./book { Book, is_ascending }
 import ./names { Workshop }
 import ./negotiation { Negotiation, OfferId, Revision }
@@ -10,7 +11,6 @@ import ./slab_set { SlabSet }
 import ./slabs { SlabId }
 import ./state { State }
 import ./terms { Terms }
-import ./trading { Acceptance }
 
 // Returns a page of the caller's offers that would end if this one of its own settled.
 pub fn list(

@@ -117,7 +117,7 @@ pub fn accept_after_warning(
     [id]
   }
 
-  acceptance = trading.accept(edit state, acceptor, id, seen, now)
+  acceptance = accepting.accept(edit state, acceptor, id, seen, now)
   if acceptance is :settled {
     proof warning_comes_true(before, state.book, id, ids, now)
     proof warning_misses_nothing(before, state.book, id, ids, now)
