@@ -1,15 +1,16 @@
 // The requests that change something.
 import ./accepting
+import ./endings
 import ./linking
 import ./names { Workshop }
+import ./negotiation { Negotiation, OfferId }
+import ./offering
 import ./protocol { Command }
 import ./refusal { Refusal }
 import ./removal { has_none_stranded }
 import ./replies
 import ./slabs { SlabId }
 import ./state { State }
-import ./trading
-import ./negotiation { Negotiation, OfferId }
 
 // How a command ends if it has something to save. One that's too late for its offer saves the
 // expiry, so that the offer can't come back if the clock does.
@@ -152,29 +153,29 @@ pub fn run(
 
   if command is :counter(id, _, _) | :accept(id, _) | :withdraw(id)
       and state.book.find_overdue(caller, id, now) is some(overdue) {
-    trading.expire(edit state, overdue, now)
+    endings.expire(edit state, overdue, now)
     return :too_late(if overdue == id { :expired } else { :withdrawn })
   }
 
   match command {
     :list(run) => state.stock.list(caller, run)
-    :delist(run) => trading.delist(edit state, caller, run, now)
+    :delist(run) => endings.delist(edit state, caller, run, now)
     :protect(run) => state.stock.protect(caller, run)
     :unprotect(run) => state.stock.unprotect(caller, run)
     :offer(to, proposal) => {
       if not workshops.has(to) { fail Refusal.no_such_workshop }
-      return :done("OK {trading.offer(edit state, caller, to, proposal, now)} 1")
+      return :done("OK {offering.offer(edit state, caller, to, proposal, now)} 1")
     }
     :link(parts) =>
       return :done(replies.link(linking.open_link(edit state, workshops, caller, parts, now)))
     :counter(id, seen, proposal) =>
-      return :done("OK {id} {trading.counter(edit state, caller, id, seen, proposal, now)}")
+      return :done("OK {id} {offering.counter(edit state, caller, id, seen, proposal, now)}")
     :accept(id, seen) => {
       if accepting.accept(edit state, caller, id, seen, now) is :waiting {
         return :done("OK waiting")
       }
     }
-    :withdraw(id) => trading.withdraw(edit state, caller, id, now)
+    :withdraw(id) => endings.withdraw(edit state, caller, id, now)
   }
 
   :done("OK")

@@ -1,5 +1,6 @@
 // Handles requests as talk.stet does, but with no network and no disk.
 import ./commands
+import ./endings
 import ./names { Workshop }
 import ./protocol
 import ./queries
@@ -7,7 +8,6 @@ import ./reading
 import ./removal
 import ./replies
 import ./state { State }
-import ./trading
 import ./wall { wall_stock }
 
 pub type Desk {
@@ -55,7 +55,7 @@ pub fn Desk.fill(edit self, workshop: Str, count: Int) {
 
 // Does what main's background job does.
 pub fn Desk.record_expiries(edit self) {
-  for id in @state.book.open.all().keys() { trading.expire(edit @state, id, @now) }
+  for id in @state.book.open.all().keys() { endings.expire(edit @state, id, @now) }
 }
 
 // Does what main does when it's started without this workshop, and that's confirmed.

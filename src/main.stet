@@ -10,13 +10,13 @@ import server/jobs
 import server/listener
 import server/saved_state
 import server/saved_state_disk
+import ./endings
 import ./privacy
 import ./removal
 import ./roster { Roster }
 import ./saving
 import ./state { database }
 import ./talk
-import ./trading
 
 // Settling a link can end 72,000 offers in one change: 1,000 for each of its nine workshops, and
 // the rest of their links. Each is saved with its terms, which may take 5 KB.
@@ -31,7 +31,7 @@ fn expire_offers() {
   jobs.when_due(
     database,
     state => state.book.open.times(it => it.expires),
-    (state, tx, id) => trading.expire(edit state, id, tx.now),
+    (state, tx, id) => endings.expire(edit state, id, tx.now),
   )
 }
 

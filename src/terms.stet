@@ -71,6 +71,12 @@ pub fn Terms.other_party(self, party: Workshop) -> Workshop {
   if party == @offered.workshop { @wanted.workshop } else { @offered.workshop }
 }
 
+// Who a workshop is dealing with, or none if it isn't a party.
+pub spec fn partner(terms: Terms, workshop: Workshop) -> Workshop? {
+  if workshop == terms.offered.workshop { return terms.wanted.workshop }
+  if workshop == terms.wanted.workshop { terms.offered.workshop } else { none }
+}
+
 pub spec fn Terms.has(self, slab: SlabId) -> Bool { @offered.has(slab) or @wanted.has(slab) }
 
 // This is asked of each of a workshop's offers while all other changes wait, so it compares whole
