@@ -3,7 +3,7 @@ import ./accepting
 import ./endings
 import ./linking
 import ./names { Workshop }
-import ./negotiation { Negotiation, OfferId }
+import ./negotiation { Negotiation, OfferId, Revision }
 import ./offering
 import ./protocol { Command }
 import ./refusal { Refusal }
@@ -164,21 +164,24 @@ pub fn run(
     :unprotect(run) => state.stock.unprotect(caller, run)
     :offer(to, proposal) => {
       if not workshops.has(to) { fail Refusal.no_such_workshop }
-      return :done("OK {offering.offer(edit state, caller, to, proposal, now)} 1")
+      id = offering.offer(edit state, caller, to, proposal, now)
+      return :done(replies.proposed(id, Revision(1)))
     }
     :link(parts) =>
-      return :done(replies.link(linking.open_link(edit state, workshops, caller, parts, now)))
-    :counter(id, seen, proposal) =>
-      return :done("OK {id} {offering.counter(edit state, caller, id, seen, proposal, now)}")
+      return :done(replies.linked(linking.open_link(edit state, workshops, caller, parts, now)))
+    :counter(id, seen, proposal) => {
+      revision = offering.counter(edit state, caller, id, seen, proposal, now)
+      return :done(replies.proposed(id, revision))
+    }
     :accept(id, seen) => {
       if accepting.accept(edit state, caller, id, seen, now) is :waiting {
-        return :done("OK waiting")
+        return :done(replies.waiting)
       }
     }
     :withdraw(id) => endings.withdraw(edit state, caller, id, now)
   }
 
-  :done("OK")
+  :done(replies.ok)
 }
 
 // The workshop that these terms were put to is accepting them.

@@ -72,7 +72,7 @@ fn Desk.respond(edit self, caller: Workshop, request: Str) -> Text {
       feed = @state.book.feed
       events = feed.after(caller, seen, feed.latest(caller))
       lines = events.map(((number, event)) => "\n{replies.event(number, event)}")
-      "OK {feed.latest(caller)}{lines.join("")}"
+      replies.following(feed.latest(caller)) + lines.join("")
     }
     :command(command) => {
       var draft = copy @state

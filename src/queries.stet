@@ -24,7 +24,7 @@ pub fn run(state: State, workshops: [Text], caller: Workshop, query: Query) -> T
     :conflicts(id, after) => {
       if state.book.find(caller, id) is none { fail Refusal.no_such_offer }
       page = warning.list(state.book, caller, id, after, offers_per_page)
-      replies.offers(page, is_partial: warning.is_partial(state.book, caller, id))
+      replies.warning(page, is_partial: warning.is_partial(state.book, caller, id))
     }
   }
 }

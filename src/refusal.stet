@@ -1,4 +1,6 @@
-// Why a request was refused. The client gets "ERR", the case's name and the explanation.
+// Every ERR that a client can get, each with a code and an explanation.
+
+// Why a request was refused. The code is the case's name.
 pub table Refusal   | explanation: Str {
   hello_first       | "a connection begins with HELLO and a token"
   bad_token         | "no workshop has that token"
@@ -25,5 +27,12 @@ pub table Refusal   | explanation: Str {
   settled           | "that offer has already been settled"
   link_blocked      | "a protected run or the stock limit keeps the link from settling"
   no_such_event     | "you have had fewer events than that"
-  unavailable       | "a change may or may not have been saved, so ask again later"
+}
+
+// Why the store kept a request from being answered. Two share a code, since a client treats them
+// alike: its own request did nothing, and can be sent again.
+pub table StoreFault | code: Str     | explanation: Str {
+  no_effect          | "unavailable" | "nothing was changed, so try again later"
+  maybe_saved        | "unsure"      | "this may have been saved, so check before you send it again"
+  in_doubt           | "unavailable" | "a change may or may not have been saved, so ask again later"
 }

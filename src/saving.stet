@@ -3,7 +3,7 @@
 import error
 import server/rules
 import server/saved_state
-import ./refusal { Refusal }
+import ./refusal { StoreFault }
 import ./state { State, database }
 
 // Counts the changes that may or may not have been saved, and how many of them are now certain.
@@ -34,9 +34,9 @@ pub fn certain_state() -> Frozen<State> {
   // The store takes no change, not even an empty one, until it has removed a failed one from the
   // disk. So this also notices if it has done that by itself, or has since saved an expiry.
   if Doubts.has_any() {
-    change((_, _) => {}) catch _ { fail Refusal.unavailable }
+    change((_, _) => {}) catch _ { fail StoreFault.in_doubt }
   }
 
-  if Doubts.has_any() { fail Refusal.unavailable }
+  if Doubts.has_any() { fail StoreFault.in_doubt }
   database.state()
 }

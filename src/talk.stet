@@ -12,7 +12,7 @@ import ./commands
 import ./names { Workshop }
 import ./protocol
 import ./queries
-import ./refusal { Refusal }
+import ./refusal { Refusal, StoreFault }
 import ./replies
 import ./saving
 import ./state { database }
@@ -55,11 +55,11 @@ pub fn handle_connection(edit connection: listener.Connection, tokens: config.To
 
 // Confirms the sign-in, and answers requests until the connection ends.
 fn Session.serve(edit self, edit connection: listener.Connection) {
-  connection.send("OK {@caller}\n")
+  connection.send("{replies.signed_in(@caller)}\n")
   loop {
     line = @next_line(edit connection) catch error.Error(failure) {
       Log.line("can't read a workshop's events: {failure}")
-      return connection.send("BYE unavailable\n")
+      return connection.send("{replies.goodbye(:unavailable)}\n")
     }
 
     connection.flush()  // What's ready to go mustn't wait while this request does.
@@ -68,9 +68,10 @@ fn Session.serve(edit self, edit connection: listener.Connection) {
         // The client may be speaking another protocol, so its later lines mustn't run as commands.
         Refusal(:unknown_command) => return connection.send("{replies.refusal(:unknown_command)}\n")
         Refusal(reason) => replies.refusal(reason)
+        StoreFault(fault) => replies.store_fault(fault)
         error.Error(failure) => {
           Log.line("the store failed: {failure}")
-          replies.store_failure(failure)
+          replies.store_fault(if failure.had_no_effect() { :no_effect } else { :maybe_saved })
         }
       }
     }
@@ -151,7 +152,7 @@ fn Session.respond(edit self, line: [u8]) -> Text {
       latest = saving.certain_state().book.feed.latest(@caller)
       if seen > latest { fail Refusal.no_such_event }
       @last_event_sent = seen
-      "OK {latest}"
+      replies.following(latest)
     }
   }
 }
@@ -166,13 +167,13 @@ fn count_proposals(command: protocol.Command) -> Int {
 
 // Tells a client why the server is ending its connection.
 pub fn send_goodbye(socket: net.Conn, reason: listener.EndReason) {
-  word = match reason {
-    :full => "full"
-    :idle => "idle"
-    :draining => "shutting_down"
-    :too_long => "line_too_long"
+  why: replies.Goodbye = match reason {
+    :full => :full
+    :idle => :idle
+    :draining => :shutting_down
+    :too_long => :line_too_long
     :stopped(_) | :closed | :aborted => return
   }
 
-  _ = Net.write(socket, "BYE {word}\n")
+  _ = Net.write(socket, "{replies.goodbye(why)}\n")
 }
