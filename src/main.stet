@@ -6,12 +6,10 @@ import net
 import system
 import tasks
 import server/config
-import server/jobs
 import server/listener
 import server/saved_state
 import server/saved_state_disk
-import ./endings
-import ./privacy
+import ./privacy  // Nothing calls it, but this has its claims proved.
 import ./removal
 import ./roster { Roster }
 import ./saving
@@ -27,14 +25,6 @@ data Options is cli.Cli {
   data: cli.File?,      // the folder that holds the exchange's data (data by default)
 }
 
-fn expire_offers() {
-  jobs.when_due(
-    database,
-    state => state.book.open.times(it => it.expires),
-    (state, tx, id) => endings.expire(edit state, id, tx.now),
-  )
-}
-
 fn serve(address: net.Address, tokens: config.Tokens, removed: [Text]) {
   removal.end_at_startup(tokens.names(), removed)
   has_listened = listener.serve(
@@ -44,7 +34,7 @@ fn serve(address: net.Address, tokens: config.Tokens, removed: [Text]) {
     port => Console.line("listening on {address.line_with_port(port)}"),
     connection => talk.handle_connection(edit connection, tokens),
     talk.send_goodbye,
-    background: expire_offers,
+    background: saving.record_expiries,
   )
   if not has_listened { tasks.quit(1) }
 }
@@ -57,7 +47,7 @@ fn main() {
   Roster { tokens, removed } = roster.read()
   data: Path = options.data?.path() else "data"
   with saved_state.Store = saved_state_disk.open_in(database, data, store_options),
-      saving.Doubts = saving.Tally() {
+      saving.Doubts = saving.DoubtNumbers() {
     database.upkeep().run(() => serve(options.listen, tokens, removed))
   }
 }

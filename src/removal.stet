@@ -1,11 +1,11 @@
 // Ends the negotiations of workshops that the operator has removed. One is "stranded" if it's open
 // and has a party that isn't among `workshops`, which are those that have a token.
 import server/config
-import server/rules
 import ./book { Book }
 import ./names { Workshop }
 import ./negotiation { OfferId }
-import ./state { State, database }
+import ./saving
+import ./state { State }
 
 // The store only takes a small change while memory is short. A link isn't split between two
 // changes, so one may end a few more than this.
@@ -14,9 +14,9 @@ const endings_per_change = 100
 // Fails so that the server exits, unless all of them are confirmed and their endings are saved. No
 // command can open another, so this is only needed once.
 pub fn end_at_startup(workshops: [Text], removed: [Text]) {
-  ids = find_all_to_end(database.state(), workshops, removed) catch unconfirmed {
+  ids = find_all_to_end(saving.certain_state(), workshops, removed) catch Unconfirmed(why) {
     // Each has its own line, since the log would cut a long list short.
-    for name in unconfirmed.workshops {
+    for name in why.workshops {
       Log.line("workshop {name} has open negotiations, but is in neither WORKSHOPS nor REMOVED")
     }
 
@@ -27,7 +27,7 @@ pub fn end_at_startup(workshops: [Text], removed: [Text]) {
   }
 
   for batch in ids.chunks(endings_per_change) {
-    database.change(rules.no_caller(), (state, tx) => {
+    saving.change((state, tx) => {
       tx.allow_when_full()  // The workshop may have been removed for filling the server.
       end_batch(edit state, workshops, batch, tx.now)
     }) catch failure {

@@ -1,31 +1,39 @@
-// How requests reach the saved state. A change that fails may be left on the disk, where it's
-// unseen until the next start reads it. So while one may be, there's no state to show.
+// The one way to the saved state, once main has opened it.
+//
+// A change that fails may be left on the disk, where it's unseen until the next start reads it. So
+// each ERR unsure raises a doubt, and while there is one, no request is shown the state.
 import error
+import server/jobs
 import server/rules
 import server/saved_state
+import server/store
+import ./endings
+import ./feed { Event }
+import ./names { Workshop }
 import ./refusal { StoreFault }
 import ./state { State, database }
 
-// Counts the changes that may or may not have been saved, and how many of them are now certain.
-pub shared port Doubts = Tally { count, add, resolve, has_any }
+pub shared port Doubts = DoubtNumbers { latest, raise, clear_through, has_any }
 
-pub type Tally { raised: Int = 0, resolved: Int = 0 }
+// Doubts are numbered from 1 as they're raised. A flag wouldn't do, since a change that's saved
+// only clears those from before it began. One that's raised while it waits may be of a later
+// change.
+pub type DoubtNumbers { last_raised: Int = 0, last_cleared: Int = 0 }
 
-pub fn Tally.new() -> Tally { Tally {} }
-fn Tally.count(self) -> Int { @raised }
-fn Tally.add(edit self) { @raised += 1 }
-fn Tally.resolve(edit self, count: Int) { @resolved = max(@resolved, count) }
-fn Tally.has_any(self) -> Bool { @resolved < @raised }
+pub fn DoubtNumbers.new() -> DoubtNumbers { DoubtNumbers {} }
+fn DoubtNumbers.latest(self) -> Int { @last_raised }
+fn DoubtNumbers.raise(edit self) { @last_raised += 1 }
+fn DoubtNumbers.clear_through(edit self, doubt: Int) { @last_cleared = max(@last_cleared, doubt) }
+fn DoubtNumbers.has_any(self) -> Bool { @last_cleared < @last_raised }
 
 pub fn change<T: Copy + Owned, E: Copy + Owned>(step: saved_state.Edit<State, T, E>) -> T {
-  // This change says nothing of one that fails while it waits, which may have come after it.
-  earlier = Doubts.count()
+  earlier = Doubts.latest()
   result = database.change(rules.no_caller(), step) catch error.Error(failure) {
-    if not failure.had_no_effect() { Doubts.add() }
+    if not failure.had_no_effect() { Doubts.raise() }
     fail failure
   }
 
-  Doubts.resolve(earlier)
+  Doubts.clear_through(earlier)
   result
 }
 
@@ -39,4 +47,25 @@ pub fn certain_state() -> Frozen<State> {
 
   if Doubts.has_any() { fail StoreFault.in_doubt }
   database.state()
+}
+
+// A follower goes on following through a doubt, so this doesn't ask for a certain state. Each event
+// that's here is saved for good, and the doubt is only whether there are more.
+pub fn events_after(workshop: Workshop, seen: Int, limit: Int) -> List<(Int, Event)> {
+  store.read_state(database.state(), state => state.book.feed.after(workshop, seen, limit))
+}
+
+// The watch is due once events_after has any to return.
+pub fn watch_for_events(workshop: Workshop, seen: Int) -> saved_state.Watch {
+  database.watch(state => state.book.feed.latest(workshop) > seen)
+}
+
+// Records each expiry as it falls due, until the server stops. The library makes these changes, and
+// tries a failed one again. That raises no doubt, since nobody was told ERR unsure.
+pub fn record_expiries() {
+  jobs.when_due(
+    database,
+    state => state.book.open.times(it => it.expires),
+    (state, tx, id) => endings.expire(edit state, id, tx.now),
+  )
 }

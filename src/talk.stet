@@ -15,7 +15,6 @@ import ./queries
 import ./refusal { Refusal, StoreFault }
 import ./replies
 import ./saving
-import ./state { database }
 
 const max_line_size = 8_192
 const idle_timeout_after_sign_in = 30m
@@ -109,7 +108,7 @@ fn Session.next_line(edit self, edit connection: listener.Connection) -> List<u8
   loop {
     sent = send_events(edit connection, @caller, sent)
     @last_event_sent = sent
-    news = database.watch(state => state.book.feed.latest(@caller) > sent)
+    news = saving.watch_for_events(@caller, sent)
     connection.mark_idle()
     line = connection.read_line_or(max_line_size, news.key, () => news.is_due()) catch :closed {
       // A client that has finished sending may still be reading, so let it catch up first.
@@ -123,10 +122,7 @@ fn Session.next_line(edit self, edit connection: listener.Connection) -> List<u8
 
 // Sends one batch of the events after `sent`, and returns the number of the last one.
 fn send_events(edit connection: listener.Connection, workshop: Workshop, sent: Int) -> Int {
-  events = store.read_state(
-    database.state(),
-    state => state.book.feed.after(workshop, sent, events_per_batch),
-  )
+  events = saving.events_after(workshop, sent, events_per_batch)
   (last, _) = events.last() else return sent
   connection.send(events.map(((number, event)) => "{replies.event(number, event)}\n").join(""))
   last
