@@ -193,13 +193,13 @@ pub fn Book.waits_for_link(self, id: OfferId) -> Bool {
   @others_in_link(id).any(other => not other.is_agreed)
 }
 
-// Whether these terms name a slab that the maker has put its name to in another offer of this link.
-pub fn Book.repeats_in_link(self, id: OfferId, terms: Terms) -> Bool {
-  claim result == not @is_rest_apart(id, terms)
+// Whether these terms share a slab with another offer of this link whose terms bind its maker.
+pub fn Book.overlaps_binding_terms(self, id: OfferId, terms: Terms) -> Bool {
+  claim result == not @avoids_binding_terms(id, terms)
 
   @others_in_link(id).any(other => {
-    is_signed = other.is_agreed or other.terms.offered.workshop == other.opener
-    is_signed and other.terms.shares_slab(terms)
+    is_binding = other.is_agreed or other.terms.offered.workshop == other.opener
+    is_binding and other.terms.shares_slab(terms)
   })
 }
 

@@ -120,7 +120,7 @@ pub spec fn Book.goes_with(self, ids: [OfferId], id: OfferId) -> Bool {
   @open.row(id) is not none and (ids.has(id) or any named in ids { @is_linked(named, id) })
 }
 
-pub spec fn Book.links_are_valid(self) -> Bool { @links_are_whole() and @links_repeat_no_slab() }
+pub spec fn Book.links_are_valid(self) -> Bool { @links_are_whole() and @binding_terms_are_apart() }
 
 // While one offer of a link is open they all are, and its maker is a party to each.
 pub spec fn Book.links_are_whole(self) -> Bool {
@@ -134,14 +134,14 @@ pub spec fn Book.links_are_whole(self) -> Bool {
   }
 }
 
-// No slab is in two offers of a link that its maker is bound by.
-pub spec fn Book.links_repeat_no_slab(self) -> Bool {
+// No slab is in two offers of a link whose terms bind its maker.
+pub spec fn Book.binding_terms_are_apart(self) -> Bool {
   every id: OfferId, other: OfferId {
     if id != other
         and @is_linked(id, other)
         and @open.row(id) is some(open)
         and @open.row(other) is some(next) {
-      not open.binds_opener() or not next.binds_opener() or open.terms.is_apart_from(next.terms)
+      not open.binds_maker() or not next.binds_maker() or open.terms.is_apart_from(next.terms)
     }
   }
 }
@@ -195,11 +195,11 @@ pub spec fn Book.is_rest_agreed(self, id: OfferId) -> Bool {
   }
 }
 
-// These terms share no slab with any other offer of this one's link that its maker is bound by.
-pub spec fn Book.is_rest_apart(self, id: OfferId, terms: Terms) -> Bool {
+// These terms share no slab with any other offer of this one's link whose terms bind its maker.
+pub spec fn Book.avoids_binding_terms(self, id: OfferId, terms: Terms) -> Bool {
   every other: OfferId {
     if other != id and @is_linked(id, other) and @open.row(other) is some(open) {
-      not open.binds_opener() or open.terms.is_apart_from(terms)
+      not open.binds_maker() or open.terms.is_apart_from(terms)
     }
   }
 }

@@ -55,7 +55,7 @@ pub fn delist(edit state: State, caller: Workshop, run: Run, now: Moment) {
   // Just the open offers that name one of these slabs end, and the rest of their links.
   claim if succeeds and (old state).is_valid() {
     every id: OfferId {
-      if names_any((old state).book, id, run) {
+      if names_slab_of_run((old state).book, id, run) {
         state.book.has_ended((old state).book, id, :slab_delisted)
       } else if is_linked_to_naming((old state).book, id, run) {
         state.book.has_broken((old state).book, id, now)
@@ -70,17 +70,21 @@ pub fn delist(edit state: State, caller: Workshop, run: Run, now: Moment) {
 
   // This and the last step make the proof quick.
   prove if (old state).is_valid() {
-    every id: OfferId { conflicts.has(id) == names_any((old state).book, id, run) }
+    every id: OfferId {
+      conflicts.has(id) == names_slab_of_run((old state).book, id, run)
+    }
   }
 
   state.book.end_all(conflicts, :slab_delisted, now)
   prove if (old state).is_valid() { state.offers_are_backed() }
 }
 
-spec fn names_any(book: Book, id: OfferId, run: Run) -> Bool {
+spec fn names_slab_of_run(book: Book, id: OfferId, run: Run) -> Bool {
   book.open.row(id) is some(open) and any slab: SlabId { run.has(slab) and open.terms.has(slab) }
 }
 
 spec fn is_linked_to_naming(book: Book, id: OfferId, run: Run) -> Bool {
-  any other: OfferId { book.is_linked(other, id) and names_any(book, other, run) }
+  any other: OfferId {
+    book.is_linked(other, id) and names_slab_of_run(book, other, run)
+  }
 }

@@ -1,5 +1,4 @@
-// Opens offers that settle together or not at all, and keeps their maker from promising a slab
-// twice.
+// Opens offers that settle together or not at all, and keeps apart the terms that bind their maker.
 import ./book { Book }
 import ./names { Workshop }
 import ./negotiation { Link, Negotiation, OfferId, Revision }
@@ -137,19 +136,19 @@ spec fn is_opened_for(
     and not open.is_agreed
 }
 
-// A link's maker can't put its name to a slab twice. Refusing anyone else for that would reveal the
-// link's other terms.
+// A link's maker can't be bound to give or take a slab twice. Refusing anyone else for that would
+// reveal the link's other terms.
 pub fn check_maker_repeats_none(
   book: Book,
   caller: Workshop,
   id: OfferId,
   negotiation: Negotiation,
 ) {
-  if caller == negotiation.opener and book.repeats_in_link(id, negotiation.terms) {
+  if caller == negotiation.opener and book.overlaps_binding_terms(id, negotiation.terms) {
     fail Refusal.repeated_slab
   }
 }
 
 pub spec fn is_makers_repeat(book: Book, caller: Workshop, id: OfferId, terms: Terms) -> Bool {
-  book.open.row(id)?.opener == caller and not book.is_rest_apart(id, terms)
+  book.open.row(id)?.opener == caller and not book.avoids_binding_terms(id, terms)
 }

@@ -58,8 +58,9 @@ pub spec fn Negotiation.follows(self, earlier: Negotiation) -> Bool {
     and (self == earlier or self == earlier.agreed() or Int(@revision) > Int(earlier.revision))
 }
 
-// Its opener wrote these terms, or has accepted them.
-pub spec fn Negotiation.binds_opener(self) -> Bool {
+// Terms in a link bind its maker if it wrote them, or has accepted them. A counteroffer that it has
+// yet to answer doesn't.
+pub spec fn Negotiation.binds_maker(self) -> Bool {
   @terms.offered.workshop == @opener or @is_agreed
 }
 

@@ -58,7 +58,7 @@ pub fn counter(
   claim identical(state.stock, (old state).stock)
 
   // A counteroffer is taken exactly when a party answers the latest terms in time, with terms that
-  // could be settled. A link's maker can't name a slab that it has put its name to in another.
+  // could be settled. A link's maker can't name a slab of another offer whose terms bind it.
   claim succeeds
     == ((old state).book.open.row(id) is some(was)
       and partner(was.terms, caller) is some(to)

@@ -16,14 +16,14 @@ import ./warning
 // All that a request is run with, apart from the state.
 pub data Call { workshops: List<Text>, caller: Workshop, now: Moment }
 
-type Outcome = replied(Text) | refused(Refusal)
+type Answer = replied(Text) | refused(Refusal)
 
-fn Call.ask(self, state: State, query: Query) -> Outcome {
+fn Call.ask(self, state: State, query: Query) -> Answer {
   reply = queries.run(state, @workshops, @caller, query) catch why { return :refused(why) }
   :replied(reply)
 }
 
-fn Call.send(self, state: State, command: Command) -> Outcome {
+fn Call.send(self, state: State, command: Command) -> Answer {
   var draft = copy state
 
   // allow(lost-edit): only the reply is compared
@@ -221,7 +221,7 @@ fn same_counter(
       wanted: Side { workshop: open.terms.other_party(call.caller), lots: proposal.wanted },
     }
 
-    a.book.is_rest_apart(id, terms) == b.book.is_rest_apart(id, terms)
+    a.book.avoids_binding_terms(id, terms) == b.book.avoids_binding_terms(id, terms)
   }
 
   call.send(a, :counter(id, seen, proposal)) == call.send(b, :counter(id, seen, proposal))
@@ -247,7 +247,8 @@ fn same_accept(a: State, b: State, call: Call, id: OfferId, seen: Revision) -> B
       and a.book.is_link_overdue(id, call.now) == b.book.is_link_overdue(id, call.now)
       and a.book.is_rest_agreed(id) == b.book.is_rest_agreed(id)
       and (open.opener != call.caller
-        or a.book.is_rest_apart(id, open.terms) == b.book.is_rest_apart(id, open.terms))
+        or a.book.avoids_binding_terms(id, open.terms)
+          == b.book.avoids_binding_terms(id, open.terms))
   }
 
   prove if is_hidden

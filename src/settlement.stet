@@ -35,7 +35,7 @@ pub fn check_all_have_room(stock: Stock, swaps: [Terms]) {
   claim succeeds == all_have_room(stock, swaps)
   claim if fails { fails :too_many_slabs }
 
-  parties = Set.of(swaps.flat_map(swap => [swap.offered.workshop, swap.wanted.workshop]))
+  parties = Set.of(swaps.flat_map(swap => swap.parties()))
   prove every swap in swaps {
     parties.has(swap.offered.workshop) and parties.has(swap.wanted.workshop)
   }

@@ -40,11 +40,13 @@ pub fn is_partial(book: Book, caller: Workshop, id: OfferId) -> Bool {
 
   own = book.open.all_with_key(it => it.party, caller).keys()
   prove every other: OfferId { own.has(other) == is_own(book, caller, other) }
-  own.has(id) and own.any(other => other != id) and own.any(other => is_guest(book, caller, other))
+  own.has(id)
+    and own.any(other => other != id)
+    and own.any(other => is_in_others_link(book, caller, other))
 }
 
 // Whether this offer is in a link that another workshop made.
-fn is_guest(book: Book, caller: Workshop, id: OfferId) -> Bool {
+fn is_in_others_link(book: Book, caller: Workshop, id: OfferId) -> Bool {
   claim result
     == (book.open.row(id) is some(open) and open.link is not none and open.opener != caller)
 
@@ -121,10 +123,10 @@ fn keep_naming(book: Book, ids: [OfferId], set: SlabSet) -> List<OfferId> {
         and any slab: SlabId { set.has(slab) and open.terms.has(slab) })
   }
 
-  ids.filter(id => book.open.read(id, open => names_any(open.terms, set)) == true)
+  ids.filter(id => book.open.read(id, open => names_slab_in_set(open.terms, set)) == true)
 }
 
-fn names_any(terms: Terms, set: SlabSet) -> Bool {
+fn names_slab_in_set(terms: Terms, set: SlabSet) -> Bool {
   claim result == any slab: SlabId { set.has(slab) and terms.has(slab) }
 
   terms.offered.lots.any(lot => set.overlaps(lot))

@@ -134,14 +134,15 @@ fn expect_true_warning(edit before: Desk, edit after: Desk, who: Str, id: Str) -
   expect warning.all(other => ended.has(other))
   for missed in ended.filter(other => not warning.has(other)) {
     expect before.send("{who} CONFLICTS {id}").lines()[0].ends_with(" partial")
-    expect is_in_others_link(edit before, who, id) or is_in_others_link(edit before, who, missed)
+    expect is_linked_but_not_maker(edit before, who, id)
+      or is_linked_but_not_maker(edit before, who, missed)
   }
 
   warning.size
 }
 
-// Whether this offer is in a link that another workshop made.
-fn is_in_others_link(edit desk: Desk, who: Str, id: Str) -> Bool {
+// Goes by the replies, so that it shares no mistake with is_in_others_link.
+fn is_linked_but_not_maker(edit desk: Desk, who: Str, id: Str) -> Bool {
   not desk.send("{who} SHOW {id}").ends_with("Z")
     and desk.send("{who} SHOWLINK {id}") == "ERR no_such_offer"
 }

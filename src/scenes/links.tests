@@ -229,7 +229,7 @@ test "she can accept either of them, and the other only once that agreement is c
   })
 }
 
-test "if she answers both at once, she puts her name to the slabs just once" {
+test "if she answers both at once, just one of them binds her" {
   with_server(() => {
     both_counter_for_both_spares()
     sign_in("other", "ann")
