@@ -9,7 +9,7 @@ import server/config
 import server/listener
 import server/saved_state
 import server/saved_state_disk
-import ./privacy  // Nothing calls it, but this has its claims proved.
+import ./privacy  // Nothing calls it, and it's here for its claims.
 import ./removal
 import ./roster { Roster }
 import ./saving
