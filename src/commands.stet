@@ -157,6 +157,12 @@ pub fn run(
     return :too_late(if overdue == id { :expired } else { :withdrawn })
   }
 
+  // This step makes the proof quick.
+  prove if state.is_valid() and command is :counter(id, _, _) | :accept(id, _) | :withdraw(id) {
+    state.book.why_not_open(caller, id) is :no_such_offer
+      or state.book.news(caller, id) is some(:ended(_, _))
+  }
+
   match command {
     :list(run) => state.stock.list(caller, run)
     :delist(run) => endings.delist(edit state, caller, run, now)

@@ -211,7 +211,17 @@ fn same_counter(
 
   proof maker_sees_all(a, b, call, id)
 
-  // This makes the proof quick.
+  // These steps make the proof quick.
+  spec is_hidden = look_alike(a, b, call.caller) and not deadline_can_tell(a, b, call, id)
+  prove if is_hidden {
+    a.book.why_not_open(call.caller, id) == b.book.why_not_open(call.caller, id)
+  }
+
+  prove if is_hidden and a.book.open.row(id) is some(open) and open.terms.has_party(call.caller) {
+    b.book.open.row(id) == open
+      and a.book.is_link_overdue(id, call.now) == b.book.is_link_overdue(id, call.now)
+  }
+
   prove if look_alike(a, b, call.caller)
       and a.book.open.row(id) is some(open)
       and open.opener == call.caller
