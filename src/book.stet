@@ -272,12 +272,12 @@ pub fn Book.revise(edit self, id: OfferId, negotiation: Negotiation) {
   @feed.tell_parties(negotiation.terms, :proposed(id, negotiation))
 }
 
-fn Book.end(edit self, id: OfferId, ending: Ending) {
+fn Book.end(edit self, id: OfferId, negotiation: Negotiation, ending: Ending) {
+  proved require @open.row(id) == negotiation
   claim @keeps_rules(old self)
   claim @has_ended(old self, id, ending)
   claim every other: OfferId { other == id or @is_unchanged(old self, other) }
 
-  negotiation = @open.get(id) else panic("only an open negotiation is ended")
   @open.remove(id)
   @ended.insert(id, Ended { negotiation, ending })
   @feed.tell_parties(negotiation.terms, :ended(id, ending))
@@ -297,37 +297,36 @@ pub fn Book.end_all(edit self, ids: [OfferId], ending: Ending, now: Moment) {
     }
   }
 
-  @end_with_links(ids, ids, ending, now)
+  named = Set.of(ids)
+  @end_with_links(ids, now, (id, _) => if named.has(id) { ending } else { none })
 }
 
-// Ends these negotiations and the rest of their links, in the order of their numbers. Those among
-// `causes` end for this reason, and the others as expired or link_broken.
+// Ends these negotiations and the rest of their links, in the order of their numbers. One that has
+// no reason of its own ends as expired or link_broken.
 pub fn Book.end_with_links(
   edit self,
   ids: [OfferId],
-  causes: [OfferId],
-  ending: Ending,
   now: Moment,
+  own_reason: pure fn(OfferId, Negotiation) -> Ending?,
 ) {
   claim @keeps_rules(old self)
   claim if (old self).links_are_valid() { @links_are_valid() }
   claim every id: OfferId {
     if not (old self).goes_with(ids, id) {
       @is_unchanged(old self, id)
-    } else if causes.has(id) {
+    } else if (old @open).row(id) is some(was) and own_reason(id, was) is some(ending) {
       @has_ended(old self, id, ending)
     } else {
       @has_broken(old self, id, now)
     }
   }
 
-  named = Set.of(causes)
   in_order = @with_links(ids)
   for done, next in in_order {
     invariant every id: OfferId {
       if not in_order[..done].has(id) {
         @is_unchanged(old self, id)
-      } else if causes.has(id) {
+      } else if (old @open).row(id) is some(was) and own_reason(id, was) is some(ending) {
         @has_ended(old self, id, ending)
       } else {
         @has_broken(old self, id, now)
@@ -335,15 +334,10 @@ pub fn Book.end_with_links(
     }
 
     spec so_far = self
-    reason = if named.has(next) {
-      ending
-    } else if @has_expired(next, now) {
-      Ending.expired
-    } else {
-      Ending.link_broken
-    }
-
-    @end(next, reason)
+    open = @open.get(next) else panic("only an open negotiation is ended")
+    reason = own_reason(next, open)
+      else if open.has_expired(now) { Ending.expired } else { Ending.link_broken }
+    @end(next, open, reason)
     proof changes_combine(old self, so_far, self)
   }
 }

@@ -131,18 +131,9 @@ pub fn end_batch(edit state: State, workshops: [Text], ids: [OfferId], now: Mome
     }
   }
 
-  causes =
-    state.book.with_links(ids).filter(id => is_ended_by_removal(state.book, workshops, id, now))
-  state.book.end_with_links(ids, causes, :workshop_removed, now)
-}
-
-// One that's overdue ends as expired instead.
-fn is_ended_by_removal(book: Book, workshops: [Text], id: OfferId, now: Moment) -> Bool {
-  claim result
-    == (is_stranded(book, workshops, id) and book.open.row(id) is some(open) and now < open.expires)
-
-  book.open.read(id, open => not open.terms.is_among(workshops) and not open.has_expired(now))
-    == true
+  state.book.end_with_links(ids, now, (_, open) => {
+    if open.terms.is_among(workshops) or open.has_expired(now) { none } else { :workshop_removed }
+  })
 }
 
 spec fn has_ended_for_removal(
