@@ -92,9 +92,9 @@ fn Model.is_live(self, at: Int, who: Str) -> Bool {
 fn Model.together(self, at: Int) -> List<Int> { @deals[at].link?.deals else [at] }
 
 fn Model.is_makers_repeat(self, at: Int, who: Str, deal: Deal) -> Bool {
-  signed = @together(at).filter(i => @deals[i].first.from == who or @deals[i].is_waiting)
+  binding = @together(at).filter(i => @deals[i].first.from == who or @deals[i].is_waiting)
   @deals[at].link?.maker == who
-    and signed.any(i => i != at and @deals[i].pieces().any(it => deal.pieces().has(it)))
+    and binding.any(i => i != at and @deals[i].pieces().any(it => deal.pieces().has(it)))
 }
 
 fn Model.record(edit self, at: Int, deal: Deal) {
